@@ -1,0 +1,3 @@
+# peakfit
+
+Fits peaks to a spectrum, in the terminal.

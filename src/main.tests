@@ -1,0 +1,55 @@
+// These tests run the real main on a simulated machine.
+import extra/tui
+import server/scenarios { HostProcess, becomes_true, run_command, start_command, write_file }
+
+const band = "0 0\n1 0.1\n2 1\n3 4\n4 6\n5 4.1\n6 0.9\n7 0.1\n8 0\n9 0.1\n"
+
+fn screen(program: HostProcess) -> Text {
+  var pane = tui.Pane.new(80, 24, 0)
+  _ = pane.push(program.terminal_output().bytes)
+  pane.frame(0).text()
+}
+
+// Types the keys, and waits for the screen to show the text.
+fn press(program: HostProcess, keys: Str, expected: Str) {
+  program.type_text(keys)
+  expect becomes_true(10s, () => screen(program).contains(expected))
+}
+
+fn open_band(arguments: Str = "band.txt") -> HostProcess {
+  write_file("band.txt", band)
+  program = start_command(arguments, has_terminal: true)
+  press(program, "", "band.txt  10 points")
+  program
+}
+
+test "q, Ctrl-C and SIGTERM each put the terminal back" with scenarios {
+  scenarios.run(main, autostart: false, () => {
+    quitter = open_band()
+    quitter.type_text("q")
+    expect quitter.wait_for_exit(1s) == 0 and screen(quitter).is_blank()
+
+    interrupted = open_band()
+    interrupted.type_text("\x03")
+    expect interrupted.wait_for_exit(1s) == 130 and screen(interrupted).is_blank()
+
+    terminated = open_band()
+    terminated.signal(:term)
+    expect terminated.wait_for_exit(1s) == 143 and screen(terminated).is_blank()
+  })
+}
+
+test "it says why it can't start" with scenarios {
+  scenarios.run(main, autostart: false, () => {
+    write_file("band.txt", band)
+    write_file("torn.txt", "1 2\n3 oops\n")
+    for (file, reason) in [
+      ("torn.txt", "line 2 isn't two numbers"),
+      ("lost.txt", "no such file"),
+      ("band.txt", "can't use the terminal"),
+    ] {
+      outcome = run_command(file)
+      expect outcome.exit_code == 1 and outcome.stderr.contains(reason)
+    }
+  })
+}

@@ -1,0 +1,76 @@
+// A measured spectrum, and how one is read from two columns of text.
+
+// Sums and products of larger numbers could overflow.
+pub const largest_number = 1e100
+
+const separators = ascii_set(" \t,;")
+const byte_order_mark = "\u{feff}"
+
+pub data Point { x: F64, y: F64 }
+
+// A stretch of one axis, which includes both of its ends.
+pub data Range { low: F64, high: F64 }
+
+pub fn Range.has(self, number: F64) -> Bool { @low <= number <= @high }
+pub fn Range.length(self) -> F64 { @high - @low }
+pub fn Range.middle(self) -> F64 { (@low + @high) / 2.0 }
+
+pub type Spectrum {
+  // In order of x. At least two of them differ in x.
+  pub readonly points: List<Point>,
+  pub readonly extent: Range,
+  // How many lines of text were passed over before the first measurement.
+  pub readonly heading_lines: Int,
+}
+
+pub type Problem = not_two_numbers(line: Int) | too_large(line: Int) | too_few
+
+pub Problem is Shown {
+  fn text(self) -> LogLine {
+    match self {
+      :not_two_numbers(line) => "line {line} isn't two numbers"
+      :too_large(line) => "line {line} has a number beyond 1e100"
+      :too_few => "a spectrum needs measurements at two or more positions"
+    }
+  }
+}
+
+pub fn Spectrum.new(take points: List<Point>, heading_lines: Int = 0) -> Spectrum {
+  points.sort_by(point => point.x)
+  [first, .., last] = points else fail Problem.too_few
+  extent = Range { low: first.x, high: last.x }
+  if extent.length() == 0.0 { fail Problem.too_few }
+  Spectrum { points, extent, heading_lines }
+}
+
+// Once the measurements have begun, a line that can't be read is an error, since skipping it would
+// change the fit without a word.
+pub fn parse(text: Str) -> Spectrum {
+  var points = List<Point>(), heading_lines = 0
+  for index, line in text.trim_prefix(byte_order_mark).lines() {
+    fields = line.split_in(separators).filter(field => not field.is_empty())
+    first = fields.first() else continue
+    if first.starts_with("#") { continue }
+    if points.is_empty() and first.to_float() is none {
+      heading_lines += 1
+    } else {
+      points.push(parse_point(fields, index + 1))
+    }
+  }
+
+  Spectrum.new(points, heading_lines)
+}
+
+fn parse_point(fields: [Str], line: Int) -> Point {
+  [first, second] = fields else fail Problem.not_two_numbers(line)
+  x = first.to_float() else fail Problem.not_two_numbers(line)
+  y = second.to_float() else fail Problem.not_two_numbers(line)
+  if x.abs() > largest_number or y.abs() > largest_number { fail Problem.too_large(line) }
+  Point { x, y }
+}
+
+pub fn Spectrum.within(self, range: Range) -> List<Point> {
+  claim identical(result, @points.filter(point => range.low <= point.x <= range.high))
+
+  @points.filter(point => range.has(point.x))
+}

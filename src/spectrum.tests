@@ -1,0 +1,50 @@
+const two_points = [Point { x: 1.0, y: -2.5 }, Point { x: 30.0, y: 4.0 }]
+
+test "columns may be separated by spaces, tabs, commas or semicolons" {
+  between = each(" ", "\t", ",", ";", " ,  ")
+  ending = each("\n", "\r\n")
+  expect parse("1{between}-2.5{ending}  3e1{between}+4{ending}").points == two_points
+}
+
+test "headings, comments and blank lines are passed over" {
+  found = parse("Sample 7\nshift,counts\n# dry\n1 -2.5\n\n# again\n30 4")
+  expect found.points == two_points and found.heading_lines == 2
+}
+
+test "a byte-order mark doesn't cost the first measurement" {
+  expect parse("\u{feff}1 -2.5\n30 4").points == two_points
+}
+
+test "measurements are put in order, and repeats are kept" {
+  found = parse("3 1\n1 2\n3 0\n2 5")
+  expect found.points.map(point => point.y) == [2.0, 5.0, 1.0, 0.0]
+  expect found.extent == Range { low: 1.0, high: 3.0 }
+}
+
+test "a damaged line is refused by its number" {
+  line = each("2", "2 3 4", "2 nan", "inf 2", "two 3", "2,5;3,5", "2 1e999")
+  expect parse("1 1\n{line}\n3 1") fails :not_two_numbers(2)
+}
+
+expect parse("1 2 3\n4 5 6") fails :not_two_numbers(1)
+expect parse("1 1\n2 -1e101") fails :too_large(2)
+
+test "there have to be two positions" {
+  expect parse(each("", "x y", "1 2", "1 2\n1 3")) fails :too_few
+}
+
+test "a range includes both of its ends" {
+  found = parse("1 1\n2 2\n3 3\n4 4").within(Range { low: 2.0, high: 3.0 })
+  expect found.map(point => point.x) == [2.0, 3.0]
+}
+
+test "numbers are read back exactly" (ys: List<i32>) {
+  var text = "-2 0\n-1 0\n"
+  for x, y in ys { text.add("{x} {F64(y) / 7.0}\n") }
+  expect parse(text).points[2..].map(point => point.y) == ys.map(y => F64(y) / 7.0)
+}
+
+test "any text is either read or refused" (text: Text) {
+  found = parse("0 0\n1 1\n{text}") catch _ { return }
+  expect found.extent.low < found.extent.high
+}
