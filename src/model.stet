@@ -1,0 +1,122 @@
+// The curve that's fitted: a baseline, with peaks on top of it.
+import math { pi }
+import ./spectrum { Point }
+
+const ln_2 = 0.6931471805599453
+
+// Further than this many widths from its center, a Gaussian is under 1e-76 of its height.
+const gaussian_reach = 8.0
+
+pub data Value { number: F64, is_locked: Bool = false }
+
+pub table Shape | title: Str {
+  gaussian      | "Gaussian"
+  lorentzian    | "Lorentzian"
+}
+
+// The value of a peak of height 1, at this many widths from its center.
+fn Shape.at(self, offset: F64) -> F64 {
+  match self {
+    :gaussian if offset.abs() > gaussian_reach => 0.0
+    :gaussian => (-4.0 * ln_2 * offset * offset).exp()
+    :lorentzian => 1.0 / (1.0 + 4.0 * offset * offset)
+  }
+}
+
+// The area of a peak whose height and width are 1.
+fn Shape.area(self) -> F64 {
+  match self {
+    :gaussian => (pi / (4.0 * ln_2)).sqrt()
+    :lorentzian => pi / 2.0
+  }
+}
+
+// A peak stores whichever of its height and its area was locked, so that the locked one is never
+// worked out from other values, with the rounding that would bring.
+pub type Measure = height | area
+
+pub data Peak {
+  // What the user knows it by. It stays the same when other peaks are deleted.
+  number: Int,
+  shape: Shape,
+  center: Value,
+  // The full width at half of the height.
+  width: Value,
+  size: Value,
+  measure: Measure = :height,
+}
+
+pub fn Peak.new(number: Int, shape: Shape, center: F64, width: F64, height: F64) -> Peak {
+  Peak {
+    number,
+    shape,
+    center: Value { number: center },
+    width: Value { number: width },
+    size: Value { number: height },
+  }
+}
+
+pub fn Peak.height(self) -> F64 {
+  match @measure {
+    :height => @size.number
+    :area => @size.number / (@width.number * @shape.area())
+  }
+}
+
+// This is the whole area, including any part that's beyond the measurements.
+pub fn Peak.area(self) -> F64 {
+  match @measure {
+    :height => @size.number * @width.number * @shape.area()
+    :area => @size.number
+  }
+}
+
+pub fn Peak.at(self, x: F64) -> F64 { @height() * @shape.at((x - @center.number) / @width.number) }
+
+// A parabola, whose level and slope are those at x = pivot.
+pub data Baseline { pivot: F64, level: Value, slope: Value, bend: Value }
+
+// Most baselines are straight, so the bend starts out locked at 0.
+pub fn Baseline.straight(pivot: F64, level: F64, slope: F64) -> Baseline {
+  Baseline {
+    pivot,
+    level: Value { number: level },
+    slope: Value { number: slope },
+    bend: Value { number: 0.0, is_locked: true },
+  }
+}
+
+pub fn Baseline.at(self, x: F64) -> F64 {
+  offset = x - @pivot
+  @level.number + offset * (@slope.number + offset * @bend.number)
+}
+
+pub data Model { baseline: Baseline, peaks: List<Peak> = [] }
+
+pub fn Model.at(self, x: F64) -> F64 {
+  var total = @baseline.at(x)
+  for peak in @peaks { total += peak.at(x) }
+  total
+}
+
+pub fn Model.residual(self, point: Point) -> F64 { point.y - @at(point.x) }
+
+// The size of the largest measurement, or 1 if they're all 0. Residuals are divided by it before
+// they're squared, so that the units of y can't make the squares underflow.
+pub fn magnitude(points: [Point]) -> F64 {
+  var largest = 0.0
+  for point in points { largest = max(largest, point.y.abs()) }
+  if largest > 0.0 { largest } else { 1.0 }
+}
+
+// The root mean square of the residuals, which is what a fit makes smaller.
+pub fn Model.misfit(self, points: [Point]) -> F64 {
+  unit = magnitude(points)
+  var squares = 0.0
+  for point in points {
+    residual = @residual(point) / unit
+    squares += residual * residual
+  }
+
+  unit * (squares / F64(points.size)).sqrt()
+}
