@@ -9,13 +9,17 @@ const gaussian_reach = 8.0
 
 pub data Value { number: F64, is_locked: Bool = false }
 
+pub fn Value.unless_locked(self, number: F64) -> Value {
+  if @is_locked { self } else { Value { number } }
+}
+
 pub table Shape | title: Str {
   gaussian      | "Gaussian"
   lorentzian    | "Lorentzian"
 }
 
 // The value of a peak of height 1, at this many widths from its center.
-fn Shape.at(self, offset: F64) -> F64 {
+pub fn Shape.at(self, offset: F64) -> F64 {
   match self {
     :gaussian if offset.abs() > gaussian_reach => 0.0
     :gaussian => (-4.0 * ln_2 * offset * offset).exp()
@@ -23,8 +27,16 @@ fn Shape.at(self, offset: F64) -> F64 {
   }
 }
 
+// The derivative of `at`, given the `value` that it has at this offset.
+pub fn Shape.slope(self, offset: F64, value: F64) -> F64 {
+  match self {
+    :gaussian => -8.0 * ln_2 * offset * value
+    :lorentzian => -8.0 * offset * value * value
+  }
+}
+
 // The area of a peak whose height and width are 1.
-fn Shape.area(self) -> F64 {
+pub fn Shape.area(self) -> F64 {
   match self {
     :gaussian => (pi / (4.0 * ln_2)).sqrt()
     :lorentzian => pi / 2.0

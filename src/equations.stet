@@ -1,0 +1,130 @@
+// The least-squares equations for a small change to a model.
+//
+// A change has three numbers for the baseline, and then three for each peak. They have no units, so
+// that the same arithmetic suits any spectrum: a change of 1 moves a center by a width, multiplies
+// a width by e, or raises a height or the baseline by the magnitude of the measurements.
+import ./locks
+import ./matrix { Symmetric }
+import ./model { Baseline, Model, Peak }
+import ./spectrum { Point, Range }
+
+// The order of a peak's three numbers.
+pub type Slot = center | width | size
+
+// Where a peak's number is in a change.
+pub fn position(peak: Size, slot: Slot) -> Size { 3 + 3 * peak + Int(slot) }
+
+// A peak takes part in a fit if its upper half reaches into the range.
+pub fn takes_part(peak: Peak, range: Range) -> Bool {
+  half = peak.width.number / 2.0
+  peak.center.number + half >= range.low and peak.center.number - half <= range.high
+}
+
+// The positions of the values that a fit over this range may change.
+pub fn free_positions(start: Model, range: Range) -> List<Size> {
+  var free = List<Size>()
+  for index, value in [start.baseline.level, start.baseline.slope, start.baseline.bend] {
+    if not value.is_locked { free.push(index) }
+  }
+
+  for index, peak in start.peaks {
+    if not takes_part(peak, range) { continue }
+    if not peak.center.is_locked { free.push(position(index, :center)) }
+    if not peak.width.is_locked { free.push(position(index, :width)) }
+    if not peak.size.is_locked { free.push(position(index, :size)) }
+  }
+
+  free
+}
+
+pub data Units { x: F64, y: F64 }
+
+// What a change of 1 adds to the peak's height or area.
+pub fn Units.of_size(self, peak: Peak) -> F64 {
+  match peak.measure {
+    :height => @y
+    :area => @y * peak.width.number * peak.shape.area()
+  }
+}
+
+pub fn changed(start: Model, change: [F64], units: Units) -> Model {
+  claim locks.all_kept(start, result)
+
+  Model {
+    baseline: changed_baseline(start.baseline, change, units),
+    peaks: List.filled_by(
+      start.peaks.size,
+      index => changed_peak(start.peaks[index], index, change, units),
+    ),
+  }
+}
+
+fn changed_baseline(line: Baseline, change: [F64], units: Units) -> Baseline {
+  Baseline {
+    pivot: line.pivot,
+    level: line.level.unless_locked(line.level.number + change[0] * units.y),
+    slope: line.slope.unless_locked(line.slope.number + change[1] * units.y / units.x),
+    bend: line.bend.unless_locked(line.bend.number + change[2] * units.y / units.x / units.x),
+  }
+}
+
+fn changed_peak(peak: Peak, index: Size, change: [F64], units: Units) -> Peak {
+  shift = change[position(index, :center)] * peak.width.number
+  stretch = change[position(index, :width)].exp()
+  growth = change[position(index, :size)] * units.of_size(peak)
+  Peak {
+    ..peak,
+    center: peak.center.unless_locked(peak.center.number + shift),
+    width: peak.width.unless_locked(peak.width.number * stretch),
+    size: peak.size.unless_locked(peak.size.number + growth),
+  }
+}
+
+// Fills `slopes` with how fast the curve at x rises with each number of a change, in units of y.
+fn find_slopes(current: Model, x: F64, units: Units, edit slopes: [F64]) {
+  along = (x - current.baseline.pivot) / units.x
+  slopes[0] = 1.0
+  slopes[1] = along
+  slopes[2] = along * along
+  for index, peak in current.peaks {
+    offset = (x - peak.center.number) / peak.width.number
+    height = peak.height() / units.y
+    value = peak.shape.at(offset)
+    by_center = -height * peak.shape.slope(offset, value)
+
+    // A peak that keeps its area gets lower as it gets wider.
+    lowering = if peak.measure is :area { height * value } else { 0.0 }
+    slopes[position(index, :center)] = by_center
+    slopes[position(index, :width)] = by_center * offset - lowering
+    slopes[position(index, :size)] = value
+  }
+}
+
+// If the curve were linear in its values, the best change would solve matrix * change = pull. Both
+// have a row for each free position.
+pub data Equations {
+  matrix: Symmetric,
+  pull: List<F64>,
+  // The sum of the squared residuals, in units of y.
+  squares: F64,
+}
+
+pub fn Equations.new(current: Model, points: [Point], free: [Size], units: Units) -> Equations {
+  var matrix = Symmetric.zero(free.size), pull = List.filled(free.size, 0.0), squares = 0.0
+  var slopes = no_change(current), free_slopes = List.filled(free.size, 0.0)
+  for point in points {
+    residual = current.residual(point) / units.y
+    find_slopes(current, point.x, units, edit slopes)
+    for row, at in free {
+      free_slopes[row] = slopes[at]
+      pull[row] += slopes[at] * residual
+    }
+
+    matrix.add_products(free_slopes)
+    squares += residual * residual
+  }
+
+  Equations { matrix, pull, squares }
+}
+
+pub fn no_change(current: Model) -> List<F64> { List.filled(3 + 3 * current.peaks.size, 0.0) }

@@ -1,0 +1,43 @@
+import ./model { Measure, Shape, Value }
+
+const units = Units { x: 20.0, y: 7.0 }
+
+fn two_peaks(shape: Shape, measure: Measure) -> Model {
+  Model {
+    baseline: Baseline { ..Baseline.straight(4.0, 1.0, 0.2), bend: Value { number: 0.01 } },
+    peaks: [
+      Peak { ..Peak.new(1, shape, 3.0, 2.0, 5.0), measure },
+      Peak.new(2, :lorentzian, 9.0, 4.0, -2.0),
+    ],
+  }
+}
+
+test "each slope is what a small change does to the curve" {
+  start = two_peaks(each(Shape.all), each(Measure.all))
+  x = each(-30.0, 2.2, 3.0, 8.0)
+  var slopes = no_change(start)
+  find_slopes(start, x, units, edit slopes)
+  for at, slope in slopes {
+    var change = no_change(start)
+    change[at] = 1e-7
+    rise = changed(start, change, units).at(x) - start.at(x)
+    expect (rise / units.y / 1e-7).is_near(slope, 1e-5)
+  }
+}
+
+test "locked values, and peaks outside the range, aren't free" {
+  var start = two_peaks(:gaussian, :height)
+  start.baseline.slope.is_locked = true
+  start.peaks[0].width.is_locked = true
+  expect free_positions(start, Range { low: 0.0, high: 6.9 }) == [0, 2, 3, 5]
+  expect free_positions(start, Range { low: 0.0, high: 7.0 }) == [0, 2, 3, 5, 6, 7, 8]
+  expect free_positions(start, Range { low: 4.1, high: 20.0 }) == [0, 2, 6, 7, 8]
+}
+
+test "the equations for a straight line are the textbook's" {
+  flat = Model { baseline: Baseline.straight(0.0, 0.0, 0.0) }
+  points = [Point { x: 1.0, y: 2.0 }, Point { x: 3.0, y: 5.0 }]
+  found = Equations.new(flat, points, [0, 1], Units { x: 1.0, y: 1.0 })
+  expect (found.matrix.at(0, 0), found.matrix.at(0, 1), found.matrix.at(1, 1)) == (2.0, 4.0, 10.0)
+  expect found.pull == [7.0, 17.0] and found.squares == 29.0
+}

@@ -1,0 +1,31 @@
+// What it means to leave locked values alone. Only claims use these.
+import ./model { Baseline, Model, Peak, Value }
+
+// A locked value stays the same to the last bit, and stays locked.
+pub spec fn value_kept(before: Value, after: Value) -> Bool {
+  not before.is_locked or identical(before, after)
+}
+
+// The size is a height or an area, so a locked one also has to keep its meaning.
+pub spec fn peak_kept(before: Peak, after: Peak) -> Bool {
+  after.number == before.number
+    and value_kept(before.center, after.center)
+    and value_kept(before.width, after.width)
+    and value_kept(before.size, after.size)
+    and (not before.size.is_locked or after.measure == before.measure)
+}
+
+// A level or a slope means something else at another pivot.
+pub spec fn baseline_kept(before: Baseline, after: Baseline) -> Bool {
+  value_kept(before.level, after.level)
+    and value_kept(before.slope, after.slope)
+    and value_kept(before.bend, after.bend)
+    and (identical(before.pivot, after.pivot)
+      or not (before.level.is_locked or before.slope.is_locked))
+}
+
+pub spec fn all_kept(before: Model, after: Model) -> Bool {
+  baseline_kept(before.baseline, after.baseline)
+    and after.peaks.size == before.peaks.size
+    and every index in 0..before.peaks.size { peak_kept(before.peaks[index], after.peaks[index]) }
+}
