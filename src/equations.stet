@@ -128,3 +128,7 @@ pub fn Equations.new(current: Model, points: [Point], free: [Size], units: Units
 }
 
 pub fn no_change(current: Model) -> List<F64> { List.filled(3 + 3 * current.peaks.size, 0.0) }
+
+// A cell for the matrix's diagonal that's just enough larger to outweigh rounding, so that the
+// matrix can be factored even if two values do the same thing to the curve, or one does nothing.
+pub fn steadied(cell: F64) -> F64 { cell * (1.0 + 1e-11) + 1e-200 }

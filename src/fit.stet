@@ -1,0 +1,131 @@
+// Fits a model to the measurements in a range, a step at a time, by the Levenberg-Marquardt method.
+import ./equations { Equations, Units }
+import ./locks
+import ./model { Model }
+import ./spectrum { Point, Range, Spectrum }
+
+// The damping is 4 to the power of one of these. More of it makes a step shorter and safer.
+const least_damping = -20
+const most_damping = 15
+
+// A fit has settled when the best values are within this many standard errors of its own, or when
+// they'd move the curve by no more than this share of the measurements, which is mere rounding.
+const settled_distance = 0.01
+const rounding = 1e-12
+
+// A fit has stalled if this many steps together leave more than this share of the misfit.
+const patience = 50
+const slow_progress = 0.995
+
+pub type Refusal = nothing_free | too_few_points(points: Size, free: Size)
+
+pub type Ending =
+  | settled
+  // It isn't at the best values, but every step that was tried made it worse.
+  | stuck
+  // It isn't at the best values, and the steps have all but stopped helping.
+  | creeping
+
+pub type Fit {
+  pub readonly points: Frozen<List<Point>>,
+  pub readonly model: Model,
+  pub readonly misfit: F64,
+  pub readonly steps: Int = 0,
+  pub readonly free: List<Size>,
+  pub readonly units: Units,
+  damping: Int = 1,
+  // The misfit when `steps` was last a multiple of `patience`.
+  earlier_misfit: F64,
+}
+  claim identical(@misfit, @model.misfit(@points.value))
+
+pub fn Fit.new(measured: Spectrum, range: Range, take start: Model) -> Fit {
+  claim if succeeds {
+    identical(
+      result.points.value,
+      measured.points.filter(point => range.low <= point.x <= range.high),
+    )
+  }
+
+  claim if succeeds { identical(result.model, start) }
+
+  points = Frozen.of(measured.within(range))
+  free = equations.free_positions(start, range)
+  if free.is_empty() { fail Refusal.nothing_free }
+
+  // With none to spare, any model could be made to fit, and there'd be no telling the noise.
+  if points.size <= free.size { fail Refusal.too_few_points(points.size, free.size) }
+
+  misfit = start.misfit(points.value)
+  units = Units { x: range.length(), y: model.magnitude(points.value) }
+  Fit { points, model: start, misfit, free, units, earlier_misfit: misfit }
+}
+
+pub fn Fit.equations(self) -> Equations { Equations.new(@model, @points.value, @free, @units) }
+
+// The variance of one measurement, in units of y, as the residuals suggest it.
+pub fn Fit.noise_variance(self, current: Equations) -> F64 {
+  current.squares / F64(@points.size - @free.size)
+}
+
+// Takes one step and returns none, or else changes nothing and says why the fit is over.
+pub fn Fit.step(edit self) -> Ending? {
+  claim identical(@points, old @points)
+  claim locks.all_kept(old @model, @model)
+  claim if result is none {
+    @model.misfit(@points.value) < (old @model).misfit(@points.value)
+  } else {
+    identical(@model, old @model)
+  }
+
+  current = @equations()
+  if @has_settled(current) { return :settled }
+  if @steps > 0 and @steps % patience == 0 {
+    if @misfit > slow_progress * @earlier_misfit { return :creeping }
+    @earlier_misfit = @misfit
+  }
+
+  // Try ever shorter steps, and then the longer ones, which a long flat valley may need.
+  choices = most_damping - least_damping + 1
+  for attempt in 0..choices {
+    damping = least_damping + (@damping - least_damping + attempt) % choices
+    change = @propose(current, damping) else continue
+    candidate = equations.changed(@model, change, @units)
+    misfit = candidate.misfit(@points.value)
+    if misfit < @misfit {
+      @model = candidate
+      @misfit = misfit
+      @damping = max(damping - 1, least_damping)
+      @steps += 1
+      return none
+    }
+  }
+
+  :stuck
+}
+
+// This asks how much an undamped step could still gain. Asking how much the last step gained would
+// take a fit that's merely slow for one that has settled.
+fn Fit.has_settled(self, current: Equations) -> Bool {
+  factored = current.matrix.factor(equations.steadied) else return false
+  gain = factored.inverse_form(current.pull)
+  allowed = settled_distance * settled_distance * @noise_variance(current)
+    + rounding * rounding * F64(@points.size)
+  allowed.is_finite() and gain <= allowed
+}
+
+// Returns none if the change would take a peak further than the equations can foresee.
+fn Fit.propose(self, current: Equations, damping: Int) -> List<F64>? {
+  // A value that hardly affects the curve has a tiny cell, and would leap if that set its damping.
+  weight = F64(4.0).powi(damping)
+  factored = try current.matrix.factor(cell => cell + weight * max(cell, current.squares))
+
+  var change = equations.no_change(@model)
+  for row, amount in factored.solve(current.pull) { change[@free[row]] = amount }
+  for peak in 0..@model.peaks.size {
+    if change[equations.position(peak, :center)].abs() > 0.5 { return none }
+    if change[equations.position(peak, :width)].abs() > 0.5 { return none }
+  }
+
+  change
+}

@@ -1,0 +1,46 @@
+// Spectra whose true peaks are known, for the tests of several modules.
+import random
+import ./fit { Ending, Fit }
+import ./model { Baseline, Model, Peak }
+import ./spectrum { Point, Range, Spectrum }
+
+const sample_bytes: [u8] = embed "../sample/spectrum.txt"
+
+pub const lumpy_band = Range { low: 1330.0, high: 1660.0 }
+
+pub fn sample() -> Spectrum {
+  spectrum.parse(sample_bytes.utf8_lossy()) catch e { panic("the sample is damaged: {e}") }
+}
+
+// A poor guess at the three peaks of the sample's lumpy band.
+pub fn rough_band() -> Model {
+  Model {
+    baseline: Baseline.straight(1500.0, 5.0, 0.0),
+    peaks: [
+      Peak.new(1, :gaussian, 1428.0, 30.0, 40.0),
+      Peak.new(2, :gaussian, 1500.0, 60.0, 70.0),
+      Peak.new(3, :lorentzian, 1552.0, 20.0, 60.0),
+    ],
+  }
+}
+
+pub fn on_flat_baseline(peaks: [Peak]) -> Model {
+  Model { baseline: Baseline.straight(50.0, 1.0, 0.0), peaks: copy peaks }
+}
+
+// Measures the model at 201 positions from 0 to 100.
+pub fn measure(truth: Model, noise: F64, seed: u64 = 1) -> Spectrum {
+  var rng = random.new(seed), points = List<Point>()
+  for step in 0..=200 {
+    x = F64(step) / 2.0
+    points.push(Point { x, y: truth.at(x) + noise * rng.normal() })
+  }
+
+  Spectrum.new(points) catch e { panic("{e}") }
+}
+
+pub fn finish(edit running: Fit) -> Ending {
+  loop {
+    if running.step() is some(ending) { return ending }
+  }
+}
