@@ -1,8 +1,9 @@
 # Notes
 
 ## Open questions
-- The spec doesn't say when two peaks can't be told apart. Here it's when the measurements leave one
-  of them loose, and would pin it down if the other peaks were known.
+- The spec doesn't say when two peaks can't be told apart. Here it's when a peak's standard errors
+  pass 10% of its size and the other peaks are most of the cause, or pass 20% and it lies or started
+  within a width of another. Any other peak past 20% is said not to be pinned down.
 - The spec doesn't say what a fit does with peaks outside its range. Here they count toward the
   curve but aren't moved, so that one band can be fitted after another.
 

@@ -14,6 +14,11 @@ pub type Slot = center | width | size
 // Where a peak's number is in a change.
 pub fn position(peak: Size, slot: Slot) -> Size { 3 + 3 * peak + Int(slot) }
 
+// Which peak the number at this position belongs to, or none if it's the baseline's.
+pub fn peak_at(at: Size) -> Size? {
+  if at < 3 { none } else { at / 3 - 1 }
+}
+
 // A peak takes part in a fit if its upper half reaches into the range.
 pub fn takes_part(peak: Peak, range: Range) -> Bool {
   half = peak.width.number / 2.0

@@ -28,6 +28,7 @@ pub type Ending =
 
 pub type Fit {
   pub readonly points: Frozen<List<Point>>,
+  pub readonly start: Model,
   pub readonly model: Model,
   pub readonly misfit: F64,
   pub readonly steps: Int = 0,
@@ -38,6 +39,7 @@ pub type Fit {
   earlier_misfit: F64,
 }
   claim identical(@misfit, @model.misfit(@points.value))
+  claim locks.all_kept(@start, @model)
 
 pub fn Fit.new(measured: Spectrum, range: Range, take start: Model) -> Fit {
   claim if succeeds {
@@ -47,7 +49,9 @@ pub fn Fit.new(measured: Spectrum, range: Range, take start: Model) -> Fit {
     )
   }
 
-  claim if succeeds { identical(result.model, start) }
+  claim if succeeds {
+    identical(result.start, start) and identical(result.model, start)
+  }
 
   points = Frozen.of(measured.within(range))
   free = equations.free_positions(start, range)
@@ -58,7 +62,7 @@ pub fn Fit.new(measured: Spectrum, range: Range, take start: Model) -> Fit {
 
   misfit = start.misfit(points.value)
   units = Units { x: range.length(), y: model.magnitude(points.value) }
-  Fit { points, model: start, misfit, free, units, earlier_misfit: misfit }
+  Fit { points, start, model: start, misfit, free, units, earlier_misfit: misfit }
 }
 
 pub fn Fit.equations(self) -> Equations { Equations.new(@model, @points.value, @free, @units) }
@@ -70,7 +74,7 @@ pub fn Fit.noise_variance(self, current: Equations) -> F64 {
 
 // Takes one step and returns none, or else changes nothing and says why the fit is over.
 pub fn Fit.step(edit self) -> Ending? {
-  claim identical(@points, old @points)
+  claim identical(@points, old @points) and identical(@start, old @start)
   claim locks.all_kept(old @model, @model)
   claim if result is none {
     @model.misfit(@points.value) < (old @model).misfit(@points.value)

@@ -1,0 +1,189 @@
+// How well the measurements pin down each peak of a fit.
+import ./equations { Equations, Slot }
+import ./fit { Fit }
+import ./matrix { Factored, Symmetric }
+import ./model { Model, Peak }
+
+// A peak is loose if any of its standard errors is more than this share of its own size. A
+// third would be too lax, since a free peak seeks out the largest ripple in the noise.
+const loose_share = 0.2
+
+// The bar is lower for errors that come from overlap. Beyond it, they're often far too small, since
+// quite different pairs of peaks add up to nearly the same curve.
+const confused_share = 0.1
+
+// If the other values make a variance this many times larger, the matrix is singular but for
+// rounding. Even measurements with no noise can't settle that value.
+const singular_inflation = 1e9
+
+// Residuals under this share of the measurements are rounding, and say nothing of the noise.
+const least_noise = 1e-10
+
+// Standard errors, which assume that the noise is independent and the same everywhere. They're 0
+// for a value that's locked, and infinite for one that the measurements say nothing about.
+pub data Errors { center: F64, width: F64, height: F64, area: F64 }
+
+// These hold peaks' numbers.
+pub type Doubt = inseparable(Int, Int) | loose(Int)
+
+pub data Assessment {
+  // For each peak, or none for one that the fit couldn't change.
+  errors: List<Errors?>,
+  doubts: List<Doubt>,
+  has_pattern: Bool,
+}
+
+pub fn assess(fitted: Fit) -> Assessment {
+  current = fitted.equations()
+  together = Spread.new(fitted, current, _ => true)
+  peaks = fitted.model.peaks
+  errors: List<Errors?> = List.filled_by(peaks.size, index => {
+    if is_fitted(fitted, index) { together.errors(fitted, index) } else { none }
+  })
+
+  var doubts = List<Doubt>()
+  for index, of_peak in errors {
+    found = of_peak else continue
+    if doubt_about(fitted, current, index, found) is some(doubt) { doubts.push_unique(doubt) }
+  }
+
+  Assessment { errors, doubts, has_pattern: has_pattern(fitted) }
+}
+
+fn is_fitted(fitted: Fit, peak: Size) -> Bool {
+  fitted.free.any(at => equations.peak_at(at) == peak)
+}
+
+// The largest of a peak's errors, as a share of its own size.
+fn looseness(peak: Peak, errors: Errors) -> F64 {
+  shares = [
+    share(errors.center, peak.width.number),
+    share(errors.width, peak.width.number),
+    share(errors.height, peak.height()),
+    share(errors.area, peak.area()),
+  ]
+  if shares.any(each_share => each_share.is_nan()) { return F64.infinity() }
+  max(max(shares[0], shares[1]), max(shares[2], shares[3]))
+}
+
+fn share(error: F64, whole: F64) -> F64 {
+  if error == 0.0 { 0.0 } else { error / whole.abs() }
+}
+
+fn doubt_about(fitted: Fit, current: Equations, index: Size, errors: Errors) -> Doubt? {
+  peak = fitted.model.peaks[index]
+  together = looseness(peak, errors)
+  if together <= confused_share { return none }
+
+  // Other peaks are to blame if knowing them would halve the error.
+  alone = Spread.new(fitted, current, at => (equations.peak_at(at) else index) == index)
+  if together > 2.0 * looseness(peak, alone.errors(fitted, index)) {
+    if most_alike(fitted, fitted.model, index) is some(other) { return inseparable(peak, other) }
+  }
+
+  if together <= loose_share { return none }
+
+  // A fit may also give all of a pair to one peak. The other is then left as a ripple on its side,
+  // or wanders off from where the user put it.
+  other = host(fitted, fitted.model, index) else host(fitted, fitted.start, index)
+  if other is some(found) { inseparable(peak, found) } else { :loose(peak.number) }
+}
+
+fn inseparable(first: Peak, second: Peak) -> Doubt {
+  :inseparable(min(first.number, second.number), max(first.number, second.number))
+}
+
+// The peak that this one is most like, if its center is within a width of that one's.
+fn host(fitted: Fit, stage: Model, index: Size) -> Peak? {
+  other = try most_alike(fitted, stage, index)
+  distance = (stage.peaks[index].center.number - other.center.number).abs()
+  if distance < other.width.number { other } else { none }
+}
+
+fn most_alike(fitted: Fit, stage: Model, index: Size) -> Peak? {
+  var others = List<Peak>()
+  for other_index, other in stage.peaks {
+    if other_index != index and is_fitted(fitted, other_index) { others.push(other) }
+  }
+
+  others.min_by(other => unlikeness(stage.peaks[index], other))
+}
+
+// This is 0 for peaks of the same center and width. It grows as their curves overlap less.
+fn unlikeness(first: Peak, second: Peak) -> F64 {
+  (a, b) = (first.width.number, second.width.number)
+  distance = (first.center.number - second.center.number) / a.hypot(b)
+  distance * distance + ((a / b + b / a) / 2.0).ln() / 5.0
+}
+
+// Whether neighboring residuals agree more than noise would, by three standard deviations.
+fn has_pattern(fitted: Fit) -> Bool {
+  if fitted.misfit <= least_noise * fitted.units.y { return false }
+  var agreement = 0.0, previous = 0.0
+  for point in fitted.points.value {
+    residual = fitted.model.residual(point) / fitted.misfit
+    agreement += residual * previous
+    previous = residual
+  }
+
+  agreement > 3.0 * F64(fitted.points.size).sqrt()
+}
+
+// How far some of the free values could move together without spoiling the fit, while the rest are
+// held still.
+type Spread { positions: List<Size>, matrix: Symmetric, factored: Factored?, noise: F64 }
+
+fn Spread.new(fitted: Fit, current: Equations, may_move: fn(Size) -> Bool) -> Spread {
+  var rows = List<Size>()
+  for row, at in fitted.free {
+    if may_move(at) { rows.push(row) }
+  }
+
+  matrix = current.matrix.only(rows)
+  Spread {
+    positions: rows.map(row => fitted.free[row]),
+    factored: matrix.factor(equations.steadied),
+    matrix,
+    noise: max(fitted.noise_variance(current).sqrt(), least_noise),
+  }
+}
+
+fn Spread.errors(self, fitted: Fit, index: Size) -> Errors {
+  peak = fitted.model.peaks[index]
+  width = peak.width.number
+  unit = fitted.units.y
+
+  // Whichever of the height and the area isn't stored depends on the width too.
+  relative_height = peak.height() / unit
+  (height_by_width, area_by_width) = match peak.measure {
+    :height => (0.0, relative_height)
+    :area => (-relative_height, 0.0)
+  }
+
+  Errors {
+    center: width * @error(index, [(:center, 1.0)]),
+    width: width * @error(index, [(:width, 1.0)]),
+    height: unit * @error(index, [(:size, 1.0), (:width, height_by_width)]),
+    area: unit * width * peak.shape.area() * @error(index, [(:size, 1.0), (:width, area_by_width)]),
+  }
+}
+
+// The standard error of a weighted sum of one peak's numbers in a change.
+fn Spread.error(self, peak: Size, weights: [(Slot, F64)]) -> F64 {
+  factored = @factored else return F64.infinity()
+  var direction = List.filled(@positions.size, 0.0), variance_alone = 0.0
+  for (slot, weight) in weights {
+    row = @positions.find(equations.position(peak, slot)) else continue
+    if weight == 0.0 { continue }
+    if @matrix.at(row, row) == 0.0 { return F64.infinity() }
+    direction[row] = weight
+    variance_alone += weight * weight / @matrix.at(row, row)
+  }
+
+  variance = factored.inverse_form(direction)
+  if variance > singular_inflation * variance_alone {
+    F64.infinity()
+  } else {
+    @noise * variance.sqrt()
+  }
+}

@@ -1,0 +1,112 @@
+import ./helpers { finish, lumpy_band, measure, on_flat_baseline, rough_band, sample }
+import ./model { Baseline, Measure, Shape, Value }
+import ./spectrum { Range, Spectrum }
+
+fn fitted_to(measured: Spectrum, start: Model, range: Range? = none) -> Fit {
+  var running = Fit.new(measured, range else measured.extent, start) catch _ { panic("refused") }
+  _ = finish(edit running)
+  running
+}
+
+fn gaussian(number: Int, center: F64, width: F64, height: F64) -> Peak {
+  Peak.new(number, :gaussian, center, width, height)
+}
+
+test "the sample's lumpy band leaves no doubt" {
+  found = assess(fitted_to(sample(), rough_band(), lumpy_band))
+  expect found.doubts.is_empty() and not found.has_pattern
+}
+
+test "the sample's close pair can't be told apart, until what's known of them is locked" {
+  range = Range { low: 1680.0, high: 1850.0 }
+  var start = Model {
+    baseline: Baseline.straight(1765.0, 14.0, 0.0),
+    peaks: [gaussian(5, 1760.0, 36.0, 10.0), gaussian(6, 1766.0, 36.0, 30.0)],
+  }
+
+  expect assess(fitted_to(sample(), start, range)).doubts == [:inseparable(5, 6)]
+
+  for edit peak in start.peaks { (peak.center.is_locked, peak.width.is_locked) = (true, true) }
+  known = fitted_to(sample(), start, range)
+  expect assess(known).doubts.is_empty() and known.model.peaks[0].height().is_near(25.0, 2.0)
+}
+
+test "identical peaks can't be told apart, even with no noise, and a third isn't blamed" {
+  truth = on_flat_baseline([
+    gaussian(1, 20.0, 5.0, 4.0),
+    gaussian(2, 60.0, 10.0, 4.0),
+    gaussian(3, 60.0, 10.0, 4.0),
+  ])
+  expect assess(fitted_to(measure(truth, 0.0), truth)).doubts == [:inseparable(2, 3)]
+}
+
+test "a narrow peak can be told from a broad one at the same center" {
+  truth = on_flat_baseline([gaussian(1, 50.0, 30.0, 4.0), gaussian(2, 50.0, 4.0, 4.0)])
+  expect assess(fitted_to(measure(truth, 0.1), truth)).doubts.is_empty()
+}
+
+test "a peak where there's nothing is loose" {
+  measured = measure(on_flat_baseline([gaussian(1, 20.0, 5.0, 4.0)]), each(0.0, 0.1))
+  start = on_flat_baseline([gaussian(1, 20.0, 5.0, 4.0), gaussian(2, 70.0, 8.0, each(0.0, 1.0))])
+  expect assess(fitted_to(measured, start)).doubts == [:loose(2)]
+}
+
+test "a missing peak leaves a pattern" {
+  truth = on_flat_baseline([gaussian(1, 40.0, 10.0, 8.0), gaussian(2, 52.0, 8.0, 1.0)])
+  expect assess(fitted_to(measure(truth, 0.1), on_flat_baseline(truth.peaks[..1]))).has_pattern
+  expect not assess(fitted_to(measure(truth, each(0.0, 0.1)), truth)).has_pattern
+}
+
+test "a locked value has no error, and a peak that wasn't fitted has none at all" {
+  var truth = on_flat_baseline([gaussian(1, 20.0, 5.0, 4.0), gaussian(2, 90.0, 5.0, 4.0)])
+  truth.peaks[0].size = Value { number: truth.peaks[0].area(), is_locked: true }
+  truth.peaks[0].measure = :area
+  found = assess(fitted_to(measure(truth, 0.1), truth, Range { low: 0.0, high: 50.0 }))
+  expect found.errors is [some(first), none] and first.area == 0.0 and first.height > 0.0
+}
+
+test "the standard errors are how much the results scatter when the measurement is repeated" {
+  first = Peak { ..Peak.new(1, each(Shape.all), 40.0, 10.0, 30.0), measure: each(Measure.all) }
+  truth = on_flat_baseline([first, gaussian(2, 55.0, 12.0, 5.0)])
+  var squares = [0.0; 4]
+  for seed in 0..300 {
+    running = fitted_to(measure(truth, 0.05, u64(seed)), truth)
+    errors = assess(running).errors[0] else panic("it was fitted")
+    peak = running.model.peaks[0]
+    squares[0] += ((peak.center.number - 40.0) / errors.center).powi(2)
+    squares[1] += ((peak.width.number - 10.0) / errors.width).powi(2)
+    squares[2] += ((peak.height() - first.height()) / errors.height).powi(2)
+    squares[3] += ((peak.area() - first.area()) / errors.area).powi(2)
+  }
+
+  for total in squares { expect (total / 300.0).sqrt().is_near(1.0, 0.12) }
+}
+
+// The harm to rule out is a confident answer that's far from the truth.
+test "however close two peaks are, a result that's given without doubt is near the truth" {
+  var confident = 0, doubted = 0
+  for gap in 0..=12 {
+    truth =
+      on_flat_baseline([gaussian(1, 45.0, 12.0, 6.0), gaussian(2, 45.0 + F64(gap), 12.0, 4.0)])
+    start = on_flat_baseline([gaussian(1, 42.0, 10.0, 5.0), gaussian(2, 54.0, 10.0, 5.0)])
+
+    // The last five misled laxer rules.
+    for seed in List.filled_by(20, seed => seed) + [29, 252, 295, 342, 345] {
+      measured = measure(truth, 0.1, u64(100 * gap + seed))
+      var running = Fit.new(measured, measured.extent, start)
+      ending = finish(edit running)
+      found = assess(running)
+      if ending != :settled or not found.doubts.is_empty() {
+        doubted += 1
+        expect gap < 11
+        continue
+      }
+
+      confident += 1
+      errors = found.errors[0] else panic("it was fitted")
+      expect running.model.peaks[0].area().is_near(truth.peaks[0].area(), 5.0 * errors.area)
+    }
+  }
+
+  expect confident > 50 and doubted > 50
+}
