@@ -1,8 +1,26 @@
 // What the screen shows.
 import extra/term_ui as ui
+import extra/tui { Style }
 import ./app { App }
+import ./keys
+import ./numbers
+import ./plot
 
+// This runs again after every key or timer, so the state may change only inside a handler.
 pub fn show(edit state: App) {
-  ui.label("{state.name}  {state.spectrum.points.size.with_noun("point", "points")}")
-  if ui.is_pressed(:char('q')) { ui.quit() }
+  ui.with_size((columns, _) => {
+    keys.handle(edit state, 1.0 / F64(max(columns - plot.usual_margin, 1)))
+    heading(state)
+    ui.canvas((edit frame) => plot.draw(edit frame, state.spectrum.value, state.window))
+  })
+}
+
+fn heading(state: App) {
+  resolution = state.window.view.length() / 500.0
+  ui.row(gap: 2, () => {
+    ui.label(state.name, style: Style { bold: true })
+    ui.label(state.spectrum.points.size.with_noun("point", "points"))
+    ui.spacer()
+    ui.label("x {numbers.rounded(state.window.cursor, resolution)}")
+  })
 }
