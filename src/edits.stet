@@ -1,0 +1,127 @@
+// Changes that the user makes to a model by hand.
+import ./locks
+import ./model { Baseline, Model, Peak, Value }
+import ./spectrum { largest_number }
+
+pub type Term = level | slope | bend
+pub type Quantity = center | width | height | area
+
+// One value of a model. A peak is given by its index.
+pub type Target = baseline(Term) | peak(Size, Quantity)
+
+pub table Refusal | message: Str {
+  locked          | "That value is locked."
+  other_locked    | "The height and the area go together, and one of them is locked."
+  both_locked     | "Only one of the height and the area can be locked. Lock the width to hold both."
+  not_positive    | "A width has to be more than 0."
+  too_large       | "A value can't be beyond 1e100."
+}
+
+pub fn value_of(current: Model, target: Target) -> Value {
+  match target {
+    :baseline(:level) => current.baseline.level
+    :baseline(:slope) => current.baseline.slope
+    :baseline(:bend) => current.baseline.bend
+    :peak(index, quantity) => quantity_of(current.peaks[index], quantity)
+  }
+}
+
+fn quantity_of(peak: Peak, quantity: Quantity) -> Value {
+  match quantity {
+    :center => peak.center
+    :width => peak.width
+    :height => Value {
+      number: peak.height(),
+      is_locked: peak.size.is_locked and peak.measure is :height,
+    }
+    :area => Value { number: peak.area(), is_locked: peak.size.is_locked and peak.measure is :area }
+  }
+}
+
+pub fn with_number(current: Model, target: Target, number: F64) -> Model {
+  claim if succeeds { locks.all_kept(current, result) }
+
+  if value_of(current, target).is_locked { fail Refusal.locked }
+  if not (number.abs() <= largest_number) { fail Refusal.too_large }
+  if target is :peak(_, :width) and number <= 0.0 { fail Refusal.not_positive }
+  with_value(current, target, Value { number }, :other_locked)
+}
+
+pub fn with_lock_toggled(current: Model, target: Target) -> Model {
+  value = value_of(current, target)
+  with_value(current, target, Value { ..value, is_locked: not value.is_locked }, :both_locked)
+}
+
+// Fails with `conflict` if the target is a height whose area is locked, or the other way round.
+fn with_value(current: Model, target: Target, value: Value, conflict: Refusal) -> Model {
+  var next = current
+  match target {
+    :baseline(:level) => next.baseline.level = value
+    :baseline(:slope) => next.baseline.slope = value
+    :baseline(:bend) => next.baseline.bend = value
+    :peak(index, :center) => next.peaks[index].center = value
+    :peak(index, :width) => next.peaks[index].width = value
+    :peak(index, quantity) => {
+      peak = current.peaks[index]
+      if peak.size.is_locked and not quantity_of(peak, quantity).is_locked { fail conflict }
+      next.peaks[index] = resized(Peak {
+        ..peak,
+        size: value,
+        measure: if quantity is :area { :area } else { :height },
+      })
+    }
+  }
+
+  next
+}
+
+// An area is stored only while it's locked. Otherwise, widening a peak should keep its height.
+fn resized(peak: Peak) -> Peak {
+  if peak.size.is_locked { return peak }
+  Peak { ..peak, size: Value { number: peak.height() }, measure: :height }
+}
+
+pub fn with_other_shape(current: Model, index: Size) -> Model {
+  claim locks.all_kept(current, result)
+
+  var next = current
+  next.peaks[index].shape = match current.peaks[index].shape {
+    :gaussian => :lorentzian
+    :lorentzian => :gaussian
+  }
+
+  next
+}
+
+// The same curve, described at another pivot, unless that would disturb a locked value.
+pub fn repivoted(line: Baseline, pivot: F64) -> Baseline {
+  claim locks.baseline_kept(line, result)
+
+  if line.level.is_locked or line.slope.is_locked { return line }
+  slope = line.slope.number + 2.0 * line.bend.number * (pivot - line.pivot)
+  Baseline {
+    ..line,
+    pivot,
+    level: Value { number: line.at(pivot) },
+    slope: Value { number: slope },
+  }
+}
+
+// Returns the target's number after `steps` nudges up. A nudge should be easy to see, so it goes by
+// the `width` and the `height` of what's on the screen.
+pub fn nudged(current: Model, target: Target, steps: F64, width: F64, height: F64) -> F64 {
+  number = value_of(current, target).number
+  rise = steps * height / 50.0
+  reach = width / 2.0
+  match target {
+    :baseline(:level) | :peak(_, :height) => number + rise
+    :baseline(:slope) => number + rise / reach
+    :baseline(:bend) => number + rise / reach / reach
+    :peak(index, :center) => number + steps * current.peaks[index].width.number / 10.0
+    :peak(_, :width) => number * F64(1.1).pow(steps)
+    :peak(index, :area) => {
+      peak = current.peaks[index]
+      number + rise * peak.width.number * peak.shape.area()
+    }
+  }
+}

@@ -1,0 +1,48 @@
+import ./helpers { on_flat_baseline }
+
+const one_peak = on_flat_baseline([Peak.new(1, :gaussian, 40.0, 10.0, 8.0)])
+
+fn targets() -> List<Target> {
+  Term.all.map(term => Target.baseline(term))
+    + Quantity.all.map(quantity => Target.peak(0, quantity))
+}
+
+test "any value can be set, locked and unlocked" {
+  target = targets()[each(0..7)]
+  free = if target is :baseline(:bend) { with_lock_toggled(one_peak, target) } else { one_peak }
+  set = with_number(free, target, 3.0)
+  expect value_of(set, target).number.is_near(3.0, 1e-12)
+
+  locked = with_lock_toggled(set, target)
+  expect value_of(locked, target) == Value { ..value_of(set, target), is_locked: true }
+  expect with_number(locked, target, 4.0) fails :locked
+  expect not value_of(with_lock_toggled(locked, target), target).is_locked
+  expect nudged(free, target, -1.0, 100.0, 10.0) < value_of(free, target).number
+}
+
+test "widening a peak keeps its height, or its area if that's locked" {
+  sized = with_number(one_peak, :peak(0, :area), 50.0)
+  expect with_number(sized, :peak(0, :width), 20.0).peaks[0].height() == sized.peaks[0].height()
+
+  locked = with_lock_toggled(one_peak, :peak(0, :area))
+  wider = with_number(locked, :peak(0, :width), 20.0).peaks[0]
+  expect wider.area() == one_peak.peaks[0].area() and wider.height().is_near(4.0, 1e-12)
+  expect with_other_shape(locked, 0).peaks[0].area() == one_peak.peaks[0].area()
+}
+
+test "a locked height or area can't be changed by way of the other" {
+  (first, second) = each((Quantity.height, Quantity.area), (Quantity.area, Quantity.height))
+  locked = with_lock_toggled(one_peak, :peak(0, first))
+  expect with_number(locked, :peak(0, second), 1.0) fails :other_locked
+  expect with_lock_toggled(locked, :peak(0, second)) fails :both_locked
+}
+
+expect with_number(one_peak, :peak(0, :width), 0.0) fails :not_positive
+expect with_number(one_peak, :peak(0, :center), -1e101) fails :too_large
+
+test "moving the pivot keeps the curve" {
+  line = Baseline { ..Baseline.straight(10.0, 1.0, 0.5), bend: Value { number: 0.25 } }
+  moved = repivoted(line, 30.0)
+  x = each(0.0, 7.0, 50.0)
+  expect moved.pivot == 30.0 and moved.at(x) == line.at(x)
+}
