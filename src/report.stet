@@ -1,0 +1,92 @@
+// What the user is told when a fit is over.
+import ./fit { Ending, Fit }
+import ./model { Model }
+import ./spectrum { Range }
+import ./uncertainty { Assessment, Doubt, Errors }
+
+pub type Verdict = settled | inseparable | undetermined | stalled | stopped
+
+// `ending` is none if the user stopped the fit.
+fn verdict(ending: Ending?, doubts: [Doubt]) -> Verdict {
+  claim (result is :settled) == (ending == :settled and doubts.is_empty())
+  claim (result is :stalled) == (ending == :stuck or ending == :creeping)
+  claim (result is :inseparable)
+    == (ending == :settled and doubts.any(doubt => doubt is :inseparable(_, _)))
+
+  match ending else return :stopped {
+    :stuck | :creeping => :stalled
+    :settled if doubts.is_empty() => :settled
+    :settled if doubts.any(doubt => doubt is :inseparable(_, _)) => :inseparable
+    :settled => :undetermined
+  }
+}
+
+pub type Report {
+  // What it's a report on.
+  pub readonly model: Model,
+  pub readonly range: Range,
+  steps: Int,
+  ending: Ending?,
+  found: Assessment,
+}
+
+pub fn Report.new(fitted: Fit, range: Range, ending: Ending?) -> Report {
+  claim identical(result.model, fitted.model) and identical(result.range, range)
+
+  // Halfway through a fit, the residuals say little about the noise.
+  found = if ending is none {
+    Assessment { errors: [], doubts: [], has_pattern: false }
+  } else {
+    uncertainty.assess(fitted)
+  }
+
+  Report { model: fitted.model, range, steps: fitted.steps, ending, found }
+}
+
+pub fn Report.verdict(self) -> Verdict { verdict(@ending, @found.doubts) }
+
+// Whether there's nothing at all to warn of.
+pub fn Report.is_clean(self) -> Bool { @verdict() is :settled and not @found.has_pattern }
+
+// Standard errors mean something only at the best values, and for a peak that isn't in doubt.
+pub fn Report.errors(self, peak: Size) -> Errors? {
+  number = @model.peaks[peak].number
+  is_doubted = @found.doubts.any(doubt => match doubt {
+    :inseparable(first, second) => first == number or second == number
+    :loose(only) => only == number
+  })
+
+  if @ending == :settled and not is_doubted { @found.errors[peak] } else { none }
+}
+
+pub fn Report.message(self) -> Text {
+  steps = @steps.with_noun("step", "steps")
+  var sentences: List<Text> = match @verdict() {
+    :settled => ["Settled after {steps}."]
+    :stopped => ["Stopped after {steps}, so these may not be the best values."]
+    :stalled if @ending == :stuck => [
+      "Stalled after {steps}: no step helps, yet it hasn't settled.",
+    ]
+    :stalled => ["Stalled after {steps}: it's barely improving, and hasn't settled."]
+    :inseparable | :undetermined => []
+  }
+
+  var loose = List<Text>()
+  for doubt in @found.doubts {
+    match doubt {
+      :inseparable(first, second) => sentences.push("Can't tell peaks {first} and {second} apart.")
+      :loose(number) => loose.push("{number}")
+    }
+  }
+
+  if not loose.is_empty() {
+    sentences.push("The data don't pin down peak {loose.join(" or ")}.")
+  }
+
+  if not @found.doubts.is_empty() { sentences.push("Lock a known value, or delete a peak.") }
+  if @found.has_pattern {
+    sentences.push("The residuals aren't just noise, so a peak may be missing or the wrong shape.")
+  }
+
+  sentences.join(" ")
+}
