@@ -1,0 +1,120 @@
+// The user's work: the model, its range, the fit that's running and the history to undo.
+//
+// Nothing here knows what's on the screen, so the zoom can't affect a fit.
+import ./edits
+import ./fit { Ending, Fit }
+import ./guess
+import ./locks
+import ./model { Model }
+import ./report { Report }
+import ./spectrum { Range, Spectrum }
+
+// All that an undo brings back.
+pub type Draft {
+  pub readonly model: Model,
+  pub readonly range: Range,
+  pub readonly report: Report? = none,
+}
+  // A verdict never outlives the values that it was about.
+  claim if @report is some(found) {
+    identical(found.model, @model) and identical(found.range, @range)
+  }
+
+pub type Work {
+  // The state is copied for each event, so whatever is large is shared.
+  pub readonly spectrum: Frozen<Spectrum>,
+  pub readonly draft: Draft,
+  pub readonly running: Fit? = none,
+  pub readonly history: List<Frozen<Draft>> = [],
+}
+  // A running fit works on the model that's shown, and on just the measurements in the range.
+  claim if @running is some(current) {
+    identical(current.model, @draft.model)
+      and identical(
+        current.points.value,
+        @spectrum.points.filter(point => @draft.range.low <= point.x <= @draft.range.high),
+      )
+  }
+
+pub fn Work.new(take measured: Spectrum) -> Work {
+  range = measured.extent
+  start = Model { baseline: guess.baseline(measured.points, range.middle()) }
+  Work { spectrum: Frozen.of(measured), draft: Draft { model: start, range } }
+}
+
+// Stops any fit, and replaces the model. If that changes nothing, the verdict stands.
+pub fn Work.set_model(edit self, take next: Model) {
+  @stop_fit()
+  if next != @draft.model { @begin(Draft { model: next, range: @draft.range }) }
+}
+
+pub fn Work.set_range(edit self, range: Range) {
+  claim locks.all_kept(old @draft.model, @draft.model)
+
+  @stop_fit()
+  if range == @draft.range { return }
+  baseline = edits.repivoted(@draft.model.baseline, range.middle())
+  @begin(Draft { model: Model { ..@draft.model, baseline }, range })
+}
+
+fn Work.begin(edit self, take next: Draft) {
+  @running = none
+  @history.push(Frozen.of(replace(edit @draft, next)))
+}
+
+// However many steps a fit takes, it's one change to undo.
+pub fn Work.start_fit(edit self) {
+  claim identical(@draft.model, old @draft.model)
+  claim if succeeds {
+    @running is not none and @history.size == (old @history).size + 1
+  }
+
+  claim if succeeds { identical(@history[@history.size - 1].value, old @draft) }
+
+  started = Fit.new(@spectrum.value, @draft.range, @draft.model)
+  @begin(Draft { model: @draft.model, range: @draft.range })
+  @running = started
+}
+
+// Takes one step of the fit, if one is running.
+pub fn Work.advance(edit self) {
+  claim identical(@history, old @history) and identical(@draft.range, old @draft.range)
+  claim locks.all_kept(old @draft.model, @draft.model)
+  claim identical(@draft.model, old @draft.model)
+    or @draft.model.misfit(@spectrum.within(@draft.range))
+      < (old @draft.model).misfit(@spectrum.within(@draft.range))
+
+  var current = @running.take() else return
+  if current.step() is some(ending) {
+    @draft = concluded(current, @draft.range, ending)
+  } else {
+    @draft = Draft { model: current.model, range: @draft.range }
+    @running = current
+  }
+}
+
+pub fn Work.stop_fit(edit self) {
+  claim @running is none and identical(@history, old @history)
+  claim identical(@draft.model, old @draft.model) and identical(@draft.range, old @draft.range)
+
+  if @running.take() is some(current) { @draft = concluded(current, @draft.range, none) }
+}
+
+fn concluded(fitted: Fit, range: Range, ending: Ending?) -> Draft {
+  Draft { model: fitted.model, range, report: Report.new(fitted, range, ending) }
+}
+
+// Returns false if there's nothing to undo.
+pub fn Work.undo(edit self) -> Bool {
+  claim result == not (old @history).is_empty()
+  claim if result {
+    @running is none
+      and identical(@draft, (old @history)[@history.size].value)
+      and identical(@history, (old @history)[..(old @history).size - 1])
+  }
+
+  earlier = @history.pop() else return false
+  @running = none
+  @draft = earlier.into_owned()
+  true
+}
