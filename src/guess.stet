@@ -51,7 +51,7 @@ pub fn peak(measured: Spectrum, current: Model, shape: Shape, spot: Range, wides
     min(2.0 * half_width(points, current, top), widest)
   }
 
-  Peak.new(unused_number(current), shape, points[top].x, width, height)
+  Peak.new(unused_number(current), shape, points[top].x.clamp(spot.low, spot.high), width, height)
 }
 
 // How far it is to the nearest point whose residual is under half of the top's, or else infinity.

@@ -6,7 +6,14 @@ fn is_typed(key: Char) -> Bool { ui.is_pressed(:char(key)) }
 
 // `column` is the share of the view that one column of the plot takes up.
 pub fn handle(edit state: App, column: F64) {
+  ui.intercept_keys(_ => {
+    state.notice.clear()
+    false
+  })
+
   look_around(edit state, column)
+  rough_in(edit state, column)
+  if is_typed('u') { state.undo() }
   if is_typed('q') { ui.quit() }
 }
 
@@ -19,5 +26,14 @@ fn look_around(edit state: App, column: F64) {
   if is_typed('>') { state.window.pan(0.25) }
   if is_typed('+') or is_typed('=') { state.window.zoom(0.5) }
   if is_typed('-') { state.window.zoom(2.0) }
-  if is_typed('0') { state.window.show(state.spectrum.extent) }
+  if is_typed('0') { state.window.show(state.work.spectrum.extent) }
+  if is_typed('z') { state.window.show(state.work.draft.range) }
+}
+
+fn rough_in(edit state: App, column: F64) {
+  if is_typed('g') { state.add_peak(:gaussian, column) }
+  if is_typed('l') { state.add_peak(:lorentzian, column) }
+  if is_typed('[') { state.start_range() }
+  if is_typed(']') { state.end_range() }
+  if is_typed('r') { state.work.set_range(state.window.view) }
 }
