@@ -1,6 +1,8 @@
 // The state of the interface, and what the user can do to it. There are no ports here.
+import ./edits { Quantity, Target, Term }
 import ./guess
 import ./model { Shape }
+import ./plot
 import ./spectrum { Range, Spectrum }
 import ./viewport { Viewport }
 import ./work { Work }
@@ -12,6 +14,9 @@ pub data App {
   name: Text,
   work: Work,
   window: Viewport,
+  selected: Target = :baseline(:level),
+  // The number that's being typed for the selected value.
+  typed: Text? = none,
   // What to tell the user about the last key.
   notice: Text = "",
 }
@@ -28,7 +33,95 @@ pub fn App.add_peak(edit self, shape: Shape, column: F64) {
   spot = Range { low: @window.cursor - half, high: @window.cursor + half }
   var next = @work.draft.model
   next.peaks.push(guess.peak(@work.spectrum.value, next, shape, spot, widest_new_peak * length))
+  @selected = :peak(next.peaks.size - 1, :center)
   @work.set_model(next)
+}
+
+pub fn App.delete_peak(edit self) {
+  index = @selected_peak() else return
+  var next = @work.draft.model
+  _ = next.peaks.remove(index)
+  @work.set_model(next)
+  @keep_selection_in_table()
+}
+
+pub fn App.switch_shape(edit self) {
+  index = @selected_peak() else return
+  @work.set_model(edits.with_other_shape(@work.draft.model, index))
+}
+
+// If it returns none, it has told the user why.
+fn App.selected_peak(edit self) -> Size? {
+  if @selected is :peak(index, _) { return index }
+  @notice = "Select a peak with Tab first."
+  none
+}
+
+// Goes round the table, in which the baseline comes before the first peak.
+pub fn App.select_row(edit self, by: Int) {
+  (row, quantity) = if @selected is :peak(index, same) {
+    (index + 1, same)
+  } else {
+    (0, Quantity.center)
+  }
+
+  next = (row + by).floor_mod(@work.draft.model.peaks.size + 1)
+  @selected = if next == 0 { :baseline(:level) } else { :peak(next - 1, quantity) }
+}
+
+pub fn App.select_value(edit self, by: Int) {
+  @selected = match @selected {
+    :baseline(term) => :baseline(Term.all[(Int(term) + by).floor_mod(Term.all.size)])
+    :peak(index, quantity) =>
+      :peak(index, Quantity.all[(Int(quantity) + by).floor_mod(Quantity.all.size)])
+  }
+}
+
+fn App.keep_selection_in_table(edit self) {
+  count = @work.draft.model.peaks.size
+  if @selected is :peak(index, quantity) and index >= count {
+    @selected = if count == 0 { :baseline(:level) } else { :peak(count - 1, quantity) }
+  }
+}
+
+fn App.set_selected(edit self, number: F64) {
+  next = edits.with_number(@work.draft.model, @selected, number) catch refusal {
+    @notice = refusal.message
+    return
+  }
+
+  @work.set_model(next)
+}
+
+pub fn App.nudge(edit self, steps: F64) {
+  height = plot.visible_heights(@work.spectrum.value, @window.view).length()
+  @set_selected(edits.nudged(@work.draft.model, @selected, steps, @window.view.length(), height))
+}
+
+pub fn App.enter_typed(edit self) {
+  text = @typed.take() else return
+  if text.trim().to_float() is some(number) {
+    @set_selected(number)
+  } else {
+    @notice = "That isn't a number."
+  }
+}
+
+pub fn App.toggle_lock(edit self) {
+  next = edits.with_lock_toggled(@work.draft.model, @selected) catch refusal {
+    @notice = refusal.message
+    return
+  }
+
+  @work.set_model(next)
+}
+
+// Raises or lowers the baseline to pass through the measurement at the cursor.
+pub fn App.baseline_to_cursor(edit self) {
+  point = @work.spectrum.points[guess.nearest(@work.spectrum.value, @window.cursor)]
+  line = @work.draft.model.baseline
+  @selected = :baseline(:level)
+  @set_selected(line.level.number + point.y - line.at(point.x))
 }
 
 pub fn App.start_range(edit self) {
@@ -54,4 +147,5 @@ fn App.choose_range(edit self, low: F64, high: F64) {
 
 pub fn App.undo(edit self) {
   if not @work.undo() { @notice = "Nothing to undo." }
+  @keep_selection_in_table()
 }

@@ -13,6 +13,7 @@ pub fn handle(edit state: App, column: F64) {
 
   look_around(edit state, column)
   rough_in(edit state, column)
+  adjust(edit state)
   if is_typed('u') { state.undo() }
   if is_typed('q') { ui.quit() }
 }
@@ -36,4 +37,18 @@ fn rough_in(edit state: App, column: F64) {
   if is_typed('[') { state.start_range() }
   if is_typed(']') { state.end_range() }
   if is_typed('r') { state.work.set_range(state.window.view) }
+}
+
+fn adjust(edit state: App) {
+  if ui.is_pressed(:tab) { state.select_row(1) }
+  if ui.is_pressed(:tab, mods: :shift) { state.select_row(-1) }
+  if is_typed('v') { state.select_value(1) }
+  if is_typed('V') { state.select_value(-1) }
+  if ui.is_pressed(:up) { state.nudge(1.0) }
+  if ui.is_pressed(:down) { state.nudge(-1.0) }
+  if ui.is_pressed(:enter) { state.typed = "" }
+  if is_typed('k') { state.toggle_lock() }
+  if is_typed('t') { state.switch_shape() }
+  if is_typed('x') { state.delete_peak() }
+  if is_typed('b') { state.baseline_to_cursor() }
 }

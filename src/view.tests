@@ -4,6 +4,10 @@ import ./helpers { sample }
 import ./spectrum { Point, Range, Spectrum }
 
 const left = "\x1b[D"
+const up = "\x1b[A"
+const down = "\x1b[B"
+const back_tab = "\x1b[Z"
+const escape = "\x1b"
 const right = "\x1b[C"
 
 type Desk { state: App, session: ui.Session }
@@ -50,7 +54,8 @@ test "a spike of one point reaches the top of the plot, at any size of screen" (
 test "a flat spectrum, and a gap with no measurements, can be drawn" {
   var desk = Desk.new(spectrum.parse("0 5\n1 5\n100 5"))
   expect desk.press("").char_list().any(char => is_braille(char))
-  expect desk.press("++").contains("x 50.00") and desk.press("g").lines()[22].has('1')
+  expect desk.press("++").contains("x 50.00")
+    and desk.press("g").lines().any(line => line.contains("━") and line.has('1'))
 }
 
 test "a screen of any size can be drawn" (columns: u8, rows: u8) {
@@ -94,4 +99,48 @@ test "marking one end past the other opens the range out again" {
   _ = desk.press(",]")
   expect desk.state.work.draft.range == Range { low: 1000.0, high: 1500.0 }
   expect desk.press(".......[").contains("would be empty")
+}
+
+fn Desk.selection(edit self, typed: Str) -> Text {
+  ui.highlighted_text(@frame(typed)).lines().last() else ""
+}
+
+test "a value is typed, nudged and locked" {
+  var desk = Desk.new(sample())
+  expect desk.press("gv\r").contains("Peak 1's width")
+  expect desk.selection("40\r") == "40.00" and desk.selection("{up}{up}{down}") == "44.00"
+  expect desk.selection("k") == "44 locked"
+  expect desk.press(each(up, "\r5\r")).contains("That value is locked.")
+  expect desk.selection("k") == "44.00"
+}
+
+test "a number that's mistyped or abandoned changes nothing" {
+  var desk = Desk.new(sample())
+  expect desk.press("gv\rq1\r").contains("That isn't a number.") and not desk.session.has_quit()
+  expect desk.press("\r-3\r").contains("A width has to be more than 0.")
+  expect not desk.press("\r7{escape}").contains("Peak 1's") and desk.state.work.history.size == 1
+}
+
+test "Tab goes round the table, and t and x act on the selected peak" {
+  var desk = Desk.new(sample())
+  expect desk.press("x").contains("Select a peak")
+  expect desk.press("g,g,g\t\tt").contains("1 Lorentzian")
+  screen = desk.press("{back_tab}{back_tab}{back_tab}x")
+  expect screen.contains("3 Gaussian") and not screen.contains("2 Gaussian")
+  _ = desk.press("xx")
+  expect desk.state.selected == :baseline(:level)
+}
+
+test "the table scrolls to the selected peak" {
+  var desk = Desk.new(sample())
+  screen = desk.press("g{right}".repeat(12))
+  expect screen.contains("12 peaks")
+    and screen.contains("12 Gaussian")
+    and not screen.contains("3 Gaussian")
+}
+
+test "b puts the baseline through the measurement at the cursor" {
+  var desk = Desk.new(spectrum.parse("0 1\n5 7\n10 3"))
+  expect desk.selection("b") == "7" and desk.selection("v") == "0.2"
+  expect desk.selection("v") == "0 locked"
 }

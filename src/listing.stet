@@ -1,0 +1,110 @@
+// The table of the baseline's and the peaks' values.
+import printf
+import extra/term_ui as ui
+import extra/tui { Run, Style }
+import ./edits { Quantity, Target, Term }
+import ./equations
+import ./numbers
+import ./palette { muted }
+import ./uncertainty { Errors }
+import ./work { Draft }
+
+const name_columns = 13
+const gap = 2
+
+// Shows at most `room` peaks, including the selected one.
+pub fn show(draft: Draft, selected: Target, columns: Size, room: Size) {
+  ui.styled_text(baseline_row(draft, selected), wraps: false)
+  count = draft.model.peaks.size
+  if count == 0 { return }
+
+  // On a narrow screen, the errors give way to the values.
+  has_errors = name_columns + column_widths(draft, true).sum() <= columns
+  widths = column_widths(draft, has_errors)
+  var header = (if count > room { "{count} peaks" } else { "peak" }).pad_end(name_columns)
+  for at, quantity in Quantity.all { header.add("  {quantity.name}".pad_end(widths[at])) }
+  ui.label(header.trim_end(), style: muted)
+
+  first = if selected is :peak(index, _) { max(index + 1 - room, 0) } else { 0 }
+  for index in first..min(first + room, count) {
+    ui.styled_text(peak_row(draft, index, selected, widths, has_errors), wraps: false)
+  }
+}
+
+fn baseline_row(draft: Draft, selected: Target) -> List<Run> {
+  pivot = numbers.rounded(draft.model.baseline.pivot, draft.range.length() / 1000.0)
+  var runs: List<Run> = [Run { text: "baseline at {pivot}".pad_end(name_columns) }]
+  for term in Term.all {
+    value = edits.value_of(draft.model, :baseline(term))
+    text = printf.format_double(value.number, 'g', if term is :level { 6 } else { 4 })
+    runs.push(Run { text: "  {term.name} ", style: muted })
+    runs.push(Run {
+      text: if value.is_locked { "{text} locked" } else { text },
+      style: Style { reverse: selected == :baseline(term) },
+    })
+  }
+
+  runs
+}
+
+fn peak_row(
+  draft: Draft,
+  index: Size,
+  selected: Target,
+  widths: [Int],
+  has_errors: Bool,
+) -> List<Run> {
+  peak = draft.model.peaks[index]
+  style = Style { ..palette.of_peak(peak.number), dim: not equations.takes_part(peak, draft.range) }
+  var runs: List<Run> = [
+    Run { text: "{peak.number} {peak.shape.title}".pad_end(name_columns), style },
+  ]
+  for at, quantity in Quantity.all {
+    text = cell(draft, index, quantity, has_errors)
+    runs.push(Run { text: " ".repeat(gap) })
+    runs.push(Run { text, style: Style { ..style, reverse: selected == :peak(index, quantity) } })
+    runs.push(Run { text: " ".repeat(widths[at] - gap - text.char_count()) })
+  }
+
+  runs
+}
+
+// Each includes the gap before its column.
+fn column_widths(draft: Draft, has_errors: Bool) -> List<Int> {
+  Quantity.all.map(quantity => {
+    var widest = 10
+    for index in 0..draft.model.peaks.size {
+      widest = max(widest, cell(draft, index, quantity, has_errors).char_count())
+    }
+
+    gap + widest
+  })
+}
+
+fn cell(draft: Draft, index: Size, quantity: Quantity, has_errors: Bool) -> Text {
+  value = edits.value_of(draft.model, :peak(index, quantity))
+  if value.is_locked { return "{printf.format_double(value.number, 'g', 7)} locked" }
+  if has_errors and draft.report?.errors(index) is some(errors) {
+    error = error_of(errors, quantity)
+    if error > 0.0 {
+      return "{numbers.rounded(value.number, error / 3.0)} ±{numbers.rounded(error, error / 3.0)}"
+    }
+  }
+
+  scale = if quantity is :center {
+    draft.model.peaks[index].width.number
+  } else {
+    value.number.abs()
+  }
+
+  numbers.rounded(value.number, scale / 1000.0)
+}
+
+fn error_of(errors: Errors, quantity: Quantity) -> F64 {
+  match quantity {
+    :center => errors.center
+    :width => errors.width
+    :height => errors.height
+    :area => errors.area
+  }
+}
