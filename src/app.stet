@@ -17,13 +17,23 @@ pub data App {
   selected: Target = :baseline(:level),
   // The number that's being typed for the selected value.
   typed: Text? = none,
+  // The largest residual when the running fit began.
+  starting_residual: F64 = 0.0,
+  shows_help: Bool = false,
   // What to tell the user about the last key.
   notice: Text = "",
 }
 
 pub fn App.new(take name: Text, take measured: Spectrum) -> App {
   window = Viewport.new(measured)
-  App { name, work: Work.new(measured), window }
+  skipped = measured.heading_lines
+  notice: Text = if skipped == 0 {
+    ""
+  } else {
+    "Took {skipped.with_noun("line", "lines")} at the top for a heading. Press ? for the keys."
+  }
+
+  App { name, work: Work.new(measured), window, notice }
 }
 
 // `column` is the share of the view that the cursor covers.
@@ -143,6 +153,28 @@ fn App.choose_range(edit self, low: F64, high: F64) {
   } else {
     @notice = "That range would be empty."
   }
+}
+
+pub fn App.start_or_stop_fit(edit self) {
+  if @work.running is not none { return @work.stop_fit() }
+  @work.start_fit() catch refusal {
+    @notice = match refusal {
+      :nothing_free => "Nothing in the range is free to change. Unlock a value, or add a peak."
+      :too_few_points(points, free) => "The range has {points.with_noun("point", "points")}, and this fit needs at least {free + 1}."
+    }
+
+    return
+  }
+
+  @starting_residual = 0.0
+  for point in @work.spectrum.value.within(@work.draft.range) {
+    @starting_residual = max(@starting_residual, @work.draft.model.residual(point).abs())
+  }
+}
+
+// The residual strip keeps its scale during a fit, or the residuals would never seem to shrink.
+pub fn App.least_residual_reach(self) -> F64 {
+  if @work.running is none { 0.0 } else { @starting_residual }
 }
 
 pub fn App.undo(edit self) {

@@ -2,6 +2,25 @@
 import extra/term_ui as ui
 import ./app { App }
 
+pub const hints = "g l peak  [ ] range  f fit  u undo  + - zoom  Tab v ↑ ↓ edit  k lock  ? help"
+
+pub const help: [(Str, Str)] = [
+  ("← →  , .", "move the cursor by one column, or by eight"),
+  ("< >", "pan"),
+  ("+ -  0  z", "zoom in, out, to everything, to the range"),
+  ("[ ]  r", "start or end the range here, or take the view"),
+  ("g l", "drop a Gaussian or a Lorentzian at the cursor"),
+  ("b", "put the baseline through the data at the cursor"),
+  ("Tab", "select the next peak or the baseline (Shift: back)"),
+  ("v", "select its next value (Shift: back)"),
+  ("↑ ↓  Enter", "nudge the selected value, or type it"),
+  ("k", "lock or unlock the selected value"),
+  ("t x", "switch the selected peak's shape, or delete it"),
+  ("f  Esc", "fit over the range, or stop the fit"),
+  ("u", "undo a change or a whole fit"),
+  ("q", "quit"),
+]
+
 fn is_typed(key: Char) -> Bool { ui.is_pressed(:char(key)) }
 
 // `column` is the share of the view that one column of the plot takes up.
@@ -14,6 +33,9 @@ pub fn handle(edit state: App, column: F64) {
   look_around(edit state, column)
   rough_in(edit state, column)
   adjust(edit state)
+  if is_typed('f') { state.start_or_stop_fit() }
+  if ui.is_pressed(:escape) { state.work.stop_fit() }
+  if is_typed('?') { state.shows_help = true }
   if is_typed('u') { state.undo() }
   if is_typed('q') { ui.quit() }
 }

@@ -22,11 +22,18 @@ fn Panel.new(left: Int, top: Int, columns: Size, rows: Size, view: Range, height
 fn Panel.column(self, x: F64) -> Int { @left + @across.dot(x) / 2 }
 fn Panel.row(self, y: F64) -> Int { @top + @rows - 1 - @up.dot(y) / 4 }
 
-pub fn draw(edit frame: Frame, measured: Spectrum, draft: Draft, window: Viewport) {
+// The residual strip reaches at least `least_reach` on each side of 0.
+pub fn draw(
+  edit frame: Frame,
+  measured: Spectrum,
+  draft: Draft,
+  window: Viewport,
+  least_reach: F64,
+) {
   visible = measured.within(window.view)
   heights = visible_heights(measured, window.view)
   residuals = visible.map(point => Point { x: point.x, y: draft.model.residual(point) })
-  reach = residual_reach(residuals, draft.range)
+  reach = max(residual_reach(residuals, draft.range), least_reach)
 
   strip_rows = max(frame.rows / 5, 3)
   rows = frame.rows - 2 - strip_rows

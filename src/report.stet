@@ -4,6 +4,9 @@ import ./model { Model }
 import ./spectrum { Range }
 import ./uncertainty { Assessment, Doubt, Errors }
 
+// What's said of values that have no report.
+pub const not_fitted = "Not fitted."
+
 pub type Verdict = settled | inseparable | undetermined | stalled | stopped
 
 // `ending` is none if the user stopped the fit.

@@ -1,14 +1,23 @@
 // What the screen shows.
+import printf
 import extra/term_ui as ui
+import extra/tui { Key, Style }
 import ./app { App }
+import ./guess
 import ./keys
 import ./listing
 import ./numbers
 import ./palette
 import ./plot
+import ./report
+import ./work { Work }
+
+// A step usually takes far less than this, so it sets a pace that the eye can follow.
+const step_time = 120ms
 
 // This runs again after every key or timer, so the state may change only inside a handler.
 pub fn show(edit state: App) {
+  if state.work.running is not none and ui.every("step", step_time) { state.work.advance() }
   ui.with_size((columns, rows) => {
     keys.handle(edit state, 1.0 / F64(max(columns - plot.usual_margin, 1)))
     heading(state)
@@ -18,13 +27,74 @@ pub fn show(edit state: App) {
         state.work.spectrum.value,
         state.work.draft,
         state.window,
+        state.least_residual_reach(),
       )
     )
     listing.show(state.work.draft, state.selected, columns, max(rows / 7, 1))
-    ui.label(state.notice)
+    status(state.work)
+    if state.notice.is_empty() {
+      ui.label(keys.hints, style: palette.muted)
+    } else {
+      ui.text(state.notice, style: palette.strong)
+    }
   })
 
   value_dialog(edit state)
+  if state.shows_help { help_dialog(edit state) }
+}
+
+fn heading(state: App) {
+  measured = state.work.spectrum.value
+  resolution = state.window.view.length() / 500.0
+  nearest = measured.points[guess.nearest(measured, state.window.cursor)]
+  ui.row(gap: 2, () => {
+    ui.label(
+      "{state.name}  {measured.points.size.with_noun("point", "points")}",
+      style: palette.strong,
+      width: :fill,
+    )
+    ui.label(
+      "x {numbers.rounded(state.window.cursor, resolution)}  y {printf.format_double(nearest.y, 'g', 6)}"
+    )
+  })
+}
+
+fn status(work: Work) {
+  draft = work.draft
+  points = work.spectrum.value.within(draft.range)
+  resolution = draft.range.length() / 1000.0
+  span = "{numbers.rounded(draft.range.low, resolution)} to {numbers.rounded(draft.range.high, resolution)}"
+  misfit: Text = if points.is_empty() {
+    ""
+  } else {
+    ", rms residual {printf.format_double(draft.model.misfit(points), 'g', 5)}"
+  }
+
+  ui.label("range {span}, {points.size.with_noun("point", "points")}{misfit}")
+
+  if work.running is some(current) {
+    ui.label("Fitting: step {current.steps}. Esc stops it.", style: Style {
+      color: :cyan,
+      bold: true,
+    })
+  } else if draft.report is some(found) {
+    ui.text(found.message(), style: Style {
+      color: if found.is_clean() { :green } else { :yellow },
+      bold: true,
+    })
+  } else {
+    ui.label(report.not_fitted, style: palette.muted)
+  }
+}
+
+fn help_dialog(edit state: App) {
+  ui.dialog("help", "Keys", width: :fixed(68), () => {
+    for (key, meaning) in keys.help { ui.label("{key.pad_end(12)}{meaning}") }
+    ui.label("Esc closes this.", style: palette.muted)
+    for key in [Key.escape, :enter, :char('?'), :char('q')] {
+      if ui.is_pressed(key) { state.shows_help = false }
+    }
+  })
 }
 
 fn value_dialog(edit state: App) {
@@ -39,15 +109,5 @@ fn value_dialog(edit state: App) {
     state.typed = typed
     if is_entered { state.enter_typed() }
     if ui.is_pressed(:escape) { state.typed = none }
-  })
-}
-
-fn heading(state: App) {
-  resolution = state.window.view.length() / 500.0
-  ui.row(gap: 2, () => {
-    ui.label(state.name, style: palette.strong)
-    ui.label(state.work.spectrum.points.size.with_noun("point", "points"))
-    ui.spacer()
-    ui.label("x {numbers.rounded(state.window.cursor, resolution)}")
   })
 }

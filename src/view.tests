@@ -144,3 +144,97 @@ test "b puts the baseline through the measurement at the cursor" {
   expect desk.selection("b") == "7" and desk.selection("v") == "0.2"
   expect desk.selection("v") == "0 locked"
 }
+
+// These choose the sample's lumpy band, and drop a peak on each of its lumps.
+const rough_in_band = ",,[....],,{left}g,{right}{right}{right}g.{right}{right}l"
+
+fn Desk.tick(edit self) -> Text {
+  @session.advance(step_time)
+  @press("")
+}
+
+fn Desk.wait_for_fit(edit self) -> Text {
+  while @state.work.running is not none { _ = @tick() }
+  @press("")
+}
+
+fn Desk.misfit(self) -> F64 {
+  @state.work.draft.model.misfit(@state.work.spectrum.value.within(@state.work.draft.range))
+}
+
+test "a fit runs a step at a time, and settles on the sample's true peaks" {
+  var desk = Desk.new(sample())
+  expect desk.press(rough_in_band).contains("Not fitted.")
+  expect desk.press("f").contains("Fitting: step 0")
+  for step in 1..=3 {
+    before = desk.misfit()
+    expect desk.tick().contains("Fitting: step {step}") and desk.misfit() < before
+  }
+
+  screen = desk.wait_for_fit()
+  expect screen.contains("Settled after") and screen.contains("641 points, rms residual")
+  expect desk.misfit().is_near(0.8, 0.01)
+  for index, center in [1492.0, 1440.0, 1541.0] {
+    expect desk.state.work.draft.model.peaks[index].center.number.is_near(center, 0.2)
+  }
+
+  expect screen.contains("±")
+    and not desk.press(up).contains("±")
+    and desk.press("").contains("Not fitted.")
+}
+
+test "the residual strip holds its scale during a fit, and then magnifies what's left" {
+  var desk = Desk.new(sample())
+  scale = strip_scale(desk.press("{rough_in_band}f"))
+  _ = desk.tick()
+  expect strip_scale(desk.tick()) == scale and strip_scale(desk.wait_for_fit()) < scale / 2.0
+}
+
+fn strip_scale(screen: Str) -> F64 {
+  line = screen.lines().last_where(line => line.contains("┤")) else panic("there's no axis")
+  -(line.cut_text("┤").0.trim().to_float() else panic("there's no label"))
+}
+
+test "zooming and panning, before a fit or during it, don't change its result" {
+  var plain = Desk.new(sample()), restless = Desk.new(sample(), (107, 50))
+  _ = plain.press("{rough_in_band}f")
+  _ = plain.wait_for_fit()
+  _ = restless.press("{rough_in_band}+++++>>f")
+  for typed in ["<", "0", "+++"] {
+    _ = restless.tick()
+    _ = restless.press(typed)
+  }
+
+  _ = restless.wait_for_fit()
+  expect restless.state.work.draft.model == plain.state.work.draft.model
+}
+
+test "a fit can be stopped, and undone" {
+  var desk = Desk.new(sample())
+  before = desk.press(rough_in_band)
+  _ = desk.press("f")
+  _ = desk.tick()
+  expect desk.press(each("f", escape)).contains("Stopped after 1 step,")
+  expect desk.tick().contains("Stopped after 1 step,") and desk.press("u") == before
+}
+
+test "the sample's close pair is reported as inseparable" {
+  var desk = Desk.new(sample())
+  _ = desk.press("..{right}{right}[..]{left},g{right}gf")
+  screen = desk.wait_for_fit()
+  expect screen.contains("Can't tell peaks 1 and 2 apart.") and not screen.contains("Settled")
+}
+
+test "a fit that can't start says why" {
+  var desk = Desk.new(spectrum.parse("0 1\n5 7\n10 3"))
+  expect desk.press("kvkf").contains("Nothing in the range is free")
+  expect desk.press("gf").contains("The range has 3 points, and this fit needs at least 4.")
+}
+
+test "the help fits on a small screen, and closes" {
+  var desk = Desk.new(spectrum.parse("nm counts\n0 1\n5 7"), (80, 24))
+  expect desk.press("").contains("Took 1 line at the top for a heading.")
+  screen = desk.press("?")
+  expect keys.help.all(((_, meaning)) => screen.contains(meaning))
+  expect desk.press(escape).contains(keys.hints)
+}
