@@ -6,7 +6,6 @@ import ./edits { Quantity, Target, Term }
 import ./equations
 import ./numbers
 import ./palette { muted }
-import ./uncertainty { Errors }
 import ./work { Draft }
 
 const name_columns = 13
@@ -85,7 +84,7 @@ fn cell(draft: Draft, index: Size, quantity: Quantity, has_errors: Bool) -> Text
   value = edits.value_of(draft.model, :peak(index, quantity))
   if value.is_locked { return "{printf.format_double(value.number, 'g', 7)} locked" }
   if has_errors and draft.report?.errors(index) is some(errors) {
-    error = error_of(errors, quantity)
+    error = errors.of(quantity)
     if error > 0.0 {
       return "{numbers.rounded(value.number, error / 3.0)} ±{numbers.rounded(error, error / 3.0)}"
     }
@@ -98,13 +97,4 @@ fn cell(draft: Draft, index: Size, quantity: Quantity, has_errors: Bool) -> Text
   }
 
   numbers.rounded(value.number, scale / 1000.0)
-}
-
-fn error_of(errors: Errors, quantity: Quantity) -> F64 {
-  match quantity {
-    :center => errors.center
-    :width => errors.width
-    :height => errors.height
-    :area => errors.area
-  }
 }

@@ -1,4 +1,5 @@
 // How well the measurements pin down each peak of a fit.
+import ./edits { Quantity }
 import ./equations { Equations, Slot }
 import ./fit { Fit }
 import ./matrix { Factored, Symmetric }
@@ -22,6 +23,15 @@ const least_noise = 1e-10
 // Standard errors, which assume that the noise is independent and the same everywhere. They're 0
 // for a value that's locked, and infinite for one that the measurements say nothing about.
 pub data Errors { center: F64, width: F64, height: F64, area: F64 }
+
+pub fn Errors.of(self, quantity: Quantity) -> F64 {
+  match quantity {
+    :center => @center
+    :width => @width
+    :height => @height
+    :area => @area
+  }
+}
 
 // These hold peaks' numbers.
 pub type Doubt = inseparable(Int, Int) | loose(Int)

@@ -1,0 +1,86 @@
+// The saved results, which are four CSV tables with a blank line between them: a summary, the
+// peaks, the baseline and the curve. Every number has all of its digits.
+import csv
+import ./edits { Quantity, Target, Term }
+import ./equations
+import ./model { Model }
+import ./report
+import ./spectrum { Point, Spectrum }
+import ./work { Draft }
+
+pub fn to_csv(measured: Spectrum, draft: Draft) -> Text {
+  points = measured.within(draft.range)
+  var out = ""
+  add_summary(edit out, draft, points)
+  out.add("\n")
+  add_peaks(edit out, draft)
+  out.add("\n")
+  add_baseline(edit out, draft.model)
+  out.add("\n")
+  add_curve(edit out, draft.model, points)
+  out
+}
+
+fn add_row(edit out: Text, cells: [Text]) {
+  csv.add_exact_row(edit out, cells, ',', line_ending: :lf)
+}
+
+fn add_summary(edit out: Text, draft: Draft, points: [Point]) {
+  status: Text = if draft.report is some(found) { found.verdict().name } else { "not_fitted" }
+  message: Text = if draft.report is some(found) { found.message() } else { report.not_fitted }
+  misfit: Text = if points.is_empty() { "" } else { "{draft.model.misfit(points)}" }
+  add_row(edit out, ["status", "from", "to", "points", "rms_residual", "message"])
+  add_row(edit out, [
+    status,
+    "{draft.range.low}",
+    "{draft.range.high}",
+    "{points.size}",
+    misfit,
+    message,
+  ])
+}
+
+fn add_peaks(edit out: Text, draft: Draft) {
+  var header: List<Text> = ["peak", "shape"]
+  for quantity in Quantity.all { header.extend([quantity.name, "{quantity.name}_error"]) }
+  add_row(edit out, header + ["locked", "in_range"])
+
+  for index, peak in draft.model.peaks {
+    var cells: List<Text> = ["{peak.number}", peak.shape.name], locked = List<Str>()
+    for quantity in Quantity.all {
+      value = edits.value_of(draft.model, :peak(index, quantity))
+      cells.push("{value.number}")
+      cells.push(
+        if draft.report?.errors(index) is some(errors) { "{errors.of(quantity)}" } else { "" }
+      )
+      if value.is_locked { locked.push(quantity.name) }
+    }
+
+    add_row(edit out, cells + [locked.join(" "), "{equations.takes_part(peak, draft.range)}"])
+  }
+}
+
+fn add_baseline(edit out: Text, fitted: Model) {
+  values = Term.all.map(term => "{edits.value_of(fitted, :baseline(term)).number}")
+  locked = Term.all.filter(term => edits.value_of(fitted, :baseline(term)).is_locked)
+  add_row(edit out, ["baseline_at", "level", "slope", "bend", "locked"])
+  add_row(edit out, [
+    "{fitted.baseline.pivot}",
+    values[0],
+    values[1],
+    values[2],
+    locked.map(term => term.name).join(" "),
+  ])
+}
+
+fn add_curve(edit out: Text, fitted: Model, points: [Point]) {
+  header: List<Text> = ["x", "measured", "fit", "residual", "baseline"]
+  add_row(edit out, header + fitted.peaks.map(peak => "peak_{peak.number}"))
+  for point in points {
+    out.add(
+      "{point.x},{point.y},{fitted.at(point.x)},{fitted.residual(point)},{fitted.baseline.at(point.x)}"
+    )
+    for peak in fitted.peaks { out.add(",{peak.at(point.x)}") }
+    out.add("\n")
+  }
+}
