@@ -5,10 +5,15 @@ import ./model { Shape }
 import ./plot
 import ./spectrum { Range, Spectrum }
 import ./viewport { Viewport }
-import ./work { Work }
+import ./work { Draft, Work }
 
 // A new peak is at most this share of the view wide.
 const widest_new_peak = 1.0 / 12.0
+
+// These are answered with y or n.
+pub type Question = replace(file: Text) | quit_unsaved
+
+pub type SaveRequest = create | replace
 
 pub data App {
   name: Text,
@@ -20,6 +25,10 @@ pub data App {
   // The largest residual when the running fit began.
   starting_residual: F64 = 0.0,
   shows_help: Bool = false,
+  question: Question? = none,
+  save_request: SaveRequest? = none,
+  // What this run last wrote to the results file.
+  saved: Frozen<Draft>? = none,
   // What to tell the user about the last key.
   notice: Text = "",
 }
@@ -180,4 +189,16 @@ pub fn App.least_residual_reach(self) -> F64 {
 pub fn App.undo(edit self) {
   if not @work.undo() { @notice = "Nothing to undo." }
   @keep_selection_in_table()
+}
+
+// A running fit is stopped first, so that the file can say how the fit ended.
+pub fn App.ask_to_save(edit self, is_confirmed: Bool = false) {
+  @work.stop_fit()
+  @save_request = if is_confirmed or @saved is not none { :replace } else { :create }
+}
+
+pub fn App.has_unsaved_peaks(self) -> Bool {
+  draft = @work.draft
+  is_saved = @saved is some(last) and last.model == draft.model and last.range == draft.range
+  not is_saved and not draft.model.peaks.is_empty()
 }

@@ -2,7 +2,7 @@
 import extra/term_ui as ui
 import ./app { App }
 
-pub const hints = "g l peak  [ ] range  f fit  u undo  + - zoom  Tab v ↑ ↓ edit  k lock  ? help"
+pub const hints = "g l peak  [ ] range  f fit  u undo  + - zoom  k lock  s save  q quit  ? all keys"
 
 pub const help: [(Str, Str)] = [
   ("← →  , .", "move the cursor by one column, or by eight"),
@@ -18,6 +18,7 @@ pub const help: [(Str, Str)] = [
   ("t x", "switch the selected peak's shape, or delete it"),
   ("f  Esc", "fit over the range, or stop the fit"),
   ("u", "undo a change or a whole fit"),
+  ("s", "save the peaks and the fitted curve"),
   ("q", "quit"),
 ]
 
@@ -37,7 +38,10 @@ pub fn handle(edit state: App, column: F64) {
   if ui.is_pressed(:escape) { state.work.stop_fit() }
   if is_typed('?') { state.shows_help = true }
   if is_typed('u') { state.undo() }
-  if is_typed('q') { ui.quit() }
+  if is_typed('s') { state.ask_to_save() }
+  if is_typed('q') {
+    if state.has_unsaved_peaks() { state.question = :quit_unsaved } else { ui.quit() }
+  }
 }
 
 fn look_around(edit state: App, column: F64) {

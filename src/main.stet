@@ -1,4 +1,4 @@
-// peakfit FILE
+// peakfit FILE [--out RESULTS]
 //
 // Plots the spectrum in FILE on the terminal, and fits peaks to it.
 import cli
@@ -7,23 +7,32 @@ import screen_io { ScreenIo }
 import terminal
 import extra/term_ui as ui
 import ./app { App }
+import ./saving
 import ./spectrum
 import ./view
 
 // Fits peaks to the spectrum in FILE, which has two columns of numbers.
-data Options { file: cli.File }
+data Options {
+  file: cli.File,
+  out: cli.File?,  // where s saves, in place of FILE.fit.csv in the working folder
+}
 
-Options is cli.Cli { file as "FILE" }
+Options is cli.Cli { file as "FILE", out as "-o --out" }
 
 // How long the program has to finish after a signal such as SIGTERM.
 const time_to_stop = 5s
 
 // Takes over the terminal, runs the view until it ends, and then puts the terminal back.
-fn run_on_screen(edit app: App) -> ui.Ending {
+fn run_on_screen(edit app: App, files: saving.Files) -> ui.Ending {
   (ending, received) = terminal.full_screen(time_to_stop, screen => with ScreenIo = screen.io() {
-    ui.run(edit app, (edit draft, edit provider) => with ui.View = edit provider {
-      view.show(edit draft)
-    })
+    ui.run(
+      edit app,
+      ui.Options { uses_mouse: false, uses_alt: false },
+      (edit draft, edit provider) => with ui.View = edit provider {
+        view.show(edit draft)
+        saving.serve(edit draft, files)
+      },
+    )
   })
 
   // If a signal stopped the program, it exits by that signal once main has returned.
@@ -40,8 +49,11 @@ fn main() -> u8 {
     return io.report(1, "peakfit: {options.file}: {e}")
   }
 
-  var app = App.new(options.file.text(), measured)
-  ending = run_on_screen(edit app) catch e {
+  name = options.file.path().name() else panic("a file that could be read has a name")
+  results: Path = if options.out is some(out) { out.path() } else { "./{name}.fit.csv" }
+  files = saving.Files { spectrum: options.file.path(), results }
+  var app = App.new(name.bytes.utf8_lossy(), measured)
+  ending = run_on_screen(edit app, files) catch e {
     return io.report(1, "peakfit: can't use the terminal: {e}")
   }
 

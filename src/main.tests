@@ -1,6 +1,8 @@
 // These tests run the real main on a simulated machine.
 import extra/tui
-import server/scenarios { HostProcess, becomes_true, run_command, start_command, write_file }
+import server/scenarios {
+  HostProcess, becomes_true, main_host, read_file, run_command, start_command, write_file,
+}
 
 const band = "0 0\n1 0.1\n2 1\n3 4\n4 6\n5 4.1\n6 0.9\n7 0.1\n8 0\n9 0.1\n"
 
@@ -51,5 +53,63 @@ test "it says why it can't start" with scenarios {
       outcome = run_command(file)
       expect outcome.exit_code == 1 and outcome.stderr.contains(reason)
     }
+  })
+}
+
+fn saved(path: Str = "band.txt.fit.csv") -> Text { read_file(path) else "" }
+
+test "a fit is saved, and saved again after a change" with scenarios {
+  scenarios.run(main, autostart: false, () => {
+    program = open_band()
+    press(program, "gf", "Settled")
+    press(program, "s", "Saved in")
+    expect saved().contains("\nsettled,0,9,10,") and saved().contains("\n1,gaussian,")
+
+    press(program, "t", "Not fitted")
+    press(program, "s", "Saved in")
+    expect saved().contains("\nnot_fitted,") and saved().contains("\n1,lorentzian,")
+    program.type_text("q")
+    expect program.wait_for_exit(1s) == 0
+  })
+}
+
+test "saving during a fit stops it, and the file says so" with scenarios {
+  scenarios.run(main, autostart: false, () => {
+    press(open_band("band.txt --out mine.csv"), "gfs", "Saved in")
+    expect saved("mine.csv").contains("\nstopped,")
+  })
+}
+
+test "another run's results are replaced only after y" with scenarios {
+  scenarios.run(main, autostart: false, () => {
+    (first, second) = (open_band(), open_band())
+    press(first, "gs", "Saved in")
+    press(second, "ls", "Replace it?")
+    press(second, "nk", "locked  ")
+    expect saved().contains("gaussian")
+    press(second, "sy", "Saved in")
+    expect saved().contains("lorentzian")
+  })
+}
+
+test "the spectrum is never saved over" with scenarios {
+  scenarios.run(main, autostart: false, () => {
+    press(open_band("band.txt --out ./band.txt"), "gsy", "1 Gaussian")
+    press(open_band("band.txt --out ./band.txt"), "gs", "is the spectrum itself")
+    expect read_file("band.txt") == band
+  })
+}
+
+test "a save that fails says so, and the work is still there to save" with scenarios {
+  scenarios.run(main, autostart: false, () => {
+    program = open_band()
+    main_host().edit_disk(disk => disk.free_bytes = 0)
+    press(program, "gs", "Not saved")
+    press(program, "q", "haven't been saved")
+    expect read_file("band.txt.fit.csv") is none
+
+    main_host().edit_disk(disk => disk.free_bytes = 1_000_000)
+    press(program, "ns", "Saved in")
+    expect saved().contains("gaussian")
   })
 }

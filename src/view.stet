@@ -40,6 +40,7 @@ pub fn show(edit state: App) {
   })
 
   value_dialog(edit state)
+  question_dialog(edit state)
   if state.shows_help { help_dialog(edit state) }
 }
 
@@ -109,5 +110,27 @@ fn value_dialog(edit state: App) {
     state.typed = typed
     if is_entered { state.enter_typed() }
     if ui.is_pressed(:escape) { state.typed = none }
+  })
+}
+
+fn question_dialog(edit state: App) {
+  question = state.question else return
+  (title, text) = match question {
+    :replace(file) => ("Replace it?", "There's already a file called {file}.")
+    :quit_unsaved => ("Quit anyway?", "These peaks haven't been saved.")
+  }
+
+  ui.dialog("question", title, () => {
+    ui.text(text)
+    if ui.is_pressed(:char('y'), help: "yes") {
+      state.question = none
+      match question {
+        :replace(_) => state.ask_to_save(is_confirmed: true)
+        :quit_unsaved => ui.quit()
+      }
+    }
+
+    if ui.is_pressed(:char('n'), help: "no") or ui.is_pressed(:escape) { state.question = none }
+    ui.key_help()
   })
 }

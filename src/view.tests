@@ -18,7 +18,7 @@ fn Desk.new(take measured: Spectrum, size: (Int, Int) = (107, 30)) -> Desk {
 
 // Types the keys, and returns the screen.
 fn Desk.frame(edit self, typed: Str = "") -> Frame {
-  @session.send_keys(typed)
+  @session.send_keys(typed, uses_alt: false)
   @session.render((edit provider) => with ui.View = edit provider { show(edit @state) })
 }
 
@@ -237,4 +237,13 @@ test "the help fits on a small screen, and closes" {
   screen = desk.press("?")
   expect keys.help.all(((_, meaning)) => screen.contains(meaning))
   expect desk.press(escape).contains(keys.hints)
+}
+
+test "quitting asks first if peaks would be lost" {
+  var desk = Desk.new(sample())
+  expect desk.press("gq").contains("haven't been saved")
+    and not desk.press("n").contains("haven't been saved")
+  expect not desk.session.has_quit()
+  _ = desk.press(each("qy", "uq"))
+  expect desk.session.has_quit()
 }
