@@ -3,6 +3,9 @@
 // Sums and products of larger numbers could overflow.
 pub const largest_number = 1e100
 
+// On a shorter x axis, a peak's width could underflow to 0.
+const shortest_extent = 1e-100
+
 const separators = ascii_set(" \t,;")
 const byte_order_mark = "\u{feff}"
 
@@ -23,7 +26,7 @@ pub type Spectrum {
   pub readonly heading_lines: Int,
 }
 
-pub type Problem = not_two_numbers(line: Int) | too_large(line: Int) | too_few
+pub type Problem = not_two_numbers(line: Int) | too_large(line: Int) | too_few | too_short
 
 pub Problem is Shown {
   fn text(self) -> LogLine {
@@ -31,6 +34,7 @@ pub Problem is Shown {
       :not_two_numbers(line) => "line {line} isn't two numbers"
       :too_large(line) => "line {line} has a number beyond 1e100"
       :too_few => "a spectrum needs measurements at two or more positions"
+      :too_short => "its x values span less than 1e-100"
     }
   }
 }
@@ -40,6 +44,7 @@ pub fn Spectrum.new(take points: List<Point>, heading_lines: Int = 0) -> Spectru
   [first, .., last] = points else fail Problem.too_few
   extent = Range { low: first.x, high: last.x }
   if extent.length() == 0.0 { fail Problem.too_few }
+  if extent.length() < shortest_extent { fail Problem.too_short }
   Spectrum { points, extent, heading_lines }
 }
 

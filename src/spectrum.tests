@@ -29,6 +29,10 @@ test "a damaged line is refused by its number" {
 expect parse("1 2 3\n4 5 6") fails :not_two_numbers(1)
 expect parse("1 1\n2 -1e101") fails :too_large(2)
 
+expect parse(
+  "0 5e-324\n5e-324 0\n1e-323 0\n2e-323 5e-324\n3e-323 0\n4e-323 0\n5e-323 0"
+) fails :too_short
+
 test "there have to be two positions" {
   expect parse(each("", "x y", "1 2", "1 2\n1 3")) fails :too_few
 }
