@@ -136,10 +136,13 @@ fn Panel.sweep(self, curve: Model, x: Int) -> Stroke {
   stroke
 }
 
-// Points outside the fit's range are dimmed.
+// Points outside the fit's range are dimmed. Each dim part takes one more point, to join the rest.
 fn plot_points(edit picture: Dots, panel: Panel, points: [Point], range: Range) {
-  picture.plot(points, panel.across, panel.up, muted)
-  picture.plot(points.filter(point => range.has(point.x)), panel.across, panel.up, Style {})
+  first = points.partition_point(point => point.x < range.low)
+  end = points.partition_point(point => point.x <= range.high)
+  picture.plot(points.first_items(first + 1), panel.across, panel.up, muted)
+  picture.plot(points.last_items(points.size - end + 1), panel.across, panel.up, muted)
+  picture.plot(points[first..end], panel.across, panel.up, Style {})
 }
 
 fn draw_residuals(edit frame: Frame, strip: Panel, residuals: [Point], range: Range) {

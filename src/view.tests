@@ -44,7 +44,9 @@ test "a spike of one point reaches the top of the plot, at any size of screen" (
   spike = at % 3000
   points = List.filled_by(3000, x => Point { x: F64(x), y: if x == spike { 9.0 } else { 1.0 } })
   var desk = Desk.new(Spectrum.new(points), (20 + columns / 2, 16 + rows / 16))
-  top_row = desk.press("").lines()[1].char_list()
+
+  // The spike may be before, in or after the fit's range.
+  top_row = desk.press(each("", "[", "]")).lines()[1].char_list()
   expect top_row.count(char => is_braille(char)) == 1
 
   margin = plot.usual_margin
