@@ -1,6 +1,10 @@
 // Rough first values for a baseline and for a peak, read off the measurements.
+import math
 import ./model { Baseline, Model, Peak, Shape }
 import ./spectrum { Point, Range, Spectrum }
+
+// A peak's outline can be read off the measurements if it's this many times the noise.
+const clear_of_noise = 12.0
 
 // A line through both ends of the points. It uses medians, so a spike at an end doesn't tilt it.
 pub fn baseline(points: [Point], pivot: F64) -> Baseline {
@@ -40,18 +44,34 @@ pub fn peak(measured: Spectrum, current: Model, shape: Shape, spot: Range, wides
     }
   }
 
-  // Where other peaks already cover the spot, a dip would be a poor start, so it takes a share.
+  number = unused_number(current)
   (left_over, signal) =
     (current.residual(points[top]), points[top].y - current.baseline.at(points[top].x))
-  is_covered = left_over / signal < 0.25
-  height = if is_covered { signal / 4.0 } else { left_over }
-  width = if is_covered {
-    widest / 2.0
-  } else {
-    min(2.0 * half_width(points, current, top), widest)
+
+  // Where other peaks already cover the spot, a dip would be a poor start, so it takes a share.
+  if left_over / signal < 0.25 {
+    return Peak.new(number, shape, spot.middle(), widest / 2.0, signal / 4.0)
   }
 
-  Peak.new(unused_number(current), shape, points[top].x.clamp(spot.low, spot.high), width, height)
+  // The highest point of a weak peak is mostly noise, and a peak shaped on it would fit only that.
+  if left_over.abs() < clear_of_noise * noise_near(points, current, top) {
+    under = measured.within(spot) + [points[nearest(measured, spot.middle())]]
+    average = math.sum(under.map(point => current.residual(point))) / F64(under.size)
+    return Peak.new(number, shape, spot.middle(), widest / 2.0, average)
+  }
+
+  width = min(2.0 * half_width(points, current, top), widest)
+  Peak.new(number, shape, points[top].x.clamp(spot.low, spot.high), width, left_over)
+}
+
+// The median jump from one residual to the next, which is about the noise's standard deviation.
+fn noise_near(points: [Point], current: Model, index: Size) -> F64 {
+  var jumps = List<F64>()
+  for at in max(index - 100, 1)..min(index + 100, points.size) {
+    jumps.push((current.residual(points[at]) - current.residual(points[at - 1])).abs())
+  }
+
+  jumps.sorted_by(jump => jump)[jumps.size / 2]
 }
 
 // How far it is to the nearest point whose residual is under half of the top's, or else infinity.

@@ -25,6 +25,18 @@ test "a peak is about the size of what's under the cursor, even a dip or a spike
   expect peak(dip, on_flat_baseline([]), :gaussian, around(40.0), 80.0).height() == -8.0
 }
 
+test "a peak that's barely above the noise is still found" {
+  measured =
+    measure(on_flat_baseline([Peak.new(1, :gaussian, 40.0, 12.0, 3.0)]), 1.0, u64(each(0..20)))
+  start = on_flat_baseline([
+    peak(measured, on_flat_baseline([]), :gaussian, Range { low: 40.0, high: 41.0 }, 8.0),
+  ])
+  expect start.peaks[0].width.number > 2.0
+
+  var running = Fit.new(measured, measured.extent, start)
+  expect finish(edit running) == :settled and running.model.peaks[0].width.number.is_near(12.0, 4.0)
+}
+
 test "a flat spectrum still gets a peak with a width" {
   flat = spectrum.parse("0 1\n0 1\n5 1")
   found = peak(flat, on_flat_baseline([]), :gaussian, around(each(-9.0, 0.0, 99.0)), 2.0)
