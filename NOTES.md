@@ -16,3 +16,27 @@
    always about the peaks and the range that I see.
 6. Undo gives me back exactly what I had, and stopping a fit keeps its last accepted step.
 7. What I save is what I see, and saving never overwrites my spectrum.
+
+## Other rules
+- Blank lines and lines that start with # are ignored. Lines before the first measurement that don't
+  start with a number are a heading, and the screen says how many there were. Any other line that isn't
+  two numbers stops the program, with its line number. A decimal comma isn't understood.
+- The points are sorted by x, which always rises to the right, and repeated x values are all kept.
+- Numbers beyond 1e100, and x values that span less than 1e-100, are refused, since the arithmetic
+  would overflow or underflow.
+- A height may be negative, for a dip. A width is always more than 0.
+- A locked value can't be nudged or typed over either. A peak's height and area can't both be locked.
+- A peak is fitted if its upper half reaches into the range as the fit starts. Others are dimmed in
+  the table.
+- A fit needs more points than free values.
+- A fit has settled when the best values are within 0.01 standard errors. It has stalled if no step
+  helps, or if 50 steps together lower the rms residual by less than 0.5%.
+- Standard errors are given only after a fit has settled, and not for a peak that's in doubt.
+- Changing a value or the range, or saving, stops a running fit. Panning and zooming don't.
+- The baseline's level and slope are given at the middle of the range, and stay where they were given
+  if either is locked when the range moves.
+- The residual strip keeps its scale during a fit. Residuals outside the range are dimmed, and may be
+  cut off.
+- Values can be saved without a fit, and the file then says so.
+- Saving asks before it replaces a file that this run didn't write. q asks if there are unsaved peaks,
+  and Ctrl-C doesn't.
