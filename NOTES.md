@@ -38,5 +38,5 @@
 - The residual strip keeps its scale during a fit. Residuals outside the range are dimmed, and may be
   cut off.
 - Values can be saved without a fit, and the file then says so.
-- Saving asks before it replaces a file that this run didn't write. q asks if there are unsaved peaks,
-  and Ctrl-C doesn't.
+- A run's first save asks before it replaces a file, and later ones don't. q asks if there are unsaved
+  peaks, and Ctrl-C doesn't.

@@ -76,6 +76,7 @@ pub fn Fit.noise_variance(self, current: Equations) -> F64 {
 pub fn Fit.step(edit self) -> Ending? {
   claim identical(@points, old @points) and identical(@start, old @start)
   claim locks.all_kept(old @model, @model)
+  claim (result == :settled) == (old self).is_at_best()
   claim if result is none {
     @model.misfit(@points.value) < (old @model).misfit(@points.value)
   } else {
@@ -107,6 +108,8 @@ pub fn Fit.step(edit self) -> Ending? {
 
   :stuck
 }
+
+pub spec fn Fit.is_at_best(self) -> Bool { @has_settled(@equations()) }
 
 // This asks how much an undamped step could still gain. Asking how much the last step gained would
 // take a fit that's merely slow for one that has settled.

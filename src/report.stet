@@ -35,6 +35,9 @@ pub type Report {
 
 pub fn Report.new(fitted: Fit, range: Range, ending: Ending?) -> Report {
   claim identical(result.model, fitted.model) and identical(result.range, range)
+  claim if result.verdict() is :settled {
+    ending == :settled and uncertainty.assess(fitted).doubts.is_empty()
+  }
 
   // Halfway through a fit, the residuals say little about the noise.
   found = if ending is none {

@@ -80,6 +80,12 @@ pub fn Work.start_fit(edit self) {
 pub fn Work.advance(edit self) {
   claim identical(@history, old @history) and identical(@draft.range, old @draft.range)
   claim locks.all_kept(old @draft.model, @draft.model)
+  claim if (old @running) is some(before)
+      and @draft.report is some(found)
+      and found.verdict() is :settled {
+    before.is_at_best()
+  }
+
   claim identical(@draft.model, old @draft.model)
     or @draft.model.misfit(@spectrum.within(@draft.range))
       < (old @draft.model).misfit(@spectrum.within(@draft.range))
@@ -95,6 +101,10 @@ pub fn Work.advance(edit self) {
 
 pub fn Work.stop_fit(edit self) {
   claim @running is none and identical(@history, old @history)
+  claim if (old @running) is not none {
+    @draft.report is some(found) and found.verdict() is :stopped
+  }
+
   claim identical(@draft.model, old @draft.model) and identical(@draft.range, old @draft.range)
 
   if @running.take() is some(current) { @draft = concluded(current, @draft.range, none) }
