@@ -30,6 +30,16 @@ pub fn draw(
   window: Viewport,
   least_reach: F64,
 ) {
+  // The plot is given every point in view, on a y axis that cuts none of them off.
+  claim before draw_curves(_, panel, points, _) {
+    identical(
+      points,
+      measured.points.filter(point => window.view.low <= point.x <= window.view.high),
+    )
+      and identical(panel.across.range, window.view)
+      and every point in points { panel.up.range.low <= point.y <= panel.up.range.high }
+  }
+
   visible = measured.within(window.view)
   heights = visible_heights(measured, window.view)
   residuals = visible.map(point => Point { x: point.x, y: draft.model.residual(point) })
@@ -60,6 +70,10 @@ pub fn draw(
 
 // The range of the y axis. It goes by the measurements alone, so it holds still during a fit.
 pub fn visible_heights(measured: Spectrum, view: Range) -> Range {
+  claim every point in measured.points {
+    if view.low <= point.x <= view.high { result.low <= point.y <= result.high }
+  }
+
   visible = measured.within(view)
   heights_of(if visible.is_empty() { measured.points } else { visible })
 }
@@ -155,8 +169,17 @@ fn draw_residuals(edit frame: Frame, strip: Panel, residuals: [Point], range: Ra
 
 // A range that holds every point's y, with a little room below for the baseline.
 fn heights_of(points: [Point]) -> Range {
+  proved require every point in points { point.is_within_limits() }
+  claim every point in points { result.low <= point.y <= result.high }
+
   var low = points[0].y, high = points[0].y
-  for point in points { (low, high) = (min(low, point.y), max(high, point.y)) }
+  for at, point in points {
+    invariant -1e100 <= low <= high <= 1e100
+    invariant every done in points[..at] { low <= done.y <= high }
+
+    (low, high) = (min(low, point.y), max(high, point.y))
+  }
+
   if high > low { return Range { low: low - (high - low) / 25.0, high } }
   spare = max(high.abs(), 1.0)
   Range { low: low - spare, high: high + spare }

@@ -11,6 +11,10 @@ const byte_order_mark = "\u{feff}"
 
 pub data Point { x: F64, y: F64 }
 
+pub fn Point.is_within_limits(self) -> Bool {
+  @x.abs() <= largest_number and @y.abs() <= largest_number
+}
+
 // A stretch of one axis, which includes both of its ends.
 pub data Range { low: F64, high: F64 }
 
@@ -19,12 +23,16 @@ pub fn Range.length(self) -> F64 { @high - @low }
 pub fn Range.middle(self) -> F64 { (@low + @high) / 2.0 }
 
 pub type Spectrum {
-  // In order of x. At least two of them differ in x.
+  // At least two of them differ in x.
   pub readonly points: List<Point>,
   pub readonly extent: Range,
   // How many lines of text were passed over before the first measurement.
   pub readonly heading_lines: Int,
 }
+  claim every index in 1..@points.size { @points[index - 1].x <= @points[index].x }
+  claim every point in @points {
+    point.is_within_limits() and @extent.low <= point.x <= @extent.high
+  }
 
 pub type Problem = not_two_numbers(line: Int) | too_large(line: Int) | too_few | too_short
 
@@ -40,6 +48,9 @@ pub Problem is Shown {
 }
 
 pub fn Spectrum.new(take points: List<Point>, heading_lines: Int = 0) -> Spectrum {
+  proved require every point in points { point.is_within_limits() }
+  claim if succeeds { is_permutation(result.points, old points) }
+
   points.sort_by(point => point.x)
   [first, .., last] = points else fail Problem.too_few
   extent = Range { low: first.x, high: last.x }
@@ -70,8 +81,9 @@ fn parse_point(fields: [Str], line: Int) -> Point {
   [first, second] = fields else fail Problem.not_two_numbers(line)
   x = first.to_float() else fail Problem.not_two_numbers(line)
   y = second.to_float() else fail Problem.not_two_numbers(line)
-  if x.abs() > largest_number or y.abs() > largest_number { fail Problem.too_large(line) }
-  Point { x, y }
+  point = Point { x, y }
+  if not point.is_within_limits() { fail Problem.too_large(line) }
+  point
 }
 
 pub fn Spectrum.within(self, range: Range) -> List<Point> {

@@ -13,7 +13,7 @@ import ./report
 import ./work { Work }
 
 // A step usually takes far less than this, so it sets a pace that the eye can follow.
-const step_time = 120ms
+pub const step_time = 120ms
 
 // This runs again after every key or timer, so the state may change only inside a handler.
 pub fn show(edit state: App) {

@@ -1,30 +1,8 @@
-// A Session runs the view with no terminal.
-import extra/tui { Frame }
+import ./desks { Desk, back_tab, down, escape, left, right, up }
 import ./export
 import ./helpers { sample }
 import ./model { Model, Value }
 import ./spectrum { Point, Range, Spectrum }
-
-const left = "\x1b[D"
-const up = "\x1b[A"
-const down = "\x1b[B"
-const back_tab = "\x1b[Z"
-const escape = "\x1b"
-const right = "\x1b[C"
-
-type Desk { state: App, session: ui.Session }
-
-fn Desk.new(take measured: Spectrum, size: (Int, Int) = (107, 30)) -> Desk {
-  Desk { state: App.new("sample", measured), session: ui.Session.new(size) }
-}
-
-// Types the keys, and returns the screen.
-fn Desk.frame(edit self, typed: Str = "") -> Frame {
-  @session.send_keys(typed, uses_alt: false)
-  @session.render((edit provider) => with ui.View = edit provider { show(edit @state) })
-}
-
-fn Desk.press(edit self, typed: Str) -> Text { @frame(typed).text() }
 
 fn is_braille(char: Char) -> Bool { 0x2800 < Int(char) <= 0x28ff }
 
@@ -151,16 +129,6 @@ test "b puts the baseline through the measurement at the cursor" {
 
 // These choose the sample's lumpy band, and drop a peak on each of its lumps.
 const rough_in_band = ",,[....],,{left}g,{right}{right}{right}g.{right}{right}l"
-
-fn Desk.tick(edit self) -> Text {
-  @session.advance(step_time)
-  @press("")
-}
-
-fn Desk.wait_for_fit(edit self) -> Text {
-  while @state.work.running is not none { _ = @tick() }
-  @press("")
-}
 
 fn Desk.misfit(self) -> F64 {
   @state.work.draft.model.misfit(@state.work.spectrum.value.within(@state.work.draft.range))
