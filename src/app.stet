@@ -1,9 +1,10 @@
 // The state of the interface, and what the user can do to it. There are no ports here.
 import ./edits { Quantity, Target, Term }
 import ./guess
+import ./locks
 import ./model { Shape }
 import ./plot
-import ./spectrum { Range, Spectrum }
+import ./spectrum { Range }
 import ./viewport { Viewport }
 import ./work { Draft, Work }
 
@@ -15,38 +16,48 @@ pub type Question = replace(file: Text) | quit_unsaved
 
 pub type SaveRequest = create | replace
 
-pub data App {
-  name: Text,
-  work: Work,
-  window: Viewport,
-  selected: Target = :baseline(:level),
+pub type App {
+  pub name: Text,
+  // Only the methods here can change it, so the claim below covers every key.
+  pub readonly work: Work,
+  pub window: Viewport,
+  pub selected: Target = :baseline(:level),
   // The number that's being typed for the selected value.
-  typed: Text? = none,
+  pub typed: Text? = none,
   // The largest residual when the running fit began.
   starting_residual: F64 = 0.0,
-  shows_help: Bool = false,
-  question: Question? = none,
-  save_request: SaveRequest? = none,
+  pub shows_help: Bool = false,
+  pub question: Question? = none,
+  pub save_request: SaveRequest? = none,
   // What this run last wrote to the results file.
-  saved: Frozen<Draft>? = none,
+  pub saved: Frozen<Draft>? = none,
   // What to tell the user about the last key.
-  notice: Text = "",
+  pub notice: Text = "",
 }
+  // The exceptions each have a claim of their own.
+  claim every method except [add_peak, delete_peak, toggle_lock, undo] {
+    locks.all_kept(old @work.draft.model, @work.draft.model)
+  }
 
-pub fn App.new(take name: Text, take measured: Spectrum) -> App {
-  window = Viewport.new(measured)
-  skipped = measured.heading_lines
+pub fn App.new(take name: Text, take work: Work) -> App {
+  window = Viewport.new(work.spectrum.value)
+  skipped = work.spectrum.heading_lines
   notice: Text = if skipped == 0 {
     ""
   } else {
     "Took {skipped.with_noun("line", "lines")} at the top for a heading. Press ? for the keys."
   }
 
-  App { name, work: Work.new(measured), window, notice }
+  App { name, work, window, notice }
 }
 
 // `column` is the share of the view that the cursor covers.
 pub fn App.add_peak(edit self, shape: Shape, column: F64) {
+  spec was = old @work.draft.model
+  claim identical(@work.draft.model.baseline, was.baseline)
+  claim @work.draft.model.peaks.size == was.peaks.size + 1
+    and identical(@work.draft.model.peaks[..was.peaks.size], was.peaks)
+
   length = @window.view.length()
   half = column * length / 2.0
   spot = Range { low: @window.cursor - half, high: @window.cursor + half }
@@ -57,6 +68,14 @@ pub fn App.add_peak(edit self, shape: Shape, column: F64) {
 }
 
 pub fn App.delete_peak(edit self) {
+  spec was = old @work.draft.model
+  claim identical(@work.draft.model.baseline, was.baseline)
+  claim if (old @selected) is :peak(gone, _) {
+    identical(@work.draft.model.peaks, was.peaks[..gone] + was.peaks[gone + 1..])
+  } else {
+    identical(@work.draft.model.peaks, was.peaks)
+  }
+
   index = @selected_peak() else return
   var next = @work.draft.model
   _ = next.peaks.remove(index)
@@ -127,6 +146,8 @@ pub fn App.enter_typed(edit self) {
 }
 
 pub fn App.toggle_lock(edit self) {
+  claim locks.all_kept(locks.released(old @work.draft.model, old @selected), @work.draft.model)
+
   next = edits.with_lock_toggled(@work.draft.model, @selected) catch refusal {
     @notice = refusal.message
     return
@@ -156,6 +177,8 @@ pub fn App.end_range(edit self) {
   )
 }
 
+pub fn App.take_view_as_range(edit self) { @work.set_range(@window.view) }
+
 fn App.choose_range(edit self, low: F64, high: F64) {
   if low < high {
     @work.set_range(Range { low, high })
@@ -181,12 +204,20 @@ pub fn App.start_or_stop_fit(edit self) {
   }
 }
 
+pub fn App.advance_fit(edit self) { @work.advance() }
+pub fn App.stop_fit(edit self) { @work.stop_fit() }
+
 // The residual strip keeps its scale during a fit, or the residuals would never seem to shrink.
 pub fn App.least_residual_reach(self) -> F64 {
   if @work.running is none { 0.0 } else { @starting_residual }
 }
 
 pub fn App.undo(edit self) {
+  claim identical(
+    @work.draft,
+    if (old @work.history).last() is some(earlier) { earlier.value } else { old @work.draft },
+  )
+
   if not @work.undo() { @notice = "Nothing to undo." }
   @keep_selection_in_table()
 }

@@ -4,6 +4,7 @@ import extra/tui { Frame }
 import ./app { App }
 import ./spectrum { Spectrum }
 import ./view
+import ./work { Work }
 
 pub const left = "\x1b[D"
 pub const right = "\x1b[C"
@@ -15,7 +16,11 @@ pub const escape = "\x1b"
 pub data Desk { state: App, session: ui.Session }
 
 pub fn Desk.new(take measured: Spectrum, size: (Int, Int) = (107, 30)) -> Desk {
-  Desk { state: App.new("sample", measured), session: ui.Session.new(size) }
+  Desk.with_work(Work.new(measured), size)
+}
+
+pub fn Desk.with_work(take begun: Work, size: (Int, Int) = (107, 30)) -> Desk {
+  Desk { state: App.new("sample", begun), session: ui.Session.new(size) }
 }
 
 // Types the keys, and returns the screen.
@@ -35,3 +40,43 @@ pub fn Desk.wait_for_fit(edit self) -> Text {
   while @state.work.running is not none { _ = @tick() }
   @press("")
 }
+
+pub const awkward_spectra = [
+  "0 0\n1 0.1\n2 1\n3 4\n4 6\n5 4.1\n6 0.9\n7 0.1\n8 0\n9 0.1\n10 0\n11 0.2",
+  "0 0\n1 0\n2 0\n3 0\n4 0\n5 0\n6 0\n7 0",
+  "1 1\n1 2\n1 3\n1 4\n1 5\n1 6\n1 7\n1.0000000000000002 1",
+  "-1e100 1e100\n-1 -1e100\n0 0\n1e-300 1e-300\n1 5e-324\n2 0\n3 1\n1e100 3",
+  "0 5e-324\n5e-324 0\n1e-323 0\n2e-323 5e-324\n3e-323 0\n4e-323 0\n1e-100 0",
+]
+
+pub const any_keys = [
+  "g",
+  "l",
+  "f",
+  "f",
+  "k",
+  "v",
+  "\t",
+  "t",
+  "x",
+  "b",
+  "u",
+  "[",
+  "]",
+  "r",
+  "z",
+  "0",
+  "++++",
+  "-",
+  "<",
+  ">",
+  ",",
+  ".....",
+  up,
+  down,
+  escape,
+  "\r1e100\r",
+  "\r1e-300\r",
+  "\r0\r",
+  "\r-3\r",
+]

@@ -48,6 +48,22 @@ pub fn with_number(current: Model, target: Target, number: F64) -> Model {
 }
 
 pub fn with_lock_toggled(current: Model, target: Target) -> Model {
+  claim if succeeds { locks.all_kept(locks.released(current, target), result) }
+  claim if succeeds {
+    value_of(result, target).is_locked != value_of(current, target).is_locked
+  }
+
+  // What gets locked is the number that was there.
+  claim if succeeds and not value_of(current, target).is_locked {
+    identical(value_of(result, target).number, value_of(current, target).number)
+  }
+
+  claim if fails {
+    target is :peak(index, :height | :area)
+      and current.peaks[index].size.is_locked
+      and not value_of(current, target).is_locked
+  }
+
   value = value_of(current, target)
   with_value(current, target, Value { ..value, is_locked: not value.is_locked }, :both_locked)
 }

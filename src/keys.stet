@@ -35,7 +35,7 @@ pub fn handle(edit state: App, column: F64) {
   rough_in(edit state, column)
   adjust(edit state)
   if is_typed('f') { state.start_or_stop_fit() }
-  if ui.is_pressed(:escape) { state.work.stop_fit() }
+  if ui.is_pressed(:escape) { state.stop_fit() }
   if is_typed('?') { state.shows_help = true }
   if is_typed('u') { state.undo() }
   if is_typed('s') { state.ask_to_save() }
@@ -62,7 +62,7 @@ fn rough_in(edit state: App, column: F64) {
   if is_typed('l') { state.add_peak(:lorentzian, column) }
   if is_typed('[') { state.start_range() }
   if is_typed(']') { state.end_range() }
-  if is_typed('r') { state.work.set_range(state.window.view) }
+  if is_typed('r') { state.take_view_as_range() }
 }
 
 fn adjust(edit state: App) {

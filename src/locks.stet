@@ -1,4 +1,5 @@
 // What it means to leave locked values alone. Only claims use these.
+import ./edits { Target }
 import ./model { Baseline, Model, Peak, Value }
 
 // A locked value stays the same to the last bit, and stays locked.
@@ -28,4 +29,23 @@ pub spec fn all_kept(before: Model, after: Model) -> Bool {
   baseline_kept(before.baseline, after.baseline)
     and after.peaks.size == before.peaks.size
     and every index in 0..before.peaks.size { peak_kept(before.peaks[index], after.peaks[index]) }
+}
+
+// The model with just this value's lock taken off, if it has one.
+pub spec fn released(before: Model, target: Target) -> Model {
+  var after = before
+  match target {
+    :baseline(:level) => after.baseline.level.is_locked = false
+    :baseline(:slope) => after.baseline.slope.is_locked = false
+    :baseline(:bend) => after.baseline.bend.is_locked = false
+    :peak(index, :center) => after.peaks[index].center.is_locked = false
+    :peak(index, :width) => after.peaks[index].width.is_locked = false
+    :peak(index, :height) if before.peaks[index].measure is :height =>
+      after.peaks[index].size.is_locked = false
+    :peak(index, :area) if before.peaks[index].measure is :area =>
+      after.peaks[index].size.is_locked = false
+    :peak(_, _) => {}
+  }
+
+  after
 }

@@ -10,6 +10,7 @@ import ./app { App }
 import ./saving
 import ./spectrum
 import ./view
+import ./work { Work }
 
 // Fits peaks to the spectrum in FILE, which has two columns of numbers.
 data Options {
@@ -52,7 +53,7 @@ fn main() -> u8 {
   name = options.file.path().name() else panic("a file that could be read has a name")
   results: Path = if options.out is some(out) { out.path() } else { "./{name}.fit.csv" }
   files = saving.Files { spectrum: options.file.path(), results }
-  var app = App.new(name.bytes.utf8_lossy(), measured)
+  var app = App.new(name.bytes.utf8_lossy(), Work.new(measured))
   ending = run_on_screen(edit app, files) catch e {
     return io.report(1, "peakfit: can't use the terminal: {e}")
   }

@@ -1,6 +1,7 @@
 // These read the dots and the labels back off the screen, with none of the code that drew them.
 import arrays
 import ./desks { Desk }
+import ./work { Work }
 
 // The rows of the screen that hold the plot or the residual strip, and where their dots begin.
 type Picture { rows: List<List<Char>>, margin: Size }
@@ -106,10 +107,11 @@ fn check_spike(scene: Scene) {
   width = 30 + Int(scene.columns) / 2
   view = Range { low: F64(first), high: F64(last) }
   rough = Model { baseline: Baseline.straight(0.0, 1.0, 0.0), peaks }
-  var desk = Desk.new(Spectrum.new(points), (width, 18 + scene.rows / 8))
+  var begun = Work.new(Spectrum.new(points))
+  begun.set_range(range)
+  begun.set_model(rough)
+  var desk = Desk.with_work(begun, (width, 18 + scene.rows / 8))
   desk.state.window.show(view)
-  desk.state.work.set_range(range)
-  desk.state.work.set_model(rough)
   (curves, strip) = pictures(desk.press(""))
 
   // The plot runs from a little under the lowest point in view to the highest.

@@ -17,7 +17,7 @@ pub const step_time = 120ms
 
 // This runs again after every key or timer, so the state may change only inside a handler.
 pub fn show(edit state: App) {
-  if state.work.running is not none and ui.every("step", step_time) { state.work.advance() }
+  if state.work.running is not none and ui.every("step", step_time) { state.advance_fit() }
   ui.with_size((columns, rows) => {
     keys.handle(edit state, 1.0 / F64(max(columns - plot.usual_margin, 1)))
     heading(state)

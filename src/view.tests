@@ -1,7 +1,5 @@
 import ./desks { Desk, back_tab, down, escape, left, right, up }
-import ./export
 import ./helpers { sample }
-import ./model { Model, Value }
 import ./spectrum { Point, Range, Spectrum }
 
 fn is_braille(char: Char) -> Bool { 0x2800 < Int(char) <= 0x28ff }
@@ -218,72 +216,4 @@ test "quitting asks first if peaks would be lost" {
   expect not desk.session.has_quit()
   _ = desk.press(each("qy", "uq"))
   expect desk.session.has_quit()
-}
-
-const awkward_spectra = [
-  "0 0\n1 0.1\n2 1\n3 4\n4 6\n5 4.1\n6 0.9\n7 0.1\n8 0\n9 0.1\n10 0\n11 0.2",
-  "0 0\n1 0\n2 0\n3 0\n4 0\n5 0\n6 0\n7 0",
-  "1 1\n1 2\n1 3\n1 4\n1 5\n1 6\n1 7\n1.0000000000000002 1",
-  "-1e100 1e100\n-1 -1e100\n0 0\n1e-300 1e-300\n1 5e-324\n2 0\n3 1\n1e100 3",
-  "0 5e-324\n5e-324 0\n1e-323 0\n2e-323 5e-324\n3e-323 0\n4e-323 0\n1e-100 0",
-]
-
-const any_keys = [
-  "g",
-  "l",
-  "f",
-  "f",
-  "k",
-  "v",
-  "\t",
-  "t",
-  "x",
-  "b",
-  "u",
-  "[",
-  "]",
-  "r",
-  "z",
-  "0",
-  "++++",
-  "-",
-  "<",
-  ">",
-  ",",
-  ".....",
-  up,
-  down,
-  escape,
-  "\r1e100\r",
-  "\r1e-300\r",
-  "\r0\r",
-  "\r-3\r",
-]
-
-// A panic would fail this test, since a Session doesn't catch one.
-test "no keys break the screen, the export or a lock, on any spectrum" (
-  which: u8,
-  choices: List<u8>,
-) {
-  var desk = Desk.new(spectrum.parse(awkward_spectra[which % awkward_spectra.size]), (40, 18))
-  for choice in choices.first_items(25) {
-    typed = any_keys[choice % any_keys.size]
-    locked = locked_values(desk.state.work.draft.model)
-    _ = desk.press(typed)
-    _ = desk.tick()
-    if not ["k", "x", "u"].has(typed) {
-      expect locked_values(desk.state.work.draft.model) == locked
-    }
-
-    expect desk.state.work.draft.model.peaks.all(peak => peak.width.number > 0.0)
-  }
-
-  expect export.to_csv(desk.state.work.spectrum.value, desk.state.work.draft).starts_with("status,")
-}
-
-// The bits of each locked value.
-fn locked_values(current: Model) -> List<u64> {
-  var values: List<Value> = [current.baseline.level, current.baseline.slope, current.baseline.bend]
-  for peak in current.peaks { values.extend([peak.center, peak.width, peak.size]) }
-  values.filter(value => value.is_locked).map(value => value.number.bits())
 }

@@ -1,0 +1,104 @@
+// Rules that have to hold whatever keys are pressed.
+import ./desks { Desk, any_keys, awkward_spectra }
+import ./edits { Target }
+import ./export
+import ./model { Model }
+import ./spectrum
+
+// A locked value as the user knows it. The baseline counts as peak 0.
+data Lock { peak: Int, name: Text, bits: List<u64> }
+
+fn locks_in(current: Model) -> List<Lock> {
+  line = current.baseline
+  var found = List<Lock>()
+  for (name, value) in [("level", line.level), ("slope", line.slope), ("bend", line.bend)] {
+    pivot = if name == "bend" { 0.0 } else { line.pivot }
+    if value.is_locked {
+      found.push(Lock { peak: 0, name, bits: [value.number.bits(), pivot.bits()] })
+    }
+  }
+
+  for peak in current.peaks {
+    for (name, value) in [
+      ("center", peak.center),
+      ("width", peak.width),
+      (peak.measure.name, peak.size),
+    ] {
+      if value.is_locked {
+        found.push(Lock { peak: peak.number, name, bits: [value.number.bits()] })
+      }
+    }
+  }
+
+  found
+}
+
+fn Lock.is_on(self, target: Target, current: Model) -> Bool {
+  match target {
+    :baseline(term) => @peak == 0 and @name == term.name
+    :peak(index, quantity) => @peak == current.peaks[index].number and @name == quantity.name
+  }
+}
+
+// Presses a key, lets a fit take a step, and checks what became of each lock.
+fn Desk.press_and_check_locks(edit self, typed: Str) {
+  (was, selected) = (copy @state.work.draft.model, @state.selected)
+  screen = @press(typed)
+  _ = @tick()
+  (before, after) = (locks_in(was), locks_in(@state.work.draft.model))
+  match typed {
+    "k" => {
+      expect after.filter(lock => not lock.is_on(selected, was))
+        == before.filter(lock => not lock.is_on(selected, was))
+      expect (after.size - before.size).abs() == if screen.contains("Only one of") { 0 } else { 1 }
+    }
+    "x" => {
+      gone = if selected is :peak(index, _) { was.peaks[index].number } else { -1 }
+      expect after == before.filter(lock => lock.peak != gone)
+    }
+    // Undo may take a lock off or put one back, but it doesn't change a value that stays locked.
+    "u" => for lock in after {
+      expect before.all(
+        other => other == lock or other.peak != lock.peak or other.name != lock.name
+      )
+    }
+    else => expect after == before
+  }
+}
+
+// A panic would fail this test, since a Session doesn't catch one.
+test "no keys break the screen, the export or a lock, on any spectrum" (
+  which: u8,
+  choices: List<u8>,
+) {
+  var desk = Desk.new(spectrum.parse(awkward_spectra[which % awkward_spectra.size]), (40, 18))
+  for choice in choices.first_items(25) {
+    desk.press_and_check_locks(any_keys[choice % any_keys.size])
+    expect desk.state.work.draft.model.peaks.all(peak => peak.width.number > 0.0)
+  }
+
+  expect export.to_csv(desk.state.work.spectrum.value, desk.state.work.draft).starts_with("status,")
+}
+
+// Keys that are drawn at random seldom lock much, so this starts with three peaks and six locks.
+fn locked_desk() -> Desk {
+  var desk = Desk.new(spectrum.parse(awkward_spectra[0]), (40, 18))
+  _ = desk.press("k,gkvvk.lvkvvk.g")
+  expect locks_in(desk.state.work.draft.model).map(lock => "{lock.peak} {lock.name}")
+    == ["0 level", "0 bend", "1 center", "1 height", "2 width", "2 area"]
+  desk
+}
+
+test "each key, with each value selected, leaves the other locks alone" {
+  var desk = locked_desk()
+  _ = desk.press("\t".repeat(each(0..4)) + "v".repeat(each(0..4)))
+  desk.press_and_check_locks(any_keys[each(0..any_keys.size)])
+  desk.press_and_check_locks("u")
+}
+
+test "no keys break a lock when there are many" (choices: List<u8>) {
+  var desk = locked_desk()
+  for choice in choices.first_items(25) {
+    desk.press_and_check_locks(any_keys[choice % any_keys.size])
+  }
+}
