@@ -1,5 +1,5 @@
 // Rules that have to hold whatever keys are pressed.
-import ./desks { Desk, any_keys, awkward_spectra }
+import ./desks { Desk, any_keys, awkward_spectra, escape }
 import ./edits { Target }
 import ./export
 import ./model { Model }
@@ -77,7 +77,7 @@ test "no keys break the screen, the export or a lock, on any spectrum" (
     expect desk.state.work.draft.model.peaks.all(peak => peak.width.number > 0.0)
   }
 
-  expect export.to_csv(desk.state.work.spectrum.value, desk.state.work.draft).starts_with("status,")
+  expect desk.results().starts_with("status,")
 }
 
 // Keys that are drawn at random seldom lock much, so this starts with three peaks and six locks.
@@ -101,4 +101,34 @@ test "no keys break a lock when there are many" (choices: List<u8>) {
   for choice in choices.first_items(25) {
     desk.press_and_check_locks(any_keys[choice % any_keys.size])
   }
+}
+
+const looking_keys = ["z", "0", "++++", "-", "<", ">", ",", ".....", "v", "\t"]
+
+// The saved file has every digit of the values, the range and the verdict.
+fn Desk.results(self) -> Text { export.to_csv(@state.work.spectrum.value, @state.work.draft) }
+
+test "looking around changes no result, and undo retraces every other key" (choices: List<u8>) {
+  var desk = locked_desk(), earlier = List<Text>()
+  for choice in choices.first_items(20) {
+    typed = any_keys[choice % any_keys.size]
+    if typed == "u" { continue }
+    (before, records) = (desk.results(), desk.state.work.history.size)
+    _ = desk.press(typed)
+    for _ in 0..3 { _ = desk.tick() }
+    _ = desk.press(escape)
+    if desk.state.work.history.size == records {
+      expect desk.results() == before
+    } else {
+      expect not looking_keys.has(typed)
+      earlier.push(before)
+    }
+  }
+
+  for expected in earlier.reversed() {
+    _ = desk.press("u")
+    expect desk.results() == expected
+  }
+
+  expect desk.results() == locked_desk().results()
 }

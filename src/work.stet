@@ -35,6 +35,35 @@ pub type Work {
         @spectrum.points.filter(point => @draft.range.low <= point.x <= @draft.range.high),
       )
   }
+  claim every method { identical(@spectrum, old @spectrum) }
+  // Only a fit's steps, which were recorded as it started, and undo itself go unrecorded.
+  claim every pub method except [advance, undo] {
+    is_unchanged(old self, self) or is_recorded(old self, self)
+  }
+
+spec fn same_values(first: Draft, second: Draft) -> Bool {
+  identical(first.model, second.model) and identical(first.range, second.range)
+}
+
+// A change stops a running fit first, so what's recorded then has the verdict "stopped".
+spec fn stands_for(record: Draft, before: Work) -> Bool {
+  if before.running is none {
+    identical(record, before.draft)
+  } else {
+    same_values(record, before.draft)
+  }
+}
+
+spec fn is_unchanged(before: Work, after: Work) -> Bool {
+  identical(after.history, before.history) and stands_for(after.draft, before)
+}
+
+spec fn is_recorded(before: Work, after: Work) -> Bool {
+  count = before.history.size
+  after.history.size == count + 1
+    and identical(after.history[..count], before.history)
+    and stands_for(after.history[count].value, before)
+}
 
 pub fn Work.new(take measured: Spectrum) -> Work {
   range = measured.extent
