@@ -1,0 +1,198 @@
+// What's saved is what's seen. These read both the screen and the file back as text.
+import csv
+import system { FakeDisk }
+import ./desks { Desk, any_keys, awkward_spectra }
+import ./helpers { measure, on_flat_baseline }
+import ./model { Peak }
+import ./spectrum { Spectrum }
+
+with Fs, Disk, FileInfo, FileControl = FakeDisk.new()
+
+// This has room for every digit, for the errors, and for each peak that a test can drop.
+const large_screen = (190, 56)
+
+type Row = Map<Text, Text>
+
+fn rows_of(text: Str) -> List<Row> {
+  lines = csv.rows(text, ',')
+  lines[1..].map(cells => Map.of_pairs(List.filled_by(cells.size, at => (lines[0][at], cells[at]))))
+}
+
+fn cell(row: Row, name: Str) -> Text { row.get(name) else panic("there's no column {name}") }
+
+// It's NaN for a number that has overflowed, however that's spelled.
+fn number(text: Str) -> F64 {
+  text.to_float()
+    else if ["?", "inf", "infinity", "nan"].has(text.trim_prefix("-").lower_ascii()) {
+      F64.nan()
+    } else {
+      panic("{text} isn't a number")
+    }
+}
+
+// Whether the screen has the saved number, to within half of `resolution`.
+fn agrees(shown: Str, saved: Str, resolution: F64) -> Bool {
+  (rough, exact) = (number(shown), number(saved))
+  if exact.is_nan() { return rough.is_nan() }
+  (rough - exact).abs() <= 0.501 * resolution + 1e-15 * exact.abs()
+}
+
+fn agrees_in_digits(shown: Str, saved: Str, digits: Int) -> Bool {
+  agrees(shown, saved, number(saved).abs() * F64(10.0).powi(1 - digits))
+}
+
+// The parts of a line that have two spaces or more between them, each as its words.
+fn fields(line: Str) -> List<List<Text>> {
+  line.split_text("  ")
+    .filter(part => not part.is_blank())
+    .map(part => part.words().map(word => copy word))
+}
+
+// Presses s, compares the file with the screen, and returns the file's status.
+fn Desk.save_and_compare(edit self) -> Text {
+  frame = @frame("s")
+  serve(edit @state, Files { spectrum: "spectrum.txt", results: "results.csv" })
+  expect @state.notice == "Saved in results.csv"
+
+  tables = io.read_text("results.csv").split_text("\n\n").map(text => rows_of(text))
+  [[summary], peaks, [baseline], curve] = tables else panic("there should be four tables")
+  lines = frame.text().lines()
+  top = lines.find_where(line => line.starts_with("baseline at")) else panic("there's no table")
+  end = lines.find_where(line => line.starts_with("range ")) else panic("there's no range")
+  length = number(cell(summary, "to")) - number(cell(summary, "from"))
+
+  compare_baseline(lines[top], baseline, length)
+  expect end - top == if peaks.is_empty() { 1 } else { 2 + peaks.size }
+  for index, peak in peaks {
+    compare_peak(lines[top + 2 + index], peak)
+    expect cell(peak, "in_range") == "{not frame.runs()[top + 2 + index][0].style.dim}"
+  }
+
+  compare_range(lines[end], summary, curve, length)
+  compare_verdict(lines[end + 1..lines.size - 1].map(line => line.trim()).join(" "), summary, peaks)
+  cell(summary, "status")
+}
+
+fn compare_baseline(line: Str, saved: Row, length: F64) {
+  shown = fields(line)
+  (pivot, terms) = (shown[0][2], shown[1..])
+  expect agrees(pivot, cell(saved, "baseline_at"), length / 1000.0)
+  expect terms.map(words => words[0]) == ["level", "slope", "bend"]
+  for words in terms {
+    expect agrees_in_digits(words[1], cell(saved, words[0]), 4)
+    expect words.has("locked") == cell(saved, "locked").words().has(words[0])
+  }
+}
+
+fn compare_peak(line: Str, saved: Row) {
+  shown = fields(line)
+  expect shown.size == 5
+  expect shown[0].join(" ").lower_ascii() == "{cell(saved, "peak")} {cell(saved, "shape")}"
+  for at, name in ["center", "width", "height", "area"] {
+    (value, error) = (cell(saved, name), cell(saved, "{name}_error"))
+    expect shown[at + 1].has("locked") == cell(saved, "locked").words().has(name)
+    match shown[at + 1] {
+      [rough, "locked"] => expect agrees_in_digits(rough, value, 7) and ["", "0"].has(error)
+      [rough, margin] => {
+        expect agrees(margin.trim_prefix("±"), error, number(error) / 3.0)
+        expect agrees(rough, value, number(error) / 3.0)
+      }
+      [rough] => {
+        scale = number(cell(saved, if name == "center" { "width" } else { name })).abs()
+        expect agrees(rough, value, scale / 1000.0) and ["", "0"].has(error)
+      }
+      else => panic("{line} isn't a peak")
+    }
+  }
+}
+
+fn compare_range(line: Str, summary: Row, curve: [Row], length: F64) {
+  words = line.replace(",", "").words().map(word => copy word)
+  expect agrees(words[1], cell(summary, "from"), length / 1000.0)
+  expect agrees(words[3], cell(summary, "to"), length / 1000.0)
+  expect words[4] == cell(summary, "points") and words[4] == "{curve.size}"
+  if curve.is_empty() { return }
+  expect agrees_in_digits(words[8], cell(summary, "rms_residual"), 5)
+
+  // The saved curve is the one that the screen's rms residual is about.
+  var total = 0.0
+  for row in curve {
+    total = total.hypot(number(cell(row, "measured")) - number(cell(row, "fit")))
+  }
+
+  if number(words[8]) > 1e-300 {
+    expect agrees_in_digits(words[8], "{total / F64(curve.size).sqrt()}", 5)
+  }
+}
+
+fn compare_verdict(message: Str, summary: Row, peaks: [Row]) {
+  expect message == cell(summary, "message")
+  status = cell(summary, "status")
+  expect status == match message.words().first() else "" {
+    "Not" => "not_fitted"
+    "Settled" => "settled"
+    "Stalled" => "stalled"
+    "Stopped" => "stopped"
+    "Can't" => "inseparable"
+    "The" => "undetermined"
+    else => "unknown"
+  }
+
+  if ["not_fitted", "stalled", "stopped"].has(status) {
+    expect peaks.all(peak => cell(peak, "center_error").is_empty())
+  }
+}
+
+// Two clear peaks, and the keys that drop a guess on each.
+fn two_peaks() -> Desk {
+  truth = on_flat_baseline([
+    Peak.new(1, :gaussian, 32.5, 9.0, 8.0),
+    Peak.new(2, :lorentzian, 67.5, 6.0, -5.0),
+  ])
+  var desk = Desk.new(measure(truth, 0.1), large_screen)
+  _ = desk.press(",,,,g........l")
+  desk
+}
+
+type Pause = none_at_all | one_step | whole_fit
+data Press { choice: u8, pause: Pause, then_fits: Bool }
+
+test "whatever the keys, the file has the screen's values, errors and verdict" (
+  which: u8,
+  presses: List<Press>,
+) {
+  var desk = if awkward_spectra.get(which % 10) is some(text) {
+    Desk.new(spectrum.parse(text), large_screen)
+  } else {
+    two_peaks()
+  }
+
+  for press in presses.first_items(6) {
+    _ = desk.press(any_keys[press.choice % any_keys.size])
+    if press.then_fits { _ = desk.press("f") }
+    match press.pause {
+      :none_at_all => {}
+      :one_step => _ = desk.tick()
+      :whole_fit => _ = desk.wait_for_fit()
+    }
+
+    _ = desk.save_and_compare()
+  }
+}
+
+test "each verdict that comes of ordinary keys is saved as it's shown" {
+  (keys, status) = each(
+    ("", "not_fitted"),
+    ("fs", "stopped"),
+    ("f", "settled"),
+    ("vvvkf", "settled"),
+    (",,,,]f", "settled"),
+    ("lf", "inseparable"),
+    (",,,,,,,,,,,,,gf", "undetermined"),
+  )
+
+  var desk = two_peaks()
+  _ = desk.press(keys)
+  _ = desk.wait_for_fit()
+  expect desk.save_and_compare() == status
+}
