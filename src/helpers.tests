@@ -39,6 +39,11 @@ pub fn measure(truth: Model, noise: F64, seed: u64 = 1) -> Spectrum {
   Spectrum.new(points) catch e { panic("{e}") }
 }
 
+// A fit to this stalls, since only an endlessly wide and tall peak is a parabola.
+pub fn arch() -> Text {
+  List.filled_by(21, x => "{x} {x * (20 - x) + 3 * (x % 2)}").join("\n")
+}
+
 pub fn finish(edit running: Fit) -> Ending {
   loop {
     if running.step() is some(ending) { return ending }

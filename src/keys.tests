@@ -92,8 +92,12 @@ fn locked_desk() -> Desk {
 test "each key, with each value selected, leaves the other locks alone" {
   var desk = locked_desk()
   _ = desk.press("\t".repeat(each(0..4)) + "v".repeat(each(0..4)))
-  desk.press_and_check_locks(any_keys[each(0..any_keys.size)])
-  desk.press_and_check_locks("u")
+  start = copy desk.state
+  for typed in any_keys {
+    desk.state = start
+    desk.press_and_check_locks(typed)
+    desk.press_and_check_locks("u")
+  }
 }
 
 test "no keys break a lock when there are many" (choices: List<u8>) {

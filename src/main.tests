@@ -1,8 +1,9 @@
 // These tests run the real main on a simulated machine.
 import extra/tui
 import server/scenarios {
-  HostProcess, becomes_true, main_host, read_file, run_command, start_command, write_file,
+  HostProcess, becomes_true, main_host, read_file, run_command, start_command, wait, write_file,
 }
+import ./helpers { arch }
 
 const band = "0 0\n1 0.1\n2 1\n3 4\n4 6\n5 4.1\n6 0.9\n7 0.1\n8 0\n9 0.1\n"
 
@@ -70,6 +71,19 @@ test "a fit is saved, and saved again after a change" with scenarios {
     expect saved().contains("\nnot_fitted,") and saved().contains("\n1,lorentzian,")
     program.type_text("q")
     expect program.wait_for_exit(1s) == 0
+  })
+}
+
+test "a fit that stalls is saved as stalled" with scenarios {
+  scenarios.run(main, autostart: false, () => {
+    write_file("arch.txt", arch())
+    program = start_command("arch.txt", has_terminal: true)
+    press(program, "", "21 points")
+    program.type_text("lf")
+    wait(1m)
+    expect screen(program).contains("Stalled after")
+    press(program, "s", "Saved in")
+    expect saved("arch.txt.fit.csv").contains("\nstalled,0,20,21,")
   })
 }
 

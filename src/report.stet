@@ -35,9 +35,9 @@ pub type Report {
 
 pub fn Report.new(fitted: Fit, range: Range, ending: Ending?) -> Report {
   claim identical(result.model, fitted.model) and identical(result.range, range)
-  claim if result.verdict() is :settled {
-    ending == :settled and uncertainty.assess(fitted).doubts.is_empty()
-  }
+  claim (result.verdict() is :settled)
+    == (ending == :settled and uncertainty.assess(fitted).doubts.is_empty())
+  claim (result.verdict() is :stalled) == (ending == :stuck or ending == :creeping)
 
   // Halfway through a fit, the residuals say little about the noise.
   found = if ending is none {
@@ -56,6 +56,8 @@ pub fn Report.is_clean(self) -> Bool { @verdict() is :settled and not @found.has
 
 // Standard errors mean something only at the best values, and for a peak that isn't in doubt.
 pub fn Report.errors(self, peak: Size) -> Errors? {
+  claim if @verdict() is :stalled | :stopped { result is none }
+
   number = @model.peaks[peak].number
   is_doubted = @found.doubts.any(doubt => match doubt {
     :inseparable(first, second) => first == number or second == number
@@ -66,6 +68,8 @@ pub fn Report.errors(self, peak: Size) -> Errors? {
 }
 
 pub fn Report.message(self) -> Text {
+  claim if @verdict() is :stalled { result.starts_with("Stalled") }
+
   steps = @steps.with_noun("step", "steps")
   var sentences: List<Text> = match @verdict() {
     :settled => ["Settled after {steps}."]

@@ -2,7 +2,7 @@
 import csv
 import system { FakeDisk }
 import ./desks { Desk, any_keys, awkward_spectra }
-import ./helpers { measure, on_flat_baseline }
+import ./helpers { arch, measure, on_flat_baseline }
 import ./model { Peak }
 import ./spectrum { Spectrum }
 
@@ -195,4 +195,29 @@ test "each verdict that comes of ordinary keys is saved as it's shown" {
   _ = desk.press(keys)
   _ = desk.wait_for_fit()
   expect desk.save_and_compare() == status
+}
+
+test "a fit that really stalls says so on any screen and in the file, and gives no errors" {
+  (text, keys, reason) = each(
+    (arch(), "lf", "it's barely improving, and hasn't settled."),
+    // A peak that's this much too tall makes the squares overflow.
+    (
+      "0 0\n1 0\n2 0\n3 0\n4 1e-200\n5 0\n6 0\n7 0",
+      "gvv\r1\rf",
+      "no step helps, yet it hasn't settled.",
+    ),
+  )
+
+  var desk = Desk.new(spectrum.parse(text), large_screen)
+  _ = desk.press(keys)
+  screen = desk.wait_for_fit()
+  expect not screen.contains("Settled") and not screen.contains("±")
+  expect desk.save_and_compare() == "stalled"
+
+  message = cell(rows_of(io.read_text("results.csv").cut_text("\n\n").0)[0], "message")
+  expect message.starts_with("Stalled after") and message.contains(reason)
+  for size in [(80, 24), (40, 18)] {
+    desk.session.resize(size)
+    expect desk.press("0").lines().map(line => line.trim()).join(" ").contains(message)
+  }
 }

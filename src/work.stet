@@ -115,6 +115,12 @@ pub fn Work.advance(edit self) {
     before.is_at_best()
   }
 
+  // A fit that ends by itself always has a verdict, which is "stalled" unless it's at the best
+  // values.
+  claim if (old @running) is some(before) and @running is none {
+    @draft.report is some(found) and (found.verdict() is :stalled) == not before.is_at_best()
+  }
+
   claim identical(@draft.model, old @draft.model)
     or @draft.model.misfit(@spectrum.within(@draft.range))
       < (old @draft.model).misfit(@spectrum.within(@draft.range))
