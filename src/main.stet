@@ -12,6 +12,9 @@ import ./spectrum
 import ./view
 import ./work { Work }
 
+// The function that checks for the spectrum is the only one that changes any file.
+claim never uses files except [files.read, saving.write]
+
 // Fits peaks to the spectrum in FILE, which has two columns of numbers.
 data Options {
   file: cli.File,

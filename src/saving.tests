@@ -1,5 +1,6 @@
 // What's saved is what's seen. These read both the screen and the file back as text.
 import csv
+import file_details
 import system { FakeDisk }
 import ./desks { Desk, any_keys, awkward_spectra }
 import ./helpers { arch, measure, on_flat_baseline }
@@ -220,4 +221,26 @@ test "a fit that really stalls says so on any screen and in the file, and gives 
     desk.session.resize(size)
     expect desk.press("0").lines().map(line => line.trim()).join(" ").contains(message)
   }
+}
+
+test "a link to the spectrum isn't saved over, even once the user has agreed" {
+  io.save("spectrum.txt", arch())
+  if each(true, false) {
+    file_details.make_symlink("spectrum.txt", "results.csv")
+  } else {
+    file_details.make_hard_link("spectrum.txt", "results.csv")
+  }
+
+  // The spectrum may also have been opened by way of the link.
+  files = if each(true, false) {
+    Files { spectrum: "spectrum.txt", results: "results.csv" }
+  } else {
+    Files { spectrum: "results.csv", results: "spectrum.txt" }
+  }
+
+  var desk = Desk.new(spectrum.parse(arch()))
+  desk.state.ask_to_save(is_confirmed: each(false, true))
+  serve(edit desk.state, files)
+  expect desk.press("").contains("is the spectrum itself") and desk.state.saved is none
+  expect io.read_text("spectrum.txt") == arch() and io.read_text("results.csv") == arch()
 }
