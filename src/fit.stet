@@ -65,6 +65,12 @@ pub fn Fit.new(measured: Spectrum, range: Range, take start: Model) -> Fit {
   Fit { points, start, model: start, misfit, free, units, earlier_misfit: misfit }
 }
 
+// A fit of the same free values, to other points and from another start.
+pub fn Fit.restarted(self, take points: Frozen<List<Point>>, take start: Model) -> Fit {
+  misfit = start.misfit(points.value)
+  Fit { points, start, model: start, misfit, free: @free, units: @units, earlier_misfit: misfit }
+}
+
 pub fn Fit.equations(self) -> Equations { Equations.new(@model, @points.value, @free, @units) }
 
 // The variance of one measurement, in units of y, as the residuals suggest it.
@@ -113,7 +119,7 @@ pub spec fn Fit.is_at_best(self) -> Bool { @has_settled(@equations()) }
 
 // This asks how much an undamped step could still gain. Asking how much the last step gained would
 // take a fit that's merely slow for one that has settled.
-fn Fit.has_settled(self, current: Equations) -> Bool {
+pub fn Fit.has_settled(self, current: Equations) -> Bool {
   factored = current.matrix.factor(equations.steadied) else return false
   gain = factored.inverse_form(current.pull)
   allowed = settled_distance * settled_distance * @noise_variance(current)

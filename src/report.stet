@@ -1,6 +1,7 @@
 // What the user is told when a fit is over.
 import ./fit { Ending, Fit }
-import ./model { Model }
+import ./model { Model, Peak }
+import ./numbers
 import ./spectrum { Range }
 import ./uncertainty { Assessment, Doubt, Errors }
 
@@ -58,12 +59,7 @@ pub fn Report.is_clean(self) -> Bool { @verdict() is :settled and not @found.has
 pub fn Report.errors(self, peak: Size) -> Errors? {
   claim if @verdict() is :stalled | :stopped { result is none }
 
-  number = @model.peaks[peak].number
-  is_doubted = @found.doubts.any(doubt => match doubt {
-    :inseparable(first, second) => first == number or second == number
-    :loose(only) => only == number
-  })
-
+  is_doubted = @found.doubts.any(doubt => doubt.is_about(@model.peaks[peak]))
   if @ending == :settled and not is_doubted { @found.errors[peak] } else { none }
 }
 
@@ -93,10 +89,20 @@ pub fn Report.message(self) -> Text {
     sentences.push("The data don't pin down peak {loose.join(" or ")}.")
   }
 
+  if @found.rival is some(other) {
+    (first, second) =
+      (place(other.model.peaks[other.pair.0]), place(other.model.peaks[other.pair.1]))
+    sentences.push("Another fit, with {first} and {second}, is about as good or better.")
+  }
+
   if not @found.doubts.is_empty() { sentences.push("Lock a known value, or delete a peak.") }
   if @found.has_pattern {
     sentences.push("The residuals aren't just noise, so a peak may be missing or the wrong shape.")
   }
 
   sentences.join(" ")
+}
+
+fn place(peak: Peak) -> Text {
+  "peak {peak.number} at {numbers.rounded(peak.center.number, peak.width.number / 50.0)}"
 }

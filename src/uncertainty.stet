@@ -4,6 +4,7 @@ import ./equations { Equations, Slot }
 import ./fit { Fit }
 import ./matrix { Factored, Symmetric }
 import ./model { Model, Peak }
+import ./rivals { Rival }
 
 // A peak is loose if any of its standard errors is more than this share of its own size. A
 // third would be too lax, since a free peak seeks out the largest ripple in the noise.
@@ -36,14 +37,25 @@ pub fn Errors.of(self, quantity: Quantity) -> F64 {
 // These hold peaks' numbers.
 pub type Doubt = inseparable(Int, Int) | loose(Int)
 
+pub fn Doubt.is_about(self, peak: Peak) -> Bool {
+  match self {
+    :inseparable(first, second) => first == peak.number or second == peak.number
+    :loose(only) => only == peak.number
+  }
+}
+
 pub data Assessment {
   // For each peak, or none for one that the fit couldn't change.
   errors: List<Errors?>,
   doubts: List<Doubt>,
   has_pattern: Bool,
+  // The first other arrangement that was found to fit as well, to tell the user of.
+  rival: Rival? = none,
 }
 
 pub fn assess(fitted: Fit) -> Assessment {
+  claim if result.rival is not none { result.doubts.any(doubt => doubt is :inseparable(_, _)) }
+
   current = fitted.equations()
   together = Spread.new(fitted, current, _ => true)
   peaks = fitted.model.peaks
@@ -57,7 +69,40 @@ pub fn assess(fitted: Fit) -> Assessment {
     if doubt_about(fitted, current, index, found) is some(doubt) { doubts.push_unique(doubt) }
   }
 
-  Assessment { errors, doubts, has_pattern: has_pattern(fitted) }
+  // Until a fit has settled, almost anything would rival it.
+  pairs = if fitted.has_settled(current) { pairs_to_try(fitted, doubts) } else { [] }
+  others = rivals.find(fitted, errors, pairs)
+  for rival in others {
+    (first, second) = (peaks[rival.pair.0], peaks[rival.pair.1])
+    doubts.push_unique(inseparable(first, second))
+
+    // A third peak may have had to make way for them.
+    for index in rival.moved.filter(index => index != rival.pair.0 and index != rival.pair.1) {
+      peak = peaks[index]
+      nearer = if unlikeness(peak, first) <= unlikeness(peak, second) { first } else { second }
+      doubts.push_unique(inseparable(peak, nearer))
+    }
+  }
+
+  Assessment { errors, doubts, has_pattern: has_pattern(fitted), rival: others.first() }
+}
+
+// The fitted peaks that overlap, unless both are in doubt already.
+fn pairs_to_try(fitted: Fit, doubts: [Doubt]) -> List<(Size, Size)> {
+  var pairs = List<(Size, Size)>()
+  for later, second in fitted.model.peaks {
+    for earlier, first in fitted.model.peaks[..later] {
+      distance = (first.center.number - second.center.number).abs()
+      if is_fitted(fitted, earlier)
+          and is_fitted(fitted, later)
+          and distance < first.width.number + second.width.number
+          and not [first, second].all(peak => doubts.any(doubt => doubt.is_about(peak))) {
+        pairs.push((earlier, later))
+      }
+    }
+  }
+
+  pairs
 }
 
 fn is_fitted(fitted: Fit, peak: Size) -> Bool {

@@ -1,0 +1,135 @@
+// Looks for another arrangement of overlapping peaks that fits as well as a settled fit does.
+//
+// Standard errors only describe the values close to a fit's own. A small peak on the left of a
+// large one can add up to much the same curve as one on its right, with worse fits in between.
+import ./edits { Quantity }
+import ./fit { Fit }
+import ./locks
+import ./model { Model, Peak }
+import ./spectrum { Point }
+import ./uncertainty { Errors }
+
+// A rival's sum of squares is at most this many variances above the fit's. The true arrangement
+// falls further behind a false one about once in 700 times at worst.
+const close_contest = 9.0
+
+// A rival is at least this many standard errors away. If the errors told the whole story, nothing
+// in a close contest could be more than 3 away.
+const far_apart = 5.0
+
+// These keep the search quick, however large the spectrum is.
+const sketch_size = 1000
+const most_steps = 40
+
+// A trial that's this many variances behind on the sketch isn't worth a pass over the measurements.
+const hopeless = 100.0
+
+// `pair` has the indexes of the peaks that were rearranged, and `moved` of all that ended up apart.
+pub data Rival { model: Model, pair: (Size, Size), moved: List<Size> }
+
+// `errors` is none for a peak that the fit couldn't change.
+pub fn find(fitted: Fit, errors: [Errors?], pairs: [(Size, Size)]) -> List<Rival> {
+  // Whatever the search does, a rival is one that the user's locks and measurements allow.
+  claim every rival in result {
+    locks.all_kept(fitted.model, rival.model) and is_close_contest(fitted, rival.model)
+  }
+
+  var found = List<Rival>()
+  if pairs.is_empty() { return found }
+  points = Frozen.of(sketch(fitted))
+  own_misfit = fitted.model.misfit(points.value)
+  for pair in pairs {
+    for start in [mirrored(fitted.model, pair), swapped(fitted.model, pair)] {
+      var trial = fitted.restarted(points, start)
+      while trial.steps < most_steps and trial.step() is none {}
+      if not (variances_behind(fitted, trial.misfit, own_misfit) <= hopeless) { continue }
+      moved = moved_peaks(fitted.model, trial.model, errors, pair)
+      if not moved.is_empty() and is_close_contest(fitted, trial.model) {
+        found.push(Rival { model: trial.model, pair, moved })
+        break
+      }
+    }
+  }
+
+  found
+}
+
+// This goes by all of the measurements in the range, and not by the sketch.
+fn is_close_contest(fitted: Fit, other: Model) -> Bool {
+  variances_behind(fitted, other.misfit(fitted.points.value), fitted.misfit) <= close_contest
+}
+
+// What the gap between two rms residuals comes to in the fit's sum of squares, in units of the
+// variance of one measurement.
+fn variances_behind(fitted: Fit, theirs: F64, ours: F64) -> F64 {
+  gap = (theirs / fitted.misfit).powi(2) - (ours / fitted.misfit).powi(2)
+  gap * F64(fitted.points.size - fitted.free.size)
+}
+
+// Stands in for the measurements, with one point for each run of them. It averages their residuals
+// and not their heights, which would blur the peaks.
+fn sketch(fitted: Fit) -> List<Point> {
+  var points = List<Point>()
+  for run in fitted.points.value.chunks(max(fitted.points.size.ceil_div(sketch_size), 1)) {
+    var total = 0.0
+    for point in run { total += fitted.model.residual(point) }
+    x = run[run.size / 2].x
+    points.push(Point { x, y: fitted.model.at(x) + total / F64(run.size) })
+  }
+
+  points
+}
+
+// Each of the pair goes to the other side of their center of mass.
+fn mirrored(current: Model, pair: (Size, Size)) -> Model {
+  (first, second) = (current.peaks[pair.0], current.peaks[pair.1])
+  share = second.area().abs() / (first.area().abs() + second.area().abs())
+  middle = first.center.number + share * (second.center.number - first.center.number)
+  var next = current
+  for index in [pair.0, pair.1] {
+    edit peak = next.peaks[index]
+    peak.center = peak.center.unless_locked(2.0 * middle - peak.center.number)
+  }
+
+  next
+}
+
+// Each of the pair takes the other's place and size, as far as its locks allow.
+fn swapped(current: Model, pair: (Size, Size)) -> Model {
+  var next = current
+  next.peaks[pair.0] = made_like(current.peaks[pair.0], current.peaks[pair.1])
+  next.peaks[pair.1] = made_like(current.peaks[pair.1], current.peaks[pair.0])
+  next
+}
+
+fn made_like(peak: Peak, other: Peak) -> Peak {
+  Peak {
+    ..peak,
+    center: peak.center.unless_locked(other.center.number),
+    width: peak.width.unless_locked(other.width.number),
+    size: peak.size.unless_locked(
+      if peak.measure is :area { other.area() } else { other.height() }
+    ),
+  }
+}
+
+// The fit's peaks that have no match in `other`. The pair may have just traded numbers.
+fn moved_peaks(own: Model, other: Model, errors: [Errors?], pair: (Size, Size)) -> List<Size> {
+  var moved = List<Size>()
+  for index in 0..own.peaks.size {
+    partner = if index == pair.0 { pair.1 } else if index == pair.1 { pair.0 } else { index }
+    if not [index, partner].any(at => is_match(own, index, other, at, errors)) { moved.push(index) }
+  }
+
+  moved
+}
+
+fn is_match(own: Model, index: Size, other: Model, at: Size, errors: [Errors?]) -> Bool {
+  Quantity.all.all(quantity => {
+    // A locked value has no error, so the one that it's compared with supplies that.
+    error = max(errors[index]?.of(quantity) else 0.0, errors[at]?.of(quantity) else 0.0)
+    mine = edits.value_of(own, :peak(index, quantity)).number
+    theirs = edits.value_of(other, :peak(at, quantity)).number
+    (mine - theirs).abs() <= far_apart * error
+  })
+}

@@ -1,0 +1,101 @@
+import random
+import ./helpers { finish, lumpy_band, measure, on_flat_baseline, rough_band, sample }
+import ./model { Baseline, Value }
+import ./report { Report }
+import ./spectrum { Range, Spectrum }
+
+fn report_on(measured: Spectrum, start: Model, range: Range? = none) -> Report {
+  var running = Fit.new(measured, range else measured.extent, start)
+  expect finish(edit running) == :settled
+  Report.new(running, range else measured.extent, :settled)
+}
+
+fn with_area_locked(peak: Peak, area: F64) -> Peak {
+  Peak { ..peak, size: Value { number: area, is_locked: true }, measure: :area }
+}
+
+// A small peak on a large one's shoulder. With its area locked, it fits about as well on the other
+// shoulder, and both fits used to be called settled, with errors of 2 or 3 on centers 95 apart.
+const shoulder = Model {
+  baseline: Baseline.straight(2200.0, 0.3, 0.0),
+  peaks: [
+    Peak.new(1, :gaussian, 1397.5, 167.5, 0.845),
+    Peak.new(2, :gaussian, 1452.5, 138.0, 0.294),
+  ],
+}
+
+fn measure_shoulder(count: Size, noise: F64, seed: u64) -> Spectrum {
+  var rng = random.new(seed), points = List<Point>()
+  for step in 0..count {
+    x = 400.0 + 3600.0 * F64(step) / F64(count)
+    points.push(Point { x, y: shoulder.at(x) + noise * rng.normal() })
+  }
+
+  Spectrum.new(points)
+}
+
+fn shoulder_from(large: F64, small: F64) -> Model {
+  var start = shoulder
+  start.peaks[1] = with_area_locked(start.peaks[1], start.peaks[1].area())
+  (start.peaks[0].center.number, start.peaks[1].center.number) = (large, small)
+  start
+}
+
+test "a peak that fits on either side of another isn't called settled on either" {
+  // The larger spectrum is searched by way of a sketch, and has as much to go on in all.
+  (count, noise) = each((1500, 0.01), (24_000, 0.04))
+  measured = measure_shoulder(count, noise, u64(each(1..=3)))
+  on_right = report_on(measured, shoulder_from(1397.0, 1452.0))
+  on_left = report_on(measured, shoulder_from(1430.0, 1350.0))
+  expect on_right.model.peaks[1].center.number - on_left.model.peaks[1].center.number > 70.0
+  for (found, other) in [(on_right, on_left), (on_left, on_right)] {
+    expect found.verdict() == :inseparable and found.errors(0) is none and found.errors(1) is none
+    expect found.message()
+      .starts_with("Can't tell peaks 1 and 2 apart. Another fit, with peak 1 at")
+    place = (found.message().cut_text("peak 2 at ").1 else "").cut(',').0.to_float() else 0.0
+    expect place.is_near(other.model.peaks[1].center.number, 2.0)
+  }
+}
+
+test "locking the center too ends the doubt" {
+  var start = shoulder_from(1397.0, 1452.5)
+  start.peaks[1].center.is_locked = true
+  expect report_on(measure_shoulder(1500, 0.01, 1), start).verdict() == :settled
+}
+
+test "with less noise the true side is settled, and the other side points to it" {
+  measured = measure_shoulder(1500, 0.0002, 1)
+  expect report_on(measured, shoulder_from(1397.0, 1452.0)).verdict() == :settled
+  expect report_on(measured, shoulder_from(1430.0, 1350.0)).message().contains("peak 2 at 145")
+}
+
+test "two peaks that could only trade numbers are no rivals" {
+  truth = on_flat_baseline([
+    Peak.new(1, :gaussian, 44.0, 10.0, 6.0),
+    Peak.new(2, :gaussian, 54.0, 10.0, 3.0),
+  ])
+
+  // With just one width locked, a trade would move the lock to the other peak, which is a real
+  // change.
+  are_locked = each(false, true)
+  var start = copy truth
+  for edit peak in start.peaks { peak.width.is_locked = are_locked }
+  expect report_on(measure(truth, each(0.0, 0.05)), start).verdict() == :settled
+}
+
+test "the sample's lumpy band has no rival, whichever area is locked" {
+  var start = rough_band()
+  index = each(0..3)
+  start.peaks[index] = with_area_locked(start.peaks[index], [3035.9, 4257.9, 2261.9][index])
+  expect report_on(sample(), start, lumpy_band).is_clean()
+}
+
+test "a doubt about other peaks doesn't hide a rival" {
+  var start = shoulder_from(1430.0, 1350.0)
+  start.peaks.push(Peak.new(3, :gaussian, 3000.0, 100.0, 0.0))
+  start.peaks[2].center.is_locked = true
+  start.peaks[2].width.is_locked = true
+  found = report_on(measure_shoulder(1500, 0.01, 1), start)
+  expect found.message()
+    .starts_with("Can't tell peaks 1 and 2 apart. The data don't pin down peak 3.")
+}
