@@ -85,6 +85,10 @@ pub fn Peak.area(self) -> F64 {
 
 pub fn Peak.at(self, x: F64) -> F64 { @height() * @shape.at((x - @center.number) / @width.number) }
 
+pub fn Peak.overlaps(self, other: Peak) -> Bool {
+  (@center.number - other.center.number).abs() < @width.number + other.width.number
+}
+
 // A parabola, whose level and slope are those at x = pivot.
 pub data Baseline { pivot: F64, level: Value, slope: Value, bend: Value }
 

@@ -55,11 +55,18 @@ pub fn Report.verdict(self) -> Verdict { verdict(@ending, @found.doubts) }
 // Whether there's nothing at all to warn of.
 pub fn Report.is_clean(self) -> Bool { @verdict() is :settled and not @found.has_pattern }
 
-// Standard errors mean something only at the best values, and for a peak that isn't in doubt.
+// Standard errors mean something only at the best values, and for a peak that isn't in doubt. Nor
+// can they be trusted next to one that is, since it may have taken some of this peak's area.
 pub fn Report.errors(self, peak: Size) -> Errors? {
+  require peak < @model.peaks.size
   claim if @verdict() is :stalled | :stopped { result is none }
+  claim if @found.doubts.any(doubt => doubt.is_about(@model.peaks[peak])) { result is none }
 
-  is_doubted = @found.doubts.any(doubt => doubt.is_about(@model.peaks[peak]))
+  is_doubted = @model.peaks.any(other => {
+    @found.doubts.any(doubt => doubt.is_about(other))
+      and (other.number == @model.peaks[peak].number or other.overlaps(@model.peaks[peak]))
+  })
+
   if @ending == :settled and not is_doubted { @found.errors[peak] } else { none }
 }
 

@@ -35,7 +35,15 @@ test "only a fit that settled without doubts is called settled" (
 }
 
 test "errors are given only where they can be trusted" {
-  doubted = report_of(:settled, [:inseparable(1, 3)])
-  expect [0, 1, 2].map(peak => doubted.errors(peak) is none) == [true, false, true]
+  // Peak 2 overlaps both of the others, which don't overlap each other.
+  for (doubt, withheld) in [
+    (Doubt.inseparable(1, 3), [true, true, true]),
+    (Doubt.loose(1), [true, true, false]),
+    (Doubt.loose(3), [false, true, true]),
+  ] {
+    expect [0, 1, 2].map(peak => report_of(:settled, [doubt]).errors(peak) is none) == withheld
+  }
+
+  expect report_of(:settled, []).errors(each(0..3)) is not none
   expect report_of(each(none, Ending.stuck, Ending.creeping), []).errors(0) is none
 }

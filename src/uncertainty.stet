@@ -92,10 +92,9 @@ fn pairs_to_try(fitted: Fit, doubts: [Doubt]) -> List<(Size, Size)> {
   var pairs = List<(Size, Size)>()
   for later, second in fitted.model.peaks {
     for earlier, first in fitted.model.peaks[..later] {
-      distance = (first.center.number - second.center.number).abs()
       if is_fitted(fitted, earlier)
           and is_fitted(fitted, later)
-          and distance < first.width.number + second.width.number
+          and first.overlaps(second)
           and not [first, second].all(peak => doubts.any(doubt => doubt.is_about(peak))) {
         pairs.push((earlier, later))
       }
