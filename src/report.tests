@@ -1,4 +1,6 @@
-import ./helpers { rough_band }
+import random
+import ./helpers { finish, measure, on_flat_baseline, rough_band }
+import ./model { Shape, Value }
 
 fn report_of(ending: Ending?, take doubts: List<Doubt>, has_pattern: Bool = false) -> Report {
   errors = Errors { center: 1.0, width: 1.0, height: 1.0, area: 1.0 }
@@ -46,4 +48,83 @@ test "errors are given only where they can be trusted" {
 
   expect report_of(:settled, []).errors(each(0..3)) is not none
   expect report_of(each(none, Ending.stuck, Ending.creeping), []).errors(0) is none
+}
+
+type Known = nothing | center | width | height | area | every_width
+
+// Makes up a band of overlapping peaks, and fits it from a rough guess in which something that's
+// known is locked at its true value. Returns the truth and the report.
+fn fit_made_up_band(count: Size, known: Known, seed: u64) -> (Model, Report) {
+  var rng = random.new(seed), peaks = List<Peak>(), center = 40.0
+  for number in 1..=count {
+    shape = if rng.below(4) == 0 { Shape.lorentzian } else { Shape.gaussian }
+    peaks.push(Peak.new(number, shape, center, 8.0 + 8.0 * rng.float(), 2.0 + 6.0 * rng.float()))
+    center += 1.0 + 13.0 * rng.float()
+  }
+
+  truth = on_flat_baseline(peaks)
+  chosen = rng.below(count)
+  var start = copy truth
+  for index, peak in truth.peaks {
+    edit guess = start.peaks[index]
+    guess.center.number += 6.0 * rng.normal()
+    guess.width.number *= (0.2 * rng.normal()).exp()
+    guess.size.number *= (0.2 * rng.normal()).exp()
+    if index != chosen and known != :every_width { continue }
+    match known {
+      :nothing => {}
+      :center => guess.center = Value { ..peak.center, is_locked: true }
+      :width | :every_width => guess.width = Value { ..peak.width, is_locked: true }
+      :height => guess.size = Value { ..peak.size, is_locked: true }
+      :area => (guess.size, guess.measure) = (Value { number: peak.area(), is_locked: true }, :area)
+    }
+  }
+
+  measured = measure(truth, 0.015 + 0.07 * rng.float(), seed + 1_000_000)
+  var running = Fit.new(measured, measured.extent, start)
+  ending = finish(edit running)
+  (truth, Report.new(running, measured.extent, ending))
+}
+
+// Whether some true peak is within five errors of this one, in each value that has an error.
+fn is_near_truth(truth: Model, peak: Peak, errors: Errors) -> Bool {
+  truth.peaks.any(
+    real => [
+      (peak.center.number - real.center.number, errors.center),
+      (peak.width.number - real.width.number, errors.width),
+      (peak.height() - real.height(), errors.height),
+      (peak.area() - real.area(), errors.area),
+    ].all(((miss, error)) => error == 0.0 or miss.abs() <= 5.0 * error)
+  )
+}
+
+// The harm to rule out is a ± figure beside a value that's far from the truth. Noise makes that
+// happen now and then whatever the rule, so this limits how often, and README.md says where.
+test "whatever is locked, values that are given with errors are seldom far from the truth" {
+  set_time_limit(120s)
+  count = each(2, 3)
+  var answered = 0, misled = 0
+  for known in Known.all {
+    var settled = 0
+    for seed in 0..50 {
+      (truth, found) = fit_made_up_band(count, known, u64(seed))
+      var are_near = List<Bool>()
+      for index, peak in found.model.peaks {
+        if found.errors(index) is some(errors) { are_near.push(is_near_truth(truth, peak, errors)) }
+      }
+
+      for index in found.found.rival?.moved else [] {
+        expect found.found.doubts.any(doubt => doubt.is_about(found.model.peaks[index]))
+      }
+
+      if found.verdict() is :settled { settled += 1 }
+      if not are_near.is_empty() { answered += 1 }
+      if are_near.has(false) { misled += 1 }
+    }
+
+    // Doubting everything would be no use either.
+    expect settled >= if count == 2 { 30 } else { 10 }
+  }
+
+  expect misled * 100 <= answered
 }
