@@ -1,7 +1,7 @@
 // Spectra whose true peaks are known, for the tests of several modules.
 import random
 import ./fit { Ending, Fit }
-import ./model { Baseline, Model, Peak }
+import ./model { Baseline, Model, Peak, Value }
 import ./spectrum { Point, Range, Spectrum }
 
 const sample_bytes: [u8] = embed "../sample/spectrum.txt"
@@ -42,6 +42,37 @@ pub fn measure(truth: Model, noise: F64, seed: u64 = 1) -> Spectrum {
 // A fit to this stalls, since only an endlessly wide and tall peak is a parabola.
 pub fn arch() -> Text {
   List.filled_by(21, x => "{x} {x * (20 - x) + 3 * (x % 2)}").join("\n")
+}
+
+pub fn with_area_locked(peak: Peak, area: F64) -> Peak {
+  Peak { ..peak, size: Value { number: area, is_locked: true }, measure: :area }
+}
+
+// A small peak on a large one's shoulder. With its area locked, it fits about as well on the other
+// shoulder, and both fits used to be called settled, with errors of 2 or 3 on centers 95 apart.
+const shoulder = Model {
+  baseline: Baseline.straight(2200.0, 0.3, 0.0),
+  peaks: [
+    Peak.new(1, :gaussian, 1397.5, 167.5, 0.845),
+    Peak.new(2, :gaussian, 1452.5, 138.0, 0.294),
+  ],
+}
+
+pub fn measure_shoulder(count: Size, noise: F64, seed: u64) -> Spectrum {
+  var rng = random.new(seed), points = List<Point>()
+  for step in 0..count {
+    x = 400.0 + 3600.0 * F64(step) / F64(count)
+    points.push(Point { x, y: shoulder.at(x) + noise * rng.normal() })
+  }
+
+  Spectrum.new(points)
+}
+
+pub fn shoulder_from(large: F64, small: F64) -> Model {
+  var start = shoulder
+  start.peaks[1] = with_area_locked(start.peaks[1], start.peaks[1].area())
+  (start.peaks[0].center.number, start.peaks[1].center.number) = (large, small)
+  start
 }
 
 pub fn finish(edit running: Fit) -> Ending {

@@ -1,6 +1,7 @@
-import random
-import ./helpers { finish, lumpy_band, measure, on_flat_baseline, rough_band, sample }
-import ./model { Baseline, Value }
+import ./helpers {
+  finish, lumpy_band, measure, measure_shoulder, on_flat_baseline, rough_band, sample,
+  shoulder_from, with_area_locked,
+}
 import ./report { Report }
 import ./spectrum { Range, Spectrum }
 
@@ -8,37 +9,6 @@ fn report_on(measured: Spectrum, start: Model, range: Range? = none) -> Report {
   var running = Fit.new(measured, range else measured.extent, start)
   expect finish(edit running) == :settled
   Report.new(running, range else measured.extent, :settled)
-}
-
-fn with_area_locked(peak: Peak, area: F64) -> Peak {
-  Peak { ..peak, size: Value { number: area, is_locked: true }, measure: :area }
-}
-
-// A small peak on a large one's shoulder. With its area locked, it fits about as well on the other
-// shoulder, and both fits used to be called settled, with errors of 2 or 3 on centers 95 apart.
-const shoulder = Model {
-  baseline: Baseline.straight(2200.0, 0.3, 0.0),
-  peaks: [
-    Peak.new(1, :gaussian, 1397.5, 167.5, 0.845),
-    Peak.new(2, :gaussian, 1452.5, 138.0, 0.294),
-  ],
-}
-
-fn measure_shoulder(count: Size, noise: F64, seed: u64) -> Spectrum {
-  var rng = random.new(seed), points = List<Point>()
-  for step in 0..count {
-    x = 400.0 + 3600.0 * F64(step) / F64(count)
-    points.push(Point { x, y: shoulder.at(x) + noise * rng.normal() })
-  }
-
-  Spectrum.new(points)
-}
-
-fn shoulder_from(large: F64, small: F64) -> Model {
-  var start = shoulder
-  start.peaks[1] = with_area_locked(start.peaks[1], start.peaks[1].area())
-  (start.peaks[0].center.number, start.peaks[1].center.number) = (large, small)
-  start
 }
 
 test "a peak that fits on either side of another isn't called settled on either" {
@@ -98,4 +68,11 @@ test "a doubt about other peaks doesn't hide a rival" {
   found = report_on(measure_shoulder(1500, 0.01, 1), start)
   expect found.message()
     .starts_with("Can't tell peaks 1 and 2 apart. The data don't pin down peak 3.")
+}
+
+test "a peak that's outside the range neither hides a rival nor is blamed for one" {
+  var start = shoulder_from(1430.0, 1350.0)
+  start.peaks.push(Peak.new(3, :gaussian, 3500.0, 100.0, 1.0))
+  found = report_on(measure_shoulder(1500, 0.01, 1), start, Range { low: 400.0, high: 3000.0 })
+  expect found.message().starts_with("Can't tell peaks 1 and 2 apart. Another fit")
 }

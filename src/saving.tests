@@ -3,9 +3,10 @@ import csv
 import file_details
 import system { FakeDisk }
 import ./desks { Desk, any_keys, awkward_spectra }
-import ./helpers { arch, measure, on_flat_baseline }
+import ./helpers { arch, measure, measure_shoulder, on_flat_baseline, shoulder_from }
 import ./model { Peak }
-import ./spectrum { Spectrum }
+import ./work { Work }
+import ./spectrum
 
 with Fs, Disk, FileInfo, FileControl = FakeDisk.new()
 
@@ -196,6 +197,21 @@ test "each verdict that comes of ordinary keys is saved as it's shown" {
   _ = desk.press(keys)
   _ = desk.wait_for_fit()
   expect desk.save_and_compare() == status
+}
+
+test "a range with no measurements in it is saved as it's shown" {
+  var desk = Desk.new(spectrum.parse("0 5\n1 5\n100 5"), large_screen)
+  expect desk.press("++rg").contains("0 points") and desk.save_and_compare() == "not_fitted"
+}
+
+test "a rival fit is named on the screen and in the file, with no errors in either" {
+  var begun = Work.new(measure_shoulder(1500, 0.01, 1))
+  begun.set_model(each(shoulder_from(1397.0, 1452.0), shoulder_from(1430.0, 1350.0)))
+  var desk = Desk.with_work(begun, large_screen)
+  _ = desk.press("f")
+  screen = desk.wait_for_fit()
+  expect screen.contains("Can't tell peaks 1 and 2 apart. Another fit") and not screen.contains("±")
+  expect desk.save_and_compare() == "inseparable"
 }
 
 test "a fit that really stalls says so on any screen and in the file, and gives no errors" {
