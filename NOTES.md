@@ -3,7 +3,10 @@
 ## Open questions
 - The spec doesn't say when two peaks can't be told apart. Here it's when a peak's standard errors
   pass 10% of its size and the other peaks are most of the cause, or pass 20% and it lies or started
-  within a width of another. Any other peak past 20% is said not to be pinned down.
+  within a width of another. Any other peak past 20% is said not to be pinned down. It's also when
+  two overlapping peaks, mirrored or swapped, lead to another fit that's over 5 standard errors away
+  and has a sum of squares under 9 variances worse. That holds even if the other fit is far better,
+  or if the user knows which side a peak is on and hasn't locked its center.
 - The spec doesn't say what a fit does with peaks outside its range. Here they count toward the
   curve but aren't moved, so that one band can be fitted after another.
 
@@ -31,7 +34,9 @@
 - A fit needs more points than free values.
 - A fit has settled when the best values are within 0.01 standard errors. It has stalled if no step
   helps, or if 50 steps together lower the rms residual by less than 0.5%.
-- Standard errors are given only after a fit has settled, and not for a peak that's in doubt.
+- Standard errors are given only after a fit has settled, and not for a peak that's in doubt or
+  overlaps one that is. Peaks overlap if their centers are closer than the sum of their widths.
+- A screen that's too narrow for the errors leaves them out, but the file still has them.
 - Changing a value or the range, or saving, stops a running fit. Panning and zooming don't.
 - The baseline's level and slope are given at the middle of the range, and stay where they were given
   if either is locked when the range moves.

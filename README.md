@@ -37,32 +37,69 @@ and an area includes the tails beyond the range. The baseline is `level + slope�
 is the distance from the x that's shown beside it. Its bend starts out locked at 0.
 
 The fit is least squares, by the Levenberg-Marquardt method. It ends by saying that it **settled**,
-that it **stalled**, that it **can't tell two peaks apart**, or that the data don't pin one down. A
-settled fit is the best one near your guess, and another guess may find a better one. The ± figures
-are standard errors, which assume even, independent noise. It warns you if the residuals have a pattern.
+that it **stalled**, that it **can't tell two peaks apart**, or that the data don't pin one down. The
+± figures are standard errors. It warns you if the residuals have a pattern.
+
+Before it says that it settled, it fits each pair of overlapping peaks again, mirrored and swapped.
+If that gives quite different peaks that fit about as well or better, it says that it can't tell them
+apart, and where the other fit has them. Move them there and fit again to compare. If you know which
+side a peak is on, lock its center.
 
 The saved file has four CSV tables: the verdict, the peaks, the baseline, and the curve at each
 measurement in the range.
 
+## Where the verdict stops being trustworthy
+"Settled" means that this is the best fit near your guess, and that a short search found no rival. It
+doesn't mean that there is none. In 6,000 made-up bands of two or three peaks, fitted from rough
+guesses with true values locked or with none, about 1 in 100 settled fits had a value more than five
+of its errors from the truth. Take most care in these cases:
+- **Peaks are closer than about a third of their width.** Most of the misses that had no warning were
+  of this kind. Locking a value shrinks the errors, and can end a doubt that was deserved.
+- **A locked value is wrong, or is on the wrong peak.** The errors take it as exact. The same goes for
+  the number of peaks, their shapes, the baseline's form and any peak outside the range.
+- **It warns of a pattern, or your noise is uneven or smoothed.** The errors and the search both assume
+  even, independent noise.
+- **Three or more peaks could be rearranged together.** The search starts from one pair at a time.
+- **A peak is narrower than about a 300th of a range that has over 1,000 points.** The search averages
+  the range down to 1,000 points, so choose a range around the band.
+- **It doubts some other peak.** A peak that has wandered off may have left its area to one that still
+  has ± figures.
+
 ## What's proved, and what's tested
 Proved:
-- A running fit holds exactly the spectrum's points that are in the range, whatever is on the screen.
-  Reading them from the file is only tested.
-- A step changes the values only if that lowers the rms residual over those points. This is checked
-  on every step, and the proof is that no step skips the check. The formulas for the curve and the
-  rms are only tested.
-- No step of a fit changes a locked value by a single bit. Nor does setting another value, switching a
-  shape or moving the range.
-- The verdict is "settled" only if the fit passed its test for settling and no peak is in doubt, and
-  it's kept only while the values and the range are those that it was about. The test for settling,
-  finding the doubts and the wording are only tested.
-- Stopping a fit keeps its last step. A fit is recorded for undo once, as it starts, and undo restores
-  the last record exactly. That other changes are recorded is only tested.
-- The stroke that's worked out for each column of the plot covers every point in it. Putting those
-  strokes on the screen is only tested, with one-point spikes on screens of many sizes.
+- **The measurements.** A spectrum keeps every point that it's given, in order of x, and nothing that
+  you do changes it. A running fit holds exactly those that are in the range, whatever is on the
+  screen. Reading them from the file is only tested.
+- **Steps.** A step changes the values only if that lowers the rms residual over those points. This is
+  checked on every step, and the proof is that no step skips the check. The formulas for the curve and
+  the rms are only tested.
+- **Locks.** No step of a fit and no command changes a locked value by a single bit, or takes its lock
+  off, except that unlocking frees just the selected value, deleting removes just the selected peak,
+  and undo goes back to what you had. Which key gives which command is only tested.
+- **The verdict.** It's "settled" only if the fit passed its test for settling and no peak is in doubt.
+  A fit that ends by itself without passing has the verdict "stalled", a message that begins with that
+  word, and no errors. A verdict is kept only while the values and the range are those that it was
+  about. The test for settling, finding the doubts and the other wording are only tested.
+- **Rivals.** A rival fit keeps your locks, and finding one always rules out "settled". That it fits
+  about as well is checked each time, on all the points in the range. Finding it is only tested.
+- **Undo.** Every change to the values or the range is recorded, a whole fit once, as it starts. Undo
+  restores the last record exactly. Stopping a fit keeps its last step.
+- **Spikes.** The plot is given every point in view, on a y axis that cuts none of them off, and the
+  stroke that's worked out for a column covers the dot of every point in it. Turning numbers into dots,
+  putting those on the screen, and the residual strip are only tested.
+- **Saving.** The text that's saved is made from the current values, range and verdict. Only one
+  function changes any file. On every save it checks that the file to be replaced isn't the spectrum,
+  and it's proved that this check comes first. What the text says is only tested.
 
-Checked on every save: the file to be replaced isn't the spectrum. It's proved that this check comes first.
+Only tested:
+- Spikes and dips, by reading each point's dot back off the plot and the strip, on screens of many
+  sizes, in partial views and under peaks.
+- That the file has the screen's values, errors, locks and verdict, after random keys and for each
+  verdict, including fits that really stall.
+- That fits find the sample's true peaks, that the standard errors match the scatter of repeated
+  measurements, and that values with errors are seldom far from the truth, on 600 of the bands above.
+- The keys, and random keys against the locks and undo.
 
-Only tested: that fits find the sample's true peaks, that the standard errors match the scatter of
-repeated measurements, the saved file's contents, the keys, and random keys on awkward spectra. With a
-million points and five peaks, a key takes about 0.2 s and a fit about 3 s.
+With a million points and five peaks, a key takes about 0.2 s and a fit about 3 s. The search for a
+rival pauses the screen once as a fit ends, for about 0.2 s with nine overlapping peaks and 1 s with
+twenty.
