@@ -53,7 +53,7 @@ measurement in the range.
 doesn't mean that there is none. In 6,000 made-up bands of two or three peaks, fitted from rough
 guesses with true values locked or with none, about 1 in 100 settled fits had a value more than five
 of its errors from the truth. Take most care in these cases:
-- **Peaks are closer than about a third of their width.** Most of the misses that had no warning were
+- **Peaks are closer than about a third of their width.** Many of the misses that had no warning were
   of this kind. Locking a value shrinks the errors, and can end a doubt that was deserved.
 - **A locked value is wrong, or is on the wrong peak.** The errors take it as exact. The same goes for
   the number of peaks, their shapes, the baseline's form and any peak outside the range.
@@ -80,8 +80,9 @@ Proved:
   A fit that ends by itself without passing has the verdict "stalled", a message that begins with that
   word, and no errors. A verdict is kept only while the values and the range are those that it was
   about. The test for settling, finding the doubts and the other wording are only tested.
-- **Rivals.** A rival fit keeps your locks, and finding one always rules out "settled". That it fits
-  about as well is checked each time, on all the points in the range. Finding it is only tested.
+- **Rivals.** A rival fit keeps your locks, and a fit that's reported with one is never "settled". That
+  it fits about as well is checked each time, on all the points in the range. Finding one and passing
+  it on to the report are only tested.
 - **Undo.** Every change to the values or the range is recorded, a whole fit once, as it starts. Undo
   restores the last record exactly. Stopping a fit keeps its last step.
 - **Spikes.** The plot is given every point in view, on a y axis that cuts none of them off, and the
@@ -100,6 +101,6 @@ Only tested:
   measurements, and that values with errors are seldom far from the truth, on 600 of the bands above.
 - The keys, and random keys against the locks and undo.
 
-With a million points and five peaks, a key takes about 0.2 s and a fit about 3 s. The search for a
+With a million points and five peaks, a key takes 0.2 to 0.3 s and a fit 3 to 6 s. The search for a
 rival pauses the screen once as a fit ends, for about 0.2 s with nine overlapping peaks and 1 s with
 twenty.
