@@ -1,5 +1,4 @@
 // These read the dots and the labels back off the screen, with none of the code that drew them.
-import arrays
 import ./desks { Desk }
 import ./work { Work }
 
@@ -27,8 +26,8 @@ fn Picture.has_dot(self, x: Int, y: Int) -> Bool {
 }
 
 // The dots or rows that a share of the way along them falls on. At a boundary, either will do.
-fn places(share: F64, count: Int) -> [Int; 2] {
-  arrays.map([-1e-9, 1e-9], slack => (share * F64(count) + slack).to_int_clamped(0, count - 1))
+fn places(share: F64, count: Int) -> List<Int> {
+  [-1e-9, 1e-9].map(slack => (share * F64(count) + slack).to_int_clamped(0, count - 1))
 }
 
 fn share_of(range: Range, number: F64) -> F64 { (number - range.low) / (range.high - range.low) }

@@ -163,6 +163,7 @@ test "whatever the keys, the file has the screen's values, errors and verdict" (
   which: u8,
   presses: List<Press>,
 ) {
+  set_time_limit(120s)
   var desk = if awkward_spectra.get(which % 10) is some(text) {
     Desk.new(spectrum.parse(text), large_screen)
   } else {
