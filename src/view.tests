@@ -195,6 +195,32 @@ test "the sample's close pair is reported as inseparable" {
   expect screen.contains("Can't tell peaks 1 and 2 apart.") and not screen.contains("Settled")
 }
 
+// This range cuts through the lumpy band, and the fit takes peak 2 out past its end.
+const cut_band = ",{left}{left}{left}[.]{left}{left}{left}g{right}{right}g"
+
+test "a peak that a fit took out of the range is still in doubt in the next fit" {
+  var desk = Desk.new(sample())
+  _ = desk.press("{cut_band}f")
+  expect desk.wait_for_fit().contains("Can't tell peaks 1 and 2 apart.")
+
+  // In between, the user may nudge that peak or start the range earlier.
+  _ = desk.press(each("f", "{up}f", ",[f"))
+  screen = desk.wait_for_fit()
+  expect screen.contains("Can't tell peaks 1 and 2 apart.") and not screen.contains("±")
+}
+
+test "a peak that wandered off from another is still confused with it in the next fit" {
+  var desk = Desk.new(sample())
+  _ = desk.press(
+    ",,,,{left}{left}[..{right}{right}],{left}g{left}{left}{left}{left}l.{right}{right}{right}{right}g"
+  )
+  for _ in 0..2 {
+    _ = desk.press("f")
+    screen = desk.wait_for_fit()
+    expect screen.contains("Can't tell peaks 1 and 2 apart.") and not screen.contains("±")
+  }
+}
+
 test "a fit that can't start says why" {
   var desk = Desk.new(spectrum.parse("0 1\n5 7\n10 3"))
   expect desk.press("kvkf").contains("Nothing in the range is free")
