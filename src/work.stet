@@ -2,6 +2,7 @@
 //
 // Nothing here knows what's on the screen, so the zoom can't affect a fit.
 import ./edits
+import ./equations
 import ./fit { Ending, Fit }
 import ./guess
 import ./locks
@@ -109,6 +110,13 @@ pub fn Work.start_fit(edit self) {
 pub fn Work.advance(edit self) {
   claim identical(@history, old @history) and identical(@draft.range, old @draft.range)
   claim locks.all_kept(old @draft.model, @draft.model)
+
+  // A fit can't be rid of a peak that it has trouble with: the next fit gets the same ones.
+  claim every index in 0..@draft.model.peaks.size {
+    equations.takes_part(@draft.model.peaks[index], @draft.range)
+      == equations.takes_part((old @draft.model).peaks[index], @draft.range)
+  }
+
   claim if (old @running) is some(before)
       and @draft.report is some(found)
       and found.verdict() is :settled {

@@ -1,5 +1,6 @@
+import random
 import ./helpers { lumpy_band, measure, on_flat_baseline, rough_band, sample }
-import ./model { Peak }
+import ./model { Peak, Shape }
 
 fn ready_to_fit() -> Work {
   var work = Work.new(sample())
@@ -68,4 +69,34 @@ test "undo retraces any series of actions" (actions: List<Action>) {
       :undo => expect after == (expected.pop() else before)
     }
   }
+}
+
+fn Work.fit_to_end(edit self) -> Report {
+  @start_fit()
+  while @running is not none { @advance() }
+  @draft.report else panic("a fit that ends has a verdict")
+}
+
+test "in any range of the sample, a second fit frees the same values and has the same doubts" {
+  set_time_limit(120s)
+  var rng = random.new(u64(each(0..150))), work = Work.new(sample())
+  low = 1100.0 + 750.0 * rng.float()
+  range = Range { low, high: low + 40.0 + 100.0 * rng.float() }
+  work.set_range(range)
+  for _ in 0..2 {
+    (shape, x) = (Shape.all[rng.below(2)], low + range.length() * rng.float())
+    var next = work.draft.model
+    next.peaks.push(guess.peak(work.spectrum.value, next, shape, Range { low: x, high: x }, 80.0))
+    work.set_model(next)
+  }
+
+  free = equations.free_positions(work.draft.model, range)
+  first = work.fit_to_end()
+  expect equations.free_positions(work.draft.model, range) == free
+
+  // A fit that stalled may get further.
+  if first.verdict() is :stalled { return }
+  second = work.fit_to_end()
+  expect second.verdict() == first.verdict()
+  expect [0, 1].all(peak => second.errors(peak) == first.errors(peak))
 }
