@@ -29,8 +29,9 @@
   would overflow or underflow.
 - A height may be negative, for a dip. A width is always more than 0.
 - A locked value can't be nudged or typed over either. A peak's height and area can't both be locked.
-- A peak is fitted if its upper half reaches into the range as the fit starts. Others are dimmed in
-  the table.
+- A peak is fitted if its upper half reaches into the range. Others are dimmed in the table, and saved
+  with in_range false. One that a fit takes out of the range still counts as in it, for as long as the
+  range has the place that it came from.
 - A fit needs more points than free values.
 - A fit has settled when the best values are within 0.01 standard errors. It has stalled if no step
   helps, or if 50 steps together lower the rms residual by less than 0.5%.

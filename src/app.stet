@@ -123,9 +123,13 @@ fn App.keep_selection_in_table(edit self) {
 }
 
 fn App.set_selected(edit self, number: F64) {
-  next = edits.with_number(@work.draft.model, @selected, number) catch refusal {
+  var next = edits.with_number(@work.draft.model, @selected, number) catch refusal {
     @notice = refusal.message
     return
+  }
+
+  if @selected is :peak(index, :center | :width) {
+    next.peaks[index].start_afresh(@work.draft.range)
   }
 
   @work.set_model(next)

@@ -19,11 +19,8 @@ pub fn peak_at(at: Size) -> Size? {
   if at < 3 { none } else { at / 3 - 1 }
 }
 
-// A peak takes part in a fit if its upper half reaches into the range.
-pub fn takes_part(peak: Peak, range: Range) -> Bool {
-  half = peak.width.number / 2.0
-  peak.center.number + half >= range.low and peak.center.number - half <= range.high
-}
+// A peak takes part in a fit if it started out in the range, wherever fits have taken it since.
+pub fn takes_part(peak: Peak, range: Range) -> Bool { peak.origin().reaches(range) }
 
 // The positions of the values that a fit over this range may change.
 pub fn free_positions(start: Model, range: Range) -> List<Size> {
@@ -54,6 +51,9 @@ pub fn Units.of_size(self, peak: Peak) -> F64 {
 
 pub fn changed(start: Model, change: [F64], units: Units) -> Model {
   claim locks.all_kept(start, result)
+  claim every index in 0..start.peaks.size {
+    identical(result.peaks[index].origin(), start.peaks[index].origin())
+  }
 
   Model {
     baseline: changed_baseline(start.baseline, change, units),
@@ -74,15 +74,17 @@ fn changed_baseline(line: Baseline, change: [F64], units: Units) -> Baseline {
 }
 
 fn changed_peak(peak: Peak, index: Size, change: [F64], units: Units) -> Peak {
-  shift = change[position(index, :center)] * peak.width.number
-  stretch = change[position(index, :width)].exp()
+  (shift, stretch) = (change[position(index, :center)], change[position(index, :width)])
   growth = change[position(index, :size)] * units.of_size(peak)
-  Peak {
-    ..peak,
-    center: peak.center.unless_locked(peak.center.number + shift),
-    width: peak.width.unless_locked(peak.width.number * stretch),
-    size: peak.size.unless_locked(peak.size.number + growth),
+  var next = peak
+  next.size = peak.size.unless_locked(peak.size.number + growth)
+  if shift != 0.0 or stretch != 0.0 {
+    next.center = peak.center.unless_locked(peak.center.number + shift * peak.width.number)
+    next.width = peak.width.unless_locked(peak.width.number * stretch.exp())
+    next.moved_from = peak.origin()
   }
+
+  next
 }
 
 // Fills `slopes` with how fast the curve at x rises with each number of a change, in units of y.

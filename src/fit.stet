@@ -28,6 +28,7 @@ pub type Ending =
 
 pub type Fit {
   pub readonly points: Frozen<List<Point>>,
+  // Only claims use this.
   pub readonly start: Model,
   pub readonly model: Model,
   pub readonly misfit: F64,
@@ -82,6 +83,10 @@ pub fn Fit.noise_variance(self, current: Equations) -> F64 {
 pub fn Fit.step(edit self) -> Ending? {
   claim identical(@points, old @points) and identical(@start, old @start)
   claim locks.all_kept(old @model, @model)
+  claim every index in 0..@model.peaks.size {
+    identical(@model.peaks[index].origin(), (old @model).peaks[index].origin())
+  }
+
   claim (result == :settled) == (old self).is_at_best()
   claim if result is none {
     @model.misfit(@points.value) < (old @model).misfit(@points.value)

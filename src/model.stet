@@ -1,6 +1,6 @@
 // The curve that's fitted: a baseline, with peaks on top of it.
 import math { pi }
-import ./spectrum { Point }
+import ./spectrum { Point, Range }
 
 const ln_2 = 0.6931471805599453
 
@@ -47,6 +47,15 @@ pub fn Shape.area(self) -> F64 {
 // worked out from other values, with the rounding that would bring.
 pub type Measure = height | area
 
+// Where a peak is on the x axis.
+pub data Place { center: F64, width: F64 }
+
+// Whether the peak's upper half reaches into the range.
+pub fn Place.reaches(self, range: Range) -> Bool {
+  half = @width / 2.0
+  @center + half >= range.low and @center - half <= range.high
+}
+
 pub data Peak {
   // What the user knows it by. It stays the same when other peaks are deleted.
   number: Int,
@@ -56,6 +65,8 @@ pub data Peak {
   width: Value,
   size: Value,
   measure: Measure = :height,
+  // Where it was before fits moved it, if they have.
+  moved_from: Place? = none,
 }
 
 pub fn Peak.new(number: Int, shape: Shape, center: F64, width: F64, height: F64) -> Peak {
@@ -66,6 +77,17 @@ pub fn Peak.new(number: Int, shape: Shape, center: F64, width: F64, height: F64)
     width: Value { number: width },
     size: Value { number: height },
   }
+}
+
+pub fn Peak.place(self) -> Place { Place { center: @center.number, width: @width.number } }
+
+// Where the user put it or left it. However many fits follow, they all judge it by this.
+pub fn Peak.origin(self) -> Place { @moved_from else @place() }
+
+// Makes its place its origin, unless it's outside the range. A peak that a fit took out of the
+// range has to stay in the fit, or its doubtful values would be held as if they were exact.
+pub fn Peak.start_afresh(edit self, range: Range) {
+  if @place().reaches(range) { @moved_from = none }
 }
 
 pub fn Peak.height(self) -> F64 {

@@ -3,7 +3,7 @@ import ./edits { Quantity }
 import ./equations { Equations, Slot }
 import ./fit { Fit }
 import ./matrix { Factored, Symmetric }
-import ./model { Model, Peak }
+import ./model { Peak, Place }
 import ./rivals { Rival }
 
 // A peak is loose if any of its standard errors is more than this share of its own size. A
@@ -79,8 +79,9 @@ pub fn assess(fitted: Fit) -> Assessment {
     // A third peak may have had to make way for them.
     for index in rival.moved.filter(index => index != rival.pair.0 and index != rival.pair.1) {
       peak = peaks[index]
-      nearer = if unlikeness(peak, first) <= unlikeness(peak, second) { first } else { second }
-      doubts.push_unique(inseparable(peak, nearer))
+      is_nearer_first =
+        unlikeness(peak.place(), first.place()) <= unlikeness(peak.place(), second.place())
+      doubts.push_unique(inseparable(peak, if is_nearer_first { first } else { second }))
     }
   }
 
@@ -132,14 +133,18 @@ fn doubt_about(fitted: Fit, current: Equations, index: Size, errors: Errors) -> 
   // Other peaks are to blame if knowing them would halve the error.
   alone = Spread.new(fitted, current, at => (equations.peak_at(at) else index) == index)
   if together > 2.0 * looseness(peak, alone.errors(fitted, index)) {
-    if most_alike(fitted, fitted.model, index) is some(other) { return inseparable(peak, other) }
+    if most_alike(fitted, index, peak.place(), at => at.place()) is some(other) {
+      return inseparable(peak, other)
+    }
   }
 
   if together <= loose_share { return none }
 
   // A fit may also give all of a pair to one peak. The other is then left as a ripple on its side,
-  // or wanders off from where the user put it.
-  other = host(fitted, fitted.model, index) else host(fitted, fitted.start, index)
+  // or wanders off from where the user put it, which may have been after the first was fitted.
+  other = host(fitted, index, peak.place(), at => at.place())
+    else host(fitted, index, peak.origin(), at => at.origin())
+    else host(fitted, index, peak.origin(), at => at.place())
   if other is some(found) { inseparable(peak, found) } else { :loose(peak.number) }
 }
 
@@ -147,26 +152,26 @@ fn inseparable(first: Peak, second: Peak) -> Doubt {
   :inseparable(min(first.number, second.number), max(first.number, second.number))
 }
 
-// The peak that this one is most like, if its center is within a width of that one's.
-fn host(fitted: Fit, stage: Model, index: Size) -> Peak? {
-  other = try most_alike(fitted, stage, index)
-  distance = (stage.peaks[index].center.number - other.center.number).abs()
-  if distance < other.width.number { other } else { none }
+// The peak that this one is most like at `own`, if its center is within a width of that one's.
+fn host(fitted: Fit, index: Size, own: Place, place_of: fn(Peak) -> Place) -> Peak? {
+  other = try most_alike(fitted, index, own, place_of)
+  distance = (own.center - place_of(other).center).abs()
+  if distance < place_of(other).width { other } else { none }
 }
 
-fn most_alike(fitted: Fit, stage: Model, index: Size) -> Peak? {
+fn most_alike(fitted: Fit, index: Size, own: Place, place_of: fn(Peak) -> Place) -> Peak? {
   var others = List<Peak>()
-  for other_index, other in stage.peaks {
+  for other_index, other in fitted.model.peaks {
     if other_index != index and is_fitted(fitted, other_index) { others.push(other) }
   }
 
-  others.min_by(other => unlikeness(stage.peaks[index], other))
+  others.min_by(other => unlikeness(own, place_of(other)))
 }
 
 // This is 0 for peaks of the same center and width. It grows as their curves overlap less.
-fn unlikeness(first: Peak, second: Peak) -> F64 {
-  (a, b) = (first.width.number, second.width.number)
-  distance = (first.center.number - second.center.number) / a.hypot(b)
+fn unlikeness(first: Place, second: Place) -> F64 {
+  (a, b) = (first.width, second.width)
+  distance = (first.center - second.center) / a.hypot(b)
   distance * distance + ((a / b + b / a) / 2.0).ln() / 5.0
 }
 

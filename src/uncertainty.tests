@@ -1,5 +1,5 @@
 import ./helpers { finish, lumpy_band, measure, on_flat_baseline, rough_band, sample }
-import ./model { Baseline, Measure, Shape, Value }
+import ./model { Baseline, Measure, Model, Shape, Value }
 import ./spectrum { Range, Spectrum }
 
 fn fitted_to(measured: Spectrum, start: Model, range: Range? = none) -> Fit {
@@ -49,6 +49,14 @@ test "a peak where there's nothing is loose" {
   measured = measure(on_flat_baseline([gaussian(1, 20.0, 5.0, 4.0)]), each(0.0, 0.1))
   start = on_flat_baseline([gaussian(1, 20.0, 5.0, 4.0), gaussian(2, 70.0, 8.0, each(0.0, 1.0))])
   expect assess(fitted_to(measured, start)).doubts == [:loose(2)]
+}
+
+test "a loose peak that was dropped on another is confused with it, wherever that one came from" {
+  measured = measure(on_flat_baseline([gaussian(1, 20.0, 5.0, 4.0)]), 0.1)
+  var start = on_flat_baseline([gaussian(1, 20.0, 5.0, 4.0), gaussian(2, 70.0, 8.0, 0.0)])
+  start.peaks[0].moved_from = Place { center: each(20.0, 12.0), width: 5.0 }
+  start.peaks[1].moved_from = Place { center: 22.0, width: 5.0 }
+  expect assess(fitted_to(measured, start)).doubts == [:inseparable(1, 2)]
 }
 
 test "a missing peak leaves a pattern" {

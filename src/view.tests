@@ -221,6 +221,14 @@ test "a peak that wandered off from another is still confused with it in the nex
   }
 }
 
+test "a wandering peak that's put back by hand is judged by its new place" {
+  var desk = Desk.new(sample())
+  _ = desk.press("{cut_band}f")
+  _ = desk.wait_for_fit()
+  _ = desk.press("\r1400\r")
+  expect desk.state.work.draft.model.peaks[1].origin().center == 1400.0
+}
+
 test "a fit that can't start says why" {
   var desk = Desk.new(spectrum.parse("0 1\n5 7\n10 3"))
   expect desk.press("kvkf").contains("Nothing in the range is free")

@@ -83,8 +83,14 @@ pub fn Work.set_range(edit self, range: Range) {
 
   @stop_fit()
   if range == @draft.range { return }
-  baseline = edits.repivoted(@draft.model.baseline, range.middle())
-  @begin(Draft { model: Model { ..@draft.model, baseline }, range })
+  var next = @draft.model
+  next.baseline = edits.repivoted(next.baseline, range.middle())
+  for edit peak in next.peaks {
+    peak.start_afresh(@draft.range)
+    peak.start_afresh(range)
+  }
+
+  @begin(Draft { model: next, range })
 }
 
 fn Work.begin(edit self, take next: Draft) {

@@ -71,6 +71,17 @@ test "undo retraces any series of actions" (actions: List<Action>) {
   }
 }
 
+test "a new range takes the peaks as they are now, and not as they were first dropped" {
+  var work = Work.new(measure(on_flat_baseline([Peak.new(1, :gaussian, 40.0, 10.0, 8.0)]), 0.1))
+  work.set_model(on_flat_baseline([Peak.new(1, :gaussian, 48.0, 10.0, 5.0)]))
+  expect work.fit_to_end().verdict() == :settled
+
+  (range, is_fitted) =
+    each((Range { low: 0.0, high: 41.0 }, true), (Range { low: 47.0, high: 100.0 }, false))
+  work.set_range(range)
+  expect equations.takes_part(work.draft.model.peaks[0], range) == is_fitted
+}
+
 fn Work.fit_to_end(edit self) -> Report {
   @start_fit()
   while @running is not none { @advance() }
