@@ -53,6 +53,15 @@ test "two peaks that could only trade numbers are no rivals" {
   expect report_on(measure(truth, each(0.0, 0.05)), start).verdict() == :settled
 }
 
+test "three peaks that could only pass their numbers round are no rivals" {
+  truth = on_flat_baseline([
+    Peak.new(1, :lorentzian, 25.0, 9.12, 8.43),
+    Peak.new(2, :lorentzian, 36.82, 5.93, 4.45),
+    Peak.new(3, :lorentzian, 44.37, 8.49, 1.28),
+  ])
+  expect report_on(measure(truth, 0.01), truth).message().starts_with("Settled")
+}
+
 test "the sample's lumpy band has no rival, whichever area is locked" {
   var start = rough_band()
   index = each(0..3)
