@@ -1,7 +1,9 @@
+import random
 import ./helpers {
   finish, lumpy_band, measure, measure_shoulder, on_flat_baseline, rough_band, sample,
   shoulder_from, with_area_locked,
 }
+import ./model { Shape }
 import ./report { Report }
 import ./spectrum { Range, Spectrum }
 
@@ -60,6 +62,20 @@ test "three peaks that could only pass their numbers round are no rivals" {
     Peak.new(3, :lorentzian, 44.37, 8.49, 1.28),
   ])
   expect report_on(measure(truth, 0.01), truth).message().starts_with("Settled")
+}
+
+// The harm to rule out is a false alarm, which withholds the errors of a good fit.
+test "however many peaks a clear band has, no other fit is named" {
+  set_time_limit(120s)
+  (shape, count) = (each(Shape.all), each(3..=5))
+  var rng = random.new(u64(each(0..25))), peaks = List<Peak>(), center = 25.0
+  for number in 1..=count {
+    peaks.push(Peak.new(number, shape, center, 5.0 + 5.0 * rng.float(), 1.0 + 9.0 * rng.float()))
+    center += 8.0 + 5.0 * rng.float()
+  }
+
+  truth = on_flat_baseline(peaks)
+  expect not report_on(measure(truth, 0.01), truth).message().contains("Another fit")
 }
 
 test "the sample's lumpy band has no rival, whichever area is locked" {
