@@ -43,7 +43,7 @@ pub fn find(fitted: Fit, errors: [Errors?], pairs: [(Size, Size)]) -> List<Rival
       var trial = fitted.restarted(points, start)
       while trial.steps < most_steps and trial.step() is none {}
       if not (variances_behind(fitted, trial.misfit, own_misfit) <= hopeless) { continue }
-      moved = moved_peaks(fitted.model, trial.model, errors, pair)
+      moved = moved_peaks(fitted.model, trial.model, errors)
       if not moved.is_empty() and is_close_contest(fitted, trial.model) {
         found.push(Rival { model: trial.model, pair, moved })
         break
@@ -113,21 +113,18 @@ fn made_like(peak: Peak, other: Peak) -> Peak {
   }
 }
 
-// The fit's peaks that have no match in `other`. The pair may have just traded numbers.
-fn moved_peaks(own: Model, other: Model, errors: [Errors?], pair: (Size, Size)) -> List<Size> {
-  var moved = List<Size>()
-  for index in 0..own.peaks.size {
-    partner = if index == pair.0 { pair.1 } else if index == pair.1 { pair.0 } else { index }
-    if not [index, partner].any(at => is_match(own, index, other, at, errors)) { moved.push(index) }
-  }
-
-  moved
+// The fit's peaks that have no match in `other`. Any of them may have just traded numbers.
+fn moved_peaks(own: Model, other: Model, errors: [Errors?]) -> List<Size> {
+  indexes: List<Size> = List.filled_by(own.peaks.size, index => index)
+  indexes.filter(index => not indexes.any(at => is_match(own, index, other, at, errors)))
 }
 
 fn is_match(own: Model, index: Size, other: Model, at: Size, errors: [Errors?]) -> Bool {
   Quantity.all.all(quantity => {
-    // A locked value has no error, so the one that it's compared with supplies that.
-    error = max(errors[index]?.of(quantity) else 0.0, errors[at]?.of(quantity) else 0.0)
+    // A locked value has no error, so the one that it's compared with supplies that. Otherwise it
+    // mustn't, or a peak with huge errors would be a match for any other.
+    own_error = errors[index]?.of(quantity) else 0.0
+    error = if own_error > 0.0 { own_error } else { errors[at]?.of(quantity) else 0.0 }
     mine = edits.value_of(own, :peak(index, quantity)).number
     theirs = edits.value_of(other, :peak(at, quantity)).number
     (mine - theirs).abs() <= far_apart * error
