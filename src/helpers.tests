@@ -58,10 +58,10 @@ const shoulder = Model {
   ],
 }
 
-pub fn measure_shoulder(count: Size, noise: F64, seed: u64) -> Spectrum {
+pub fn measure_shoulder(count: Size, noise: F64, seed: u64, length: F64 = 3600.0) -> Spectrum {
   var rng = random.new(seed), points = List<Point>()
   for step in 0..count {
-    x = 400.0 + 3600.0 * F64(step) / F64(count)
+    x = 400.0 + length * F64(step) / F64(count)
     points.push(Point { x, y: shoulder.at(x) + noise * rng.normal() })
   }
 

@@ -29,6 +29,11 @@ test "a peak that fits on either side of another isn't called settled on either"
   }
 }
 
+test "a rival is found for a narrow band in a long range" {
+  measured = measure_shoulder(75_000, 0.01, 1, length: 180_000.0)
+  expect report_on(measured, shoulder_from(1430.0, 1350.0)).message().contains("peak 2 at 145")
+}
+
 test "locking the center too ends the doubt" {
   var start = shoulder_from(1397.0, 1452.5)
   start.peaks[1].center.is_locked = true
