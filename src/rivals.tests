@@ -34,6 +34,20 @@ test "a rival is found for a narrow band in a long range" {
   expect report_on(measured, shoulder_from(1430.0, 1350.0)).message().contains("peak 2 at 145")
 }
 
+test "however much bare baseline is beside a band, it has a rival just where it would without" {
+  set_time_limit(120s)
+  count = each(360, 1200, 4000, 13_000, 40_000)
+  measured = measure_shoulder(count, 0.005, u64(each(1..=3)), length: 10.0 * F64(count))
+  for (large, small) in [(1397.0, 1452.0), (1430.0, 1350.0)] {
+    expect report_on(measured, shoulder_from(large, small)).message().contains("Another fit")
+  }
+
+  // With its center known, there's none to find.
+  var known = shoulder_from(1397.0, 1452.5)
+  known.peaks[1].center.is_locked = true
+  expect report_on(measured, known).verdict() == :settled
+}
+
 test "locking the center too ends the doubt" {
   var start = shoulder_from(1397.0, 1452.5)
   start.peaks[1].center.is_locked = true
