@@ -60,8 +60,6 @@ of its errors from the truth. Take most care in these cases:
 - **It warns of a pattern, or your noise is uneven or smoothed.** The errors and the search both assume
   even, independent noise.
 - **Three or more peaks could be rearranged together.** The search starts from one pair at a time.
-- **A peak is narrower than about a 300th of a range that has over 1,000 points.** The search averages
-  the range down to 1,000 points, so choose a range around the band.
 - **It doubts some other peak.** A peak that has wandered off may have left its area to one that still
   has ± figures.
 

@@ -120,11 +120,12 @@ pub fn Equations.new(current: Model, points: [Point], free: [Size], units: Units
   var matrix = Symmetric.zero(free.size), pull = List.filled(free.size, 0.0), squares = 0.0
   var slopes = no_change(current), free_slopes = List.filled(free.size, 0.0)
   for point in points {
-    residual = current.residual(point) / units.y
+    scale = point.weight.sqrt()
+    residual = scale * current.residual(point) / units.y
     find_slopes(current, point.x, units, edit slopes)
     for row, at in free {
-      free_slopes[row] = slopes[at]
-      pull[row] += slopes[at] * residual
+      free_slopes[row] = scale * slopes[at]
+      pull[row] += free_slopes[row] * residual
     }
 
     matrix.add_products(free_slopes)

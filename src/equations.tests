@@ -41,3 +41,16 @@ test "the equations for a straight line are the textbook's" {
   expect (found.matrix.at(0, 0), found.matrix.at(0, 1), found.matrix.at(1, 1)) == (2.0, 4.0, 10.0)
   expect found.pull == [7.0, 17.0] and found.squares == 29.0
 }
+
+test "a point of weight 4 counts as four measurements" {
+  start = two_peaks(:gaussian, :height)
+  (first, second) = (Point { x: 2.0, y: 4.0 }, Point { x: 8.0, y: 1.0 })
+  weighted = [Point { ..first, weight: 4.0 }, second]
+  repeated = [first, first, first, first, second]
+  expect start.misfit(weighted).is_near(start.misfit(repeated), 1e-12)
+
+  (ours, theirs) =
+    (Equations.new(start, weighted, [0, 3], units), Equations.new(start, repeated, [0, 3], units))
+  expect ours.squares.is_near(theirs.squares, 1e-12) and ours.pull[1].is_near(theirs.pull[1], 1e-12)
+  expect ours.matrix.at(0, 1).is_near(theirs.matrix.at(0, 1), 1e-12)
+}

@@ -150,11 +150,12 @@ pub fn magnitude(points: [Point]) -> F64 {
 // The root mean square of the residuals, which is what a fit makes smaller.
 pub fn Model.misfit(self, points: [Point]) -> F64 {
   unit = magnitude(points)
-  var squares = 0.0
+  var squares = 0.0, count = 0.0
   for point in points {
     residual = @residual(point) / unit
-    squares += residual * residual
+    squares += point.weight * residual * residual
+    count += point.weight
   }
 
-  unit * (squares / F64(points.size)).sqrt()
+  unit * (squares / count).sqrt()
 }

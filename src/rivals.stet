@@ -21,6 +21,9 @@ const far_apart = 5.0
 const sketch_size = 1000
 const most_steps = 40
 
+// The sketch has extra points where that's needed to give a peak this many.
+const runs_in_a_width = 10.0
+
 // A trial that's this many variances behind on the sketch isn't worth a pass over the measurements.
 const hopeless = 100.0
 
@@ -69,15 +72,31 @@ fn variances_behind(fitted: Fit, theirs: F64, ours: F64) -> F64 {
 // Stands in for the measurements, with one point for each run of them. It averages their residuals
 // and not their heights, which would blur the peaks.
 fn sketch(fitted: Fit) -> List<Point> {
-  var points = List<Point>()
-  for run in fitted.points.value.chunks(max(fitted.points.size.ceil_div(sketch_size), 1)) {
+  measured = fitted.points.value
+  most_in_run = measured.size.ceil_div(sketch_size)
+  var points = List<Point>(), first = 0
+  while first < measured.size {
+    end = measured[first].x + longest_run(fitted.model, measured[first].x)
+    candidates = measured[first..].first_items(most_in_run)
+    run = candidates.first_items(max(candidates.partition_point(point => point.x <= end), 1))
     var total = 0.0
     for point in run { total += fitted.model.residual(point) }
-    x = run[run.size / 2].x
-    points.push(Point { x, y: fitted.model.at(x) + total / F64(run.size) })
+    (x, weight) = (run[run.size / 2].x, F64(run.size))
+    points.push(Point { x, y: fitted.model.at(x) + total / weight, weight })
+    first += run.size
   }
 
   points
+}
+
+// Runs get shorter toward a peak, so that the sketch has its shape however narrow it is.
+fn longest_run(current: Model, x: F64) -> F64 {
+  var scale = F64.infinity()
+  for peak in current.peaks {
+    scale = min(scale, max(peak.width.number, (x - peak.center.number).abs()))
+  }
+
+  scale / runs_in_a_width
 }
 
 // Each of the pair goes to the other side of their center of mass.

@@ -9,7 +9,8 @@ const shortest_extent = 1e-100
 const separators = ascii_set(" \t,;")
 const byte_order_mark = "\u{feff}"
 
-pub data Point { x: F64, y: F64 }
+// A point that's the average of several measurements has their number as its weight.
+pub data Point { x: F64, y: F64, weight: F64 = 1.0 }
 
 pub fn Point.is_within_limits(self) -> Bool {
   @x.abs() <= largest_number and @y.abs() <= largest_number
@@ -33,6 +34,7 @@ pub type Spectrum {
   claim every point in @points {
     point.is_within_limits() and @extent.low <= point.x <= @extent.high
   }
+  claim every point in @points { point.weight == 1.0 }
 
 pub type Problem = not_two_numbers(line: Int) | too_large(line: Int) | too_few | too_short
 
@@ -48,7 +50,7 @@ pub Problem is Shown {
 }
 
 pub fn Spectrum.new(take points: List<Point>, heading_lines: Int = 0) -> Spectrum {
-  proved require every point in points { point.is_within_limits() }
+  proved require every point in points { point.is_within_limits() and point.weight == 1.0 }
   claim if succeeds { is_permutation(result.points, old points) }
 
   points.sort_by(point => point.x)
