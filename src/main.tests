@@ -74,6 +74,18 @@ test "a fit is saved, and saved again after a change" with scenarios {
   })
 }
 
+test "quitting asks first if the file lacks the verdict, even though no value has changed"
+    with scenarios {
+  scenarios.run(main, autostart: false, () => {
+    program = open_band()
+    press(program, "gf", "Settled")
+    press(program, "ks", "Saved in")
+    press(program, "f", "Settled after 0 steps")
+    expect saved().contains("\nnot_fitted,")
+    press(program, "q", "haven't been saved")
+  })
+}
+
 test "a fit that stalls is saved as stalled" with scenarios {
   scenarios.run(main, autostart: false, () => {
     write_file("arch.txt", arch())
