@@ -183,6 +183,30 @@ test "whatever the keys, the file has the screen's values, errors and verdict" (
   }
 }
 
+// A file's status, and its tables after the summary, whose count of steps doesn't matter.
+fn findings(text: Str) -> (Text, Text) {
+  (summary, rest) = text.cut_text("\n\n")
+  (cell(rows_of(summary)[0], "status"), rest else "")
+}
+
+test "whatever came before and after a save, q asks unless the file has all that's on the screen" {
+  set_time_limit(120s)
+  choices: List<Text> = ["", "f", "f{desks.escape}", "k", "kk", "kf", "kkf", "u", "t", "]", "+"]
+  var desk = two_peaks()
+  _ = desk.press("f")
+  _ = desk.wait_for_fit()
+  _ = desk.press(choices[each(0..choices.size)])
+  _ = desk.wait_for_fit()
+  _ = desk.save_and_compare()
+  in_file = findings(io.read_text("results.csv"))
+
+  _ = desk.press(choices[each(0..choices.size)])
+  _ = desk.wait_for_fit()
+  on_screen = findings(export.to_csv(desk.state.work.spectrum.value, desk.state.work.draft))
+  _ = desk.press("q")
+  expect desk.session.has_quit() == (in_file == on_screen)
+}
+
 test "each verdict that comes of ordinary keys is saved as it's shown" {
   (keys, status) = each(
     ("", "not_fitted"),
