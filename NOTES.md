@@ -44,5 +44,5 @@
 - The residual strip keeps its scale during a fit. Residuals outside the range are dimmed, and may be
   cut off.
 - Values can be saved without a fit, and the file then says so.
-- A run's first save asks before it replaces a file, and later ones don't. q asks if there are unsaved
-  peaks, and Ctrl-C doesn't.
+- A run's first save asks before it replaces a file, and later ones don't. q asks if there are peaks
+  and the values, the range or the verdict aren't as last saved. Ctrl-C doesn't.

@@ -234,6 +234,9 @@ pub fn App.ask_to_save(edit self, is_confirmed: Bool = false) {
 
 pub fn App.has_unsaved_peaks(self) -> Bool {
   draft = @work.draft
-  is_saved = @saved is some(last) and last.model == draft.model and last.range == draft.range
+  is_saved = @saved is some(last)
+    and last.model == draft.model
+    and last.range == draft.range
+    and last.report?.verdict() == draft.report?.verdict()
   not is_saved and not draft.model.peaks.is_empty()
 }
