@@ -94,6 +94,11 @@ test "a value is typed, nudged and locked" {
   expect desk.selection("k") == "44.00"
 }
 
+test "a locked center is shown in full, however far it is from 0" {
+  var desk = Desk.new(spectrum.parse("15797.9 0\n15798 1\n15798.1 0"))
+  expect desk.selection("g\r15798.0042\rk") == "15798.0042 locked"
+}
+
 test "a number that's mistyped or abandoned changes nothing" {
   var desk = Desk.new(sample())
   expect desk.press("gv\rq1\r").contains("That isn't a number.") and not desk.session.has_quit()
