@@ -99,6 +99,15 @@ test "a locked center is shown in full, however far it is from 0" {
   expect desk.selection("g\r15798.0042\rk") == "15798.0042 locked"
 }
 
+test "locking a peak's value never makes it less exact on the screen" {
+  offset = each(0.0, 1e3, -1e5, 2.4e10)
+  var desk = Desk.new(spectrum.parse("{offset} 0\n{offset + 1.0} 1\n{offset + 2.0} 0"), (140, 30))
+  (moves, typed) = each(("", offset + 1.2345678), ("v", 0.12345678), ("vv", 1.2345678e9))
+  free = desk.selection("g{moves}\r{typed}\r").to_float() else panic("it's a number")
+  locked = desk.selection("k").trim_suffix(" locked").to_float() else panic("it's a number")
+  expect (locked - typed).abs() <= (free - typed).abs()
+}
+
 test "a number that's mistyped or abandoned changes nothing" {
   var desk = Desk.new(sample())
   expect desk.press("gv\rq1\r").contains("That isn't a number.") and not desk.session.has_quit()
