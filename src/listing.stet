@@ -82,18 +82,21 @@ fn column_widths(draft: Draft, has_errors: Bool) -> List<Int> {
 
 fn cell(draft: Draft, index: Size, quantity: Quantity, has_errors: Bool) -> Text {
   value = edits.value_of(draft.model, :peak(index, quantity))
-  if value.is_locked { return "{printf.format_double(value.number, 'g', 7)} locked" }
+  scale = if quantity is :center {
+    draft.model.peaks[index].width.number
+  } else {
+    value.number.abs()
+  }
+
+  if value.is_locked {
+    return "{numbers.in_full(value.number, scale / 1000.0)} locked"
+  }
+
   if has_errors and draft.report?.errors(index) is some(errors) {
     error = errors.of(quantity)
     if error > 0.0 {
       return "{numbers.rounded(value.number, error / 3.0)} ±{numbers.rounded(error, error / 3.0)}"
     }
-  }
-
-  scale = if quantity is :center {
-    draft.model.peaks[index].width.number
-  } else {
-    value.number.abs()
   }
 
   numbers.rounded(value.number, scale / 1000.0)
