@@ -1,5 +1,6 @@
 import ./desks { Desk, back_tab, down, escape, left, right, up }
-import ./helpers { sample }
+import ./helpers { measure, on_flat_baseline, sample }
+import ./model { Peak }
 import ./spectrum { Point, Range, Spectrum }
 
 fn is_braille(char: Char) -> Bool { 0x2800 < Int(char) <= 0x28ff }
@@ -241,6 +242,17 @@ test "a wandering peak that's put back by hand is judged by its new place" {
   _ = desk.wait_for_fit()
   _ = desk.press("\r1400\r")
   expect desk.state.work.draft.model.peaks[1].origin().center == 1400.0
+}
+
+test "a lock that's been taken off the baseline doesn't stall a fit in a short, distant range" {
+  var truth = on_flat_baseline([Peak.new(1, :lorentzian, 50.0, 15.0, 2.0)])
+  truth.baseline.bend.number = 1e-4
+  var desk =
+    Desk.new(Spectrum.new(measure(truth, 0.005).points + [Point { x: -100_000.0, y: 1.0 }]))
+  _ = desk.press("k")
+  desk.state.window.show(Range { low: 0.0, high: 100.0 })
+  _ = desk.press("rkvvk.......lf")
+  expect desk.wait_for_fit().contains("Settled")
 }
 
 test "a fit that can't start says why" {
