@@ -107,6 +107,19 @@ test "no keys break a lock when there are many" (choices: List<u8>) {
   }
 }
 
+test "the baseline is given at the middle of the range whenever its level and slope are free" {
+  choices = ["k", "v", "[", ".]", "u"]
+  var desk = Desk.new(spectrum.parse(awkward_spectra[0]), (40, 18))
+  _ = desk.press(each("", "v"))
+  for _ in 0..4 {
+    _ = desk.press(choices[each(0..5)])
+    line = desk.state.work.draft.model.baseline
+    expect line.level.is_locked
+      or line.slope.is_locked
+      or line.pivot == desk.state.work.draft.range.middle()
+  }
+}
+
 const looking_keys = ["z", "0", "++++", "-", "<", ">", ",", ".....", "v", "\t"]
 
 // The saved file has every digit of the values, the range and the verdict.
