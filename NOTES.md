@@ -39,8 +39,8 @@
   overlaps one that is. Peaks overlap if their centers are closer than the sum of their widths.
 - A screen that's too narrow for the errors leaves them out, but the file still has them.
 - Changing a value or the range, or saving, stops a running fit. Panning and zooming don't.
-- The baseline's level and slope are given at the middle of the range, and stay where they were given
-  if either is locked when the range moves.
+- The baseline's level and slope are given at the middle of the range. While either is locked, they
+  stay where they were given.
 - The residual strip keeps its scale during a fit. Residuals outside the range are dimmed, and may be
   cut off.
 - Values can be saved without a fit, and the file then says so.

@@ -152,9 +152,14 @@ pub fn App.enter_typed(edit self) {
 pub fn App.toggle_lock(edit self) {
   claim locks.all_kept(locks.released(old @work.draft.model, old @selected), @work.draft.model)
 
-  next = edits.with_lock_toggled(@work.draft.model, @selected) catch refusal {
+  var next = edits.with_lock_toggled(@work.draft.model, @selected) catch refusal {
     @notice = refusal.message
     return
+  }
+
+  // The lock may have held the pivot far from the range, where a fit of the baseline would crawl.
+  if @selected is :baseline(:level | :slope) {
+    next.baseline = edits.repivoted(next.baseline, @work.draft.range.middle())
   }
 
   @work.set_model(next)
