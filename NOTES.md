@@ -8,7 +8,16 @@
   and has a sum of squares under 9 variances worse. That holds even if the other fit is far better,
   or if the user knows which side a peak is on and hasn't locked its center.
 - The spec doesn't say what a fit does with peaks outside its range. Here they count toward the
-  curve but aren't moved, so that one band can be fitted after another.
+  curve but aren't moved, so that one band can be fitted after another. So a rough neighbor that was
+  never fitted is taken as exact, and the fit may settle on values that it has skewed. Should the
+  verdict name such a peak?
+- The spec doesn't say what the noise is like. Here every point counts the same, so for counts, whose
+  noise grows with the signal, the errors are too small. Should there be a way to weight the points?
+- The spec doesn't say how few points will do. Here one more than the free values can settle, though
+  its errors mean little. Should such a fit get a warning, or no errors?
+- The spec doesn't say what a second save does. Here it replaces the file without asking, even if
+  another run or the user has changed it, and the file has only the latest band's errors and curve.
+  Should it ask, or keep each band?
 
 ## Rules that always hold
 1. A fit uses every measurement in my range, as it is in the file, and no others, whatever the zoom.
@@ -30,8 +39,8 @@
 - A height may be negative, for a dip. A width is always more than 0.
 - A locked value can't be nudged or typed over either. A peak's height and area can't both be locked.
 - A peak is fitted if its upper half reaches into the range. Others are dimmed in the table, and saved
-  with in_range false. One that a fit takes out of the range still counts as in it, for as long as the
-  range has the place that it came from.
+  with in_range false. Once a fit has moved a peak, it counts as in the range even if it leaves, for as
+  long as the range has the place that it came from.
 - A fit needs more points than free values.
 - A fit has settled when the best values are within 0.01 standard errors. It has stalled if no step
   helps, or if 50 steps together lower the rms residual by less than 0.5%.

@@ -46,7 +46,8 @@ apart, and where the other fit has them. Move them there and fit again to compar
 side a peak is on, lock its center.
 
 The saved file has four CSV tables: the verdict, the peaks, the baseline, and the curve at each
-measurement in the range.
+measurement in the range. Each save replaces it, so if you fit one band after another, copy the file
+in between to keep each band's errors and curve.
 
 ## Where the verdict stops being trustworthy
 "Settled" means that this is the best fit near your guess, and that a short search found no rival. It
@@ -58,7 +59,10 @@ of its errors from the truth. Take most care in these cases:
 - **A locked value is wrong, or is on the wrong peak.** The errors take it as exact. The same goes for
   the number of peaks, their shapes, the baseline's form and any peak outside the range.
 - **It warns of a pattern, or your noise is uneven or smoothed.** The errors and the search both assume
-  even, independent noise.
+  even, independent noise. Counts are uneven: for a narrow peak of 5,000 counts on a background of 10,
+  more than half of the fits were over five errors off, with no warning.
+- **The range has only a few more points than free values.** With one to spare, 1 in 5 fits of a single
+  peak was over five errors off. With five to spare, it was 1 in 70.
 - **Three or more peaks could be rearranged together.** The search starts from one pair at a time.
 - **It doubts some other peak.** A peak that has wandered off may have left its area to one that still
   has ± figures.
@@ -77,18 +81,20 @@ Proved:
 - **The verdict.** It's "settled" only if the fit passed its test for settling and no peak is in doubt.
   A fit that ends by itself without passing has the verdict "stalled", a message that begins with that
   word, and no errors. A verdict is kept only while the values and the range are those that it was
-  about. The test for settling, finding the doubts and the other wording are only tested.
+  about. No step changes which peaks are fitted, so a second fit can't drop one that the first
+  doubted. The test for settling, finding the doubts and the other wording are only tested.
 - **Rivals.** A rival fit keeps your locks, and a fit that's reported with one is never "settled". That
-  it fits about as well is checked each time, on all the points in the range. Finding one and passing
-  it on to the report are only tested.
+  it fits about as well is checked each time, on all the points in the range. Finding one, telling it
+  from the same peaks under other numbers, and passing it on to the report are only tested.
 - **Undo.** Every change to the values or the range is recorded, a whole fit once, as it starts. Undo
   restores the last record exactly. Stopping a fit keeps its last step.
 - **Spikes.** The plot is given every point in view, on a y axis that cuts none of them off, and the
   stroke that's worked out for a column covers the dot of every point in it. Turning numbers into dots,
   putting those on the screen, and the residual strip are only tested.
 - **Saving.** The text that's saved is made from the current values, range and verdict. Only one
-  function changes any file. On every save it checks that the file to be replaced isn't the spectrum,
-  and it's proved that this check comes first. What the text says is only tested.
+  function changes any file. On every save it checks that the file to be replaced isn't the one that
+  now has the spectrum's name, and it's proved that this check comes first. What the text says is only
+  tested.
 
 Only tested:
 - Spikes and dips, by reading each point's dot back off the plot and the strip, on screens of many
@@ -97,8 +103,11 @@ Only tested:
   verdict, including fits that really stall.
 - That fits find the sample's true peaks, that the standard errors match the scatter of repeated
   measurements, and that values with errors are seldom far from the truth, on 600 of the bands above.
+- That a second fit has the same doubts, that clear bands get no rival, and that a narrow band's rival
+  is found in a long range.
+- That q asks whenever the peaks or the verdict differ from what was last saved.
 - The keys, and random keys against the locks and undo.
 
-With a million points and five peaks, a key takes 0.2 to 0.3 s and a fit 3 to 6 s. The search for a
+With a million points and five peaks, a key takes 0.2 to 0.4 s and a fit 3 to 6 s. The search for a
 rival pauses the screen once as a fit ends, for about 0.2 s with nine overlapping peaks and 1 s with
 twenty.
