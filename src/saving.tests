@@ -190,6 +190,8 @@ fn findings(text: Str) -> (Text, Text) {
 }
 
 test "whatever came before and after a save, q asks unless the file has all that's on the screen" {
+  // The other tests here try the same code on damaged input.
+  run_as_written()
   set_time_limit(120s)
   choices: List<Text> = ["", "f", "f{desks.escape}", "k", "kk", "kf", "kkf", "u", "t", "]", "+"]
   var desk = two_peaks()
