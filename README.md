@@ -81,8 +81,8 @@ Proved:
 - **The verdict.** It's "settled" only if the fit passed its test for settling and no peak is in doubt.
   A fit that ends by itself without passing has the verdict "stalled", a message that begins with that
   word, and no errors. A verdict is kept only while the values and the range are those that it was
-  about. No step changes which peaks are fitted, so a second fit can't drop one that the first
-  doubted. The test for settling, finding the doubts and the other wording are only tested.
+  about. No step changes which peaks count as in the range. The test for settling, finding the doubts
+  and the other wording are only tested.
 - **Rivals.** A rival fit keeps your locks, and a fit that's reported with one is never "settled". That
   it fits about as well is checked each time, on all the points in the range. Finding one, telling it
   from the same peaks under other numbers, and passing it on to the report are only tested.
@@ -108,6 +108,6 @@ Only tested:
 - That q asks whenever the peaks or the verdict differ from what was last saved.
 - The keys, and random keys against the locks and undo.
 
-With a million points and five peaks, a key takes 0.2 to 0.4 s and a fit 3 to 6 s. The search for a
+With a million points and five peaks, a key takes about 0.2 s and a fit about 3 s. The search for a
 rival pauses the screen once as a fit ends, for about 0.2 s with nine overlapping peaks and 1 s with
 twenty.
