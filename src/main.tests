@@ -1,7 +1,8 @@
 // These tests run the real main on a simulated machine.
 import extra/tui
 import server/scenarios {
-  HostProcess, becomes_true, main_host, read_file, run_command, start_command, wait, write_file,
+  HostProcess, becomes_true, main_host, read_file, remove_file, run_command, start_command, wait,
+  write_file,
 }
 import ./helpers { arch }
 
@@ -115,6 +116,22 @@ test "another run's results are replaced only after y" with scenarios {
     expect saved().contains("gaussian")
     press(second, "sy", "Saved in")
     expect saved().contains("lorentzian")
+  })
+}
+
+test "a save asks before a note that was added to the file is lost" with scenarios {
+  scenarios.run(main, autostart: false, () => {
+    program = open_band()
+    press(program, "gs", "Saved in")
+    with_note = "{saved()}Measured on Tuesday\n"
+    write_file("band.txt.fit.csv", with_note)
+    press(program, "s", "Replace it?")
+    press(program, "nq", "haven't been saved")
+    expect saved() == with_note
+
+    remove_file("band.txt.fit.csv")
+    press(program, "ns", "Saved in")
+    expect saved().contains("gaussian") and not saved().contains("Tuesday")
   })
 }
 

@@ -2,8 +2,8 @@
 import csv
 import file_details
 import system { FakeDisk }
-import ./desks { Desk, any_keys, awkward_spectra }
-import ./helpers { arch, measure, measure_shoulder, on_flat_baseline, shoulder_from }
+import ./desks { Desk, any_keys, awkward_spectra, left, right }
+import ./helpers { arch, measure, measure_shoulder, on_flat_baseline, sample, shoulder_from }
 import ./model { Peak }
 import ./work { Work }
 import ./spectrum
@@ -286,4 +286,41 @@ test "a link to the spectrum isn't saved over, even once the user has agreed" {
   serve(edit desk.state, files)
   expect desk.press("").contains("is the spectrum itself") and desk.state.saved is none
   expect io.read_text("spectrum.txt") == arch() and io.read_text("results.csv") == arch()
+}
+
+// Types the keys, carries out any save that they ask for, and returns the screen's words.
+fn Desk.press_and_serve(edit self, typed: Str) -> Text {
+  _ = @press(typed)
+  serve(edit @state, Files { spectrum: "spectrum.txt", results: "results.csv" })
+  @press("").replace("│", " ").words().map(word => copy word).join(" ")
+}
+
+// On the sample, these take 1100 to 1270 with a peak at 1180, and then 1390 to 1680 with three
+// more.
+const first_band = ",,,,,[..{right}],{left}l"
+
+const second_band =
+  "...{left.repeat(3)}[....{left.repeat(3)}],,{left.repeat(3)}g{left.repeat(5)}g.{right}{right}l"
+
+test "saving a second band asks before the first band's errors are lost" {
+  var desk = Desk.new(sample())
+  _ = desk.press("{first_band}f")
+  _ = desk.wait_for_fit()
+  expect desk.press_and_serve("s").contains("Saved in")
+  expect desk.press_and_serve("s").contains("Saved in")
+  first = io.read("results.csv")
+
+  _ = desk.press("{second_band}f")
+  expect desk.wait_for_fit().contains("range 1390.0 to 1680.0")
+  message = desk.state.work.draft.report?.message() else ""
+  expect message.starts_with("Settled") and message.ends_with(" steps.")
+
+  question = desk.press_and_serve("s")
+  expect question.contains("Replace it?") and question.contains("errors for peak 1 ")
+  expect not desk.press_and_serve("n").contains("Saved in") and io.read("results.csv") == first
+  expect desk.press_and_serve("q").contains("haven't been saved")
+
+  expect desk.press_and_serve("ns").contains("Replace it?")
+  expect desk.press_and_serve("y").contains("Saved in") and io.read("results.csv") != first
+  expect desk.press_and_serve("s").contains("Saved in")
 }
