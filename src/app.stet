@@ -233,6 +233,9 @@ pub fn App.undo(edit self) {
 
 // A running fit is stopped first, so that the file can say how the fit ended.
 pub fn App.ask_to_save(edit self, is_confirmed: Bool = false) {
+  // Only the user can give leave to replace whatever is there.
+  claim (@save_request == :replace) == is_confirmed
+
   @work.stop_fit()
   @save_request = if is_confirmed or @saved is not none { :replace } else { :create }
 }

@@ -6,7 +6,7 @@ import ./desks { Desk, any_keys, awkward_spectra, left, right }
 import ./helpers { arch, measure, measure_shoulder, on_flat_baseline, sample, shoulder_from }
 import ./model { Peak }
 import ./work { Work }
-import ./spectrum
+import ./spectrum { Range }
 
 with Fs, Disk, FileInfo, FileControl = FakeDisk.new()
 
@@ -323,4 +323,112 @@ test "saving a second band asks before the first band's errors are lost" {
   expect desk.press_and_serve("ns").contains("Replace it?")
   expect desk.press_and_serve("y").contains("Saved in") and io.read("results.csv") != first
   expect desk.press_and_serve("s").contains("Saved in")
+}
+
+// Each of the first two has one of the peaks of `two_peaks`.
+table Band | low: F64 | high: F64 | peak_at: F64 {
+  lower    | 0.0      | 50.0      | 32.5
+  upper    | 50.0     | 100.0     | 67.5
+  both     | 0.0      | 100.0     | 32.5
+}
+
+type Job = nothing | choose(Band) | refit(Band) | start_over(Band) | delete_peak | undo
+
+fn Desk.carry_out(edit self, job: Job) {
+  if job is :choose(band) | :refit(band) | :start_over(band) {
+    @state.window.show(Range { low: band.low, high: band.high })
+    _ = @press("r")
+    @state.window.move_cursor((band.peak_at - @state.window.cursor) / (band.high - band.low))
+  }
+
+  _ = @press(match job {
+    :nothing | :choose(_) => ""
+    :refit(_) => "f"
+    // The new peak gets the number of one that was deleted.
+    :start_over(_) => "xxgf"
+    :delete_peak => "x"
+    :undo => "u"
+  })
+
+  _ = @wait_for_fit()
+}
+
+// What another program does to the results file.
+type Meddling = nothing | add_line | change_letter | replace | delete
+
+fn results() -> Text? {
+  if io.exists("results.csv") { io.read_text("results.csv") } else { none }
+}
+
+fn meddle(how: Meddling) {
+  text = results() else ""
+  match how {
+    :nothing => {}
+    :add_line => io.save("results.csv", "{text}a note\n")
+    :change_letter => io.save("results.csv", text.replace("peak,", "Peak,"))
+    :replace => io.save("results.csv", "another run's results")
+    :delete => io.remove("results.csv")
+  }
+}
+
+// The numbers of the peaks that have errors in the file, and are outside the range either where
+// the file has them or where the screen does.
+fn Desk.outside_with_errors(self, file: Str) -> List<Text> {
+  range = @state.work.draft.range
+  peaks_in = [file, export.to_csv(@state.work.spectrum.value, @state.work.draft)].map(
+    text => rows_of(text.split_text("\n\n").get(1) else panic("there's no second table"))
+  )
+  peaks_in[0]
+    .filter(row => not cell(row, "area_error").is_empty())
+    .filter(row => {
+      (center, half) = (number(cell(row, "center")), number(cell(row, "width")) / 2.0)
+      center + half < range.low
+        or center - half > range.high
+        or peaks_in[1].any(
+          now => cell(now, "peak") == cell(row, "peak") and cell(now, "in_range") == "false"
+        )
+    })
+    .map(row => cell(row, "peak"))
+}
+
+data Round { job: Job, meddling: Meddling, agrees: Bool }
+type Rounds = List<Round> where it.size <= 8
+
+test "whatever I or another program did, s asks just when something in the file would be lost" (
+  rounds: Rounds,
+) {
+  set_time_limit(120s)
+  var desk = two_peaks(), own: Text? = none
+  desk.carry_out(:refit(:both))
+  for round in [Round { job: :nothing, meddling: :nothing, agrees: true }] + rounds {
+    desk.carry_out(round.job)
+    meddle(round.meddling)
+    before = results()
+    outside = if before is some(text) and before == own {
+      desk.outside_with_errors(text)
+    } else {
+      []
+    }
+
+    asks = before is not none and (before != own or not outside.is_empty())
+
+    screen = desk.press_and_serve("s")
+    expect screen.contains("Replace it?") == asks
+    if asks {
+      expect results() == before
+      if before == own {
+        expect ["1", "2"].all(peak => screen.contains("peak {peak} at") == outside.has(peak))
+      }
+
+      _ = desk.press_and_serve(if round.agrees { "y" } else { "n" })
+    }
+
+    if asks and not round.agrees {
+      expect results() == before
+      expect desk.state.has_unsaved_peaks() == not desk.state.work.draft.model.peaks.is_empty()
+    } else {
+      own = export.to_csv(desk.state.work.spectrum.value, desk.state.work.draft)
+      expect results() == own and not desk.state.has_unsaved_peaks()
+    }
+  }
 }
