@@ -15,9 +15,6 @@
   noise grows with the signal, the errors are too small. Should there be a way to weight the points?
 - The spec doesn't say how few points will do. Here one more than the free values can settle, though
   its errors mean little. Should such a fit get a warning, or no errors?
-- The spec doesn't say what a second save does. Here it replaces the file without asking, even if
-  another run or the user has changed it, and the file has only the latest band's errors and curve.
-  Should it ask, or keep each band?
 
 ## Rules that always hold
 1. A fit uses every measurement in my range, as it is in the file, and no others, whatever the zoom.
@@ -28,6 +25,7 @@
    always about the peaks and the range that I see.
 6. Undo gives me back exactly what I had, and stopping a fit keeps its last accepted step.
 7. What I save is what I see, and saving never overwrites my spectrum.
+8. Saving never replaces a file without asking, unless it's this run's own last save, unchanged since.
 
 ## Other rules
 - Blank lines and lines that start with # are ignored. Lines before the first measurement that don't
@@ -53,5 +51,10 @@
 - The residual strip keeps its scale during a fit. Residuals outside the range are dimmed, and may be
   cut off.
 - Values can be saved without a fit, and the file then says so.
-- A run's first save asks before it replaces a file, and later ones don't. q asks if there are peaks
-  and the values, the range or the verdict aren't as last saved. Ctrl-C doesn't.
+- A file is unchanged if it has the same bytes. If there's no file, s doesn't ask.
+- s asks even about its own unchanged save if that has errors for a peak that's now outside the range,
+  and names each such peak. It may be outside where the file has it, even if it has since been deleted
+  or moved, or where the screen has it. If the file changes before the yes, s asks again.
+- Answering no leaves the file as it is, and the work unsaved.
+- q asks if there are peaks and the values, the range or the verdict aren't as last saved, or if s
+  found that save changed or gone. Ctrl-C doesn't.

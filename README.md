@@ -46,8 +46,9 @@ apart, and where the other fit has them. Move them there and fit again to compar
 side a peak is on, lock its center.
 
 The saved file has four CSV tables: the verdict, the peaks, the baseline, and the curve at each
-measurement in the range. Each save replaces it, so if you fit one band after another, copy the file
-in between to keep each band's errors and curve.
+measurement in the range. A save replaces the whole file. It asks first, unless the file is this run's
+own last save, unchanged since, and has no errors for a peak that's now outside the range. To keep one
+band's errors and curve when you save another, rename the file in between.
 
 ## Where the verdict stops being trustworthy
 "Settled" means that this is the best fit near your guess, and that a short search found no rival. It
@@ -93,8 +94,10 @@ Proved:
   putting those on the screen, and the residual strip are only tested.
 - **Saving.** The text that's saved is made from the current values, range and verdict. Only one
   function changes any file. On every save it checks that the file to be replaced isn't the one that
-  now has the spectrum's name, and it's proved that this check comes first. What the text says is only
-  tested.
+  now has the spectrum's name, and it's proved that this check comes first. Without your yes, a save
+  only creates a file, or replaces one that's found to have the very bytes of this run's last save. A
+  change that another program makes in the instant after that check can still be lost. What the text
+  says, which key means yes, and finding the peaks whose errors would be lost are only tested.
 
 Only tested:
 - Spikes and dips, by reading each point's dot back off the plot and the strip, on screens of many
@@ -105,6 +108,7 @@ Only tested:
   measurements, and that values with errors are seldom far from the truth, on 600 of the bands above.
 - That a second fit has the same doubts, that clear bands get no rival, and that a narrow band's rival
   is found in a long range.
+- That s asks just when something would be lost, after random work and changes by another program.
 - That q asks whenever the peaks or the verdict differ from what was last saved.
 - The keys, and random keys against the locks and undo.
 

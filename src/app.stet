@@ -1,8 +1,10 @@
 // The state of the interface, and what the user can do to it. There are no ports here.
+import file_changes { Snapshot }
 import ./edits { Quantity, Target, Term }
+import ./equations
 import ./guess
 import ./locks
-import ./model { Shape }
+import ./model { Peak, Shape }
 import ./plot
 import ./spectrum { Range }
 import ./viewport { Viewport }
@@ -14,7 +16,10 @@ const widest_new_peak = 1.0 / 12.0
 // These are answered with y or n.
 pub type Question = replace(file: Text) | quit_unsaved
 
-pub type SaveRequest = create | replace
+// What the user has agreed that a save may replace.
+pub type Consent = nothing | own_save | any_file
+
+pub data Save { draft: Draft, file: Snapshot }
 
 pub type App {
   pub name: Text,
@@ -28,9 +33,11 @@ pub type App {
   starting_residual: F64 = 0.0,
   pub shows_help: Bool = false,
   pub question: Question? = none,
-  pub save_request: SaveRequest? = none,
+  pub save_request: Consent? = none,
   // What this run last wrote to the results file.
-  pub saved: Frozen<Draft>? = none,
+  pub saved: Frozen<Save>? = none,
+  // Whether the file was still just that, when the user last asked to save.
+  pub is_save_intact: Bool = false,
   // What to tell the user about the last key.
   pub notice: Text = "",
 }
@@ -234,17 +241,42 @@ pub fn App.undo(edit self) {
 // A running fit is stopped first, so that the file can say how the fit ended.
 pub fn App.ask_to_save(edit self, is_confirmed: Bool = false) {
   // Only the user can give leave to replace whatever is there.
-  claim (@save_request == :replace) == is_confirmed
+  claim (@save_request == :nothing) == not is_confirmed
 
   @work.stop_fit()
-  @save_request = if is_confirmed or @saved is not none { :replace } else { :create }
+
+  // A yes that was about this run's own save doesn't cover what's been put in the file since.
+  @save_request = if not is_confirmed {
+    :nothing
+  } else if @is_save_intact {
+    :own_save
+  } else {
+    :any_file
+  }
+}
+
+// The peaks that the last save has errors for, and that are now outside the range. That goes by
+// where the file has them too, since a deleted peak's number may have passed to another.
+pub fn App.peaks_left_behind(self) -> List<Peak> {
+  var left = List<Peak>()
+  last = @saved else return left
+  draft = @work.draft
+  for index, peak in last.draft.model.peaks {
+    if last.draft.report?.errors(index) is none { continue }
+    namesakes = draft.model.peaks.filter(other => other.number == peak.number)
+    versions = namesakes + [peak.carried_over(last.draft.range, draft.range)]
+    if not versions.all(version => equations.takes_part(version, draft.range)) { left.push(peak) }
+  }
+
+  left
 }
 
 pub fn App.has_unsaved_peaks(self) -> Bool {
   draft = @work.draft
-  is_saved = @saved is some(last)
-    and last.model == draft.model
-    and last.range == draft.range
-    and last.report?.verdict() == draft.report?.verdict()
+  is_saved = @is_save_intact
+    and @saved is some(last)
+    and last.draft.model == draft.model
+    and last.draft.range == draft.range
+    and last.draft.report?.verdict() == draft.report?.verdict()
   not is_saved and not draft.model.peaks.is_empty()
 }

@@ -1,4 +1,5 @@
 // These tests run the real main on a simulated machine.
+import sim
 import extra/tui
 import server/scenarios {
   HostProcess, becomes_true, main_host, read_file, remove_file, run_command, start_command, wait,
@@ -116,6 +117,30 @@ test "another run's results are replaced only after y" with scenarios {
     expect saved().contains("gaussian")
     press(second, "sy", "Saved in")
     expect saved().contains("lorentzian")
+    press(first, "s", "has changed since")
+    expect saved().contains("lorentzian")
+  })
+}
+
+test "when two runs save at the same time, the one that didn't write the file asks" with scenarios {
+  scenarios.run(main, autostart: false, () => {
+    (first, second) = (open_band(), open_band())
+    has_saved = each(false, true)
+    press(first, if has_saved { "gsk" } else { "gk" }, "locked  ")
+    press(second, "l", "Lorentzian")
+    simulate(only: [], () => {
+      first.type_text("s")
+      second.type_text("s")
+      wait(1m)
+    })
+
+    (writer, asker, shape) = if has_saved or saved().contains("gaussian") {
+      (screen(first), screen(second), "gaussian")
+    } else {
+      (screen(second), screen(first), "lorentzian")
+    }
+
+    expect writer.contains("Saved in") and asker.contains("Replace it?") and saved().contains(shape)
   })
 }
 

@@ -90,6 +90,14 @@ pub fn Peak.start_afresh(edit self, range: Range) {
   if @place().reaches(range) { @moved_from = none }
 }
 
+// The peak once the range has changed.
+pub fn Peak.carried_over(self, from: Range, to: Range) -> Peak {
+  var next = self
+  next.start_afresh(from)
+  next.start_afresh(to)
+  next
+}
+
 pub fn Peak.height(self) -> F64 {
   match @measure {
     :height => @size.number

@@ -110,6 +110,6 @@ pub fn Report.message(self) -> Text {
   sentences.join(" ")
 }
 
-fn place(peak: Peak) -> Text {
+pub fn place(peak: Peak) -> Text {
   "peak {peak.number} at {numbers.rounded(peak.center.number, peak.width.number / 50.0)}"
 }

@@ -1,6 +1,7 @@
 // Writes the results to a file when the user asks.
+import file_changes { Snapshot }
 import io
-import ./app { App }
+import ./app { App, Save }
 import ./export
 
 pub data Files { spectrum: Path, results: Path }
@@ -12,37 +13,85 @@ type IsTheSpectrum {}
 pub fn serve(edit state: App, files: Files) {
   // What's written is made from the draft that's on the screen.
   claim identical(state.work, old state.work)
-  claim before write(chosen, text, _) {
+  claim before write(chosen, text, _, _) {
     identical(chosen, files)
       and text == export.to_csv((old state).work.spectrum.value, (old state).work.draft)
   }
 
-  // The work counts as saved only once it has been written.
-  claim identical(state.saved, old state.saved) or write returned _
+  // Unless the user has agreed, only this run's last save is replaced, and only if no peak's errors
+  // are lost with it.
+  claim before write(_, _, may_replace_any, expected) {
+    may_replace_any == ((old state).save_request == :any_file)
+      and if expected is some(file) {
+        (old state).saved is some(last)
+          and file.bytes == last.file.bytes
+          and ((old state).save_request == :own_save or (old state).peaks_left_behind().is_empty())
+      }
+  }
 
-  request = state.save_request.take() else return
+  // The work counts as saved only once it has been written, and that's what is remembered.
+  claim identical(state.saved, old state.saved) or any write(_, text, _, _) returned _ {
+    state.saved is some(last) and last.file.bytes == text.bytes
+  }
+
+  consent = state.save_request.take() else return
   text = export.to_csv(state.work.spectrum.value, state.work.draft)
-  write(files, text, may_replace: request is :replace) catch e {
+  state.is_save_intact = state.saved is some(last) and is_unchanged(files.results, last.file)
+  is_spare = state.is_save_intact and (consent is :own_save or state.peaks_left_behind().is_empty())
+  write(
+    files,
+    text,
+    consent is :any_file,
+    if is_spare { state.saved?.file } else { none },
+  ) catch e {
     match e {
       IsTheSpectrum(_) =>
         state.notice = "Not saved: {files.results.display()} is the spectrum itself."
-      io.Error(problem) if problem.reason is :exists =>
+      io.Error(problem) if problem.reason is :exists | :changed => {
+        if problem.reason is :changed { state.is_save_intact = false }
         state.question = :replace(files.results.display())
+      }
       io.Error(problem) => state.notice = "Not saved: {problem}"
     }
 
     return
   }
 
-  state.saved = Frozen.of(state.work.draft)
+  state.saved =
+    Frozen.of(Save { draft: state.work.draft, file: Snapshot { bytes: text.into_bytes() } })
+  state.is_save_intact = true
   state.notice = "Saved in {files.results.display()}"
 }
 
-fn write(files: Files, text: Str, may_replace: Bool) {
+// A file that can't be read isn't known to be unchanged. The size comes first, so that a pipe or a
+// device is never read.
+fn is_unchanged(path: Path, was: Snapshot) -> Bool {
+  (io.stat(path)?.size == was.bytes?.size and io.read(path) == was.bytes) catch _ { false }
+}
+
+// `expected` has the contents of a file that may be replaced without the user's leave.
+fn write(files: Files, text: Str, may_replace_any: Bool, expected: read Snapshot?) {
   claim before io.save(path, _) { last io.is_same_file(path, files.spectrum) returned false }
-  claim if not may_replace { io.save never called }
-  claim never uses files except [io.is_same_file, io.save, io.save_new]
+  claim before Snapshot.replace_if_unchanged(file, path, _, _) {
+    last io.is_same_file(path, files.spectrum) returned false
+      and expected is some(given)
+      and file.bytes == given.bytes
+  }
+
+  claim if not may_replace_any { io.save never called }
+  claim never uses files except [
+    io.is_same_file,
+    io.save,
+    io.save_new,
+    Snapshot.replace_if_unchanged,
+  ]
 
   if io.is_same_file(files.results, files.spectrum) { fail IsTheSpectrum {} }
-  if may_replace { io.save(files.results, text) } else { io.save_new(files.results, text) }
+  if may_replace_any {
+    io.save(files.results, text)
+  } else if expected is some(file) {
+    file.replace_if_unchanged(files.results, text)
+  } else {
+    io.save_new(files.results, text)
+  }
 }

@@ -432,3 +432,38 @@ test "whatever I or another program did, s asks just when something in the file 
     }
   }
 }
+
+test "a yes to losing a band's errors isn't a yes to losing a note that was added meanwhile" {
+  var desk = two_peaks()
+  desk.carry_out(:refit(:both))
+  _ = desk.press_and_serve("s")
+  desk.carry_out(:refit(:upper))
+  expect desk.press_and_serve("s").contains("results.csv has errors for peak 1 at 32.5")
+
+  meddle(:add_line)
+  with_note = results()
+  screen = desk.press_and_serve("y")
+  expect screen.contains("has changed since") and screen.contains("peak 1 at 32.5")
+  expect results() == with_note and desk.press_and_serve("y").contains("Saved in")
+}
+
+test "a peak that a fit took out of the range isn't left behind until the range moves" {
+  truth = on_flat_baseline([Peak.new(1, :lorentzian, 60.0, 10.0, 8.0)])
+  var begun = Work.new(measure(truth, 0.0001))
+  begun.set_range(Range { low: 0.0, high: 53.0 })
+  begun.set_model(on_flat_baseline([Peak.new(1, :lorentzian, 57.0, 10.0, 6.0)]))
+  var desk = Desk.with_work(begun)
+  _ = desk.press("f")
+  expect desk.wait_for_fit().contains("±")
+  expect desk.press_and_serve("s").contains("Saved in")
+  expect desk.press_and_serve("s").contains("Saved in")
+  expect desk.press_and_serve(",]s").contains("Replace it?")
+}
+
+test "a save that can't be read back is replaced only after y" {
+  var desk = two_peaks()
+  _ = desk.press_and_serve("s")
+  file_details.set_metadata(io.open_to_write("results.csv"), mode: 0o200)
+  expect desk.press_and_serve("s").contains("Replace it?")
+  expect desk.press_and_serve("y").contains("Saved in")
+}

@@ -116,7 +116,7 @@ fn value_dialog(edit state: App) {
 fn question_dialog(edit state: App) {
   question = state.question else return
   (title, text) = match question {
-    :replace(file) => ("Replace it?", "There's already a file called {file}.")
+    :replace(file) => ("Replace it?", what_would_be_lost(state, file))
     :quit_unsaved => ("Quit anyway?", "These peaks haven't been saved.")
   }
 
@@ -133,4 +133,14 @@ fn question_dialog(edit state: App) {
     if ui.is_pressed(:char('n'), help: "no") or ui.is_pressed(:escape) { state.question = none }
     ui.key_help()
   })
+}
+
+fn what_would_be_lost(state: App, file: Str) -> Text {
+  if state.saved is none { return "There's already a file called {file}." }
+  change = "{file} has changed since you saved it."
+  peaks = state.peaks_left_behind().map(peak => report.place(peak))
+  if peaks.is_empty() { return change }
+
+  errors = "errors for {peaks.join(" and ")}, now outside the range."
+  if state.is_save_intact { "{file} has {errors}" } else { "{change} That save had {errors}" }
 }

@@ -85,11 +85,7 @@ pub fn Work.set_range(edit self, range: Range) {
   if range == @draft.range { return }
   var next = @draft.model
   next.baseline = edits.repivoted(next.baseline, range.middle())
-  for edit peak in next.peaks {
-    peak.start_afresh(@draft.range)
-    peak.start_afresh(range)
-  }
-
+  for edit peak in next.peaks { peak = peak.carried_over(@draft.range, range) }
   @begin(Draft { model: next, range })
 }
 
