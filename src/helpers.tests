@@ -80,3 +80,33 @@ pub fn finish(edit running: Fit) -> Ending {
     if running.step() is some(ending) { return ending }
   }
 }
+
+// +1, +1, -1, -1, and so on.
+pub fn wobble(index: Size) -> F64 {
+  if index % 4 < 2 { 1.0 } else { -1.0 }
+}
+
+// Measures the model at x = first, first + step and so on. `reading` is given each point's index
+// and its true value.
+pub fn measure_by(
+  truth: Model,
+  count: Size,
+  reading: fn(Size, F64) -> F64,
+  first: F64 = 0.0,
+  step: F64 = 1.0,
+) -> Spectrum {
+  var points = List<Point>()
+  for index in 0..count {
+    x = first + step * F64(index)
+    points.push(Point { x, y: reading(index, truth.at(x)) })
+  }
+
+  Spectrum.new(points) catch e { panic("{e}") }
+}
+
+pub fn on_level(level: F64, peaks: [Peak]) -> Model {
+  Model { baseline: Baseline.straight(0.0, level, 0.0), peaks: copy peaks }
+}
+
+// A line of 5,000 counts on a background of 10.
+pub const counted_line = on_level(10.0, [Peak.new(1, :gaussian, 500.0, 11.0, 5000.0)])

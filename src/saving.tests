@@ -3,7 +3,10 @@ import csv
 import file_details
 import system { FakeDisk }
 import ./desks { Desk, any_keys, awkward_spectra, left, right }
-import ./helpers { arch, measure, measure_shoulder, on_flat_baseline, sample, shoulder_from }
+import ./helpers {
+  arch, counted_line, measure_by, wobble, measure, measure_shoulder, on_flat_baseline, sample,
+  shoulder_from,
+}
 import ./model { Peak }
 import ./work { Work }
 import ./spectrum { Range }
@@ -466,4 +469,40 @@ test "a save that can't be read back is replaced only after y" {
   file_details.set_metadata(io.open_to_write("results.csv"), mode: 0o200)
   expect desk.press_and_serve("s").contains("Replace it?")
   expect desk.press_and_serve("y").contains("Saved in")
+}
+
+// Types the keys and fits. Checks that the file is saved as it's shown, and returns its status.
+fn Desk.fit_and_save(edit self, typed: Str) -> Text {
+  _ = @press("{typed}f")
+  _ = @wait_for_fit()
+  @save_and_compare()
+}
+
+// What the saved message says after its count of steps.
+fn remarks() -> Text {
+  message = cell(rows_of(io.read_text("results.csv").cut_text("\n\n").0)[0], "message")
+  (message.cut_text(" steps").1 else message).trim_prefix(".").trim()
+}
+
+// The table's row for this peak, with single spaces.
+fn Desk.row(edit self, name: Str) -> Text {
+  line =
+    @press("").lines().first_where(line => line.starts_with(name)) else panic("there's no {name}")
+  fields(line)[1..].map(words => words.join(" ")).join(", ")
+}
+
+test "the errors of a counted line are widened to match the residuals under it" {
+  measured = measure_by(counted_line, 1000, (index, mean) => mean + wobble(index) * mean.sqrt())
+  var desk = Desk.new(measured, large_screen)
+  expect desk.fit_and_save("g") == "settled"
+  expect desk.row("1 Gaussian") == "500.000 ±0.029, 11.00 ±0.07, 5000 ±27, 58546 ±323"
+  expect remarks() == "The residuals are larger under peak 1, so its errors are widened."
+}
+
+test "with even noise or none, nothing is widened" {
+  (noise, area) = each((3.0, "58546 ±15"), (0.0, ""))
+  measured = measure_by(counted_line, 1000, (index, mean) => mean + noise * wobble(index))
+  var desk = Desk.new(measured, large_screen)
+  expect desk.fit_and_save("g") == "settled" and remarks() == ""
+  expect desk.row("1 Gaussian").ends_with(area)
 }
