@@ -1,6 +1,7 @@
 import random
-import ./helpers { finish, measure, on_flat_baseline, rough_band }
+import ./helpers { finish, measure, measure_by, on_level, on_flat_baseline, rough_band }
 import ./model { Shape, Value }
+import ./spectrum { Spectrum }
 
 fn report_of(ending: Ending?, take doubts: List<Doubt>, has_pattern: Bool = false) -> Report {
   errors = Errors { center: 1.0, width: 1.0, height: 1.0, area: 1.0 }
@@ -127,4 +128,41 @@ test "whatever is locked, values that are given with errors are seldom far from 
   }
 
   expect misled * 100 <= answered
+}
+
+fn fit_all(measured: Spectrum, start: Model) -> Report {
+  var running = Fit.new(measured, measured.extent, start)
+  ending = finish(edit running)
+  Report.new(running, measured.extent, ending)
+}
+
+// Counts the events that come at random in a time when `mean` are expected.
+fn poisson(edit rng: random.Rng, mean: F64) -> F64 {
+  var count = 0.0, left = mean + (1.0 - rng.float()).ln()
+  while left > 0.0 {
+    count += 1.0
+    left += (1.0 - rng.float()).ln()
+  }
+
+  count
+}
+
+test "the errors of counted lines, weak or strong, seldom leave the truth far outside" {
+  set_time_limit(120s)
+  (shape, width, height, background) = each(
+    (Shape.gaussian, 11.0, 5000.0, 10.0),
+    (Shape.gaussian, 30.0, 300.0, 1.0),
+    (Shape.gaussian, 20.0, 500.0, 100.0),
+    (Shape.lorentzian, 16.0, 2000.0, 5.0),
+  )
+
+  truth = on_level(background, [Peak.new(1, shape, 500.0, width, height)])
+  var rng = random.new(1), misled = 0
+  for _ in 0..200 {
+    found = fit_all(measure_by(truth, 1000, (_, mean) => poisson(edit rng, mean)), truth)
+    errors = found.errors(0) else panic("a clear line has errors")
+    if not is_near_truth(truth, found.model.peaks[0], errors) { misled += 1 }
+  }
+
+  expect misled <= 200 / 50
 }
