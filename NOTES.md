@@ -11,8 +11,6 @@
   curve but aren't moved, so that one band can be fitted after another. So a rough neighbor that was
   never fitted is taken as exact, and the fit may settle on values that it has skewed. Should the
   verdict name such a peak?
-- The spec doesn't say what the noise is like. Here every point counts the same, so for counts, whose
-  noise grows with the signal, the errors are too small. Should there be a way to weight the points?
 - The spec doesn't say how few points will do. Here one more than the free values can settle, though
   its errors mean little. Should such a fit get a warning, or no errors?
 
@@ -44,6 +42,10 @@
   helps, or if 50 steps together lower the rms residual by less than 0.5%.
 - Standard errors are given only after a fit has settled, and not for a peak that's in doubt or
   overlaps one that is. Peaks overlap if their centers are closer than the sum of their widths.
+- If the rms residual within half a width of a fitted peak's center is over twice the range's, all of
+  its errors are multiplied by that ratio, and where they're given the message says so. Doubts and the
+  distance to a rival go by the widened errors. Nothing is widened for a peak with no points there, or
+  if the rms residual is at most 1e-10 of the largest measurement, which is only rounding.
 - A screen that's too narrow for the errors leaves them out, but the file still has them.
 - Changing a value or the range, or saving, stops a running fit. Panning and zooming don't.
 - The baseline's level and slope are given at the middle of the range. While either is locked, they

@@ -40,6 +40,10 @@ The fit is least squares, by the Levenberg-Marquardt method. It ends by saying t
 that it **stalled**, that it **can't tell two peaks apart**, or that the data don't pin one down. The
 ± figures are standard errors. It warns you if the residuals have a pattern.
 
+Every point counts the same in the fit, though the noise of counts grows with the signal. So if the rms
+residual within half a width of a peak's center is over twice the whole range's, that peak's errors are
+multiplied by the ratio, and it tells you that they're **widened**.
+
 Before it says that it settled, it fits each pair of overlapping peaks again, mirrored and swapped.
 If that gives quite different peaks that fit about as well or better, it says that it can't tell them
 apart, and where the other fit has them. Move them there and fit again to compare. If you know which
@@ -60,8 +64,15 @@ of its errors from the truth. Take most care in these cases:
 - **A locked value is wrong, or is on the wrong peak.** The errors take it as exact. The same goes for
   the number of peaks, their shapes, the baseline's form and any peak outside the range.
 - **It warns of a pattern, or your noise is uneven or smoothed.** The errors and the search both assume
-  even, independent noise. Counts are uneven: for a narrow peak of 5,000 counts on a background of 10,
-  more than half of the fits were over five errors off, with no warning.
+  even, independent noise.
+- **You rely on widened errors.** The rule is a rough one. For a line of 5,000 counts on a background of
+  10, 11 points wide in a range of 1,000, it left 1 fit in 1,000 over five errors off. But:
+  - A peak with few points hides its noise, since the fit bends to them. At 5 points wide, 1 fit in 30
+    was over five errors off, at 3 points 1 in 6, and at 2 points nearly all.
+  - Up to a ratio of 2 nothing is widened or said. The ratio can't pass 2 if a quarter of the range's
+    points are under the peak. In a range of six widths, 1 fit in 25 was over five errors off.
+  - Errors are never narrowed, so a weak peak beside a strong one may get errors that are too large.
+  - It can't tell noise from a wrong shape or a spike, and doesn't make the values any better.
 - **The range has only a few more points than free values.** With one to spare, 1 in 5 fits of a single
   peak was over five errors off. With five to spare, it was 1 in 70.
 - **Three or more peaks could be rearranged together.** The search starts from one pair at a time.
@@ -106,6 +117,7 @@ Only tested:
   verdict, including fits that really stall.
 - That fits find the sample's true peaks, that the standard errors match the scatter of repeated
   measurements, and that values with errors are seldom far from the truth, on 600 of the bands above.
+- That errors are widened by the rule above, and then cover the truth for Poisson counts.
 - That a second fit has the same doubts, that clear bands get no rival, and that a narrow band's rival
   is found in a long range.
 - That s asks just when something would be lost, after random work and changes by another program.

@@ -53,7 +53,7 @@ pub fn Report.new(fitted: Fit, range: Range, ending: Ending?) -> Report {
 pub fn Report.verdict(self) -> Verdict { verdict(@ending, @found.doubts) }
 
 // Whether there's nothing at all to warn of.
-pub fn Report.is_clean(self) -> Bool { @verdict() is :settled and not @found.has_pattern }
+pub fn Report.is_clean(self) -> Bool { @verdict() is :settled and @remarks().is_empty() }
 
 // Standard errors mean something only at the best values, and for a peak that isn't in doubt. Nor
 // can they be trusted next to one that is, since it may have taken some of this peak's area.
@@ -103,11 +103,23 @@ pub fn Report.message(self) -> Text {
   }
 
   if not @found.doubts.is_empty() { sentences.push("Lock a known value, or delete a peak.") }
+  (sentences + @remarks()).join(" ")
+}
+
+// The warnings that don't change the verdict.
+fn Report.remarks(self) -> List<Text> {
+  var sentences = List<Text>()
+  for index in @found.widened {
+    if @errors(index) is none { continue }
+    number = @model.peaks[index].number
+    sentences.push("The residuals are larger under peak {number}, so its errors are widened.")
+  }
+
   if @found.has_pattern {
     sentences.push("The residuals aren't just noise, so a peak may be missing or the wrong shape.")
   }
 
-  sentences.join(" ")
+  sentences
 }
 
 pub fn place(peak: Peak) -> Text {

@@ -1,5 +1,5 @@
 import random
-import ./helpers { finish, measure, measure_by, on_level, on_flat_baseline, rough_band }
+import ./helpers { finish, measure, measure_by, on_level, wobble, on_flat_baseline, rough_band }
 import ./model { Shape, Value }
 import ./spectrum { Spectrum }
 
@@ -165,4 +165,43 @@ test "the errors of counted lines, weak or strong, seldom leave the truth far ou
   }
 
   expect misled <= 200 / 50
+}
+
+// Fits two lone peaks to data that wobble by 1, but by `noise` within half a width of the second.
+fn fit_with_noisy_peak(noise: F64, height: F64) -> Report {
+  truth = on_level(10.0, [
+    Peak.new(1, :gaussian, 200.0, 20.0, 900.0),
+    Peak.new(7, :gaussian, 600.5, 20.0, height),
+  ])
+  measured =
+    measure_by(truth, 1000, (x, y) => y + wobble(x) * if 590 < x <= 610 { noise } else { 1.0 })
+  fit_all(measured, truth)
+}
+
+test "errors are widened from a ratio of 2, and only for the peak that has it" {
+  even = fit_with_noisy_peak(1.0, 900.0)
+  noise = each(1.9, 2.2, 8.0)
+  found = fit_with_noisy_peak(noise, 900.0)
+  overall = (0.98 + 0.02 * noise * noise).sqrt()
+  is_widened = noise / overall > 2.0
+  for peak, expected in [overall, if is_widened { noise } else { overall }] {
+    growth = (found.errors(peak)?.area else 0.0) / (even.errors(peak)?.area else 0.0)
+    expect growth.is_near(expected, expected / 50.0)
+  }
+
+  expect found.message().contains("under peak 7,") == is_widened and found.is_clean() != is_widened
+  expect not found.message().contains("peak 1")
+}
+
+test "doubts go by the widened errors, and don't blame a distant peak for them" {
+  found = fit_with_noisy_peak(30.0, 40.0)
+  expect found.message() == "The data don't pin down peak 7. Lock a known value, or delete a peak."
+  expect found.errors(0) is not none and found.errors(1) is none
+}
+
+test "a peak with no points within half a width of its center isn't widened" {
+  var truth = on_level(10.0, [Peak.new(1, :lorentzian, 500.5, 0.9, 9000.0)])
+  truth.peaks[0].width.is_locked = true
+  found = fit_all(measure_by(truth, 1000, (x, mean) => mean + wobble(x) * mean.sqrt()), truth)
+  expect found.errors(0) is not none and not found.message().contains("widened")
 }

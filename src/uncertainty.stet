@@ -21,8 +21,12 @@ const singular_inflation = 1e9
 // Residuals under this share of the measurements are rounding, and say nothing of the noise.
 const least_noise = 1e-10
 
-// Standard errors, which assume that the noise is independent and the same everywhere. They're 0
-// for a value that's locked, and infinite for one that the measurements say nothing about.
+// A peak's errors are widened if the rms residual under it is over this many times the range's.
+const uneven_ratio = 2.0
+
+// Standard errors, which assume that the noise is independent, and the same everywhere unless
+// they've been widened. They're 0 for a value that's locked, and infinite for one that the
+// measurements say nothing about.
 pub data Errors { center: F64, width: F64, height: F64, area: F64 }
 
 pub fn Errors.of(self, quantity: Quantity) -> F64 {
@@ -31,6 +35,15 @@ pub fn Errors.of(self, quantity: Quantity) -> F64 {
     :width => @width
     :height => @height
     :area => @area
+  }
+}
+
+fn Errors.times(self, factor: F64) -> Errors {
+  Errors {
+    center: factor * @center,
+    width: factor * @width,
+    height: factor * @height,
+    area: factor * @area,
   }
 }
 
@@ -47,6 +60,8 @@ pub fn Doubt.is_about(self, peak: Peak) -> Bool {
 pub data Assessment {
   // For each peak, or none for one that the fit couldn't change.
   errors: List<Errors?>,
+  // The indexes of the peaks whose errors were widened.
+  widened: List<Size> = [],
   doubts: List<Doubt>,
   has_pattern: Bool,
   // The first other arrangement that was found to fit as well, to tell the user of.
@@ -59,18 +74,23 @@ pub fn assess(fitted: Fit) -> Assessment {
   current = fitted.equations()
   together = Spread.new(fitted, current, _ => true)
   peaks = fitted.model.peaks
-  errors: List<Errors?> = List.filled_by(peaks.size, index => {
-    if is_fitted(fitted, index) { together.errors(fitted, index) } else { none }
-  })
+  var errors: List<Errors?> = List.filled(peaks.size, none), widened = List<Size>()
+  var doubts = List<Doubt>(), plain_doubts = List<Doubt>()
+  for index, peak in peaks {
+    if not is_fitted(fitted, index) { continue }
+    (plain, factor) = (together.errors(fitted, index), widening(fitted, peak))
+    errors[index] = plain.times(factor)
+    if factor > 1.0 { widened.push(index) }
+    if doubt_about(fitted, current, index, plain, factor) is some(doubt) {
+      doubts.push_unique(doubt)
+    }
 
-  var doubts = List<Doubt>()
-  for index, of_peak in errors {
-    found = of_peak else continue
-    if doubt_about(fitted, current, index, found) is some(doubt) { doubts.push_unique(doubt) }
+    if doubt_about(fitted, current, index, plain, 1.0) is some(doubt) { plain_doubts.push(doubt) }
   }
 
-  // Until a fit has settled, almost anything would rival it.
-  pairs = if fitted.has_settled(current) { pairs_to_try(fitted, doubts) } else { [] }
+  // Until a fit has settled, almost anything would rival it. Widening mustn't call off the search,
+  // since peaks that are in the wrong places also leave large residuals under them.
+  pairs = if fitted.has_settled(current) { pairs_to_try(fitted, plain_doubts) } else { [] }
   others = rivals.find(fitted, errors, pairs)
   for rival in others {
     (first, second) = (peaks[rival.pair.0], peaks[rival.pair.1])
@@ -85,8 +105,27 @@ pub fn assess(fitted: Fit) -> Assessment {
     }
   }
 
-  Assessment { errors, doubts, has_pattern: has_pattern(fitted), rival: others.first() }
+  Assessment { errors, widened, doubts, has_pattern: has_pattern(fitted), rival: others.first() }
 }
+
+// What to multiply a peak's errors by, for the noise within half a width of its center.
+fn widening(fitted: Fit, peak: Peak) -> F64 {
+  if is_exact(fitted) { return 1.0 }
+  var squares = 0.0, count = 0.0
+  for point in fitted.points.value {
+    if (point.x - peak.center.number).abs() <= peak.width.number / 2.0 {
+      squares += (fitted.model.residual(point) / fitted.misfit).powi(2)
+      count += 1.0
+    }
+  }
+
+  if count == 0.0 { return 1.0 }
+  ratio = (squares / count).sqrt()
+  if ratio > uneven_ratio { ratio } else { 1.0 }
+}
+
+// Whether the residuals are only rounding.
+fn is_exact(fitted: Fit) -> Bool { fitted.misfit <= least_noise * fitted.units.y }
 
 // The fitted peaks that overlap, unless both are in doubt already.
 fn pairs_to_try(fitted: Fit, doubts: [Doubt]) -> List<(Size, Size)> {
@@ -125,14 +164,15 @@ fn share(error: F64, whole: F64) -> F64 {
   if error == 0.0 { 0.0 } else { error / whole.abs() }
 }
 
-fn doubt_about(fitted: Fit, current: Equations, index: Size, errors: Errors) -> Doubt? {
+// This judges the peak by its `plain` errors times `factor`.
+fn doubt_about(fitted: Fit, current: Equations, index: Size, plain: Errors, factor: F64) -> Doubt? {
   peak = fitted.model.peaks[index]
-  together = looseness(peak, errors)
+  together = factor * looseness(peak, plain)
   if together <= confused_share { return none }
 
   // Other peaks are to blame if knowing them would halve the error.
   alone = Spread.new(fitted, current, at => (equations.peak_at(at) else index) == index)
-  if together > 2.0 * looseness(peak, alone.errors(fitted, index)) {
+  if together > 2.0 * factor * looseness(peak, alone.errors(fitted, index)) {
     if most_alike(fitted, index, peak.place(), at => at.place()) is some(other) {
       return inseparable(peak, other)
     }
@@ -177,7 +217,7 @@ fn unlikeness(first: Place, second: Place) -> F64 {
 
 // Whether neighboring residuals agree more than noise would, by three standard deviations.
 fn has_pattern(fitted: Fit) -> Bool {
-  if fitted.misfit <= least_noise * fitted.units.y { return false }
+  if is_exact(fitted) { return false }
   var agreement = 0.0, previous = 0.0
   for point in fitted.points.value {
     residual = fitted.model.residual(point) / fitted.misfit
