@@ -506,3 +506,20 @@ test "with even noise or none, nothing is widened" {
   expect desk.fit_and_save("g") == "settled" and remarks() == ""
   expect desk.row("1 Gaussian").ends_with(area)
 }
+
+// The keys that drop a peak with g or l, and type its center, width and height.
+fn typed_in(key: Str, center: Int, width: Int, height: F64) -> Text {
+  "{key}\r{center}\rv\r{width}\rv\r{height}\r"
+}
+
+test "a rough peak just outside the range is named" {
+  var begun = Work.new(sample())
+  begun.set_range(Range { low: 1393.8, high: 1508.8 })
+  var desk = Desk.with_work(begun, large_screen)
+  keys =
+    typed_in("g", 1440, 46, 60.0) + typed_in("g", 1492, 40, 100.0) + typed_in("l", 1541, 40, 70.0)
+  expect desk.fit_and_save(keys) == "settled"
+  expect desk.row("1 Gaussian").ends_with("3459 ±106")
+    and desk.row("2 Gaussian").ends_with("4785 ±243")
+  expect remarks() == "Peak 3 is outside the range, and was taken as exact."
+}
