@@ -7,7 +7,7 @@ import ./helpers {
   arch, counted_line, measure_by, wobble, measure, measure_shoulder, on_flat_baseline, sample,
   shoulder_from,
 }
-import ./model { Peak }
+import ./model { Peak, Shape }
 import ./work { Work }
 import ./spectrum { Range }
 
@@ -75,6 +75,7 @@ fn Desk.save_and_compare(edit self) -> Text {
 
   compare_range(lines[end], summary, curve, length)
   compare_verdict(lines[end + 1..lines.size - 1].map(line => line.trim()).join(" "), summary, peaks)
+  compare_outsiders(summary, peaks, curve)
   cell(summary, "status")
 }
 
@@ -145,6 +146,22 @@ fn compare_verdict(message: Str, summary: Row, peaks: [Row]) {
 
   if ["not_fitted", "stalled", "stopped"].has(status) {
     expect peaks.all(peak => cell(peak, "center_error").is_empty())
+  }
+}
+
+// A fit that has settled names just the peaks that it left out, and whose curve is above the noise.
+fn compare_outsiders(summary: Row, peaks: [Row], curve: [Row]) {
+  has_settled = ["settled", "inseparable", "undetermined"].has(cell(summary, "status"))
+  for peak in peaks {
+    name = cell(peak, "peak")
+    matters = has_settled
+      and cell(peak, "in_range") == "false"
+      and curve.any(
+        row => number(cell(row, "peak_{name}")).abs() > number(cell(summary, "rms_residual"))
+      )
+    expect cell(summary, "message")
+        .contains("Peak {name} is outside the range, and was taken as exact.")
+      == matters
   }
 }
 
@@ -522,4 +539,40 @@ test "a rough peak just outside the range is named" {
   expect desk.row("1 Gaussian").ends_with("3459 ±106")
     and desk.row("2 Gaussian").ends_with("4785 ±243")
   expect remarks() == "Peak 3 is outside the range, and was taken as exact."
+}
+
+data Neighbor { shape: Shape, center: u8, height: i8, is_locked: Bool }
+
+test "whatever peaks and dips are around the range, those that reach into it are named" (
+  first: Neighbor,
+  second: Neighbor,
+  is_stopped: Bool,
+) {
+  set_time_limit(120s)
+  var peaks: List<Peak> = [Peak.new(1, :gaussian, 50.0, 8.0, 8.0)]
+  for at, neighbor in [first, second] {
+    center = F64(neighbor.center % 101)
+    var peak = Peak.new(2 + at, neighbor.shape, center, 20.0, F64(neighbor.height) / 8.0)
+    is_locked = neighbor.is_locked
+    (peak.center.is_locked, peak.width.is_locked, peak.size.is_locked) =
+      (is_locked, is_locked, is_locked)
+    peaks.push(peak)
+  }
+
+  var begun = Work.new(measure(on_flat_baseline(peaks), 0.1))
+  begun.set_model(on_flat_baseline(peaks))
+  begun.set_range(Range { low: 35.0, high: 65.0 })
+  var desk = Desk.with_work(begun, large_screen)
+  _ = desk.press(if is_stopped { "ff" } else { "f" })
+  _ = desk.wait_for_fit()
+  _ = desk.save_and_compare()
+}
+
+test "a neighbor is named even if it was fitted earlier" {
+  var desk = two_peaks()
+  expect desk.fit_and_save("") == "settled" and remarks() == ""
+  desk.state.window.show(Range { low: 0.0, high: 60.0 })
+  io.remove("results.csv")
+  expect desk.fit_and_save("r") == "settled" and remarks().starts_with("Peak 2 is outside")
+  expect desk.state.work.draft.report?.is_clean() == false
 }
