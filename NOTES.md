@@ -7,10 +7,6 @@
   two overlapping peaks, mirrored or swapped, lead to another fit that's over 5 standard errors away
   and has a sum of squares under 9 variances worse. That holds even if the other fit is far better,
   or if the user knows which side a peak is on and hasn't locked its center.
-- The spec doesn't say what a fit does with peaks outside its range. Here they count toward the
-  curve but aren't moved, so that one band can be fitted after another. So a rough neighbor that was
-  never fitted is taken as exact, and the fit may settle on values that it has skewed. Should the
-  verdict name such a peak?
 - The spec doesn't say how few points will do. Here one more than the free values can settle, though
   its errors mean little. Should such a fit get a warning, or no errors?
 
@@ -37,6 +33,9 @@
 - A peak is fitted if its upper half reaches into the range. Others are dimmed in the table, and saved
   with in_range false. Once a fit has moved a peak, it counts as in the range even if it leaves, for as
   long as the range has the place that it came from.
+- Peaks outside the range count toward the curve, but aren't moved. When a fit settles, with doubts or
+  without, it names each one whose own curve, up or down, is larger than the rms residual at some
+  measurement in the range, even if it's locked or was fitted earlier. That changes no status or error.
 - A fit needs more points than free values.
 - A fit has settled when the best values are within 0.01 standard errors. It has stalled if no step
   helps, or if 50 steps together lower the rms residual by less than 0.5%.

@@ -44,6 +44,10 @@ Every point counts the same in the fit, though the noise of counts grows with th
 residual within half a width of a peak's center is over twice the whole range's, that peak's errors are
 multiplied by the ratio, and it tells you that they're **widened**.
 
+Peaks outside the range count toward the curve, but aren't moved. A settled fit names each one that's
+larger than the rms residual anywhere in the range, since it was **taken as exact**. If it's only a rough
+guess, widen the range to take it in.
+
 Before it says that it settled, it fits each pair of overlapping peaks again, mirrored and swapped.
 If that gives quite different peaks that fit about as well or better, it says that it can't tell them
 apart, and where the other fit has them. Move them there and fit again to compare. If you know which
@@ -118,6 +122,7 @@ Only tested:
 - That fits find the sample's true peaks, that the standard errors match the scatter of repeated
   measurements, and that values with errors are seldom far from the truth, on 600 of the bands above.
 - That errors are widened by the rule above, and then cover the truth for Poisson counts.
+- That just those neighbors are named whose saved curve is above the rms residual.
 - That a second fit has the same doubts, that clear bands get no rival, and that a narrow band's rival
   is found in a long range.
 - That s asks just when something would be lost, after random work and changes by another program.

@@ -1,4 +1,5 @@
 // What the user is told when a fit is over.
+import ./equations
 import ./fit { Ending, Fit }
 import ./model { Model, Peak }
 import ./numbers
@@ -32,6 +33,8 @@ pub type Report {
   steps: Int,
   ending: Ending?,
   found: Assessment,
+  // The numbers of the peaks outside the range that are large enough in it to skew the fit.
+  neighbors: List<Int> = [],
 }
 
 pub fn Report.new(fitted: Fit, range: Range, ending: Ending?) -> Report {
@@ -47,7 +50,14 @@ pub fn Report.new(fitted: Fit, range: Range, ending: Ending?) -> Report {
     uncertainty.assess(fitted)
   }
 
-  Report { model: fitted.model, range, steps: fitted.steps, ending, found }
+  neighbors =
+    fitted.model.peaks.filter(peak => is_neighbor(peak, fitted, range)).map(peak => peak.number)
+  Report { model: fitted.model, range, steps: fitted.steps, ending, found, neighbors }
+}
+
+fn is_neighbor(peak: Peak, fitted: Fit, range: Range) -> Bool {
+  not equations.takes_part(peak, range)
+    and fitted.points.value.any(point => peak.at(point.x).abs() > fitted.misfit)
 }
 
 pub fn Report.verdict(self) -> Verdict { verdict(@ending, @found.doubts) }
@@ -113,6 +123,12 @@ fn Report.remarks(self) -> List<Text> {
     if @errors(index) is none { continue }
     number = @model.peaks[index].number
     sentences.push("The residuals are larger under peak {number}, so its errors are widened.")
+  }
+
+  if @verdict() is not :stalled | :stopped {
+    for number in @neighbors {
+      sentences.push("Peak {number} is outside the range, and was taken as exact.")
+    }
   }
 
   if @found.has_pattern {
