@@ -2,10 +2,10 @@
 import csv
 import file_details
 import system { FakeDisk }
-import ./desks { Desk, any_keys, awkward_spectra, left, right }
+import ./desks { Desk, any_keys, awkward_spectra, back_tab, left, right }
 import ./helpers {
-  arch, counted_line, measure_by, wobble, measure, measure_shoulder, on_flat_baseline, sample,
-  shoulder_from,
+  arch, counted_line, measure_by, wobble, measure, measure_shoulder, on_flat_baseline, on_level,
+  sample, shoulder_from,
 }
 import ./model { Peak, Shape }
 import ./work { Work }
@@ -575,4 +575,24 @@ test "a neighbor is named even if it was fitted earlier" {
   io.remove("results.csv")
   expect desk.fit_and_save("r") == "settled" and remarks().starts_with("Peak 2 is outside")
   expect desk.state.work.draft.report?.is_clean() == false
+}
+
+test "two clear peaks with each other's shapes have stalled, and settle where it says to move them" {
+  truth = on_level(0.3, [
+    Peak.new(1, :gaussian, 1400.0, 160.0, 0.85),
+    Peak.new(2, :lorentzian, 1540.0, 140.0, 0.5),
+  ])
+  measured =
+    measure_by(truth, 1800, (index, y) => y + 0.004 * wobble(index), first: 400.0, step: 2.0)
+  var desk = Desk.new(measured, large_screen)
+  expect desk.fit_and_save(typed_in("l", 1400, 160, 0.8) + typed_in("g", 1540, 140, 0.5))
+    == "stalled"
+  expect desk.press("").contains("rms residual 0.0121") and not desk.press("").contains("±")
+  expect remarks()
+    == ": a better fit has peak 1 at 1540 and peak 2 at 1400. Move them there and fit again. The residuals aren't just noise, so a peak may be missing or the wrong shape."
+
+  expect desk.fit_and_save("VV\r1400\r{back_tab}\r1540\r") == "settled" and remarks() == ""
+  expect desk.state.work.draft.model.misfit(measured.points).is_near(0.004, 0.00005)
+  expect desk.row("1 Lorentzian").ends_with("109.9 ±0.5")
+    and desk.row("2 Gaussian").ends_with("144.8 ±0.4")
 }
