@@ -62,6 +62,10 @@ fn is_close_contest(fitted: Fit, other: Model) -> Bool {
   variances_behind(fitted, other.misfit(fitted.points.value), fitted.misfit) <= close_contest
 }
 
+pub spec fn is_far_better(fitted: Fit, other: Model) -> Bool {
+  variances_behind(fitted, other.misfit(fitted.points.value), fitted.misfit) < -close_contest
+}
+
 // What the gap between two rms residuals comes to in the fit's sum of squares, in units of the
 // variance of one measurement.
 fn variances_behind(fitted: Fit, theirs: F64, ours: F64) -> F64 {

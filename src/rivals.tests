@@ -1,7 +1,7 @@
 import random
 import ./helpers {
-  finish, lumpy_band, measure, measure_shoulder, on_flat_baseline, rough_band, sample,
-  shoulder_from, with_area_locked,
+  finish, lumpy_band, measure, measure_by, measure_shoulder, on_flat_baseline, on_level, rough_band,
+  sample, shoulder_from, with_area_locked,
 }
 import ./model { Shape }
 import ./report { Report }
@@ -119,4 +119,41 @@ test "a peak that's outside the range neither hides a rival nor is blamed for on
   start.peaks.push(Peak.new(3, :gaussian, 3500.0, 100.0, 1.0))
   found = report_on(measure_shoulder(1500, 0.01, 1), start, Range { low: 400.0, high: 3000.0 })
   expect found.message().starts_with("Can't tell peaks 1 and 2 apart. Another fit")
+}
+
+// Where the message says that another fit has this peak.
+fn place_in(message: Str, number: Int) -> F64 {
+  rest = message.cut_text("peak {number} at ").1 else panic("{message} doesn't place peak {number}")
+  (rest.words().first() else "").trim_chars(ascii_set(".,")).to_float() else panic("it's a number")
+}
+
+// The harm to rule out is a poor fit that's passed off as the best that the data allow.
+test "clear peaks that are given each other's shapes get no errors or doubts, but the way out" {
+  set_time_limit(120s)
+  var rng = random.new(u64(each(0..60)))
+  width = 30.0 + 20.0 * rng.float()
+  truth = on_level(1.0, [
+    Peak.new(1, :gaussian, 480.0, width, 3.0 + 5.0 * rng.float()),
+    Peak.new(
+      2,
+      :lorentzian,
+      480.0 + width * (0.8 + 0.7 * rng.float()),
+      width * (0.7 + 0.6 * rng.float()),
+      3.0 + 5.0 * rng.float(),
+    ),
+  ])
+
+  // In a long range, the residuals under the peaks also widen their errors.
+  (count, noise) = ([400, 1500][rng.below(2)], 0.002 + 0.02 * rng.float())
+  measured = measure_by(truth, count, (_, y) => y + noise * rng.normal(), first: 300.0)
+  var start = copy truth
+  (start.peaks[0].shape, start.peaks[1].shape) = (:lorentzian, :gaussian)
+  found = report_on(measured, start)
+  expect found.verdict() == :stalled and found.errors(0) is none and found.errors(1) is none
+  expect not found.message().contains("Can't") and not found.message().contains("Lock")
+
+  var moved = copy found.model
+  for edit peak in moved.peaks { peak.center.number = place_in(found.message(), peak.number) }
+  again = report_on(measured, moved)
+  expect again.verdict() == :settled and again.model.misfit(measured.points) < 1.2 * noise
 }

@@ -71,6 +71,9 @@ pub data Assessment {
 pub fn assess(fitted: Fit) -> Assessment {
   claim if result.rival is not none { result.doubts.any(doubt => doubt is :inseparable(_, _)) }
 
+  // A fit that's called about as good isn't far better.
+  claim if result.rival is some(other) { not rivals.is_far_better(fitted, other.model) }
+
   current = fitted.equations()
   together = Spread.new(fitted, current, _ => true)
   peaks = fitted.model.peaks
