@@ -1,12 +1,9 @@
 # Notes
 
 ## Open questions
-- The spec doesn't say when two peaks can't be told apart. Here it's when a peak's standard errors
-  pass 10% of its size and the other peaks are most of the cause, or pass 20% and it lies or started
-  within a width of another. Any other peak past 20% is said not to be pinned down. It's also when
-  two overlapping peaks, mirrored or swapped, lead to another fit that's over 5 standard errors away
-  and has a sum of squares under 9 variances worse. That holds even if the other fit is far better,
-  or if the user knows which side a peak is on and hasn't locked its center.
+- No rival is looked for between two peaks that are both in doubt by their unwidened errors. So close
+  peaks with each other's shapes can still get "Can't tell peaks apart" where a far better fit exists,
+  as 1 in 6 made-up pairs did. Should it search those too? A band with many doubts would pause for longer.
 - The spec doesn't say how few points will do. Here one more than the free values can settle, though
   its errors mean little. Should such a fit get a warning, or no errors?
 
@@ -20,6 +17,7 @@
 6. Undo gives me back exactly what I had, and stopping a fit keeps its last accepted step.
 7. What I save is what I see, and saving never overwrites my spectrum.
 8. Saving never replaces a file without asking, unless it's this run's own last save, unchanged since.
+9. I'm never given ± figures when a far better fit was found.
 
 ## Other rules
 - Blank lines and lines that start with # are ignored. Lines before the first measurement that don't
@@ -39,6 +37,14 @@
 - A fit needs more points than free values.
 - A fit has settled when the best values are within 0.01 standard errors. It has stalled if no step
   helps, or if 50 steps together lower the rms residual by less than 0.5%.
+- Two peaks can't be told apart if one's standard errors pass 10% of its size and the other peaks are
+  most of the cause, or pass 20% and it lies or started within a width of another. Any other peak past
+  20% is said not to be pinned down.
+- Nor can they if, mirrored or swapped, they lead to another fit that's over 5 standard errors away and
+  has a sum of squares within 9 variances, even if the user knows which side a peak is on.
+- If that search finds a fit that's more than 9 variances lower, however near, the fit has stalled,
+  unless its residuals are only rounding. The message says where the best such fit has the pair. It
+  gives no errors and no doubts, but may warn of a pattern.
 - Standard errors are given only after a fit has settled, and not for a peak that's in doubt or
   overlaps one that is. Peaks overlap if their centers are closer than the sum of their widths.
 - If the rms residual within half a width of a fitted peak's center is over twice the range's, all of

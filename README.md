@@ -49,9 +49,11 @@ larger than the rms residual anywhere in the range, since it was **taken as exac
 guess, widen the range to take it in.
 
 Before it says that it settled, it fits each pair of overlapping peaks again, mirrored and swapped.
-If that gives quite different peaks that fit about as well or better, it says that it can't tell them
-apart, and where the other fit has them. Move them there and fit again to compare. If you know which
-side a peak is on, lock its center.
+If that gives quite different peaks that fit about as well, it says that it can't tell them apart, and
+where the other fit has them. Move them there and fit again to compare. If you know which side a peak
+is on, lock its center. If the other fit is far better, it says that it stalled, gives no errors, and
+tells you where to move the two peaks. It names only their centers, so if that leads back to the same
+fit, trade their widths and heights too.
 
 The saved file has four CSV tables: the verdict, the peaks, the baseline, and the curve at each
 measurement in the range. A save replaces the whole file. It asks first, unless the file is this run's
@@ -95,13 +97,14 @@ Proved:
   off, except that unlocking frees just the selected value, deleting removes just the selected peak,
   and undo goes back to what you had. Which key gives which command is only tested.
 - **The verdict.** It's "settled" only if the fit passed its test for settling and no peak is in doubt.
-  A fit that ends by itself without passing has the verdict "stalled", a message that begins with that
-  word, and no errors. A verdict is kept only while the values and the range are those that it was
-  about. No step changes which peaks count as in the range. The test for settling, finding the doubts
-  and the other wording are only tested.
-- **Rivals.** A rival fit keeps your locks, and a fit that's reported with one is never "settled". That
-  it fits about as well is checked each time, on all the points in the range. Finding one, telling it
-  from the same peaks under other numbers, and passing it on to the report are only tested.
+  A fit that ends by itself without passing, or whose search returns a far better fit, has the verdict
+  "stalled", a message that begins with that word, and no errors. A verdict is kept only while the
+  values and the range are those that it was about. No step changes which peaks count as in the range.
+  The test for settling, finding the doubts and the other wording are only tested.
+- **Rivals.** A rival fit keeps your locks, and a fit that's reported with one is never "settled". Whether
+  it fits about as well or far better is checked each time, on all the points in the range, and one
+  that's far better is never called about as good. Finding one, telling it from the same peaks under
+  other numbers, and passing a close one on to the report are only tested.
 - **Undo.** Every change to the values or the range is recorded, a whole fit once, as it starts. Undo
   restores the last record exactly. Stopping a fit keeps its last step.
 - **Spikes.** The plot is given every point in view, on a y axis that cuts none of them off, and the
@@ -123,6 +126,7 @@ Only tested:
   measurements, and that values with errors are seldom far from the truth, on 600 of the bands above.
 - That errors are widened by the rule above, and then cover the truth for Poisson counts.
 - That just those neighbors are named whose saved curve is above the rms residual.
+- That clear peaks with each other's shapes stall, and settle once they're moved as it says.
 - That a second fit has the same doubts, that clear bands get no rival, and that a narrow band's rival
   is found in a long range.
 - That s asks just when something would be lost, after random work and changes by another program.

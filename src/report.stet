@@ -3,6 +3,7 @@ import ./equations
 import ./fit { Ending, Fit }
 import ./model { Model, Peak }
 import ./numbers
+import ./rivals { Rival }
 import ./spectrum { Range }
 import ./uncertainty { Assessment, Doubt, Errors }
 
@@ -12,14 +13,16 @@ pub const not_fitted = "Not fitted."
 pub type Verdict = settled | inseparable | undetermined | stalled | stopped
 
 // `ending` is none if the user stopped the fit.
-fn verdict(ending: Ending?, doubts: [Doubt]) -> Verdict {
-  claim (result is :settled) == (ending == :settled and doubts.is_empty())
-  claim (result is :stalled) == (ending == :stuck or ending == :creeping)
+fn verdict(ending: Ending?, doubts: [Doubt], is_beaten: Bool) -> Verdict {
+  claim (result is :settled) == (ending == :settled and not is_beaten and doubts.is_empty())
+  claim (result is :stalled)
+    == (ending == :stuck or ending == :creeping or (ending == :settled and is_beaten))
   claim (result is :inseparable)
-    == (ending == :settled and doubts.any(doubt => doubt is :inseparable(_, _)))
+    == (ending == :settled and not is_beaten and doubts.any(doubt => doubt is :inseparable(_, _)))
 
   match ending else return :stopped {
     :stuck | :creeping => :stalled
+    :settled if is_beaten => :stalled
     :settled if doubts.is_empty() => :settled
     :settled if doubts.any(doubt => doubt is :inseparable(_, _)) => :inseparable
     :settled => :undetermined
@@ -40,8 +43,12 @@ pub type Report {
 pub fn Report.new(fitted: Fit, range: Range, ending: Ending?) -> Report {
   claim identical(result.model, fitted.model) and identical(result.range, range)
   claim (result.verdict() is :settled)
-    == (ending == :settled and uncertainty.assess(fitted).doubts.is_empty())
-  claim (result.verdict() is :stalled) == (ending == :stuck or ending == :creeping)
+    == (ending == :settled
+      and not result.is_beaten()
+      and uncertainty.assess(fitted).doubts.is_empty())
+  claim (result.verdict() is :stalled)
+    == (ending == :stuck or ending == :creeping or result.is_beaten())
+  claim result.is_beaten() == (ending is not none and uncertainty.assess(fitted).better is not none)
 
   // Halfway through a fit, the residuals say little about the noise.
   found = if ending is none {
@@ -60,7 +67,13 @@ fn is_neighbor(peak: Peak, fitted: Fit, range: Range) -> Bool {
     and fitted.points.value.any(point => peak.at(point.x).abs() > fitted.misfit)
 }
 
-pub fn Report.verdict(self) -> Verdict { verdict(@ending, @found.doubts) }
+pub fn Report.verdict(self) -> Verdict { verdict(@ending, @found.doubts, @is_beaten()) }
+
+// Whether a far better fit was found.
+pub fn Report.is_beaten(self) -> Bool { @found.better is not none }
+
+// Whether the fit is at the best values that are known, even if some are in doubt.
+fn Report.has_settled(self) -> Bool { @verdict() is not :stalled | :stopped }
 
 // Whether there's nothing at all to warn of.
 pub fn Report.is_clean(self) -> Bool { @verdict() is :settled and @remarks().is_empty() }
@@ -69,7 +82,7 @@ pub fn Report.is_clean(self) -> Bool { @verdict() is :settled and @remarks().is_
 // can they be trusted next to one that is, since it may have taken some of this peak's area.
 pub fn Report.errors(self, peak: Size) -> Errors? {
   require peak < @model.peaks.size
-  claim if @verdict() is :stalled | :stopped { result is none }
+  claim if @verdict() is :stalled | :stopped or @is_beaten() { result is none }
   claim if @found.doubts.any(doubt => doubt.is_about(@model.peaks[peak])) { result is none }
 
   is_doubted = @model.peaks.any(other => {
@@ -77,7 +90,7 @@ pub fn Report.errors(self, peak: Size) -> Errors? {
       and (other.number == @model.peaks[peak].number or other.overlaps(@model.peaks[peak]))
   })
 
-  if @ending == :settled and not is_doubted { @found.errors[peak] } else { none }
+  if @has_settled() and not is_doubted { @found.errors[peak] } else { none }
 }
 
 pub fn Report.message(self) -> Text {
@@ -87,6 +100,9 @@ pub fn Report.message(self) -> Text {
   var sentences: List<Text> = match @verdict() {
     :settled => ["Settled after {steps}."]
     :stopped => ["Stopped after {steps}, so these may not be the best values."]
+    :stalled if @found.better is some(other) => [
+      "Stalled after {steps}: a better fit has {places(other)}. Move them there and fit again.",
+    ]
     :stalled if @ending == :stuck => [
       "Stalled after {steps}: no step helps, yet it hasn't settled.",
     ]
@@ -107,9 +123,7 @@ pub fn Report.message(self) -> Text {
   }
 
   if @found.rival is some(other) {
-    (first, second) =
-      (place(other.model.peaks[other.pair.0]), place(other.model.peaks[other.pair.1]))
-    sentences.push("Another fit, with {first} and {second}, is about as good or better.")
+    sentences.push("Another fit, with {places(other)}, is about as good or better.")
   }
 
   if not @found.doubts.is_empty() { sentences.push("Lock a known value, or delete a peak.") }
@@ -125,7 +139,7 @@ fn Report.remarks(self) -> List<Text> {
     sentences.push("The residuals are larger under peak {number}, so its errors are widened.")
   }
 
-  if @verdict() is not :stalled | :stopped {
+  if @has_settled() {
     for number in @neighbors {
       sentences.push("Peak {number} is outside the range, and was taken as exact.")
     }
@@ -136,6 +150,10 @@ fn Report.remarks(self) -> List<Text> {
   }
 
   sentences
+}
+
+fn places(other: Rival) -> Text {
+  "{place(other.model.peaks[other.pair.0])} and {place(other.model.peaks[other.pair.1])}"
 }
 
 pub fn place(peak: Peak) -> Text {

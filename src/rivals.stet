@@ -1,4 +1,4 @@
-// Looks for another arrangement of overlapping peaks that fits as well as a settled fit does.
+// Looks for another arrangement of overlapping peaks that fits as well as a settled fit, or better.
 //
 // Standard errors only describe the values close to a fit's own. A small peak on the left of a
 // large one can add up to much the same curve as one on its right, with worse fits in between.
@@ -10,7 +10,8 @@ import ./spectrum { Point }
 import ./uncertainty { Errors }
 
 // A rival's sum of squares is at most this many variances above the fit's. The true arrangement
-// falls further behind a false one about once in 700 times at worst.
+// falls further behind a false one about once in 700 times at worst. One that's further than this
+// below the fit's is far better.
 const close_contest = 9.0
 
 // A rival is at least this many standard errors away. If the errors told the whole story, nothing
@@ -27,17 +28,30 @@ const runs_in_a_width = 10.0
 // A trial that's this many variances behind on the sketch isn't worth a pass over the measurements.
 const hopeless = 100.0
 
+// One that's this far ahead on the sketch may be far better, so it's always worth the pass.
+const promising = -1.0
+
 // `pair` has the indexes of the peaks that were rearranged, and `moved` of all that ended up apart.
-pub data Rival { model: Model, pair: (Size, Size), moved: List<Size> }
+pub data Rival { model: Model, misfit: F64, pair: (Size, Size), moved: List<Size> }
+
+// `close` has at most one for each pair.
+pub data Rivals { close: List<Rival> = [], far_better: List<Rival> = [] }
 
 // `errors` is none for a peak that the fit couldn't change.
-pub fn find(fitted: Fit, errors: [Errors?], pairs: [(Size, Size)]) -> List<Rival> {
+pub fn find(fitted: Fit, errors: [Errors?], pairs: [(Size, Size)]) -> Rivals {
   // Whatever the search does, a rival is one that the user's locks and measurements allow.
-  claim every rival in result {
-    locks.all_kept(fitted.model, rival.model) and is_close_contest(fitted, rival.model)
+  claim every rival in result.close {
+    locks.all_kept(fitted.model, rival.model)
+      and is_close_contest(fitted, rival.model.misfit(fitted.points.value))
+      and not is_far_better(fitted, rival.model.misfit(fitted.points.value))
   }
 
-  var found = List<Rival>()
+  claim every rival in result.far_better {
+    locks.all_kept(fitted.model, rival.model)
+      and is_far_better(fitted, rival.model.misfit(fitted.points.value))
+  }
+
+  var found = Rivals {}
   if pairs.is_empty() { return found }
   points = Frozen.of(sketch(fitted))
   own_misfit = fitted.model.misfit(points.value)
@@ -45,11 +59,22 @@ pub fn find(fitted: Fit, errors: [Errors?], pairs: [(Size, Size)]) -> List<Rival
     for start in [mirrored(fitted.model, pair), swapped(fitted.model, pair)] {
       var trial = fitted.restarted(points, start)
       while trial.steps < most_steps and trial.step() is none {}
-      if not (variances_behind(fitted, trial.misfit, own_misfit) <= hopeless) { continue }
+      prove locks.all_kept(fitted.model, trial.model)
+      behind = variances_behind(fitted, trial.misfit, own_misfit)
+      if not (behind <= hopeless) { continue }
+
+      // A poor fit has large errors, so a far better one may be within them.
       moved = moved_peaks(fitted.model, trial.model, errors)
-      if not moved.is_empty() and is_close_contest(fitted, trial.model) {
-        found.push(Rival { model: trial.model, pair, moved })
-        break
+      is_news = not moved.is_empty() and found.close.last()?.pair != pair
+      if not is_news and behind > promising { continue }
+
+      // This goes by all of the measurements in the range, and not by the sketch.
+      misfit = trial.model.misfit(fitted.points.value)
+      rival = Rival { model: trial.model, misfit, pair, moved }
+      if is_far_better(fitted, misfit) {
+        found.far_better.push(rival)
+      } else if is_news and is_close_contest(fitted, misfit) {
+        found.close.push(rival)
       }
     }
   }
@@ -57,13 +82,13 @@ pub fn find(fitted: Fit, errors: [Errors?], pairs: [(Size, Size)]) -> List<Rival
   found
 }
 
-// This goes by all of the measurements in the range, and not by the sketch.
-fn is_close_contest(fitted: Fit, other: Model) -> Bool {
-  variances_behind(fitted, other.misfit(fitted.points.value), fitted.misfit) <= close_contest
+fn is_close_contest(fitted: Fit, misfit: F64) -> Bool {
+  variances_behind(fitted, misfit, fitted.misfit) <= close_contest
 }
 
-pub spec fn is_far_better(fitted: Fit, other: Model) -> Bool {
-  variances_behind(fitted, other.misfit(fitted.points.value), fitted.misfit) < -close_contest
+pub fn is_far_better(fitted: Fit, misfit: F64) -> Bool {
+  not uncertainty.is_exact(fitted)
+    and variances_behind(fitted, misfit, fitted.misfit) < -close_contest
 }
 
 // What the gap between two rms residuals comes to in the fit's sum of squares, in units of the

@@ -587,7 +587,8 @@ test "two clear peaks with each other's shapes have stalled, and settle where it
   var desk = Desk.new(measured, large_screen)
   expect desk.fit_and_save(typed_in("l", 1400, 160, 0.8) + typed_in("g", 1540, 140, 0.5))
     == "stalled"
-  expect desk.press("").contains("rms residual 0.0121") and not desk.press("").contains("±")
+  expect desk.state.work.draft.model.misfit(measured.points).is_near(0.0121, 0.00005)
+  expect not desk.press("").contains("±")
   expect remarks()
     == ": a better fit has peak 1 at 1540 and peak 2 at 1400. Move them there and fit again. The residuals aren't just noise, so a peak may be missing or the wrong shape."
 

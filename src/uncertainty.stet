@@ -66,13 +66,24 @@ pub data Assessment {
   has_pattern: Bool,
   // The first other arrangement that was found to fit as well, to tell the user of.
   rival: Rival? = none,
+  // The best of those that were found to fit far better. If there's one, nothing is in doubt.
+  better: Rival? = none,
 }
 
 pub fn assess(fitted: Fit) -> Assessment {
   claim if result.rival is not none { result.doubts.any(doubt => doubt is :inseparable(_, _)) }
 
   // A fit that's called about as good isn't far better.
-  claim if result.rival is some(other) { not rivals.is_far_better(fitted, other.model) }
+  claim if result.rival is some(other) {
+    not rivals.is_far_better(fitted, other.model.misfit(fitted.points.value))
+  }
+
+  // If any is far better, that's what is reported.
+  claim every rivals.find(_, _, _) returned others {
+    (result.better is none) == others.far_better.is_empty()
+  }
+
+  claim if result.better is not none { result.doubts.is_empty() and result.rival is none }
 
   current = fitted.equations()
   together = Spread.new(fitted, current, _ => true)
@@ -95,7 +106,11 @@ pub fn assess(fitted: Fit) -> Assessment {
   // since peaks that are in the wrong places also leave large residuals under them.
   pairs = if fitted.has_settled(current) { pairs_to_try(fitted, plain_doubts) } else { [] }
   others = rivals.find(fitted, errors, pairs)
-  for rival in others {
+  if others.far_better.min_by(rival => rival.misfit) is some(better) {
+    return Assessment { errors, doubts: [], has_pattern: has_pattern(fitted), better }
+  }
+
+  for rival in others.close {
     (first, second) = (peaks[rival.pair.0], peaks[rival.pair.1])
     doubts.push_unique(inseparable(first, second))
 
@@ -108,7 +123,13 @@ pub fn assess(fitted: Fit) -> Assessment {
     }
   }
 
-  Assessment { errors, widened, doubts, has_pattern: has_pattern(fitted), rival: others.first() }
+  Assessment {
+    errors,
+    widened,
+    doubts,
+    has_pattern: has_pattern(fitted),
+    rival: others.close.first(),
+  }
 }
 
 // What to multiply a peak's errors by, for the noise within half a width of its center.
@@ -128,7 +149,7 @@ fn widening(fitted: Fit, peak: Peak) -> F64 {
 }
 
 // Whether the residuals are only rounding.
-fn is_exact(fitted: Fit) -> Bool { fitted.misfit <= least_noise * fitted.units.y }
+pub fn is_exact(fitted: Fit) -> Bool { fitted.misfit <= least_noise * fitted.units.y }
 
 // The fitted peaks that overlap, unless both are in doubt already.
 fn pairs_to_try(fitted: Fit, doubts: [Doubt]) -> List<(Size, Size)> {

@@ -126,9 +126,10 @@ pub fn Work.advance(edit self) {
   }
 
   // A fit that ends by itself always has a verdict, which is "stalled" unless it's at the best
-  // values.
+  // values nearby and no far better ones were found.
   claim if (old @running) is some(before) and @running is none {
-    @draft.report is some(found) and (found.verdict() is :stalled) == not before.is_at_best()
+    @draft.report is some(found)
+      and (found.verdict() is :stalled) == (not before.is_at_best() or found.is_beaten())
   }
 
   claim identical(@draft.model, old @draft.model)
