@@ -597,3 +597,16 @@ test "two clear peaks with each other's shapes have stalled, and settle where it
   expect desk.row("1 Lorentzian").ends_with("109.9 ±0.5")
     and desk.row("2 Gaussian").ends_with("144.8 ±0.4")
 }
+
+test "a fit with four points to spare has no errors, and one with five has" {
+  truth = on_level(1.0, [Peak.new(1, :gaussian, 4.0, 3.0, 100.0)])
+  count = each(9, 10)
+  var desk = Desk.new(measure_by(truth, count, (x, y) => y + 0.1 * wobble(x)), large_screen)
+  expect desk.fit_and_save("g") == "settled"
+  if count == 9 {
+    expect not desk.press("").contains("±")
+    expect remarks() == "Only 4 points to spare, too few to give errors."
+  } else {
+    expect desk.row("1 Gaussian").ends_with("318.3 ±0.3") and remarks() == ""
+  }
+}
