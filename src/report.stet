@@ -49,6 +49,9 @@ pub fn Report.new(fitted: Fit, range: Range, ending: Ending?) -> Report {
   claim (result.verdict() is :stalled)
     == (ending == :stuck or ending == :creeping or result.is_beaten())
   claim result.is_beaten() == (ending is not none and uncertainty.assess(fitted).better is not none)
+  claim if fitted.points.size < fitted.free.size + 5 {
+    every index in 0..fitted.model.peaks.size { result.errors(index) is none }
+  }
 
   // Halfway through a fit, the residuals say little about the noise.
   found = if ending is none {

@@ -205,3 +205,23 @@ test "a peak with no points within half a width of its center isn't widened" {
   found = fit_all(measure_by(truth, 1000, (x, mean) => mean + wobble(x) * mean.sqrt()), truth)
   expect found.errors(0) is not none and not found.message().contains("widened")
 }
+
+test "whatever is locked, errors are given from five points to spare, and the verdict is as usual" {
+  (locked, spare) = (each(0..=2), each(1..=6))
+  var truth = on_level(1.0, [Peak.new(1, :gaussian, 2.0, 2.0, 100.0)])
+  truth.baseline.slope.is_locked = locked >= 1
+  truth.peaks[0].width.is_locked = locked >= 2
+  noise = each(0.1, 60.0)
+  found = fit_all(measure_by(truth, 5 - locked + spare, (x, y) => y + noise * wobble(x)), truth)
+  is_clear = noise < 1.0
+  if is_clear {
+    expect found.verdict() == :settled and found.is_clean() == (spare >= 5)
+  }
+
+  if spare < 5 or is_clear { expect (found.errors(0) is none) == (spare < 5) }
+  if spare == 4 and not is_clear { expect found.verdict() == :undetermined }
+
+  remark =
+    "Only {spare} {if spare == 1 { "point" } else { "points" }} to spare, too few to give errors."
+  expect found.message().contains(remark) == (spare < 5)
+}
