@@ -4,8 +4,6 @@
 - No rival is looked for between two peaks that are both in doubt by their unwidened errors. So close
   peaks with each other's shapes can still get "Can't tell peaks apart" where a far better fit exists,
   as 1 in 6 made-up pairs did. Should it search those too? A band with many doubts would pause for longer.
-- The spec doesn't say how few points will do. Here one more than the free values can settle, though
-  its errors mean little. Should such a fit get a warning, or no errors?
 
 ## Rules that always hold
 1. A fit uses every measurement in my range, as it is in the file, and no others, whatever the zoom.
@@ -34,7 +32,8 @@
 - Peaks outside the range count toward the curve, but aren't moved. When a fit settles, with doubts or
   without, it names each one whose own curve, up or down, is larger than the rms residual at some
   measurement in the range, even if it's locked or was fitted earlier. That changes no status or error.
-- A fit needs more points than free values.
+- A fit needs more points than free values. With under five more it gives no errors and says so,
+  however it ends. Its status and doubts are judged as usual.
 - A fit has settled when the best values are within 0.01 standard errors. It has stalled if no step
   helps, or if 50 steps together lower the rms residual by less than 0.5%.
 - Two peaks can't be told apart if one's standard errors pass 10% of its size and the other peaks are

@@ -79,8 +79,8 @@ of its errors from the truth. Take most care in these cases:
     points are under the peak. In a range of six widths, 1 fit in 25 was over five errors off.
   - Errors are never narrowed, so a weak peak beside a strong one may get errors that are too large.
   - It can't tell noise from a wrong shape or a spike, and doesn't make the values any better.
-- **The range has only a few more points than free values.** With one to spare, 1 in 5 fits of a single
-  peak was over five errors off. With five to spare, it was 1 in 70.
+- **The range has only a few more points than free values.** With under five to spare, it gives no
+  errors. With five, 1 in 70 fits of a single peak was over five errors off.
 - **Three or more peaks could be rearranged together.** The search starts from one pair at a time.
 - **It doubts some other peak.** A peak that has wandered off may have left its area to one that still
   has ± figures.
@@ -101,6 +101,7 @@ Proved:
   "stalled", a message that begins with that word, and no errors. A verdict is kept only while the
   values and the range are those that it was about. No step changes which peaks count as in the range.
   The test for settling, finding the doubts and the other wording are only tested.
+- **Few points.** A fit with under five more points than free values has no errors.
 - **Rivals.** A rival fit keeps your locks, and a fit that's reported with one is never "settled". Whether
   it fits about as well or far better is checked each time, on all the points in the range, and one
   that's far better is never called about as good. Finding one, telling it from the same peaks under

@@ -10,6 +10,9 @@ import ./uncertainty { Assessment, Doubt, Errors }
 // What's said of values that have no report.
 pub const not_fitted = "Not fitted."
 
+// Errors are given only if there are at least this many more points than free values.
+const least_spare_points = 5
+
 pub type Verdict = settled | inseparable | undetermined | stalled | stopped
 
 // `ending` is none if the user stopped the fit.
@@ -34,6 +37,7 @@ pub type Report {
   pub readonly model: Model,
   pub readonly range: Range,
   steps: Int,
+  spare_points: Int,
   ending: Ending?,
   found: Assessment,
   // The numbers of the peaks outside the range that are large enough in it to skew the fit.
@@ -62,7 +66,15 @@ pub fn Report.new(fitted: Fit, range: Range, ending: Ending?) -> Report {
 
   neighbors =
     fitted.model.peaks.filter(peak => is_neighbor(peak, fitted, range)).map(peak => peak.number)
-  Report { model: fitted.model, range, steps: fitted.steps, ending, found, neighbors }
+  Report {
+    model: fitted.model,
+    range,
+    steps: fitted.steps,
+    spare_points: fitted.points.size - fitted.free.size,
+    ending,
+    found,
+    neighbors,
+  }
 }
 
 fn is_neighbor(peak: Peak, fitted: Fit, range: Range) -> Bool {
@@ -93,7 +105,11 @@ pub fn Report.errors(self, peak: Size) -> Errors? {
       and (other.number == @model.peaks[peak].number or other.overlaps(@model.peaks[peak]))
   })
 
-  if @has_settled() and not is_doubted { @found.errors[peak] } else { none }
+  if @has_settled() and @spare_points >= least_spare_points and not is_doubted {
+    @found.errors[peak]
+  } else {
+    none
+  }
 }
 
 pub fn Report.message(self) -> Text {
@@ -136,6 +152,11 @@ pub fn Report.message(self) -> Text {
 // The warnings that don't change the verdict.
 fn Report.remarks(self) -> List<Text> {
   var sentences = List<Text>()
+  if @spare_points < least_spare_points {
+    points = @spare_points.with_noun("point", "points")
+    sentences.push("Only {points} to spare, too few to give errors.")
+  }
+
   for index in @found.widened {
     if @errors(index) is none { continue }
     number = @model.peaks[index].number

@@ -6,7 +6,14 @@ import ./spectrum { Spectrum }
 fn report_of(ending: Ending?, take doubts: List<Doubt>, has_pattern: Bool = false) -> Report {
   errors = Errors { center: 1.0, width: 1.0, height: 1.0, area: 1.0 }
   found = Assessment { errors: [errors, errors, errors], doubts, has_pattern }
-  Report { model: rough_band(), range: Range { low: 0.0, high: 1.0 }, steps: 7, ending, found }
+  Report {
+    model: rough_band(),
+    range: Range { low: 0.0, high: 1.0 },
+    steps: 7,
+    spare_points: 90,
+    ending,
+    found,
+  }
 }
 
 test "each way that a fit can end has its own words" {
