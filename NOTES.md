@@ -4,6 +4,8 @@
 - No rival is looked for between two peaks that are both in doubt by their unwidened errors. So close
   peaks with each other's shapes can still get "Can't tell peaks apart" where a far better fit exists,
   as 1 in 6 made-up pairs did. Should it search those too? A band with many doubts would pause for longer.
+- Each widened peak and each neighbor gets a sentence of its own. On an 80 by 24 screen, about ten of
+  them leave no room for the plot. Should one sentence name them all?
 
 ## Rules that always hold
 1. A fit uses every measurement in my range, as it is in the file, and no others, whatever the zoom.
@@ -16,6 +18,7 @@
 7. What I save is what I see, and saving never overwrites my spectrum.
 8. Saving never replaces a file without asking, unless it's this run's own last save, unchanged since.
 9. I'm never given ± figures when a far better fit was found.
+10. The file has every remark that the screen shows.
 
 ## Other rules
 - Blank lines and lines that start with # are ignored. Lines before the first measurement that don't

@@ -121,8 +121,8 @@ Proved:
 Only tested:
 - Spikes and dips, by reading each point's dot back off the plot and the strip, on screens of many
   sizes, in partial views and under peaks.
-- That the file has the screen's values, errors, locks and verdict, after random keys and for each
-  verdict, including fits that really stall.
+- That the file has the screen's values, errors, locks, verdict and remarks, after random keys and for
+  each verdict, including fits that really stall.
 - That fits find the sample's true peaks, that the standard errors match the scatter of repeated
   measurements, and that values with errors are seldom far from the truth, on 600 of the bands above.
 - That errors are widened by the rule above, and then cover the truth for Poisson counts.
@@ -136,4 +136,4 @@ Only tested:
 
 With a million points and five peaks, a key takes about 0.2 s and a fit about 3 s. The search for a
 rival pauses the screen once as a fit ends, for about 0.2 s with nine overlapping peaks and 1 s with
-twenty.
+twenty. The last save is kept in memory to compare with the file, which for those points is 170 MB.

@@ -26,6 +26,8 @@ program = timed("open", lambda: Program("large.txt", "--out", "out.csv", columns
 timed("13 keys", lambda: program.press(",,l.l.l.l.l,?", "Keys"))
 timed("fit", lambda: program.press("?f", "Settled"))
 timed("save", lambda: program.press("s", "Saved"))
+program.press("?", "Keys")
+timed("save again", lambda: program.press("?s", "Saved"))
 program.quit()
 
 [summary], peaks, _, curve = read_results("out.csv")
