@@ -53,7 +53,7 @@ If that gives quite different peaks that fit about as well, it says that it can'
 where the other fit has them. Move them there and fit again to compare. If you know which side a peak
 is on, lock its center. If the other fit is far better, it says that it stalled, gives no errors, and
 tells you where to move the two peaks. It names only their centers, so if that leads back to the same
-fit, trade their widths and heights too.
+fit, try trading their widths and heights too.
 
 The saved file has four CSV tables: the verdict, the peaks, the baseline, and the curve at each
 measurement in the range. A save replaces the whole file. It asks first, unless the file is this run's
@@ -82,6 +82,8 @@ of its errors from the truth. Take most care in these cases:
 - **The range has only a few more points than free values.** With under five to spare, it gives no
   errors. With five, 1 in 70 fits of a single peak was over five errors off.
 - **Three or more peaks could be rearranged together.** The search starts from one pair at a time.
+- **It can't tell two peaks apart, and names no other fit.** It doesn't search a pair that's already in
+  doubt, so a far better fit may exist. If their shapes differ, try them the other way round.
 - **It doubts some other peak.** A peak that has wandered off may have left its area to one that still
   has ± figures.
 
@@ -104,8 +106,9 @@ Proved:
 - **Few points.** A fit with under five more points than free values has no errors.
 - **Rivals.** A rival fit keeps your locks, and a fit that's reported with one is never "settled". Whether
   it fits about as well or far better is checked each time, on all the points in the range, and one
-  that's far better is never called about as good. Finding one, telling it from the same peaks under
-  other numbers, and passing a close one on to the report are only tested.
+  that's far better, beyond rounding, is never called about as good. The formula for that gap, finding a
+  rival, telling it from the same peaks under other numbers, and passing a close one on to the report
+  are only tested.
 - **Undo.** Every change to the values or the range is recorded, a whole fit once, as it starts. Undo
   restores the last record exactly. Stopping a fit keeps its last step.
 - **Spikes.** The plot is given every point in view, on a y axis that cuts none of them off, and the

@@ -43,12 +43,11 @@ pub fn find(fitted: Fit, errors: [Errors?], pairs: [(Size, Size)]) -> Rivals {
   claim every rival in result.close {
     locks.all_kept(fitted.model, rival.model)
       and is_close_contest(fitted, rival.model.misfit(fitted.points.value))
-      and not is_far_better(fitted, rival.model.misfit(fitted.points.value))
+      and not beats(rival.model, fitted)
   }
 
   claim every rival in result.far_better {
-    locks.all_kept(fitted.model, rival.model)
-      and is_far_better(fitted, rival.model.misfit(fitted.points.value))
+    locks.all_kept(fitted.model, rival.model) and beats(rival.model, fitted)
   }
 
   var found = Rivals {}
@@ -86,9 +85,15 @@ fn is_close_contest(fitted: Fit, misfit: F64) -> Bool {
   variances_behind(fitted, misfit, fitted.misfit) <= close_contest
 }
 
-pub fn is_far_better(fitted: Fit, misfit: F64) -> Bool {
+fn is_far_better(fitted: Fit, misfit: F64) -> Bool {
   not uncertainty.is_exact(fitted)
     and variances_behind(fitted, misfit, fitted.misfit) < -close_contest
+}
+
+// Its sum of squares is more than 9 variances lower, and that isn't a matter of rounding.
+pub spec fn beats(other: Model, fitted: Fit) -> Bool {
+  variances_behind(fitted, other.misfit(fitted.points.value), fitted.misfit) < -9.0
+    and not uncertainty.is_exact(fitted)
 }
 
 // What the gap between two rms residuals comes to in the fit's sum of squares, in units of the

@@ -157,3 +157,15 @@ test "clear peaks that are given each other's shapes get no errors or doubts, bu
   again = report_on(measured, moved)
   expect again.verdict() == :settled and again.model.misfit(measured.points) < 1.2 * noise
 }
+
+test "far better starts at 9 variances lower, unless the residuals are only rounding" {
+  truth = on_flat_baseline([Peak.new(1, :gaussian, 40.0, 10.0, 8.0)])
+  (noise, lower_by) = (each(0.1, 1e-13), each(8.9, 9.1))
+  measured = measure(truth, noise)
+  fitted = Fit.new(measured, measured.extent, truth)
+
+  // There are 201 points, and 5 free values.
+  squares = 201.0 * fitted.misfit * fitted.misfit
+  other_squares = squares - lower_by * squares / 196.0
+  expect is_far_better(fitted, (other_squares / 201.0).sqrt()) == (lower_by > 9.0 and noise == 0.1)
+}

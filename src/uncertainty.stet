@@ -74,9 +74,7 @@ pub fn assess(fitted: Fit) -> Assessment {
   claim if result.rival is not none { result.doubts.any(doubt => doubt is :inseparable(_, _)) }
 
   // A fit that's called about as good isn't far better.
-  claim if result.rival is some(other) {
-    not rivals.is_far_better(fitted, other.model.misfit(fitted.points.value))
-  }
+  claim if result.rival is some(other) { not rivals.beats(other.model, fitted) }
 
   // If any is far better, that's what is reported.
   claim every rivals.find(_, _, _) returned others {
