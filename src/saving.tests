@@ -57,6 +57,11 @@ fn fields(line: Str) -> List<List<Text>> {
 fn Desk.save_and_compare(edit self) -> Text {
   frame = @frame("s")
   serve(edit @state, Files { spectrum: "spectrum.txt", results: "results.csv" })
+  if @state.question is not none {
+    expect @press_and_serve("").contains("results.csv has errors for peak")
+    _ = @press_and_serve("y")
+  }
+
   expect @state.notice == "Saved in results.csv"
 
   tables = io.read_text("results.csv").split_text("\n\n").map(text => rows_of(text))
@@ -572,7 +577,6 @@ test "a neighbor is named even if it was fitted earlier" {
   var desk = two_peaks()
   expect desk.fit_and_save("") == "settled" and remarks() == ""
   desk.state.window.show(Range { low: 0.0, high: 60.0 })
-  io.remove("results.csv")
   expect desk.fit_and_save("r") == "settled" and remarks().starts_with("Peak 2 is outside")
   expect desk.state.work.draft.report?.is_clean() == false
 }
