@@ -1,11 +1,11 @@
 # Notes
 
 ## Open questions
-- No rival is looked for between two peaks that are both in doubt by their unwidened errors. So close
-  peaks with each other's shapes can still get "Can't tell peaks apart" where a far better fit exists,
-  as 1 in 6 made-up pairs did. Should it search those too? A band with many doubts would pause for longer.
-- Each widened peak and each neighbor gets a sentence of its own. On an 80 by 24 screen, about ten of
-  them leave no room for the plot. Should one sentence name them all?
+- A peak that's in doubt gets no errors, even for a value that it shares, but a clear peak elsewhere
+  still gives that value's error. Should a doubt about one peak withhold it from them all?
+- Nothing checks that shared lines are alike, beyond the warning of a pattern, so a small difference
+  gives errors that are far too small, with no remark (see README.md). Should a settled fit also be
+  tried unshared, and say so if that's far better?
 
 ## Rules that always hold
 1. A fit uses every measurement in my range, as it is in the file, and no others, whatever the zoom.
@@ -19,6 +19,9 @@
 8. Saving never replaces a file without asking, unless it's this run's own last save, unchanged since.
 9. I'm never given ± figures when a far better fit was found.
 10. The file has every remark that the screen shows.
+11. Values that I've shared are exactly equal, after every key and every step.
+12. A mix is never below 0 or above 1.
+13. With no Mixed peak and nothing shared, mixes and sharing change no fit's answers or its speed.
 
 ## Other rules
 - Blank lines and lines that start with # are ignored. Lines before the first measurement that don't
@@ -29,21 +32,37 @@
   would overflow or underflow.
 - A height may be negative, for a dip. A width is always more than 0.
 - A locked value can't be nudged or typed over either. A peak's height and area can't both be locked.
+- A mix is nudged by 0.05 and stops at 0 and 1. Typing beyond those is refused. A nudge or a step that
+  ends within 1e-12 of a limit lands on it.
+- t goes round Gaussian, Lorentzian and Mixed at 0.5, and is refused while the mix is locked or shared.
+  Changing a shape, a width or a mix keeps the height, or the area if that's locked.
+- If the selection would be on the mix of a peak that has none, it goes to that peak's area.
+- The first value to be shared keeps its number. A later one takes that number as if it were typed, and
+  any lock. Unsharing or deleting changes no number, and the last one left stays marked as shared.
+- j is refused on a locked value, and on anything but a width or a mix. Typing, nudging, locking or
+  unlocking a shared value does so for all its peaks. Each of these, like j, is one change to undo.
+- A refusal says why and changes nothing, so it doesn't stop a running fit.
 - A peak is fitted if its upper half reaches into the range. Others are dimmed in the table, and saved
   with in_range false. Once a fit has moved a peak, it counts as in the range even if it leaves, for as
   long as the range has the place that it came from.
 - Peaks outside the range count toward the curve, but aren't moved. When a fit settles, with doubts or
   without, it names each one whose own curve, up or down, is larger than the rms residual at some
   measurement in the range, even if it's locked or was fitted earlier. That changes no status or error.
+- An unlocked value that's shared by a peak in the range and one outside it is held as if locked, so its
+  error is 0, but it isn't shown or saved as locked. The fit says so however it ends, even if it's stopped.
 - A fit needs more points than free values. With under five more it gives no errors and says so,
-  however it ends. Its status and doubts are judged as usual.
+  however it ends. Its status and doubts are judged as usual. A shared value counts once.
+- A fit whose best mix is at a limit settles exactly there. That mix still counts as free, for all errors
+  and for the points to spare.
 - A fit has settled when the best values are within 0.01 standard errors. It has stalled if no step
   helps, or if 50 steps together lower the rms residual by less than 0.5%.
 - Two peaks can't be told apart if one's standard errors pass 10% of its size and the other peaks are
   most of the cause, or pass 20% and it lies or started within a width of another. Any other peak past
-  20% is said not to be pinned down.
+  20% is said not to be pinned down. A mix's own error raises neither doubt.
 - Nor can they if, mirrored or swapped, they lead to another fit that's over 5 standard errors away and
-  has a sum of squares within 9 variances, even if the user knows which side a peak is on.
+  has a sum of squares within 9 variances, even if the user knows which side a peak is on. That distance
+  goes by centers, widths, heights and areas. The other fit keeps the sharing, any held value and the
+  mix's limits. A pair isn't searched if both are already in doubt by their unwidened errors.
 - If that search finds a fit that's more than 9 variances lower, however near, the fit has stalled,
   unless its residuals are only rounding. The message says where the best such fit has the pair. It
   gives no errors and no doubts, but may warn of a pattern.
@@ -53,7 +72,12 @@
   its errors are multiplied by that ratio, and where they're given the message says so. Doubts and the
   distance to a rival go by the widened errors. Nothing is widened for a peak with no points there, or
   if the rms residual is at most 1e-10 of the largest measurement, which is only rounding.
-- A screen that's too narrow for the errors leaves them out, but the file still has them.
+- A shared value has one error, widened by the largest ratio among its peaks, even one that's in doubt.
+  A peak's other errors go by its own ratio. A peak in doubt is named as widened only if it shares a
+  value whose error is given.
+- One sentence names all the widened peaks, and one all those taken as exact, in order of number.
+- A screen that's too narrow for the errors leaves them out, but the file still has them. If a table
+  with a mix or a shared value is still too wide, "locked" and "shared" become L and S.
 - Changing a value or the range, or saving, stops a running fit. Panning and zooming don't.
 - The baseline's level and slope are given at the middle of the range. While either is locked, they
   stay where they were given.
@@ -65,5 +89,5 @@
   and names each such peak. It may be outside where the file has it, even if it has since been deleted
   or moved, or where the screen has it. If the file changes before the yes, s asks again.
 - Answering no leaves the file as it is, and the work unsaved.
-- q asks if there are peaks and the values, the range or the verdict aren't as last saved, or if s
-  found that save changed or gone. Ctrl-C doesn't.
+- q asks if there are peaks and the values, the sharing, the range or the verdict aren't as last saved,
+  or if s found that save changed or gone. Ctrl-C doesn't.
