@@ -157,16 +157,24 @@ fn Report.remarks(self) -> List<Text> {
     sentences.push("Only {points} to spare, too few to give errors.")
   }
 
-  for index in @found.widened {
-    if @errors(index) is none { continue }
-    number = @model.peaks[index].number
-    sentences.push("The residuals are larger under peak {number}, so its errors are widened.")
+  widened = @found.widened
+    .filter(index => @errors(index) is not none)
+    .map(index => @model.peaks[index].number)
+  if not widened.is_empty() {
+    (noun, whose) = if widened.size == 1 { ("peak", "its") } else { ("peaks", "their") }
+    sentences.push(
+      "The residuals are larger under {noun} {listed(widened)}, so {whose} errors are widened."
+    )
   }
 
-  if @has_settled() {
-    for number in @neighbors {
-      sentences.push("Peak {number} is outside the range, and was taken as exact.")
-    }
+  if @has_settled() and not @neighbors.is_empty() {
+    sentences.push(
+      if @neighbors is [only] {
+        "Peak {only} is outside the range, and was taken as exact."
+      } else {
+        "Peaks {listed(@neighbors)} are outside the range, and were taken as exact."
+      }
+    )
   }
 
   if @found.has_pattern {
@@ -174,6 +182,15 @@ fn Report.remarks(self) -> List<Text> {
   }
 
   sentences
+}
+
+// As in "1, 2 and 4".
+fn listed(peaks: [Int]) -> Text {
+  require not peaks.is_empty()
+
+  names = peaks.sorted().map(number => "{number}")
+  last = names.size - 1
+  if last == 0 { names[0] } else { "{names[..last].join(", ")} and {names[last]}" }
 }
 
 fn places(other: Rival) -> Text {

@@ -36,6 +36,16 @@ test "a stall doesn't hide an overlap, and settling doesn't hide a pattern" {
   expect patterned.message().contains("a peak may be missing") and not patterned.is_clean()
 }
 
+test "one sentence names all the widened peaks, and one all the neighbors, in order of number" {
+  var found = report_of(:settled, [])
+  (found.model.peaks[0].number, found.model.peaks[2].number) = (4, 1)
+  (found.found.widened, found.neighbors) = ([0, 1, 2], [5, 3])
+  expect found.remarks() == [
+    "The residuals are larger under peaks 1, 2 and 4, so their errors are widened.",
+    "Peaks 3 and 5 are outside the range, and were taken as exact.",
+  ]
+}
+
 test "only a fit that settled without doubts is called settled" (
   ending: Ending?,
   doubts: List<Doubt>,

@@ -157,17 +157,27 @@ fn compare_verdict(message: Str, summary: Row, peaks: [Row]) {
 // A fit that has settled names just the peaks that it left out, and whose curve is above the noise.
 fn compare_outsiders(summary: Row, peaks: [Row], curve: [Row]) {
   has_settled = ["settled", "inseparable", "undetermined"].has(cell(summary, "status"))
-  for peak in peaks {
+  var names = List<Text>()
+  for peak in peaks.sorted_by(peak => number(cell(peak, "peak"))) {
     name = cell(peak, "peak")
     matters = has_settled
       and cell(peak, "in_range") == "false"
       and curve.any(
         row => number(cell(row, "peak_{name}")).abs() > number(cell(summary, "rms_residual"))
       )
-    expect cell(summary, "message")
-        .contains("Peak {name} is outside the range, and was taken as exact.")
-      == matters
+    if matters { names.push(name) }
   }
+
+  message = cell(summary, "message")
+  expect message.count("taken as exact") == min(names.size, 1)
+  last = names.pop() else return
+  expect message.contains(
+    if names.is_empty() {
+      "Peak {last} is outside the range, and was taken as exact."
+    } else {
+      "Peaks {names.join(", ")} and {last} are outside the range, and were taken as exact."
+    }
+  )
 }
 
 // Two clear peaks, and the keys that drop a guess on each.
