@@ -103,7 +103,7 @@ pub fn with_other_shape(current: Model, index: Size) -> Model {
   var next = current
   next.peaks[index].shape = match current.peaks[index].shape {
     :gaussian => :lorentzian
-    :lorentzian => :gaussian
+    :lorentzian | :mixed => :gaussian
   }
 
   next
@@ -137,7 +137,7 @@ pub fn nudged(current: Model, target: Target, steps: F64, width: F64, height: F6
     :peak(_, :width) => number * F64(1.1).pow(steps)
     :peak(index, :area) => {
       peak = current.peaks[index]
-      number + rise * peak.width.number * peak.shape.area()
+      number + rise * peak.width.number * peak.unit_area()
     }
   }
 }

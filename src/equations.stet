@@ -1,22 +1,24 @@
 // The least-squares equations for a small change to a model.
 //
-// A change has three numbers for the baseline, and then three for each peak. They have no units, so
+// A change has three numbers for the baseline, and then four for each peak. They have no units, so
 // that the same arithmetic suits any spectrum: a change of 1 moves a center by a width, multiplies
-// a width by e, or raises a height or the baseline by the magnitude of the measurements.
+// a width by e, raises a height or the baseline by the magnitude of the measurements, or takes a
+// mix from 0 to 1.
+import ./bounded
 import ./locks
 import ./matrix { Symmetric }
 import ./model { Baseline, Model, Peak }
 import ./spectrum { Point, Range }
 
-// The order of a peak's three numbers.
-pub type Slot = center | width | size
+// The order of a peak's four numbers.
+pub type Slot = center | width | size | mix
 
 // Where a peak's number is in a change.
-pub fn position(peak: Size, slot: Slot) -> Size { 3 + 3 * peak + Int(slot) }
+pub fn position(peak: Size, slot: Slot) -> Size { 3 + 4 * peak + Int(slot) }
 
 // Which peak the number at this position belongs to, or none if it's the baseline's.
 pub fn peak_at(at: Size) -> Size? {
-  if at < 3 { none } else { at / 3 - 1 }
+  if at < 3 { none } else { (at - 3) / 4 }
 }
 
 // A peak takes part in a fit if it started out in the range, wherever fits have taken it since.
@@ -34,9 +36,20 @@ pub fn free_positions(start: Model, range: Range) -> List<Size> {
     if not peak.center.is_locked { free.push(position(index, :center)) }
     if not peak.width.is_locked { free.push(position(index, :width)) }
     if not peak.size.is_locked { free.push(position(index, :size)) }
+    if peak.shape is :mixed and not peak.mix.is_locked { free.push(position(index, :mix)) }
   }
 
   free
+}
+
+// How far a change may go at each of the free positions.
+pub fn limits(start: Model, free: [Size]) -> List<Range> {
+  var ranges = no_change(start).map(_ => bounded.unlimited)
+  for index, peak in start.peaks {
+    ranges[position(index, :mix)] = Range { low: -peak.mix.number, high: 1.0 - peak.mix.number }
+  }
+
+  free.map(at => ranges[at])
 }
 
 pub data Units { x: F64, y: F64 }
@@ -45,7 +58,7 @@ pub data Units { x: F64, y: F64 }
 pub fn Units.of_size(self, peak: Peak) -> F64 {
   match peak.measure {
     :height => @y
-    :area => @y * peak.width.number * peak.shape.area()
+    :area => @y * peak.width.number * peak.unit_area()
   }
 }
 
@@ -78,6 +91,7 @@ fn changed_peak(peak: Peak, index: Size, change: [F64], units: Units) -> Peak {
   growth = change[position(index, :size)] * units.of_size(peak)
   var next = peak
   next.size = peak.size.unless_locked(peak.size.number + growth)
+  next.mix = peak.mix.unless_locked(model.moved_mix(peak.mix.number, change[position(index, :mix)]))
   if shift != 0.0 or stretch != 0.0 {
     next.center = peak.center.unless_locked(peak.center.number + shift * peak.width.number)
     next.width = peak.width.unless_locked(peak.width.number * stretch.exp())
@@ -96,14 +110,15 @@ fn find_slopes(current: Model, x: F64, units: Units, edit slopes: [F64]) {
   for index, peak in current.peaks {
     offset = (x - peak.center.number) / peak.width.number
     height = peak.height() / units.y
-    value = peak.shape.at(offset)
-    by_center = -height * peak.shape.slope(offset, value)
+    profile = peak.profile(offset)
+    by_center = -height * profile.by_offset
 
-    // A peak that keeps its area gets lower as it gets wider.
-    lowering = if peak.measure is :area { height * value } else { 0.0 }
+    // A peak that keeps its area gets lower as it gets wider, or more Lorentzian.
+    lowering = if peak.measure is :area { height * profile.value } else { 0.0 }
     slopes[position(index, :center)] = by_center
     slopes[position(index, :width)] = by_center * offset - lowering
-    slopes[position(index, :size)] = value
+    slopes[position(index, :size)] = profile.value
+    slopes[position(index, :mix)] = height * profile.by_mix - lowering * peak.area_growth()
   }
 }
 
@@ -135,7 +150,7 @@ pub fn Equations.new(current: Model, points: [Point], free: [Size], units: Units
   Equations { matrix, pull, squares }
 }
 
-pub fn no_change(current: Model) -> List<F64> { List.filled(3 + 3 * current.peaks.size, 0.0) }
+pub fn no_change(current: Model) -> List<F64> { List.filled(3 + 4 * current.peaks.size, 0.0) }
 
 // A cell for the matrix's diagonal that's just enough larger to outweigh rounding, so that the
 // matrix can be factored even if two values do the same thing to the curve, or one does nothing.

@@ -30,8 +30,8 @@ test "locked values, and peaks outside the range, aren't free" {
   start.baseline.slope.is_locked = true
   start.peaks[0].width.is_locked = true
   expect free_positions(start, Range { low: 0.0, high: 6.9 }) == [0, 2, 3, 5]
-  expect free_positions(start, Range { low: 0.0, high: 7.0 }) == [0, 2, 3, 5, 6, 7, 8]
-  expect free_positions(start, Range { low: 4.1, high: 20.0 }) == [0, 2, 6, 7, 8]
+  expect free_positions(start, Range { low: 0.0, high: 7.0 }) == [0, 2, 3, 5, 7, 8, 9]
+  expect free_positions(start, Range { low: 4.1, high: 20.0 }) == [0, 2, 7, 8, 9]
 }
 
 test "the equations for a straight line are the textbook's" {

@@ -1,4 +1,5 @@
 // Fits a model to the measurements in a range, a step at a time, by the Levenberg-Marquardt method.
+import ./bounded { Solution }
 import ./equations { Equations, Units }
 import ./locks
 import ./model { Model }
@@ -125,21 +126,40 @@ pub spec fn Fit.is_at_best(self) -> Bool { @has_settled(@equations()) }
 // This asks how much an undamped step could still gain. Asking how much the last step gained would
 // take a fit that's merely slow for one that has settled.
 pub fn Fit.has_settled(self, current: Equations) -> Bool {
-  factored = current.matrix.factor(equations.steadied) else return false
-  gain = factored.inverse_form(current.pull)
+  best = @solve(current, equations.steadied) else return false
   allowed = settled_distance * settled_distance * @noise_variance(current)
     + rounding * rounding * F64(@points.size)
-  allowed.is_finite() and gain <= allowed
+  allowed.is_finite() and best.gain <= allowed and not @is_short_of_limit(current, best)
+}
+
+// Whether a mix is just beside the limit that it's best at, so that the fit should go on to land
+// there. That takes a gain that rounding won't hide. A mix that can go a long way for so small a
+// gain isn't pinned down, and isn't waited for.
+fn Fit.is_short_of_limit(self, current: Equations, best: Solution) -> Bool {
+  if best.gain <= rounding * current.squares { return false }
+  for index, peak in equations.changed(@model, @change(best), @units).peaks {
+    gap = (peak.mix.number - @model.peaks[index].mix.number).abs()
+    if [0.0, 1.0].has(peak.mix.number) and 0.0 < gap <= settled_distance { return true }
+  }
+
+  false
+}
+
+fn Fit.solve(self, current: Equations, diagonal: fn(F64) -> F64) -> Solution? {
+  bounded.solve(current.matrix, current.pull, equations.limits(@model, @free), diagonal)
+}
+
+fn Fit.change(self, solution: Solution) -> List<F64> {
+  var change = equations.no_change(@model)
+  for row, amount in solution.amounts { change[@free[row]] = amount }
+  change
 }
 
 // Returns none if the change would take a peak further than the equations can foresee.
 fn Fit.propose(self, current: Equations, damping: Int) -> List<F64>? {
   // A value that hardly affects the curve has a tiny cell, and would leap if that set its damping.
   weight = F64(4.0).powi(damping)
-  factored = try current.matrix.factor(cell => cell + weight * max(cell, current.squares))
-
-  var change = equations.no_change(@model)
-  for row, amount in factored.solve(current.pull) { change[@free[row]] = amount }
+  change = @change(try @solve(current, cell => cell + weight * max(cell, current.squares)))
   for peak in 0..@model.peaks.size {
     if change[equations.position(peak, :center)].abs() > 0.5 { return none }
     if change[equations.position(peak, :width)].abs() > 0.5 { return none }

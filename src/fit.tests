@@ -1,4 +1,7 @@
-import ./helpers { finish, lumpy_band, measure, on_flat_baseline, rough_band, sample }
+import ./helpers {
+  finish, lumpy_band, measure, measure_by, mixed, on_flat_baseline, on_level, rough_band, sample,
+  wobble,
+}
 import ./model { Baseline, Peak, Shape, Value }
 
 const one_peak = on_flat_baseline([Peak.new(1, :gaussian, 40.0, 10.0, 8.0)])
@@ -80,6 +83,46 @@ test "a locked area holds while the width and the height change" {
   expect running.model.peaks[0].height().is_near(8.0, 1e-9)
 }
 
+test "a mix that's best at a limit settles exactly there, however narrowly and from wherever" {
+  (limit, outward) = each((0.0, -1.0), (1.0, 1.0))
+  (beyond, noise) = each((0.3, 0.5), (0.02, 0.5), (1e-7, 0.0), (0.0, 0.0))
+  truth = on_level(10.0, [mixed(1, 200.0, 30.0, 100.0, limit + outward * beyond)])
+  measured = measure_by(truth, 401, (index, y) => y + noise * wobble(index))
+  start = on_level(0.0, [mixed(1, 195.0, 25.0, 80.0, each(0.0, 1e-17, 0.5, 1.0))])
+  var running = Fit.new(measured, measured.extent, start)
+  expect finish(edit running) == :settled and running.model.peaks[0].mix.number == limit
+}
+
+test "a fit that's otherwise settled goes on if its mix is just short of the limit that's best" {
+  // The noise shifts the best mix a little, so this finds out how far.
+  var truth = on_level(10.0, [mixed(1, 200.0, 30.0, 100.0, 0.001)])
+  first = measure_by(truth, 401, (index, y) => y + 0.5 * wobble(index))
+  trial = Fit.new(first, first.extent, truth)
+  shift =
+    trial.solve(trial.equations(), equations.steadied)?.amounts.last() else panic("it has one")
+
+  truth.peaks[0].mix.number = -shift - 1e-5
+  measured = measure_by(truth, 401, (index, y) => y + 0.5 * wobble(index))
+  var start = copy truth
+  start.peaks[0].mix = Value { number: 1e-5, is_locked: true }
+  var running = Fit.new(measured, measured.extent, start)
+  expect finish(edit running) == :settled
+
+  start = running.model
+  start.peaks[0].mix.is_locked = false
+  running = Fit.new(measured, measured.extent, start)
+  best = running.solve(running.equations(), equations.steadied) else panic("it has one")
+  expect best.gain < settled_distance.powi(2) * running.noise_variance(running.equations())
+  expect finish(edit running) == :settled and running.model.peaks[0].mix.number == 0.0
+}
+
+test "a mix that starts at a limit can leave it" {
+  measured = measure(on_flat_baseline([mixed(1, 40.0, 10.0, 8.0, 0.3)]), 0.0)
+  start = on_flat_baseline([mixed(1, 44.0, 6.0, 5.0, each(0.0, 1.0))])
+  var running = Fit.new(measured, measured.extent, start)
+  expect finish(edit running) == :settled and running.model.peaks[0].mix.number.is_near(0.3, 1e-9)
+}
+
 test "a fit needs something to change, and more points than that" {
   measured = measure(one_peak, 0.1)
   expect Fit.new(measured, Range { low: 42.0, high: 44.0 }, near_it) fails :too_few_points(5, 5)
@@ -114,10 +157,14 @@ fn plain_squares(fitted: Model, points: [Point]) -> F64 {
     var y = fitted.baseline.level.number + fitted.baseline.slope.number * (point.x - 50.0)
     for peak in fitted.peaks {
       halves = 2.0 * (point.x - peak.center.number) / peak.width.number
-      y += peak.size.number * match peak.shape {
-        :gaussian => (-halves * halves).exp2()
-        :lorentzian => 1.0 / (1.0 + halves * halves)
+      mix = match peak.shape {
+        :gaussian => 0.0
+        :lorentzian => 1.0
+        :mixed => peak.mix.number
       }
+
+      y += peak.size.number
+        * (mix / (1.0 + halves * halves) + (1.0 - mix) * (-halves * halves).exp2())
     }
 
     total += (point.y - y).powi(2)
@@ -126,7 +173,7 @@ fn plain_squares(fitted: Model, points: [Point]) -> F64 {
   total
 }
 
-data Guess { shape: Shape, center: u8, width: u8, height: i8, locked: [Bool; 3] }
+data Guess { shape: Shape, center: u8, width: u8, height: i8, mix: u8, locked: [Bool; 4] }
 
 test "from any guess, no step is worse, locks hold, and no nudge beats a settled fit" (
   first: Guess,
@@ -138,6 +185,7 @@ test "from any guess, no step is worse, locks hold, and no nudge beats a settled
     center: Value { number: F64(guess.center) / 2.5, is_locked: guess.locked[0] },
     width: Value { number: 0.1 + F64(guess.width) / 4.0, is_locked: guess.locked[1] },
     size: Value { number: F64(guess.height) / 8.0, is_locked: guess.locked[2] },
+    mix: Value { number: F64(guess.mix) / 255.0, is_locked: guess.locked[3] },
   })
 
   measured = measure(one_peak, 0.1)
@@ -149,11 +197,12 @@ test "from any guess, no step is worse, locks hold, and no nudge beats a settled
   }
 
   for index, peak in running.model.peaks {
-    expect peak.width.number > 0.0
+    expect peak.width.number > 0.0 and 0.0 <= peak.mix.number <= 1.0
     for (was, now) in [
       (peaks[index].center, peak.center),
       (peaks[index].width, peak.width),
       (peaks[index].size, peak.size),
+      (peaks[index].mix, peak.mix),
     ] {
       expect now.is_locked == was.is_locked and (now == was or not was.is_locked)
     }

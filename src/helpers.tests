@@ -44,6 +44,10 @@ pub fn arch() -> Text {
   List.filled_by(21, x => "{x} {x * (20 - x) + 3 * (x % 2)}").join("\n")
 }
 
+pub fn mixed(number: Int, center: F64, width: F64, height: F64, mix: F64) -> Peak {
+  Peak { ..Peak.new(number, :mixed, center, width, height), mix: Value { number: mix } }
+}
+
 pub fn with_area_locked(peak: Peak, area: F64) -> Peak {
   Peak { ..peak, size: Value { number: area, is_locked: true }, measure: :area }
 }

@@ -7,13 +7,15 @@ pub spec fn value_kept(before: Value, after: Value) -> Bool {
   not before.is_locked or identical(before, after)
 }
 
-// The size is a height or an area, so a locked one also has to keep its meaning.
+// The size is a height or an area, so a locked one also has to keep its meaning. So does a mix.
 pub spec fn peak_kept(before: Peak, after: Peak) -> Bool {
   after.number == before.number
     and value_kept(before.center, after.center)
     and value_kept(before.width, after.width)
     and value_kept(before.size, after.size)
     and (not before.size.is_locked or after.measure == before.measure)
+    and value_kept(before.mix, after.mix)
+    and (not before.mix.is_locked or after.shape == before.shape)
 }
 
 // A level or a slope means something else at another pivot.

@@ -7,6 +7,12 @@ const ln_2 = 0.6931471805599453
 // Further than this many widths from its center, a Gaussian is under 1e-76 of its height.
 const gaussian_reach = 8.0
 
+// The areas of peaks whose height and width are 1.
+const gaussian_area = (pi / (4.0 * ln_2)).sqrt()
+const lorentzian_area = pi / 2.0
+
+const mix_rounding = 1e-12
+
 pub data Value { number: F64, is_locked: Bool = false }
 
 pub fn Value.unless_locked(self, number: F64) -> Value {
@@ -16,31 +22,27 @@ pub fn Value.unless_locked(self, number: F64) -> Value {
 pub table Shape | title: Str {
   gaussian      | "Gaussian"
   lorentzian    | "Lorentzian"
+  mixed         | "Mixed"
 }
 
-// The value of a peak of height 1, at this many widths from its center.
-pub fn Shape.at(self, offset: F64) -> F64 {
-  match self {
-    :gaussian if offset.abs() > gaussian_reach => 0.0
-    :gaussian => (-4.0 * ln_2 * offset * offset).exp()
-    :lorentzian => 1.0 / (1.0 + 4.0 * offset * offset)
-  }
+// These are for a peak of height 1, at this many widths from its center.
+fn gaussian(offset: F64) -> F64 {
+  if offset.abs() > gaussian_reach { 0.0 } else { (-4.0 * ln_2 * offset * offset).exp() }
 }
 
-// The derivative of `at`, given the `value` that it has at this offset.
-pub fn Shape.slope(self, offset: F64, value: F64) -> F64 {
-  match self {
-    :gaussian => -8.0 * ln_2 * offset * value
-    :lorentzian => -8.0 * offset * value * value
-  }
-}
+fn lorentzian(offset: F64) -> F64 { 1.0 / (1.0 + 4.0 * offset * offset) }
 
-// The area of a peak whose height and width are 1.
-pub fn Shape.area(self) -> F64 {
-  match self {
-    :gaussian => (pi / (4.0 * ln_2)).sqrt()
-    :lorentzian => pi / 2.0
-  }
+// Their derivatives, given the `value` that they have at this offset.
+fn gaussian_slope(offset: F64, value: F64) -> F64 { -8.0 * ln_2 * offset * value }
+fn lorentzian_slope(offset: F64, value: F64) -> F64 { -8.0 * offset * value * value }
+
+pub const even_mix = Value { number: 0.5 }
+
+// Adds to a mix, but stops at 0 and 1. If only rounding would keep it from one, it lands there.
+pub fn moved_mix(mix: F64, by: F64) -> F64 {
+  if by == 0.0 { return mix }
+  moved = mix + by
+  if moved > 1.0 - mix_rounding { 1.0 } else if moved >= mix_rounding { moved } else { 0.0 }
 }
 
 // A peak stores whichever of its height and its area was locked, so that the locked one is never
@@ -65,6 +67,8 @@ pub data Peak {
   width: Value,
   size: Value,
   measure: Measure = :height,
+  // How much of a Mixed peak's height is Lorentzian. Other shapes ignore it.
+  mix: Value = even_mix,
   // Where it was before fits moved it, if they have.
   moved_from: Place? = none,
 }
@@ -101,19 +105,64 @@ pub fn Peak.carried_over(self, from: Range, to: Range) -> Peak {
 pub fn Peak.height(self) -> F64 {
   match @measure {
     :height => @size.number
-    :area => @size.number / (@width.number * @shape.area())
+    :area => @size.number / (@width.number * @unit_area())
   }
 }
 
 // This is the whole area, including any part that's beyond the measurements.
 pub fn Peak.area(self) -> F64 {
   match @measure {
-    :height => @size.number * @width.number * @shape.area()
+    :height => @size.number * @width.number * @unit_area()
     :area => @size.number
   }
 }
 
-pub fn Peak.at(self, x: F64) -> F64 { @height() * @shape.at((x - @center.number) / @width.number) }
+fn Peak.blend(self, of_gaussian: F64, of_lorentzian: F64) -> F64 {
+  @mix.number * of_lorentzian + (1.0 - @mix.number) * of_gaussian
+}
+
+// The area that it would have if its height and width were 1.
+pub fn Peak.unit_area(self) -> F64 {
+  match @shape {
+    :gaussian => gaussian_area
+    :lorentzian => lorentzian_area
+    :mixed => @blend(gaussian_area, lorentzian_area)
+  }
+}
+
+// How fast `unit_area` grows with the mix, as a share of itself.
+pub fn Peak.area_growth(self) -> F64 {
+  if @shape is :mixed { (lorentzian_area - gaussian_area) / @unit_area() } else { 0.0 }
+}
+
+// The value of a peak of height 1, and how fast that rises with the offset and with the mix.
+pub data Profile { value: F64, by_offset: F64, by_mix: F64 = 0.0 }
+
+// `offset` is the distance from the center, in widths.
+pub inline fn Peak.profile(self, offset: F64) -> Profile {
+  match @shape {
+    :gaussian => {
+      value = gaussian(offset)
+      Profile { value, by_offset: gaussian_slope(offset, value) }
+    }
+    :lorentzian => {
+      value = lorentzian(offset)
+      Profile { value, by_offset: lorentzian_slope(offset, value) }
+    }
+    :mixed => {
+      (core, wings) = (gaussian(offset), lorentzian(offset))
+      Profile {
+        value: @blend(core, wings),
+        by_offset: @blend(gaussian_slope(offset, core), lorentzian_slope(offset, wings)),
+        by_mix: wings - core,
+      }
+    }
+  }
+}
+
+pub fn Peak.at(self, x: F64) -> F64 {
+  @height() * @profile((x - @center.number) / @width.number).value
+}
 
 pub fn Peak.overlaps(self, other: Peak) -> Bool {
   (@center.number - other.center.number).abs() < @width.number + other.width.number

@@ -9,6 +9,14 @@ test "a whole width away, a Gaussian is down to a 16th and a Lorentzian to a fif
   expect Peak.new(1, :lorentzian, 0.0, 3.0, 80.0).at(3.0).is_near(16.0, 1e-12)
 }
 
+test "a Mixed peak is its mix of a Lorentzian, and the rest of a Gaussian" {
+  (mix, x) = (each(0.0, 0.3, 1.0), each(-40.0, 0.7, 3.0))
+  (core, wings) = (Peak.new(1, :gaussian, 0.0, 3.0, 80.0), Peak.new(1, :lorentzian, 0.0, 3.0, 80.0))
+  peak = Peak { ..core, shape: :mixed, mix: Value { number: mix } }
+  expect peak.at(x).is_near(mix * wings.at(x) + (1.0 - mix) * core.at(x), 1e-12)
+  expect peak.area().is_near(mix * wings.area() + (1.0 - mix) * core.area(), 1e-12)
+}
+
 test "a peak's area is what's under its curve" {
   peak = Peak { ..Peak.new(1, each(Shape.all), 0.0, 2.0, 3.0), measure: each(Measure.all) }
   var total = 0.0

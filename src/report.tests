@@ -4,7 +4,7 @@ import ./model { Shape, Value }
 import ./spectrum { Spectrum }
 
 fn report_of(ending: Ending?, take doubts: List<Doubt>, has_pattern: Bool = false) -> Report {
-  errors = Errors { center: 1.0, width: 1.0, height: 1.0, area: 1.0 }
+  errors = Errors { center: 1.0, width: 1.0, height: 1.0, area: 1.0, mix: 0.0 }
   found = Assessment { errors: [errors, errors, errors], doubts, has_pattern }
   Report {
     model: rough_band(),

@@ -27,7 +27,7 @@ const uneven_ratio = 2.0
 // Standard errors, which assume that the noise is independent, and the same everywhere unless
 // they've been widened. They're 0 for a value that's locked, and infinite for one that the
 // measurements say nothing about.
-pub data Errors { center: F64, width: F64, height: F64, area: F64 }
+pub data Errors { center: F64, width: F64, height: F64, area: F64, mix: F64 }
 
 pub fn Errors.of(self, quantity: Quantity) -> F64 {
   match quantity {
@@ -44,6 +44,7 @@ fn Errors.times(self, factor: F64) -> Errors {
     width: factor * @width,
     height: factor * @height,
     area: factor * @area,
+    mix: factor * @mix,
   }
 }
 
@@ -274,18 +275,22 @@ fn Spread.errors(self, fitted: Fit, index: Size) -> Errors {
   width = peak.width.number
   unit = fitted.units.y
 
-  // Whichever of the height and the area isn't stored depends on the width too.
+  // Whichever of the height and the area isn't stored depends on the width and the mix too.
   relative_height = peak.height() / unit
   (height_by_width, area_by_width) = match peak.measure {
     :height => (0.0, relative_height)
     :area => (-relative_height, 0.0)
   }
 
+  growth = peak.area_growth()
   Errors {
     center: width * @error(index, [(:center, 1.0)]),
     width: width * @error(index, [(:width, 1.0)]),
-    height: unit * @error(index, [(:size, 1.0), (:width, height_by_width)]),
-    area: unit * width * peak.shape.area() * @error(index, [(:size, 1.0), (:width, area_by_width)]),
+    height: unit
+      * @error(index, [(:size, 1.0), (:width, height_by_width), (:mix, growth * height_by_width)]),
+    area: unit * width * peak.unit_area()
+      * @error(index, [(:size, 1.0), (:width, area_by_width), (:mix, growth * area_by_width)]),
+    mix: @error(index, [(:mix, 1.0)]),
   }
 }
 
