@@ -36,6 +36,7 @@
   ends within 1e-12 of a limit lands on it.
 - t goes round Gaussian, Lorentzian and Mixed at 0.5, and is refused while the mix is locked or shared.
   Changing a shape, a width or a mix keeps the height, or the area if that's locked.
+- An area that's typed for a Mixed peak is kept exactly. For other shapes it may be off in its last bit.
 - If the selection would be on the mix of a peak that has none, it goes to that peak's area.
 - The first value to be shared keeps its number. A later one takes that number as if it were typed, and
   any lock. Unsharing or deleting changes no number, and the last one left stays marked as shared.

@@ -92,7 +92,13 @@ pub fn App.delete_peak(edit self) {
 
 pub fn App.switch_shape(edit self) {
   index = @selected_peak() else return
-  @work.set_model(edits.with_other_shape(@work.draft.model, index))
+  next = edits.with_other_shape(@work.draft.model, index) catch refusal {
+    @notice = refusal.message
+    return
+  }
+
+  @work.set_model(next)
+  @keep_selection_in_table()
 }
 
 // If it returns none, it has told the user why.
@@ -112,13 +118,16 @@ pub fn App.select_row(edit self, by: Int) {
 
   next = (row + by).floor_mod(@work.draft.model.peaks.size + 1)
   @selected = if next == 0 { :baseline(:level) } else { :peak(next - 1, quantity) }
+  @keep_selection_in_table()
 }
 
 pub fn App.select_value(edit self, by: Int) {
   @selected = match @selected {
     :baseline(term) => :baseline(Term.all[(Int(term) + by).floor_mod(Term.all.size)])
-    :peak(index, quantity) =>
-      :peak(index, Quantity.all[(Int(quantity) + by).floor_mod(Quantity.all.size)])
+    :peak(index, quantity) => {
+      choices = edits.quantities(@work.draft.model.peaks[index])
+      :peak(index, choices[(Int(quantity) + by).floor_mod(choices.size)])
+    }
   }
 }
 
@@ -126,6 +135,10 @@ fn App.keep_selection_in_table(edit self) {
   count = @work.draft.model.peaks.size
   if @selected is :peak(index, quantity) and index >= count {
     @selected = if count == 0 { :baseline(:level) } else { :peak(count - 1, quantity) }
+  }
+
+  if @selected is :peak(index, :mix) and @work.draft.model.peaks[index].shape is not :mixed {
+    @selected = :peak(index, :area)
   }
 }
 

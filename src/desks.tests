@@ -41,6 +41,11 @@ pub fn Desk.wait_for_fit(edit self) -> Text {
   @press("")
 }
 
+// The keys that drop a peak with g, l or m, and type its center, width and height.
+pub fn typed_in(key: Str, center: Int, width: Int, height: F64) -> Text {
+  "{key}\r{center}\rv\r{width}\rv\r{height}\r"
+}
+
 pub const awkward_spectra = [
   "0 0\n1 0.1\n2 1\n3 4\n4 6\n5 4.1\n6 0.9\n7 0.1\n8 0\n9 0.1\n10 0\n11 0.2",
   "0 0\n1 0\n2 0\n3 0\n4 0\n5 0\n6 0\n7 0",
@@ -52,10 +57,12 @@ pub const awkward_spectra = [
 pub const any_keys = [
   "g",
   "l",
+  "m",
   "f",
   "f",
   "k",
   "v",
+  "V",
   "\t",
   "t",
   "x",

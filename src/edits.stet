@@ -4,7 +4,14 @@ import ./model { Baseline, Model, Peak, Value }
 import ./spectrum { largest_number }
 
 pub type Term = level | slope | bend
-pub type Quantity = center | width | height | area
+pub type Quantity = center | width | height | area | mix
+
+pub const common_quantities: List<Quantity> = [:center, :width, :height, :area]
+
+// The values that this peak has.
+pub fn quantities(peak: Peak) -> List<Quantity> {
+  if peak.shape is :mixed { common_quantities + [Quantity.mix] } else { common_quantities }
+}
 
 // One value of a model. A peak is given by its index.
 pub type Target = baseline(Term) | peak(Size, Quantity)
@@ -15,6 +22,8 @@ pub table Refusal | message: Str {
   both_locked     | "Only one of the height and the area can be locked. Lock the width to hold both."
   not_positive    | "A width has to be more than 0."
   too_large       | "A value can't be beyond 1e100."
+  not_a_mix       | "A mix has to be from 0 to 1."
+  mix_locked      | "The shape can't change while the mix is locked."
 }
 
 pub fn value_of(current: Model, target: Target) -> Value {
@@ -35,6 +44,7 @@ fn quantity_of(peak: Peak, quantity: Quantity) -> Value {
       is_locked: peak.size.is_locked and peak.measure is :height,
     }
     :area => Value { number: peak.area(), is_locked: peak.size.is_locked and peak.measure is :area }
+    :mix => peak.mix
   }
 }
 
@@ -42,6 +52,7 @@ pub fn with_number(current: Model, target: Target, number: F64) -> Model {
   claim if succeeds { locks.all_kept(current, result) }
 
   if value_of(current, target).is_locked { fail Refusal.locked }
+  if target is :peak(_, :mix) and not (0.0 <= number <= 1.0) { fail Refusal.not_a_mix }
   if not (number.abs() <= largest_number) { fail Refusal.too_large }
   if target is :peak(_, :width) and number <= 0.0 { fail Refusal.not_positive }
   with_value(current, target, Value { number }, :other_locked)
@@ -77,6 +88,7 @@ fn with_value(current: Model, target: Target, value: Value, conflict: Refusal) -
     :baseline(:bend) => next.baseline.bend = value
     :peak(index, :center) => next.peaks[index].center = value
     :peak(index, :width) => next.peaks[index].width = value
+    :peak(index, :mix) => next.peaks[index].mix = value
     :peak(index, quantity) => {
       peak = current.peaks[index]
       if peak.size.is_locked and not quantity_of(peak, quantity).is_locked { fail conflict }
@@ -94,16 +106,29 @@ fn with_value(current: Model, target: Target, value: Value, conflict: Refusal) -
 // An area is stored only while it's locked. Otherwise, widening a peak should keep its height.
 fn resized(peak: Peak) -> Peak {
   if peak.size.is_locked { return peak }
-  Peak { ..peak, size: Value { number: peak.height() }, measure: :height }
+  var next = Peak {
+    ..peak,
+    size: Value { number: peak.height() },
+    measure: :height,
+    given_area: none,
+  }
+
+  // Other shapes keep the rounding, so that their fits give the same digits as they always have.
+  if peak.shape is :mixed and next.area() != peak.area() { next.given_area = peak.area() }
+  next
 }
 
 pub fn with_other_shape(current: Model, index: Size) -> Model {
-  claim locks.all_kept(current, result)
+  claim if succeeds { locks.all_kept(current, result) }
+  claim fails == current.peaks[index].mix.is_locked
 
+  if current.peaks[index].mix.is_locked { fail Refusal.mix_locked }
   var next = current
+  next.peaks[index].mix = model.even_mix
   next.peaks[index].shape = match current.peaks[index].shape {
     :gaussian => :lorentzian
-    :lorentzian | :mixed => :gaussian
+    :lorentzian => :mixed
+    :mixed => :gaussian
   }
 
   next
@@ -135,6 +160,7 @@ pub fn nudged(current: Model, target: Target, steps: F64, width: F64, height: F6
     :baseline(:bend) => number + rise / reach / reach
     :peak(index, :center) => number + steps * current.peaks[index].width.number / 10.0
     :peak(_, :width) => number * F64(1.1).pow(steps)
+    :peak(_, :mix) => model.moved_mix(number, steps * 0.05)
     :peak(index, :area) => {
       peak = current.peaks[index]
       number + rise * peak.width.number * peak.unit_area()

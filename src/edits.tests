@@ -8,10 +8,15 @@ fn targets() -> List<Target> {
 }
 
 test "any value can be set, locked and unlocked" {
-  target = targets()[each(0..7)]
-  free = if target is :baseline(:bend) { with_lock_toggled(one_peak, target) } else { one_peak }
-  set = with_number(free, target, 3.0)
-  expect value_of(set, target).number.is_near(3.0, 1e-12)
+  target = targets()[each(0..8)]
+  (free, number) = match target {
+    :baseline(:bend) => (with_lock_toggled(one_peak, target), 3.0)
+    :peak(_, :mix) => (on_flat_baseline([Peak.new(1, :mixed, 40.0, 10.0, 8.0)]), 0.3)
+    else => (one_peak, 3.0)
+  }
+
+  set = with_number(free, target, number)
+  expect value_of(set, target).number.is_near(number, 1e-12)
 
   locked = with_lock_toggled(set, target)
   expect value_of(locked, target) == Value { ..value_of(set, target), is_locked: true }
@@ -28,6 +33,14 @@ test "widening a peak keeps its height, or its area if that's locked" {
   wider = with_number(locked, :peak(0, :width), 20.0).peaks[0]
   expect wider.area() == one_peak.peaks[0].area() and wider.height().is_near(4.0, 1e-12)
   expect with_other_shape(locked, 0).peaks[0].area() == one_peak.peaks[0].area()
+}
+
+test "a Mixed peak's typed area is locked exactly, unless another value has changed it since" {
+  area = F64(each(3600..3700))
+  typed =
+    with_number(on_flat_baseline([Peak.new(1, :mixed, 40.0, 30.1, 8.0)]), :peak(0, :area), area)
+  expect with_lock_toggled(typed, :peak(0, :area)).peaks[0].area() == area
+  expect with_number(typed, :peak(0, :width), 60.2).peaks[0].area().is_near(2.0 * area, 1e-9)
 }
 
 test "a locked height or area can't be changed by way of the other" {

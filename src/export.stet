@@ -3,7 +3,7 @@
 import csv
 import ./edits { Quantity, Target, Term }
 import ./equations
-import ./model { Model }
+import ./model { Model, Value }
 import ./report
 import ./spectrum { Point, Spectrum }
 import ./work { Draft }
@@ -42,22 +42,37 @@ fn add_summary(edit out: Text, draft: Draft, points: [Point]) {
 
 fn add_peaks(edit out: Text, draft: Draft) {
   var header: List<Text> = ["peak", "shape"]
-  for quantity in Quantity.all { header.extend([quantity.name, "{quantity.name}_error"]) }
-  add_row(edit out, header + ["locked", "in_range"])
+  for quantity in edits.common_quantities {
+    header.extend([quantity.name, "{quantity.name}_error"])
+  }
+
+  add_row(edit out, header + ["locked", "in_range", "mix", "mix_error"])
 
   for index, peak in draft.model.peaks {
-    var cells: List<Text> = ["{peak.number}", peak.shape.name], locked = List<Str>()
-    for quantity in Quantity.all {
-      value = edits.value_of(draft.model, :peak(index, quantity))
-      cells.push("{value.number}")
-      cells.push(
-        if draft.report?.errors(index) is some(errors) { "{errors.of(quantity)}" } else { "" }
-      )
-      if value.is_locked { locked.push(quantity.name) }
+    var cells: List<Text> = ["{peak.number}", peak.shape.name]
+    for quantity in edits.common_quantities {
+      cells.extend(value_and_error(draft, index, quantity))
     }
 
-    add_row(edit out, cells + [locked.join(" "), "{equations.takes_part(peak, draft.range)}"])
+    cells.push(names_where(draft.model, index, value => value.is_locked))
+    cells.push("{equations.takes_part(peak, draft.range)}")
+    cells.extend(if peak.shape is :mixed { value_and_error(draft, index, :mix) } else { ["", ""] })
+    add_row(edit out, cells)
   }
+}
+
+fn value_and_error(draft: Draft, index: Size, quantity: Quantity) -> List<Text> {
+  [
+    "{edits.value_of(draft.model, :peak(index, quantity)).number}",
+    if draft.report?.errors(index) is some(errors) { "{errors.of(quantity)}" } else { "" },
+  ]
+}
+
+fn names_where(fitted: Model, index: Size, is_listed: fn(Value) -> Bool) -> Text {
+  edits.quantities(fitted.peaks[index])
+    .filter(quantity => is_listed(edits.value_of(fitted, :peak(index, quantity))))
+    .map(quantity => quantity.name)
+    .join(" ")
 }
 
 fn add_baseline(edit out: Text, fitted: Model) {

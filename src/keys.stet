@@ -2,14 +2,14 @@
 import extra/term_ui as ui
 import ./app { App }
 
-pub const hints = "g l peak  [ ] range  f fit  u undo  + - zoom  k lock  s save  q quit  ? all keys"
+pub const hints = "g l m peak  [ ] range  f fit  u undo  + - zoom  k lock  s save  q quit  ? keys"
 
 pub const help: [(Str, Str)] = [
   ("← →  , .", "move the cursor by one column, or by eight"),
   ("< >", "pan"),
   ("+ -  0  z", "zoom in, out, to everything, to the range"),
   ("[ ]  r", "start or end the range here, or take the view"),
-  ("g l", "drop a Gaussian or a Lorentzian at the cursor"),
+  ("g l m", "drop a Gaussian, Lorentzian or Mixed peak here"),
   ("b", "put the baseline through the data at the cursor"),
   ("Tab", "select the next peak or the baseline (Shift: back)"),
   ("v", "select its next value (Shift: back)"),
@@ -60,6 +60,7 @@ fn look_around(edit state: App, column: F64) {
 fn rough_in(edit state: App, column: F64) {
   if is_typed('g') { state.add_peak(:gaussian, column) }
   if is_typed('l') { state.add_peak(:lorentzian, column) }
+  if is_typed('m') { state.add_peak(:mixed, column) }
   if is_typed('[') { state.start_range() }
   if is_typed(']') { state.end_range() }
   if is_typed('r') { state.take_view_as_range() }

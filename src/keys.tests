@@ -23,6 +23,7 @@ fn locks_in(current: Model) -> List<Lock> {
       ("center", peak.center),
       ("width", peak.width),
       (peak.measure.name, peak.size),
+      ("mix", peak.mix),
     ] {
       if value.is_locked {
         found.push(Lock { peak: peak.number, name, bits: [value.number.bits()] })
@@ -120,7 +121,7 @@ test "the baseline is given at the middle of the range whenever its level and sl
   }
 }
 
-const looking_keys = ["z", "0", "++++", "-", "<", ">", ",", ".....", "v", "\t"]
+const looking_keys = ["z", "0", "++++", "-", "<", ">", ",", ".....", "v", "V", "\t"]
 
 // The saved file has every digit of the values, the range and the verdict.
 fn Desk.results(self) -> Text { export.to_csv(@state.work.spectrum.value, @state.work.draft) }

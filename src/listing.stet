@@ -21,13 +21,20 @@ pub fn show(draft: Draft, selected: Target, columns: Size, room: Size) {
   has_errors = name_columns + column_widths(draft, true).sum() <= columns
   widths = column_widths(draft, has_errors)
   var header = (if count > room { "{count} peaks" } else { "peak" }).pad_end(name_columns)
-  for at, quantity in Quantity.all { header.add("  {quantity.name}".pad_end(widths[at])) }
+  for at, quantity in quantities(draft) { header.add("  {quantity.name}".pad_end(widths[at])) }
   ui.label(header.trim_end(), style: muted)
 
   first = if selected is :peak(index, _) { max(index + 1 - room, 0) } else { 0 }
   for index in first..min(first + room, count) {
     ui.styled_text(peak_row(draft, index, selected, widths, has_errors), wraps: false)
   }
+}
+
+// Those that any peak has. Each gets a column.
+fn quantities(draft: Draft) -> List<Quantity> {
+  Quantity.all.filter(
+    quantity => draft.model.peaks.any(peak => edits.quantities(peak).has(quantity))
+  )
 }
 
 fn baseline_row(draft: Draft, selected: Target) -> List<Run> {
@@ -58,7 +65,7 @@ fn peak_row(
   var runs: List<Run> = [
     Run { text: "{peak.number} {peak.shape.title}".pad_end(name_columns), style },
   ]
-  for at, quantity in Quantity.all {
+  for at, quantity in quantities(draft) {
     text = cell(draft, index, quantity, has_errors)
     runs.push(Run { text: " ".repeat(gap) })
     runs.push(Run { text, style: Style { ..style, reverse: selected == :peak(index, quantity) } })
@@ -70,7 +77,7 @@ fn peak_row(
 
 // Each includes the gap before its column.
 fn column_widths(draft: Draft, has_errors: Bool) -> List<Int> {
-  Quantity.all.map(quantity => {
+  quantities(draft).map(quantity => {
     var widest = 10
     for index in 0..draft.model.peaks.size {
       widest = max(widest, cell(draft, index, quantity, has_errors).char_count())
@@ -81,11 +88,12 @@ fn column_widths(draft: Draft, has_errors: Bool) -> List<Int> {
 }
 
 fn cell(draft: Draft, index: Size, quantity: Quantity, has_errors: Bool) -> Text {
+  if not edits.quantities(draft.model.peaks[index]).has(quantity) { return "" }
   value = edits.value_of(draft.model, :peak(index, quantity))
-  scale = if quantity is :center {
-    draft.model.peaks[index].width.number
-  } else {
-    value.number.abs()
+  scale = match quantity {
+    :center => draft.model.peaks[index].width.number
+    :mix => 1.0
+    else => value.number.abs()
   }
 
   if value.is_locked {

@@ -42,6 +42,7 @@ pub spec fn released(before: Model, target: Target) -> Model {
     :baseline(:bend) => after.baseline.bend.is_locked = false
     :peak(index, :center) => after.peaks[index].center.is_locked = false
     :peak(index, :width) => after.peaks[index].width.is_locked = false
+    :peak(index, :mix) => after.peaks[index].mix.is_locked = false
     :peak(index, :height) if before.peaks[index].measure is :height =>
       after.peaks[index].size.is_locked = false
     :peak(index, :area) if before.peaks[index].measure is :area =>

@@ -67,6 +67,8 @@ pub data Peak {
   width: Value,
   size: Value,
   measure: Measure = :height,
+  // The area that its height was worked out from, if rounding keeps the height from giving it back.
+  given_area: F64? = none,
   // How much of a Mixed peak's height is Lorentzian. Other shapes ignore it.
   mix: Value = even_mix,
   // Where it was before fits moved it, if they have.
@@ -105,13 +107,16 @@ pub fn Peak.carried_over(self, from: Range, to: Range) -> Peak {
 pub fn Peak.height(self) -> F64 {
   match @measure {
     :height => @size.number
-    :area => @size.number / (@width.number * @unit_area())
+    :area => @height_for(@size.number)
   }
 }
+
+fn Peak.height_for(self, area: F64) -> F64 { area / (@width.number * @unit_area()) }
 
 // This is the whole area, including any part that's beyond the measurements.
 pub fn Peak.area(self) -> F64 {
   match @measure {
+    :height if @given_area is some(area) and @height_for(area) == @size.number => area
     :height => @size.number * @width.number * @unit_area()
     :area => @size.number
   }

@@ -2,7 +2,7 @@
 //
 // Standard errors only describe the values close to a fit's own. A small peak on the left of a
 // large one can add up to much the same curve as one on its right, with worse fits in between.
-import ./edits { Quantity }
+import ./edits
 import ./fit { Fit }
 import ./locks
 import ./model { Model, Peak }
@@ -173,7 +173,7 @@ fn moved_peaks(own: Model, other: Model, errors: [Errors?]) -> List<Size> {
 }
 
 fn is_match(own: Model, index: Size, other: Model, at: Size, errors: [Errors?]) -> Bool {
-  Quantity.all.all(quantity => {
+  edits.common_quantities.all(quantity => {
     // A locked value has no error, so the one that it's compared with supplies that. Otherwise it
     // mustn't, or a peak with huge errors would be a match for any other.
     own_error = errors[index]?.of(quantity) else 0.0

@@ -2,10 +2,10 @@
 import csv
 import file_details
 import system { FakeDisk }
-import ./desks { Desk, any_keys, awkward_spectra, back_tab, left, right }
+import ./desks { Desk, any_keys, awkward_spectra, back_tab, left, right, typed_in }
 import ./helpers {
-  arch, counted_line, measure_by, wobble, measure, measure_shoulder, on_flat_baseline, on_level,
-  sample, shoulder_from,
+  arch, counted_line, measure_by, wobble, measure, measure_shoulder, mixed, on_flat_baseline,
+  on_level, sample, shoulder_from,
 }
 import ./model { Peak, Shape }
 import ./work { Work }
@@ -97,9 +97,16 @@ fn compare_baseline(line: Str, saved: Row, length: F64) {
 
 fn compare_peak(line: Str, saved: Row) {
   shown = fields(line)
-  expect shown.size == 5
+  var names: List<Text> = ["center", "width", "height", "area"]
+  if cell(saved, "shape") == "mixed" {
+    names.push("mix")
+  } else {
+    expect cell(saved, "mix") == "" and cell(saved, "mix_error") == ""
+  }
+
+  expect shown.size == 1 + names.size
   expect shown[0].join(" ").lower_ascii() == "{cell(saved, "peak")} {cell(saved, "shape")}"
-  for at, name in ["center", "width", "height", "area"] {
+  for at, name in names {
     (value, error) = (cell(saved, name), cell(saved, "{name}_error"))
     expect shown[at + 1].has("locked") == cell(saved, "locked").words().has(name)
     match shown[at + 1] {
@@ -109,7 +116,12 @@ fn compare_peak(line: Str, saved: Row) {
         expect agrees(rough, value, number(error) / 3.0)
       }
       [rough] => {
-        scale = number(cell(saved, if name == "center" { "width" } else { name })).abs()
+        scale = match name {
+          "center" => number(cell(saved, "width"))
+          "mix" => 1.0
+          else => number(value).abs()
+        }
+
         expect agrees(rough, value, scale / 1000.0) and ["", "0"].has(error)
       }
       else => panic("{line} isn't a peak")
@@ -539,11 +551,6 @@ test "with even noise or none, nothing is widened" {
   expect desk.row("1 Gaussian").ends_with(area)
 }
 
-// The keys that drop a peak with g or l, and type its center, width and height.
-fn typed_in(key: Str, center: Int, width: Int, height: F64) -> Text {
-  "{key}\r{center}\rv\r{width}\rv\r{height}\r"
-}
-
 test "a rough peak just outside the range is named" {
   var begun = Work.new(sample())
   begun.set_range(Range { low: 1393.8, high: 1508.8 })
@@ -623,4 +630,49 @@ test "a fit with four points to spare has no errors, and one with five has" {
   } else {
     expect desk.row("1 Gaussian").ends_with("318.3 ±0.3") and remarks() == ""
   }
+}
+
+// These peaks on a level of 10, at x = 1300 to 1700, with a wobble of 0.5.
+fn wobbly_band(peaks: [Peak]) -> Desk {
+  measured =
+    measure_by(on_level(10.0, peaks), 401, (index, y) => y + 0.5 * wobble(index), first: 1300.0)
+  Desk.new(measured, large_screen)
+}
+
+fn saved_peaks() -> List<Row> {
+  rows_of(
+    io.read_text("results.csv").split_text("\n\n").get(1) else panic("there's no second table")
+  )
+}
+
+// Each peak's saved value and its error, to this many places.
+fn figures(name: Str, places: Int) -> List<Text> {
+  saved_peaks().map(
+    row => [cell(row, name), cell(row, "{name}_error")]
+      .filter(text => not text.is_empty())
+      .map(text => number(text).to_fixed(places))
+      .join(" ±")
+  )
+}
+
+test "a Mixed peak's mix is fitted, and is better known once its area is locked" {
+  var desk = wobbly_band([mixed(1, 1500.0, 30.0, 100.0, 0.3)])
+  expect desk.fit_and_save("m") == "settled" and remarks() == ""
+  expect figures("width", 2) == ["30.00 ±0.06"] and figures("height", 2) == ["100.00 ±0.16"]
+  expect figures("area", 0) == ["3649 ±12"] and figures("mix", 3) == ["0.300 ±0.007"]
+
+  expect desk.fit_and_save("vvv\r3650\rk") == "settled"
+  expect cell(saved_peaks()[0], "area") == "3650" and figures("mix", 4) == ["0.3005 ±0.0035"]
+}
+
+test "a mix that settles at a limit still counts as free, until it's locked" {
+  (true_mix, limit, mix, area) =
+    each((-0.02, "0", "0.000 ±0.007", "3193 ±12"), (1.02, "1", "1.000 ±0.008", "4724 ±12"))
+  var desk = wobbly_band([mixed(1, 1500.0, 30.0, 100.0, true_mix)])
+  expect desk.fit_and_save("m") == "settled" and remarks() == ""
+  expect cell(saved_peaks()[0], "mix") == limit
+  expect figures("mix", 3)[0] == mix and figures("area", 0)[0] == area
+
+  expect desk.fit_and_save("Vk") == "settled" and cell(saved_peaks()[0], "locked") == "mix"
+  if limit == "0" { expect figures("area", 1) == ["3192.7 ±4.6"] }
 }

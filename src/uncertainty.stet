@@ -35,6 +35,7 @@ pub fn Errors.of(self, quantity: Quantity) -> F64 {
     :width => @width
     :height => @height
     :area => @area
+    :mix => @mix
   }
 }
 
@@ -171,7 +172,8 @@ fn is_fitted(fitted: Fit, peak: Size) -> Bool {
   fitted.free.any(at => equations.peak_at(at) == peak)
 }
 
-// The largest of a peak's errors, as a share of its own size.
+// The largest of a peak's errors, as a share of its own size. A mix counts only by what it does to
+// the others.
 fn looseness(peak: Peak, errors: Errors) -> F64 {
   shares = [
     share(errors.center, peak.width.number),

@@ -1,6 +1,6 @@
 import random
 import ./helpers {
-  finish, lumpy_band, measure, measure_by, on_flat_baseline, on_level, rough_band, sample,
+  finish, lumpy_band, measure, measure_by, mixed, on_flat_baseline, on_level, rough_band, sample,
 }
 import ./model { Baseline, Measure, Model, Shape, Value }
 import ./spectrum { Range, Spectrum }
@@ -60,6 +60,13 @@ test "a loose peak that was dropped on another is confused with it, wherever tha
   start.peaks[0].moved_from = Place { center: each(20.0, 12.0), width: 5.0 }
   start.peaks[1].moved_from = Place { center: 22.0, width: 5.0 }
   expect assess(fitted_to(measured, start)).doubts == [:inseparable(1, 2)]
+}
+
+test "a mix that's poorly known raises no doubt by itself" {
+  var truth = on_flat_baseline([mixed(1, 50.0, 10.0, 1.0, 0.3)])
+  (truth.peaks[0].width.is_locked, truth.peaks[0].size.is_locked) = (true, true)
+  found = assess(fitted_to(measure(truth, 0.2), truth))
+  expect found.errors is [some(errors)] and errors.mix > 0.25 and found.doubts.is_empty()
 }
 
 test "a missing peak leaves a pattern" {

@@ -1,4 +1,4 @@
-import ./desks { Desk, back_tab, down, escape, left, right, up }
+import ./desks { Desk, back_tab, down, escape, left, right, typed_in, up }
 import ./helpers { measure, on_flat_baseline, sample }
 import ./model { Peak }
 import ./spectrum { Point, Range, Spectrum }
@@ -124,6 +124,54 @@ test "Tab goes round the table, and t and x act on the selected peak" {
   expect screen.contains("3 Gaussian") and not screen.contains("2 Gaussian")
   _ = desk.press("xx")
   expect desk.state.selected == :baseline(:level)
+}
+
+// Types the keys, and returns the first peak.
+fn Desk.peak_after(edit self, typed: Str) -> Peak {
+  _ = @press(typed)
+  @state.work.draft.model.peaks[0]
+}
+
+fn Desk.refuses(edit self, typed: Str, reason: Str) -> Bool {
+  (before, records) = (copy @state.work.draft.model, @state.work.history.size)
+  @press(typed).contains(reason)
+    and @state.work.draft.model == before
+    and @state.work.history.size == records
+}
+
+test "a mix is typed, nudged and locked, and t goes round the three shapes" {
+  var desk = Desk.new(sample())
+  expect desk.peak_after(typed_in("m", 1500, 30, 100.0)).area().is_near(3952.9, 0.05)
+  expect desk.refuses("vv\r1.01\r", "from 0 to 1") and desk.refuses("\r-0.01\r", "from 0 to 1")
+  nudged = desk.peak_after("\r0.98\r{up}")
+  expect nudged.mix.number == 1.0
+    and nudged.height() == 100.0
+    and nudged.area().is_near(4712.4, 0.05)
+
+  locked = desk.peak_after("\r0.5\rVkv\r1\r")
+  expect locked.height().is_near(83.88, 0.005)
+  expect desk.selection("k") == "1 locked" and desk.refuses("t", "while the mix is locked")
+  expect desk.press("k").contains("  mix") and not desk.press("t").contains("mix")
+  plain = desk.peak_after("")
+  expect plain.shape == :gaussian
+    and plain.height().is_near(123.78, 0.005)
+    and plain.size == locked.size
+
+  again = desk.peak_after("tt")
+  expect again.shape == :mixed and again.mix.number == 0.5 and again.height().is_near(100.0, 1e-9)
+}
+
+test "ten nudges take a new mix exactly to a limit" {
+  var desk = Desk.new(sample())
+  (key, limit) = each((down, 0.0), (up, 1.0))
+  expect desk.peak_after("mV{key.repeat(each(10, 11))}").mix.number == limit
+}
+
+test "a mix is never selected on a peak that has none" {
+  var desk = Desk.new(sample())
+  expect desk.selection("gmV") == "0.500"
+  _ = desk.press(each(back_tab, "t", "x", "u", "gV", "gvvvvvvv"))
+  expect desk.state.selected is :peak(_, :area)
 }
 
 test "the table scrolls to the selected peak" {
