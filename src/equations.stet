@@ -1,28 +1,60 @@
 // The least-squares equations for a small change to a model.
 //
-// A change has three numbers for the baseline, and then four for each peak. They have no units, so
-// that the same arithmetic suits any spectrum: a change of 1 moves a center by a width, multiplies
-// a width by e, raises a height or the baseline by the magnitude of the measurements, or takes a
-// mix from 0 to 1.
+// A change has three numbers for the baseline, one for the shared width, one for the shared mix,
+// and then four for each peak. They have no units, so that the same arithmetic suits any spectrum:
+// a change of 1 moves a center by a width, multiplies a width by e, raises a height or the baseline
+// by the magnitude of the measurements, or takes a mix from 0 to 1.
 import ./bounded
 import ./locks
 import ./matrix { Symmetric }
-import ./model { Baseline, Model, Peak }
+import ./model { Baseline, Model, Peak, Value }
 import ./spectrum { Point, Range }
+
+const shared_width = 3
+const shared_mix = 4
+const first_peak = 5
 
 // The order of a peak's four numbers.
 pub type Slot = center | width | size | mix
 
-// Where a peak's number is in a change.
-pub fn position(peak: Size, slot: Slot) -> Size { 3 + 4 * peak + Int(slot) }
+fn value_in(peak: Peak, slot: Slot) -> Value {
+  match slot {
+    :center => peak.center
+    :width => peak.width
+    :size => peak.size
+    :mix => peak.mix
+  }
+}
 
-// Which peak the number at this position belongs to, or none if it's the baseline's.
-pub fn peak_at(at: Size) -> Size? {
-  if at < 3 { none } else { (at - 3) / 4 }
+// Where a change has the number for a value of the peak at this index.
+pub fn position(peak: Peak, index: Size, slot: Slot) -> Size {
+  match slot {
+    :width if peak.width.is_shared => shared_width
+    :mix if peak.mix.is_shared => shared_mix
+    else => first_peak + 4 * index + Int(slot)
+  }
+}
+
+pub fn moves_baseline(at: Size) -> Bool { at < shared_width }
+
+pub fn moves_peak(at: Size, peak: Peak, index: Size) -> Bool {
+  Slot.all.any(slot => position(peak, index, slot) == at)
 }
 
 // A peak takes part in a fit if it started out in the range, wherever fits have taken it since.
 pub fn takes_part(peak: Peak, range: Range) -> Bool { peak.origin().reaches(range) }
+
+// The shared values that a fit has to hold, though they aren't locked, since changing them would
+// move a peak outside the range.
+pub fn held(start: Model, range: Range) -> List<Slot> {
+  Slot.all.filter(slot => {
+    sharers = start.peaks.filter(
+      peak => value_in(peak, slot).is_shared and not value_in(peak, slot).is_locked
+    )
+    sharers.any(peak => takes_part(peak, range))
+      and not sharers.all(peak => takes_part(peak, range))
+  })
+}
 
 // The positions of the values that a fit over this range may change.
 pub fn free_positions(start: Model, range: Range) -> List<Size> {
@@ -31,12 +63,14 @@ pub fn free_positions(start: Model, range: Range) -> List<Size> {
     if not value.is_locked { free.push(index) }
   }
 
+  held_slots = held(start, range)
   for index, peak in start.peaks {
     if not takes_part(peak, range) { continue }
-    if not peak.center.is_locked { free.push(position(index, :center)) }
-    if not peak.width.is_locked { free.push(position(index, :width)) }
-    if not peak.size.is_locked { free.push(position(index, :size)) }
-    if peak.shape is :mixed and not peak.mix.is_locked { free.push(position(index, :mix)) }
+    for slot in Slot.all {
+      value = value_in(peak, slot)
+      if value.is_locked or (value.is_shared and held_slots.has(slot)) { continue }
+      if slot is not :mix or peak.shape is :mixed { free.push_unique(position(peak, index, slot)) }
+    }
   }
 
   free
@@ -46,7 +80,10 @@ pub fn free_positions(start: Model, range: Range) -> List<Size> {
 pub fn limits(start: Model, free: [Size]) -> List<Range> {
   var ranges = no_change(start).map(_ => bounded.unlimited)
   for index, peak in start.peaks {
-    ranges[position(index, :mix)] = Range { low: -peak.mix.number, high: 1.0 - peak.mix.number }
+    ranges[position(peak, index, :mix)] = Range {
+      low: -peak.mix.number,
+      high: 1.0 - peak.mix.number,
+    }
   }
 
   free.map(at => ranges[at])
@@ -87,17 +124,21 @@ fn changed_baseline(line: Baseline, change: [F64], units: Units) -> Baseline {
 }
 
 fn changed_peak(peak: Peak, index: Size, change: [F64], units: Units) -> Peak {
-  (shift, stretch) = (change[position(index, :center)], change[position(index, :width)])
-  growth = change[position(index, :size)] * units.of_size(peak)
+  (shift, stretch) = (change[position(peak, index, :center)], change[position(peak, index, :width)])
+  growth = change[position(peak, index, :size)] * units.of_size(peak)
   var next = peak
   next.size = peak.size.unless_locked(peak.size.number + growth)
-  next.mix = peak.mix.unless_locked(model.moved_mix(peak.mix.number, change[position(index, :mix)]))
-  if shift != 0.0 or stretch != 0.0 {
+  next.mix =
+    peak.mix.unless_locked(model.moved_mix(peak.mix.number, change[position(peak, index, :mix)]))
+  if shift != 0.0 {
     next.center = peak.center.unless_locked(peak.center.number + shift * peak.width.number)
-    next.width = peak.width.unless_locked(peak.width.number * stretch.exp())
-    next.moved_from = peak.origin()
   }
 
+  if stretch != 0.0 {
+    next.width = peak.width.unless_locked(peak.width.number * stretch.exp())
+  }
+
+  if shift != 0.0 or stretch != 0.0 { next.moved_from = peak.origin() }
   next
 }
 
@@ -107,6 +148,7 @@ fn find_slopes(current: Model, x: F64, units: Units, edit slopes: [F64]) {
   slopes[0] = 1.0
   slopes[1] = along
   slopes[2] = along * along
+  var by_shared_width = 0.0, by_shared_mix = 0.0
   for index, peak in current.peaks {
     offset = (x - peak.center.number) / peak.width.number
     height = peak.height() / units.y
@@ -115,11 +157,17 @@ fn find_slopes(current: Model, x: F64, units: Units, edit slopes: [F64]) {
 
     // A peak that keeps its area gets lower as it gets wider, or more Lorentzian.
     lowering = if peak.measure is :area { height * profile.value } else { 0.0 }
-    slopes[position(index, :center)] = by_center
-    slopes[position(index, :width)] = by_center * offset - lowering
-    slopes[position(index, :size)] = profile.value
-    slopes[position(index, :mix)] = height * profile.by_mix - lowering * peak.area_growth()
+    by_width = by_center * offset - lowering
+    by_mix = height * profile.by_mix - lowering * peak.area_growth()
+    slopes[position(peak, index, :center)] = by_center
+    slopes[position(peak, index, :width)] = by_width
+    slopes[position(peak, index, :size)] = profile.value
+    slopes[position(peak, index, :mix)] = by_mix
+    if peak.width.is_shared { by_shared_width += by_width }
+    if peak.mix.is_shared { by_shared_mix += by_mix }
   }
+
+  (slopes[shared_width], slopes[shared_mix]) = (by_shared_width, by_shared_mix)
 }
 
 // If the curve were linear in its values, the best change would solve matrix * change = pull. Both
@@ -150,7 +198,9 @@ pub fn Equations.new(current: Model, points: [Point], free: [Size], units: Units
   Equations { matrix, pull, squares }
 }
 
-pub fn no_change(current: Model) -> List<F64> { List.filled(3 + 4 * current.peaks.size, 0.0) }
+pub fn no_change(current: Model) -> List<F64> {
+  List.filled(first_peak + 4 * current.peaks.size, 0.0)
+}
 
 // A cell for the matrix's diagonal that's just enough larger to outweigh rounding, so that the
 // matrix can be factored even if two values do the same thing to the curve, or one does nothing.

@@ -1,3 +1,4 @@
+import ./helpers { sharing }
 import ./model { Measure, Shape, Value }
 
 const units = Units { x: 20.0, y: 7.0 }
@@ -13,7 +14,10 @@ fn two_peaks(shape: Shape, measure: Measure) -> Model {
 }
 
 test "each slope is what a small change does to the curve" {
-  start = two_peaks(each(Shape.all), each(Measure.all))
+  var start = two_peaks(each(Shape.all), each(Measure.all))
+  shares_mixes = start.peaks[0].shape is :mixed and each(false, true)
+  if shares_mixes { start.peaks[1].shape = :mixed }
+  start = sharing(start, each(false, true), shares_mixes)
   x = each(-30.0, 2.2, 3.0, 8.0)
   var slopes = no_change(start)
   find_slopes(start, x, units, edit slopes)
@@ -29,9 +33,23 @@ test "locked values, and peaks outside the range, aren't free" {
   var start = two_peaks(:gaussian, :height)
   start.baseline.slope.is_locked = true
   start.peaks[0].width.is_locked = true
-  expect free_positions(start, Range { low: 0.0, high: 6.9 }) == [0, 2, 3, 5]
-  expect free_positions(start, Range { low: 0.0, high: 7.0 }) == [0, 2, 3, 5, 7, 8, 9]
-  expect free_positions(start, Range { low: 4.1, high: 20.0 }) == [0, 2, 7, 8, 9]
+  expect free_positions(start, Range { low: 0.0, high: 6.9 }) == [0, 2, 5, 7]
+  expect free_positions(start, Range { low: 0.0, high: 7.0 }) == [0, 2, 5, 7, 9, 10, 11]
+  expect free_positions(start, Range { low: 4.1, high: 20.0 }) == [0, 2, 9, 10, 11]
+}
+
+test "a shared value is free once, unless a peak outside the range holds it" {
+  var start = two_peaks(:mixed, :height)
+  start.peaks[1].shape = :mixed
+  start = sharing(start, true, true)
+  (neither, first, both) =
+    (Range { low: 0.0, high: 1.0 }, Range { low: 0.0, high: 5.0 }, Range { low: 0.0, high: 9.0 })
+  expect free_positions(start, both).size == 3 + 2 + 2 * 2 and held(start, both).is_empty()
+  expect free_positions(start, first).size == 3 + 2 and held(start, first) == [:width, :mix]
+  expect free_positions(start, neither).size == 3 and held(start, neither).is_empty()
+
+  for edit peak in start.peaks { peak.width.is_locked = true }
+  expect held(start, first) == [:mix]
 }
 
 test "the equations for a straight line are the textbook's" {
@@ -50,7 +68,7 @@ test "a point of weight 4 counts as four measurements" {
   expect start.misfit(weighted).is_near(start.misfit(repeated), 1e-12)
 
   (ours, theirs) =
-    (Equations.new(start, weighted, [0, 3], units), Equations.new(start, repeated, [0, 3], units))
+    (Equations.new(start, weighted, [0, 5], units), Equations.new(start, repeated, [0, 5], units))
   expect ours.squares.is_near(theirs.squares, 1e-12) and ours.pull[1].is_near(theirs.pull[1], 1e-12)
   expect ours.matrix.at(0, 1).is_near(theirs.matrix.at(0, 1), 1e-12)
 }

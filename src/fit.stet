@@ -160,9 +160,9 @@ fn Fit.propose(self, current: Equations, damping: Int) -> List<F64>? {
   // A value that hardly affects the curve has a tiny cell, and would leap if that set its damping.
   weight = F64(4.0).powi(damping)
   change = @change(try @solve(current, cell => cell + weight * max(cell, current.squares)))
-  for peak in 0..@model.peaks.size {
-    if change[equations.position(peak, :center)].abs() > 0.5 { return none }
-    if change[equations.position(peak, :width)].abs() > 0.5 { return none }
+  for index, peak in @model.peaks {
+    if change[equations.position(peak, index, :center)].abs() > 0.5 { return none }
+    if change[equations.position(peak, index, :width)].abs() > 0.5 { return none }
   }
 
   change

@@ -48,6 +48,20 @@ pub fn mixed(number: Int, center: F64, width: F64, height: F64, mix: F64) -> Pea
   Peak { ..Peak.new(number, :mixed, center, width, height), mix: Value { number: mix } }
 }
 
+// Shares every peak's width, or mix, or both. They all take the first peak's.
+pub fn sharing(start: Model, widths: Bool, mixes: Bool = false) -> Model {
+  var next = start
+  for edit peak in next.peaks {
+    if widths {
+      peak.width = Value { ..start.peaks[0].width, is_shared: true }
+    }
+
+    if mixes { peak.mix = Value { ..start.peaks[0].mix, is_shared: true } }
+  }
+
+  next
+}
+
 pub fn with_area_locked(peak: Peak, area: F64) -> Peak {
   Peak { ..peak, size: Value { number: area, is_locked: true }, measure: :area }
 }

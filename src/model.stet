@@ -13,10 +13,11 @@ const lorentzian_area = pi / 2.0
 
 const mix_rounding = 1e-12
 
-pub data Value { number: F64, is_locked: Bool = false }
+// Only widths and mixes are shared. Each peak has its own copy of a shared value, lock and all.
+pub data Value { number: F64, is_locked: Bool = false, is_shared: Bool = false }
 
 pub fn Value.unless_locked(self, number: F64) -> Value {
-  if @is_locked { self } else { Value { number } }
+  if @is_locked { self } else { Value { ..self, number } }
 }
 
 pub table Shape | title: Str {
@@ -192,6 +193,30 @@ pub fn Baseline.at(self, x: F64) -> F64 {
 }
 
 pub data Model { baseline: Baseline, peaks: List<Peak> = [] }
+
+// Gives one peak this width, and if it's a shared one, every peak that shares it.
+pub fn Model.with_width(self, index: Size, width: Value) -> Model {
+  peaks = List.filled_by(@peaks.size, at => {
+    peak = @peaks[at]
+    if at == index or (width.is_shared and peak.width.is_shared) {
+      Peak { ..peak, width }
+    } else {
+      peak
+    }
+  })
+
+  Model { baseline: @baseline, peaks }
+}
+
+// The same for a mix.
+pub fn Model.with_mix(self, index: Size, mix: Value) -> Model {
+  peaks = List.filled_by(@peaks.size, at => {
+    peak = @peaks[at]
+    if at == index or (mix.is_shared and peak.mix.is_shared) { Peak { ..peak, mix } } else { peak }
+  })
+
+  Model { baseline: @baseline, peaks }
+}
 
 pub fn Model.at(self, x: F64) -> F64 {
   var total = @baseline.at(x)

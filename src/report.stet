@@ -177,6 +177,10 @@ fn Report.remarks(self) -> List<Text> {
     )
   }
 
+  for slot in equations.held(@model, @range) {
+    sentences.push("The shared {slot.name} was held by a peak outside the range.")
+  }
+
   if @found.has_pattern {
     sentences.push("The residuals aren't just noise, so a peak may be missing or the wrong shape.")
   }

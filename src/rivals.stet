@@ -147,22 +147,28 @@ fn mirrored(current: Model, pair: (Size, Size)) -> Model {
   next
 }
 
-// Each of the pair takes the other's place and size, as far as its locks allow.
+// Each of the pair takes the other's place and size, as far as its locks and sharing allow. It
+// keeps its shape and its mix.
 fn swapped(current: Model, pair: (Size, Size)) -> Model {
-  var next = current
-  next.peaks[pair.0] = made_like(current.peaks[pair.0], current.peaks[pair.1])
-  next.peaks[pair.1] = made_like(current.peaks[pair.1], current.peaks[pair.0])
-  next
+  made_like(made_like(current, pair.0, current.peaks[pair.1]), pair.1, current.peaks[pair.0])
 }
 
-fn made_like(peak: Peak, other: Peak) -> Peak {
-  Peak {
+fn made_like(current: Model, index: Size, other: Peak) -> Model {
+  peak = current.peaks[index]
+  var next = current
+  next.peaks[index] = Peak {
     ..peak,
     center: peak.center.unless_locked(other.center.number),
-    width: peak.width.unless_locked(other.width.number),
     size: peak.size.unless_locked(
       if peak.measure is :area { other.area() } else { other.height() }
     ),
+  }
+
+  is_tied = peak.width.is_shared and current.peaks.count(any_peak => any_peak.width.is_shared) > 1
+  if is_tied {
+    next
+  } else {
+    next.with_width(index, peak.width.unless_locked(other.width.number))
   }
 }
 

@@ -168,8 +168,8 @@ fn pairs_to_try(fitted: Fit, doubts: [Doubt]) -> List<(Size, Size)> {
   pairs
 }
 
-fn is_fitted(fitted: Fit, peak: Size) -> Bool {
-  fitted.free.any(at => equations.peak_at(at) == peak)
+fn is_fitted(fitted: Fit, index: Size) -> Bool {
+  fitted.free.any(at => equations.moves_peak(at, fitted.model.peaks[index], index))
 }
 
 // The largest of a peak's errors, as a share of its own size. A mix counts only by what it does to
@@ -196,7 +196,11 @@ fn doubt_about(fitted: Fit, current: Equations, index: Size, plain: Errors, fact
   if together <= confused_share { return none }
 
   // Other peaks are to blame if knowing them would halve the error.
-  alone = Spread.new(fitted, current, at => (equations.peak_at(at) else index) == index)
+  alone = Spread.new(
+    fitted,
+    current,
+    at => equations.moves_baseline(at) or equations.moves_peak(at, peak, index),
+  )
   if together > 2.0 * factor * looseness(peak, alone.errors(fitted, index)) {
     if most_alike(fitted, index, peak.place(), at => at.place()) is some(other) {
       return inseparable(peak, other)
@@ -286,22 +290,28 @@ fn Spread.errors(self, fitted: Fit, index: Size) -> Errors {
 
   growth = peak.area_growth()
   Errors {
-    center: width * @error(index, [(:center, 1.0)]),
-    width: width * @error(index, [(:width, 1.0)]),
-    height: unit
-      * @error(index, [(:size, 1.0), (:width, height_by_width), (:mix, growth * height_by_width)]),
-    area: unit * width * peak.unit_area()
-      * @error(index, [(:size, 1.0), (:width, area_by_width), (:mix, growth * area_by_width)]),
-    mix: @error(index, [(:mix, 1.0)]),
+    center: width * @error(peak, index, [(:center, 1.0)]),
+    width: width * @error(peak, index, [(:width, 1.0)]),
+    height: unit * @error(peak, index, [
+      (:size, 1.0),
+      (:width, height_by_width),
+      (:mix, growth * height_by_width),
+    ]),
+    area: unit * width * peak.unit_area() * @error(peak, index, [
+      (:size, 1.0),
+      (:width, area_by_width),
+      (:mix, growth * area_by_width),
+    ]),
+    mix: @error(peak, index, [(:mix, 1.0)]),
   }
 }
 
 // The standard error of a weighted sum of one peak's numbers in a change.
-fn Spread.error(self, peak: Size, weights: [(Slot, F64)]) -> F64 {
+fn Spread.error(self, peak: Peak, index: Size, weights: [(Slot, F64)]) -> F64 {
   factored = @factored else return F64.infinity()
   var direction = List.filled(@positions.size, 0.0), variance_alone = 0.0
   for (slot, weight) in weights {
-    row = @positions.find(equations.position(peak, slot)) else continue
+    row = @positions.find(equations.position(peak, index, slot)) else continue
     if weight == 0.0 { continue }
     if @matrix.at(row, row) == 0.0 { return F64.infinity() }
     direction[row] = weight
