@@ -157,9 +157,8 @@ fn Report.remarks(self) -> List<Text> {
     sentences.push("Only {points} to spare, too few to give errors.")
   }
 
-  widened = @found.widened
-    .filter(index => @errors(index) is not none)
-    .map(index => @model.peaks[index].number)
+  widened =
+    @found.widened.filter(index => @gives_any_error(index)).map(index => @model.peaks[index].number)
   if not widened.is_empty() {
     (noun, whose) = if widened.size == 1 { ("peak", "its") } else { ("peaks", "their") }
     sentences.push(
@@ -186,6 +185,20 @@ fn Report.remarks(self) -> List<Text> {
   }
 
   sentences
+}
+
+// A peak in doubt has no errors of its own, but another may give that of a value that they share.
+fn Report.gives_any_error(self, index: Size) -> Bool {
+  peak = @model.peaks[index]
+  for at, other in @model.peaks {
+    shares_width = peak.width.is_shared and other.width.is_shared
+    shares_mix = peak.mix.is_shared and other.mix.is_shared
+    if (shares_width or shares_mix) and @errors(at) is some(errors) {
+      if (shares_width and errors.width > 0.0) or (shares_mix and errors.mix > 0.0) { return true }
+    }
+  }
+
+  @errors(index) is not none
 }
 
 // As in "1, 2 and 4".

@@ -1,5 +1,7 @@
 import random
-import ./helpers { finish, measure, measure_by, on_level, wobble, on_flat_baseline, rough_band }
+import ./helpers {
+  finish, measure, measure_by, on_level, sharing, wobble, on_flat_baseline, rough_band,
+}
 import ./model { Shape, Value }
 import ./spectrum { Spectrum }
 
@@ -185,14 +187,15 @@ test "the errors of counted lines, weak or strong, seldom leave the truth far ou
 }
 
 // Fits two lone peaks to data that wobble by 1, but by `noise` within half a width of the second.
-fn fit_with_noisy_peak(noise: F64, height: F64) -> Report {
+fn fit_with_noisy_peak(noise: F64, height: F64, are_alike: Bool = false) -> Report {
+  shape = if are_alike { Shape.mixed } else { Shape.gaussian }
   truth = on_level(10.0, [
-    Peak.new(1, :gaussian, 200.0, 20.0, 900.0),
-    Peak.new(7, :gaussian, 600.5, 20.0, height),
+    Peak.new(1, shape, 200.0, 20.0, 900.0),
+    Peak.new(7, shape, 600.5, 20.0, height),
   ])
   measured =
     measure_by(truth, 1000, (x, y) => y + wobble(x) * if 590 < x <= 610 { noise } else { 1.0 })
-  fit_all(measured, truth)
+  fit_all(measured, sharing(truth, are_alike, are_alike))
 }
 
 test "errors are widened from a ratio of 2, and only for the peak that has it" {
@@ -214,6 +217,22 @@ test "doubts go by the widened errors, and don't blame a distant peak for them" 
   found = fit_with_noisy_peak(30.0, 40.0)
   expect found.message() == "The data don't pin down peak 7. Lock a known value, or delete a peak."
   expect found.errors(0) is not none and found.errors(1) is none
+}
+
+test "a shared value's error is widened by its noisiest peak, and the others by their own" {
+  even = fit_with_noisy_peak(1.0, 900.0, are_alike: true).errors(0) else panic("it's clear")
+  found = fit_with_noisy_peak(8.0, 900.0, are_alike: true)
+  (some(quiet), some(noisy)) = (found.errors(0), found.errors(1)) else panic("they're clear")
+  expect quiet.width == noisy.width and (quiet.width / even.width).is_near(8.0, 0.2)
+  expect quiet.mix == noisy.mix and (quiet.mix / even.mix).is_near(8.0, 0.2)
+  expect (quiet.area / even.area).is_near(1.5, 0.05)
+  expect found.remarks() == ["The residuals are larger under peak 7, so its errors are widened."]
+}
+
+test "a peak in doubt is named if it has widened a shared error that's given" {
+  found = fit_with_noisy_peak(30.0, 20.0, are_alike: true)
+  expect found.errors(0) is not none and found.errors(1) is none
+  expect found.verdict() == :undetermined and found.message().contains("larger under peak 7,")
 }
 
 test "a peak with no points within half a width of its center isn't widened" {

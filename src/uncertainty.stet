@@ -39,13 +39,28 @@ pub fn Errors.of(self, quantity: Quantity) -> F64 {
   }
 }
 
-fn Errors.times(self, factor: F64) -> Errors {
+// What to multiply a peak's errors by. Those of its width and mix may not be its own.
+type Widening { own: F64 = 1.0, width: F64 = 1.0, mix: F64 = 1.0 }
+
+// `ratios` has each peak's own. A shared value takes the largest of its peaks'.
+fn Widening.of(peaks: [Peak], ratios: [F64], index: Size) -> Widening {
+  (peak, own) = (peaks[index], ratios[index])
+  var width = own, mix = own
+  for at, other in peaks {
+    if peak.width.is_shared and other.width.is_shared { width = max(width, ratios[at]) }
+    if peak.mix.is_shared and other.mix.is_shared { mix = max(mix, ratios[at]) }
+  }
+
+  Widening { own, width, mix }
+}
+
+fn Errors.times(self, factors: Widening) -> Errors {
   Errors {
-    center: factor * @center,
-    width: factor * @width,
-    height: factor * @height,
-    area: factor * @area,
-    mix: factor * @mix,
+    center: factors.own * @center,
+    width: factors.width * @width,
+    height: factors.own * @height,
+    area: factors.own * @area,
+    mix: factors.mix * @mix,
   }
 }
 
@@ -88,18 +103,21 @@ pub fn assess(fitted: Fit) -> Assessment {
   current = fitted.equations()
   together = Spread.new(fitted, current, _ => true)
   peaks = fitted.model.peaks
+  ratios = List.filled_by(peaks.size, index => noise_ratio(fitted, index))
   var errors: List<Errors?> = List.filled(peaks.size, none), widened = List<Size>()
   var doubts = List<Doubt>(), plain_doubts = List<Doubt>()
-  for index, peak in peaks {
+  for index in 0..peaks.size {
     if not is_fitted(fitted, index) { continue }
-    (plain, factor) = (together.errors(fitted, index), widening(fitted, peak))
-    errors[index] = plain.times(factor)
-    if factor > 1.0 { widened.push(index) }
-    if doubt_about(fitted, current, index, plain, factor) is some(doubt) {
+    (plain, factors) = (together.errors(fitted, index), Widening.of(peaks, ratios, index))
+    errors[index] = plain.times(factors)
+    if factors.own > 1.0 { widened.push(index) }
+    if doubt_about(fitted, current, index, plain, factors) is some(doubt) {
       doubts.push_unique(doubt)
     }
 
-    if doubt_about(fitted, current, index, plain, 1.0) is some(doubt) { plain_doubts.push(doubt) }
+    if doubt_about(fitted, current, index, plain, Widening {}) is some(doubt) {
+      plain_doubts.push(doubt)
+    }
   }
 
   // Until a fit has settled, almost anything would rival it. Widening mustn't call off the search,
@@ -133,8 +151,9 @@ pub fn assess(fitted: Fit) -> Assessment {
 }
 
 // What to multiply a peak's errors by, for the noise within half a width of its center.
-fn widening(fitted: Fit, peak: Peak) -> F64 {
-  if is_exact(fitted) { return 1.0 }
+fn noise_ratio(fitted: Fit, index: Size) -> F64 {
+  if is_exact(fitted) or not is_fitted(fitted, index) { return 1.0 }
+  peak = fitted.model.peaks[index]
   var squares = 0.0, count = 0.0
   for point in fitted.points.value {
     if (point.x - peak.center.number).abs() <= peak.width.number / 2.0 {
@@ -189,10 +208,16 @@ fn share(error: F64, whole: F64) -> F64 {
   if error == 0.0 { 0.0 } else { error / whole.abs() }
 }
 
-// This judges the peak by its `plain` errors times `factor`.
-fn doubt_about(fitted: Fit, current: Equations, index: Size, plain: Errors, factor: F64) -> Doubt? {
+// This judges the peak by its `plain` errors times `factors`.
+fn doubt_about(
+  fitted: Fit,
+  current: Equations,
+  index: Size,
+  plain: Errors,
+  factors: Widening,
+) -> Doubt? {
   peak = fitted.model.peaks[index]
-  together = factor * looseness(peak, plain)
+  together = looseness(peak, plain.times(factors))
   if together <= confused_share { return none }
 
   // Other peaks are to blame if knowing them would halve the error.
@@ -201,7 +226,7 @@ fn doubt_about(fitted: Fit, current: Equations, index: Size, plain: Errors, fact
     current,
     at => equations.moves_baseline(at) or equations.moves_peak(at, peak, index),
   )
-  if together > 2.0 * factor * looseness(peak, alone.errors(fitted, index)) {
+  if together > 2.0 * looseness(peak, alone.errors(fitted, index).times(factors)) {
     if most_alike(fitted, index, peak.place(), at => at.place()) is some(other) {
       return inseparable(peak, other)
     }
