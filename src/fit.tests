@@ -1,6 +1,6 @@
 import ./helpers {
   finish, lumpy_band, measure, measure_by, mixed, on_flat_baseline, on_level, rough_band, sample,
-  wobble,
+  sharing, wobble,
 }
 import ./model { Baseline, Peak, Shape, Value }
 
@@ -121,6 +121,28 @@ test "a mix that starts at a limit can leave it" {
   start = on_flat_baseline([mixed(1, 44.0, 6.0, 5.0, each(0.0, 1.0))])
   var running = Fit.new(measured, measured.extent, start)
   expect finish(edit running) == :settled and running.model.peaks[0].mix.number.is_near(0.3, 1e-9)
+}
+
+test "a fit finds the shared width and mix, and they're equal after every step" {
+  truth = on_flat_baseline([mixed(1, 40.0, 10.0, 8.0, 0.3), mixed(2, 52.0, 10.0, 5.0, 0.3)])
+  start = on_flat_baseline([mixed(1, 38.0, 7.0, 5.0, 0.5), mixed(2, 55.0, 7.0, 5.0, 0.5)])
+  measured = measure(truth, 0.0)
+  var running = Fit.new(measured, measured.extent, sharing(start, true, true))
+  while running.step() is none {
+    (first, second) = (running.model.peaks[0], running.model.peaks[1])
+    expect first.width == second.width and first.mix == second.mix
+  }
+
+  peak = running.model.peaks[1]
+  expect running.step() == :settled and peak.width.is_shared and peak.mix.is_shared
+  expect peak.width.number.is_near(10.0, 1e-9) and peak.mix.number.is_near(0.3, 1e-9)
+}
+
+test "a peak outside the range is left as it is, whatever it shares" {
+  peaks = [mixed(1, 44.0, 6.0, 5.0, 1e-13), mixed(2, 90.0, 6.0, 3.0, 1e-13)]
+  start = sharing(on_flat_baseline(peaks), each(false, true), each(false, true))
+  var running = Fit.new(measure(one_peak, 0.1), Range { low: 0.0, high: 70.0 }, start)
+  expect finish(edit running) == :settled and running.model.peaks[1] == start.peaks[1]
 }
 
 test "a fit needs something to change, and more points than that" {

@@ -48,6 +48,17 @@ test "one sentence names all the widened peaks, and one all the neighbors, in or
   ]
 }
 
+test "however a fit ends, it says which shared values were held" {
+  var found = report_of(each(none, Ending.settled, Ending.stuck, Ending.creeping), [])
+  for edit peak in found.model.peaks { peak.shape = :mixed }
+  (found.model, found.range) =
+    (sharing(found.model, true, true), Range { low: 1400.0, high: 1450.0 })
+  expect found.message().ends_with(
+    " The shared width was held by a peak outside the range. The shared mix was held by a peak outside the range."
+  )
+  expect not found.is_clean()
+}
+
 test "only a fit that settled without doubts is called settled" (
   ending: Ending?,
   doubts: List<Doubt>,

@@ -1,7 +1,7 @@
 import random
 import ./helpers {
   finish, lumpy_band, measure, measure_by, measure_shoulder, on_flat_baseline, on_level, rough_band,
-  sample, shoulder_from, with_area_locked,
+  mixed, sample, shoulder_from, with_area_locked,
 }
 import ./model { Shape }
 import ./report { Report }
@@ -156,6 +156,30 @@ test "clear peaks that are given each other's shapes get no errors or doubts, bu
   for edit peak in moved.peaks { peak.center.number = place_in(found.message(), peak.number) }
   again = report_on(measured, moved)
   expect again.verdict() == :settled and again.model.misfit(measured.points) < 1.2 * noise
+}
+
+test "a rival keeps the sharing, the mix's limits, and a width that's held from outside" {
+  truth = on_level(1.0, [
+    mixed(1, 480.0, 40.0, 6.0, -0.05),
+    Peak.new(2, :lorentzian, 525.0, 40.0, 4.0),
+    Peak.new(3, :gaussian, 900.0, 40.0, 4.0),
+  ])
+
+  var rng = random.new(1), start = copy truth
+  measured = measure_by(truth, 700, (_, y) => y + 0.01 * rng.normal(), first: 300.0)
+  start.peaks[0] = Peak.new(1, :lorentzian, 480.0, 40.0, 6.0)
+  start.peaks[1].shape = :mixed
+  sharers = each([true, true, true], [true, false, true], [false, true, true], [true, false, false])
+  for index, is_shared in sharers { start.peaks[index].width.is_shared = is_shared }
+
+  range = Range { low: 300.0, high: each(700.0, 999.0) }
+  var running = Fit.new(measured, range, start)
+  expect finish(edit running) == :settled
+  peaks = (uncertainty.assess(running).better else panic("none was found")).model.peaks
+  expect peaks.map(peak => peak.width.is_shared) == sharers and peaks[1].mix.number == 0.0
+  widths = peaks.map(peak => peak.width).filter(width => width.is_shared)
+  expect widths.all(width => width == widths[0])
+  expect (peaks[2] == start.peaks[2]) == (range.high < 900.0)
 }
 
 test "far better starts at 9 variances lower, unless the residuals are only rounding" {
