@@ -152,6 +152,12 @@ fn App.set_selected(edit self, number: F64) {
     next.peaks[index].start_afresh(@work.draft.range)
   }
 
+  if @selected is :peak(index, :width) and next.peaks[index].width.is_shared {
+    for edit peak in next.peaks {
+      if peak.width.is_shared { peak.start_afresh(@work.draft.range) }
+    }
+  }
+
   @work.set_model(next)
 }
 
@@ -180,6 +186,22 @@ pub fn App.toggle_lock(edit self) {
   // The lock may have held the pivot far from the range, where a fit of the baseline would crawl.
   if @selected is :baseline(:level | :slope) {
     next.baseline = edits.repivoted(next.baseline, @work.draft.range.middle())
+  }
+
+  @work.set_model(next)
+}
+
+pub fn App.toggle_sharing(edit self) {
+  var next = edits.with_sharing_toggled(@work.draft.model, @selected) catch refusal {
+    @notice = refusal.message
+    return
+  }
+
+  // A width that joins others is as good as typed.
+  if @selected is :peak(index, :width)
+      and next.peaks[index].width.is_shared
+      and @work.draft.model.peaks.any(peak => peak.width.is_shared) {
+    next.peaks[index].start_afresh(@work.draft.range)
   }
 
   @work.set_model(next)

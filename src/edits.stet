@@ -24,6 +24,8 @@ pub table Refusal | message: Str {
   too_large       | "A value can't be beyond 1e100."
   not_a_mix       | "A mix has to be from 0 to 1."
   mix_locked      | "The shape can't change while the mix is locked."
+  mix_shared      | "The shape can't change while the mix is shared."
+  not_sharable    | "Only a width or a mix can be shared."
 }
 
 pub fn value_of(current: Model, target: Target) -> Value {
@@ -55,7 +57,7 @@ pub fn with_number(current: Model, target: Target, number: F64) -> Model {
   if target is :peak(_, :mix) and not (0.0 <= number <= 1.0) { fail Refusal.not_a_mix }
   if not (number.abs() <= largest_number) { fail Refusal.too_large }
   if target is :peak(_, :width) and number <= 0.0 { fail Refusal.not_positive }
-  with_value(current, target, Value { number }, :other_locked)
+  with_value(current, target, Value { ..value_of(current, target), number }, :other_locked)
 }
 
 pub fn with_lock_toggled(current: Model, target: Target) -> Model {
@@ -79,6 +81,23 @@ pub fn with_lock_toggled(current: Model, target: Target) -> Model {
   with_value(current, target, Value { ..value, is_locked: not value.is_locked }, :both_locked)
 }
 
+// A value that joins others takes their number, and any lock.
+pub fn with_sharing_toggled(current: Model, target: Target) -> Model {
+  :peak(_, quantity) = target else fail Refusal.not_sharable
+  if quantity is not :width | :mix { fail Refusal.not_sharable }
+  value = value_of(current, target)
+  if value.is_locked { fail Refusal.locked }
+
+  next = if not value.is_shared
+      and current.peaks.first_where(peak => quantity_of(peak, quantity).is_shared) is some(sharer) {
+    quantity_of(sharer, quantity)
+  } else {
+    Value { ..value, is_shared: not value.is_shared }
+  }
+
+  with_value(current, target, next, :not_sharable)
+}
+
 // Fails with `conflict` if the target is a height whose area is locked, or the other way round.
 fn with_value(current: Model, target: Target, value: Value, conflict: Refusal) -> Model {
   var next = current
@@ -87,8 +106,8 @@ fn with_value(current: Model, target: Target, value: Value, conflict: Refusal) -
     :baseline(:slope) => next.baseline.slope = value
     :baseline(:bend) => next.baseline.bend = value
     :peak(index, :center) => next.peaks[index].center = value
-    :peak(index, :width) => next.peaks[index].width = value
-    :peak(index, :mix) => next.peaks[index].mix = value
+    :peak(index, :width) => next = current.with_width(index, value)
+    :peak(index, :mix) => next = current.with_mix(index, value)
     :peak(index, quantity) => {
       peak = current.peaks[index]
       if peak.size.is_locked and not quantity_of(peak, quantity).is_locked { fail conflict }
@@ -120,9 +139,10 @@ fn resized(peak: Peak) -> Peak {
 
 pub fn with_other_shape(current: Model, index: Size) -> Model {
   claim if succeeds { locks.all_kept(current, result) }
-  claim fails == current.peaks[index].mix.is_locked
+  claim fails == (current.peaks[index].mix.is_locked or current.peaks[index].mix.is_shared)
 
   if current.peaks[index].mix.is_locked { fail Refusal.mix_locked }
+  if current.peaks[index].mix.is_shared { fail Refusal.mix_shared }
   var next = current
   next.peaks[index].mix = model.even_mix
   next.peaks[index].shape = match current.peaks[index].shape {

@@ -46,7 +46,7 @@ fn add_peaks(edit out: Text, draft: Draft) {
     header.extend([quantity.name, "{quantity.name}_error"])
   }
 
-  add_row(edit out, header + ["locked", "in_range", "mix", "mix_error"])
+  add_row(edit out, header + ["locked", "in_range", "mix", "mix_error", "shared"])
 
   for index, peak in draft.model.peaks {
     var cells: List<Text> = ["{peak.number}", peak.shape.name]
@@ -57,6 +57,7 @@ fn add_peaks(edit out: Text, draft: Draft) {
     cells.push(names_where(draft.model, index, value => value.is_locked))
     cells.push("{equations.takes_part(peak, draft.range)}")
     cells.extend(if peak.shape is :mixed { value_and_error(draft, index, :mix) } else { ["", ""] })
+    cells.push(names_where(draft.model, index, value => value.is_shared))
     add_row(edit out, cells)
   }
 }

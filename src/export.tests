@@ -17,8 +17,8 @@ test "values that weren't fitted are saved as such, with the curve over the rang
     "status,from,to,points,rms_residual,message",
     "not_fitted,1,2,2,{rough.misfit(desk.spectrum.points[1..3])},Not fitted.",
     "",
-    "peak,shape,center,center_error,width,width_error,height,height_error,area,area_error,locked,in_range,mix,mix_error",
-    "3,lorentzian,2,,2,,4,,12.566370614359172,,width,true,,",
+    "peak,shape,center,center_error,width,width_error,height,height_error,area,area_error,locked,in_range,mix,mix_error,shared",
+    "3,lorentzian,2,,2,,4,,12.566370614359172,,width,true,,,",
     "",
     "baseline_at,level,slope,bend,locked",
     "2,1.5,0.5,0,bend",

@@ -15,6 +15,7 @@ pub const help: [(Str, Str)] = [
   ("v", "select its next value (Shift: back)"),
   ("↑ ↓  Enter", "nudge the selected value, or type it"),
   ("k", "lock or unlock the selected value"),
+  ("j", "share the selected width or mix, or stop sharing it"),
   ("t x", "switch the selected peak's shape, or delete it"),
   ("f  Esc", "fit over the range, or stop the fit"),
   ("u", "undo a change or a whole fit"),
@@ -75,6 +76,7 @@ fn adjust(edit state: App) {
   if ui.is_pressed(:down) { state.nudge(-1.0) }
   if ui.is_pressed(:enter) { state.typed = "" }
   if is_typed('k') { state.toggle_lock() }
+  if is_typed('j') { state.toggle_sharing() }
   if is_typed('t') { state.switch_shape() }
   if is_typed('x') { state.delete_peak() }
   if is_typed('b') { state.baseline_to_cursor() }

@@ -90,16 +90,21 @@ fn column_widths(draft: Draft, has_errors: Bool) -> List<Int> {
 fn cell(draft: Draft, index: Size, quantity: Quantity, has_errors: Bool) -> Text {
   if not edits.quantities(draft.model.peaks[index]).has(quantity) { return "" }
   value = edits.value_of(draft.model, :peak(index, quantity))
+  var text = figures(draft, index, quantity, has_errors)
+  if value.is_locked { text.add(" locked") }
+  if value.is_shared { text.add(" shared") }
+  text
+}
+
+fn figures(draft: Draft, index: Size, quantity: Quantity, has_errors: Bool) -> Text {
+  value = edits.value_of(draft.model, :peak(index, quantity))
   scale = match quantity {
     :center => draft.model.peaks[index].width.number
     :mix => 1.0
     else => value.number.abs()
   }
 
-  if value.is_locked {
-    return "{numbers.in_full(value.number, scale / 1000.0)} locked"
-  }
-
+  if value.is_locked { return numbers.in_full(value.number, scale / 1000.0) }
   if has_errors and draft.report?.errors(index) is some(errors) {
     error = errors.of(quantity)
     if error > 0.0 {

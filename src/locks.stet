@@ -33,7 +33,7 @@ pub spec fn all_kept(before: Model, after: Model) -> Bool {
     and every index in 0..before.peaks.size { peak_kept(before.peaks[index], after.peaks[index]) }
 }
 
-// The model with just this value's lock taken off, if it has one.
+// The model with just this value's lock taken off, if it has one, for every peak that shares it.
 pub spec fn released(before: Model, target: Target) -> Model {
   var after = before
   match target {
@@ -41,8 +41,10 @@ pub spec fn released(before: Model, target: Target) -> Model {
     :baseline(:slope) => after.baseline.slope.is_locked = false
     :baseline(:bend) => after.baseline.bend.is_locked = false
     :peak(index, :center) => after.peaks[index].center.is_locked = false
-    :peak(index, :width) => after.peaks[index].width.is_locked = false
-    :peak(index, :mix) => after.peaks[index].mix.is_locked = false
+    :peak(index, :width) =>
+      after = before.with_width(index, Value { ..before.peaks[index].width, is_locked: false })
+    :peak(index, :mix) =>
+      after = before.with_mix(index, Value { ..before.peaks[index].mix, is_locked: false })
     :peak(index, :height) if before.peaks[index].measure is :height =>
       after.peaks[index].size.is_locked = false
     :peak(index, :area) if before.peaks[index].measure is :area =>

@@ -109,7 +109,8 @@ fn compare_peak(line: Str, saved: Row) {
   for at, name in names {
     (value, error) = (cell(saved, name), cell(saved, "{name}_error"))
     expect shown[at + 1].has("locked") == cell(saved, "locked").words().has(name)
-    match shown[at + 1] {
+    expect shown[at + 1].has("shared") == cell(saved, "shared").words().has(name)
+    match shown[at + 1].filter(word => word != "shared") {
       [rough, "locked"] => expect agrees_in_digits(rough, value, 7) and ["", "0"].has(error)
       [rough, margin] => {
         expect agrees(margin.trim_prefix("±"), error, number(error) / 3.0)
@@ -240,7 +241,20 @@ test "whatever came before and after a save, q asks unless the file has all that
   // The other tests here try the same code on damaged input.
   run_as_written()
   set_time_limit(120s)
-  choices: List<Text> = ["", "f", "f{desks.escape}", "k", "kk", "kf", "kkf", "u", "t", "]", "+"]
+  choices: List<Text> = [
+    "",
+    "f",
+    "f{desks.escape}",
+    "k",
+    "kk",
+    "kf",
+    "kkf",
+    "u",
+    "t",
+    "]",
+    "+",
+    "vj",
+  ]
   var desk = two_peaks()
   _ = desk.press("f")
   _ = desk.wait_for_fit()
@@ -675,4 +689,82 @@ test "a mix that settles at a limit still counts as free, until it's locked" {
 
   expect desk.fit_and_save("Vk") == "settled" and cell(saved_peaks()[0], "locked") == "mix"
   if limit == "0" { expect figures("area", 1) == ["3192.7 ±4.6"] }
+}
+
+fn three_alike() -> Desk {
+  var desk = wobbly_band([
+    mixed(1, 1470.0, 30.0, 60.0, 0.4),
+    mixed(2, 1500.0, 30.0, 100.0, 0.4),
+    mixed(3, 1530.0, 30.0, 40.0, 0.4),
+  ])
+  _ = desk.press(
+    typed_in("m", 1465, 25, 50.0) + typed_in("m", 1500, 25, 90.0) + typed_in("m", 1535, 25, 50.0)
+  )
+  desk
+}
+
+test "three lines that are alike are pinned down by sharing their mixes, and then their widths" {
+  var desk = three_alike()
+  expect desk.fit_and_save("vvj{back_tab}j{back_tab}j") == "settled"
+  expect figures("mix", 3).all(text => text == "0.399 ±0.010")
+  expect figures("area", 0) == ["2281 ±29", "3799 ±67", "1521 ±31"]
+
+  expect desk.fit_and_save("vvj\tj\tj") == "settled"
+  expect figures("width", 2)[0] == "30.00 ±0.07" and figures("mix", 3)[0] == "0.400 ±0.008"
+  expect figures("area", 0) == ["2280 ±7", "3800 ±12", "1520 ±6"]
+  rows = saved_peaks()
+  for row in rows {
+    expect cell(row, "shared") == "width mix"
+    expect ["width", "width_error", "mix", "mix_error"].all(
+      name => cell(row, name) == cell(rows[0], name)
+    )
+  }
+}
+
+test "a peak outside the range holds a shared width, without locking it" {
+  var desk = wobbly_band([
+    Peak.new(1, :gaussian, 1350.0, 20.0, 50.0),
+    Peak.new(2, :gaussian, 1600.0, 20.0, 100.0),
+  ])
+  _ = desk.press("g\r1350\rv\r20.2\rjv\r40\rg\r1600\rv\r20.2\rjv\r90\r")
+  outside = desk.state.work.draft.model.peaks[0]
+  expect desk.fit_and_save("[") == "settled"
+  expect remarks() == "The shared width was held by a peak outside the range."
+  expect saved_peaks().all(row => cell(row, "width") == "20.2" and cell(row, "locked") == "")
+  expect desk.state.work.draft.model.peaks[0] == outside and figures("area", 1)[1] == "2141.3 ±3.2"
+
+  expect desk.fit_and_save("r") == "settled" and remarks() == ""
+  expect figures("width", 3) == ["20.000 ±0.034", "20.000 ±0.034"]
+  expect figures("area", 1) == ["1064.3 ±3.3", "2128.9 ±3.6"]
+}
+
+test "a shared width counts once toward the points to spare" {
+  truth = on_level(10.0, [
+    Peak.new(1, :gaussian, 3.0, 2.0, 100.0),
+    Peak.new(2, :gaussian, 8.0, 2.0, 60.0),
+  ])
+  var desk = Desk.new(measure_by(truth, 12, (x, y) => y + 0.1 * wobble(x)), large_screen)
+  expect desk.fit_and_save(typed_in("g", 3, 2, 90.0) + typed_in("g", 8, 2, 50.0)) == "settled"
+  expect remarks() == "Only 4 points to spare, too few to give errors."
+  expect desk.fit_and_save("Vj{back_tab}j") == "settled"
+    and desk.state.work.draft.report?.is_clean() == true
+
+  // The best width is all but halfway between two figures, and the ticket allows either.
+  expect number(cell(saved_peaks()[0], "width")).is_near(2.0006, 0.0001)
+  expect figures("width", 4)[0].ends_with(" ±0.0013")
+  expect figures("area", 2) == ["212.64 ±0.18", "128.09 ±0.15"]
+}
+
+test "two counted lines with a shared width get the larger of its widened errors" {
+  truth = on_level(10.0, [
+    Peak.new(1, :gaussian, 300.0, 11.0, 5000.0),
+    Peak.new(2, :gaussian, 700.0, 11.0, 1000.0),
+  ])
+  var desk =
+    Desk.new(measure_by(truth, 1000, (x, mean) => mean + wobble(x) * mean.sqrt()), large_screen)
+  expect desk.fit_and_save("{typed_in("g", 300, 10, 4000.0)}Vj{typed_in("g", 700, 10, 900.0)}Vj")
+    == "settled"
+  expect remarks() == "The residuals are larger under peaks 1 and 2, so their errors are widened."
+  expect figures("width", 3) == ["11.000 ±0.068", "11.000 ±0.068"]
+  expect figures("area", 0) == ["58546 ±323", "11709 ±120"]
 }

@@ -174,6 +174,55 @@ test "a mix is never selected on a peak that has none" {
   expect desk.state.selected is :peak(_, :area)
 }
 
+// Types the keys, and returns what the table has for each width.
+fn Desk.widths(edit self, typed: Str) -> Text {
+  lines = @press(typed).lines()
+  top = lines.find_where(line => line.starts_with("peak ")) else panic("there's no table")
+  lines[top + 1..].first_items(@state.work.draft.model.peaks.size)
+    .map(line => copy line.split_text("  ").filter(part => not part.is_blank())[2].trim())
+    .join(", ")
+}
+
+test "shared widths are typed, nudged, locked and undone as one, whatever the shapes" {
+  var desk = Desk.new(sample())
+  _ = desk.press(
+    typed_in("g", 1400, 20, 7.0) + typed_in("l", 1500, 30, 8.0) + typed_in("m", 1600, 40, 9.0)
+  )
+  expect desk.widths("\t\tvj\tj") == "20.00 shared, 20.00 shared, 40.00"
+  expect desk.state.work.draft.model.peaks.map(peak => peak.height()) == [7.0, 8.0, 9.0]
+  expect desk.widths("\r25\r") == "25.00 shared, 25.00 shared, 40.00"
+  expect desk.widths("u") == "20.00 shared, 20.00 shared, 40.00"
+  expect desk.widths(up) == "22.00 shared, 22.00 shared, 40.00"
+
+  expect desk.widths("u{back_tab}k") == "20 locked shared, 20 locked shared, 40.00"
+  expect desk.refuses("j", "That value is locked.") and desk.refuses("\tj", "That value is locked.")
+  expect desk.widths("\tj") == "20 locked shared, 20 locked shared, 20 locked shared"
+  expect desk.widths("k") == "20.00 shared, 20.00 shared, 20.00 shared"
+  expect desk.widths("\t\tvj") == "20.00, 20.00 shared, 20.00 shared"
+  expect desk.widths("\r22\r") == "22.00, 20.00 shared, 20.00 shared"
+  expect desk.widths("\tx") == "22.00, 20.00 shared"
+  for typed in ["Vj", "vvj", "vj", "\tj"] { expect desk.refuses(typed, "Only a width or a mix") }
+}
+
+test "a peak that joins a shared width and mix keeps its locked area, and then its shape" {
+  var desk = Desk.new(sample())
+  before =
+    desk.peak_after("{typed_in("m", 1400, 20, 7.0)}vk{typed_in("m", 1500, 40, 8.0)}Vjvvv\r0.2\rj")
+  after = desk.peak_after("{back_tab}jvvj")
+  expect after.width.number == 40.0 and after.mix.number == 0.2 and after.area() == before.area()
+  expect desk.refuses("t", "while the mix is shared")
+}
+
+test "a fitted peak is judged by its new place once it takes a shared width, by j or by typing" {
+  var desk = Desk.new(sample())
+  (before, after) = each(("vj", "{back_tab}j"), ("vj{back_tab}j", "\t\r9\r"))
+  _ = desk.press("{rough_in_band}{before}f")
+  _ = desk.wait_for_fit()
+  _ = desk.press(after)
+  peaks = desk.state.work.draft.model.peaks
+  expect peaks[1].origin() == peaks[1].place() and peaks[0].origin() != peaks[0].place()
+}
+
 test "the table scrolls to the selected peak" {
   var desk = Desk.new(sample())
   screen = desk.press("g{right}".repeat(12))
