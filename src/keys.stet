@@ -14,8 +14,8 @@ pub const help: [(Str, Str)] = [
   ("Tab", "select the next peak or the baseline (Shift: back)"),
   ("v", "select its next value (Shift: back)"),
   ("↑ ↓  Enter", "nudge the selected value, or type it"),
-  ("k", "lock or unlock the selected value"),
-  ("j", "share the selected width or mix, or stop sharing it"),
+  ("k", "lock (L) or unlock the selected value"),
+  ("j", "share (S) or unshare the selected width or mix"),
   ("t x", "switch the selected peak's shape, or delete it"),
   ("f  Esc", "fit over the range, or stop the fit"),
   ("u", "undo a change or a whole fit"),

@@ -4,6 +4,7 @@ import extra/term_ui as ui
 import extra/tui { Run, Style }
 import ./edits { Quantity, Target, Term }
 import ./equations
+import ./model { Peak }
 import ./numbers
 import ./palette { muted }
 import ./work { Draft }
@@ -11,24 +12,51 @@ import ./work { Draft }
 const name_columns = 13
 const gap = 2
 
+// How much a cell has besides its value: its error and its marks, its marks, or their initials.
+type Detail = errors | marks | initials
+
 // Shows at most `room` peaks, including the selected one.
 pub fn show(draft: Draft, selected: Target, columns: Size, room: Size) {
   ui.styled_text(baseline_row(draft, selected), wraps: false)
   count = draft.model.peaks.size
   if count == 0 { return }
 
-  // On a narrow screen, the errors give way to the values.
-  has_errors = name_columns + column_widths(draft, true).sum() <= columns
-  widths = column_widths(draft, has_errors)
-  var header = (if count > room { "{count} peaks" } else { "peak" }).pad_end(name_columns)
+  title: Text = if count > room { "{count} peaks" } else { "peak" }
+  name_width = if is_crowded(draft) {
+    max(
+      title.size,
+      draft.model.peaks.map(peak => name(peak).size).max() else panic("there are peaks"),
+    )
+  } else {
+    name_columns
+  }
+
+  // On a narrow screen, the errors give way to the values, and then so do the marks.
+  detail = if name_width + column_widths(draft, :errors).sum() <= columns {
+    Detail.errors
+  } else if name_width + column_widths(draft, :marks).sum() <= columns or not is_crowded(draft) {
+    Detail.marks
+  } else {
+    Detail.initials
+  }
+
+  widths = column_widths(draft, detail)
+  var header = title.pad_end(name_width)
   for at, quantity in quantities(draft) { header.add("  {quantity.name}".pad_end(widths[at])) }
   ui.label(header.trim_end(), style: muted)
 
   first = if selected is :peak(index, _) { max(index + 1 - room, 0) } else { 0 }
   for index in first..min(first + room, count) {
-    ui.styled_text(peak_row(draft, index, selected, widths, has_errors), wraps: false)
+    ui.styled_text(peak_row(draft, index, selected, name_width, widths, detail), wraps: false)
   }
 }
+
+// A mix or a shared value takes more room, so the columns are then no wider than they have to be.
+fn is_crowded(draft: Draft) -> Bool {
+  draft.model.peaks.any(peak => peak.shape is :mixed or peak.width.is_shared)
+}
+
+fn name(peak: Peak) -> Text { "{peak.number} {peak.shape.title}" }
 
 // Those that any peak has. Each gets a column.
 fn quantities(draft: Draft) -> List<Quantity> {
@@ -57,16 +85,15 @@ fn peak_row(
   draft: Draft,
   index: Size,
   selected: Target,
+  name_width: Int,
   widths: [Int],
-  has_errors: Bool,
+  detail: Detail,
 ) -> List<Run> {
   peak = draft.model.peaks[index]
   style = Style { ..palette.of_peak(peak.number), dim: not equations.takes_part(peak, draft.range) }
-  var runs: List<Run> = [
-    Run { text: "{peak.number} {peak.shape.title}".pad_end(name_columns), style },
-  ]
+  var runs: List<Run> = [Run { text: name(peak).pad_end(name_width), style }]
   for at, quantity in quantities(draft) {
-    text = cell(draft, index, quantity, has_errors)
+    text = cell(draft, index, quantity, detail)
     runs.push(Run { text: " ".repeat(gap) })
     runs.push(Run { text, style: Style { ..style, reverse: selected == :peak(index, quantity) } })
     runs.push(Run { text: " ".repeat(widths[at] - gap - text.char_count()) })
@@ -76,27 +103,33 @@ fn peak_row(
 }
 
 // Each includes the gap before its column.
-fn column_widths(draft: Draft, has_errors: Bool) -> List<Int> {
+fn column_widths(draft: Draft, detail: Detail) -> List<Int> {
   quantities(draft).map(quantity => {
-    var widest = 10
+    var widest = if is_crowded(draft) { quantity.name.size } else { 10 }
     for index in 0..draft.model.peaks.size {
-      widest = max(widest, cell(draft, index, quantity, has_errors).char_count())
+      widest = max(widest, cell(draft, index, quantity, detail).char_count())
     }
 
     gap + widest
   })
 }
 
-fn cell(draft: Draft, index: Size, quantity: Quantity, has_errors: Bool) -> Text {
+fn cell(draft: Draft, index: Size, quantity: Quantity, detail: Detail) -> Text {
   if not edits.quantities(draft.model.peaks[index]).has(quantity) { return "" }
   value = edits.value_of(draft.model, :peak(index, quantity))
-  var text = figures(draft, index, quantity, has_errors)
-  if value.is_locked { text.add(" locked") }
-  if value.is_shared { text.add(" shared") }
+  var text = figures(draft, index, quantity, detail)
+  if value.is_locked {
+    text.add(if detail is :initials { " L" } else { " locked" })
+  }
+
+  if value.is_shared {
+    text.add(if detail is :initials { " S" } else { " shared" })
+  }
+
   text
 }
 
-fn figures(draft: Draft, index: Size, quantity: Quantity, has_errors: Bool) -> Text {
+fn figures(draft: Draft, index: Size, quantity: Quantity, detail: Detail) -> Text {
   value = edits.value_of(draft.model, :peak(index, quantity))
   scale = match quantity {
     :center => draft.model.peaks[index].width.number
@@ -105,7 +138,7 @@ fn figures(draft: Draft, index: Size, quantity: Quantity, has_errors: Bool) -> T
   }
 
   if value.is_locked { return numbers.in_full(value.number, scale / 1000.0) }
-  if has_errors and draft.report?.errors(index) is some(errors) {
+  if detail is :errors and draft.report?.errors(index) is some(errors) {
     error = errors.of(quantity)
     if error > 0.0 {
       return "{numbers.rounded(value.number, error / 3.0)} ±{numbers.rounded(error, error / 3.0)}"

@@ -7,6 +7,7 @@ import ./helpers {
   arch, counted_line, measure_by, wobble, measure, measure_shoulder, mixed, on_flat_baseline,
   on_level, sample, shoulder_from,
 }
+import ./keys as key_list
 import ./model { Peak, Shape }
 import ./work { Work }
 import ./spectrum { Range }
@@ -767,4 +768,25 @@ test "two counted lines with a shared width get the larger of its widened errors
   expect remarks() == "The residuals are larger under peaks 1 and 2, so their errors are widened."
   expect figures("width", 3) == ["11.000 ±0.068", "11.000 ±0.068"]
   expect figures("area", 0) == ["58546 ±323", "11709 ±120"]
+}
+
+test "on 80 by 24, three Mixed peaks show all their values and marks, however many are locked" {
+  var desk = three_alike()
+  expect desk.fit_and_save("vvj{back_tab}j{back_tab}jvvj\tj\tj") == "settled"
+  _ = desk.press(each("", "k", "kvkvvkvk", "kvvkvkvk{back_tab}kvvk"))
+  _ = desk.save_and_compare()
+
+  desk.session.resize((80, 24))
+  screen = desk.press("0")
+  for row in saved_peaks() {
+    line = screen.lines().first_where(line => line.starts_with("{cell(row, "peak")} Mixed"))
+      else panic("a peak is missing")
+    var bare = copy row
+    for name in ["center", "width", "height", "area", "mix"] { bare["{name}_error"] = "" }
+    compare_peak(line.replace(" L", " locked").replace(" S", " shared"), bare)
+  }
+
+  help = desk.press("?")
+  expect key_list.help.all(((key, meaning)) => help.contains("{key.pad_end(12)}{meaning}"))
+  expect help.contains(" g l m ") and help.contains(" j ")
 }
