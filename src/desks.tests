@@ -61,6 +61,7 @@ pub const any_keys = [
   "f",
   "f",
   "k",
+  "j",
   "v",
   "V",
   "\t",

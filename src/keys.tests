@@ -1,8 +1,8 @@
 // Rules that have to hold whatever keys are pressed.
 import ./desks { Desk, any_keys, awkward_spectra, escape }
-import ./edits { Target }
+import ./edits { Quantity, Target }
 import ./export
-import ./model { Model }
+import ./model { Model, Peak }
 import ./spectrum
 
 // A locked value as the user knows it. The baseline counts as peak 0.
@@ -34,24 +34,56 @@ fn locks_in(current: Model) -> List<Lock> {
   found
 }
 
+fn sharers(current: Model, quantity: Quantity) -> List<Peak> {
+  current.peaks.filter(
+    peak => (quantity is :width and peak.width.is_shared)
+      or (quantity is :mix and peak.mix.is_shared)
+  )
+}
+
+fn check_sharing_and_mixes(current: Model) {
+  (widths, mixes) = (sharers(current, :width), sharers(current, :mix))
+  expect widths.all(peak => peak.width == widths[0].width)
+  expect mixes.all(peak => peak.mix == mixes[0].mix and peak.shape is :mixed)
+  expect current.peaks.all(peak => 0.0 <= peak.mix.number <= 1.0)
+}
+
 fn Lock.is_on(self, target: Target, current: Model) -> Bool {
   match target {
     :baseline(term) => @peak == 0 and @name == term.name
+    :peak(_, quantity) if edits.value_of(current, target).is_shared =>
+      @name == quantity.name and sharers(current, quantity).any(peak => peak.number == @peak)
     :peak(index, quantity) => @peak == current.peaks[index].number and @name == quantity.name
   }
 }
 
-// Presses a key, lets a fit take a step, and checks what became of each lock.
+// Presses a key, lets a fit take a step, and checks what became of each lock, shared value and mix.
 fn Desk.press_and_check_locks(edit self, typed: Str) {
   (was, selected) = (copy @state.work.draft.model, @state.selected)
   screen = @press(typed)
+  check_sharing_and_mixes(@state.work.draft.model)
   _ = @tick()
+  check_sharing_and_mixes(@state.work.draft.model)
+
+  group = if selected is :peak(_, quantity) { sharers(was, quantity) } else { [] }
   (before, after) = (locks_in(was), locks_in(@state.work.draft.model))
   match typed {
     "k" => {
       expect after.filter(lock => not lock.is_on(selected, was))
         == before.filter(lock => not lock.is_on(selected, was))
-      expect (after.size - before.size).abs() == if screen.contains("Only one of") { 0 } else { 1 }
+      count = if edits.value_of(was, selected).is_shared { group.size } else { 1 }
+      expect (after.size - before.size).abs()
+        == if screen.contains("Only one of") { 0 } else { count }
+    }
+    // A value that joins a locked one takes its lock.
+    "j"
+        if selected is :peak(_, quantity)
+          and not edits.value_of(was, selected).is_locked
+          and before.any(
+            lock => lock.name == quantity.name and lock.peak == group.first()?.number
+          ) => {
+      expect after.filter(lock => not lock.is_on(selected, was)) == before
+      expect after.size == before.size + 1
     }
     "x" => {
       gone = if selected is :peak(index, _) { was.peaks[index].number } else { -1 }
@@ -90,9 +122,32 @@ fn locked_desk() -> Desk {
   desk
 }
 
+// Two of its three Mixed peaks share a width and a mix, and `last_keys` begin on that mix.
+fn shared_desk(last_keys: Str) -> Desk {
+  var desk = Desk.new(spectrum.parse(awkward_spectra[0]), (40, 18))
+  _ = desk.press("k,mk.mvjVVj.mvjVVj{last_keys}")
+  for quantity in [Quantity.width, :mix] {
+    expect sharers(desk.state.work.draft.model, quantity).map(peak => peak.number) == [2, 3]
+  }
+
+  desk
+}
+
+type Start = locked | shared | shared_mix_locked | shared_width_locked
+
+fn Start.desk(self) -> Desk {
+  match self {
+    :locked => locked_desk()
+    :shared => shared_desk("")
+    :shared_mix_locked => shared_desk("k")
+    :shared_width_locked => shared_desk("vvk")
+  }
+}
+
 test "each key, with each value selected, leaves the other locks alone" {
-  var desk = locked_desk()
-  _ = desk.press("\t".repeat(each(0..4)) + "v".repeat(each(0..4)))
+  set_time_limit(120s)
+  var desk = each(Start.all).desk()
+  _ = desk.press("\t".repeat(each(0..4)) + "v".repeat(each(0..5)))
   start = copy desk.state
   for typed in any_keys {
     desk.state = start
@@ -103,6 +158,17 @@ test "each key, with each value selected, leaves the other locks alone" {
 
 test "no keys break a lock when there are many" (choices: List<u8>) {
   var desk = locked_desk()
+  for choice in choices.first_items(25) {
+    desk.press_and_check_locks(any_keys[choice % any_keys.size])
+  }
+}
+
+test "no keys break a lock, part shared values or take a mix past a limit" (
+  start: Start,
+  choices: List<u8>,
+) {
+  set_time_limit(120s)
+  var desk = start.desk()
   for choice in choices.first_items(25) {
     desk.press_and_check_locks(any_keys[choice % any_keys.size])
   }
@@ -126,8 +192,12 @@ const looking_keys = ["z", "0", "++++", "-", "<", ">", ",", ".....", "v", "V", "
 // The saved file has every digit of the values, the range and the verdict.
 fn Desk.results(self) -> Text { export.to_csv(@state.work.spectrum.value, @state.work.draft) }
 
-test "looking around changes no result, and undo retraces every other key" (choices: List<u8>) {
-  var desk = locked_desk(), earlier = List<Text>()
+test "looking around changes no result, and undo retraces every other key" (
+  start: Start,
+  choices: List<u8>,
+) {
+  set_time_limit(120s)
+  var desk = start.desk(), earlier = List<Text>()
   for choice in choices.first_items(20) {
     typed = any_keys[choice % any_keys.size]
     if typed == "u" { continue }
@@ -148,5 +218,5 @@ test "looking around changes no result, and undo retraces every other key" (choi
     expect desk.results() == expected
   }
 
-  expect desk.results() == locked_desk().results()
+  expect desk.results() == start.desk().results()
 }
