@@ -143,16 +143,18 @@ fn changed_peak(peak: Peak, index: Size, change: [F64], units: Units) -> Peak {
 }
 
 // Fills `slopes` with how fast the curve at x rises with each number of a change, in units of y.
-fn find_slopes(current: Model, x: F64, units: Units, edit slopes: [F64]) {
+// Returns the curve itself at x, so that the peaks needn't be worked out twice.
+fn find_slopes(current: Model, x: F64, units: Units, edit slopes: [F64]) -> F64 {
   along = (x - current.baseline.pivot) / units.x
   slopes[0] = 1.0
   slopes[1] = along
   slopes[2] = along * along
-  var by_shared_width = 0.0, by_shared_mix = 0.0
+  var curve = current.baseline.at(x), by_shared_width = 0.0, by_shared_mix = 0.0
   for index, peak in current.peaks {
     offset = (x - peak.center.number) / peak.width.number
     height = peak.height() / units.y
     profile = peak.profile(offset)
+    curve += peak.height() * profile.value
     by_center = -height * profile.by_offset
 
     // A peak that keeps its area gets lower as it gets wider, or more Lorentzian.
@@ -168,6 +170,7 @@ fn find_slopes(current: Model, x: F64, units: Units, edit slopes: [F64]) {
   }
 
   (slopes[shared_width], slopes[shared_mix]) = (by_shared_width, by_shared_mix)
+  curve
 }
 
 // If the curve were linear in its values, the best change would solve matrix * change = pull. Both
@@ -184,8 +187,8 @@ pub fn Equations.new(current: Model, points: [Point], free: [Size], units: Units
   var slopes = no_change(current), free_slopes = List.filled(free.size, 0.0)
   for point in points {
     scale = point.weight.sqrt()
-    residual = scale * current.residual(point) / units.y
-    find_slopes(current, point.x, units, edit slopes)
+    curve = find_slopes(current, point.x, units, edit slopes)
+    residual = scale * (point.y - curve) / units.y
     for row, at in free {
       free_slopes[row] = scale * slopes[at]
       pull[row] += free_slopes[row] * residual

@@ -20,7 +20,8 @@ test "each slope is what a small change does to the curve" {
   start = sharing(start, each(false, true), shares_mixes)
   x = each(-30.0, 2.2, 3.0, 8.0)
   var slopes = no_change(start)
-  find_slopes(start, x, units, edit slopes)
+  curve = find_slopes(start, x, units, edit slopes)
+  expect curve == start.at(x)
   for at, slope in slopes {
     var change = no_change(start)
     change[at] = 1e-7

@@ -166,7 +166,7 @@ pub inline fn Peak.profile(self, offset: F64) -> Profile {
   }
 }
 
-pub fn Peak.at(self, x: F64) -> F64 {
+pub inline fn Peak.at(self, x: F64) -> F64 {
   @height() * @profile((x - @center.number) / @width.number).value
 }
 
