@@ -1,6 +1,7 @@
 // Changes that the user makes to a model by hand.
 import ./locks
 import ./model { Baseline, Model, Peak, Value }
+import ./soundness
 import ./spectrum { largest_number }
 
 pub type Term = level | slope | bend
@@ -51,6 +52,8 @@ fn quantity_of(peak: Peak, quantity: Quantity) -> Value {
 }
 
 pub fn with_number(current: Model, target: Target, number: F64) -> Model {
+  proved require soundness.is_sound(current)
+  claim if succeeds { soundness.is_sound(result) }
   claim if succeeds { locks.all_kept(current, result) }
 
   if value_of(current, target).is_locked { fail Refusal.locked }
@@ -61,6 +64,8 @@ pub fn with_number(current: Model, target: Target, number: F64) -> Model {
 }
 
 pub fn with_lock_toggled(current: Model, target: Target) -> Model {
+  proved require soundness.is_sound(current)
+  claim if succeeds { soundness.is_sound(result) }
   claim if succeeds { locks.all_kept(locks.released(current, target), result) }
   claim if succeeds {
     value_of(result, target).is_locked != value_of(current, target).is_locked
@@ -83,6 +88,15 @@ pub fn with_lock_toggled(current: Model, target: Target) -> Model {
 
 // A value that joins others takes their number, and any lock.
 pub fn with_sharing_toggled(current: Model, target: Target) -> Model {
+  proved require soundness.is_sound(current)
+  claim if succeeds { soundness.is_sound(result) }
+  claim if succeeds { locks.all_kept(current, result) }
+  claim if succeeds {
+    value_of(result, target).is_shared != value_of(current, target).is_shared
+  }
+
+  claim succeeds == (target is :peak(_, :width | :mix) and not value_of(current, target).is_locked)
+
   :peak(_, quantity) = target else fail Refusal.not_sharable
   if quantity is not :width | :mix { fail Refusal.not_sharable }
   value = value_of(current, target)
@@ -138,6 +152,8 @@ fn resized(peak: Peak) -> Peak {
 }
 
 pub fn with_other_shape(current: Model, index: Size) -> Model {
+  proved require soundness.is_sound(current)
+  claim if succeeds { soundness.is_sound(result) }
   claim if succeeds { locks.all_kept(current, result) }
   claim fails == (current.peaks[index].mix.is_locked or current.peaks[index].mix.is_shared)
 

@@ -8,6 +8,7 @@ import ./bounded
 import ./locks
 import ./matrix { Symmetric }
 import ./model { Baseline, Model, Peak, Value }
+import ./soundness
 import ./spectrum { Point, Range }
 
 const shared_width = 3
@@ -101,6 +102,7 @@ pub fn Units.of_size(self, peak: Peak) -> F64 {
 
 pub fn changed(start: Model, change: [F64], units: Units) -> Model {
   claim locks.all_kept(start, result)
+  claim soundness.kept(start, result)
   claim every index in 0..start.peaks.size {
     identical(result.peaks[index].origin(), start.peaks[index].origin())
   }

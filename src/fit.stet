@@ -3,6 +3,7 @@ import ./bounded { Solution }
 import ./equations { Equations, Units }
 import ./locks
 import ./model { Model }
+import ./soundness
 import ./spectrum { Point, Range, Spectrum }
 
 // The damping is 4 to the power of one of these. More of it makes a step shorter and safer.
@@ -42,6 +43,7 @@ pub type Fit {
 }
   claim identical(@misfit, @model.misfit(@points.value))
   claim locks.all_kept(@start, @model)
+  claim soundness.kept(@start, @model)
 
 pub fn Fit.new(measured: Spectrum, range: Range, take start: Model) -> Fit {
   claim if succeeds {
@@ -84,6 +86,7 @@ pub fn Fit.noise_variance(self, current: Equations) -> F64 {
 pub fn Fit.step(edit self) -> Ending? {
   claim identical(@points, old @points) and identical(@start, old @start)
   claim locks.all_kept(old @model, @model)
+  claim soundness.kept(old @model, @model)
   claim every index in 0..@model.peaks.size {
     identical(@model.peaks[index].origin(), (old @model).peaks[index].origin())
   }

@@ -41,6 +41,8 @@ pub const even_mix = Value { number: 0.5 }
 
 // Adds to a mix, but stops at 0 and 1. If only rounding would keep it from one, it lands there.
 pub fn moved_mix(mix: F64, by: F64) -> F64 {
+  claim if 0.0 <= mix <= 1.0 { 0.0 <= result <= 1.0 }
+
   if by == 0.0 { return mix }
   moved = mix + by
   if moved > 1.0 - mix_rounding { 1.0 } else if moved >= mix_rounding { moved } else { 0.0 }

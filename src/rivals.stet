@@ -6,6 +6,7 @@ import ./edits
 import ./fit { Fit }
 import ./locks
 import ./model { Model, Peak }
+import ./soundness
 import ./spectrum { Point }
 import ./uncertainty { Errors }
 
@@ -50,6 +51,9 @@ pub fn find(fitted: Fit, errors: [Errors?], pairs: [(Size, Size)]) -> Rivals {
     locks.all_kept(fitted.model, rival.model) and beats(rival.model, fitted)
   }
 
+  claim every rival in result.close { soundness.kept(fitted.model, rival.model) }
+  claim every rival in result.far_better { soundness.kept(fitted.model, rival.model) }
+
   var found = Rivals {}
   if pairs.is_empty() { return found }
   points = Frozen.of(sketch(fitted))
@@ -59,6 +63,7 @@ pub fn find(fitted: Fit, errors: [Errors?], pairs: [(Size, Size)]) -> Rivals {
       var trial = fitted.restarted(points, start)
       while trial.steps < most_steps and trial.step() is none {}
       prove locks.all_kept(fitted.model, trial.model)
+      prove soundness.kept(fitted.model, trial.model)
       behind = variances_behind(fitted, trial.misfit, own_misfit)
       if not (behind <= hopeless) { continue }
 
@@ -135,6 +140,8 @@ fn longest_run(current: Model, x: F64) -> F64 {
 
 // Each of the pair goes to the other side of their center of mass.
 fn mirrored(current: Model, pair: (Size, Size)) -> Model {
+  claim locks.all_kept(current, result) and soundness.kept(current, result)
+
   (first, second) = (current.peaks[pair.0], current.peaks[pair.1])
   share = second.area().abs() / (first.area().abs() + second.area().abs())
   middle = first.center.number + share * (second.center.number - first.center.number)
@@ -150,26 +157,30 @@ fn mirrored(current: Model, pair: (Size, Size)) -> Model {
 // Each of the pair takes the other's place and size, as far as its locks and sharing allow. It
 // keeps its shape and its mix.
 fn swapped(current: Model, pair: (Size, Size)) -> Model {
+  claim locks.all_kept(current, result) and soundness.kept(current, result)
+
   made_like(made_like(current, pair.0, current.peaks[pair.1]), pair.1, current.peaks[pair.0])
 }
 
 fn made_like(current: Model, index: Size, other: Peak) -> Model {
-  peak = current.peaks[index]
+  claim locks.all_kept(current, result) and soundness.kept(current, result)
+
   var next = current
-  next.peaks[index] = Peak {
-    ..peak,
-    center: peak.center.unless_locked(other.center.number),
-    size: peak.size.unless_locked(
-      if peak.measure is :area { other.area() } else { other.height() }
-    ),
+  edit peak = next.peaks[index]
+  peak.center = peak.center.unless_locked(other.center.number)
+  peak.size =
+    peak.size.unless_locked(if peak.measure is :area { other.area() } else { other.height() })
+  if has_own_width(current, index) { peak.width = peak.width.unless_locked(other.width.number) }
+  next
+}
+
+fn has_own_width(current: Model, index: Size) -> Bool {
+  if not current.peaks[index].width.is_shared { return true }
+  for at, peak in current.peaks {
+    if at != index and peak.width.is_shared { return false }
   }
 
-  is_tied = peak.width.is_shared and current.peaks.count(any_peak => any_peak.width.is_shared) > 1
-  if is_tied {
-    next
-  } else {
-    next.with_width(index, peak.width.unless_locked(other.width.number))
-  }
+  true
 }
 
 // The fit's peaks that have no match in `other`. Any of them may have just traded numbers.

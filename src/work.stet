@@ -8,6 +8,7 @@ import ./guess
 import ./locks
 import ./model { Model }
 import ./report { Report }
+import ./soundness
 import ./spectrum { Range, Spectrum }
 
 // All that an undo brings back.
@@ -16,6 +17,8 @@ pub type Draft {
   pub readonly range: Range,
   pub readonly report: Report? = none,
 }
+  // Shared values are exactly equal, and each mix is from 0 to 1.
+  claim soundness.is_sound(@model)
   // A verdict never outlives the values that it was about.
   claim if @report is some(found) {
     identical(found.model, @model) and identical(found.range, @range)
@@ -74,6 +77,8 @@ pub fn Work.new(take measured: Spectrum) -> Work {
 
 // Stops any fit, and replaces the model. If that changes nothing, the verdict stands.
 pub fn Work.set_model(edit self, take next: Model) {
+  proved require soundness.is_sound(next)
+
   @stop_fit()
   if next != @draft.model { @begin(Draft { model: next, range: @draft.range }) }
 }
@@ -157,6 +162,8 @@ pub fn Work.stop_fit(edit self) {
 }
 
 fn concluded(fitted: Fit, range: Range, ending: Ending?) -> Draft {
+  proved require soundness.is_sound(fitted.model)
+
   Draft { model: fitted.model, range, report: Report.new(fitted, range, ending) }
 }
 
