@@ -33,3 +33,15 @@ program.quit()
 [summary], peaks, _, curve = read_results("out.csv")
 assert summary["points"] == "1000000" and sum(1 for _ in curve) == 1_000_000
 assert [round(float(peak["center"]), 1) for peak in peaks] == CENTERS
+
+# The same lines again, as Mixed peaks that share their width and their mix.
+program = Program("large.txt", "--out", "mixed.csv", columns=107)
+program.press(",," + ".".join(["mvjVVj"] * 5) + "?", "Keys")
+timed("fit mixed", lambda: program.press("?f", "Settled"))
+timed("save mixed", lambda: program.press("s", "Saved"))
+program.quit()
+
+peaks = list(read_results("mixed.csv")[1])
+assert [round(float(peak["center"]), 1) for peak in peaks] == CENTERS
+[(width, mix)] = {(float(peak["width"]), float(peak["mix"])) for peak in peaks}
+assert round(width, 1) == 30 and 0.998 < mix <= 1

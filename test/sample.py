@@ -35,3 +35,15 @@ for row in curve:
         shape = 2 ** -(halves**2) if peak["shape"] == "gaussian" else 1 / (1 + halves**2)
         y += float(peak["height"]) * shape
     assert math.isclose(y, float(row["fit"]), rel_tol=1e-12), row
+
+# The example of Mixed peaks, in which the first two share their mix.
+program = Program(str(sample), "--out", "mixed.csv")
+program.press(f",[...],,mVj{LEFT * 4}mVj.mzf", "Settled")
+program.press("s", "Saved")
+program.quit()
+
+peaks = list(read_results("mixed.csv")[1])
+assert [peak["shared"] for peak in peaks] == ["mix", "mix", ""] and peaks[0]["mix"] == peaks[1]["mix"]
+for peak, (_, _, area), mix in zip(peaks, truth, [0, 0, 1]):
+    assert abs(float(peak["mix"]) - mix) < 3 * float(peak["mix_error"]), peak
+    assert abs(float(peak["area"]) - area) < 3 * float(peak["area_error"]), peak
