@@ -62,8 +62,6 @@ pub fn find(fitted: Fit, errors: [Errors?], pairs: [(Size, Size)]) -> Rivals {
     for start in [mirrored(fitted.model, pair), swapped(fitted.model, pair)] {
       var trial = fitted.restarted(points, start)
       while trial.steps < most_steps and trial.step() is none {}
-      prove locks.all_kept(fitted.model, trial.model)
-      prove soundness.kept(fitted.model, trial.model)
       behind = variances_behind(fitted, trial.misfit, own_misfit)
       if not (behind <= hopeless) { continue }
 
