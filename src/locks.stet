@@ -41,10 +41,12 @@ pub spec fn released(before: Model, target: Target) -> Model {
     :baseline(:slope) => after.baseline.slope.is_locked = false
     :baseline(:bend) => after.baseline.bend.is_locked = false
     :peak(index, :center) => after.peaks[index].center.is_locked = false
-    :peak(index, :width) =>
-      after = before.with_width(index, Value { ..before.peaks[index].width, is_locked: false })
-    :peak(index, :mix) =>
-      after = before.with_mix(index, Value { ..before.peaks[index].mix, is_locked: false })
+    :peak(index, :width) if before.peaks[index].width.is_shared =>
+      after.peaks = before.peaks.map(peak => Peak { ..peak, width: freed_if_shared(peak.width) })
+    :peak(index, :mix) if before.peaks[index].mix.is_shared =>
+      after.peaks = before.peaks.map(peak => Peak { ..peak, mix: freed_if_shared(peak.mix) })
+    :peak(index, :width) => after.peaks[index].width.is_locked = false
+    :peak(index, :mix) => after.peaks[index].mix.is_locked = false
     :peak(index, :height) if before.peaks[index].measure is :height =>
       after.peaks[index].size.is_locked = false
     :peak(index, :area) if before.peaks[index].measure is :area =>
@@ -53,4 +55,8 @@ pub spec fn released(before: Model, target: Target) -> Model {
   }
 
   after
+}
+
+spec fn freed_if_shared(value: Value) -> Value {
+  Value { ..value, is_locked: value.is_locked and not value.is_shared }
 }
