@@ -1,7 +1,7 @@
 # peakfit
 
-Fits Gaussian and Lorentzian peaks and a baseline to a spectrum, in the terminal, a step at a time
-while you watch the residuals shrink. It needs a font that has Braille characters.
+Fits Gaussian, Lorentzian and mixed peaks and a baseline to a spectrum, in the terminal, a step at a
+time while you watch the residuals shrink. It needs a font that has Braille characters.
 
     stet build
     tmp/main sample/spectrum.txt
@@ -24,10 +24,11 @@ The bump at 1763 is two peaks that the data can't tell apart, and the line at 19
 | `<` `>` | Pan |
 | `+` `-`, `0`, `z` | Zoom in, out, to everything, to the range |
 | `[` `]`, `r` | Start or end the fit's range at the cursor, or take the view as the range |
-| `g` `l` | Drop a Gaussian or a Lorentzian at the cursor |
+| `g` `l` `m` | Drop a Gaussian, a Lorentzian or a Mixed peak at the cursor |
 | `b` | Put the baseline through the data at the cursor |
 | `Tab`, `v` | Select the next row of the table, or the next value in it. Shift goes back |
 | `↑` `↓`, `Enter`, `k` | Nudge the selected value, type it, lock or unlock it |
+| `j` | Share the selected width or mix, or stop sharing it |
 | `t`, `x` | Switch the selected peak's shape, or delete it |
 | `f`, `Esc`, `u` | Fit, stop, undo |
 | `s`, `?`, `q` | Save, list the keys, quit |
@@ -59,6 +60,58 @@ The saved file has four CSV tables: the verdict, the peaks, the baseline, and th
 measurement in the range. A save replaces the whole file. It asks first, unless the file is this run's
 own last save, unchanged since, and has no errors for a peak that's now outside the range. To keep one
 band's errors and curve when you save another, rename the file in between.
+
+## Mixed peaks, and lines that are alike
+A Mixed peak has a fifth value, its mix, from 0 for a Gaussian to 1 for a Lorentzian. With
+`u = 2·(x − center) / width`:
+
+    curve = height · (mix / (1 + u²) + (1 − mix) · 2^(−u²))
+    area  = height · width · (mix · π/2 + (1 − mix) · √(π / (4·ln 2)))
+
+So the mix is the Lorentzian's share of the height. Some programs give its share of the area.
+
+To say that lines are alike, select the width or the mix of each, and press `j`. All shared widths are
+one value, and all shared mixes are another. The first keeps its number, and later ones take it. Typing,
+nudging or locking one does so for all. A fit counts it once and gives it one error, the largest that any
+of its peaks would get. If a peak outside the range shares it, the fit holds it as if locked, and says so.
+
+The table marks values as `locked` and `shared`, or `L` and `S` if it's short of room. With several Mixed
+peaks the errors need about 90 columns, but the file always has them. Its peaks table ends with `mix`,
+`mix_error` and `shared`.
+
+For example, on the sample, with the same range as above:
+
+1. Press `m` near 1500, then `V` to select its mix, and `j` to share it. Do the same near 1440.
+2. Press `m` near 1550, and `f`. The shared mix settles at 0.05 ±0.03 and the third at 0.98 ±0.03, as
+   they should for two Gaussians and a Lorentzian.
+
+### How far these errors can be trusted
+Each row is 1,000 made-up bands, fitted from rough guesses. A band has three Mixed lines, 30 points wide
+and 0.8 to 1.5 widths apart, with even noise of about 0.7% of their height. "Misled" counts the fits that
+had an area over five errors from the truth, and "silently" those of them that had no remark.
+
+| The lines | Shared | Typical miss in area | Areas within two errors | Misled | Silently |
+|-|-|-:|-:|-:|-:|
+| Alike | nothing | 1.6% | 95% | 0 | 0 |
+| Alike | mix | 0.5% | 96% | 0 | 0 |
+| Alike | both | 0.2% | 96% | 0 | 0 |
+| One is 2% wider | both | 0.9% | 32% | 527 | 526 |
+| One is 5% wider | both | 2.2% | 6% | 969 | 696 |
+| One is 20% wider | both | 9.2% | 1% | 1,000 | 143 |
+| One's mix is 0.1 higher | both | 2.3% | 2% | 999 | 968 |
+| One's mix is 0.3 higher | both | 6.7% | 0% | 1,000 | 281 |
+
+In the first row, 95 fits couldn't tell the peaks apart, and gave no errors. All the others settled.
+- **The errors take your word that shared lines are alike.** If they aren't quite, the errors stay small
+  while the areas go wrong, often with no warning. Fit them unshared too. If the widths or the mixes then
+  differ by more than about three of their errors, don't share them. If you aren't sure that they're
+  alike, quote the unshared errors.
+- **A mix at exactly 0 or 1 still counts as free,** so its error reaches only one way. For lines that are
+  really at a limit the errors are a little large, and 96 to 99% of areas were within two. But a line
+  whose tails are beyond either shape's ends there too, and no error covers that.
+- **The mix is read from the tails,** so it and the area depend on the baseline's form and on the range.
+  A real line, such as a Voigt profile, only comes close to this formula, and the errors leave that out.
+- **A value that's held by a peak outside the range is taken as exact.**
 
 ## Where the verdict stops being trustworthy
 "Settled" means that this is the best fit near your guess, and that a short search found no rival. It
@@ -96,8 +149,13 @@ Proved:
   checked on every step, and the proof is that no step skips the check. The formulas for the curve and
   the rms are only tested.
 - **Locks.** No step of a fit and no command changes a locked value by a single bit, or takes its lock
-  off, except that unlocking frees just the selected value, deleting removes just the selected peak,
-  and undo goes back to what you had. Which key gives which command is only tested.
+  off, except that unlocking frees just the selected value, in each peak that shares it, deleting
+  removes just the selected peak, and undo goes back to what you had. Which key gives which command is
+  only tested.
+- **Sharing and mixes.** After every command and every step, all shared widths are the same to the last
+  bit, and are locked or free together. So are all shared mixes. Every mix is from 0 to 1. The same holds
+  in a rival fit, and neither a step nor a rival changes what's shared. Which number a value takes when
+  it's shared, and holding one for a peak outside the range, are only tested.
 - **The verdict.** It's "settled" only if the fit passed its test for settling and no peak is in doubt.
   A fit that ends by itself without passing, or whose search returns a far better fit, has the verdict
   "stalled", a message that begins with that word, and no errors. A verdict is kept only while the
@@ -124,10 +182,12 @@ Proved:
 Only tested:
 - Spikes and dips, by reading each point's dot back off the plot and the strip, on screens of many
   sizes, in partial views and under peaks.
-- That the file has the screen's values, errors, locks, verdict and remarks, after random keys and for
-  each verdict, including fits that really stall.
+- That the file has the screen's values, errors, locks, sharing, verdict and remarks, after random keys
+  and for each verdict, including fits that really stall.
 - That fits find the sample's true peaks, that the standard errors match the scatter of repeated
   measurements, and that values with errors are seldom far from the truth, on 600 of the bands above.
+- That a fit finds the best mix and the best shared values, counts each once, and lands exactly on a
+  limit that's best. That a shared value has one error, and that errors cover the truth for alike lines.
 - That errors are widened by the rule above, and then cover the truth for Poisson counts.
 - That just those neighbors are named whose saved curve is above the rms residual.
 - That clear peaks with each other's shapes stall, and settle once they're moved as it says.
@@ -137,6 +197,7 @@ Only tested:
 - That q asks whenever the peaks or the verdict differ from what was last saved.
 - The keys, and random keys against the locks and undo.
 
-With a million points and five peaks, a key takes about 0.2 s and a fit about 3 s. The search for a
-rival pauses the screen once as a fit ends, for about 0.2 s with nine overlapping peaks and 1 s with
-twenty. The last save is kept in memory to compare with the file, which for those points is 170 MB.
+With a million points and five peaks, a key takes about 0.2 s and a fit about 3 s, or 6 s if they're
+Mixed. The search for a rival pauses the screen once as a fit ends, for about 0.2 s with nine overlapping
+peaks and 1 s with twenty. The last save is kept in memory to compare with the file, which for those
+points is 170 MB.
