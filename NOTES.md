@@ -1,11 +1,8 @@
 # Notes
 
 ## Open questions
-- A peak that's in doubt gets no errors, even for a value that it shares, but a clear peak elsewhere
-  still gives that value's error. Should a doubt about one peak withhold it from them all?
-- Nothing checks that shared lines are alike, beyond the warning of a pattern, so a small difference
-  gives errors that are far too small, with no remark (see README.md). Should a settled fit also be
-  tried unshared, and say so if that's far better?
+- S was asked to write straight away, but rule 8 has it ask first if the name is taken, even by a file
+  that this run saved before its last one. Should such a file, if unchanged, be replaced without asking?
 
 ## Rules that always hold
 1. A fit uses every measurement in my range, as it is in the file, and no others, whatever the zoom.
@@ -22,6 +19,8 @@
 11. Values that I've shared are exactly equal, after every key and every step.
 12. A mix is never below 0 or above 1.
 13. With no Mixed peak and nothing shared, mixes and sharing change no fit's answers or its speed.
+14. S writes exactly the text that s would have written.
+15. Saving under one name leaves the files under my other names as they were.
 
 ## Other rules
 - Blank lines and lines that start with # are ignored. Lines before the first measurement that don't
@@ -76,6 +75,8 @@
 - A shared value has one error, widened by the largest ratio among its peaks, even one that's in doubt.
   A peak's other errors go by its own ratio. A peak in doubt is named as widened only if it shares a
   value whose error is given.
+- A peak in doubt gets no error for a value that it shares, but a clear peak still gives that value's.
+- Sharing is the user's word, like a lock, so a fit isn't also tried unshared.
 - One sentence names all the widened peaks, and one all those taken as exact, in order of number.
 - A screen that's too narrow for the errors leaves them out, but the file still has them. If a table
   with a mix or a shared value is still too wide, "locked" and "shared" become L and S.
@@ -90,5 +91,12 @@
   and names each such peak. It may be outside where the file has it, even if it has since been deleted
   or moved, or where the screen has it. If the file changes before the yes, s asks again.
 - Answering no leaves the file as it is, and the work unsaved.
+- S's name is used as typed, even spaces at its ends or a ~. Unless it starts with /, it's relative to
+  the working folder. No ending is added and no folder is created.
+- s saves under the name that S last saved under. A save that fails or is declined says why, and doesn't
+  change that name. Nor does undo.
+- S asks nothing about a name that's free. If the name leads to the last save's file, by any spelling or
+  link, it asks just when s would. About any other file it always asks, even one with the same bytes.
+- A fit runs on while S's box is open, and Enter stops it. Esc or an empty name just closes the box.
 - q asks if there are peaks and the values, the sharing, the range or the verdict aren't as last saved,
-  or if s found that save changed or gone. Ctrl-C doesn't.
+  under any name, or if s or S found that save changed or gone. Ctrl-C doesn't.
