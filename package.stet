@@ -2,6 +2,7 @@ stet 55 sha384:26ddffcae810c9e652173bd82c143449b901fbec22662ef3d37be99e9c436ea6b
 
 // All that this program may access. If its code needs more, stet check says what to add.
 limits src/main.stet
-  may read $1
-  may edit $--out, .
+  // S saves wherever the user says, so the spectrum is guarded by the claims in src/saving.stet.
+  may edit anything
   only src/main, src/saving may use files
+  only src/saving may use system.any_path

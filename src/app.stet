@@ -14,12 +14,18 @@ import ./work { Draft, Work }
 const widest_new_peak = 1.0 / 12.0
 
 // These are answered with y or n.
-pub type Question = replace(file: Text) | quit_unsaved
+pub type Question = replace(Clash) | quit_unsaved
 
 // What the user has agreed that a save may replace.
 pub type Consent = nothing | own_save | any_file
 
-pub data Save { draft: Draft, file: Snapshot }
+// In each of these, `name` is one that the user typed, or none for the file that the run began
+// with.
+pub data Request { name: Text?, consent: Consent }
+pub data Save { name: Text?, draft: Draft, file: Snapshot }
+
+// A file that's in the way of a save.
+pub data Clash { name: Text?, file: Text, is_last_save: Bool }
 
 pub type App {
   pub name: Text,
@@ -33,8 +39,8 @@ pub type App {
   starting_residual: F64 = 0.0,
   pub shows_help: Bool = false,
   pub question: Question? = none,
-  pub save_request: Consent? = none,
-  // What this run last wrote to the results file.
+  pub save_request: Request? = none,
+  // What this run last wrote, and where.
   pub saved: Frozen<Save>? = none,
   // Whether the file was still just that, when the user last asked to save.
   pub is_save_intact: Bool = false,
@@ -273,21 +279,22 @@ pub fn App.undo(edit self) {
   @keep_selection_in_table()
 }
 
-// A running fit is stopped first, so that the file can say how the fit ended.
-pub fn App.ask_to_save(edit self, is_confirmed: Bool = false) {
+// Saves where the last save went, unless it's given a name. A running fit is stopped first, so that
+// the file can say how the fit ended.
+pub fn App.ask_to_save(edit self, name: Text? = none) {
   // Only the user can give leave to replace whatever is there.
-  claim (@save_request == :nothing) == not is_confirmed
+  claim @save_request is some(request) and request.consent is :nothing
 
   @work.stop_fit()
+  @save_request = Request { name: name else @saved?.name, consent: :nothing }
+}
+
+pub fn App.agree_to_replace(edit self, clash: Clash) {
+  claim @save_request is some(request) and request.consent is not :nothing
 
   // A yes that was about this run's own save doesn't cover what's been put in the file since.
-  @save_request = if not is_confirmed {
-    :nothing
-  } else if @is_save_intact {
-    :own_save
-  } else {
-    :any_file
-  }
+  is_own = clash.is_last_save and @is_save_intact
+  @save_request = Request { name: clash.name, consent: if is_own { :own_save } else { :any_file } }
 }
 
 // The peaks that the last save has errors for, and that are now outside the range. That goes by

@@ -1,12 +1,18 @@
 // Writes the results to a file when the user asks.
 import file_changes { Snapshot }
 import io
-import ./app { App, Save }
+import system
+import ./app { App, Clash, Request, Save }
 import ./export
 
 pub data Files { spectrum: Path, results: Path }
 
 type IsTheSpectrum {}
+
+// The user may type any name at all, as on the command line.
+fn Files.under(self, name: Text?) -> Files {
+  Files { ..self, results: if name is some(typed) { system.any_path(typed) } else { @results } }
+}
 
 // Carries out the save that a key asked for, if there is one. A failure is shown, and loses no
 // work.
@@ -14,18 +20,19 @@ pub fn serve(edit state: App, files: Files) {
   // What's written is made from the draft that's on the screen.
   claim identical(state.work, old state.work)
   claim before write(chosen, text, _, _) {
-    identical(chosen, files)
+    identical(chosen, files.under((old state).save_request?.name))
       and text == export.to_csv((old state).work.spectrum.value, (old state).work.draft)
   }
 
   // Unless the user has agreed, only this run's last save is replaced, and only if no peak's errors
   // are lost with it.
   claim before write(_, _, may_replace_any, expected) {
-    may_replace_any == ((old state).save_request == :any_file)
+    may_replace_any == ((old state).save_request?.consent == :any_file)
       and if expected is some(file) {
         (old state).saved is some(last)
           and file.bytes == last.file.bytes
-          and ((old state).save_request == :own_save or (old state).peaks_left_behind().is_empty())
+          and ((old state).save_request?.consent == :own_save
+            or (old state).peaks_left_behind().is_empty())
       }
   }
 
@@ -34,22 +41,30 @@ pub fn serve(edit state: App, files: Files) {
     state.saved is some(last) and last.file.bytes == text.bytes
   }
 
-  consent = state.save_request.take() else return
+  Request { name, consent } = state.save_request.take() else return
+  chosen = files.under(name)
+  file = chosen.results.display()
   text = export.to_csv(state.work.spectrum.value, state.work.draft)
-  state.is_save_intact = state.saved is some(last) and is_unchanged(files.results, last.file)
-  is_spare = state.is_save_intact and (consent is :own_save or state.peaks_left_behind().is_empty())
+  last_path = files.under(state.saved?.name).results
+  state.is_save_intact = state.saved is some(last) and is_unchanged(last_path, last.file)
+
+  // Equal bytes don't make another file the last save, but another spelling of its name does.
+  is_last_save = state.saved is some(last)
+    and (name == last.name or (io.is_same_file(chosen.results, last_path) catch _ { false }))
+  is_spare = is_last_save
+    and state.is_save_intact
+    and (consent is :own_save or state.peaks_left_behind().is_empty())
   write(
-    files,
+    chosen,
     text,
     consent is :any_file,
     if is_spare { state.saved?.file } else { none },
   ) catch e {
     match e {
-      IsTheSpectrum(_) =>
-        state.notice = "Not saved: {files.results.display()} is the spectrum itself."
+      IsTheSpectrum(_) => state.notice = "Not saved: {file} is the spectrum itself."
       io.Error(problem) if problem.reason is :exists | :changed => {
         if problem.reason is :changed { state.is_save_intact = false }
-        state.question = :replace(files.results.display())
+        state.question = :replace(Clash { name, file, is_last_save })
       }
       io.Error(problem) => state.notice = "Not saved: {problem}"
     }
@@ -58,9 +73,9 @@ pub fn serve(edit state: App, files: Files) {
   }
 
   state.saved =
-    Frozen.of(Save { draft: state.work.draft, file: Snapshot { bytes: text.into_bytes() } })
+    Frozen.of(Save { name, draft: state.work.draft, file: Snapshot { bytes: text.into_bytes() } })
   state.is_save_intact = true
-  state.notice = "Saved in {files.results.display()}"
+  state.notice = "Saved in {file}"
 }
 
 // A file that can't be read isn't known to be unchanged. The size comes first, so that a pipe or a

@@ -344,7 +344,12 @@ test "a link to the spectrum isn't saved over, even once the user has agreed" {
   }
 
   var desk = Desk.new(spectrum.parse(arch()))
-  desk.state.ask_to_save(is_confirmed: each(false, true))
+  if each(false, true) {
+    desk.state.agree_to_replace(Clash { name: none, file: "results.csv", is_last_save: false })
+  } else {
+    desk.state.ask_to_save()
+  }
+
   serve(edit desk.state, files)
   expect desk.press("").contains("is the spectrum itself") and desk.state.saved is none
   expect io.read_text("spectrum.txt") == arch() and io.read_text("results.csv") == arch()
@@ -789,4 +794,69 @@ test "on 80 by 24, three Mixed peaks show all their values and marks, however ma
   help = desk.press("?")
   expect key_list.help.all(((key, meaning)) => help.contains("{key.pad_end(12)}{meaning}"))
   expect help.contains(" g l m ") and help.contains(" j ")
+}
+
+// Saves under the name, and returns the screen's words.
+fn Desk.save_as(edit self, name: Str) -> Text {
+  @state.ask_to_save(name)
+  @press_and_serve("")
+}
+
+fn Desk.text_to_save(self) -> Text { export.to_csv(@state.work.spectrum.value, @state.work.draft) }
+
+test "a name that's taken is saved under only after y, and a no leaves s and q as they were" {
+  var desk = two_peaks()
+  has_saved = each(false, true)
+  if has_saved { _ = desk.press_and_serve("s") }
+  io.save("notes", "Measured on Tuesday")
+  expect desk.save_as("notes").contains("There's already a file called notes.")
+  _ = desk.press_and_serve(each("n", desks.escape))
+  expect desk.state.has_unsaved_peaks() == not has_saved
+  expect desk.press_and_serve("s").contains("Saved in results.csv")
+  expect io.read_text("notes") == "Measured on Tuesday"
+
+  before = results()
+  _ = desk.press("t")
+  expect desk.save_as("notes").contains("Replace it?")
+  expect desk.press_and_serve("y").contains("Saved in notes")
+  expect desk.press_and_serve("ts").contains("Saved in notes")
+  expect io.read_text("notes") == desk.text_to_save() and results() == before
+}
+
+test "an earlier name is asked about, even if its file has the last save's bytes" {
+  var desk = two_peaks()
+  _ = desk.press_and_serve("s")
+  expect desk.save_as("copy").contains("Saved in copy")
+  _ = desk.press("t")
+  expect desk.save_as("results.csv").contains("There's already a file called results.csv.")
+  expect results() == io.read_text("copy")
+}
+
+test "the last save's own name, however it's spelled, is asked about just when s would ask" {
+  io.make_folders("out")
+  file_details.make_symlink("results.csv", "link")
+  name = each("results.csv", "./results.csv", "out/../results.csv", "link")
+  var desk = two_peaks()
+  desk.carry_out(:refit(:both))
+  _ = if each(false, true) { desk.press_and_serve("s") } else { desk.save_as("results.csv") }
+  desk.carry_out(:refit(:both))
+  expect desk.save_as(name).contains("Saved in") and results() == desk.text_to_save()
+
+  desk.carry_out(:refit(:upper))
+  expect desk.save_as("results.csv").contains("results.csv has errors for peak 1 at 32.5")
+  meddle(:add_line)
+  with_note = results()
+  expect desk.press_and_serve("y").contains("has changed since") and results() == with_note
+  expect desk.press_and_serve("y").contains("Saved in") and results() == desk.text_to_save()
+}
+
+test "no name for the spectrum is saved under" {
+  io.save("spectrum.txt", arch())
+  file_details.make_symlink("spectrum.txt", "soft")
+  file_details.make_hard_link("spectrum.txt", "hard")
+  name = each("spectrum.txt", "./spectrum.txt", "soft", "hard")
+  var desk = two_peaks()
+  expect desk.save_as(name).contains("is the spectrum itself") and io.read_text("hard") == arch()
+  expect desk.press_and_serve("s").contains("Saved in results.csv")
+  expect io.read_text("spectrum.txt") == arch()
 }

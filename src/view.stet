@@ -2,7 +2,7 @@
 import printf
 import extra/term_ui as ui
 import extra/tui { Key, Style }
-import ./app { App }
+import ./app { App, Clash }
 import ./guess
 import ./keys
 import ./listing
@@ -116,7 +116,7 @@ fn value_dialog(edit state: App) {
 fn question_dialog(edit state: App) {
   question = state.question else return
   (title, text) = match question {
-    :replace(file) => ("Replace it?", what_would_be_lost(state, file))
+    :replace(clash) => ("Replace it?", what_would_be_lost(state, clash))
     :quit_unsaved => ("Quit anyway?", "These peaks haven't been saved.")
   }
 
@@ -125,7 +125,7 @@ fn question_dialog(edit state: App) {
     if ui.is_pressed(:char('y'), help: "yes") {
       state.question = none
       match question {
-        :replace(_) => state.ask_to_save(is_confirmed: true)
+        :replace(clash) => state.agree_to_replace(clash)
         :quit_unsaved => ui.quit()
       }
     }
@@ -135,8 +135,9 @@ fn question_dialog(edit state: App) {
   })
 }
 
-fn what_would_be_lost(state: App, file: Str) -> Text {
-  if state.saved is none { return "There's already a file called {file}." }
+fn what_would_be_lost(state: App, clash: Clash) -> Text {
+  file = clash.file
+  if not clash.is_last_save { return "There's already a file called {file}." }
   change = "{file} has changed since you saved it."
   peaks = state.peaks_left_behind().map(peak => report.place(peak))
   if peaks.is_empty() { return change }
