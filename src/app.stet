@@ -35,6 +35,8 @@ pub type App {
   pub selected: Target = :baseline(:level),
   // The number that's being typed for the selected value.
   pub typed: Text? = none,
+  // The name that's being typed for the results.
+  pub typed_name: Text? = none,
   // The largest residual when the running fit began.
   starting_residual: F64 = 0.0,
   pub shows_help: Bool = false,
@@ -287,6 +289,11 @@ pub fn App.ask_to_save(edit self, name: Text? = none) {
 
   @work.stop_fit()
   @save_request = Request { name: name else @saved?.name, consent: :nothing }
+}
+
+pub fn App.enter_typed_name(edit self) {
+  name = @typed_name.take() else return
+  if name.is_empty() { @notice = "Not saved: the name is empty." } else { @ask_to_save(name) }
 }
 
 pub fn App.agree_to_replace(edit self, clash: Clash) {

@@ -20,6 +20,7 @@ pub const help: [(Str, Str)] = [
   ("f  Esc", "fit over the range, or stop the fit"),
   ("u", "undo a change or a whole fit"),
   ("s", "save the peaks and the fitted curve"),
+  ("S", "save under a name that you type, as s then will"),
   ("q", "quit"),
 ]
 
@@ -40,6 +41,7 @@ pub fn handle(edit state: App, column: F64) {
   if is_typed('?') { state.shows_help = true }
   if is_typed('u') { state.undo() }
   if is_typed('s') { state.ask_to_save() }
+  if is_typed('S') { state.typed_name = "" }
   if is_typed('q') {
     if state.has_unsaved_peaks() { state.question = :quit_unsaved } else { ui.quit() }
   }

@@ -5,7 +5,10 @@ import server/scenarios {
   HostProcess, becomes_true, main_host, read_file, remove_file, run_command, start_command, wait,
   write_file,
 }
-import ./helpers { arch }
+import ./desks { escape, typed_in }
+import ./helpers { arch, measure_by, on_level, wobble }
+import ./keys
+import ./model { Peak }
 
 const band = "0 0\n1 0.1\n2 1\n3 4\n4 6\n5 4.1\n6 0.9\n7 0.1\n8 0\n9 0.1\n"
 
@@ -179,5 +182,136 @@ test "a save that fails says so, and the work is still there to save" with scena
     main_host().edit_disk(disk => disk.free_bytes = 1_000_000)
     press(program, "ns", "Saved in")
     expect saved().contains("gaussian")
+  })
+}
+
+// The cursor starts at 1500, between this spectrum's two bands.
+fn open_two_bands(options: Str = "") -> HostProcess {
+  truth = on_level(10.0, [
+    Peak.new(1, :gaussian, 1350.0, 20.0, 50.0),
+    Peak.new(2, :gaussian, 1600.0, 20.0, 100.0),
+  ])
+  measured = measure_by(truth, 401, (index, y) => y + 0.5 * wobble(index), first: 1300.0)
+  write_file("s.txt", measured.points.map(point => "{point.x} {point.y}\n").join(""))
+  program = start_command("s.txt{options}", has_terminal: true)
+  press(program, "", "401 points")
+  program
+}
+
+fn fit_first_band(options: Str = "") -> HostProcess {
+  program = open_two_bands(options)
+  press(program, "]{typed_in("g", 1350, 20, 40.0)}f", "Settled")
+  program
+}
+
+fn all_files() -> List<Text> {
+  var names = List<Text>()
+  main_host().edit_disk(disk => names = disk.files.keys().sorted())
+  names
+}
+
+// The cells of the file's first row that begins with this one.
+fn saved_row(path: Str, first: Str) -> List<Text> {
+  line = saved(path).lines().first_where(line => line.starts_with("{first},"))
+    else panic("{path} has no row for {first}")
+  line.split(',').map(cell => copy cell)
+}
+
+// A peak's saved area, and its error if it has one.
+fn saved_area(path: Str, peak: Str) -> Text {
+  saved_row(path, peak)[8..10].filter_map(cell => cell.to_float()?.to_fixed(1)).join(" ±")
+}
+
+test "S saves under the name that's typed, and that counts as a save for q" with scenarios {
+  scenarios.run(main, autostart: false, () => {
+    program = fit_first_band()
+    press(program, "Slow.csv\r", "Saved in low.csv")
+    expect saved_row("low.csv", "settled")[3] == "201"
+    expect saved_area("low.csv", "1") == "1064.0 ±4.4" and all_files() == ["low.csv", "s.txt"]
+    program.type_text("q")
+    expect program.wait_for_exit(1s) == 0
+  })
+}
+
+test "two bands are kept in two files, with no question" with scenarios {
+  scenarios.run(main, autostart: false, () => {
+    program = fit_first_band()
+    press(program, "Slow.csv\r", "Saved in low.csv")
+    low = saved("low.csv")
+    press(program, "[{typed_in("g", 1600, 20, 90.0)}", "Not fitted")
+    press(program, "f", "Settled")
+    press(program, "Shigh.csv\r", "Saved in high.csv")
+    expect saved_area("high.csv", "2") == "2128.8 ±3.9" and saved("low.csv") == low
+
+    outside = saved_row("high.csv", "1")
+    expect outside[11] == "false" and [3, 5, 7, 9].all(column => outside[column] == "")
+  })
+}
+
+test "S writes what s does, and u doesn't bring back the earlier name" with scenarios {
+  scenarios.run(main, autostart: false, () => {
+    program = fit_first_band()
+    press(program, "s", "Saved in")
+    first = saved("s.txt.fit.csv")
+    press(program, "Scopy\r", "Saved in copy")
+    expect saved("copy") == first and first.contains("\nsettled,")
+
+    press(program, "u", "Not fitted")
+    press(program, "s", "Saved in copy")
+    expect saved("copy").contains("\nnot_fitted,") and saved("s.txt.fit.csv") == first
+  })
+}
+
+test "a name may have a folder, spaces and any letters, and takes the place of --out"
+    with scenarios {
+  scenarios.run(main, autostart: false, () => {
+    main_host().edit_disk(disk => disk.folders["out"] = true)
+    program = fit_first_band(" --out first.csv")
+    name = "out/quartz µ 1.csv"
+    press(program, "S{name}\r", "Saved in {name}")
+    expect saved_area(name, "1") == "1064.0 ±4.4" and screen(program).contains("Settled")
+
+    press(program, "VV\r1351\r", "Not fitted")
+    press(program, "s", "Saved in {name}")
+    expect saved_row(name, "1")[2] == "1351" and all_files() == [name, "s.txt"]
+  })
+}
+
+test "S makes no folder, and after it fails s saves where it did" with scenarios {
+  scenarios.run(main, autostart: false, () => {
+    program = fit_first_band()
+    press(program, "Smissing/low.csv\r", "Not saved")
+    expect screen(program).contains("no such file or folder") and all_files() == ["s.txt"]
+    main_host().edit_disk(disk => expect not disk.is_folder("missing"))
+    press(program, "q", "haven't been saved")
+    press(program, "ns", "Saved in")
+    expect all_files() == ["s.txt", "s.txt.fit.csv"]
+  })
+}
+
+test "a name that's abandoned or empty saves nothing" with scenarios {
+  scenarios.run(main, autostart: false, () => {
+    program = fit_first_band()
+    before = screen(program)
+    press(program, "Slow.csv", "low.csv")
+    program.type_text(escape)
+    expect becomes_true(10s, () => screen(program) == before)
+
+    press(program, "S", "Type a file's name")
+    press(program, "\r", "Not saved: the name is empty.")
+    expect screen(program).contains("Settled") and all_files() == ["s.txt"]
+  })
+}
+
+test "on 80 by 24 the keys include S, and a name may be longer than the screen is wide"
+    with scenarios {
+  scenarios.run(main, autostart: false, () => {
+    program = fit_first_band()
+    press(program, "?", "S           save under a name")
+    expect keys.help.all(((key, meaning)) => screen(program).contains("{key.pad_end(12)}{meaning}"))
+
+    name = "abcdefghij".repeat(10)
+    press(program, "?S{name}\r", "Saved in")
+    expect all_files() == [name, "s.txt"] and screen(program).replace("\n", "").contains(name)
   })
 }

@@ -797,10 +797,7 @@ test "on 80 by 24, three Mixed peaks show all their values and marks, however ma
 }
 
 // Saves under the name, and returns the screen's words.
-fn Desk.save_as(edit self, name: Str) -> Text {
-  @state.ask_to_save(name)
-  @press_and_serve("")
-}
+fn Desk.save_as(edit self, name: Str) -> Text { @press_and_serve("S{name}\r") }
 
 fn Desk.text_to_save(self) -> Text { export.to_csv(@state.work.spectrum.value, @state.work.draft) }
 
@@ -859,4 +856,12 @@ test "no name for the spectrum is saved under" {
   expect desk.save_as(name).contains("is the spectrum itself") and io.read_text("hard") == arch()
   expect desk.press_and_serve("s").contains("Saved in results.csv")
   expect io.read_text("spectrum.txt") == arch()
+}
+
+test "a fit runs on while a name is typed, and is stopped only by a save" {
+  var desk = two_peaks()
+  _ = desk.press("fSxq{each(desks.escape, "\x7f\x7f\r")}Sa")
+  expect desk.tick().contains("Fitting: step 1")
+  expect desk.press_and_serve("\r").contains("Saved in a") and desk.state.work.running is none
+  expect io.read_text("a").contains("\nstopped,")
 }

@@ -40,6 +40,7 @@ pub fn show(edit state: App) {
   })
 
   value_dialog(edit state)
+  name_dialog(edit state)
   question_dialog(edit state)
   if state.shows_help { help_dialog(edit state) }
 }
@@ -110,6 +111,16 @@ fn value_dialog(edit state: App) {
     state.typed = typed
     if is_entered { state.enter_typed() }
     if ui.is_pressed(:escape) { state.typed = none }
+  })
+}
+
+fn name_dialog(edit state: App) {
+  var typed = state.typed_name else return
+  ui.dialog("name", "Save as", () => {
+    is_entered = ui.text_input("name", edit typed, placeholder: "Type a file's name, or press Esc")
+    state.typed_name = typed
+    if is_entered { state.enter_typed_name() }
+    if ui.is_pressed(:escape) { state.typed_name = none }
   })
 }
 
