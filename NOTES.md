@@ -20,7 +20,8 @@
 12. A mix is never below 0 or above 1.
 13. With no Mixed peak and nothing shared, mixes and sharing change no fit's answers or its speed.
 14. S writes exactly the text that s would have written.
-15. Saving under one name leaves the files under my other names as they were.
+15. Saving under one name leaves the files under my other names as they were. Names that lead to the
+    same file count as one.
 
 ## Other rules
 - Blank lines and lines that start with # are ignored. Lines before the first measurement that don't
@@ -93,8 +94,8 @@
 - Answering no leaves the file as it is, and the work unsaved.
 - S's name is used as typed, even spaces at its ends or a ~. Unless it starts with /, it's relative to
   the working folder. No ending is added and no folder is created.
-- s saves under the name that S last saved under. A save that fails or is declined says why, and doesn't
-  change that name. Nor does undo.
+- s saves under the name that S last saved under. An S that fails or is declined says why, and doesn't
+  change that name. Nor does undo. A folder's name is refused.
 - S asks nothing about a name that's free. If the name leads to the last save's file, by any spelling or
   link, it asks just when s would. About any other file it always asks, even one with the same bytes.
 - A fit runs on while S's box is open, and Enter stops it. Esc or an empty name just closes the box.

@@ -62,6 +62,8 @@ pub fn serve(edit state: App, files: Files) {
   ) catch e {
     match e {
       IsTheSpectrum(_) => state.notice = "Not saved: {file} is the spectrum itself."
+      io.Error(_) if name is not none and is_folder(chosen.results) =>
+        state.notice = "Not saved: {file} is a folder."
       io.Error(problem) if problem.reason is :exists | :changed => {
         if problem.reason is :changed { state.is_save_intact = false }
         state.question = :replace(Clash { name, file, is_last_save })
@@ -76,6 +78,10 @@ pub fn serve(edit state: App, files: Files) {
     Frozen.of(Save { name, draft: state.work.draft, file: Snapshot { bytes: text.into_bytes() } })
   state.is_save_intact = true
   state.notice = "Saved in {file}"
+}
+
+fn is_folder(path: Path) -> Bool {
+  (io.stat(path)?.kind == :folder) catch _ { false }
 }
 
 // A file that can't be read isn't known to be unchanged. The size comes first, so that a pipe or a

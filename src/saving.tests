@@ -807,7 +807,7 @@ test "a name that's taken is saved under only after y, and a no leaves s and q a
   if has_saved { _ = desk.press_and_serve("s") }
   io.save("notes", "Measured on Tuesday")
   expect desk.save_as("notes").contains("There's already a file called notes.")
-  _ = desk.press_and_serve(each("n", desks.escape))
+  expect desk.press_and_serve(each("n", desks.escape)).contains("Not saved: notes was left")
   expect desk.state.has_unsaved_peaks() == not has_saved
   expect desk.press_and_serve("s").contains("Saved in results.csv")
   expect io.read_text("notes") == "Measured on Tuesday"
@@ -864,4 +864,12 @@ test "a fit runs on while a name is typed, and is stopped only by a save" {
   expect desk.tick().contains("Fitting: step 1")
   expect desk.press_and_serve("\r").contains("Saved in a") and desk.state.work.running is none
   expect io.read_text("a").contains("\nstopped,")
+}
+
+test "a folder's name is refused, with no question" {
+  io.make_folders("out")
+  name = each("out", "out/", ".", "/")
+  var desk = two_peaks()
+  expect desk.save_as(name).contains("Not saved: {name} is a folder.")
+  expect desk.state.question is none and desk.press_and_serve("s").contains("Saved in results.csv")
 }

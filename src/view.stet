@@ -141,7 +141,13 @@ fn question_dialog(edit state: App) {
       }
     }
 
-    if ui.is_pressed(:char('n'), help: "no") or ui.is_pressed(:escape) { state.question = none }
+    if ui.is_pressed(:char('n'), help: "no") or ui.is_pressed(:escape) {
+      state.question = none
+      if question is :replace(clash) and clash.name is not none {
+        state.notice = "Not saved: {clash.file} was left as it is."
+      }
+    }
+
     ui.key_help()
   })
 }
