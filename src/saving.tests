@@ -873,3 +873,60 @@ test "a folder's name is refused, with no question" {
   expect desk.save_as(name).contains("Not saved: {name} is a folder.")
   expect desk.state.question is none and desk.press_and_serve("s").contains("Saved in results.csv")
 }
+
+table Place | path: Str {
+  usual     | "results.csv"
+  low       | "low q.csv"
+  high      | "/tmp/µ"
+  nowhere   | "missing/low.csv"
+}
+
+fn Place.contents(self) -> Text? {
+  path = system.any_path(@path)
+  if io.exists(path) { io.read_text(path) } else { none }
+}
+
+// With no name typed, it's s that saves.
+data Turn { job: Job, overwritten: Place?, typed: Place?, agrees: Bool }
+type Turns = List<Turn> where it.size <= 8
+
+test "whatever names I save under, just that file changes, and I'm asked before anything is lost" (
+  turns: Turns,
+) {
+  set_time_limit(120s)
+  var desk = two_peaks(), current = Place.usual, own: Text? = none
+  desk.carry_out(:refit(:both))
+  for turn in turns {
+    desk.carry_out(turn.job)
+    if turn.overwritten is some(place) and place is not :nowhere {
+      io.save(system.any_path(place.path), "{place.contents() else ""}a note\n")
+    }
+
+    chosen = turn.typed else current
+    var expected = Place.all.map(place => place.contents())
+    asks = expected[Int(chosen)] is some(text)
+      and (chosen != current or text != own or not desk.outside_with_errors(text).is_empty())
+
+    var screen = if turn.typed is none {
+      desk.press_and_serve("s")
+    } else {
+      desk.save_as(chosen.path)
+    }
+
+    expect screen.contains("Replace it?") == asks
+    if asks {
+      expect Place.all.map(place => place.contents()) == expected
+      screen = desk.press_and_serve(if turn.agrees { "y" } else { "n" })
+    }
+
+    if chosen is not :nowhere and (turn.agrees or not asks) {
+      (current, own) = (chosen, desk.text_to_save())
+      expected[Int(chosen)] = own
+      expect screen.contains("Saved in {chosen.path}") and not desk.state.has_unsaved_peaks()
+    } else if turn.typed is not none {
+      expect screen.contains("Not saved")
+    }
+
+    expect Place.all.map(place => place.contents()) == expected
+  }
+}

@@ -1,5 +1,6 @@
 #!/usr/bin/env python3
 """Fits five peaks to a million points in the built program, and prints how long each part takes."""
+import filecmp
 import random
 import time
 
@@ -28,7 +29,10 @@ timed("fit", lambda: program.press("?f", "Settled"))
 timed("save", lambda: program.press("s", "Saved"))
 program.press("?", "Keys")
 timed("save again", lambda: program.press("?s", "Saved"))
+program.press("?", "Keys")
+timed("save as", lambda: program.press("?Scopy.csv\r", "Saved"))
 program.quit()
+assert filecmp.cmp("out.csv", "copy.csv", shallow=False)
 
 [summary], peaks, _, curve = read_results("out.csv")
 assert summary["points"] == "1000000" and sum(1 for _ in curve) == 1_000_000

@@ -1,6 +1,7 @@
 #!/usr/bin/env python3
 """Follows the README's example in the built program, and checks the file that it saves."""
 import math
+import os
 import pathlib
 
 from terminal import LEFT, Program, read_results
@@ -47,3 +48,22 @@ assert [peak["shared"] for peak in peaks] == ["mix", "mix", ""] and peaks[0]["mi
 for peak, (_, _, area), mix in zip(peaks, truth, [0, 0, 1]):
     assert abs(float(peak["mix"]) - mix) < 3 * float(peak["mix_error"]), peak
     assert abs(float(peak["area"]) - area) < 3 * float(peak["area_error"]), peak
+
+# The example of two bands in two files. The second name leads out of the working folder.
+outside = pathlib.Path.cwd()
+os.mkdir("work")
+os.chdir("work")
+program = Program(str(sample))
+program.press(",,,,[..],lf", "Settled")
+program.press("Slow.csv\r", "Saved")
+low = pathlib.Path("low.csv").read_bytes()
+program.press(f"..[...],,g{LEFT * 4}g.lf", "Settled")
+program.press(f"S{outside}/high µ.csv\r", "Saved")
+program.press("?", "Keys")
+program.press("?S../again.csv\r", "Saved")
+program.quit()
+
+assert os.listdir() == ["low.csv"] and pathlib.Path("low.csv").read_bytes() == low
+assert (outside / "again.csv").read_bytes() == (outside / "high µ.csv").read_bytes()
+for path, has_errors in [("low.csv", [True]), (outside / "high µ.csv", [False, True, True, True])]:
+    assert [peak["area_error"] != "" for peak in read_results(path)[1]] == has_errors
