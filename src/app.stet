@@ -277,6 +277,9 @@ pub fn App.undo(edit self) {
     if (old @work.history).last() is some(earlier) { earlier.value } else { old @work.draft },
   )
 
+  // It doesn't change where s saves.
+  claim identical(@saved, old @saved)
+
   if not @work.undo() { @notice = "Nothing to undo." }
   @keep_selection_in_table()
 }
@@ -286,6 +289,8 @@ pub fn App.undo(edit self) {
 pub fn App.ask_to_save(edit self, name: Text? = none) {
   // Only the user can give leave to replace whatever is there.
   claim @save_request is some(request) and request.consent is :nothing
+  claim @save_request?.name == if name is none { @saved?.name } else { name }
+  claim @work.running is none and identical(@work.history, old @work.history)
 
   @work.stop_fit()
   @save_request = Request { name: name else @saved?.name, consent: :nothing }
@@ -298,6 +303,7 @@ pub fn App.enter_typed_name(edit self) {
 
 pub fn App.agree_to_replace(edit self, clash: Clash) {
   claim @save_request is some(request) and request.consent is not :nothing
+  claim @save_request?.name == clash.name
 
   // A yes that was about this run's own save doesn't cover what's been put in the file since.
   is_own = clash.is_last_save and @is_save_intact

@@ -11,6 +11,12 @@ type IsTheSpectrum {}
 
 // The user may type any name at all, as on the command line.
 fn Files.under(self, name: Text?) -> Files {
+  claim identical(result.spectrum, @spectrum)
+  claim identical(
+    result.results,
+    if name is some(typed) { system.any_path(typed) } else { @results },
+  )
+
   Files { ..self, results: if name is some(typed) { system.any_path(typed) } else { @results } }
 }
 
@@ -36,10 +42,23 @@ pub fn serve(edit state: App, files: Files) {
       }
   }
 
+  // A file under another name is never taken for the last save just because of its bytes.
+  claim before write(chosen, _, _, expected) {
+    if expected is not none and (old state).save_request?.name != (old state).saved?.name {
+      io.is_same_file(chosen.results, files.under((old state).saved?.name).results) returned true
+    }
+  }
+
+  claim write.calls.size <= 1
+
   // The work counts as saved only once it has been written, and that's what is remembered.
   claim identical(state.saved, old state.saved) or any write(_, text, _, _) returned _ {
     state.saved is some(last) and last.file.bytes == text.bytes
   }
+
+  // The name changes just when something has been written under it.
+  claim state.saved?.name
+    == if write returned _ { (old state).save_request?.name } else { (old state).saved?.name }
 
   Request { name, consent } = state.save_request.take() else return
   chosen = files.under(name)
@@ -97,6 +116,13 @@ fn write(files: Files, text: Str, may_replace_any: Bool, expected: read Snapshot
     last io.is_same_file(path, files.spectrum) returned false
       and expected is some(given)
       and file.bytes == given.bytes
+  }
+
+  // It writes just that text, and under no other name.
+  claim before io.save(path, bytes) { identical(path, files.results) and bytes == text.bytes }
+  claim before io.save_new(path, bytes) { identical(path, files.results) and bytes == text.bytes }
+  claim before Snapshot.replace_if_unchanged(_, path, bytes, _) {
+    identical(path, files.results) and bytes == text.bytes
   }
 
   claim if not may_replace_any { io.save never called }
