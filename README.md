@@ -31,7 +31,8 @@ The bump at 1763 is two peaks that the data can't tell apart, and the line at 19
 | `j` | Share the selected width or mix, or stop sharing it |
 | `t`, `x` | Switch the selected peak's shape, or delete it |
 | `f`, `Esc`, `u` | Fit, stop, undo |
-| `s`, `?`, `q` | Save, list the keys, quit |
+| `s`, `S` | Save, or save under a name that you type |
+| `?`, `q` | List the keys, quit |
 
 Each peak is shaded in its own color, and their sum is red. A width is the full width at half height,
 and an area includes the tails beyond the range. The baseline is `level + slope·d + bend·d²`, where d
@@ -58,8 +59,21 @@ fit, try trading their widths and heights too.
 
 The saved file has four CSV tables: the verdict, the peaks, the baseline, and the curve at each
 measurement in the range. A save replaces the whole file. It asks first, unless the file is this run's
-own last save, unchanged since, and has no errors for a peak that's now outside the range. To keep one
-band's errors and curve when you save another, rename the file in between.
+own last save, unchanged since, and has no errors for a peak that's now outside the range.
+
+## A file for each band
+`S` saves under a name that you type, and from then on `s` saves there too. To keep two of the sample's
+bands in two files, each with its errors and its curve:
+
+1. Take the range from about 1070 to 1280, press `l` near 1180, and `f`.
+2. Press `S`, type `low.csv`, and press `Enter`.
+3. Take the range from about 1390 to 1720, drop the lumpy band's three peaks as above, and press `f`.
+4. Press `S`, type `high.csv`, and press `Enter`. Nothing is asked, and `low.csv` stays as it was.
+
+The name is used just as you type it, so no ending is added and `~` isn't your home folder. Unless it
+starts with `/`, it's relative to the working folder. Its folders have to exist. If there's already a
+file of that name, `S` asks by the rule above, so it does ask before you go back to `low.csv`. If nothing
+is written, `s` goes on saving where it did.
 
 ## Mixed peaks, and lines that are alike
 A Mixed peak has a fifth value, its mix, from 0 for a Gaussian to 1 for a Lorentzian. With
@@ -178,6 +192,10 @@ Proved:
   only creates a file, or replaces one that's found to have the very bytes of this run's last save. A
   change that another program makes in the instant after that check can still be lost. What the text
   says, which key means yes, and finding the peaks whose errors would be lost are only tested.
+- **Names.** A save writes the same text whatever its name, and writes under no name but that one. The
+  name that's remembered for `s` changes just when a save succeeds, to that save's, and undo leaves it
+  alone. A file under another name counts as the last save only if the system says that it's the same
+  file. Taking the name from the box, and that other keys leave it alone, are only tested.
 
 Only tested:
 - Spikes and dips, by reading each point's dot back off the plot and the strip, on screens of many
@@ -194,6 +212,7 @@ Only tested:
 - That a second fit has the same doubts, that clear bands get no rival, and that a narrow band's rival
   is found in a long range.
 - That s asks just when something would be lost, after random work and changes by another program.
+  That S does too, and that the files under other names keep their bytes.
 - That q asks whenever the peaks or the verdict differ from what was last saved.
 - The keys, and random keys against the locks and undo.
 

@@ -49,7 +49,7 @@ for peak, (_, _, area), mix in zip(peaks, truth, [0, 0, 1]):
     assert abs(float(peak["mix"]) - mix) < 3 * float(peak["mix_error"]), peak
     assert abs(float(peak["area"]) - area) < 3 * float(peak["area_error"]), peak
 
-# The example of two bands in two files. The second name leads out of the working folder.
+# The example of two bands in two files. The later names lead out of the working folder.
 outside = pathlib.Path.cwd()
 os.mkdir("work")
 os.chdir("work")
