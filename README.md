@@ -163,9 +163,9 @@ Proved:
   checked on every step, and the proof is that no step skips the check. The formulas for the curve and
   the rms are only tested.
 - **Locks.** No step of a fit and no command changes a locked value by a single bit, or takes its lock
-  off, except that unlocking frees just the selected value, in each peak that shares it, deleting
-  removes just the selected peak, and undo goes back to what you had. Which key gives which command is
-  only tested.
+  off, with three exceptions. Unlocking frees just the selected value, in each peak that shares it.
+  Deleting removes just the selected peak. Undo goes back to what you had. Which key gives which
+  command is only tested.
 - **Sharing and mixes.** After every command and every step, all shared widths are the same to the last
   bit, and are locked or free together. So are all shared mixes. Every mix is from 0 to 1. The same holds
   in a rival fit, and neither a step nor a rival changes what's shared. Which number a value takes when
@@ -175,27 +175,31 @@ Proved:
   "stalled", a message that begins with that word, and no errors. A verdict is kept only while the
   values and the range are those that it was about. No step changes which peaks count as in the range.
   The test for settling, finding the doubts and the other wording are only tested.
-- **Few points.** A fit with under five more points than free values has no errors.
-- **Rivals.** A rival fit keeps your locks, and a fit that's reported with one is never "settled". Whether
-  it fits about as well or far better is checked each time, on all the points in the range, and one
-  that's far better, beyond rounding, is never called about as good. The formula for that gap, finding a
-  rival, telling it from the same peaks under other numbers, and passing a close one on to the report
-  are only tested.
+- **Few points.** A fit gives errors only if it has at least five more points than free values. Counting
+  the free values is only tested.
+- **Rivals.** A rival is another fit, found by mirroring or swapping two peaks. It keeps your locks, and a
+  fit that's reported with one is never "settled". Whether it's about as good or far better is checked
+  each time, on all the points in the range. One that's far better, beyond rounding, is never called
+  about as good. The formula that compares them is only tested. So are finding a rival, telling it from
+  the same peaks renumbered, and reporting one that's about as good.
 - **Undo.** Every change to the values or the range is recorded, a whole fit once, as it starts. Undo
   restores the last record exactly. Stopping a fit keeps its last step.
-- **Spikes.** The plot is given every point in view, on a y axis that cuts none of them off, and the
-  stroke that's worked out for a column covers the dot of every point in it. Turning numbers into dots,
-  putting those on the screen, and the residual strip are only tested.
-- **Saving.** The text that's saved is made from the current values, range and verdict. Only one
-  function changes any file. On every save it checks that the file to be replaced isn't the one that
-  now has the spectrum's name, and it's proved that this check comes first. Without your yes, a save
-  only creates a file, or replaces one that's found to have the very bytes of this run's last save. A
-  change that another program makes in the instant after that check can still be lost. What the text
-  says, which key means yes, and finding the peaks whose errors would be lost are only tested.
-- **Names.** A save writes the same text whatever its name, and writes under no name but that one. The
-  name that's remembered for `s` changes just when a save succeeds, to that save's, and undo leaves it
-  alone. A file under another name counts as the last save only if the system says that it's the same
-  file. Taking the name from the box, and that other keys leave it alone, are only tested.
+- **Spikes.** The plot is given every point in view, on a y axis that cuts none of them off. The stroke
+  for a column reaches from the lowest point that it's given to the highest. The rest of the way from
+  the points to the dots on the screen is only tested, and so is the residual strip.
+- **Saving.** What's saved is made from the current values, range and verdict, and nothing but a save
+  changes any file. Without your yes, a save only creates a file, or replaces one that's found to have
+  the very bytes of this run's last save. A change that another program makes in the instant after that
+  check can still be lost. That the file has been written when it says "Saved" is only tested. So are
+  what the file says, which key means yes, and finding the peaks whose errors would be lost.
+- **Your spectrum.** Every save first checks that it isn't about to replace the spectrum, even after your
+  yes. It knows the spectrum by the name that you opened it under. So if you rename or move it during a
+  run, it's like any other file, and a yes replaces it.
+- **Names.** A save writes the same text whatever its name, and writes under no other name. If the name
+  is a symbolic link, that means the file that it leads to. The name that `s` uses changes only when a
+  save succeeds, to that save's name, and undo leaves it alone. Another name counts as the last save's
+  only if the system says that both lead to the same file. Taking the name from the box, and that other
+  keys leave it alone, are only tested.
 
 Only tested:
 - Spikes and dips, by reading each point's dot back off the plot and the strip, on screens of many
