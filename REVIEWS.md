@@ -1,5 +1,46 @@
 # Reviews
 
+## 2027-01-07, at c15594c
+**One bug, a small one.** I read the code, and ran the built program on a pseudo-terminal. The wobble
+below is +1, +1, −1, −1, repeated from the first point, and the screen is 80 by 24.
+
+### The bug
+**With the whole spectrum in view, its first or last point can vanish, even if it's a spike.**
+- **Input.** x = 100.3, 101.3, ..., 500.3. y is 110 at the first point, and 10 + 0.5 × the wobble at the
+  others. Open it, and press `>`. Then press `r`.
+- **The right answer.** There's nowhere to pan to, so the plot stays as it is, and the range keeps all 401
+  points. SPEC.md says that "a narrow spike stays visible when zoomed out", and so does rule 2.
+- **What it did.** After `>` the spike is gone from the plot and the strip, and the y axis shrinks to the
+  noise. After `r` it says "range 100.3 to 500.3, 400 points", so a fit leaves out the point at 100.3. The
+  saved range starts at 100.30000000000007. If a fit had settled over everything, `>` and `r` also drop its
+  verdict and errors. `0` brings the spike back, but not the range.
+- **Other ways there.** With x = 400, 401, ..., 4000 and the same y, press `+` `,` `,` `-`. With 401 evenly
+  spaced x from 153.75 to 3511.79 and the spike at the last, press `+` `-`. Those two keys hid a spike at an
+  end in 39 of 200 spectra whose ends were random numbers with two decimals.
+
+### What else I tried
+- **Whole sessions by single keys.** 200 spectra of three bands, with uneven or falling x and curved
+  baselines, fitted a band at a time and then all together. All 800 files had just the points in their
+  range. Two of the 200 last fits had an area over five errors off, and both came with a warning.
+- **Odd data.** Repeats at four or five x, x in log steps, peaks of 1e9 and 10 together, offsets of 1e12,
+  a clipped peak, a cosmic ray, a peak against a dip, and 15 small files with odd numbers or separators.
+- **The terminal.** Resizing from 1 by 1 to 500 by 150, Ctrl-Z during a fit and in S's box, a hangup,
+  redirected input and output, a paste, function and control keys, and 16 or 256 colors.
+- **Files.** Permissions kept by a save, a hard link to the results, a working folder that's renamed, a
+  spectrum replaced during a run, odd names for it and for --out, and a million points with 12 peaks.
+- **Not tried.** Files and folders that refuse access, since I ran as root.
+
+### For the owner to decide
+The seven in the review below still stand. These two are new, and neither breaks a written rule.
+
+1. **A second scan or a stray spike silences the warning of a missing peak.** On x = 0 to 400, take
+   10 + 0.5 × the wobble, and Gaussians of width 20 at 190 (height 50) and 212 (height 20). Fit just one
+   Gaussian, from center 190, width 20 and height 40, and it warns of a pattern. Now add a second copy of
+   the scan to the file, 8 higher. It says only "Settled", with area 1471 ±30, where the truth is 1064.
+   Adding 300 to the one point at 350 silences it too, with 1407 ±135. Should it still warn?
+2. **On a terminal of 16 colors, peaks 6, 8 and 10 are all bright yellow.** That's with TERM set to xterm or
+   linux. With 256 colors, 20 peaks all differed. Should README.md ask for 256?
+
 ## 2027-01-06, at f1ef6de
 **No bug found.** I read the code, and ran the built program on a pseudo-terminal.
 
