@@ -1,8 +1,7 @@
 # Notes
 
 ## Open questions
-- S was asked to write straight away, but rule 8 has it ask first if the name is taken, even by a file
-  that this run saved before its last one. Should such a file, if unchanged, be replaced without asking?
+None.
 
 ## Rules that always hold
 1. A fit uses every measurement in my range, as it is in the file, and no others, whatever the zoom.
@@ -97,7 +96,8 @@
 - s saves under the name that S last saved under. An S that fails or is declined says why, and doesn't
   change that name. Nor does undo. A folder's name is refused.
 - S asks nothing about a name that's free. If the name leads to the last save's file, by any spelling or
-  link, it asks just when s would. About any other file it always asks, even one with the same bytes.
+  link, it asks just when s would. About any other file it always asks, even one with the same bytes,
+  or an earlier save of this run that's unchanged, since that holds another band.
 - A fit runs on while S's box is open, and Enter stops it. Esc or an empty name just closes the box.
 - q asks if there are peaks and the values, the sharing, the range or the verdict aren't as last saved,
   under any name, or if s or S found that save changed or gone. Ctrl-C doesn't.
