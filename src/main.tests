@@ -9,6 +9,7 @@ import ./desks { escape, typed_in }
 import ./helpers { arch, measure_by, on_level, wobble }
 import ./keys
 import ./model { Peak }
+import ./spectrum { Point }
 
 const band = "0 0\n1 0.1\n2 1\n3 4\n4 6\n5 4.1\n6 0.9\n7 0.1\n8 0\n9 0.1\n"
 
@@ -185,17 +186,23 @@ test "a save that fails says so, and the work is still there to save" with scena
   })
 }
 
+// These peaks on a level of 10, with a wobble of 0.5, at 401 values of x that are 1 apart.
+fn scan(peaks: [Peak], first: F64 = 0.0) -> List<Point> {
+  measure_by(on_level(10.0, peaks), 401, (index, y) => y + 0.5 * wobble(index), first).points
+}
+
+fn open_points(points: [Point], options: Str = "") -> HostProcess {
+  write_file("s.txt", points.map(point => "{point.x} {point.y}\n").join(""))
+  program = start_command("s.txt{options}", has_terminal: true)
+  press(program, "", "{points.size} points")
+  program
+}
+
+const first_band = Peak.new(1, :gaussian, 1350.0, 20.0, 50.0)
+
 // The cursor starts at 1500, between this spectrum's two bands.
 fn open_two_bands(options: Str = "") -> HostProcess {
-  truth = on_level(10.0, [
-    Peak.new(1, :gaussian, 1350.0, 20.0, 50.0),
-    Peak.new(2, :gaussian, 1600.0, 20.0, 100.0),
-  ])
-  measured = measure_by(truth, 401, (index, y) => y + 0.5 * wobble(index), first: 1300.0)
-  write_file("s.txt", measured.points.map(point => "{point.x} {point.y}\n").join(""))
-  program = start_command("s.txt{options}", has_terminal: true)
-  press(program, "", "401 points")
-  program
+  open_points(scan([first_band, Peak.new(2, :gaussian, 1600.0, 20.0, 100.0)], 1300.0), options)
 }
 
 fn fit_first_band(options: Str = "") -> HostProcess {
@@ -313,5 +320,59 @@ test "on 80 by 24 the keys include S, and a name may be longer than the screen i
     name = "abcdefghij".repeat(10)
     press(program, "?S{name}\r", "Saved in")
     expect all_files() == [name, "s.txt"] and screen(program).replace("\n", "").contains(name)
+  })
+}
+
+fn fit_lone_band() -> HostProcess {
+  program = open_points(scan([first_band], 1300.0))
+  press(program, "{typed_in("g", 1350, 20, 40.0)}f", "Settled")
+  program
+}
+
+fn move_file(from: Str, to: Str) {
+  write_file(to, saved(from))
+  remove_file(from)
+}
+
+// Types the keys, and expects that the save is refused with no question.
+fn expect_refusal(program: HostProcess, keys: Str, name: Str) {
+  press(program, keys, "Not saved: {name} holds the spectrum that you opened.")
+  expect not screen(program).contains("Replace it?")
+}
+
+test "a spectrum that's been renamed isn't saved over, by S or by s" with scenarios {
+  scenarios.run(main, autostart: false, () => {
+    program = fit_lone_band()
+    opened = saved("s.txt")
+    move_file("s.txt", "t.txt")
+    expect_refusal(program, "St.txt\r", "t.txt")
+    expect saved("t.txt") == opened
+    press(program, "q", "haven't been saved")
+
+    move_file("t.txt", "s.txt.fit.csv")
+    expect_refusal(program, "ns", "./s.txt.fit.csv")
+    press(program, "Slow.csv\r", "Saved in low.csv")
+    expect saved("s.txt.fit.csv") == opened and saved("low.csv").contains("\nsettled,")
+  })
+}
+
+test "nor is an exact copy, or a file that the spectrum is moved onto before the yes"
+    with scenarios {
+  scenarios.run(main, autostart: false, () => {
+    program = fit_lone_band()
+    opened = saved("s.txt")
+    write_file("copy", opened)
+    write_file("other", "{opened.trim_suffix("5\n")}6\n")
+    expect saved("other").size == opened.size
+    expect_refusal(program, "Scopy\r", "copy")
+    press(program, "Sother\r", "Replace it?")
+    press(program, "y", "Saved in other")
+    expect saved("copy") == opened and saved("other").contains("\nsettled,")
+
+    write_file("late", "x")
+    press(program, "Slate\r", "Replace it?")
+    move_file("s.txt", "late")
+    expect_refusal(program, "y", "late")
+    expect saved("late") == opened
   })
 }
