@@ -45,6 +45,13 @@ fn run_on_screen(edit app: App, files: saving.Files) -> ui.Ending {
 }
 
 fn main() -> u8 {
+  // Saves know the spectrum by the very bytes that were read from it.
+  claim before run_on_screen(_, given) {
+    any io.read(path, _) returned contents {
+      identical(path, given.spectrum) and contents == given.opened.value
+    }
+  }
+
   options = cli.read<Options>("peakfit") catch e { return cli.report(e) }
   bytes = io.read(options.file.path()) catch e { return io.report(1, "peakfit: {e}") }
 
@@ -55,7 +62,7 @@ fn main() -> u8 {
 
   name = options.file.path().name() else panic("a file that could be read has a name")
   results: Path = if options.out is some(out) { out.path() } else { "./{name}.fit.csv" }
-  files = saving.Files { spectrum: options.file.path(), results }
+  files = saving.Files { spectrum: options.file.path(), opened: Frozen.of(bytes), results }
   var app = App.new(name.bytes.utf8_lossy(), Work.new(measured))
   ending = run_on_screen(edit app, files) catch e {
     return io.report(1, "peakfit: can't use the terminal: {e}")

@@ -5,13 +5,14 @@ import system
 import ./app { App, Clash, Request, Save }
 import ./export
 
-pub data Files { spectrum: Path, results: Path }
+// `opened` is what the spectrum's file held when the run began.
+pub data Files { spectrum: Path, opened: Frozen<List<u8>>, results: Path }
 
 type IsTheSpectrum {}
 
 // The user may type any name at all, as on the command line.
 fn Files.under(self, name: Text?) -> Files {
-  claim identical(result.spectrum, @spectrum)
+  claim identical(result.spectrum, @spectrum) and identical(result.opened, @opened)
   claim identical(
     result.results,
     if name is some(typed) { system.any_path(typed) } else { @results },
@@ -109,6 +110,12 @@ fn is_unchanged(path: Path, was: Snapshot) -> Bool {
   (io.stat(path)?.size == was.bytes?.size and io.read(path) == was.bytes) catch _ { false }
 }
 
+// Whether the latest look at this path found anything but a file with these bytes.
+spec fn was_seen_without(path: Path, bytes: [u8]) -> Bool {
+  (last io.stat(path) returned found and (found?.kind != :file or found?.size != bytes.size))
+    or (last io.read(path, _) returned contents and contents != bytes)
+}
+
 // `expected` has the contents of a file that may be replaced without the user's leave.
 fn write(files: Files, text: Str, may_replace_any: Bool, expected: read Snapshot?) {
   claim before io.save(path, _) { last io.is_same_file(path, files.spectrum) returned false }
@@ -116,6 +123,12 @@ fn write(files: Files, text: Str, may_replace_any: Bool, expected: read Snapshot
     last io.is_same_file(path, files.spectrum) returned false
       and expected is some(given)
       and file.bytes == given.bytes
+  }
+
+  // Whatever its name, no file is replaced that holds the spectrum as it was opened.
+  claim before io.save(path, _) { was_seen_without(path, files.opened.value) }
+  claim before Snapshot.replace_if_unchanged(_, path, _, _) {
+    was_seen_without(path, files.opened.value)
   }
 
   // It writes just that text, and under no other name.

@@ -17,6 +17,10 @@ with Fs, Disk, FileInfo, FileControl = FakeDisk.new()
 // This has room for every digit, for the errors, and for each peak that a test can drop.
 const large_screen = (190, 56)
 
+fn usual_files() -> Files {
+  Files { spectrum: "spectrum.txt", opened: Frozen.of(copy arch().bytes), results: "results.csv" }
+}
+
 type Row = Map<Text, Text>
 
 fn rows_of(text: Str) -> List<Row> {
@@ -57,7 +61,7 @@ fn fields(line: Str) -> List<List<Text>> {
 // Presses s, compares the file with the screen, and returns the file's status.
 fn Desk.save_and_compare(edit self) -> Text {
   frame = @frame("s")
-  serve(edit @state, Files { spectrum: "spectrum.txt", results: "results.csv" })
+  serve(edit @state, usual_files())
   if @state.question is not none {
     expect @press_and_serve("").contains("results.csv has errors for peak")
     _ = @press_and_serve("y")
@@ -338,9 +342,9 @@ test "a link to the spectrum isn't saved over, even once the user has agreed" {
 
   // The spectrum may also have been opened by way of the link.
   files = if each(true, false) {
-    Files { spectrum: "spectrum.txt", results: "results.csv" }
+    usual_files()
   } else {
-    Files { spectrum: "results.csv", results: "spectrum.txt" }
+    Files { ..usual_files(), spectrum: "results.csv", results: "spectrum.txt" }
   }
 
   var desk = Desk.new(spectrum.parse(arch()))
@@ -358,7 +362,7 @@ test "a link to the spectrum isn't saved over, even once the user has agreed" {
 // Types the keys, carries out any save that they ask for, and returns the screen's words.
 fn Desk.press_and_serve(edit self, typed: Str) -> Text {
   _ = @press(typed)
-  serve(edit @state, Files { spectrum: "spectrum.txt", results: "results.csv" })
+  serve(edit @state, usual_files())
   @press("").replace("│", " ").words().map(word => copy word).join(" ")
 }
 
@@ -928,5 +932,71 @@ test "whatever names I save under, just that file changes, and I'm asked before 
     }
 
     expect Place.all.map(place => place.contents()) == expected
+  }
+}
+
+table Spot | name_typed: Str {
+  original | "spectrum.txt"
+  usual    | "results.csv"
+  other    | "other"
+}
+
+fn Spot.path(self) -> Path { system.any_path(@name_typed) }
+
+fn Spot.contents(self) -> Text? {
+  if io.exists(@path()) { io.read_text(@path()) } else { none }
+}
+
+// What another program does to a file. An edit keeps its size.
+type Shuffle = move_to(Spot) | copy_to(Spot) | link_from(Spot) | alter
+type Shuffles = List<(Spot, Shuffle)> where it.size <= 3
+
+fn carry_out_all(shuffles: Shuffles) {
+  for (spot, shuffle) in shuffles {
+    text = spot.contents() else continue
+    match shuffle {
+      :move_to(to) => io.rename(spot.path(), to.path())
+      :copy_to(to) => io.save(to.path(), text)
+      :link_from(to) if to != spot => {
+        io.remove(to.path())
+        file_details.make_hard_link(spot.path(), to.path())
+      }
+      :link_from(_) => {}
+      :alter => io.save(spot.path(), text.replace("1", "7"))
+    }
+  }
+}
+
+// Types keys that would save in `chosen`, and checks that it's refused just if that's the spectrum.
+fn Desk.try_saving(edit self, typed: Str, chosen: Spot) {
+  before = Spot.all.map(spot => spot.contents())
+  is_spectrum = chosen.contents() == arch() or io.is_same_file(chosen.path(), "spectrum.txt")
+  expect @press_and_serve(typed).contains("Not saved") == is_spectrum
+  if is_spectrum {
+    expect @state.question is none and Spot.all.map(spot => spot.contents()) == before
+  } else {
+    expect @state.question is not none or chosen.contents() == @text_to_save()
+  }
+}
+
+data Attempt { before: Shuffles, chosen: Spot, while_asked: Shuffles }
+type Attempts = List<Attempt> where it.size <= 5
+
+test "wherever the spectrum is moved or copied, and whenever, no save replaces it" (
+  attempts: Attempts,
+) {
+  io.save("spectrum.txt", arch())
+  io.save("other", "Measured on Tuesday")
+  var desk = Desk.new(spectrum.parse(arch()), (40, 18)), current = Spot.usual
+  for attempt in attempts {
+    carry_out_all(attempt.before)
+    chosen = attempt.chosen
+    desk.try_saving(if chosen == current { "s" } else { "S{chosen.name_typed}\r" }, chosen)
+    if desk.state.question is not none {
+      carry_out_all(attempt.while_asked)
+      desk.try_saving("y", chosen)
+    }
+
+    if desk.state.notice.starts_with("Saved in") { current = chosen }
   }
 }
