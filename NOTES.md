@@ -11,7 +11,8 @@ None.
 5. I'm told that a fit settled only if it did and its peaks can be told apart, and what I'm told is
    always about the peaks and the range that I see.
 6. Undo gives me back exactly what I had, and stopping a fit keeps its last accepted step.
-7. What I save is what I see, and saving never overwrites my spectrum.
+7. What I save is what I see, and saving never overwrites my spectrum, or any file that holds it as I
+   opened it, whatever it's called now.
 8. Saving never replaces a file without asking, unless it's this run's own last save, unchanged since.
 9. I'm never given ± figures when a far better fit was found.
 10. The file has every remark that the screen shows.
@@ -90,14 +91,17 @@ None.
 - s asks even about its own unchanged save if that has errors for a peak that's now outside the range,
   and names each such peak. It may be outside where the file has it, even if it has since been deleted
   or moved, or where the screen has it. If the file changes before the yes, s asks again.
+- A save over the spectrum's name, a link to it or a file with exactly the bytes that were opened is
+  refused with no question, and that's checked again after a yes. So is one over a file of that size
+  that can't be read, since it may be the spectrum.
 - Answering no leaves the file as it is, and the work unsaved.
 - S's name is used as typed, even spaces at its ends or a ~. Unless it starts with /, it's relative to
   the working folder. No ending is added and no folder is created.
 - s saves under the name that S last saved under. An S that fails or is declined says why, and doesn't
   change that name. Nor does undo. A folder's name is refused.
 - S asks nothing about a name that's free. If the name leads to the last save's file, by any spelling or
-  link, it asks just when s would. About any other file it always asks, even one with the same bytes,
-  or an earlier save of this run that's unchanged, since that holds another band.
+  link, it asks just when s would. About any other file that it may replace it always asks, even
+  one with the last save's bytes, or an earlier save that's unchanged, since that holds another band.
 - A fit runs on while S's box is open, and Enter stops it. Esc or an empty name just closes the box.
 - q asks if there are peaks and the values, the sharing, the range or the verdict aren't as last saved,
   under any name, or if s or S found that save changed or gone. Ctrl-C doesn't.

@@ -61,6 +61,10 @@ The saved file has four CSV tables: the verdict, the peaks, the baseline, and th
 measurement in the range. A save replaces the whole file. It asks first, unless the file is this run's
 own last save, unchanged since, and has no errors for a peak that's now outside the range.
 
+It refuses to save over the spectrum, or over any file that has exactly the bytes that you opened, even a
+copy. But a spectrum that's both renamed and edited during a run is like any other file, and a yes
+replaces it.
+
 ## A file for each band
 `S` saves under a name that you type, and from then on `s` saves there too. To keep two of the sample's
 bands in two files, each with its errors and its curve:
@@ -192,9 +196,10 @@ Proved:
   the very bytes of this run's last save. A change that another program makes in the instant after that
   check can still be lost. That the file has been written when it says "Saved" is only tested. So are
   what the file says, which key means yes, and finding the peaks whose errors would be lost.
-- **Your spectrum.** Every save first checks that it isn't about to replace the spectrum, even after your
-  yes. It knows the spectrum by the name that you opened it under. So if you rename or move it during a
-  run, it's like any other file, and a yes replaces it.
+- **Your spectrum.** Before a save replaces any file, even after your yes, it has found that this isn't
+  the file under the name that you opened, and that it doesn't have the bytes that were read from there.
+  A spectrum that's moved there after that check, while the results are being written, can still be lost.
+  That a refusal asks nothing and says why is only tested.
 - **Names.** A save writes the same text whatever its name, and writes under no other name. If the name
   is a symbolic link, that means the file that it leads to. The name that `s` uses changes only when a
   save succeeds, to that save's name, and undo leaves it alone. Another name counts as the last save's
@@ -222,5 +227,5 @@ Only tested:
 
 With a million points and five peaks, a key takes about 0.2 s and a fit about 3 s, or 6 s if they're
 Mixed. The search for a rival pauses the screen once as a fit ends, for about 0.2 s with nine overlapping
-peaks and 1 s with twenty. The last save is kept in memory to compare with the file, which for those
-points is 170 MB.
+peaks and 1 s with twenty. The spectrum's bytes and the last save are kept in memory to compare with
+files, which for those points is 14 MB and 170 MB.

@@ -8,7 +8,7 @@ import ./export
 // `opened` is what the spectrum's file held when the run began.
 pub data Files { spectrum: Path, opened: Frozen<List<u8>>, results: Path }
 
-type IsTheSpectrum {}
+type Refusal = is_the_spectrum | holds_the_spectrum
 
 // The user may type any name at all, as on the command line.
 fn Files.under(self, name: Text?) -> Files {
@@ -81,7 +81,9 @@ pub fn serve(edit state: App, files: Files) {
     if is_spare { state.saved?.file } else { none },
   ) catch e {
     match e {
-      IsTheSpectrum(_) => state.notice = "Not saved: {file} is the spectrum itself."
+      Refusal(:is_the_spectrum) => state.notice = "Not saved: {file} is the spectrum itself."
+      Refusal(:holds_the_spectrum) =>
+        state.notice = "Not saved: {file} holds the spectrum that you opened."
       io.Error(_) if name is not none and is_folder(chosen.results) =>
         state.notice = "Not saved: {file} is a folder."
       io.Error(problem) if problem.reason is :exists | :changed => {
@@ -104,10 +106,15 @@ fn is_folder(path: Path) -> Bool {
   (io.stat(path)?.kind == :folder) catch _ { false }
 }
 
-// A file that can't be read isn't known to be unchanged. The size comes first, so that a pipe or a
-// device is never read.
+// The kind and the size come first, so that a pipe or a device is never read.
+fn has_bytes(path: Path, bytes: [u8]) -> Bool {
+  found = io.stat(path) else return false
+  found.kind is :file and found.size == bytes.size and io.read(path) == bytes
+}
+
+// A file that can't be read isn't known to be unchanged.
 fn is_unchanged(path: Path, was: Snapshot) -> Bool {
-  (io.stat(path)?.size == was.bytes?.size and io.read(path) == was.bytes) catch _ { false }
+  was.bytes is some(bytes) and (has_bytes(path, bytes) catch _ { false })
 }
 
 // Whether the latest look at this path found anything but a file with these bytes.
@@ -141,12 +148,17 @@ fn write(files: Files, text: Str, may_replace_any: Bool, expected: read Snapshot
   claim if not may_replace_any { io.save never called }
   claim never uses files except [
     io.is_same_file,
+    io.stat,
+    io.read,
     io.save,
     io.save_new,
     Snapshot.replace_if_unchanged,
   ]
 
-  if io.is_same_file(files.results, files.spectrum) { fail IsTheSpectrum {} }
+  if io.is_same_file(files.results, files.spectrum) { fail Refusal.is_the_spectrum }
+
+  // If the file can't be read to find out, the save fails.
+  if has_bytes(files.results, files.opened.value) { fail Refusal.holds_the_spectrum }
   if may_replace_any {
     io.save(files.results, text)
   } else if expected is some(file) {

@@ -1000,3 +1000,13 @@ test "wherever the spectrum is moved or copied, and whenever, no save replaces i
     if desk.state.notice.starts_with("Saved in") { current = chosen }
   }
 }
+
+test "a file that may be the spectrum, but can't be read, isn't saved over" {
+  io.save("results.csv", arch())
+  file_details.set_metadata(io.open_to_write("results.csv"), mode: 0o200)
+  var desk = two_peaks()
+  expect desk.press_and_serve("s").contains("Not saved") and desk.state.question is none
+  desk.state.agree_to_replace(Clash { name: none, file: "results.csv", is_last_save: false })
+  expect desk.press_and_serve("").contains("Not saved")
+  expect Fs.files.get("results.csv") == arch().bytes
+}
