@@ -376,3 +376,14 @@ test "nor is an exact copy, or a file that the spectrum is moved onto before the
     expect saved("late") == opened
   })
 }
+
+test "panning a full view, and then r, keep a settled fit of every point" with scenarios {
+  scenarios.run(main, autostart: false, () => {
+    program = open_points(scan([Peak.new(1, :gaussian, 300.3, 20.0, 50.0)], 100.3))
+    press(program, "{typed_in("g", 300, 20, 40.0)}f", "Settled")
+    press(program, ">rSout\r", "Saved in out")
+    expect screen(program).contains("Settled")
+    expect saved_row("out", "settled")[1..4] == ["100.3", "500.3", "401"]
+    expect saved_area("out", "1") == "1064.4 ±3.6"
+  })
+}

@@ -1,5 +1,6 @@
 import ./desks { Desk, back_tab, down, escape, left, right, typed_in, up }
-import ./helpers { measure, on_flat_baseline, sample }
+import ./export
+import ./helpers { measure, on_flat_baseline, sample, wobble }
 import ./model { Peak }
 import ./spectrum { Point, Range, Spectrum }
 
@@ -30,6 +31,28 @@ test "a spike of one point reaches the top of the plot, at any size of screen" (
   expected = margin + spike * (20 + columns / 2 - margin) / 2999
   expect top_row.find_where(char => is_braille(char)) is some(column)
     and (column - expected).abs() <= 1
+}
+
+test "a spike at either end is still drawn, and taken by r, once the view is full again" {
+  (first, step, count, spike, typed, saved) = each(
+    (100.3, 1.0, 401, 0, ">", "100.3,500.3,401"),
+    (400.0, 1.0, 3601, 0, "+,,-", "400,4000,3601"),
+    (153.75, 8.3951, 401, 400, "+-", "153.75,3511.79,401"),
+  )
+
+  lines = List.filled_by(count, at => {
+    y = if at == spike { 110.0 } else { 10.0 + 0.5 * wobble(at) }
+    "{(first + step * F64(at)).to_fixed(4)} {y}"
+  })
+
+  var desk = Desk.new(spectrum.parse(lines.join("\n")), (80, 24))
+  top_row = desk.press(typed).lines()[1].char_list()
+  expect top_row.count(char => is_braille(char)) == 1
+  expect top_row.find_where(char => is_braille(char))
+    == if spike == 0 { plot.usual_margin } else { 79 }
+  expect desk.press("r").contains(", {count} points")
+  expect export.to_csv(desk.state.work.spectrum.value, desk.state.work.draft)
+    .contains("\nnot_fitted,{saved},")
 }
 
 test "a flat spectrum, and a gap with no measurements, can be drawn" {
