@@ -22,6 +22,7 @@ None.
 14. S writes exactly the text that s would have written.
 15. Saving under one name leaves the files under my other names as they were. Names that lead to the
     same file count as one.
+16. With the whole spectrum in view, every measurement is drawn and r takes them all, however I got there.
 
 ## Other rules
 - Blank lines and lines that start with # are ignored. Lines before the first measurement that don't
@@ -30,6 +31,9 @@ None.
 - The points are sorted by x, which always rises to the right, and repeated x values are all kept.
 - Numbers beyond 1e100, and x values that span less than 1e-100, are refused, since the arithmetic
   would overflow or underflow.
+- Panning a full view changes nothing. As many steps out as were taken in from a full view give a full
+  view again, from anywhere. A view or a cursor that reaches an end of the spectrum, but for rounding,
+  is exactly at that end. z shows exactly the range, unless that's shorter than zooming in allows.
 - A height may be negative, for a dip. A width is always more than 0.
 - A locked value can't be nudged or typed over either. A peak's height and area can't both be locked.
 - A mix is nudged by 0.05 and stops at 0 and 1. Typing beyond those is refused. A nudge or a step that

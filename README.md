@@ -209,6 +209,8 @@ Proved:
 Only tested:
 - Spikes and dips, by reading each point's dot back off the plot and the strip, on screens of many
   sizes, in partial views and under peaks.
+- That a full view has every point however you got there, and that a view against an end has that end's
+  point, after random moves over spectra with random ends.
 - That the file has the screen's values, errors, locks, sharing, verdict and remarks, after random keys
   and for each verdict, including fits that really stall.
 - That fits find the sample's true peaks, that the standard errors match the scatter of repeated

@@ -50,7 +50,7 @@ test "a spike at either end is still drawn, and taken by r, once the view is ful
   expect top_row.count(char => is_braille(char)) == 1
   expect top_row.find_where(char => is_braille(char))
     == if spike == 0 { plot.usual_margin } else { 79 }
-  expect desk.press("r").contains(", {count} points")
+  expect desk.press("r").contains(", {count.with_commas()} points")
   expect export.to_csv(desk.state.work.spectrum.value, desk.state.work.draft)
     .contains("\nnot_fitted,{saved},")
 }
