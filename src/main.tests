@@ -225,8 +225,8 @@ fn saved_row(path: Str, first: Str) -> List<Text> {
 }
 
 // A peak's saved area, and its error if it has one.
-fn saved_area(path: Str, peak: Str) -> Text {
-  saved_row(path, peak)[8..10].filter_map(cell => cell.to_float()?.to_fixed(1)).join(" ±")
+fn saved_area(path: Str, peak: Str, places: Int = 1) -> Text {
+  saved_row(path, peak)[8..10].filter_map(cell => cell.to_float()?.to_fixed(places)).join(" ±")
 }
 
 test "S saves under the name that's typed, and that counts as a save for q" with scenarios {
@@ -385,5 +385,26 @@ test "panning a full view, and then r, keep a settled fit of every point" with s
     expect screen(program).contains("Settled")
     expect saved_row("out", "settled")[1..4] == ["100.3", "500.3", "401"]
     expect saved_area("out", "1") == "1064.4 ±3.6"
+  })
+}
+
+test "a second scan at an offset doesn't hide a missing peak, or suggest one" with scenarios {
+  scenarios.run(main, autostart: false, () => {
+    first =
+      scan([Peak.new(1, :gaussian, 190.0, 20.0, 50.0), Peak.new(2, :gaussian, 212.0, 20.0, 20.0)])
+    both = first + first.map(point => Point { x: point.x, y: point.y + 8.0 })
+    warning = "The residuals aren't just noise"
+
+    program = open_points(both)
+    press(program, "{typed_in("g", 190, 20, 40.0)}f", "Settled")
+    press(program, "Sone\r", "Saved in one")
+    expect saved_row("one", "settled")[3] == "802" and saved_area("one", "1", 0) == "1471 ±30"
+    expect screen(program).contains(warning) and saved("one").contains(warning)
+
+    fresh = open_points(both)
+    press(fresh, "{typed_in("g", 190, 20, 40.0)}{typed_in("g", 212, 20, 15.0)}f", "Can't tell")
+    press(fresh, "Stwo\r", "Saved in two")
+    expect saved_area("two", "1", 0) == "1064" and saved_area("two", "2", 0) == "426"
+    expect not screen(fresh).contains(warning) and not saved("two").contains(warning)
   })
 }
