@@ -3,7 +3,7 @@ import ./helpers {
   finish, lumpy_band, measure, measure_by, mixed, on_flat_baseline, on_level, rough_band, sample,
 }
 import ./model { Baseline, Measure, Model, Shape, Value }
-import ./spectrum { Range, Spectrum }
+import ./spectrum { Point, Range, Spectrum }
 
 fn fitted_to(measured: Spectrum, start: Model, range: Range? = none) -> Fit {
   var running = Fit.new(measured, range else measured.extent, start) catch _ { panic("refused") }
@@ -73,6 +73,51 @@ test "a missing peak leaves a pattern" {
   truth = on_flat_baseline([gaussian(1, 40.0, 10.0, 8.0), gaussian(2, 52.0, 8.0, 1.0)])
   expect assess(fitted_to(measure(truth, 0.1), on_flat_baseline(truth.peaks[..1]))).has_pattern
   expect not assess(fitted_to(measure(truth, each(0.0, 0.1)), truth)).has_pattern
+}
+
+// Measures each x up to `most` times, at offsets that average to 0.
+fn repeated(edit rng: random.Rng, once: Spectrum, most: Int, offset: F64) -> Spectrum {
+  var points = List<Point>()
+  for point in once.points {
+    count = max(most - rng.below(3), 1)
+    for scan in 0..count {
+      points.push(Point { x: point.x, y: point.y + offset * F64(2 * scan + 1 - count) })
+    }
+  }
+
+  Spectrum.new(points)
+}
+
+test "however often each x is repeated, and at any offsets, a pattern is found as in their average" {
+  (most, offset) = (each(2, 3, 4), each(1.0, 1000.0))
+  var rng = random.new(most), warned = 0
+  lone = on_flat_baseline([gaussian(1, 40.0, 10.0, 8.0)])
+
+  // The missing peak goes from far under the noise to far over it.
+  for step in 0..100 {
+    truth = on_flat_baseline(lone.peaks + [gaussian(2, 60.0, 8.0, F64(step) / 200.0)])
+    once = measure(truth, 0.1, u64(step))
+    scans = repeated(edit rng, once, most, offset)
+    found = assess(Fit.new(scans, scans.extent, lone)).has_pattern
+    expect found == assess(Fit.new(once, once.extent, lone)).has_pattern
+    if found { warned += 1 }
+  }
+
+  expect 30 <= warned <= 70
+}
+
+test "averages that are only rounding have no pattern" {
+  truth = on_flat_baseline([gaussian(1, 40.0, 10.0, 8.0)])
+  var rng = random.new(1)
+  scans = repeated(edit rng, measure(on_level(1.0 + 1e-12, truth.peaks), 0.0), 2, 1.0)
+  expect not assess(fitted_to(scans, truth)).has_pattern
+}
+
+test "a pattern that only the repeats themselves have is still found" {
+  truth = on_flat_baseline([gaussian(1, 40.0, 10.0, 8.0)])
+  once = measure(truth, 0.1)
+  expect not assess(fitted_to(once, truth)).has_pattern
+  expect assess(fitted_to(Spectrum.new(once.points + once.points), truth)).has_pattern
 }
 
 test "a locked value has no error, and a peak that wasn't fitted has none at all" {
