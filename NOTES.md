@@ -1,7 +1,9 @@
 # Notes
 
 ## Open questions
-None.
+- Two scans 8 apart, with noise under about 0.001, are warned of a pattern even when the peaks are right.
+  A fit settles a little short of the best values, and their averages show that. The rule for repeats is
+  followed as it was given. Should averages that are no larger than what settling leaves be let off?
 
 ## Rules that always hold
 1. A fit uses every measurement in my range, as it is in the file, and no others, whatever the zoom.
@@ -77,6 +79,9 @@ None.
   its errors are multiplied by that ratio, and where they're given the message says so. Doubts and the
   distance to a rival go by the widened errors. Nothing is widened for a peak with no points there, or
   if the rms residual is at most 1e-10 of the largest measurement, which is only rounding.
+- A fit warns of a pattern if neighboring residuals agree by over three standard deviations, unless
+  they're only rounding. Where x values repeat in the range, the average residual at each x gets the
+  same test, with each x counted once, and either is enough. That changes no value, error or status.
 - A shared value has one error, widened by the largest ratio among its peaks, even one that's in doubt.
   A peak's other errors go by its own ratio. A peak in doubt is named as widened only if it shares a
   value whose error is given.

@@ -40,7 +40,8 @@ is the distance from the x that's shown beside it. Its bend starts out locked at
 
 The fit is least squares, by the Levenberg-Marquardt method. It ends by saying that it **settled**,
 that it **stalled**, that it **can't tell two peaks apart**, or that the data don't pin one down. The
-± figures are standard errors. It warns you if the residuals have a pattern.
+± figures are standard errors. It warns you if the residuals have a pattern. Where x values repeat, as
+with a second scan in the file, it also looks for one in the average residual at each x.
 
 Every point counts the same in the fit, though the noise of counts grows with the signal. So if the rms
 residual within half a width of a peak's center is over twice the whole range's, that peak's errors are
@@ -142,6 +143,9 @@ of its errors from the truth. Take most care in these cases:
   the number of peaks, their shapes, the baseline's form and any peak outside the range.
 - **It warns of a pattern, or your noise is uneven or smoothed.** The errors and the search both assume
   even, independent noise.
+- **It doesn't warn of a pattern, but there's a stray spike, or a second scan at other x values.** Either
+  can still hide a pattern. The other way round, made-up scans at an offset, with next to no noise, can
+  get the warning when no peak is missing.
 - **You rely on widened errors.** The rule is a rough one. For a line of 5,000 counts on a background of
   10, 11 points wide in a range of 1,000, it left 1 fit in 1,000 over five errors off. But:
   - A peak with few points hides its noise, since the fit bends to them. At 5 points wide, 1 fit in 30
@@ -218,6 +222,7 @@ Only tested:
 - That a fit finds the best mix and the best shared values, counts each once, and lands exactly on a
   limit that's best. That a shared value has one error, and that errors cover the truth for alike lines.
 - That errors are widened by the rule above, and then cover the truth for Poisson counts.
+- That a missing peak is warned of, and that repeated scans at any offsets don't hide it.
 - That just those neighbors are named whose saved curve is above the rms residual.
 - That clear peaks with each other's shapes stall, and settle once they're moved as it says.
 - That a second fit has the same doubts, that clear bands get no rival, and that a narrow band's rival

@@ -5,6 +5,7 @@ import ./fit { Fit }
 import ./matrix { Factored, Symmetric }
 import ./model { Peak, Place }
 import ./rivals { Rival }
+import ./spectrum { Point }
 
 // A peak is loose if any of its standard errors is more than this share of its own size. A
 // third would be too lax, since a free peak seeks out the largest ripple in the noise.
@@ -168,7 +169,9 @@ fn noise_ratio(fitted: Fit, index: Size) -> F64 {
 }
 
 // Whether the residuals are only rounding.
-pub fn is_exact(fitted: Fit) -> Bool { fitted.misfit <= least_noise * fitted.units.y }
+pub fn is_exact(fitted: Fit) -> Bool { is_rounding(fitted, fitted.misfit) }
+
+fn is_rounding(fitted: Fit, misfit: F64) -> Bool { misfit <= least_noise * fitted.units.y }
 
 // The fitted peaks that overlap, unless both are in doubt already.
 fn pairs_to_try(fitted: Fit, doubts: [Doubt]) -> List<(Size, Size)> {
@@ -269,17 +272,42 @@ fn unlikeness(first: Place, second: Place) -> F64 {
   distance * distance + ((a / b + b / a) / 2.0).ln() / 5.0
 }
 
-// Whether neighboring residuals agree more than noise would, by three standard deviations.
+// The points of scans at different offsets alternate, which hides a pattern that their average has.
 fn has_pattern(fitted: Fit) -> Bool {
-  if is_exact(fitted) { return false }
+  points = fitted.points.value
+  if residuals_agree(fitted, points, fitted.misfit) { return true }
+  if not has_repeats(points) { return false }
+  averages = points.chunks_by(point => point.x).map(repeats => average(repeats))
+  residuals_agree(fitted, averages, fitted.model.misfit(averages))
+}
+
+fn has_repeats(points: [Point]) -> Bool {
+  for index in 1..points.size {
+    if points[index - 1].x == points[index].x { return true }
+  }
+
+  false
+}
+
+// It counts as one point, however many went into it.
+fn average(repeats: [Point]) -> Point {
+  var total = 0.0
+  for point in repeats { total += point.y }
+  Point { x: repeats[0].x, y: total / F64(repeats.size) }
+}
+
+// Whether neighboring residuals agree more than noise would, by three standard deviations. `misfit`
+// is their rms.
+fn residuals_agree(fitted: Fit, points: [Point], misfit: F64) -> Bool {
+  if is_rounding(fitted, misfit) { return false }
   var agreement = 0.0, previous = 0.0
-  for point in fitted.points.value {
-    residual = fitted.model.residual(point) / fitted.misfit
+  for point in points {
+    residual = fitted.model.residual(point) / misfit
     agreement += residual * previous
     previous = residual
   }
 
-  agreement > 3.0 * F64(fitted.points.size).sqrt()
+  agreement > 3.0 * F64(points.size).sqrt()
 }
 
 // How far some of the free values could move together without spoiling the fit, while the rest are
