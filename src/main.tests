@@ -408,3 +408,13 @@ test "a second scan at an offset doesn't hide a missing peak, or suggest one" wi
     expect not screen(fresh).contains(warning) and not saved("two").contains(warning)
   })
 }
+
+test "a line whose y is empty is refused by its number" with scenarios {
+  scenarios.run(main, autostart: false, () => {
+    for line in ["2,,500", "2; ;500", "2,;500"] {
+      write_file("s.txt", "x,a,b\n1,10,\n{line}\n3,12,\n")
+      outcome = run_command("s.txt")
+      expect outcome.exit_code == 1 and outcome.stderr.contains("line 3 isn't two numbers")
+    }
+  })
+}

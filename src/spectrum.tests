@@ -26,6 +26,19 @@ test "a damaged line is refused by its number" {
   expect parse("1 1\n{line}\n3 1") fails :not_two_numbers(2)
 }
 
+test "a typeset minus sign is a minus, and doesn't make a heading of a measurement" {
+  (heading, count) = each(("", 0), ("−log(c) y\n–––––\n", 2))
+  found = parse("{heading}\u{2212}2 1\n\u{2013}1 \u{2212}5\n1e\u{2212}3 2\n1 3")
+  expect found.heading_lines == count
+  expect found.points.map(point => (point.x, point.y))
+    == [(-2.0, 1.0), (-1.0, -5.0), (0.001, 2.0), (1.0, 3.0)]
+}
+
+test "separators at a line's ends, and spaces beside a comma, aren't empty columns" {
+  found = parse("1, 5\n2 ,6\n,3,7\n4;8;\n,,\n5,9,,")
+  expect found.points.map(point => "{point.x} {point.y}") == ["1 5", "2 6", "3 7", "4 8", "5 9"]
+}
+
 expect parse("1 2 3\n4 5 6") fails :not_two_numbers(1)
 expect parse("1 1\n2 -1e101") fails :too_large(2)
 
