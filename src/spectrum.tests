@@ -61,6 +61,29 @@ test "numbers are read back exactly" (ys: List<i32>) {
   expect parse(text).points[2..].map(point => point.y) == ys.map(y => F64(y) / 7.0)
 }
 
+const minus_signs = ["-", "\u{2212}", "\u{2013}"]
+
+test "any minus sign may stand in any place of any line, and its number is read exactly" {
+  [a, b, c, d] = List.filled_by(4, _ => minus_signs[each(0..3)]) else panic("there are four")
+  line = "{a}2.5e{b}1,{c}.4E{d}2"
+  found = parse(each("{line}\n9 9", "9 9\n{line}"))
+  expect found.points == [Point { x: -0.25, y: -0.004 }, Point { x: 9.0, y: 9.0 }]
+}
+
+const gaps = ["", " ", "\t", ",", ";"]
+
+test "whatever is around them, two numbers are a point just if they're in neighboring columns" {
+  between = [gaps[each(1..5)], gaps[each(0..5)], gaps[each(0..5)]]
+  (before, after) = each(("", ""), (",;", " "), ("\t", ", ,"))
+  line = "{before}1{between.join("")}-2.5{after}"
+  (text, number) = each(("{line}\n30 4", 1), ("30 4\n{line}", 2))
+  if between.count(gap => not gap.is_blank()) <= 1 {
+    expect parse(text).points == two_points
+  } else {
+    expect parse(text) fails :not_two_numbers(number)
+  }
+}
+
 test "any text is either read or refused" (text: Text) {
   found = parse("0 0\n1 1\n{text}") catch _ { return }
   expect found.extent.low < found.extent.high
