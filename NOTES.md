@@ -30,6 +30,9 @@
 - Blank lines and lines that start with # are ignored. Lines before the first measurement that don't
   start with a number are a heading, and the screen says how many there were. Any other line that isn't
   two numbers stops the program, with its line number. A decimal comma isn't understood.
+- In the file, − (U+2212) and – (U+2013) are a minus wherever a number may have one. A line with more
+  than one comma or semicolon between its numbers isn't two numbers. Runs of spaces or tabs, and
+  separators at a line's ends, are allowed.
 - The points are sorted by x, which always rises to the right, and repeated x values are all kept.
 - Numbers beyond 1e100, and x values that span less than 1e-100, are refused, since the arithmetic
   would overflow or underflow.

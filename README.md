@@ -6,7 +6,10 @@ time while you watch the residuals shrink. It needs a font that has Braille char
     stet build
     tmp/main sample/spectrum.txt
 
-The file has two columns of numbers, x and y, separated by spaces, tabs, commas or semicolons.
+The file has two columns of numbers, x and y, separated by spaces, tabs, commas or semicolons. A minus
+may be typeset, as − or –. A line with an empty column between its numbers, such as `2,,500`, is refused,
+but an empty column between tabs isn't noticed. A heading of just two numbers counts as a measurement,
+unless it starts with `#`.
 
 ## Try it
 The sample is made up, and its heading lists the true peaks. To untangle its lumpy band:

@@ -8,6 +8,8 @@ const shortest_extent = 1e-100
 
 const separators = ascii_set(" \t,;")
 const byte_order_mark = "\u{feff}"
+const minus_sign = "\u{2212}"
+const en_dash = "\u{2013}"
 
 // A point that's the average of several measurements has their number as its weight.
 pub data Point { x: F64, y: F64, weight: F64 = 1.0 }
@@ -65,18 +67,26 @@ pub fn Spectrum.new(take points: List<Point>, heading_lines: Int = 0) -> Spectru
 // change the fit without a word.
 pub fn parse(text: Str) -> Spectrum {
   var points = List<Point>(), heading_lines = 0
-  for index, line in text.trim_prefix(byte_order_mark).lines() {
+  plain = text.trim_prefix(byte_order_mark).replace(minus_sign, "-").replace(en_dash, "-")
+  for index, line in plain.lines() {
     fields = line.split_in(separators).filter(field => not field.is_empty())
     first = fields.first() else continue
     if first.starts_with("#") { continue }
     if points.is_empty() and first.to_float() is none {
       heading_lines += 1
+    } else if skips_a_column(line) {
+      fail Problem.not_two_numbers(index + 1)
     } else {
       points.push(parse_point(fields, index + 1))
     }
   }
 
   Spectrum.new(points, heading_lines)
+}
+
+// Spaces and tabs may be there only to line the numbers up, so they don't count.
+fn skips_a_column(line: Str) -> Bool {
+  line.trim_chars(separators).bytes.count(byte => byte is ',' | ';') > 1
 }
 
 fn parse_point(fields: [Str], line: Int) -> Point {
