@@ -6,7 +6,7 @@ import server/scenarios {
   write_file,
 }
 import ./desks { escape, typed_in }
-import ./helpers { arch, measure_by, on_level, wobble }
+import ./helpers { arch, measure_by, mixed, on_level, wobble }
 import ./keys
 import ./model { Peak }
 import ./spectrum { Point }
@@ -416,5 +416,18 @@ test "a line whose y is empty is refused by its number" with scenarios {
       outcome = run_command("s.txt")
       expect outcome.exit_code == 1 and outcome.stderr.contains("line 3 isn't two numbers")
     }
+  })
+}
+
+test "a Mixed peak's area is held by locking what the advice names" with scenarios {
+  scenarios.run(main, autostart: false, () => {
+    program = open_points(scan([mixed(1, 200.0, 30.0, 100.0, 0.3)]))
+    press(program, "{typed_in("m", 200, 30, 100.0)}kvk", "Lock the width and mix to hold both.")
+    press(program, "vkvvkf", "Settled")
+    press(program, "Sout\r", "Saved in out")
+    expect saved_row("out", "1")[10] == "width height mix"
+    expect saved_area("out", "1") == "3952.9 ±0.0"
+
+    press(program, "x{typed_in("g", 200, 30, 100.0)}kvk", "Lock the width to hold both.")
   })
 }
