@@ -1,4 +1,5 @@
 import ./helpers { on_flat_baseline }
+import ./model { Shape }
 
 const one_peak = on_flat_baseline([Peak.new(1, :gaussian, 40.0, 10.0, 8.0)])
 
@@ -48,6 +49,24 @@ test "a locked height or area can't be changed by way of the other" {
   locked = with_lock_toggled(one_peak, :peak(0, first))
   expect with_number(locked, :peak(0, second), 1.0) fails :other_locked
   expect with_lock_toggled(locked, :peak(0, second)) fails :both_locked
+}
+
+test "for any shape, the advice names just the values that could still move the height or the area" {
+  (first, second) = each((Quantity.height, Quantity.area), (Quantity.area, Quantity.height))
+  peak = Peak.new(1, each(Shape.all), 40.0, 10.0, 8.0)
+  locked = with_lock_toggled(on_flat_baseline([peak]), :peak(0, first))
+  _ = with_lock_toggled(locked, :peak(0, second)) catch refusal {
+    (_, some(advice)) = refusal.message.cut_text(" Lock ") else panic("it gives no advice")
+    for quantity in Quantity.all.filter(other => other != first and other != second) {
+      changed = with_number(locked, :peak(0, quantity), 0.25)
+      matters = value_of(changed, :peak(0, second)) != value_of(locked, :peak(0, second))
+      expect advice.contains(quantity.name) == matters
+    }
+
+    return
+  }
+
+  panic("both were locked")
 }
 
 expect with_number(one_peak, :peak(0, :width), 0.0) fails :not_positive
