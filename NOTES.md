@@ -41,6 +41,7 @@
   is exactly at that end. z shows exactly the range, unless that's shorter than zooming in allows.
 - A height may be negative, for a dip. A width is always more than 0.
 - A locked value can't be nudged or typed over either. A peak's height and area can't both be locked.
+  The refusal says what to lock to hold both: the width, and for a Mixed peak the mix too.
 - A mix is nudged by 0.05 and stops at 0 and 1. Typing beyond those is refused. A nudge or a step that
   ends within 1e-12 of a limit lands on it.
 - t goes round Gaussian, Lorentzian and Mixed at 0.5, and is refused while the mix is locked or shared.

@@ -17,16 +17,17 @@ pub fn quantities(peak: Peak) -> List<Quantity> {
 // One value of a model. A peak is given by its index.
 pub type Target = baseline(Term) | peak(Size, Quantity)
 
-pub table Refusal | message: Str {
-  locked          | "That value is locked."
-  other_locked    | "The height and the area go together, and one of them is locked."
-  both_locked     | "Only one of the height and the area can be locked. Lock the width to hold both."
-  not_positive    | "A width has to be more than 0."
-  too_large       | "A value can't be beyond 1e100."
-  not_a_mix       | "A mix has to be from 0 to 1."
-  mix_locked      | "The shape can't change while the mix is locked."
-  mix_shared      | "The shape can't change while the mix is shared."
-  not_sharable    | "Only a width or a mix can be shared."
+pub table Refusal   | message: Str {
+  locked            | "That value is locked."
+  other_locked      | "The height and the area go together, and one of them is locked."
+  both_locked       | "Only one of the height and the area can be locked. Lock the width to hold both."
+  both_locked_mixed | "Only one of height and area can be locked. Lock the width and mix to hold both."
+  not_positive      | "A width has to be more than 0."
+  too_large         | "A value can't be beyond 1e100."
+  not_a_mix         | "A mix has to be from 0 to 1."
+  mix_locked        | "The shape can't change while the mix is locked."
+  mix_shared        | "The shape can't change while the mix is shared."
+  not_sharable      | "Only a width or a mix can be shared."
 }
 
 pub fn value_of(current: Model, target: Target) -> Value {
@@ -83,7 +84,9 @@ pub fn with_lock_toggled(current: Model, target: Target) -> Model {
   }
 
   value = value_of(current, target)
-  with_value(current, target, Value { ..value, is_locked: not value.is_locked }, :both_locked)
+  is_mixed = target is :peak(index, _) and current.peaks[index].shape is :mixed
+  conflict = if is_mixed { Refusal.both_locked_mixed } else { Refusal.both_locked }
+  with_value(current, target, Value { ..value, is_locked: not value.is_locked }, conflict)
 }
 
 // A value that joins others takes their number, and any lock.
