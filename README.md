@@ -197,7 +197,8 @@ Proved:
   restores the last record exactly. Stopping a fit keeps its last step.
 - **Spikes.** The plot is given every point in view, on a y axis that cuts none of them off. The stroke
   for a column reaches from the lowest point that it's given to the highest. The rest of the way from
-  the points to the dots on the screen is only tested, and so is the residual strip.
+  the points to the dots on the screen is only tested, and so is the residual strip. Panning a view of
+  exactly the whole spectrum changes nothing. That other moves lead back to that view is only tested.
 - **Saving.** What's saved is made from the current values, range and verdict, and nothing but a save
   changes any file. Without your yes, a save only creates a file, or replaces one that's found to have
   the very bytes of this run's last save. A change that another program makes in the instant after that
@@ -232,6 +233,7 @@ Only tested:
   is found in a long range.
 - That s asks just when something would be lost, after random work and changes by another program.
   That S does too, and that the files under other names keep their bytes.
+- That no save replaces the spectrum, after random moves, copies and links of it, even while s asks.
 - That q asks whenever the peaks or the verdict differ from what was last saved.
 - The keys, and random keys against the locks and undo.
 
