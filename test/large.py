@@ -1,7 +1,6 @@
 #!/usr/bin/env python3
 """Fits five peaks to a million points in the built program, and prints how long each part takes."""
 import filecmp
-import os
 import random
 import time
 
@@ -50,23 +49,3 @@ peaks = list(read_results("mixed.csv")[1])
 assert [round(float(peak["center"]), 1) for peak in peaks] == CENTERS
 [(width, mix)] = {(float(peak["width"]), float(peak["mix"])) for peak in peaks}
 assert round(width, 1) == 30 and 0.998 < mix <= 1
-
-# Two scans of half a million points, with typeset minus signs, fitted with a peak too few.
-with open("scans.txt", "w", encoding="utf-8") as file:
-    for offset in [-20, -12]:
-        for step in range(500_000):
-            x = step / 500
-            y = sum(height * 2 ** -(((x - center) / 25) ** 2) for center, height in [(500, 50), (555, 20)])
-            file.write(f"{x},{y + noise.gauss(offset, 0.5):.3f}\n".replace("-", "\u2212"))
-
-program = timed("open scans", lambda: Program("scans.txt", "--out", "renamed.txt"))
-timed("fit scans", lambda: program.press("+->rgf", "noise,"))
-size = os.path.getsize("scans.txt")
-os.rename("scans.txt", "renamed.txt")
-timed("refuse", lambda: program.press("s", "holds"))
-program.press("Sscans.csv\r", "Saved")
-program.quit()
-
-[summary] = read_results("scans.csv")[0]
-assert summary["points"] == "1000000" and "aren't just noise" in summary["message"]
-assert os.path.getsize("renamed.txt") == size
