@@ -1,5 +1,5 @@
 import ./helpers {
-  finish, lumpy_band, measure, measure_by, mixed, on_flat_baseline, on_level, rough_band, sample,
+  Grid, finish, lumpy_band, measure, mixed, on_flat_baseline, on_level, rough_band, sample, scan,
   sharing, wobble,
 }
 import ./model { Baseline, Peak, Shape, Value }
@@ -87,7 +87,7 @@ test "a mix that's best at a limit settles exactly there, however narrowly and f
   (limit, outward) = each((0.0, -1.0), (1.0, 1.0))
   (beyond, noise) = each((0.3, 0.5), (0.02, 0.5), (1e-7, 0.0), (0.0, 0.0))
   truth = on_level(10.0, [mixed(1, 200.0, 30.0, 100.0, limit + outward * beyond)])
-  measured = measure_by(truth, 401, (index, y) => y + noise * wobble(index))
+  measured = Grid { count: 401 }.read_off(truth, (index, y) => y + noise * wobble(index))
   start = on_level(0.0, [mixed(1, 195.0, 25.0, 80.0, each(0.0, 1e-17, 0.5, 1.0))])
   var running = Fit.new(measured, measured.extent, start)
   expect finish(edit running) == :settled and running.model.peaks[0].mix.number == limit
@@ -96,13 +96,13 @@ test "a mix that's best at a limit settles exactly there, however narrowly and f
 test "a fit that's otherwise settled goes on if its mix is just short of the limit that's best" {
   // The noise shifts the best mix a little, so this finds out how far.
   var truth = on_level(10.0, [mixed(1, 200.0, 30.0, 100.0, 0.001)])
-  first = measure_by(truth, 401, (index, y) => y + 0.5 * wobble(index))
+  first = scan(truth.peaks)
   trial = Fit.new(first, first.extent, truth)
   shift =
     trial.solve(trial.equations(), equations.steadied)?.amounts.last() else panic("it has one")
 
   truth.peaks[0].mix.number = -shift - 1e-5
-  measured = measure_by(truth, 401, (index, y) => y + 0.5 * wobble(index))
+  measured = scan(truth.peaks)
   var start = copy truth
   start.peaks[0].mix = Value { number: 1e-5, is_locked: true }
   var running = Fit.new(measured, measured.extent, start)

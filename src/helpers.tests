@@ -28,15 +28,40 @@ pub fn on_flat_baseline(peaks: [Peak]) -> Model {
   Model { baseline: Baseline.straight(50.0, 1.0, 0.0), peaks: copy peaks }
 }
 
-// Measures the model at 201 positions from 0 to 100.
-pub fn measure(truth: Model, noise: F64, seed: u64 = 1) -> Spectrum {
-  var rng = random.new(seed), points = List<Point>()
-  for step in 0..=200 {
-    x = F64(step) / 2.0
-    points.push(Point { x, y: truth.at(x) + noise * rng.normal() })
+pub fn on_level(level: F64, peaks: [Peak]) -> Model {
+  Model { baseline: Baseline.straight(0.0, level, 0.0), peaks: copy peaks }
+}
+
+// The positions x = first, first + step and so on.
+pub data Grid { count: Size, first: F64 = 0.0, step: F64 = 1.0 }
+
+// `reading` is given each point's index and its true value, and adds the noise.
+pub fn Grid.read_off(self, truth: Model, reading: fn(Size, F64) -> F64) -> Spectrum {
+  var points = List<Point>()
+  for index in 0..@count {
+    x = @first + @step * F64(index)
+    points.push(Point { x, y: reading(index, truth.at(x)) })
   }
 
   Spectrum.new(points) catch e { panic("{e}") }
+}
+
+const up_to_100 = Grid { count: 201, step: 0.5 }
+
+// Measures the model with random noise of this standard deviation.
+pub fn measure(truth: Model, noise: F64, seed: u64 = 1, grid: Grid = up_to_100) -> Spectrum {
+  var rng = random.new(seed)
+  grid.read_off(truth, (_, y) => y + noise * rng.normal())
+}
+
+// +1, +1, -1, -1, and so on. As noise, it gives figures that can be checked by other means.
+pub fn wobble(index: Size) -> F64 {
+  if index % 4 < 2 { 1.0 } else { -1.0 }
+}
+
+// These peaks on a level of 10, with a wobble of 0.5, at 401 values of x that are 1 apart.
+pub fn scan(peaks: [Peak], first: F64 = 0.0) -> Spectrum {
+  Grid { count: 401, first }.read_off(on_level(10.0, peaks), (index, y) => y + 0.5 * wobble(index))
 }
 
 // A fit to this stalls, since only an endlessly wide and tall peak is a parabola.
@@ -68,7 +93,7 @@ pub fn with_area_locked(peak: Peak, area: F64) -> Peak {
 
 // A small peak on a large one's shoulder. With its area locked, it fits about as well on the other
 // shoulder, and both fits used to be called settled, with errors of 2 or 3 on centers 95 apart.
-const shoulder = Model {
+pub const shoulder = Model {
   baseline: Baseline.straight(2200.0, 0.3, 0.0),
   peaks: [
     Peak.new(1, :gaussian, 1397.5, 167.5, 0.845),
@@ -76,15 +101,7 @@ const shoulder = Model {
   ],
 }
 
-pub fn measure_shoulder(count: Size, noise: F64, seed: u64, length: F64 = 3600.0) -> Spectrum {
-  var rng = random.new(seed), points = List<Point>()
-  for step in 0..count {
-    x = 400.0 + length * F64(step) / F64(count)
-    points.push(Point { x, y: shoulder.at(x) + noise * rng.normal() })
-  }
-
-  Spectrum.new(points)
-}
+pub const shoulder_grid = Grid { count: 1500, first: 400.0, step: 2.4 }
 
 pub fn shoulder_from(large: F64, small: F64) -> Model {
   var start = shoulder
@@ -97,33 +114,6 @@ pub fn finish(edit running: Fit) -> Ending {
   loop {
     if running.step() is some(ending) { return ending }
   }
-}
-
-// +1, +1, -1, -1, and so on.
-pub fn wobble(index: Size) -> F64 {
-  if index % 4 < 2 { 1.0 } else { -1.0 }
-}
-
-// Measures the model at x = first, first + step and so on. `reading` is given each point's index
-// and its true value.
-pub fn measure_by(
-  truth: Model,
-  count: Size,
-  reading: fn(Size, F64) -> F64,
-  first: F64 = 0.0,
-  step: F64 = 1.0,
-) -> Spectrum {
-  var points = List<Point>()
-  for index in 0..count {
-    x = first + step * F64(index)
-    points.push(Point { x, y: reading(index, truth.at(x)) })
-  }
-
-  Spectrum.new(points) catch e { panic("{e}") }
-}
-
-pub fn on_level(level: F64, peaks: [Peak]) -> Model {
-  Model { baseline: Baseline.straight(0.0, level, 0.0), peaks: copy peaks }
 }
 
 // A line of 5,000 counts on a background of 10.

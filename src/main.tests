@@ -6,10 +6,10 @@ import server/scenarios {
   write_file,
 }
 import ./desks { escape, typed_in }
-import ./helpers { arch, measure_by, mixed, on_level, wobble }
+import ./helpers { arch, mixed, scan }
 import ./keys
 import ./model { Peak }
-import ./spectrum { Point }
+import ./spectrum { Point, Spectrum }
 
 const band = "0 0\n1 0.1\n2 1\n3 4\n4 6\n5 4.1\n6 0.9\n7 0.1\n8 0\n9 0.1\n"
 
@@ -186,15 +186,10 @@ test "a save that fails says so, and the work is still there to save" with scena
   })
 }
 
-// These peaks on a level of 10, with a wobble of 0.5, at 401 values of x that are 1 apart.
-fn scan(peaks: [Peak], first: F64 = 0.0) -> List<Point> {
-  measure_by(on_level(10.0, peaks), 401, (index, y) => y + 0.5 * wobble(index), first).points
-}
-
-fn open_points(points: [Point], options: Str = "") -> HostProcess {
-  write_file("s.txt", points.map(point => "{point.x} {point.y}\n").join(""))
+fn open_spectrum(measured: Spectrum, options: Str = "") -> HostProcess {
+  write_file("s.txt", measured.points.map(point => "{point.x} {point.y}\n").join(""))
   program = start_command("s.txt{options}", has_terminal: true)
-  press(program, "", "{points.size} points")
+  press(program, "", "{measured.points.size} points")
   program
 }
 
@@ -202,7 +197,7 @@ const first_band = Peak.new(1, :gaussian, 1350.0, 20.0, 50.0)
 
 // The cursor starts at 1500, between this spectrum's two bands.
 fn open_two_bands(options: Str = "") -> HostProcess {
-  open_points(scan([first_band, Peak.new(2, :gaussian, 1600.0, 20.0, 100.0)], 1300.0), options)
+  open_spectrum(scan([first_band, Peak.new(2, :gaussian, 1600.0, 20.0, 100.0)], 1300.0), options)
 }
 
 fn fit_first_band(options: Str = "") -> HostProcess {
@@ -324,7 +319,7 @@ test "on 80 by 24 the keys include S, and a name may be longer than the screen i
 }
 
 fn fit_lone_band() -> HostProcess {
-  program = open_points(scan([first_band], 1300.0))
+  program = open_spectrum(scan([first_band], 1300.0))
   press(program, "{typed_in("g", 1350, 20, 40.0)}f", "Settled")
   program
 }
@@ -379,7 +374,7 @@ test "nor is an exact copy, or a file that the spectrum is moved onto before the
 
 test "panning a full view, and then r, keep a settled fit of every point" with scenarios {
   scenarios.run(main, autostart: false, () => {
-    program = open_points(scan([Peak.new(1, :gaussian, 300.3, 20.0, 50.0)], 100.3))
+    program = open_spectrum(scan([Peak.new(1, :gaussian, 300.3, 20.0, 50.0)], 100.3))
     press(program, "{typed_in("g", 300, 20, 40.0)}f", "Settled")
     press(program, ">rSout\r", "Saved in out")
     expect screen(program).contains("Settled")
@@ -392,16 +387,17 @@ test "a second scan at an offset doesn't hide a missing peak, or suggest one" wi
   scenarios.run(main, autostart: false, () => {
     first =
       scan([Peak.new(1, :gaussian, 190.0, 20.0, 50.0), Peak.new(2, :gaussian, 212.0, 20.0, 20.0)])
-    both = first + first.map(point => Point { x: point.x, y: point.y + 8.0 })
+    both =
+      Spectrum.new(first.points + first.points.map(point => Point { x: point.x, y: point.y + 8.0 }))
     warning = "The residuals aren't just noise"
 
-    program = open_points(both)
+    program = open_spectrum(both)
     press(program, "{typed_in("g", 190, 20, 40.0)}f", "Settled")
     press(program, "Sone\r", "Saved in one")
     expect saved_row("one", "settled")[3] == "802" and saved_area("one", "1", 0) == "1471 ±30"
     expect screen(program).contains(warning) and saved("one").contains(warning)
 
-    fresh = open_points(both)
+    fresh = open_spectrum(both)
     press(fresh, "{typed_in("g", 190, 20, 40.0)}{typed_in("g", 212, 20, 15.0)}f", "Can't tell")
     press(fresh, "Stwo\r", "Saved in two")
     expect saved_area("two", "1", 0) == "1064" and saved_area("two", "2", 0) == "426"
@@ -421,7 +417,7 @@ test "a line whose y is empty is refused by its number" with scenarios {
 
 test "a Mixed peak's area is held by locking what the advice names" with scenarios {
   scenarios.run(main, autostart: false, () => {
-    program = open_points(scan([mixed(1, 200.0, 30.0, 100.0, 0.3)]))
+    program = open_spectrum(scan([mixed(1, 200.0, 30.0, 100.0, 0.3)]))
     press(program, "{typed_in("m", 200, 30, 100.0)}kvk", "Lock the width and mix to hold both.")
     press(program, "vkvvkf", "Settled")
     press(program, "Sout\r", "Saved in out")

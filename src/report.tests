@@ -1,7 +1,5 @@
 import random
-import ./helpers {
-  finish, measure, measure_by, on_level, sharing, wobble, on_flat_baseline, rough_band,
-}
+import ./helpers { Grid, finish, measure, on_level, sharing, wobble, on_flat_baseline, rough_band }
 import ./model { Shape, Value }
 import ./spectrum { Spectrum }
 
@@ -215,7 +213,8 @@ test "the errors of counted lines, weak or strong, seldom leave the truth far ou
   truth = on_level(background, [Peak.new(1, shape, 500.0, width, height)])
   var rng = random.new(1), misled = 0
   for _ in 0..200 {
-    found = fit_all(measure_by(truth, 1000, (_, mean) => poisson(edit rng, mean)), truth)
+    found =
+      fit_all(Grid { count: 1000 }.read_off(truth, (_, mean) => poisson(edit rng, mean)), truth)
     errors = found.errors(0) else panic("a clear line has errors")
     if not is_near_truth(truth, found.model.peaks[0], errors) { misled += 1 }
   }
@@ -230,8 +229,10 @@ fn fit_with_noisy_peak(noise: F64, height: F64, are_alike: Bool = false) -> Repo
     Peak.new(1, shape, 200.0, 20.0, 900.0),
     Peak.new(7, shape, 600.5, 20.0, height),
   ])
-  measured =
-    measure_by(truth, 1000, (x, y) => y + wobble(x) * if 590 < x <= 610 { noise } else { 1.0 })
+  measured = Grid { count: 1000 }.read_off(
+    truth,
+    (x, y) => y + wobble(x) * if 590 < x <= 610 { noise } else { 1.0 },
+  )
   fit_all(measured, sharing(truth, are_alike, are_alike))
 }
 
@@ -275,7 +276,10 @@ test "a peak in doubt is named if it has widened a shared error that's given" {
 test "a peak with no points within half a width of its center isn't widened" {
   var truth = on_level(10.0, [Peak.new(1, :lorentzian, 500.5, 0.9, 9000.0)])
   truth.peaks[0].width.is_locked = true
-  found = fit_all(measure_by(truth, 1000, (x, mean) => mean + wobble(x) * mean.sqrt()), truth)
+  found = fit_all(
+    Grid { count: 1000 }.read_off(truth, (x, mean) => mean + wobble(x) * mean.sqrt()),
+    truth,
+  )
   expect found.errors(0) is not none and not found.message().contains("widened")
 }
 
@@ -285,7 +289,10 @@ test "whatever is locked, errors are given from five points to spare, and the ve
   truth.baseline.slope.is_locked = locked >= 1
   truth.peaks[0].width.is_locked = locked >= 2
   noise = each(0.1, 60.0)
-  found = fit_all(measure_by(truth, 5 - locked + spare, (x, y) => y + noise * wobble(x)), truth)
+  found = fit_all(
+    Grid { count: 5 - locked + spare }.read_off(truth, (x, y) => y + noise * wobble(x)),
+    truth,
+  )
   is_clear = noise < 1.0
   if is_clear {
     expect found.verdict() == :settled and found.is_clean() == (spare >= 5)

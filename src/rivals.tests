@@ -1,7 +1,7 @@
 import random
 import ./helpers {
-  finish, lumpy_band, measure, measure_by, measure_shoulder, on_flat_baseline, on_level, rough_band,
-  mixed, sample, shoulder_from, with_area_locked,
+  Grid, finish, lumpy_band, measure, shoulder, shoulder_grid, on_flat_baseline, on_level,
+  rough_band, mixed, sample, shoulder_from, with_area_locked,
 }
 import ./model { Shape }
 import ./report { Report }
@@ -15,8 +15,9 @@ fn report_on(measured: Spectrum, start: Model, range: Range? = none) -> Report {
 
 test "a peak that fits on either side of another isn't called settled on either" {
   // The larger spectrum is searched by way of a sketch, and has as much to go on in all.
-  (count, noise) = each((1500, 0.01), (24_000, 0.04))
-  measured = measure_shoulder(count, noise, u64(each(1..=3)))
+  (grid, noise) =
+    each((shoulder_grid, 0.01), (Grid { ..shoulder_grid, count: 24_000, step: 0.15 }, 0.04))
+  measured = measure(shoulder, noise, u64(each(1..=3)), grid)
   on_right = report_on(measured, shoulder_from(1397.0, 1452.0))
   on_left = report_on(measured, shoulder_from(1430.0, 1350.0))
   expect on_right.model.peaks[1].center.number - on_left.model.peaks[1].center.number > 70.0
@@ -30,14 +31,14 @@ test "a peak that fits on either side of another isn't called settled on either"
 }
 
 test "a rival is found for a narrow band in a long range" {
-  measured = measure_shoulder(75_000, 0.01, 1, length: 180_000.0)
+  measured = measure(shoulder, 0.01, grid: Grid { ..shoulder_grid, count: 75_000 })
   expect report_on(measured, shoulder_from(1430.0, 1350.0)).message().contains("peak 2 at 145")
 }
 
 test "however much bare baseline is beside a band, it has a rival just where it would without" {
   set_time_limit(120s)
   count = each(360, 1200, 4000, 13_000, 40_000)
-  measured = measure_shoulder(count, 0.005, u64(each(1..=3)), length: 10.0 * F64(count))
+  measured = measure(shoulder, 0.005, u64(each(1..=3)), Grid { ..shoulder_grid, count, step: 10.0 })
   for (large, small) in [(1397.0, 1452.0), (1430.0, 1350.0)] {
     expect report_on(measured, shoulder_from(large, small)).message().contains("Another fit")
   }
@@ -51,11 +52,11 @@ test "however much bare baseline is beside a band, it has a rival just where it 
 test "locking the center too ends the doubt" {
   var start = shoulder_from(1397.0, 1452.5)
   start.peaks[1].center.is_locked = true
-  expect report_on(measure_shoulder(1500, 0.01, 1), start).verdict() == :settled
+  expect report_on(measure(shoulder, 0.01, grid: shoulder_grid), start).verdict() == :settled
 }
 
 test "with less noise the true side is settled, and the other side points to it" {
-  measured = measure_shoulder(1500, 0.0002, 1)
+  measured = measure(shoulder, 0.0002, grid: shoulder_grid)
   expect report_on(measured, shoulder_from(1397.0, 1452.0)).verdict() == :settled
   expect report_on(measured, shoulder_from(1430.0, 1350.0)).message().contains("peak 2 at 145")
 }
@@ -109,7 +110,7 @@ test "a doubt about other peaks doesn't hide a rival" {
   start.peaks.push(Peak.new(3, :gaussian, 3000.0, 100.0, 0.0))
   start.peaks[2].center.is_locked = true
   start.peaks[2].width.is_locked = true
-  found = report_on(measure_shoulder(1500, 0.01, 1), start)
+  found = report_on(measure(shoulder, 0.01, grid: shoulder_grid), start)
   expect found.message()
     .starts_with("Can't tell peaks 1 and 2 apart. The data don't pin down peak 3.")
 }
@@ -117,7 +118,11 @@ test "a doubt about other peaks doesn't hide a rival" {
 test "a peak that's outside the range neither hides a rival nor is blamed for one" {
   var start = shoulder_from(1430.0, 1350.0)
   start.peaks.push(Peak.new(3, :gaussian, 3500.0, 100.0, 1.0))
-  found = report_on(measure_shoulder(1500, 0.01, 1), start, Range { low: 400.0, high: 3000.0 })
+  found = report_on(measure(shoulder, 0.01, grid: shoulder_grid), start, Range {
+    low: 400.0,
+    high: 3000.0,
+  })
+
   expect found.message().starts_with("Can't tell peaks 1 and 2 apart. Another fit")
 }
 
@@ -145,7 +150,7 @@ test "clear peaks that are given each other's shapes get no errors or doubts, bu
 
   // In a long range, the residuals under the peaks also widen their errors.
   (count, noise) = ([400, 1500][rng.below(2)], 0.002 + 0.02 * rng.float())
-  measured = measure_by(truth, count, (_, y) => y + noise * rng.normal(), first: 300.0)
+  measured = Grid { count, first: 300.0 }.read_off(truth, (_, y) => y + noise * rng.normal())
   var start = copy truth
   (start.peaks[0].shape, start.peaks[1].shape) = (:lorentzian, :gaussian)
   found = report_on(measured, start)
@@ -165,8 +170,8 @@ test "a rival keeps the sharing, the mix's limits, and a width that's held from 
     Peak.new(3, :gaussian, 900.0, 40.0, 4.0),
   ])
 
-  var rng = random.new(1), start = copy truth
-  measured = measure_by(truth, 700, (_, y) => y + 0.01 * rng.normal(), first: 300.0)
+  measured = measure(truth, 0.01, grid: Grid { count: 700, first: 300.0 })
+  var start = copy truth
   start.peaks[0] = Peak.new(1, :lorentzian, 480.0, 40.0, 6.0)
   start.peaks[1].shape = :mixed
   sharers = each([true, true, true], [true, false, true], [false, true, true], [true, false, false])

@@ -4,7 +4,7 @@ import file_details
 import system { FakeDisk }
 import ./desks { Desk, any_keys, awkward_spectra, back_tab, left, right, typed_in }
 import ./helpers {
-  arch, counted_line, measure_by, wobble, measure, measure_shoulder, mixed, on_flat_baseline,
+  Grid, arch, counted_line, wobble, measure, mixed, scan, shoulder, shoulder_grid, on_flat_baseline,
   on_level, sample, shoulder_from,
 }
 import ./keys as key_list
@@ -298,7 +298,7 @@ test "a range with no measurements in it is saved as it's shown" {
 }
 
 test "a rival fit is named on the screen and in the file, with no errors in either" {
-  var begun = Work.new(measure_shoulder(1500, 0.01, 1))
+  var begun = Work.new(measure(shoulder, 0.01, grid: shoulder_grid))
   begun.set_model(each(shoulder_from(1397.0, 1452.0), shoulder_from(1430.0, 1350.0)))
   var desk = Desk.with_work(begun, large_screen)
   _ = desk.press("f")
@@ -560,7 +560,8 @@ fn Desk.row(edit self, name: Str) -> Text {
 }
 
 test "the errors of a counted line are widened to match the residuals under it" {
-  measured = measure_by(counted_line, 1000, (index, mean) => mean + wobble(index) * mean.sqrt())
+  measured =
+    Grid { count: 1000 }.read_off(counted_line, (index, mean) => mean + wobble(index) * mean.sqrt())
   var desk = Desk.new(measured, large_screen)
   expect desk.fit_and_save("g") == "settled"
   expect desk.row("1 Gaussian") == "500.000 ±0.029, 11.00 ±0.07, 5000 ±27, 58546 ±323"
@@ -569,7 +570,8 @@ test "the errors of a counted line are widened to match the residuals under it" 
 
 test "with even noise or none, nothing is widened" {
   (noise, area) = each((3.0, "58546 ±15"), (0.0, ""))
-  measured = measure_by(counted_line, 1000, (index, mean) => mean + noise * wobble(index))
+  measured =
+    Grid { count: 1000 }.read_off(counted_line, (index, mean) => mean + noise * wobble(index))
   var desk = Desk.new(measured, large_screen)
   expect desk.fit_and_save("g") == "settled" and remarks() == ""
   expect desk.row("1 Gaussian").ends_with(area)
@@ -627,8 +629,10 @@ test "two clear peaks with each other's shapes have stalled, and settle where it
     Peak.new(1, :gaussian, 1400.0, 160.0, 0.85),
     Peak.new(2, :lorentzian, 1540.0, 140.0, 0.5),
   ])
-  measured =
-    measure_by(truth, 1800, (index, y) => y + 0.004 * wobble(index), first: 400.0, step: 2.0)
+  measured = Grid { count: 1800, first: 400.0, step: 2.0 }.read_off(
+    truth,
+    (index, y) => y + 0.004 * wobble(index),
+  )
   var desk = Desk.new(measured, large_screen)
   expect desk.fit_and_save(typed_in("l", 1400, 160, 0.8) + typed_in("g", 1540, 140, 0.5))
     == "stalled"
@@ -646,7 +650,7 @@ test "two clear peaks with each other's shapes have stalled, and settle where it
 test "a fit with four points to spare has no errors, and one with five has" {
   truth = on_level(1.0, [Peak.new(1, :gaussian, 4.0, 3.0, 100.0)])
   count = each(9, 10)
-  var desk = Desk.new(measure_by(truth, count, (x, y) => y + 0.1 * wobble(x)), large_screen)
+  var desk = Desk.new(Grid { count }.read_off(truth, (x, y) => y + 0.1 * wobble(x)), large_screen)
   expect desk.fit_and_save("g") == "settled"
   if count == 9 {
     expect not desk.press("").contains("±")
@@ -654,13 +658,6 @@ test "a fit with four points to spare has no errors, and one with five has" {
   } else {
     expect desk.row("1 Gaussian").ends_with("318.3 ±0.3") and remarks() == ""
   }
-}
-
-// These peaks on a level of 10, at x = 1300 to 1700, with a wobble of 0.5.
-fn wobbly_band(peaks: [Peak]) -> Desk {
-  measured =
-    measure_by(on_level(10.0, peaks), 401, (index, y) => y + 0.5 * wobble(index), first: 1300.0)
-  Desk.new(measured, large_screen)
 }
 
 fn saved_peaks() -> List<Row> {
@@ -680,7 +677,7 @@ fn figures(name: Str, places: Int) -> List<Text> {
 }
 
 test "a Mixed peak's mix is fitted, and is better known once its area is locked" {
-  var desk = wobbly_band([mixed(1, 1500.0, 30.0, 100.0, 0.3)])
+  var desk = Desk.new(scan([mixed(1, 1500.0, 30.0, 100.0, 0.3)], 1300.0), large_screen)
   expect desk.fit_and_save("m") == "settled" and remarks() == ""
   expect figures("width", 2) == ["30.00 ±0.06"] and figures("height", 2) == ["100.00 ±0.16"]
   expect figures("area", 0) == ["3649 ±12"] and figures("mix", 3) == ["0.300 ±0.007"]
@@ -692,7 +689,7 @@ test "a Mixed peak's mix is fitted, and is better known once its area is locked"
 test "a mix that settles at a limit still counts as free, until it's locked" {
   (true_mix, limit, mix, area) =
     each((-0.02, "0", "0.000 ±0.007", "3193 ±12"), (1.02, "1", "1.000 ±0.008", "4724 ±12"))
-  var desk = wobbly_band([mixed(1, 1500.0, 30.0, 100.0, true_mix)])
+  var desk = Desk.new(scan([mixed(1, 1500.0, 30.0, 100.0, true_mix)], 1300.0), large_screen)
   expect desk.fit_and_save("m") == "settled" and remarks() == ""
   expect cell(saved_peaks()[0], "mix") == limit
   expect figures("mix", 3)[0] == mix and figures("area", 0)[0] == area
@@ -702,11 +699,17 @@ test "a mix that settles at a limit still counts as free, until it's locked" {
 }
 
 fn three_alike() -> Desk {
-  var desk = wobbly_band([
-    mixed(1, 1470.0, 30.0, 60.0, 0.4),
-    mixed(2, 1500.0, 30.0, 100.0, 0.4),
-    mixed(3, 1530.0, 30.0, 40.0, 0.4),
-  ])
+  var desk = Desk.new(
+    scan(
+      [
+        mixed(1, 1470.0, 30.0, 60.0, 0.4),
+        mixed(2, 1500.0, 30.0, 100.0, 0.4),
+        mixed(3, 1530.0, 30.0, 40.0, 0.4),
+      ],
+      1300.0,
+    ),
+    large_screen,
+  )
   _ = desk.press(
     typed_in("m", 1465, 25, 50.0) + typed_in("m", 1500, 25, 90.0) + typed_in("m", 1535, 25, 50.0)
   )
@@ -732,10 +735,13 @@ test "three lines that are alike are pinned down by sharing their mixes, and the
 }
 
 test "a peak outside the range holds a shared width, without locking it" {
-  var desk = wobbly_band([
-    Peak.new(1, :gaussian, 1350.0, 20.0, 50.0),
-    Peak.new(2, :gaussian, 1600.0, 20.0, 100.0),
-  ])
+  var desk = Desk.new(
+    scan(
+      [Peak.new(1, :gaussian, 1350.0, 20.0, 50.0), Peak.new(2, :gaussian, 1600.0, 20.0, 100.0)],
+      1300.0,
+    ),
+    large_screen,
+  )
   _ = desk.press("g\r1350\rv\r20.2\rjv\r40\rg\r1600\rv\r20.2\rjv\r90\r")
   outside = desk.state.work.draft.model.peaks[0]
   expect desk.fit_and_save("[") == "settled"
@@ -753,7 +759,8 @@ test "a shared width counts once toward the points to spare" {
     Peak.new(1, :gaussian, 3.0, 2.0, 100.0),
     Peak.new(2, :gaussian, 8.0, 2.0, 60.0),
   ])
-  var desk = Desk.new(measure_by(truth, 12, (x, y) => y + 0.1 * wobble(x)), large_screen)
+  var desk =
+    Desk.new(Grid { count: 12 }.read_off(truth, (x, y) => y + 0.1 * wobble(x)), large_screen)
   expect desk.fit_and_save(typed_in("g", 3, 2, 90.0) + typed_in("g", 8, 2, 50.0)) == "settled"
   expect remarks() == "Only 4 points to spare, too few to give errors."
   expect desk.fit_and_save("Vj{back_tab}j") == "settled"
@@ -770,8 +777,10 @@ test "two counted lines with a shared width get the larger of its widened errors
     Peak.new(1, :gaussian, 300.0, 11.0, 5000.0),
     Peak.new(2, :gaussian, 700.0, 11.0, 1000.0),
   ])
-  var desk =
-    Desk.new(measure_by(truth, 1000, (x, mean) => mean + wobble(x) * mean.sqrt()), large_screen)
+  var desk = Desk.new(
+    Grid { count: 1000 }.read_off(truth, (x, mean) => mean + wobble(x) * mean.sqrt()),
+    large_screen,
+  )
   expect desk.fit_and_save("{typed_in("g", 300, 10, 4000.0)}Vj{typed_in("g", 700, 10, 900.0)}Vj")
     == "settled"
   expect remarks() == "The residuals are larger under peaks 1 and 2, so their errors are widened."

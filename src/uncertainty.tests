@@ -1,6 +1,6 @@
 import random
 import ./helpers {
-  finish, lumpy_band, measure, measure_by, mixed, on_flat_baseline, on_level, rough_band, sample,
+  Grid, finish, lumpy_band, measure, mixed, on_flat_baseline, on_level, rough_band, sample,
 }
 import ./model { Baseline, Measure, Model, Shape, Value }
 import ./spectrum { Point, Range, Spectrum }
@@ -193,7 +193,7 @@ fn fitted_with_wrong_shapes(seed: Int) -> Fit {
 
   var start = on_level(1.0, peaks)
   noise = 0.2 * rng.float()
-  measured = measure_by(start, 1000, (_, y) => y + noise * rng.normal())
+  measured = Grid { count: 1000 }.read_off(start, (_, y) => y + noise * rng.normal())
   (start.peaks[0].shape, start.peaks[1].shape) = (peaks[1].shape, peaks[0].shape)
   fitted_to(measured, start)
 }
