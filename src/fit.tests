@@ -1,6 +1,6 @@
 import ./helpers {
   Grid, finish, lumpy_band, measure, mixed, on_flat_baseline, on_level, rough_band, sample, scan,
-  sharing, wobble,
+  sharing, with_area_locked, wobble,
 }
 import ./model { Baseline, Peak, Shape, Value }
 
@@ -74,8 +74,7 @@ test "a peak outside the range is left where it is" {
 
 test "a locked area holds while the width and the height change" {
   var start = near_it
-  start.peaks[0].measure = :area
-  start.peaks[0].size = Value { number: one_peak.peaks[0].area(), is_locked: true }
+  start.peaks[0] = with_area_locked(start.peaks[0], one_peak.peaks[0].area())
   measured = measure(one_peak, 0.0)
   var running = Fit.new(measured, measured.extent, start)
   expect finish(edit running) == :settled

@@ -2,7 +2,9 @@
 import random
 import ./fit { Ending, Fit }
 import ./model { Baseline, Model, Peak, Value }
+import ./report { Report }
 import ./spectrum { Point, Range, Spectrum }
+import ./uncertainty { Assessment }
 
 const sample_bytes: [u8] = embed "../sample/spectrum.txt"
 
@@ -114,6 +116,25 @@ pub fn finish(edit running: Fit) -> Ending {
   loop {
     if running.step() is some(ending) { return ending }
   }
+}
+
+pub data Outcome { fitted: Fit, range: Range, ending: Ending }
+
+// Runs a fit to its end, over the whole spectrum unless it's given a range.
+pub fn fit_to(measured: Spectrum, start: Model, within: Range? = none) -> Outcome {
+  range = within else measured.extent
+  var fitted = Fit.new(measured, range, start) catch _ { panic("the fit was refused") }
+  ending = finish(edit fitted)
+  Outcome { fitted, range, ending }
+}
+
+pub fn Outcome.assess(self) -> Assessment { uncertainty.assess(@fitted) }
+pub fn Outcome.report(self) -> Report { Report.new(@fitted, @range, @ending) }
+
+// Also expects that the fit reached the best values nearby, whatever its verdict.
+pub fn Outcome.converged_report(self) -> Report {
+  expect @ending == :settled
+  @report()
 }
 
 // A line of 5,000 counts on a background of 10.

@@ -1,5 +1,7 @@
 import random
-import ./helpers { Grid, finish, measure, on_level, sharing, wobble, on_flat_baseline, rough_band }
+import ./helpers {
+  Grid, fit_to, measure, on_flat_baseline, on_level, rough_band, sharing, with_area_locked, wobble,
+}
 import ./model { Shape, Value }
 import ./spectrum { Spectrum }
 
@@ -105,14 +107,12 @@ fn fit_made_up_band(count: Size, known: Known, seed: u64) -> (Model, Report) {
       :center => guess.center = Value { ..peak.center, is_locked: true }
       :width | :every_width => guess.width = Value { ..peak.width, is_locked: true }
       :height => guess.size = Value { ..peak.size, is_locked: true }
-      :area => (guess.size, guess.measure) = (Value { number: peak.area(), is_locked: true }, :area)
+      :area => guess = with_area_locked(guess, peak.area())
     }
   }
 
   measured = measure(truth, 0.015 + 0.07 * rng.float(), seed + 1_000_000)
-  var running = Fit.new(measured, measured.extent, start)
-  ending = finish(edit running)
-  (truth, Report.new(running, measured.extent, ending))
+  (truth, fit_to(measured, start).report())
 }
 
 // Whether some true peak is within five errors of this one, in each value that has an error.
@@ -158,12 +158,6 @@ test "whatever is locked, values that are given with errors are seldom far from 
   expect misled * 100 <= answered
 }
 
-fn fit_all(measured: Spectrum, start: Model) -> Report {
-  var running = Fit.new(measured, measured.extent, start)
-  ending = finish(edit running)
-  Report.new(running, measured.extent, ending)
-}
-
 test "for three lines that are alike, two errors cover the true area 95 times in 100" {
   set_time_limit(120s)
   (widths, mixes) = (each(false, true), each(false, true))
@@ -179,7 +173,7 @@ test "for three lines that are alike, two errors cover the true area 95 times in
     guesses =
       peaks.map(peak => Peak.new(peak.number, :mixed, peak.center.number + rng.normal(), 6.0, 6.0))
     measured = measure(on_flat_baseline(peaks), 0.02, u64(rng.below(1_000_000)))
-    found = fit_all(measured, sharing(on_flat_baseline(guesses), widths, mixes))
+    found = fit_to(measured, sharing(on_flat_baseline(guesses), widths, mixes)).report()
     for index, peak in found.model.peaks {
       errors = found.errors(index) else continue
       given += 1
@@ -213,8 +207,8 @@ test "the errors of counted lines, weak or strong, seldom leave the truth far ou
   truth = on_level(background, [Peak.new(1, shape, 500.0, width, height)])
   var rng = random.new(1), misled = 0
   for _ in 0..200 {
-    found =
-      fit_all(Grid { count: 1000 }.read_off(truth, (_, mean) => poisson(edit rng, mean)), truth)
+    measured = Grid { count: 1000 }.read_off(truth, (_, mean) => poisson(edit rng, mean))
+    found = fit_to(measured, truth).report()
     errors = found.errors(0) else panic("a clear line has errors")
     if not is_near_truth(truth, found.model.peaks[0], errors) { misled += 1 }
   }
@@ -233,7 +227,7 @@ fn fit_with_noisy_peak(noise: F64, height: F64, are_alike: Bool = false) -> Repo
     truth,
     (x, y) => y + wobble(x) * if 590 < x <= 610 { noise } else { 1.0 },
   )
-  fit_all(measured, sharing(truth, are_alike, are_alike))
+  fit_to(measured, sharing(truth, are_alike, are_alike)).report()
 }
 
 test "errors are widened from a ratio of 2, and only for the peak that has it" {
@@ -276,10 +270,8 @@ test "a peak in doubt is named if it has widened a shared error that's given" {
 test "a peak with no points within half a width of its center isn't widened" {
   var truth = on_level(10.0, [Peak.new(1, :lorentzian, 500.5, 0.9, 9000.0)])
   truth.peaks[0].width.is_locked = true
-  found = fit_all(
-    Grid { count: 1000 }.read_off(truth, (x, mean) => mean + wobble(x) * mean.sqrt()),
-    truth,
-  )
+  measured = Grid { count: 1000 }.read_off(truth, (x, mean) => mean + wobble(x) * mean.sqrt())
+  found = fit_to(measured, truth).report()
   expect found.errors(0) is not none and not found.message().contains("widened")
 }
 
@@ -289,10 +281,8 @@ test "whatever is locked, errors are given from five points to spare, and the ve
   truth.baseline.slope.is_locked = locked >= 1
   truth.peaks[0].width.is_locked = locked >= 2
   noise = each(0.1, 60.0)
-  found = fit_all(
-    Grid { count: 5 - locked + spare }.read_off(truth, (x, y) => y + noise * wobble(x)),
-    truth,
-  )
+  measured = Grid { count: 5 - locked + spare }.read_off(truth, (x, y) => y + noise * wobble(x))
+  found = fit_to(measured, truth).report()
   is_clear = noise < 1.0
   if is_clear {
     expect found.verdict() == :settled and found.is_clean() == (spare >= 5)

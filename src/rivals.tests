@@ -1,25 +1,18 @@
 import random
 import ./helpers {
-  Grid, finish, lumpy_band, measure, shoulder, shoulder_grid, on_flat_baseline, on_level,
-  rough_band, mixed, sample, shoulder_from, with_area_locked,
+  Grid, fit_to, lumpy_band, measure, mixed, on_flat_baseline, on_level, rough_band, sample,
+  shoulder, shoulder_from, shoulder_grid, with_area_locked,
 }
 import ./model { Shape }
-import ./report { Report }
 import ./spectrum { Range, Spectrum }
-
-fn report_on(measured: Spectrum, start: Model, range: Range? = none) -> Report {
-  var running = Fit.new(measured, range else measured.extent, start)
-  expect finish(edit running) == :settled
-  Report.new(running, range else measured.extent, :settled)
-}
 
 test "a peak that fits on either side of another isn't called settled on either" {
   // The larger spectrum is searched by way of a sketch, and has as much to go on in all.
   (grid, noise) =
     each((shoulder_grid, 0.01), (Grid { ..shoulder_grid, count: 24_000, step: 0.15 }, 0.04))
   measured = measure(shoulder, noise, u64(each(1..=3)), grid)
-  on_right = report_on(measured, shoulder_from(1397.0, 1452.0))
-  on_left = report_on(measured, shoulder_from(1430.0, 1350.0))
+  on_right = fit_to(measured, shoulder_from(1397.0, 1452.0)).converged_report()
+  on_left = fit_to(measured, shoulder_from(1430.0, 1350.0)).converged_report()
   expect on_right.model.peaks[1].center.number - on_left.model.peaks[1].center.number > 70.0
   for (found, other) in [(on_right, on_left), (on_left, on_right)] {
     expect found.verdict() == :inseparable and found.errors(0) is none and found.errors(1) is none
@@ -32,7 +25,8 @@ test "a peak that fits on either side of another isn't called settled on either"
 
 test "a rival is found for a narrow band in a long range" {
   measured = measure(shoulder, 0.01, grid: Grid { ..shoulder_grid, count: 75_000 })
-  expect report_on(measured, shoulder_from(1430.0, 1350.0)).message().contains("peak 2 at 145")
+  found = fit_to(measured, shoulder_from(1430.0, 1350.0)).converged_report()
+  expect found.message().contains("peak 2 at 145")
 }
 
 test "however much bare baseline is beside a band, it has a rival just where it would without" {
@@ -40,25 +34,28 @@ test "however much bare baseline is beside a band, it has a rival just where it 
   count = each(360, 1200, 4000, 13_000, 40_000)
   measured = measure(shoulder, 0.005, u64(each(1..=3)), Grid { ..shoulder_grid, count, step: 10.0 })
   for (large, small) in [(1397.0, 1452.0), (1430.0, 1350.0)] {
-    expect report_on(measured, shoulder_from(large, small)).message().contains("Another fit")
+    found = fit_to(measured, shoulder_from(large, small)).converged_report()
+    expect found.message().contains("Another fit")
   }
 
   // With its center known, there's none to find.
   var known = shoulder_from(1397.0, 1452.5)
   known.peaks[1].center.is_locked = true
-  expect report_on(measured, known).verdict() == :settled
+  expect fit_to(measured, known).converged_report().verdict() == :settled
 }
 
 test "locking the center too ends the doubt" {
   var start = shoulder_from(1397.0, 1452.5)
   start.peaks[1].center.is_locked = true
-  expect report_on(measure(shoulder, 0.01, grid: shoulder_grid), start).verdict() == :settled
+  measured = measure(shoulder, 0.01, grid: shoulder_grid)
+  expect fit_to(measured, start).converged_report().verdict() == :settled
 }
 
 test "with less noise the true side is settled, and the other side points to it" {
   measured = measure(shoulder, 0.0002, grid: shoulder_grid)
-  expect report_on(measured, shoulder_from(1397.0, 1452.0)).verdict() == :settled
-  expect report_on(measured, shoulder_from(1430.0, 1350.0)).message().contains("peak 2 at 145")
+  expect fit_to(measured, shoulder_from(1397.0, 1452.0)).converged_report().verdict() == :settled
+  found = fit_to(measured, shoulder_from(1430.0, 1350.0)).converged_report()
+  expect found.message().contains("peak 2 at 145")
 }
 
 test "two peaks that could only trade numbers are no rivals" {
@@ -72,7 +69,7 @@ test "two peaks that could only trade numbers are no rivals" {
   are_locked = each(false, true)
   var start = copy truth
   for edit peak in start.peaks { peak.width.is_locked = are_locked }
-  expect report_on(measure(truth, each(0.0, 0.05)), start).verdict() == :settled
+  expect fit_to(measure(truth, each(0.0, 0.05)), start).converged_report().verdict() == :settled
 }
 
 test "three peaks that could only pass their numbers round are no rivals" {
@@ -81,7 +78,7 @@ test "three peaks that could only pass their numbers round are no rivals" {
     Peak.new(2, :lorentzian, 36.82, 5.93, 4.45),
     Peak.new(3, :lorentzian, 44.37, 8.49, 1.28),
   ])
-  expect report_on(measure(truth, 0.01), truth).message().starts_with("Settled")
+  expect fit_to(measure(truth, 0.01), truth).converged_report().message().starts_with("Settled")
 }
 
 // The harm to rule out is a false alarm, which withholds the errors of a good fit.
@@ -95,14 +92,15 @@ test "however many peaks a clear band has, no other fit is named" {
   }
 
   truth = on_flat_baseline(peaks)
-  expect not report_on(measure(truth, 0.01), truth).message().contains("Another fit")
+  found = fit_to(measure(truth, 0.01), truth).converged_report()
+  expect not found.message().contains("Another fit")
 }
 
 test "the sample's lumpy band has no rival, whichever area is locked" {
   var start = rough_band()
   index = each(0..3)
   start.peaks[index] = with_area_locked(start.peaks[index], [3035.9, 4257.9, 2261.9][index])
-  expect report_on(sample(), start, lumpy_band).is_clean()
+  expect fit_to(sample(), start, lumpy_band).converged_report().is_clean()
 }
 
 test "a doubt about other peaks doesn't hide a rival" {
@@ -110,7 +108,7 @@ test "a doubt about other peaks doesn't hide a rival" {
   start.peaks.push(Peak.new(3, :gaussian, 3000.0, 100.0, 0.0))
   start.peaks[2].center.is_locked = true
   start.peaks[2].width.is_locked = true
-  found = report_on(measure(shoulder, 0.01, grid: shoulder_grid), start)
+  found = fit_to(measure(shoulder, 0.01, grid: shoulder_grid), start).converged_report()
   expect found.message()
     .starts_with("Can't tell peaks 1 and 2 apart. The data don't pin down peak 3.")
 }
@@ -118,10 +116,8 @@ test "a doubt about other peaks doesn't hide a rival" {
 test "a peak that's outside the range neither hides a rival nor is blamed for one" {
   var start = shoulder_from(1430.0, 1350.0)
   start.peaks.push(Peak.new(3, :gaussian, 3500.0, 100.0, 1.0))
-  found = report_on(measure(shoulder, 0.01, grid: shoulder_grid), start, Range {
-    low: 400.0,
-    high: 3000.0,
-  })
+  measured = measure(shoulder, 0.01, grid: shoulder_grid)
+  found = fit_to(measured, start, Range { low: 400.0, high: 3000.0 }).converged_report()
 
   expect found.message().starts_with("Can't tell peaks 1 and 2 apart. Another fit")
 }
@@ -153,13 +149,13 @@ test "clear peaks that are given each other's shapes get no errors or doubts, bu
   measured = Grid { count, first: 300.0 }.read_off(truth, (_, y) => y + noise * rng.normal())
   var start = copy truth
   (start.peaks[0].shape, start.peaks[1].shape) = (:lorentzian, :gaussian)
-  found = report_on(measured, start)
+  found = fit_to(measured, start).converged_report()
   expect found.verdict() == :stalled and found.errors(0) is none and found.errors(1) is none
   expect not found.message().contains("Can't") and not found.message().contains("Lock")
 
   var moved = copy found.model
   for edit peak in moved.peaks { peak.center.number = place_in(found.message(), peak.number) }
-  again = report_on(measured, moved)
+  again = fit_to(measured, moved).converged_report()
   expect again.verdict() == :settled and again.model.misfit(measured.points) < 1.2 * noise
 }
 
@@ -178,9 +174,9 @@ test "a rival keeps the sharing, the mix's limits, and a width that's held from 
   for index, is_shared in sharers { start.peaks[index].width.is_shared = is_shared }
 
   range = Range { low: 300.0, high: each(700.0, 999.0) }
-  var running = Fit.new(measured, range, start)
-  expect finish(edit running) == :settled
-  peaks = (uncertainty.assess(running).better else panic("none was found")).model.peaks
+  outcome = fit_to(measured, start, range)
+  expect outcome.ending == :settled
+  peaks = (outcome.assess().better else panic("none was found")).model.peaks
   expect peaks.map(peak => peak.width.is_shared) == sharers and peaks[1].mix.number == 0.0
   widths = peaks.map(peak => peak.width).filter(width => width.is_shared)
   expect widths.all(width => width == widths[0])

@@ -4,8 +4,8 @@ import file_details
 import system { FakeDisk }
 import ./desks { Desk, any_keys, awkward_spectra, back_tab, left, right, typed_in }
 import ./helpers {
-  Grid, arch, counted_line, wobble, measure, mixed, scan, shoulder, shoulder_grid, on_flat_baseline,
-  on_level, sample, shoulder_from,
+  Grid, arch, counted_line, measure, mixed, on_flat_baseline, on_level, sample, scan, shoulder,
+  shoulder_from, shoulder_grid, wobble,
 }
 import ./keys as key_list
 import ./model { Peak, Shape }

@@ -1,22 +1,17 @@
 import random
 import ./helpers {
-  Grid, finish, lumpy_band, measure, mixed, on_flat_baseline, on_level, rough_band, sample,
+  Grid, fit_to, lumpy_band, measure, mixed, on_flat_baseline, on_level, rough_band, sample,
+  with_area_locked,
 }
 import ./model { Baseline, Measure, Model, Shape, Value }
 import ./spectrum { Point, Range, Spectrum }
-
-fn fitted_to(measured: Spectrum, start: Model, range: Range? = none) -> Fit {
-  var running = Fit.new(measured, range else measured.extent, start) catch _ { panic("refused") }
-  _ = finish(edit running)
-  running
-}
 
 fn gaussian(number: Int, center: F64, width: F64, height: F64) -> Peak {
   Peak.new(number, :gaussian, center, width, height)
 }
 
 test "the sample's lumpy band leaves no doubt" {
-  found = assess(fitted_to(sample(), rough_band(), lumpy_band))
+  found = fit_to(sample(), rough_band(), lumpy_band).assess()
   expect found.doubts.is_empty() and not found.has_pattern
 }
 
@@ -27,11 +22,12 @@ test "the sample's close pair can't be told apart, until what's known of them is
     peaks: [gaussian(5, 1760.0, 36.0, 10.0), gaussian(6, 1766.0, 36.0, 30.0)],
   }
 
-  expect assess(fitted_to(sample(), start, range)).doubts == [:inseparable(5, 6)]
+  expect fit_to(sample(), start, range).assess().doubts == [:inseparable(5, 6)]
 
   for edit peak in start.peaks { (peak.center.is_locked, peak.width.is_locked) = (true, true) }
-  known = fitted_to(sample(), start, range)
-  expect assess(known).doubts.is_empty() and known.model.peaks[0].height().is_near(25.0, 2.0)
+  known = fit_to(sample(), start, range)
+  expect known.assess().doubts.is_empty()
+    and known.fitted.model.peaks[0].height().is_near(25.0, 2.0)
 }
 
 test "identical peaks can't be told apart, even with no noise, and a third isn't blamed" {
@@ -40,18 +36,18 @@ test "identical peaks can't be told apart, even with no noise, and a third isn't
     gaussian(2, 60.0, 10.0, 4.0),
     gaussian(3, 60.0, 10.0, 4.0),
   ])
-  expect assess(fitted_to(measure(truth, 0.0), truth)).doubts == [:inseparable(2, 3)]
+  expect fit_to(measure(truth, 0.0), truth).assess().doubts == [:inseparable(2, 3)]
 }
 
 test "a narrow peak can be told from a broad one at the same center" {
   truth = on_flat_baseline([gaussian(1, 50.0, 30.0, 4.0), gaussian(2, 50.0, 4.0, 4.0)])
-  expect assess(fitted_to(measure(truth, 0.1), truth)).doubts.is_empty()
+  expect fit_to(measure(truth, 0.1), truth).assess().doubts.is_empty()
 }
 
 test "a peak where there's nothing is loose" {
   measured = measure(on_flat_baseline([gaussian(1, 20.0, 5.0, 4.0)]), each(0.0, 0.1))
   start = on_flat_baseline([gaussian(1, 20.0, 5.0, 4.0), gaussian(2, 70.0, 8.0, each(0.0, 1.0))])
-  expect assess(fitted_to(measured, start)).doubts == [:loose(2)]
+  expect fit_to(measured, start).assess().doubts == [:loose(2)]
 }
 
 test "a loose peak that was dropped on another is confused with it, wherever that one came from" {
@@ -59,20 +55,20 @@ test "a loose peak that was dropped on another is confused with it, wherever tha
   var start = on_flat_baseline([gaussian(1, 20.0, 5.0, 4.0), gaussian(2, 70.0, 8.0, 0.0)])
   start.peaks[0].moved_from = Place { center: each(20.0, 12.0), width: 5.0 }
   start.peaks[1].moved_from = Place { center: 22.0, width: 5.0 }
-  expect assess(fitted_to(measured, start)).doubts == [:inseparable(1, 2)]
+  expect fit_to(measured, start).assess().doubts == [:inseparable(1, 2)]
 }
 
 test "a mix that's poorly known raises no doubt by itself" {
   var truth = on_flat_baseline([mixed(1, 50.0, 10.0, 1.0, 0.3)])
   (truth.peaks[0].width.is_locked, truth.peaks[0].size.is_locked) = (true, true)
-  found = assess(fitted_to(measure(truth, 0.2), truth))
+  found = fit_to(measure(truth, 0.2), truth).assess()
   expect found.errors is [some(errors)] and errors.mix > 0.25 and found.doubts.is_empty()
 }
 
 test "a missing peak leaves a pattern" {
   truth = on_flat_baseline([gaussian(1, 40.0, 10.0, 8.0), gaussian(2, 52.0, 8.0, 1.0)])
-  expect assess(fitted_to(measure(truth, 0.1), on_flat_baseline(truth.peaks[..1]))).has_pattern
-  expect not assess(fitted_to(measure(truth, each(0.0, 0.1)), truth)).has_pattern
+  expect fit_to(measure(truth, 0.1), on_flat_baseline(truth.peaks[..1])).assess().has_pattern
+  expect not fit_to(measure(truth, each(0.0, 0.1)), truth).assess().has_pattern
 }
 
 // Measures each x up to `most` times, at offsets that average to 0.
@@ -110,21 +106,20 @@ test "averages that are only rounding have no pattern" {
   truth = on_flat_baseline([gaussian(1, 40.0, 10.0, 8.0)])
   var rng = random.new(1)
   scans = repeated(edit rng, measure(on_level(1.0 + 1e-12, truth.peaks), 0.0), 2, 1.0)
-  expect not assess(fitted_to(scans, truth)).has_pattern
+  expect not fit_to(scans, truth).assess().has_pattern
 }
 
 test "a pattern that only the repeats themselves have is still found" {
   truth = on_flat_baseline([gaussian(1, 40.0, 10.0, 8.0)])
   once = measure(truth, 0.1)
-  expect not assess(fitted_to(once, truth)).has_pattern
-  expect assess(fitted_to(Spectrum.new(once.points + once.points), truth)).has_pattern
+  expect not fit_to(once, truth).assess().has_pattern
+  expect fit_to(Spectrum.new(once.points + once.points), truth).assess().has_pattern
 }
 
 test "a locked value has no error, and a peak that wasn't fitted has none at all" {
   var truth = on_flat_baseline([gaussian(1, 20.0, 5.0, 4.0), gaussian(2, 90.0, 5.0, 4.0)])
-  truth.peaks[0].size = Value { number: truth.peaks[0].area(), is_locked: true }
-  truth.peaks[0].measure = :area
-  found = assess(fitted_to(measure(truth, 0.1), truth, Range { low: 0.0, high: 50.0 }))
+  truth.peaks[0] = with_area_locked(truth.peaks[0], truth.peaks[0].area())
+  found = fit_to(measure(truth, 0.1), truth, Range { low: 0.0, high: 50.0 }).assess()
   expect found.errors is [some(first), none] and first.area == 0.0 and first.height > 0.0
 }
 
@@ -133,9 +128,9 @@ test "the standard errors are how much the results scatter when the measurement 
   truth = on_flat_baseline([first, gaussian(2, 55.0, 12.0, 5.0)])
   var squares = List.filled(if first.shape is :mixed { 5 } else { 4 }, 0.0)
   for seed in 0..300 {
-    running = fitted_to(measure(truth, 0.05, u64(seed)), truth)
-    errors = assess(running).errors[0] else panic("it was fitted")
-    peak = running.model.peaks[0]
+    outcome = fit_to(measure(truth, 0.05, u64(seed)), truth)
+    errors = outcome.assess().errors[0] else panic("it was fitted")
+    peak = outcome.fitted.model.peaks[0]
     squares[0] += ((peak.center.number - 40.0) / errors.center).powi(2)
     squares[1] += ((peak.width.number - 10.0) / errors.width).powi(2)
     squares[2] += ((peak.height() - first.height()) / errors.height).powi(2)
@@ -156,11 +151,9 @@ test "however close two peaks are, a result that's given without doubt is near t
 
     // The last five misled laxer rules.
     for seed in List.filled_by(20, seed => seed) + [29, 252, 295, 342, 345] {
-      measured = measure(truth, 0.1, u64(100 * gap + seed))
-      var running = Fit.new(measured, measured.extent, start)
-      ending = finish(edit running)
-      found = assess(running)
-      if ending != :settled or not found.doubts.is_empty() {
+      outcome = fit_to(measure(truth, 0.1, u64(100 * gap + seed)), start)
+      found = outcome.assess()
+      if outcome.ending != :settled or not found.doubts.is_empty() {
         doubted += 1
         expect gap < 11
         continue
@@ -168,7 +161,7 @@ test "however close two peaks are, a result that's given without doubt is near t
 
       confident += 1
       errors = found.errors[0] else panic("it was fitted")
-      expect running.model.peaks[0].area().is_near(truth.peaks[0].area(), 5.0 * errors.area)
+      expect outcome.fitted.model.peaks[0].area().is_near(truth.peaks[0].area(), 5.0 * errors.area)
     }
   }
 
@@ -195,7 +188,7 @@ fn fitted_with_wrong_shapes(seed: Int) -> Fit {
   noise = 0.2 * rng.float()
   measured = Grid { count: 1000 }.read_off(start, (_, y) => y + noise * rng.normal())
   (start.peaks[0].shape, start.peaks[1].shape) = (peaks[1].shape, peaks[0].shape)
-  fitted_to(measured, start)
+  fit_to(measured, start).fitted
 }
 
 test "nothing hides a far better fit" {
