@@ -2,6 +2,7 @@
 import extra/term_ui as ui
 import extra/tui { Frame }
 import ./app { App }
+import ./export
 import ./spectrum { Spectrum }
 import ./view
 import ./work { Work }
@@ -39,6 +40,11 @@ pub fn Desk.tick(edit self) -> Text {
 pub fn Desk.wait_for_fit(edit self) -> Text {
   while @state.work.running is not none { _ = @tick() }
   @press("")
+}
+
+// This has every digit of the values, the range and the verdict.
+pub fn Desk.text_to_save(self) -> Text {
+  export.to_csv(@state.work.spectrum.value, @state.work.draft)
 }
 
 // The keys that drop a peak with g, l or m, and type its center, width and height.

@@ -1,7 +1,6 @@
 // Rules that have to hold whatever keys are pressed.
 import ./desks { Desk, any_keys, awkward_spectra, escape }
 import ./edits { Quantity, Target }
-import ./export
 import ./model { Model, Peak }
 import ./spectrum
 
@@ -110,7 +109,7 @@ test "no keys break the screen, the export or a lock, on any spectrum" (
     expect desk.state.work.draft.model.peaks.all(peak => peak.width.number > 0.0)
   }
 
-  expect desk.results().starts_with("status,")
+  expect desk.text_to_save().starts_with("status,")
 }
 
 // Keys that are drawn at random seldom lock much, so this starts with three peaks and six locks.
@@ -189,9 +188,6 @@ test "the baseline is given at the middle of the range whenever its level and sl
 
 const looking_keys = ["z", "0", "++++", "-", "<", ">", ",", ".....", "v", "V", "\t"]
 
-// The saved file has every digit of the values, the range and the verdict.
-fn Desk.results(self) -> Text { export.to_csv(@state.work.spectrum.value, @state.work.draft) }
-
 test "looking around changes no result, and undo retraces every other key" (
   start: Start,
   choices: List<u8>,
@@ -201,12 +197,12 @@ test "looking around changes no result, and undo retraces every other key" (
   for choice in choices.first_items(20) {
     typed = any_keys[choice % any_keys.size]
     if typed == "u" { continue }
-    (before, records) = (desk.results(), desk.state.work.history.size)
+    (before, records) = (desk.text_to_save(), desk.state.work.history.size)
     _ = desk.press(typed)
     for _ in 0..3 { _ = desk.tick() }
     _ = desk.press(escape)
     if desk.state.work.history.size == records {
-      expect desk.results() == before
+      expect desk.text_to_save() == before
     } else {
       expect not looking_keys.has(typed)
       earlier.push(before)
@@ -215,8 +211,8 @@ test "looking around changes no result, and undo retraces every other key" (
 
   for expected in earlier.reversed() {
     _ = desk.press("u")
-    expect desk.results() == expected
+    expect desk.text_to_save() == expected
   }
 
-  expect desk.results() == start.desk().results()
+  expect desk.text_to_save() == start.desk().text_to_save()
 }

@@ -351,7 +351,7 @@ test "a spectrum that's been renamed isn't saved over, by S or by s" with scenar
   })
 }
 
-test "nor is an exact copy, or a file that the spectrum is moved onto before the yes"
+test "no save replaces an exact copy of the spectrum, or a file that it's moved onto before the yes"
     with scenarios {
   scenarios.run(main, autostart: false, () => {
     program = fit_lone_band()

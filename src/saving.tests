@@ -270,7 +270,7 @@ test "whatever came before and after a save, q asks unless the file has all that
 
   _ = desk.press(choices[each(0..choices.size)])
   _ = desk.wait_for_fit()
-  on_screen = findings(export.to_csv(desk.state.work.spectrum.value, desk.state.work.draft))
+  on_screen = findings(desk.text_to_save())
   _ = desk.press("q")
   expect desk.session.has_quit() == (in_file == on_screen)
 }
@@ -424,12 +424,26 @@ fn Desk.carry_out(edit self, job: Job) {
   _ = @wait_for_fit()
 }
 
+// The files that these tests use. The results go to the usual one, unless they're given a name.
+table File | typed: Str {
+  spectrum | "spectrum.txt"
+  usual    | "results.csv"
+  low      | "low q.csv"
+  high     | "/tmp/µ"
+  nowhere  | "missing/low.csv"
+}
+
+fn File.path(self) -> Path { system.any_path(@typed) }
+
+fn File.contents(self) -> Text? {
+  if io.exists(@path()) { io.read_text(@path()) } else { none }
+}
+
+fn all_contents() -> List<Text?> { File.all.map(file => file.contents()) }
+fn results() -> Text? { File.usual.contents() }
+
 // What another program does to the results file.
 type Meddling = nothing | add_line | change_letter | replace | delete
-
-fn results() -> Text? {
-  if io.exists("results.csv") { io.read_text("results.csv") } else { none }
-}
 
 fn meddle(how: Meddling) {
   text = results() else ""
@@ -446,7 +460,7 @@ fn meddle(how: Meddling) {
 // the file has them or where the screen does.
 fn Desk.outside_with_errors(self, file: Str) -> List<Text> {
   range = @state.work.draft.range
-  peaks_in = [file, export.to_csv(@state.work.spectrum.value, @state.work.draft)].map(
+  peaks_in = [file, @text_to_save()].map(
     text => rows_of(text.split_text("\n\n").get(1) else panic("there's no second table"))
   )
   peaks_in[0]
@@ -498,7 +512,7 @@ test "whatever I or another program did, s asks just when something in the file 
       expect results() == before
       expect desk.state.has_unsaved_peaks() == not desk.state.work.draft.model.peaks.is_empty()
     } else {
-      own = export.to_csv(desk.state.work.spectrum.value, desk.state.work.draft)
+      own = desk.text_to_save()
       expect results() == own and not desk.state.has_unsaved_peaks()
     }
   }
@@ -766,7 +780,7 @@ test "a shared width counts once toward the points to spare" {
   expect desk.fit_and_save("Vj{back_tab}j") == "settled"
     and desk.state.work.draft.report?.is_clean() == true
 
-  // The best width is all but halfway between two figures, and the ticket allows either.
+  // The best width is all but halfway between two figures of four places, so either will do.
   expect number(cell(saved_peaks()[0], "width")).is_near(2.0006, 0.0001)
   expect figures("width", 4)[0].ends_with(" ±0.0013")
   expect figures("area", 2) == ["212.64 ±0.18", "128.09 ±0.15"]
@@ -811,8 +825,6 @@ test "on 80 by 24, three Mixed peaks show all their values and marks, however ma
 
 // Saves under the name, and returns the screen's words.
 fn Desk.save_as(edit self, name: Str) -> Text { @press_and_serve("S{name}\r") }
-
-fn Desk.text_to_save(self) -> Text { export.to_csv(@state.work.spectrum.value, @state.work.draft) }
 
 test "a name that's taken is saved under only after y, and a no leaves s and q as they were" {
   var desk = two_peaks()
@@ -887,120 +899,101 @@ test "a folder's name is refused, with no question" {
   expect desk.state.question is none and desk.press_and_serve("s").contains("Saved in results.csv")
 }
 
-table Place | path: Str {
-  usual     | "results.csv"
-  low       | "low q.csv"
-  high      | "/tmp/µ"
-  nowhere   | "missing/low.csv"
-}
-
-fn Place.contents(self) -> Text? {
-  path = system.any_path(@path)
-  if io.exists(path) { io.read_text(path) } else { none }
-}
+type ResultsFile = File where it != :spectrum
 
 // With no name typed, it's s that saves.
-data Turn { job: Job, overwritten: Place?, typed: Place?, agrees: Bool }
+data Turn { job: Job, overwritten: ResultsFile?, typed: ResultsFile?, agrees: Bool }
 type Turns = List<Turn> where it.size <= 8
 
 test "whatever names I save under, just that file changes, and I'm asked before anything is lost" (
   turns: Turns,
 ) {
   set_time_limit(120s)
-  var desk = two_peaks(), current = Place.usual, own: Text? = none
+  var desk = two_peaks(), current = File.usual, own: Text? = none
   desk.carry_out(:refit(:both))
   for turn in turns {
     desk.carry_out(turn.job)
-    if turn.overwritten is some(place) and place is not :nowhere {
-      io.save(system.any_path(place.path), "{place.contents() else ""}a note\n")
+    if turn.overwritten is some(file) and file is not :nowhere {
+      io.save(file.path(), "{file.contents() else ""}a note\n")
     }
 
     chosen = turn.typed else current
-    var expected = Place.all.map(place => place.contents())
+    var expected = all_contents()
     asks = expected[Int(chosen)] is some(text)
       and (chosen != current or text != own or not desk.outside_with_errors(text).is_empty())
 
     var screen = if turn.typed is none {
       desk.press_and_serve("s")
     } else {
-      desk.save_as(chosen.path)
+      desk.save_as(chosen.typed)
     }
 
     expect screen.contains("Replace it?") == asks
     if asks {
-      expect Place.all.map(place => place.contents()) == expected
+      expect all_contents() == expected
       screen = desk.press_and_serve(if turn.agrees { "y" } else { "n" })
     }
 
     if chosen is not :nowhere and (turn.agrees or not asks) {
       (current, own) = (chosen, desk.text_to_save())
       expected[Int(chosen)] = own
-      expect screen.contains("Saved in {chosen.path}") and not desk.state.has_unsaved_peaks()
+      expect screen.contains("Saved in {chosen.typed}") and not desk.state.has_unsaved_peaks()
     } else if turn.typed is not none {
       expect screen.contains("Not saved")
     }
 
-    expect Place.all.map(place => place.contents()) == expected
+    expect all_contents() == expected
   }
 }
 
-table Spot | name_typed: Str {
-  original | "spectrum.txt"
-  usual    | "results.csv"
-  other    | "other"
-}
-
-fn Spot.path(self) -> Path { system.any_path(@name_typed) }
-
-fn Spot.contents(self) -> Text? {
-  if io.exists(@path()) { io.read_text(@path()) } else { none }
-}
+// With only three, moves and saves often meet at the same one.
+type NearbyFile = File where it is :spectrum | :usual | :low
 
 // What another program does to a file. An edit keeps its size.
-type Shuffle = move_to(Spot) | copy_to(Spot) | link_from(Spot) | alter
-type Shuffles = List<(Spot, Shuffle)> where it.size <= 3
+type Shuffle = move_to(NearbyFile) | copy_to(NearbyFile) | link_from(NearbyFile) | alter
+type Shuffles = List<(NearbyFile, Shuffle)> where it.size <= 3
 
 fn carry_out_all(shuffles: Shuffles) {
-  for (spot, shuffle) in shuffles {
-    text = spot.contents() else continue
+  for (file, shuffle) in shuffles {
+    text = file.contents() else continue
     match shuffle {
-      :move_to(to) => io.rename(spot.path(), to.path())
+      :move_to(to) => io.rename(file.path(), to.path())
       :copy_to(to) => io.save(to.path(), text)
-      :link_from(to) if to != spot => {
+      :link_from(to) if to != file => {
         io.remove(to.path())
-        file_details.make_hard_link(spot.path(), to.path())
+        file_details.make_hard_link(file.path(), to.path())
       }
       :link_from(_) => {}
-      :alter => io.save(spot.path(), text.replace("1", "7"))
+      :alter => io.save(file.path(), text.replace("1", "7"))
     }
   }
 }
 
 // Types keys that would save in `chosen`, and checks that it's refused just if that's the spectrum.
-fn Desk.try_saving(edit self, typed: Str, chosen: Spot) {
-  before = Spot.all.map(spot => spot.contents())
+fn Desk.try_saving(edit self, typed: Str, chosen: File) {
+  before = all_contents()
   is_spectrum = chosen.contents() == arch() or io.is_same_file(chosen.path(), "spectrum.txt")
   expect @press_and_serve(typed).contains("Not saved") == is_spectrum
   if is_spectrum {
-    expect @state.question is none and Spot.all.map(spot => spot.contents()) == before
+    expect @state.question is none and all_contents() == before
   } else {
     expect @state.question is not none or chosen.contents() == @text_to_save()
   }
 }
 
-data Attempt { before: Shuffles, chosen: Spot, while_asked: Shuffles }
+data Attempt { before: Shuffles, chosen: NearbyFile, while_asked: Shuffles }
 type Attempts = List<Attempt> where it.size <= 5
 
 test "wherever the spectrum is moved or copied, and whenever, no save replaces it" (
   attempts: Attempts,
 ) {
   io.save("spectrum.txt", arch())
-  io.save("other", "Measured on Tuesday")
-  var desk = Desk.new(spectrum.parse(arch()), (40, 18)), current = Spot.usual
+  io.save(File.low.path(), "Measured on Tuesday")
+  var desk = Desk.new(spectrum.parse(arch()), (40, 18)), current = File.usual
   for attempt in attempts {
     carry_out_all(attempt.before)
     chosen = attempt.chosen
-    desk.try_saving(if chosen == current { "s" } else { "S{chosen.name_typed}\r" }, chosen)
+    desk.try_saving(if chosen == current { "s" } else { "S{chosen.typed}\r" }, chosen)
     if desk.state.question is not none {
       carry_out_all(attempt.while_asked)
       desk.try_saving("y", chosen)

@@ -1,5 +1,4 @@
 import ./desks { Desk, back_tab, down, escape, left, right, typed_in, up }
-import ./export
 import ./helpers { measure, on_flat_baseline, sample, wobble }
 import ./model { Peak }
 import ./spectrum { Point, Range, Spectrum }
@@ -51,8 +50,7 @@ test "a spike at either end is still drawn, and taken by r, once the view is ful
   expect top_row.find_where(char => is_braille(char))
     == if spike == 0 { plot.usual_margin } else { 79 }
   expect desk.press("r").contains(", {count.with_commas()} points")
-  expect export.to_csv(desk.state.work.spectrum.value, desk.state.work.draft)
-    .contains("\nnot_fitted,{saved},")
+  expect desk.text_to_save().contains("\nnot_fitted,{saved},")
 }
 
 test "a flat spectrum, and a gap with no measurements, can be drawn" {

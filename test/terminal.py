@@ -8,7 +8,7 @@ import struct
 import subprocess
 import termios
 
-LEFT, RIGHT = "\x1b[D", "\x1b[C"
+LEFT = "\x1b[D"
 
 
 class Program:
