@@ -14,6 +14,8 @@ pub const down = "\x1b[B"
 pub const back_tab = "\x1b[Z"
 pub const escape = "\x1b"
 
+pub const small_screen = (80, 24)
+
 pub data Desk { state: App, session: ui.Session }
 
 pub fn Desk.new(take measured: Spectrum, size: (Int, Int) = (107, 30)) -> Desk {
@@ -51,6 +53,9 @@ pub fn Desk.text_to_save(self) -> Text {
 pub fn typed_in(key: Str, center: Int, width: Int, height: F64) -> Text {
   "{key}\r{center}\rv\r{width}\rv\r{height}\r"
 }
+
+// A rough guess at `helpers.lone_line`.
+pub const guess_at_line = typed_in("g", 200, 20, 40.0)
 
 pub const awkward_spectra = [
   "0 0\n1 0.1\n2 1\n3 4\n4 6\n5 4.1\n6 0.9\n7 0.1\n8 0\n9 0.1\n10 0\n11 0.2",

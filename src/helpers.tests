@@ -139,3 +139,6 @@ pub fn Outcome.converged_report(self) -> Report {
 
 // A line of 5,000 counts on a background of 10.
 pub const counted_line = on_level(10.0, [Peak.new(1, :gaussian, 500.0, 11.0, 5000.0)])
+
+// One clear line, in the middle of its scan.
+pub fn lone_line() -> Spectrum { scan([Peak.new(1, :gaussian, 200.0, 20.0, 50.0)]) }

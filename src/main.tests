@@ -6,7 +6,7 @@ import server/scenarios {
   write_file,
 }
 import ./desks { escape, typed_in }
-import ./helpers { arch, mixed, scan }
+import ./helpers { arch, lone_line, mixed, scan }
 import ./keys
 import ./model { Peak }
 import ./spectrum { Point, Spectrum }
@@ -60,6 +60,22 @@ test "it says why it can't start" with scenarios {
       outcome = run_command(file)
       expect outcome.exit_code == 1 and outcome.stderr.contains(reason)
     }
+  })
+}
+
+test "a heading needn't be UTF-8, and a typed number may have spaces but no typeset minus"
+    with scenarios {
+  scenarios.run(main, autostart: false, () => {
+    write_file("s.txt", concat([[0xb5], "m counts\n1 5\n2 6\n3 7\n"]))
+    program = start_command("s.txt", has_terminal: true)
+    press(program, "", "s.txt  3 points")
+    expect screen(program).contains("Took 1 line at the top")
+      and screen(program).contains("level 6 ")
+
+    press(program, "\r\u{2212}5\r", "That isn't a number.")
+    expect screen(program).contains("level 6 ")
+    press(program, "u", "Nothing to undo.")
+    press(program, "\r -5 \r", "level -5 ")
   })
 }
 
@@ -302,6 +318,25 @@ test "a name that's abandoned or empty saves nothing" with scenarios {
     press(program, "S", "Type a file's name")
     press(program, "\r", "Not saved: the name is empty.")
     expect screen(program).contains("Settled") and all_files() == ["s.txt"]
+  })
+}
+
+test "a no says that nothing was saved only if the name was typed" with scenarios {
+  scenarios.run(main, autostart: false, () => {
+    write_file("r.csv", "x")
+    program = open_spectrum(lone_line(), " -o r.csv")
+    press(program, "gs", "Replace it?")
+    program.type_text("n")
+    expect becomes_true(10s, () => not screen(program).contains("Replace it?"))
+    expect not screen(program).contains("Not saved")
+
+    press(program, "Sr.csv\r", "Replace it?")
+    press(program, "n", "Not saved: r.csv was left as it is.")
+    expect saved("r.csv") == "x"
+
+    press(program, "s", "Replace it?")
+    press(program, "y", "Saved in r.csv")
+    expect all_files() == ["r.csv", "s.txt"] and saved("r.csv").contains("\n1,gaussian,")
   })
 }
 

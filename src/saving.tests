@@ -2,15 +2,17 @@
 import csv
 import file_details
 import system { FakeDisk }
-import ./desks { Desk, any_keys, awkward_spectra, back_tab, left, right, typed_in }
+import ./desks {
+  Desk, any_keys, awkward_spectra, back_tab, guess_at_line, left, right, small_screen, typed_in,
+}
 import ./helpers {
-  Grid, arch, counted_line, measure, mixed, on_flat_baseline, on_level, sample, scan, shoulder,
-  shoulder_from, shoulder_grid, wobble,
+  Grid, arch, counted_line, lone_line, measure, mixed, on_flat_baseline, on_level, sample, scan,
+  shoulder, shoulder_from, shoulder_grid, wobble,
 }
 import ./keys as key_list
 import ./model { Peak, Shape }
 import ./work { Work }
-import ./spectrum { Range }
+import ./spectrum { Point, Range, Spectrum }
 
 with Fs, Disk, FileInfo, FileControl = FakeDisk.new()
 
@@ -326,7 +328,7 @@ test "a fit that really stalls says so on any screen and in the file, and gives 
 
   message = cell(rows_of(io.read_text("results.csv").cut_text("\n\n").0)[0], "message")
   expect message.starts_with("Stalled after") and message.contains(reason)
-  for size in [(80, 24), (40, 18)] {
+  for size in [small_screen, (40, 18)] {
     desk.session.resize(size)
     expect desk.press("0").lines().map(line => line.trim()).join(" ").contains(message)
   }
@@ -690,6 +692,47 @@ fn figures(name: Str, places: Int) -> List<Text> {
   )
 }
 
+test "a bend that's unlocked is fitted, and saved with the level at the middle of the range" {
+  points = lone_line().points
+    .map(point => Point { ..point, y: point.y + 0.001 * (point.x - 200.0).powi(2) })
+  var desk = Desk.new(Spectrum.new(points), small_screen)
+  expect desk.fit_and_save("vvk{guess_at_line}") == "settled" and remarks() == ""
+  baseline = rows_of(
+    io.read_text("results.csv").split_text("\n\n").get(2) else panic("there's no third table")
+  )[0]
+  expect cell(baseline, "baseline_at") == "200" and cell(baseline, "locked") == ""
+  expect number(cell(baseline, "level")).to_fixed(2) == "10.00"
+  expect number(cell(baseline, "bend")).to_fixed(6) == "0.001000"
+  expect figures("area", 0)[0].starts_with("1065 ±") and figures("area", 1)[0].ends_with(" ±3.9")
+}
+
+test "a nudge is a tenth of the width for a center or a width, and goes by the plot for a height" {
+  var desk = Desk.new(lone_line(), small_screen)
+  _ = desk.press("{guess_at_line}VV{desks.up}{desks.up}{desks.down}v{desks.up}v{desks.up}")
+  expect desk.save_and_compare() == "not_fitted"
+  for (name, expected) in [("center", 202.0), ("width", 22.0), ("height", 41.0608)] {
+    expect number(cell(saved_peaks()[0], name)).is_near(expected, 1e-9)
+  }
+}
+
+test "the errors give way on a narrow screen, and a shared width closes up the columns" {
+  var desk = Desk.new(lone_line(), small_screen)
+  _ = desk.press("{guess_at_line}f")
+  expect desk.wait_for_fit()
+    .lines()
+    .has("1 Gaussian     200.00 ±0.03  20.00 ±0.07  50.00 ±0.16  1064 ±4")
+
+  desk.session.resize((62, 24))
+  expect desk.press("s").lines().has("1 Gaussian     200.00      20.00       50.00       1064")
+  expect desk.press_and_serve("").contains("Saved in") and figures("area", 1) == ["1064.4 ±3.6"]
+
+  desk.session.resize(small_screen)
+  _ = desk.press("Vjf")
+  expect desk.wait_for_fit()
+    .lines()
+    .has("1 Gaussian  200.00 ±0.03  20.00 ±0.07 shared  50.00 ±0.16  1064 ±4")
+}
+
 test "a Mixed peak's mix is fitted, and is better known once its area is locked" {
   var desk = Desk.new(scan([mixed(1, 1500.0, 30.0, 100.0, 0.3)], 1300.0), large_screen)
   expect desk.fit_and_save("m") == "settled" and remarks() == ""
@@ -808,7 +851,7 @@ test "on 80 by 24, three Mixed peaks show all their values and marks, however ma
   _ = desk.press(each("", "k", "kvkvvkvk", "kvvkvkvk{back_tab}kvvk"))
   _ = desk.save_and_compare()
 
-  desk.session.resize((80, 24))
+  desk.session.resize(small_screen)
   screen = desk.press("0")
   for row in saved_peaks() {
     line = screen.lines().first_where(line => line.starts_with("{cell(row, "peak")} Mixed"))

@@ -1,5 +1,7 @@
-import ./desks { Desk, back_tab, down, escape, left, right, typed_in, up }
-import ./helpers { measure, on_flat_baseline, sample, wobble }
+import ./desks {
+  Desk, back_tab, down, escape, guess_at_line, left, right, small_screen, typed_in, up,
+}
+import ./helpers { lone_line, measure, on_flat_baseline, sample, wobble }
 import ./model { Peak }
 import ./spectrum { Point, Range, Spectrum }
 
@@ -44,7 +46,7 @@ test "a spike at either end is still drawn, and taken by r, once the view is ful
     "{(first + step * F64(at)).to_fixed(4)} {y}"
   })
 
-  var desk = Desk.new(spectrum.parse(lines.join("\n")), (80, 24))
+  var desk = Desk.new(spectrum.parse(lines.join("\n")), small_screen)
   top_row = desk.press(typed).lines()[1].char_list()
   expect top_row.count(char => is_braille(char)) == 1
   expect top_row.find_where(char => is_braille(char))
@@ -92,6 +94,11 @@ test "the range is chosen by its ends or from the view, and zooming leaves it al
   expect desk.state.window.view == Range { low: 1420.0, high: 1580.0 }
   _ = desk.press("0r")
   expect desk.state.work.draft.range == Range { low: 1000.0, high: 2000.0 }
+}
+
+test "= zooms in as + does" {
+  var desk = Desk.new(lone_line(), small_screen)
+  expect desk.press("g==r").contains("range 150.0 to 250.0, 101 points")
 }
 
 test "marking one end past the other opens the range out again" {
@@ -380,11 +387,19 @@ test "a fit that can't start says why" {
 }
 
 test "the help fits on a small screen, and closes" {
-  var desk = Desk.new(spectrum.parse("nm counts\n0 1\n5 7"), (80, 24))
+  var desk = Desk.new(spectrum.parse("nm counts\n0 1\n5 7"), small_screen)
   expect desk.press("").contains("Took 1 line at the top for a heading.")
   screen = desk.press("?")
   expect keys.help.all(((_, meaning)) => screen.contains(meaning))
   expect desk.press(escape).contains(keys.hints)
+}
+
+test "the help takes every key, and q or Enter only closes it" {
+  var desk = Desk.new(lone_line(), small_screen)
+  before = desk.press("g==r")
+  expect desk.press("?g").contains("Esc closes this.")
+  expect desk.press(each("q", "\r")) == before and not desk.session.has_quit()
+  expect desk.state.work.draft.model.peaks.size == 1
 }
 
 test "quitting asks first if peaks would be lost" {
@@ -394,4 +409,11 @@ test "quitting asks first if peaks would be lost" {
   expect not desk.session.has_quit()
   _ = desk.press(each("qy", "uq"))
   expect desk.session.has_quit()
+}
+
+test "Esc closes the question about quitting, and the program runs on" {
+  var desk = Desk.new(lone_line(), small_screen)
+  before = desk.press("g==r")
+  expect desk.press("q").contains("Quit anyway?")
+  expect desk.press(escape) == before and not desk.session.has_quit()
 }
