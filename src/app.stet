@@ -1,31 +1,19 @@
 // The state of the interface, and what the user can do to it. There are no ports here.
-import file_changes { Snapshot }
 import ./edits { Quantity, Target, Term }
-import ./equations
 import ./guess
 import ./locks
 import ./model { Peak, Shape }
 import ./plot
+import ./saves { Clash, Destination, Request, Save }
 import ./spectrum { Range }
 import ./viewport { Viewport }
-import ./work { Draft, Work }
+import ./work { Work }
 
 // A new peak is at most this share of the view wide.
 const widest_new_peak = 1.0 / 12.0
 
 // These are answered with y or n.
 pub type Question = replace(Clash) | quit_unsaved
-
-// What the user has agreed that a save may replace.
-pub type Consent = nothing | own_save | any_file
-
-// In each of these, `name` is one that the user typed, or none for the file that the run began
-// with.
-pub data Request { name: Text?, consent: Consent }
-pub data Save { name: Text?, draft: Draft, file: Snapshot }
-
-// A file that's in the way of a save.
-pub data Clash { name: Text?, file: Text, is_last_save: Bool }
 
 pub type App {
   pub name: Text,
@@ -42,10 +30,7 @@ pub type App {
   pub shows_help: Bool = false,
   pub question: Question? = none,
   pub save_request: Request? = none,
-  // What this run last wrote, and where.
-  pub saved: Frozen<Save>? = none,
-  // Whether the file was still just that, when the user last asked to save.
-  pub is_save_intact: Bool = false,
+  pub last_save: Save? = none,
   // What to tell the user about the last key.
   pub notice: Text = "",
 }
@@ -278,60 +263,63 @@ pub fn App.undo(edit self) {
   )
 
   // It doesn't change where s saves.
-  claim identical(@saved, old @saved)
+  claim identical(@last_save, old @last_save)
 
   if not @work.undo() { @notice = "Nothing to undo." }
   @keep_selection_in_table()
 }
 
-// Saves where the last save went, unless it's given a name. A running fit is stopped first, so that
-// the file can say how the fit ended.
-pub fn App.ask_to_save(edit self, name: Text? = none) {
+// Where s saves.
+pub fn App.destination(self) -> Destination {
+  claim result == if @last_save is some(last) { last.destination } else { Destination.usual }
+
+  @last_save?.destination else :usual
+}
+
+// A running fit is stopped first, so that the file can say how the fit ended.
+pub fn App.ask_to_save(edit self, destination: Destination) {
   // Only the user can give leave to replace whatever is there.
-  claim @save_request is some(request) and request.consent is :nothing
-  claim @save_request?.name == if name is none { @saved?.name } else { name }
+  claim @save_request == Request { destination, agreed_to: none }
   claim @work.running is none and identical(@work.history, old @work.history)
 
   @work.stop_fit()
-  @save_request = Request { name: name else @saved?.name, consent: :nothing }
+  @save_request = Request { destination }
+}
+
+pub fn App.ask_to_save_again(edit self) {
+  claim @save_request == Request { destination: (old self).destination(), agreed_to: none }
+  claim @work.running is none and identical(@work.history, old @work.history)
+
+  @ask_to_save(@destination())
 }
 
 pub fn App.enter_typed_name(edit self) {
   name = @typed_name.take() else return
-  if name.is_empty() { @notice = "Not saved: the name is empty." } else { @ask_to_save(name) }
+  if name.is_empty() {
+    @notice = "Not saved: the name is empty."
+  } else {
+    @ask_to_save(:typed(name))
+  }
 }
 
 pub fn App.agree_to_replace(edit self, clash: Clash) {
-  claim @save_request is some(request) and request.consent is not :nothing
-  claim @save_request?.name == clash.name
+  claim @save_request == Request { destination: clash.destination, agreed_to: clash.obstacle }
 
-  // A yes that was about this run's own save doesn't cover what's been put in the file since.
-  is_own = clash.is_last_save and @is_save_intact
-  @save_request = Request { name: clash.name, consent: if is_own { :own_save } else { :any_file } }
+  @save_request = Request { destination: clash.destination, agreed_to: clash.obstacle }
 }
 
-// The peaks that the last save has errors for, and that are now outside the range. That goes by
-// where the file has them too, since a deleted peak's number may have passed to another.
-pub fn App.peaks_left_behind(self) -> List<Peak> {
-  var left = List<Peak>()
-  last = @saved else return left
-  draft = @work.draft
-  for index, peak in last.draft.model.peaks {
-    if last.draft.report?.errors(index) is none { continue }
-    namesakes = draft.model.peaks.filter(other => other.number == peak.number)
-    versions = namesakes + [peak.carried_over(last.draft.range, draft.range)]
-    if not versions.all(version => equations.takes_part(version, draft.range)) { left.push(peak) }
-  }
+// Someone who types a name expects s to save there from then on, so they're told when a save under
+// it doesn't happen. A no about the usual file leaves no such doubt.
+pub fn App.decline_to_replace(edit self, clash: Clash) {
+  if clash.destination is :typed(_) { @notice = "Not saved: {clash.file} was left as it is." }
+}
 
-  left
+// The peaks whose errors would be lost with the last save.
+pub fn App.peaks_left_behind(self) -> List<Peak> {
+  @last_save?.peaks_left_behind(@work.draft) else []
 }
 
 pub fn App.has_unsaved_peaks(self) -> Bool {
-  draft = @work.draft
-  is_saved = @is_save_intact
-    and @saved is some(last)
-    and last.draft.model == draft.model
-    and last.draft.range == draft.range
-    and last.draft.report?.verdict() == draft.report?.verdict()
-  not is_saved and not draft.model.peaks.is_empty()
+  is_saved = @last_save is some(last) and last.holds(@work.draft)
+  not is_saved and not @work.draft.model.peaks.is_empty()
 }

@@ -40,7 +40,7 @@ pub fn handle(edit state: App, column: F64) {
   if ui.is_pressed(:escape) { state.stop_fit() }
   if is_typed('?') { state.shows_help = true }
   if is_typed('u') { state.undo() }
-  if is_typed('s') { state.ask_to_save() }
+  if is_typed('s') { state.ask_to_save_again() }
   if is_typed('S') { state.typed_name = "" }
   if is_typed('q') {
     if state.has_unsaved_peaks() { state.question = :quit_unsaved } else { ui.quit() }

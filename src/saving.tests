@@ -23,6 +23,8 @@ fn usual_files() -> Files {
   Files { spectrum: "spectrum.txt", opened: Frozen.of(copy arch().bytes), results: "results.csv" }
 }
 
+const other_results = Clash { destination: :usual, file: "results.csv", obstacle: :other_file }
+
 type Row = Map<Text, Text>
 
 fn rows_of(text: Str) -> List<Row> {
@@ -351,13 +353,13 @@ test "a link to the spectrum isn't saved over, even once the user has agreed" {
 
   var desk = Desk.new(spectrum.parse(arch()))
   if each(false, true) {
-    desk.state.agree_to_replace(Clash { name: none, file: "results.csv", is_last_save: false })
+    desk.state.agree_to_replace(other_results)
   } else {
-    desk.state.ask_to_save()
+    desk.state.ask_to_save(:usual)
   }
 
   serve(edit desk.state, files)
-  expect desk.press("").contains("is the spectrum itself") and desk.state.saved is none
+  expect desk.press("").contains("is the spectrum itself") and desk.state.last_save is none
   expect io.read_text("spectrum.txt") == arch() and io.read_text("results.csv") == arch()
 }
 
@@ -1051,7 +1053,7 @@ test "a file that may be the spectrum, but can't be read, isn't saved over" {
   file_details.set_metadata(io.open_to_write("results.csv"), mode: 0o200)
   var desk = two_peaks()
   expect desk.press_and_serve("s").contains("Not saved") and desk.state.question is none
-  desk.state.agree_to_replace(Clash { name: none, file: "results.csv", is_last_save: false })
+  desk.state.agree_to_replace(other_results)
   expect desk.press_and_serve("").contains("Not saved")
   expect Fs.files.get("results.csv") == arch().bytes
 }

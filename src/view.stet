@@ -2,7 +2,7 @@
 import printf
 import extra/term_ui as ui
 import extra/tui { Key, Style }
-import ./app { App, Clash }
+import ./app { App }
 import ./guess
 import ./keys
 import ./listing
@@ -10,6 +10,7 @@ import ./numbers
 import ./palette
 import ./plot
 import ./report
+import ./saves { Clash }
 import ./work { Work }
 
 // A step usually takes far less than this, so it sets a pace that the eye can follow.
@@ -143,9 +144,7 @@ fn question_dialog(edit state: App) {
 
     if ui.is_pressed(:char('n'), help: "no") or ui.is_pressed(:escape) {
       state.question = none
-      if question is :replace(clash) and clash.name is not none {
-        state.notice = "Not saved: {clash.file} was left as it is."
-      }
+      if question is :replace(clash) { state.decline_to_replace(clash) }
     }
 
     ui.key_help()
@@ -154,11 +153,13 @@ fn question_dialog(edit state: App) {
 
 fn what_would_be_lost(state: App, clash: Clash) -> Text {
   file = clash.file
-  if not clash.is_last_save { return "There's already a file called {file}." }
-  change = "{file} has changed since you saved it."
   peaks = state.peaks_left_behind().map(peak => report.place(peak))
-  if peaks.is_empty() { return change }
-
   errors = "errors for {peaks.join(" and ")}, now outside the range."
-  if state.is_save_intact { "{file} has {errors}" } else { "{change} That save had {errors}" }
+  match clash.obstacle {
+    :other_file => "There's already a file called {file}."
+    :intact_save if not peaks.is_empty() => "{file} has {errors}"
+    :changed_save if not peaks.is_empty() =>
+      "{file} has changed since you saved it. That save had {errors}"
+    :intact_save | :changed_save => "{file} has changed since you saved it."
+  }
 }
