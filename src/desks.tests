@@ -1,9 +1,14 @@
-// Runs the view with no terminal, for the tests of several modules.
+// Runs the view with no terminal, for the tests of several modules. A test that saves has to say
+// `with saving`.
 import extra/term_ui as ui
 import extra/tui { Frame }
 import ./app { App }
 import ./export
-import ./spectrum { Spectrum }
+import ./helpers { arch, measure, on_flat_baseline }
+import ./model { Peak }
+import ./readback
+import ./saving { Files }
+import ./spectrum { Range, Spectrum }
 import ./view
 import ./work { Work }
 
@@ -15,6 +20,9 @@ pub const back_tab = "\x1b[Z"
 pub const escape = "\x1b"
 
 pub const small_screen = (80, 24)
+
+// This has room for every digit, for the errors, and for each peak that a test can drop.
+pub const large_screen = (190, 56)
 
 pub data Desk { state: App, session: ui.Session }
 
@@ -47,6 +55,86 @@ pub fn Desk.wait_for_fit(edit self) -> Text {
 // This has every digit of the values, the range and the verdict.
 pub fn Desk.text_to_save(self) -> Text {
   export.to_csv(@state.work.spectrum.value, @state.work.draft)
+}
+
+// The table's row for this peak, with single spaces.
+pub fn Desk.row(edit self, name: Str) -> Text {
+  line =
+    @press("").lines().first_where(line => line.starts_with(name)) else panic("there's no {name}")
+  readback.fields(line)[1..].map(words => words.join(" ")).join(", ")
+}
+
+pub fn usual_files() -> Files {
+  Files { spectrum: "spectrum.txt", opened: Frozen.of(copy arch().bytes), results: "results.csv" }
+}
+
+// Types the keys, carries out any save that they ask for, and returns the screen's words.
+pub fn Desk.press_and_serve(edit self, typed: Str) -> Text {
+  _ = @press(typed)
+  saving.serve(edit @state, usual_files())
+  @press("").replace("│", " ").words().map(word => copy word).join(" ")
+}
+
+// Saves under the name, and returns the screen's words.
+pub fn Desk.save_as(edit self, name: Str) -> Text { @press_and_serve("S{name}\r") }
+
+// Presses s, compares the file with the screen, and returns the file's status.
+pub fn Desk.save_and_compare(edit self) -> Text {
+  frame = @frame("s")
+  saving.serve(edit @state, usual_files())
+  if @state.question is not none {
+    expect @press_and_serve("").contains("results.csv has errors for peak")
+    _ = @press_and_serve("y")
+  }
+
+  expect @state.notice == "Saved in results.csv"
+  readback.compare_with(frame)
+}
+
+// Types the keys and fits. Checks that the file is saved as it's shown, and returns its status.
+pub fn Desk.fit_and_save(edit self, typed: Str) -> Text {
+  _ = @press("{typed}f")
+  _ = @wait_for_fit()
+  @save_and_compare()
+}
+
+// Two clear peaks, and the keys that drop a guess on each.
+pub fn two_peaks() -> Desk {
+  truth = on_flat_baseline([
+    Peak.new(1, :gaussian, 32.5, 9.0, 8.0),
+    Peak.new(2, :lorentzian, 67.5, 6.0, -5.0),
+  ])
+  var desk = Desk.new(measure(truth, 0.1), large_screen)
+  _ = desk.press(",,,,g........l")
+  desk
+}
+
+// Each of the first two has one of the peaks of `two_peaks`.
+pub table Band | low: F64 | high: F64 | peak_at: F64 {
+  lower        | 0.0      | 50.0      | 32.5
+  upper        | 50.0     | 100.0     | 67.5
+  both         | 0.0      | 100.0     | 32.5
+}
+
+pub type Job = nothing | choose(Band) | refit(Band) | start_over(Band) | delete_peak | undo
+
+pub fn Desk.carry_out(edit self, job: Job) {
+  if job is :choose(band) | :refit(band) | :start_over(band) {
+    @state.window.show(Range { low: band.low, high: band.high })
+    _ = @press("r")
+    @state.window.move_cursor((band.peak_at - @state.window.cursor) / (band.high - band.low))
+  }
+
+  _ = @press(match job {
+    :nothing | :choose(_) => ""
+    :refit(_) => "f"
+    // The new peak gets the number of one that was deleted.
+    :start_over(_) => "xxgf"
+    :delete_peak => "x"
+    :undo => "u"
+  })
+
+  _ = @wait_for_fit()
 }
 
 // The keys that drop a peak with g, l or m, and type its center, width and height.

@@ -1,5 +1,9 @@
-import ./helpers { lumpy_band, rough_band, sample }
+// What's saved is what's seen.
+import ./desks { Desk, any_keys, awkward_spectra, large_screen, small_screen, two_peaks }
+import ./helpers { arch, lumpy_band, rough_band, sample }
 import ./model { Baseline, Peak }
+import ./readback { Table, cell }
+import ./saving
 import ./spectrum { Range }
 import ./work { Work }
 
@@ -43,5 +47,80 @@ test "a fit is saved with its verdict, and its values read back exactly" {
     saved = tables[1][index + 1][2..10].filter_map(cell => cell.to_float())
     expect saved[..4] == [peak.center.number, errors.center, peak.width.number, errors.width]
     expect saved[4..] == [peak.height(), errors.height, peak.area(), errors.area]
+  }
+}
+
+type Pause = none_at_all | one_step | whole_fit
+data Press { choice: u8, pause: Pause, then_fits: Bool }
+
+test "whatever the keys, the file has the screen's values, errors and verdict" (
+  which: u8,
+  presses: List<Press>,
+) with saving {
+  set_time_limit(120s)
+  var desk = if awkward_spectra.get(which % 10) is some(text) {
+    Desk.new(spectrum.parse(text), large_screen)
+  } else {
+    two_peaks()
+  }
+
+  for press in presses.first_items(6) {
+    _ = desk.press(any_keys[press.choice % any_keys.size])
+    if press.then_fits { _ = desk.press("f") }
+    match press.pause {
+      :none_at_all => {}
+      :one_step => _ = desk.tick()
+      :whole_fit => _ = desk.wait_for_fit()
+    }
+
+    _ = desk.save_and_compare()
+  }
+}
+
+test "each verdict that comes of ordinary keys is saved as it's shown" with saving {
+  (keys, status) = each(
+    ("", "not_fitted"),
+    ("fs", "stopped"),
+    ("f", "settled"),
+    ("vvvkf", "settled"),
+    (",,,,]f", "settled"),
+    ("lf", "inseparable"),
+    (",,,,,,,,,,,,,gf", "undetermined"),
+  )
+
+  var desk = two_peaks()
+  _ = desk.press(keys)
+  _ = desk.wait_for_fit()
+  expect desk.save_and_compare() == status
+}
+
+test "a range with no measurements in it is saved as it's shown" with saving {
+  var desk = Desk.new(spectrum.parse("0 5\n1 5\n100 5"), large_screen)
+  expect desk.press("++rg").contains("0 points") and desk.save_and_compare() == "not_fitted"
+}
+
+test "a fit that really stalls says so on any screen and in the file, and gives no errors"
+    with saving {
+  (text, keys, reason) = each(
+    (arch(), "lf", "it's barely improving, and hasn't settled."),
+    // A peak that's this much too tall makes the squares overflow.
+    (
+      "0 0\n1 0\n2 0\n3 0\n4 1e-200\n5 0\n6 0\n7 0",
+      "gvv\r1\rf",
+      "no step helps, yet it hasn't settled.",
+    ),
+  )
+
+  var desk = Desk.new(spectrum.parse(text), large_screen)
+  _ = desk.press(keys)
+  screen = desk.wait_for_fit()
+  expect not screen.contains("Settled") and not screen.contains("±")
+  expect desk.save_and_compare() == "stalled"
+
+  message = cell(Table.summary.saved()[0], "message")
+  expect message.starts_with("Stalled after") and message.contains(reason)
+  for size in [small_screen, (40, 18)] {
+    desk.session.resize(size)
+    expect desk.press("0").lines().map(line => line.trim()).join(" ").contains(message)
   }
 }

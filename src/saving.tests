@@ -1,9 +1,9 @@
-// What's saved is what's seen. These read both the screen and the file back as text.
-import csv
+// When a save asks before it replaces a file, and what happens if it fails.
 import file_details
-import system { FakeDisk }
+import system
 import ./desks {
-  Desk, any_keys, awkward_spectra, back_tab, guess_at_line, left, right, small_screen, typed_in,
+  Desk, Job, back_tab, guess_at_line, large_screen, left, right, small_screen, two_peaks, typed_in,
+  usual_files,
 }
 import ./helpers {
   Grid, arch, counted_line, lone_line, measure, mixed, on_flat_baseline, on_level, sample, scan,
@@ -11,242 +11,19 @@ import ./helpers {
 }
 import ./keys as key_list
 import ./model { Peak, Shape }
-import ./work { Work }
+import ./readback { Table, cell, compare_peak, figures, number, remarks, saved_peaks }
 import ./spectrum { Point, Range, Spectrum }
-
-with Fs, Disk, FileInfo, FileControl = FakeDisk.new()
-
-// This has room for every digit, for the errors, and for each peak that a test can drop.
-const large_screen = (190, 56)
-
-fn usual_files() -> Files {
-  Files { spectrum: "spectrum.txt", opened: Frozen.of(copy arch().bytes), results: "results.csv" }
-}
+import ./work { Work }
 
 const other_results = Clash { destination: :usual, file: "results.csv", obstacle: :other_file }
 
-type Row = Map<Text, Text>
-
-fn rows_of(text: Str) -> List<Row> {
-  lines = csv.rows(text, ',')
-  lines[1..].map(cells => Map.of_pairs(List.filled_by(cells.size, at => (lines[0][at], cells[at]))))
-}
-
-fn cell(row: Row, name: Str) -> Text { row.get(name) else panic("there's no column {name}") }
-
-// It's NaN for a number that has overflowed, however that's spelled.
-fn number(text: Str) -> F64 {
-  text.to_float()
-    else if ["?", "inf", "infinity", "nan"].has(text.trim_prefix("-").lower_ascii()) {
-      F64.nan()
-    } else {
-      panic("{text} isn't a number")
-    }
-}
-
-// Whether the screen has the saved number, to within half of `resolution`.
-fn agrees(shown: Str, saved: Str, resolution: F64) -> Bool {
-  (rough, exact) = (number(shown), number(saved))
-  if exact.is_nan() { return rough.is_nan() }
-  (rough - exact).abs() <= 0.501 * resolution + 1e-15 * exact.abs()
-}
-
-fn agrees_in_digits(shown: Str, saved: Str, digits: Int) -> Bool {
-  agrees(shown, saved, number(saved).abs() * F64(10.0).powi(1 - digits))
-}
-
-// The parts of a line that have two spaces or more between them, each as its words.
-fn fields(line: Str) -> List<List<Text>> {
-  line.split_text("  ")
-    .filter(part => not part.is_blank())
-    .map(part => part.words().map(word => copy word))
-}
-
-// Presses s, compares the file with the screen, and returns the file's status.
-fn Desk.save_and_compare(edit self) -> Text {
-  frame = @frame("s")
-  serve(edit @state, usual_files())
-  if @state.question is not none {
-    expect @press_and_serve("").contains("results.csv has errors for peak")
-    _ = @press_and_serve("y")
-  }
-
-  expect @state.notice == "Saved in results.csv"
-
-  tables = io.read_text("results.csv").split_text("\n\n").map(text => rows_of(text))
-  [[summary], peaks, [baseline], curve] = tables else panic("there should be four tables")
-  lines = frame.text().lines()
-  top = lines.find_where(line => line.starts_with("baseline at")) else panic("there's no table")
-  end = lines.find_where(line => line.starts_with("range ")) else panic("there's no range")
-  length = number(cell(summary, "to")) - number(cell(summary, "from"))
-
-  compare_baseline(lines[top], baseline, length)
-  expect end - top == if peaks.is_empty() { 1 } else { 2 + peaks.size }
-  for index, peak in peaks {
-    compare_peak(lines[top + 2 + index], peak)
-    expect cell(peak, "in_range") == "{not frame.runs()[top + 2 + index][0].style.dim}"
-  }
-
-  compare_range(lines[end], summary, curve, length)
-  compare_verdict(lines[end + 1..lines.size - 1].map(line => line.trim()).join(" "), summary, peaks)
-  compare_outsiders(summary, peaks, curve)
-  cell(summary, "status")
-}
-
-fn compare_baseline(line: Str, saved: Row, length: F64) {
-  shown = fields(line)
-  (pivot, terms) = (shown[0][2], shown[1..])
-  expect agrees(pivot, cell(saved, "baseline_at"), length / 1000.0)
-  expect terms.map(words => words[0]) == ["level", "slope", "bend"]
-  for words in terms {
-    expect agrees_in_digits(words[1], cell(saved, words[0]), 4)
-    expect words.has("locked") == cell(saved, "locked").words().has(words[0])
-  }
-}
-
-fn compare_peak(line: Str, saved: Row) {
-  shown = fields(line)
-  var names: List<Text> = ["center", "width", "height", "area"]
-  if cell(saved, "shape") == "mixed" {
-    names.push("mix")
-  } else {
-    expect cell(saved, "mix") == "" and cell(saved, "mix_error") == ""
-  }
-
-  expect shown.size == 1 + names.size
-  expect shown[0].join(" ").lower_ascii() == "{cell(saved, "peak")} {cell(saved, "shape")}"
-  for at, name in names {
-    (value, error) = (cell(saved, name), cell(saved, "{name}_error"))
-    expect shown[at + 1].has("locked") == cell(saved, "locked").words().has(name)
-    expect shown[at + 1].has("shared") == cell(saved, "shared").words().has(name)
-    match shown[at + 1].filter(word => word != "shared") {
-      [rough, "locked"] => expect agrees_in_digits(rough, value, 7) and ["", "0"].has(error)
-      [rough, margin] => {
-        expect agrees(margin.trim_prefix("±"), error, number(error) / 3.0)
-        expect agrees(rough, value, number(error) / 3.0)
-      }
-      [rough] => {
-        scale = match name {
-          "center" => number(cell(saved, "width"))
-          "mix" => 1.0
-          else => number(value).abs()
-        }
-
-        expect agrees(rough, value, scale / 1000.0) and ["", "0"].has(error)
-      }
-      else => panic("{line} isn't a peak")
-    }
-  }
-}
-
-fn compare_range(line: Str, summary: Row, curve: [Row], length: F64) {
-  words = line.replace(",", "").words().map(word => copy word)
-  expect agrees(words[1], cell(summary, "from"), length / 1000.0)
-  expect agrees(words[3], cell(summary, "to"), length / 1000.0)
-  expect words[4] == cell(summary, "points") and words[4] == "{curve.size}"
-  if curve.is_empty() { return }
-  expect agrees_in_digits(words[8], cell(summary, "rms_residual"), 5)
-
-  // The saved curve is the one that the screen's rms residual is about.
-  var total = 0.0
-  for row in curve {
-    total = total.hypot(number(cell(row, "measured")) - number(cell(row, "fit")))
-  }
-
-  if number(words[8]) > 1e-300 {
-    expect agrees_in_digits(words[8], "{total / F64(curve.size).sqrt()}", 5)
-  }
-}
-
-fn compare_verdict(message: Str, summary: Row, peaks: [Row]) {
-  expect message == cell(summary, "message")
-  status = cell(summary, "status")
-  expect status == match message.words().first() else "" {
-    "Not" => "not_fitted"
-    "Settled" => "settled"
-    "Stalled" => "stalled"
-    "Stopped" => "stopped"
-    "Can't" => "inseparable"
-    "The" => "undetermined"
-    else => "unknown"
-  }
-
-  if ["not_fitted", "stalled", "stopped"].has(status) {
-    expect peaks.all(peak => cell(peak, "center_error").is_empty())
-  }
-}
-
-// A fit that has settled names just the peaks that it left out, and whose curve is above the noise.
-fn compare_outsiders(summary: Row, peaks: [Row], curve: [Row]) {
-  has_settled = ["settled", "inseparable", "undetermined"].has(cell(summary, "status"))
-  var names = List<Text>()
-  for peak in peaks.sorted_by(peak => number(cell(peak, "peak"))) {
-    name = cell(peak, "peak")
-    matters = has_settled
-      and cell(peak, "in_range") == "false"
-      and curve.any(
-        row => number(cell(row, "peak_{name}")).abs() > number(cell(summary, "rms_residual"))
-      )
-    if matters { names.push(name) }
-  }
-
-  message = cell(summary, "message")
-  expect message.count("taken as exact") == min(names.size, 1)
-  last = names.pop() else return
-  expect message.contains(
-    if names.is_empty() {
-      "Peak {last} is outside the range, and was taken as exact."
-    } else {
-      "Peaks {names.join(", ")} and {last} are outside the range, and were taken as exact."
-    }
-  )
-}
-
-// Two clear peaks, and the keys that drop a guess on each.
-fn two_peaks() -> Desk {
-  truth = on_flat_baseline([
-    Peak.new(1, :gaussian, 32.5, 9.0, 8.0),
-    Peak.new(2, :lorentzian, 67.5, 6.0, -5.0),
-  ])
-  var desk = Desk.new(measure(truth, 0.1), large_screen)
-  _ = desk.press(",,,,g........l")
-  desk
-}
-
-type Pause = none_at_all | one_step | whole_fit
-data Press { choice: u8, pause: Pause, then_fits: Bool }
-
-test "whatever the keys, the file has the screen's values, errors and verdict" (
-  which: u8,
-  presses: List<Press>,
-) {
-  set_time_limit(120s)
-  var desk = if awkward_spectra.get(which % 10) is some(text) {
-    Desk.new(spectrum.parse(text), large_screen)
-  } else {
-    two_peaks()
-  }
-
-  for press in presses.first_items(6) {
-    _ = desk.press(any_keys[press.choice % any_keys.size])
-    if press.then_fits { _ = desk.press("f") }
-    match press.pause {
-      :none_at_all => {}
-      :one_step => _ = desk.tick()
-      :whole_fit => _ = desk.wait_for_fit()
-    }
-
-    _ = desk.save_and_compare()
-  }
-}
-
 // A file's status, and its tables after the summary, whose count of steps doesn't matter.
 fn findings(text: Str) -> (Text, Text) {
-  (summary, rest) = text.cut_text("\n\n")
-  (cell(rows_of(summary)[0], "status"), rest else "")
+  (cell(Table.summary.rows_in(text)[0], "status"), text.cut_text("\n\n").1 else "")
 }
 
-test "whatever came before and after a save, q asks unless the file has all that's on the screen" {
+test "whatever came before and after a save, q asks unless the file has all that's on the screen"
+    with saving {
   // The other tests here try the same code on damaged input.
   run_as_written()
   set_time_limit(120s)
@@ -279,29 +56,7 @@ test "whatever came before and after a save, q asks unless the file has all that
   expect desk.session.has_quit() == (in_file == on_screen)
 }
 
-test "each verdict that comes of ordinary keys is saved as it's shown" {
-  (keys, status) = each(
-    ("", "not_fitted"),
-    ("fs", "stopped"),
-    ("f", "settled"),
-    ("vvvkf", "settled"),
-    (",,,,]f", "settled"),
-    ("lf", "inseparable"),
-    (",,,,,,,,,,,,,gf", "undetermined"),
-  )
-
-  var desk = two_peaks()
-  _ = desk.press(keys)
-  _ = desk.wait_for_fit()
-  expect desk.save_and_compare() == status
-}
-
-test "a range with no measurements in it is saved as it's shown" {
-  var desk = Desk.new(spectrum.parse("0 5\n1 5\n100 5"), large_screen)
-  expect desk.press("++rg").contains("0 points") and desk.save_and_compare() == "not_fitted"
-}
-
-test "a rival fit is named on the screen and in the file, with no errors in either" {
+test "a rival fit is named on the screen and in the file, with no errors in either" with saving {
   var begun = Work.new(measure(shoulder, 0.01, grid: shoulder_grid))
   begun.set_model(each(shoulder_from(1397.0, 1452.0), shoulder_from(1430.0, 1350.0)))
   var desk = Desk.with_work(begun, large_screen)
@@ -311,32 +66,7 @@ test "a rival fit is named on the screen and in the file, with no errors in eith
   expect desk.save_and_compare() == "inseparable"
 }
 
-test "a fit that really stalls says so on any screen and in the file, and gives no errors" {
-  (text, keys, reason) = each(
-    (arch(), "lf", "it's barely improving, and hasn't settled."),
-    // A peak that's this much too tall makes the squares overflow.
-    (
-      "0 0\n1 0\n2 0\n3 0\n4 1e-200\n5 0\n6 0\n7 0",
-      "gvv\r1\rf",
-      "no step helps, yet it hasn't settled.",
-    ),
-  )
-
-  var desk = Desk.new(spectrum.parse(text), large_screen)
-  _ = desk.press(keys)
-  screen = desk.wait_for_fit()
-  expect not screen.contains("Settled") and not screen.contains("±")
-  expect desk.save_and_compare() == "stalled"
-
-  message = cell(rows_of(io.read_text("results.csv").cut_text("\n\n").0)[0], "message")
-  expect message.starts_with("Stalled after") and message.contains(reason)
-  for size in [small_screen, (40, 18)] {
-    desk.session.resize(size)
-    expect desk.press("0").lines().map(line => line.trim()).join(" ").contains(message)
-  }
-}
-
-test "a link to the spectrum isn't saved over, even once the user has agreed" {
+test "a link to the spectrum isn't saved over, even once the user has agreed" with saving {
   io.save("spectrum.txt", arch())
   if each(true, false) {
     file_details.make_symlink("spectrum.txt", "results.csv")
@@ -363,13 +93,6 @@ test "a link to the spectrum isn't saved over, even once the user has agreed" {
   expect io.read_text("spectrum.txt") == arch() and io.read_text("results.csv") == arch()
 }
 
-// Types the keys, carries out any save that they ask for, and returns the screen's words.
-fn Desk.press_and_serve(edit self, typed: Str) -> Text {
-  _ = @press(typed)
-  serve(edit @state, usual_files())
-  @press("").replace("│", " ").words().map(word => copy word).join(" ")
-}
-
 // On the sample, these take 1100 to 1270 with a peak at 1180, and then 1390 to 1680 with three
 // more.
 const first_band = ",,,,,[..{right}],{left}l"
@@ -377,7 +100,7 @@ const first_band = ",,,,,[..{right}],{left}l"
 const second_band =
   "...{left.repeat(3)}[....{left.repeat(3)}],,{left.repeat(3)}g{left.repeat(5)}g.{right}{right}l"
 
-test "saving a second band asks before the first band's errors are lost" {
+test "saving a second band asks before the first band's errors are lost" with saving {
   var desk = Desk.new(sample())
   _ = desk.press("{first_band}f")
   _ = desk.wait_for_fit()
@@ -398,34 +121,6 @@ test "saving a second band asks before the first band's errors are lost" {
   expect desk.press_and_serve("ns").contains("Replace it?")
   expect desk.press_and_serve("y").contains("Saved in") and io.read("results.csv") != first
   expect desk.press_and_serve("s").contains("Saved in")
-}
-
-// Each of the first two has one of the peaks of `two_peaks`.
-table Band | low: F64 | high: F64 | peak_at: F64 {
-  lower    | 0.0      | 50.0      | 32.5
-  upper    | 50.0     | 100.0     | 67.5
-  both     | 0.0      | 100.0     | 32.5
-}
-
-type Job = nothing | choose(Band) | refit(Band) | start_over(Band) | delete_peak | undo
-
-fn Desk.carry_out(edit self, job: Job) {
-  if job is :choose(band) | :refit(band) | :start_over(band) {
-    @state.window.show(Range { low: band.low, high: band.high })
-    _ = @press("r")
-    @state.window.move_cursor((band.peak_at - @state.window.cursor) / (band.high - band.low))
-  }
-
-  _ = @press(match job {
-    :nothing | :choose(_) => ""
-    :refit(_) => "f"
-    // The new peak gets the number of one that was deleted.
-    :start_over(_) => "xxgf"
-    :delete_peak => "x"
-    :undo => "u"
-  })
-
-  _ = @wait_for_fit()
 }
 
 // The files that these tests use. The results go to the usual one, unless they're given a name.
@@ -464,9 +159,7 @@ fn meddle(how: Meddling) {
 // the file has them or where the screen does.
 fn Desk.outside_with_errors(self, file: Str) -> List<Text> {
   range = @state.work.draft.range
-  peaks_in = [file, @text_to_save()].map(
-    text => rows_of(text.split_text("\n\n").get(1) else panic("there's no second table"))
-  )
+  peaks_in = [file, @text_to_save()].map(text => Table.peaks.rows_in(text))
   peaks_in[0]
     .filter(row => not cell(row, "area_error").is_empty())
     .filter(row => {
@@ -485,7 +178,7 @@ type Rounds = List<Round> where it.size <= 8
 
 test "whatever I or another program did, s asks just when something in the file would be lost" (
   rounds: Rounds,
-) {
+) with saving {
   set_time_limit(120s)
   var desk = two_peaks(), own: Text? = none
   desk.carry_out(:refit(:both))
@@ -522,7 +215,8 @@ test "whatever I or another program did, s asks just when something in the file 
   }
 }
 
-test "a yes to losing a band's errors isn't a yes to losing a note that was added meanwhile" {
+test "a yes to losing a band's errors isn't a yes to losing a note that was added meanwhile"
+    with saving {
   var desk = two_peaks()
   desk.carry_out(:refit(:both))
   _ = desk.press_and_serve("s")
@@ -536,7 +230,7 @@ test "a yes to losing a band's errors isn't a yes to losing a note that was adde
   expect results() == with_note and desk.press_and_serve("y").contains("Saved in")
 }
 
-test "a peak that a fit took out of the range isn't left behind until the range moves" {
+test "a peak that a fit took out of the range isn't left behind until the range moves" with saving {
   truth = on_flat_baseline([Peak.new(1, :lorentzian, 60.0, 10.0, 8.0)])
   var begun = Work.new(measure(truth, 0.0001))
   begun.set_range(Range { low: 0.0, high: 53.0 })
@@ -549,7 +243,7 @@ test "a peak that a fit took out of the range isn't left behind until the range 
   expect desk.press_and_serve(",]s").contains("Replace it?")
 }
 
-test "a save that can't be read back is replaced only after y" {
+test "a save that can't be read back is replaced only after y" with saving {
   var desk = two_peaks()
   _ = desk.press_and_serve("s")
   file_details.set_metadata(io.open_to_write("results.csv"), mode: 0o200)
@@ -557,27 +251,7 @@ test "a save that can't be read back is replaced only after y" {
   expect desk.press_and_serve("y").contains("Saved in")
 }
 
-// Types the keys and fits. Checks that the file is saved as it's shown, and returns its status.
-fn Desk.fit_and_save(edit self, typed: Str) -> Text {
-  _ = @press("{typed}f")
-  _ = @wait_for_fit()
-  @save_and_compare()
-}
-
-// What the saved message says after its count of steps.
-fn remarks() -> Text {
-  message = cell(rows_of(io.read_text("results.csv").cut_text("\n\n").0)[0], "message")
-  (message.cut_text(" steps").1 else message).trim_prefix(".").trim()
-}
-
-// The table's row for this peak, with single spaces.
-fn Desk.row(edit self, name: Str) -> Text {
-  line =
-    @press("").lines().first_where(line => line.starts_with(name)) else panic("there's no {name}")
-  fields(line)[1..].map(words => words.join(" ")).join(", ")
-}
-
-test "the errors of a counted line are widened to match the residuals under it" {
+test "the errors of a counted line are widened to match the residuals under it" with saving {
   measured =
     Grid { count: 1000 }.read_off(counted_line, (index, mean) => mean + wobble(index) * mean.sqrt())
   var desk = Desk.new(measured, large_screen)
@@ -586,7 +260,7 @@ test "the errors of a counted line are widened to match the residuals under it" 
   expect remarks() == "The residuals are larger under peak 1, so its errors are widened."
 }
 
-test "with even noise or none, nothing is widened" {
+test "with even noise or none, nothing is widened" with saving {
   (noise, area) = each((3.0, "58546 ±15"), (0.0, ""))
   measured =
     Grid { count: 1000 }.read_off(counted_line, (index, mean) => mean + noise * wobble(index))
@@ -595,7 +269,7 @@ test "with even noise or none, nothing is widened" {
   expect desk.row("1 Gaussian").ends_with(area)
 }
 
-test "a rough peak just outside the range is named" {
+test "a rough peak just outside the range is named" with saving {
   var begun = Work.new(sample())
   begun.set_range(Range { low: 1393.8, high: 1508.8 })
   var desk = Desk.with_work(begun, large_screen)
@@ -613,7 +287,7 @@ test "whatever peaks and dips are around the range, those that reach into it are
   first: Neighbor,
   second: Neighbor,
   is_stopped: Bool,
-) {
+) with saving {
   set_time_limit(120s)
   var peaks: List<Peak> = [Peak.new(1, :gaussian, 50.0, 8.0, 8.0)]
   for at, neighbor in [first, second] {
@@ -634,7 +308,7 @@ test "whatever peaks and dips are around the range, those that reach into it are
   _ = desk.save_and_compare()
 }
 
-test "a neighbor is named even if it was fitted earlier" {
+test "a neighbor is named even if it was fitted earlier" with saving {
   var desk = two_peaks()
   expect desk.fit_and_save("") == "settled" and remarks() == ""
   desk.state.window.show(Range { low: 0.0, high: 60.0 })
@@ -642,7 +316,8 @@ test "a neighbor is named even if it was fitted earlier" {
   expect desk.state.work.draft.report?.is_clean() == false
 }
 
-test "two clear peaks with each other's shapes have stalled, and settle where it says to move them" {
+test "two clear peaks with each other's shapes have stalled, and settle where it says to move them"
+    with saving {
   truth = on_level(0.3, [
     Peak.new(1, :gaussian, 1400.0, 160.0, 0.85),
     Peak.new(2, :lorentzian, 1540.0, 140.0, 0.5),
@@ -665,7 +340,7 @@ test "two clear peaks with each other's shapes have stalled, and settle where it
     and desk.row("2 Gaussian").ends_with("144.8 ±0.4")
 }
 
-test "a fit with four points to spare has no errors, and one with five has" {
+test "a fit with four points to spare has no errors, and one with five has" with saving {
   truth = on_level(1.0, [Peak.new(1, :gaussian, 4.0, 3.0, 100.0)])
   count = each(9, 10)
   var desk = Desk.new(Grid { count }.read_off(truth, (x, y) => y + 0.1 * wobble(x)), large_screen)
@@ -678,37 +353,21 @@ test "a fit with four points to spare has no errors, and one with five has" {
   }
 }
 
-fn saved_peaks() -> List<Row> {
-  rows_of(
-    io.read_text("results.csv").split_text("\n\n").get(1) else panic("there's no second table")
-  )
-}
-
-// Each peak's saved value and its error, to this many places.
-fn figures(name: Str, places: Int) -> List<Text> {
-  saved_peaks().map(
-    row => [cell(row, name), cell(row, "{name}_error")]
-      .filter(text => not text.is_empty())
-      .map(text => number(text).to_fixed(places))
-      .join(" ±")
-  )
-}
-
-test "a bend that's unlocked is fitted, and saved with the level at the middle of the range" {
+test "a bend that's unlocked is fitted, and saved with the level at the middle of the range"
+    with saving {
   points = lone_line().points
     .map(point => Point { ..point, y: point.y + 0.001 * (point.x - 200.0).powi(2) })
   var desk = Desk.new(Spectrum.new(points), small_screen)
   expect desk.fit_and_save("vvk{guess_at_line}") == "settled" and remarks() == ""
-  baseline = rows_of(
-    io.read_text("results.csv").split_text("\n\n").get(2) else panic("there's no third table")
-  )[0]
+  baseline = Table.baseline.saved()[0]
   expect cell(baseline, "baseline_at") == "200" and cell(baseline, "locked") == ""
   expect number(cell(baseline, "level")).to_fixed(2) == "10.00"
   expect number(cell(baseline, "bend")).to_fixed(6) == "0.001000"
   expect figures("area", 0)[0].starts_with("1065 ±") and figures("area", 1)[0].ends_with(" ±3.9")
 }
 
-test "a nudge is a tenth of the width for a center or a width, and goes by the plot for a height" {
+test "a nudge is a tenth of the width for a center or a width, and goes by the plot for a height"
+    with saving {
   var desk = Desk.new(lone_line(), small_screen)
   _ = desk.press("{guess_at_line}VV{desks.up}{desks.up}{desks.down}v{desks.up}v{desks.up}")
   expect desk.save_and_compare() == "not_fitted"
@@ -717,7 +376,8 @@ test "a nudge is a tenth of the width for a center or a width, and goes by the p
   }
 }
 
-test "the errors give way on a narrow screen, and a shared width closes up the columns" {
+test "the errors give way on a narrow screen, and a shared width closes up the columns"
+    with saving {
   var desk = Desk.new(lone_line(), small_screen)
   _ = desk.press("{guess_at_line}f")
   expect desk.wait_for_fit()
@@ -735,7 +395,7 @@ test "the errors give way on a narrow screen, and a shared width closes up the c
     .has("1 Gaussian  200.00 ±0.03  20.00 ±0.07 shared  50.00 ±0.16  1064 ±4")
 }
 
-test "a Mixed peak's mix is fitted, and is better known once its area is locked" {
+test "a Mixed peak's mix is fitted, and is better known once its area is locked" with saving {
   var desk = Desk.new(scan([mixed(1, 1500.0, 30.0, 100.0, 0.3)], 1300.0), large_screen)
   expect desk.fit_and_save("m") == "settled" and remarks() == ""
   expect figures("width", 2) == ["30.00 ±0.06"] and figures("height", 2) == ["100.00 ±0.16"]
@@ -745,7 +405,7 @@ test "a Mixed peak's mix is fitted, and is better known once its area is locked"
   expect cell(saved_peaks()[0], "area") == "3650" and figures("mix", 4) == ["0.3005 ±0.0035"]
 }
 
-test "a mix that settles at a limit still counts as free, until it's locked" {
+test "a mix that settles at a limit still counts as free, until it's locked" with saving {
   (true_mix, limit, mix, area) =
     each((-0.02, "0", "0.000 ±0.007", "3193 ±12"), (1.02, "1", "1.000 ±0.008", "4724 ±12"))
   var desk = Desk.new(scan([mixed(1, 1500.0, 30.0, 100.0, true_mix)], 1300.0), large_screen)
@@ -775,7 +435,8 @@ fn three_alike() -> Desk {
   desk
 }
 
-test "three lines that are alike are pinned down by sharing their mixes, and then their widths" {
+test "three lines that are alike are pinned down by sharing their mixes, and then their widths"
+    with saving {
   var desk = three_alike()
   expect desk.fit_and_save("vvj{back_tab}j{back_tab}j") == "settled"
   expect figures("mix", 3).all(text => text == "0.399 ±0.010")
@@ -793,7 +454,7 @@ test "three lines that are alike are pinned down by sharing their mixes, and the
   }
 }
 
-test "a peak outside the range holds a shared width, without locking it" {
+test "a peak outside the range holds a shared width, without locking it" with saving {
   var desk = Desk.new(
     scan(
       [Peak.new(1, :gaussian, 1350.0, 20.0, 50.0), Peak.new(2, :gaussian, 1600.0, 20.0, 100.0)],
@@ -813,7 +474,7 @@ test "a peak outside the range holds a shared width, without locking it" {
   expect figures("area", 1) == ["1064.3 ±3.3", "2128.9 ±3.6"]
 }
 
-test "a shared width counts once toward the points to spare" {
+test "a shared width counts once toward the points to spare" with saving {
   truth = on_level(10.0, [
     Peak.new(1, :gaussian, 3.0, 2.0, 100.0),
     Peak.new(2, :gaussian, 8.0, 2.0, 60.0),
@@ -831,7 +492,7 @@ test "a shared width counts once toward the points to spare" {
   expect figures("area", 2) == ["212.64 ±0.18", "128.09 ±0.15"]
 }
 
-test "two counted lines with a shared width get the larger of its widened errors" {
+test "two counted lines with a shared width get the larger of its widened errors" with saving {
   truth = on_level(10.0, [
     Peak.new(1, :gaussian, 300.0, 11.0, 5000.0),
     Peak.new(2, :gaussian, 700.0, 11.0, 1000.0),
@@ -847,7 +508,8 @@ test "two counted lines with a shared width get the larger of its widened errors
   expect figures("area", 0) == ["58546 ±323", "11709 ±120"]
 }
 
-test "on 80 by 24, three Mixed peaks show all their values and marks, however many are locked" {
+test "on 80 by 24, three Mixed peaks show all their values and marks, however many are locked"
+    with saving {
   var desk = three_alike()
   expect desk.fit_and_save("vvj{back_tab}j{back_tab}jvvj\tj\tj") == "settled"
   _ = desk.press(each("", "k", "kvkvvkvk", "kvvkvkvk{back_tab}kvvk"))
@@ -868,10 +530,8 @@ test "on 80 by 24, three Mixed peaks show all their values and marks, however ma
   expect help.contains(" g l m ") and help.contains(" j ")
 }
 
-// Saves under the name, and returns the screen's words.
-fn Desk.save_as(edit self, name: Str) -> Text { @press_and_serve("S{name}\r") }
-
-test "a name that's taken is saved under only after y, and a no leaves s and q as they were" {
+test "a name that's taken is saved under only after y, and a no leaves s and q as they were"
+    with saving {
   var desk = two_peaks()
   has_saved = each(false, true)
   if has_saved { _ = desk.press_and_serve("s") }
@@ -890,7 +550,7 @@ test "a name that's taken is saved under only after y, and a no leaves s and q a
   expect io.read_text("notes") == desk.text_to_save() and results() == before
 }
 
-test "an earlier name is asked about, even if its file has the last save's bytes" {
+test "an earlier name is asked about, even if its file has the last save's bytes" with saving {
   var desk = two_peaks()
   _ = desk.press_and_serve("s")
   expect desk.save_as("copy").contains("Saved in copy")
@@ -899,7 +559,8 @@ test "an earlier name is asked about, even if its file has the last save's bytes
   expect results() == io.read_text("copy")
 }
 
-test "the last save's own name, however it's spelled, is asked about just when s would ask" {
+test "the last save's own name, however it's spelled, is asked about just when s would ask"
+    with saving {
   io.make_folders("out")
   file_details.make_symlink("results.csv", "link")
   name = each("results.csv", "./results.csv", "out/../results.csv", "link")
@@ -917,7 +578,7 @@ test "the last save's own name, however it's spelled, is asked about just when s
   expect desk.press_and_serve("y").contains("Saved in") and results() == desk.text_to_save()
 }
 
-test "no name for the spectrum is saved under" {
+test "no name for the spectrum is saved under" with saving {
   io.save("spectrum.txt", arch())
   file_details.make_symlink("spectrum.txt", "soft")
   file_details.make_hard_link("spectrum.txt", "hard")
@@ -928,7 +589,7 @@ test "no name for the spectrum is saved under" {
   expect io.read_text("spectrum.txt") == arch()
 }
 
-test "a fit runs on while a name is typed, and is stopped only by a save" {
+test "a fit runs on while a name is typed, and is stopped only by a save" with saving {
   var desk = two_peaks()
   _ = desk.press("fSxq{each(desks.escape, "\x7f\x7f\r")}Sa")
   expect desk.tick().contains("Fitting: step 1")
@@ -936,7 +597,7 @@ test "a fit runs on while a name is typed, and is stopped only by a save" {
   expect io.read_text("a").contains("\nstopped,")
 }
 
-test "a folder's name is refused, with no question" {
+test "a folder's name is refused, with no question" with saving {
   io.make_folders("out")
   name = each("out", "out/", ".", "/")
   var desk = two_peaks()
@@ -952,7 +613,7 @@ type Turns = List<Turn> where it.size <= 8
 
 test "whatever names I save under, just that file changes, and I'm asked before anything is lost" (
   turns: Turns,
-) {
+) with saving {
   set_time_limit(120s)
   var desk = two_peaks(), current = File.usual, own: Text? = none
   desk.carry_out(:refit(:both))
@@ -1031,7 +692,7 @@ type Attempts = List<Attempt> where it.size <= 5
 
 test "wherever the spectrum is moved or copied, and whenever, no save replaces it" (
   attempts: Attempts,
-) {
+) with saving {
   io.save("spectrum.txt", arch())
   io.save(File.low.path(), "Measured on Tuesday")
   var desk = Desk.new(spectrum.parse(arch()), (40, 18)), current = File.usual
@@ -1048,7 +709,7 @@ test "wherever the spectrum is moved or copied, and whenever, no save replaces i
   }
 }
 
-test "a file that may be the spectrum, but can't be read, isn't saved over" {
+test "a file that may be the spectrum, but can't be read, isn't saved over" with saving {
   io.save("results.csv", arch())
   file_details.set_metadata(io.open_to_write("results.csv"), mode: 0o200)
   var desk = two_peaks()
