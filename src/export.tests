@@ -1,6 +1,8 @@
 // What's saved is what's seen.
+import server/scenarios { start_command, wait, write_file }
 import ./desks { Desk, any_keys, awkward_spectra, large_screen, small_screen, two_peaks }
 import ./helpers { arch, lumpy_band, rough_band, sample }
+import ./main { on_machine, open_band, press, saved, screen }
 import ./model { Baseline, Peak }
 import ./readback { Table, cell }
 import ./saving
@@ -123,4 +125,24 @@ test "a fit that really stalls says so on any screen and in the file, and gives 
     desk.session.resize(size)
     expect desk.press("0").lines().map(line => line.trim()).join(" ").contains(message)
   }
+}
+
+test "a fit that stalls is saved as stalled" with scenarios {
+  on_machine(() => {
+    write_file("arch.txt", arch())
+    program = start_command("arch.txt", has_terminal: true)
+    press(program, "", "21 points")
+    program.type_text("lf")
+    wait(1m)
+    expect screen(program).contains("Stalled after")
+    press(program, "s", "Saved in")
+    expect saved("arch.txt.fit.csv").contains("\nstalled,0,20,21,")
+  })
+}
+
+test "saving during a fit stops it, and the file says so" with scenarios {
+  on_machine(() => {
+    press(open_band("band.txt --out mine.csv"), "gfs", "Saved in")
+    expect saved("mine.csv").contains("\nstopped,")
+  })
 }

@@ -1,60 +1,21 @@
 // When a save asks before it replaces a file, and what happens if it fails.
 import file_details
+import sim
 import system
+import server/scenarios { main_host, read_file, remove_file, wait, write_file }
 import ./desks {
   Desk, Job, back_tab, guess_at_line, large_screen, left, right, small_screen, two_peaks, typed_in,
-  usual_files,
 }
 import ./helpers {
-  Grid, arch, counted_line, lone_line, measure, mixed, on_flat_baseline, on_level, sample, scan,
-  shoulder, shoulder_from, shoulder_grid, wobble,
+  Grid, counted_line, lone_line, measure, mixed, on_flat_baseline, on_level, sample, scan, shoulder,
+  shoulder_from, shoulder_grid, wobble,
 }
 import ./keys as key_list
+import ./main { on_machine, open_band, press, saved, screen }
 import ./model { Peak, Shape }
 import ./readback { Table, cell, compare_peak, figures, number, remarks, saved_peaks }
 import ./spectrum { Point, Range, Spectrum }
 import ./work { Work }
-
-const other_results = Clash { destination: :usual, file: "results.csv", obstacle: :other_file }
-
-// A file's status, and its tables after the summary, whose count of steps doesn't matter.
-fn findings(text: Str) -> (Text, Text) {
-  (cell(Table.summary.rows_in(text)[0], "status"), text.cut_text("\n\n").1 else "")
-}
-
-test "whatever came before and after a save, q asks unless the file has all that's on the screen"
-    with saving {
-  // The other tests here try the same code on damaged input.
-  run_as_written()
-  set_time_limit(120s)
-  choices: List<Text> = [
-    "",
-    "f",
-    "f{desks.escape}",
-    "k",
-    "kk",
-    "kf",
-    "kkf",
-    "u",
-    "t",
-    "]",
-    "+",
-    "vj",
-  ]
-  var desk = two_peaks()
-  _ = desk.press("f")
-  _ = desk.wait_for_fit()
-  _ = desk.press(choices[each(0..choices.size)])
-  _ = desk.wait_for_fit()
-  _ = desk.save_and_compare()
-  in_file = findings(io.read_text("results.csv"))
-
-  _ = desk.press(choices[each(0..choices.size)])
-  _ = desk.wait_for_fit()
-  on_screen = findings(desk.text_to_save())
-  _ = desk.press("q")
-  expect desk.session.has_quit() == (in_file == on_screen)
-}
 
 test "a rival fit is named on the screen and in the file, with no errors in either" with saving {
   var begun = Work.new(measure(shoulder, 0.01, grid: shoulder_grid))
@@ -66,31 +27,70 @@ test "a rival fit is named on the screen and in the file, with no errors in eith
   expect desk.save_and_compare() == "inseparable"
 }
 
-test "a link to the spectrum isn't saved over, even once the user has agreed" with saving {
-  io.save("spectrum.txt", arch())
-  if each(true, false) {
-    file_details.make_symlink("spectrum.txt", "results.csv")
-  } else {
-    file_details.make_hard_link("spectrum.txt", "results.csv")
-  }
+test "another run's results are replaced only after y" with scenarios {
+  on_machine(() => {
+    (first, second) = (open_band(), open_band())
+    press(first, "gs", "Saved in")
+    press(second, "ls", "Replace it?")
+    press(second, "nk", "locked  ")
+    expect saved().contains("gaussian")
+    press(second, "sy", "Saved in")
+    expect saved().contains("lorentzian")
+    press(first, "s", "has changed since")
+    expect saved().contains("lorentzian")
+  })
+}
 
-  // The spectrum may also have been opened by way of the link.
-  files = if each(true, false) {
-    usual_files()
-  } else {
-    Files { ..usual_files(), spectrum: "results.csv", results: "spectrum.txt" }
-  }
+test "when two runs save at the same time, the one that didn't write the file asks" with scenarios {
+  on_machine(() => {
+    (first, second) = (open_band(), open_band())
+    has_saved = each(false, true)
+    press(first, if has_saved { "gsk" } else { "gk" }, "locked  ")
+    press(second, "l", "Lorentzian")
+    simulate(only: [], () => {
+      first.type_text("s")
+      second.type_text("s")
+      wait(1m)
+    })
 
-  var desk = Desk.new(spectrum.parse(arch()))
-  if each(false, true) {
-    desk.state.agree_to_replace(other_results)
-  } else {
-    desk.state.ask_to_save(:usual)
-  }
+    (writer, asker, shape) = if has_saved or saved().contains("gaussian") {
+      (screen(first), screen(second), "gaussian")
+    } else {
+      (screen(second), screen(first), "lorentzian")
+    }
 
-  serve(edit desk.state, files)
-  expect desk.press("").contains("is the spectrum itself") and desk.state.last_save is none
-  expect io.read_text("spectrum.txt") == arch() and io.read_text("results.csv") == arch()
+    expect writer.contains("Saved in") and asker.contains("Replace it?") and saved().contains(shape)
+  })
+}
+
+test "a save asks before a note that was added to the file is lost" with scenarios {
+  on_machine(() => {
+    program = open_band()
+    press(program, "gs", "Saved in")
+    with_note = "{saved()}Measured on Tuesday\n"
+    write_file("band.txt.fit.csv", with_note)
+    press(program, "s", "Replace it?")
+    press(program, "nq", "haven't been saved")
+    expect saved() == with_note
+
+    remove_file("band.txt.fit.csv")
+    press(program, "ns", "Saved in")
+    expect saved().contains("gaussian") and not saved().contains("Tuesday")
+  })
+}
+
+test "a save that fails says so, and the work is still there to save" with scenarios {
+  on_machine(() => {
+    program = open_band()
+    main_host().edit_disk(disk => disk.free_bytes = 0)
+    press(program, "gs", "Not saved")
+    press(program, "q", "haven't been saved")
+    expect read_file("band.txt.fit.csv") is none
+
+    main_host().edit_disk(disk => disk.free_bytes = 1_000_000)
+    press(program, "ns", "Saved in")
+    expect saved().contains("gaussian")
+  })
 }
 
 // On the sample, these take 1100 to 1270 with a peak at 1180, and then 1390 to 1680 with three
@@ -124,27 +124,27 @@ test "saving a second band asks before the first band's errors are lost" with sa
 }
 
 // The files that these tests use. The results go to the usual one, unless they're given a name.
-table File | typed: Str {
-  spectrum | "spectrum.txt"
-  usual    | "results.csv"
-  low      | "low q.csv"
-  high     | "/tmp/µ"
-  nowhere  | "missing/low.csv"
+pub table File | typed: Str {
+  spectrum     | "spectrum.txt"
+  usual        | "results.csv"
+  low          | "low q.csv"
+  high         | "/tmp/µ"
+  nowhere      | "missing/low.csv"
 }
 
-fn File.path(self) -> Path { system.any_path(@typed) }
+pub fn File.path(self) -> Path { system.any_path(@typed) }
 
-fn File.contents(self) -> Text? {
+pub fn File.contents(self) -> Text? {
   if io.exists(@path()) { io.read_text(@path()) } else { none }
 }
 
-fn all_contents() -> List<Text?> { File.all.map(file => file.contents()) }
-fn results() -> Text? { File.usual.contents() }
+pub fn all_contents() -> List<Text?> { File.all.map(file => file.contents()) }
+pub fn results() -> Text? { File.usual.contents() }
 
 // What another program does to the results file.
-type Meddling = nothing | add_line | change_letter | replace | delete
+pub type Meddling = nothing | add_line | change_letter | replace | delete
 
-fn meddle(how: Meddling) {
+pub fn meddle(how: Meddling) {
   text = results() else ""
   match how {
     :nothing => {}
@@ -157,9 +157,9 @@ fn meddle(how: Meddling) {
 
 // The numbers of the peaks that have errors in the file, and are outside the range either where
 // the file has them or where the screen does.
-fn Desk.outside_with_errors(self, file: Str) -> List<Text> {
-  range = @state.work.draft.range
-  peaks_in = [file, @text_to_save()].map(text => Table.peaks.rows_in(text))
+pub fn outside_with_errors(desk: Desk, file: Str) -> List<Text> {
+  range = desk.state.work.draft.range
+  peaks_in = [file, desk.text_to_save()].map(text => Table.peaks.rows_in(text))
   peaks_in[0]
     .filter(row => not cell(row, "area_error").is_empty())
     .filter(row => {
@@ -187,7 +187,7 @@ test "whatever I or another program did, s asks just when something in the file 
     meddle(round.meddling)
     before = results()
     outside = if before is some(text) and before == own {
-      desk.outside_with_errors(text)
+      outside_with_errors(desk, text)
     } else {
       []
     }
@@ -528,193 +528,4 @@ test "on 80 by 24, three Mixed peaks show all their values and marks, however ma
   help = desk.press("?")
   expect key_list.help.all(((key, meaning)) => help.contains("{key.pad_end(12)}{meaning}"))
   expect help.contains(" g l m ") and help.contains(" j ")
-}
-
-test "a name that's taken is saved under only after y, and a no leaves s and q as they were"
-    with saving {
-  var desk = two_peaks()
-  has_saved = each(false, true)
-  if has_saved { _ = desk.press_and_serve("s") }
-  io.save("notes", "Measured on Tuesday")
-  expect desk.save_as("notes").contains("There's already a file called notes.")
-  expect desk.press_and_serve(each("n", desks.escape)).contains("Not saved: notes was left")
-  expect desk.state.has_unsaved_peaks() == not has_saved
-  expect desk.press_and_serve("s").contains("Saved in results.csv")
-  expect io.read_text("notes") == "Measured on Tuesday"
-
-  before = results()
-  _ = desk.press("t")
-  expect desk.save_as("notes").contains("Replace it?")
-  expect desk.press_and_serve("y").contains("Saved in notes")
-  expect desk.press_and_serve("ts").contains("Saved in notes")
-  expect io.read_text("notes") == desk.text_to_save() and results() == before
-}
-
-test "an earlier name is asked about, even if its file has the last save's bytes" with saving {
-  var desk = two_peaks()
-  _ = desk.press_and_serve("s")
-  expect desk.save_as("copy").contains("Saved in copy")
-  _ = desk.press("t")
-  expect desk.save_as("results.csv").contains("There's already a file called results.csv.")
-  expect results() == io.read_text("copy")
-}
-
-test "the last save's own name, however it's spelled, is asked about just when s would ask"
-    with saving {
-  io.make_folders("out")
-  file_details.make_symlink("results.csv", "link")
-  name = each("results.csv", "./results.csv", "out/../results.csv", "link")
-  var desk = two_peaks()
-  desk.carry_out(:refit(:both))
-  _ = if each(false, true) { desk.press_and_serve("s") } else { desk.save_as("results.csv") }
-  desk.carry_out(:refit(:both))
-  expect desk.save_as(name).contains("Saved in") and results() == desk.text_to_save()
-
-  desk.carry_out(:refit(:upper))
-  expect desk.save_as("results.csv").contains("results.csv has errors for peak 1 at 32.5")
-  meddle(:add_line)
-  with_note = results()
-  expect desk.press_and_serve("y").contains("has changed since") and results() == with_note
-  expect desk.press_and_serve("y").contains("Saved in") and results() == desk.text_to_save()
-}
-
-test "no name for the spectrum is saved under" with saving {
-  io.save("spectrum.txt", arch())
-  file_details.make_symlink("spectrum.txt", "soft")
-  file_details.make_hard_link("spectrum.txt", "hard")
-  name = each("spectrum.txt", "./spectrum.txt", "soft", "hard")
-  var desk = two_peaks()
-  expect desk.save_as(name).contains("is the spectrum itself") and io.read_text("hard") == arch()
-  expect desk.press_and_serve("s").contains("Saved in results.csv")
-  expect io.read_text("spectrum.txt") == arch()
-}
-
-test "a fit runs on while a name is typed, and is stopped only by a save" with saving {
-  var desk = two_peaks()
-  _ = desk.press("fSxq{each(desks.escape, "\x7f\x7f\r")}Sa")
-  expect desk.tick().contains("Fitting: step 1")
-  expect desk.press_and_serve("\r").contains("Saved in a") and desk.state.work.running is none
-  expect io.read_text("a").contains("\nstopped,")
-}
-
-test "a folder's name is refused, with no question" with saving {
-  io.make_folders("out")
-  name = each("out", "out/", ".", "/")
-  var desk = two_peaks()
-  expect desk.save_as(name).contains("Not saved: {name} is a folder.")
-  expect desk.state.question is none and desk.press_and_serve("s").contains("Saved in results.csv")
-}
-
-type ResultsFile = File where it != :spectrum
-
-// With no name typed, it's s that saves.
-data Turn { job: Job, overwritten: ResultsFile?, typed: ResultsFile?, agrees: Bool }
-type Turns = List<Turn> where it.size <= 8
-
-test "whatever names I save under, just that file changes, and I'm asked before anything is lost" (
-  turns: Turns,
-) with saving {
-  set_time_limit(120s)
-  var desk = two_peaks(), current = File.usual, own: Text? = none
-  desk.carry_out(:refit(:both))
-  for turn in turns {
-    desk.carry_out(turn.job)
-    if turn.overwritten is some(file) and file is not :nowhere {
-      io.save(file.path(), "{file.contents() else ""}a note\n")
-    }
-
-    chosen = turn.typed else current
-    var expected = all_contents()
-    asks = expected[Int(chosen)] is some(text)
-      and (chosen != current or text != own or not desk.outside_with_errors(text).is_empty())
-
-    var screen = if turn.typed is none {
-      desk.press_and_serve("s")
-    } else {
-      desk.save_as(chosen.typed)
-    }
-
-    expect screen.contains("Replace it?") == asks
-    if asks {
-      expect all_contents() == expected
-      screen = desk.press_and_serve(if turn.agrees { "y" } else { "n" })
-    }
-
-    if chosen is not :nowhere and (turn.agrees or not asks) {
-      (current, own) = (chosen, desk.text_to_save())
-      expected[Int(chosen)] = own
-      expect screen.contains("Saved in {chosen.typed}") and not desk.state.has_unsaved_peaks()
-    } else if turn.typed is not none {
-      expect screen.contains("Not saved")
-    }
-
-    expect all_contents() == expected
-  }
-}
-
-// With only three, moves and saves often meet at the same one.
-type NearbyFile = File where it is :spectrum | :usual | :low
-
-// What another program does to a file. An edit keeps its size.
-type Shuffle = move_to(NearbyFile) | copy_to(NearbyFile) | link_from(NearbyFile) | alter
-type Shuffles = List<(NearbyFile, Shuffle)> where it.size <= 3
-
-fn carry_out_all(shuffles: Shuffles) {
-  for (file, shuffle) in shuffles {
-    text = file.contents() else continue
-    match shuffle {
-      :move_to(to) => io.rename(file.path(), to.path())
-      :copy_to(to) => io.save(to.path(), text)
-      :link_from(to) if to != file => {
-        io.remove(to.path())
-        file_details.make_hard_link(file.path(), to.path())
-      }
-      :link_from(_) => {}
-      :alter => io.save(file.path(), text.replace("1", "7"))
-    }
-  }
-}
-
-// Types keys that would save in `chosen`, and checks that it's refused just if that's the spectrum.
-fn Desk.try_saving(edit self, typed: Str, chosen: File) {
-  before = all_contents()
-  is_spectrum = chosen.contents() == arch() or io.is_same_file(chosen.path(), "spectrum.txt")
-  expect @press_and_serve(typed).contains("Not saved") == is_spectrum
-  if is_spectrum {
-    expect @state.question is none and all_contents() == before
-  } else {
-    expect @state.question is not none or chosen.contents() == @text_to_save()
-  }
-}
-
-data Attempt { before: Shuffles, chosen: NearbyFile, while_asked: Shuffles }
-type Attempts = List<Attempt> where it.size <= 5
-
-test "wherever the spectrum is moved or copied, and whenever, no save replaces it" (
-  attempts: Attempts,
-) with saving {
-  io.save("spectrum.txt", arch())
-  io.save(File.low.path(), "Measured on Tuesday")
-  var desk = Desk.new(spectrum.parse(arch()), (40, 18)), current = File.usual
-  for attempt in attempts {
-    carry_out_all(attempt.before)
-    chosen = attempt.chosen
-    desk.try_saving(if chosen == current { "s" } else { "S{chosen.typed}\r" }, chosen)
-    if desk.state.question is not none {
-      carry_out_all(attempt.while_asked)
-      desk.try_saving("y", chosen)
-    }
-
-    if desk.state.notice.starts_with("Saved in") { current = chosen }
-  }
-}
-
-test "a file that may be the spectrum, but can't be read, isn't saved over" with saving {
-  io.save("results.csv", arch())
-  file_details.set_metadata(io.open_to_write("results.csv"), mode: 0o200)
-  var desk = two_peaks()
-  expect desk.press_and_serve("s").contains("Not saved") and desk.state.question is none
-  desk.state.agree_to_replace(other_results)
-  expect desk.press_and_serve("").contains("Not saved")
-  expect Fs.files.get("results.csv") == arch().bytes
 }

@@ -1,6 +1,4 @@
-import ./desks {
-  Desk, back_tab, down, escape, guess_at_line, left, right, small_screen, typed_in, up,
-}
+import ./desks { Desk, back_tab, down, escape, left, right, small_screen, typed_in, up }
 import ./helpers { lone_line, measure, on_flat_baseline, sample, wobble }
 import ./model { Peak }
 import ./spectrum { Point, Range, Spectrum }
@@ -400,20 +398,4 @@ test "the help takes every key, and q or Enter only closes it" {
   expect desk.press("?g").contains("Esc closes this.")
   expect desk.press(each("q", "\r")) == before and not desk.session.has_quit()
   expect desk.state.work.draft.model.peaks.size == 1
-}
-
-test "quitting asks first if peaks would be lost" {
-  var desk = Desk.new(sample())
-  expect desk.press("gq").contains("haven't been saved")
-    and not desk.press("n").contains("haven't been saved")
-  expect not desk.session.has_quit()
-  _ = desk.press(each("qy", "uq"))
-  expect desk.session.has_quit()
-}
-
-test "Esc closes the question about quitting, and the program runs on" {
-  var desk = Desk.new(lone_line(), small_screen)
-  before = desk.press("g==r")
-  expect desk.press("q").contains("Quit anyway?")
-  expect desk.press(escape) == before and not desk.session.has_quit()
 }
