@@ -4,7 +4,7 @@ import ./fit { Ending, Fit }
 import ./model { Baseline, Model, Peak, Value }
 import ./report { Report }
 import ./spectrum { Point, Range, Spectrum }
-import ./uncertainty { Assessment }
+import ./uncertainty { Assessment, Errors }
 
 const sample_bytes: [u8] = embed "../sample/spectrum.txt"
 
@@ -93,25 +93,6 @@ pub fn with_area_locked(peak: Peak, area: F64) -> Peak {
   Peak { ..peak, size: Value { number: area, is_locked: true }, measure: :area }
 }
 
-// A small peak on a large one's shoulder. With its area locked, it fits about as well on the other
-// shoulder, and both fits used to be called settled, with errors of 2 or 3 on centers 95 apart.
-pub const shoulder = Model {
-  baseline: Baseline.straight(2200.0, 0.3, 0.0),
-  peaks: [
-    Peak.new(1, :gaussian, 1397.5, 167.5, 0.845),
-    Peak.new(2, :gaussian, 1452.5, 138.0, 0.294),
-  ],
-}
-
-pub const shoulder_grid = Grid { count: 1500, first: 400.0, step: 2.4 }
-
-pub fn shoulder_from(large: F64, small: F64) -> Model {
-  var start = shoulder
-  start.peaks[1] = with_area_locked(start.peaks[1], start.peaks[1].area())
-  (start.peaks[0].center.number, start.peaks[1].center.number) = (large, small)
-  start
-}
-
 pub fn finish(edit running: Fit) -> Ending {
   loop {
     if running.step() is some(ending) { return ending }
@@ -137,8 +118,17 @@ pub fn Outcome.converged_report(self) -> Report {
   @report()
 }
 
-// A line of 5,000 counts on a background of 10.
-pub const counted_line = on_level(10.0, [Peak.new(1, :gaussian, 500.0, 11.0, 5000.0)])
+// Whether some true peak is within five errors of this one, in each value that has an error.
+pub fn is_near_truth(truth: Model, peak: Peak, errors: Errors) -> Bool {
+  truth.peaks.any(
+    real => [
+      (peak.center.number - real.center.number, errors.center),
+      (peak.width.number - real.width.number, errors.width),
+      (peak.height() - real.height(), errors.height),
+      (peak.area() - real.area(), errors.area),
+    ].all(((miss, error)) => error == 0.0 or miss.abs() <= 5.0 * error)
+  )
+}
 
 // One clear line, in the middle of its scan.
 pub fn lone_line() -> Spectrum { scan([Peak.new(1, :gaussian, 200.0, 20.0, 50.0)]) }

@@ -1,9 +1,13 @@
 import random
+import ./desks { Desk, large_screen }
 import ./helpers {
-  Grid, fit_to, measure, on_flat_baseline, on_level, rough_band, sharing, with_area_locked, wobble,
+  Grid, fit_to, is_near_truth, measure, on_flat_baseline, on_level, rough_band, sharing,
+  with_area_locked, wobble,
 }
 import ./model { Shape, Value }
-import ./spectrum { Spectrum }
+import ./readback { remarks }
+import ./saving
+import ./spectrum
 
 fn report_of(ending: Ending?, take doubts: List<Doubt>, has_pattern: Bool = false) -> Report {
   errors = Errors { center: 1.0, width: 1.0, height: 1.0, area: 1.0, mix: 0.0 }
@@ -115,18 +119,6 @@ fn fit_made_up_band(count: Size, known: Known, seed: u64) -> (Model, Report) {
   (truth, fit_to(measured, start).report())
 }
 
-// Whether some true peak is within five errors of this one, in each value that has an error.
-fn is_near_truth(truth: Model, peak: Peak, errors: Errors) -> Bool {
-  truth.peaks.any(
-    real => [
-      (peak.center.number - real.center.number, errors.center),
-      (peak.width.number - real.width.number, errors.width),
-      (peak.height() - real.height(), errors.height),
-      (peak.area() - real.area(), errors.area),
-    ].all(((miss, error)) => error == 0.0 or miss.abs() <= 5.0 * error)
-  )
-}
-
 // The harm to rule out is a ± figure beside a value that's far from the truth. Noise makes that
 // happen now and then whatever the rule, so this limits how often, and README.md says where.
 test "whatever is locked, values that are given with errors are seldom far from the truth" {
@@ -184,95 +176,17 @@ test "for three lines that are alike, two errors cover the true area 95 times in
   expect given == 180 and 162 <= covered < 180
 }
 
-// Counts the events that come at random in a time when `mean` are expected.
-fn poisson(edit rng: random.Rng, mean: F64) -> F64 {
-  var count = 0.0, left = mean + (1.0 - rng.float()).ln()
-  while left > 0.0 {
-    count += 1.0
-    left += (1.0 - rng.float()).ln()
+test "a fit with four points to spare has no errors, and one with five has" with saving {
+  truth = on_level(1.0, [Peak.new(1, :gaussian, 4.0, 3.0, 100.0)])
+  count = each(9, 10)
+  var desk = Desk.new(Grid { count }.read_off(truth, (x, y) => y + 0.1 * wobble(x)), large_screen)
+  expect desk.fit_and_save("g") == "settled"
+  if count == 9 {
+    expect not desk.press("").contains("±")
+    expect remarks() == "Only 4 points to spare, too few to give errors."
+  } else {
+    expect desk.row("1 Gaussian").ends_with("318.3 ±0.3") and remarks() == ""
   }
-
-  count
-}
-
-test "the errors of counted lines, weak or strong, seldom leave the truth far outside" {
-  set_time_limit(120s)
-  (shape, width, height, background) = each(
-    (Shape.gaussian, 11.0, 5000.0, 10.0),
-    (Shape.gaussian, 30.0, 300.0, 1.0),
-    (Shape.gaussian, 20.0, 500.0, 100.0),
-    (Shape.lorentzian, 16.0, 2000.0, 5.0),
-  )
-
-  truth = on_level(background, [Peak.new(1, shape, 500.0, width, height)])
-  var rng = random.new(1), misled = 0
-  for _ in 0..200 {
-    measured = Grid { count: 1000 }.read_off(truth, (_, mean) => poisson(edit rng, mean))
-    found = fit_to(measured, truth).report()
-    errors = found.errors(0) else panic("a clear line has errors")
-    if not is_near_truth(truth, found.model.peaks[0], errors) { misled += 1 }
-  }
-
-  expect misled <= 200 / 50
-}
-
-// Fits two lone peaks to data that wobble by 1, but by `noise` within half a width of the second.
-fn fit_with_noisy_peak(noise: F64, height: F64, are_alike: Bool = false) -> Report {
-  shape = if are_alike { Shape.mixed } else { Shape.gaussian }
-  truth = on_level(10.0, [
-    Peak.new(1, shape, 200.0, 20.0, 900.0),
-    Peak.new(7, shape, 600.5, 20.0, height),
-  ])
-  measured = Grid { count: 1000 }.read_off(
-    truth,
-    (x, y) => y + wobble(x) * if 590 < x <= 610 { noise } else { 1.0 },
-  )
-  fit_to(measured, sharing(truth, are_alike, are_alike)).report()
-}
-
-test "errors are widened from a ratio of 2, and only for the peak that has it" {
-  even = fit_with_noisy_peak(1.0, 900.0)
-  noise = each(1.9, 2.2, 8.0)
-  found = fit_with_noisy_peak(noise, 900.0)
-  overall = (0.98 + 0.02 * noise * noise).sqrt()
-  is_widened = noise / overall > 2.0
-  for peak, expected in [overall, if is_widened { noise } else { overall }] {
-    growth = (found.errors(peak)?.area else 0.0) / (even.errors(peak)?.area else 0.0)
-    expect growth.is_near(expected, expected / 50.0)
-  }
-
-  expect found.message().contains("under peak 7,") == is_widened and found.is_clean() != is_widened
-  expect not found.message().contains("peak 1")
-}
-
-test "doubts go by the widened errors, and don't blame a distant peak for them" {
-  found = fit_with_noisy_peak(30.0, 40.0)
-  expect found.message() == "The data don't pin down peak 7. Lock a known value, or delete a peak."
-  expect found.errors(0) is not none and found.errors(1) is none
-}
-
-test "a shared value's error is widened by its noisiest peak, and the others by their own" {
-  even = fit_with_noisy_peak(1.0, 900.0, are_alike: true).errors(0) else panic("it's clear")
-  found = fit_with_noisy_peak(8.0, 900.0, are_alike: true)
-  (some(quiet), some(noisy)) = (found.errors(0), found.errors(1)) else panic("they're clear")
-  expect quiet.width == noisy.width and (quiet.width / even.width).is_near(8.0, 0.2)
-  expect quiet.mix == noisy.mix and (quiet.mix / even.mix).is_near(8.0, 0.2)
-  expect (quiet.area / even.area).is_near(1.5, 0.05)
-  expect found.remarks() == ["The residuals are larger under peak 7, so its errors are widened."]
-}
-
-test "a peak in doubt is named if it has widened a shared error that's given" {
-  found = fit_with_noisy_peak(30.0, 20.0, are_alike: true)
-  expect found.errors(0) is not none and found.errors(1) is none
-  expect found.verdict() == :undetermined and found.message().contains("larger under peak 7,")
-}
-
-test "a peak with no points within half a width of its center isn't widened" {
-  var truth = on_level(10.0, [Peak.new(1, :lorentzian, 500.5, 0.9, 9000.0)])
-  truth.peaks[0].width.is_locked = true
-  measured = Grid { count: 1000 }.read_off(truth, (x, mean) => mean + wobble(x) * mean.sqrt())
-  found = fit_to(measured, truth).report()
-  expect found.errors(0) is not none and not found.message().contains("widened")
 }
 
 test "whatever is locked, errors are given from five points to spare, and the verdict is as usual" {

@@ -1,10 +1,33 @@
 import random
+import ./desks { Desk, back_tab, large_screen, typed_in }
 import ./helpers {
   Grid, fit_to, lumpy_band, measure, mixed, on_flat_baseline, on_level, rough_band, sample,
-  shoulder, shoulder_from, shoulder_grid, with_area_locked,
+  with_area_locked, wobble,
 }
-import ./model { Shape }
-import ./spectrum { Range, Spectrum }
+import ./model { Baseline, Shape }
+import ./readback { remarks }
+import ./saving
+import ./spectrum { Range }
+import ./work { Work }
+
+// A small peak on a large one's shoulder. With its area locked, it fits about as well on the other
+// shoulder, and both fits used to be called settled, with errors of 2 or 3 on centers 95 apart.
+const shoulder = Model {
+  baseline: Baseline.straight(2200.0, 0.3, 0.0),
+  peaks: [
+    Peak.new(1, :gaussian, 1397.5, 167.5, 0.845),
+    Peak.new(2, :gaussian, 1452.5, 138.0, 0.294),
+  ],
+}
+
+const shoulder_grid = Grid { count: 1500, first: 400.0, step: 2.4 }
+
+fn shoulder_from(large: F64, small: F64) -> Model {
+  var start = shoulder
+  start.peaks[1] = with_area_locked(start.peaks[1], start.peaks[1].area())
+  (start.peaks[0].center.number, start.peaks[1].center.number) = (large, small)
+  start
+}
 
 test "a peak that fits on either side of another isn't called settled on either" {
   // The larger spectrum is searched by way of a sketch, and has as much to go on in all.
@@ -21,6 +44,16 @@ test "a peak that fits on either side of another isn't called settled on either"
     place = (found.message().cut_text("peak 2 at ").1 else "").cut(',').0.to_float() else 0.0
     expect place.is_near(other.model.peaks[1].center.number, 2.0)
   }
+}
+
+test "a rival fit is named on the screen and in the file, with no errors in either" with saving {
+  var begun = Work.new(measure(shoulder, 0.01, grid: shoulder_grid))
+  begun.set_model(each(shoulder_from(1397.0, 1452.0), shoulder_from(1430.0, 1350.0)))
+  var desk = Desk.with_work(begun, large_screen)
+  _ = desk.press("f")
+  screen = desk.wait_for_fit()
+  expect screen.contains("Can't tell peaks 1 and 2 apart. Another fit") and not screen.contains("±")
+  expect desk.save_and_compare() == "inseparable"
 }
 
 test "a rival is found for a narrow band in a long range" {
@@ -120,6 +153,30 @@ test "a peak that's outside the range neither hides a rival nor is blamed for on
   found = fit_to(measured, start, Range { low: 400.0, high: 3000.0 }).converged_report()
 
   expect found.message().starts_with("Can't tell peaks 1 and 2 apart. Another fit")
+}
+
+test "two clear peaks with each other's shapes have stalled, and settle where it says to move them"
+    with saving {
+  truth = on_level(0.3, [
+    Peak.new(1, :gaussian, 1400.0, 160.0, 0.85),
+    Peak.new(2, :lorentzian, 1540.0, 140.0, 0.5),
+  ])
+  measured = Grid { count: 1800, first: 400.0, step: 2.0 }.read_off(
+    truth,
+    (index, y) => y + 0.004 * wobble(index),
+  )
+  var desk = Desk.new(measured, large_screen)
+  expect desk.fit_and_save(typed_in("l", 1400, 160, 0.8) + typed_in("g", 1540, 140, 0.5))
+    == "stalled"
+  expect desk.state.work.draft.model.misfit(measured.points).is_near(0.0121, 0.00005)
+  expect not desk.press("").contains("±")
+  expect remarks()
+    == ": a better fit has peak 1 at 1540 and peak 2 at 1400. Move them there and fit again. The residuals aren't just noise, so a peak may be missing or the wrong shape."
+
+  expect desk.fit_and_save("VV\r1400\r{back_tab}\r1540\r") == "settled" and remarks() == ""
+  expect desk.state.work.draft.model.misfit(measured.points).is_near(0.004, 0.00005)
+  expect desk.row("1 Lorentzian").ends_with("109.9 ±0.5")
+    and desk.row("2 Gaussian").ends_with("144.8 ±0.4")
 }
 
 // Where the message says that another fit has this peak.

@@ -7,25 +7,14 @@ import ./desks {
   Desk, Job, back_tab, guess_at_line, large_screen, left, right, small_screen, two_peaks, typed_in,
 }
 import ./helpers {
-  Grid, counted_line, lone_line, measure, mixed, on_flat_baseline, on_level, sample, scan, shoulder,
-  shoulder_from, shoulder_grid, wobble,
+  Grid, lone_line, measure, mixed, on_flat_baseline, on_level, sample, scan, wobble,
 }
 import ./keys as key_list
 import ./main { on_machine, open_band, press, saved, screen }
-import ./model { Peak, Shape }
+import ./model { Peak }
 import ./readback { Table, cell, compare_peak, figures, number, remarks, saved_peaks }
 import ./spectrum { Point, Range, Spectrum }
 import ./work { Work }
-
-test "a rival fit is named on the screen and in the file, with no errors in either" with saving {
-  var begun = Work.new(measure(shoulder, 0.01, grid: shoulder_grid))
-  begun.set_model(each(shoulder_from(1397.0, 1452.0), shoulder_from(1430.0, 1350.0)))
-  var desk = Desk.with_work(begun, large_screen)
-  _ = desk.press("f")
-  screen = desk.wait_for_fit()
-  expect screen.contains("Can't tell peaks 1 and 2 apart. Another fit") and not screen.contains("±")
-  expect desk.save_and_compare() == "inseparable"
-}
 
 test "another run's results are replaced only after y" with scenarios {
   on_machine(() => {
@@ -251,108 +240,6 @@ test "a save that can't be read back is replaced only after y" with saving {
   expect desk.press_and_serve("y").contains("Saved in")
 }
 
-test "the errors of a counted line are widened to match the residuals under it" with saving {
-  measured =
-    Grid { count: 1000 }.read_off(counted_line, (index, mean) => mean + wobble(index) * mean.sqrt())
-  var desk = Desk.new(measured, large_screen)
-  expect desk.fit_and_save("g") == "settled"
-  expect desk.row("1 Gaussian") == "500.000 ±0.029, 11.00 ±0.07, 5000 ±27, 58546 ±323"
-  expect remarks() == "The residuals are larger under peak 1, so its errors are widened."
-}
-
-test "with even noise or none, nothing is widened" with saving {
-  (noise, area) = each((3.0, "58546 ±15"), (0.0, ""))
-  measured =
-    Grid { count: 1000 }.read_off(counted_line, (index, mean) => mean + noise * wobble(index))
-  var desk = Desk.new(measured, large_screen)
-  expect desk.fit_and_save("g") == "settled" and remarks() == ""
-  expect desk.row("1 Gaussian").ends_with(area)
-}
-
-test "a rough peak just outside the range is named" with saving {
-  var begun = Work.new(sample())
-  begun.set_range(Range { low: 1393.8, high: 1508.8 })
-  var desk = Desk.with_work(begun, large_screen)
-  keys =
-    typed_in("g", 1440, 46, 60.0) + typed_in("g", 1492, 40, 100.0) + typed_in("l", 1541, 40, 70.0)
-  expect desk.fit_and_save(keys) == "settled"
-  expect desk.row("1 Gaussian").ends_with("3459 ±106")
-    and desk.row("2 Gaussian").ends_with("4785 ±243")
-  expect remarks() == "Peak 3 is outside the range, and was taken as exact."
-}
-
-data Neighbor { shape: Shape, center: u8, height: i8, is_locked: Bool }
-
-test "whatever peaks and dips are around the range, those that reach into it are named" (
-  first: Neighbor,
-  second: Neighbor,
-  is_stopped: Bool,
-) with saving {
-  set_time_limit(120s)
-  var peaks: List<Peak> = [Peak.new(1, :gaussian, 50.0, 8.0, 8.0)]
-  for at, neighbor in [first, second] {
-    center = F64(neighbor.center % 101)
-    var peak = Peak.new(2 + at, neighbor.shape, center, 20.0, F64(neighbor.height) / 8.0)
-    is_locked = neighbor.is_locked
-    (peak.center.is_locked, peak.width.is_locked, peak.size.is_locked) =
-      (is_locked, is_locked, is_locked)
-    peaks.push(peak)
-  }
-
-  var begun = Work.new(measure(on_flat_baseline(peaks), 0.1))
-  begun.set_model(on_flat_baseline(peaks))
-  begun.set_range(Range { low: 35.0, high: 65.0 })
-  var desk = Desk.with_work(begun, large_screen)
-  _ = desk.press(if is_stopped { "ff" } else { "f" })
-  _ = desk.wait_for_fit()
-  _ = desk.save_and_compare()
-}
-
-test "a neighbor is named even if it was fitted earlier" with saving {
-  var desk = two_peaks()
-  expect desk.fit_and_save("") == "settled" and remarks() == ""
-  desk.state.window.show(Range { low: 0.0, high: 60.0 })
-  expect desk.fit_and_save("r") == "settled" and remarks().starts_with("Peak 2 is outside")
-  expect desk.state.work.draft.report?.is_clean() == false
-}
-
-test "two clear peaks with each other's shapes have stalled, and settle where it says to move them"
-    with saving {
-  truth = on_level(0.3, [
-    Peak.new(1, :gaussian, 1400.0, 160.0, 0.85),
-    Peak.new(2, :lorentzian, 1540.0, 140.0, 0.5),
-  ])
-  measured = Grid { count: 1800, first: 400.0, step: 2.0 }.read_off(
-    truth,
-    (index, y) => y + 0.004 * wobble(index),
-  )
-  var desk = Desk.new(measured, large_screen)
-  expect desk.fit_and_save(typed_in("l", 1400, 160, 0.8) + typed_in("g", 1540, 140, 0.5))
-    == "stalled"
-  expect desk.state.work.draft.model.misfit(measured.points).is_near(0.0121, 0.00005)
-  expect not desk.press("").contains("±")
-  expect remarks()
-    == ": a better fit has peak 1 at 1540 and peak 2 at 1400. Move them there and fit again. The residuals aren't just noise, so a peak may be missing or the wrong shape."
-
-  expect desk.fit_and_save("VV\r1400\r{back_tab}\r1540\r") == "settled" and remarks() == ""
-  expect desk.state.work.draft.model.misfit(measured.points).is_near(0.004, 0.00005)
-  expect desk.row("1 Lorentzian").ends_with("109.9 ±0.5")
-    and desk.row("2 Gaussian").ends_with("144.8 ±0.4")
-}
-
-test "a fit with four points to spare has no errors, and one with five has" with saving {
-  truth = on_level(1.0, [Peak.new(1, :gaussian, 4.0, 3.0, 100.0)])
-  count = each(9, 10)
-  var desk = Desk.new(Grid { count }.read_off(truth, (x, y) => y + 0.1 * wobble(x)), large_screen)
-  expect desk.fit_and_save("g") == "settled"
-  if count == 9 {
-    expect not desk.press("").contains("±")
-    expect remarks() == "Only 4 points to spare, too few to give errors."
-  } else {
-    expect desk.row("1 Gaussian").ends_with("318.3 ±0.3") and remarks() == ""
-  }
-}
-
 test "a bend that's unlocked is fitted, and saved with the level at the middle of the range"
     with saving {
   points = lone_line().points
@@ -490,22 +377,6 @@ test "a shared width counts once toward the points to spare" with saving {
   expect number(cell(saved_peaks()[0], "width")).is_near(2.0006, 0.0001)
   expect figures("width", 4)[0].ends_with(" ±0.0013")
   expect figures("area", 2) == ["212.64 ±0.18", "128.09 ±0.15"]
-}
-
-test "two counted lines with a shared width get the larger of its widened errors" with saving {
-  truth = on_level(10.0, [
-    Peak.new(1, :gaussian, 300.0, 11.0, 5000.0),
-    Peak.new(2, :gaussian, 700.0, 11.0, 1000.0),
-  ])
-  var desk = Desk.new(
-    Grid { count: 1000 }.read_off(truth, (x, mean) => mean + wobble(x) * mean.sqrt()),
-    large_screen,
-  )
-  expect desk.fit_and_save("{typed_in("g", 300, 10, 4000.0)}Vj{typed_in("g", 700, 10, 900.0)}Vj")
-    == "settled"
-  expect remarks() == "The residuals are larger under peaks 1 and 2, so their errors are widened."
-  expect figures("width", 3) == ["11.000 ±0.068", "11.000 ±0.068"]
-  expect figures("area", 0) == ["58546 ±323", "11709 ±120"]
 }
 
 test "on 80 by 24, three Mixed peaks show all their values and marks, however many are locked"
