@@ -4,7 +4,7 @@ import extra/term_ui as ui
 import extra/tui { Frame }
 import ./app { App }
 import ./export
-import ./helpers { arch, measure, on_flat_baseline }
+import ./helpers { arch, measure, mixed, on_flat_baseline, scan }
 import ./model { Peak }
 import ./readback
 import ./saving { Files }
@@ -62,6 +62,25 @@ pub fn Desk.row(edit self, name: Str) -> Text {
   line =
     @press("").lines().first_where(line => line.starts_with(name)) else panic("there's no {name}")
   readback.fields(line)[1..].map(words => words.join(" ")).join(", ")
+}
+
+// Types the keys, and returns the selected value as the table has it.
+pub fn Desk.selection(edit self, typed: Str) -> Text {
+  ui.highlighted_text(@frame(typed)).lines().last() else ""
+}
+
+// Types the keys, and returns the first peak.
+pub fn Desk.peak_after(edit self, typed: Str) -> Peak {
+  _ = @press(typed)
+  @state.work.draft.model.peaks[0]
+}
+
+// Whether the keys change nothing, and the screen gives this reason.
+pub fn Desk.refuses(edit self, typed: Str, reason: Str) -> Bool {
+  (before, records) = (copy @state.work.draft.model, @state.work.history.size)
+  @press(typed).contains(reason)
+    and @state.work.draft.model == before
+    and @state.work.history.size == records
 }
 
 pub fn usual_files() -> Files {
@@ -137,6 +156,25 @@ pub fn Desk.carry_out(edit self, job: Job) {
   _ = @wait_for_fit()
 }
 
+// Three Mixed lines of one width and mix, with a rough guess at each.
+pub fn three_alike() -> Desk {
+  var desk = Desk.new(
+    scan(
+      [
+        mixed(1, 1470.0, 30.0, 60.0, 0.4),
+        mixed(2, 1500.0, 30.0, 100.0, 0.4),
+        mixed(3, 1530.0, 30.0, 40.0, 0.4),
+      ],
+      1300.0,
+    ),
+    large_screen,
+  )
+  _ = desk.press(
+    typed_in("m", 1465, 25, 50.0) + typed_in("m", 1500, 25, 90.0) + typed_in("m", 1535, 25, 50.0)
+  )
+  desk
+}
+
 // The keys that drop a peak with g, l or m, and type its center, width and height.
 pub fn typed_in(key: Str, center: Int, width: Int, height: F64) -> Text {
   "{key}\r{center}\rv\r{width}\rv\r{height}\r"
@@ -144,6 +182,9 @@ pub fn typed_in(key: Str, center: Int, width: Int, height: F64) -> Text {
 
 // A rough guess at `helpers.lone_line`.
 pub const guess_at_line = typed_in("g", 200, 20, 40.0)
+
+// These choose the sample's lumpy band, and drop a peak on each of its lumps.
+pub const rough_in_band = ",,[....],,{left}g,{right}{right}{right}g.{right}{right}l"
 
 pub const awkward_spectra = [
   "0 0\n1 0.1\n2 1\n3 4\n4 6\n5 4.1\n6 0.9\n7 0.1\n8 0\n9 0.1\n10 0\n11 0.2",

@@ -1,5 +1,10 @@
-import ./helpers { on_flat_baseline }
+import server/scenarios
+import ./desks { Desk, down, guess_at_line, small_screen, typed_in, up }
+import ./helpers { lone_line, mixed, on_flat_baseline, scan }
+import ./main { on_machine, open_spectrum, press, saved_area, saved_row }
 import ./model { Shape }
+import ./readback { cell, number, saved_peaks }
+import ./saving
 
 const one_peak = on_flat_baseline([Peak.new(1, :gaussian, 40.0, 10.0, 8.0)])
 
@@ -24,6 +29,16 @@ test "any value can be set, locked and unlocked" {
   expect with_number(locked, target, 4.0) fails :locked
   expect not value_of(with_lock_toggled(locked, target), target).is_locked
   expect nudged(free, target, -1.0, 100.0, 10.0) < value_of(free, target).number
+}
+
+test "a nudge is a tenth of the width for a center or a width, and goes by the plot for a height"
+    with saving {
+  var desk = Desk.new(lone_line(), small_screen)
+  _ = desk.press("{guess_at_line}VV{up}{up}{down}v{up}v{up}")
+  expect desk.save_and_compare() == "not_fitted"
+  for (name, expected) in [("center", 202.0), ("width", 22.0), ("height", 41.0608)] {
+    expect number(cell(saved_peaks()[0], name)).is_near(expected, 1e-9)
+  }
 }
 
 test "widening a peak keeps its height, or its area if that's locked" {
@@ -67,6 +82,19 @@ test "for any shape, the advice names just the values that could still move the 
   }
 
   panic("both were locked")
+}
+
+test "a Mixed peak's area is held by locking what the advice names" with scenarios {
+  on_machine(() => {
+    program = open_spectrum(scan([mixed(1, 200.0, 30.0, 100.0, 0.3)]))
+    press(program, "{typed_in("m", 200, 30, 100.0)}kvk", "Lock the width and mix to hold both.")
+    press(program, "vkvvkf", "Settled")
+    press(program, "Sout\r", "Saved in out")
+    expect saved_row("out", "1")[10] == "width height mix"
+    expect saved_area("out", "1") == "3952.9 ±0.0"
+
+    press(program, "x{typed_in("g", 200, 30, 100.0)}kvk", "Lock the width to hold both.")
+  })
 }
 
 expect with_number(one_peak, :peak(0, :width), 0.0) fails :not_positive

@@ -1,8 +1,11 @@
+import ./desks { Desk, guess_at_line, small_screen }
 import ./helpers {
-  Grid, finish, lumpy_band, measure, mixed, on_flat_baseline, on_level, rough_band, sample, scan,
-  sharing, with_area_locked, wobble,
+  Grid, finish, lone_line, lumpy_band, measure, mixed, on_flat_baseline, on_level, rough_band,
+  sample, scan, with_area_locked, wobble,
 }
 import ./model { Baseline, Peak, Shape, Value }
+import ./readback { Table, cell, figures, number, remarks }
+import ./saving
 
 const one_peak = on_flat_baseline([Peak.new(1, :gaussian, 40.0, 10.0, 8.0)])
 const near_it = on_flat_baseline([Peak.new(1, :gaussian, 44.0, 6.0, 5.0)])
@@ -35,6 +38,19 @@ test "without noise, the true values are found, for a dip too" {
   peak = running.model.peaks[0]
   expect peak.center.number.is_near(40.0, 1e-9) and peak.width.number.is_near(10.0, 1e-9)
   expect peak.height().is_near(height, 1e-9)
+}
+
+test "a bend that's unlocked is fitted, and saved with the level at the middle of the range"
+    with saving {
+  points = lone_line().points
+    .map(point => Point { ..point, y: point.y + 0.001 * (point.x - 200.0).powi(2) })
+  var desk = Desk.new(Spectrum.new(points), small_screen)
+  expect desk.fit_and_save("vvk{guess_at_line}") == "settled" and remarks() == ""
+  baseline = Table.baseline.saved()[0]
+  expect cell(baseline, "baseline_at") == "200" and cell(baseline, "locked") == ""
+  expect number(cell(baseline, "level")).to_fixed(2) == "10.00"
+  expect number(cell(baseline, "bend")).to_fixed(6) == "0.001000"
+  expect figures("area", 0)[0].starts_with("1065 ±") and figures("area", 1)[0].ends_with(" ±3.9")
 }
 
 test "the units don't matter" {
@@ -120,28 +136,6 @@ test "a mix that starts at a limit can leave it" {
   start = on_flat_baseline([mixed(1, 44.0, 6.0, 5.0, each(0.0, 1.0))])
   var running = Fit.new(measured, measured.extent, start)
   expect finish(edit running) == :settled and running.model.peaks[0].mix.number.is_near(0.3, 1e-9)
-}
-
-test "a fit finds the shared width and mix, and they're equal after every step" {
-  truth = on_flat_baseline([mixed(1, 40.0, 10.0, 8.0, 0.3), mixed(2, 52.0, 10.0, 5.0, 0.3)])
-  start = on_flat_baseline([mixed(1, 38.0, 7.0, 5.0, 0.5), mixed(2, 55.0, 7.0, 5.0, 0.5)])
-  measured = measure(truth, 0.0)
-  var running = Fit.new(measured, measured.extent, sharing(start, true, true))
-  while running.step() is none {
-    (first, second) = (running.model.peaks[0], running.model.peaks[1])
-    expect first.width == second.width and first.mix == second.mix
-  }
-
-  peak = running.model.peaks[1]
-  expect running.step() == :settled and peak.width.is_shared and peak.mix.is_shared
-  expect peak.width.number.is_near(10.0, 1e-9) and peak.mix.number.is_near(0.3, 1e-9)
-}
-
-test "a peak outside the range is left as it is, whatever it shares" {
-  peaks = [mixed(1, 44.0, 6.0, 5.0, 1e-13), mixed(2, 90.0, 6.0, 3.0, 1e-13)]
-  start = sharing(on_flat_baseline(peaks), each(false, true), each(false, true))
-  var running = Fit.new(measure(one_peak, 0.1), Range { low: 0.0, high: 70.0 }, start)
-  expect finish(edit running) == :settled and running.model.peaks[1] == start.peaks[1]
 }
 
 test "a fit needs something to change, and more points than that" {

@@ -71,6 +71,10 @@ pub fn arch() -> Text {
   List.filled_by(21, x => "{x} {x * (20 - x) + 3 * (x % 2)}").join("\n")
 }
 
+pub fn gaussian(number: Int, center: F64, width: F64, height: F64) -> Peak {
+  Peak.new(number, :gaussian, center, width, height)
+}
+
 pub fn mixed(number: Int, center: F64, width: F64, height: F64, mix: F64) -> Peak {
   Peak { ..Peak.new(number, :mixed, center, width, height), mix: Value { number: mix } }
 }

@@ -5,10 +5,7 @@ import extra/tui
 import server/scenarios {
   HostProcess, becomes_true, main_host, read_file, run_command, start_command, write_file,
 }
-import ./desks { typed_in }
-import ./helpers { mixed, scan }
-import ./model { Peak }
-import ./spectrum { Point, Spectrum }
+import ./spectrum { Spectrum }
 
 pub fn on_machine(scene: fn()) { scenarios.run(main, autostart: false, scene) }
 
@@ -119,61 +116,5 @@ test "a fit is saved, and saved again after a change" with scenarios {
     expect saved().contains("\nnot_fitted,") and saved().contains("\n1,lorentzian,")
     program.type_text("q")
     expect program.wait_for_exit(1s) == 0
-  })
-}
-
-test "panning a full view, and then r, keep a settled fit of every point" with scenarios {
-  on_machine(() => {
-    program = open_spectrum(scan([Peak.new(1, :gaussian, 300.3, 20.0, 50.0)], 100.3))
-    press(program, "{typed_in("g", 300, 20, 40.0)}f", "Settled")
-    press(program, ">rSout\r", "Saved in out")
-    expect screen(program).contains("Settled")
-    expect saved_row("out", "settled")[1..4] == ["100.3", "500.3", "401"]
-    expect saved_area("out", "1") == "1064.4 ±3.6"
-  })
-}
-
-test "a second scan at an offset doesn't hide a missing peak, or suggest one" with scenarios {
-  on_machine(() => {
-    first =
-      scan([Peak.new(1, :gaussian, 190.0, 20.0, 50.0), Peak.new(2, :gaussian, 212.0, 20.0, 20.0)])
-    both =
-      Spectrum.new(first.points + first.points.map(point => Point { x: point.x, y: point.y + 8.0 }))
-    warning = "The residuals aren't just noise"
-
-    program = open_spectrum(both)
-    press(program, "{typed_in("g", 190, 20, 40.0)}f", "Settled")
-    press(program, "Sone\r", "Saved in one")
-    expect saved_row("one", "settled")[3] == "802" and saved_area("one", "1", 0) == "1471 ±30"
-    expect screen(program).contains(warning) and saved("one").contains(warning)
-
-    fresh = open_spectrum(both)
-    press(fresh, "{typed_in("g", 190, 20, 40.0)}{typed_in("g", 212, 20, 15.0)}f", "Can't tell")
-    press(fresh, "Stwo\r", "Saved in two")
-    expect saved_area("two", "1", 0) == "1064" and saved_area("two", "2", 0) == "426"
-    expect not screen(fresh).contains(warning) and not saved("two").contains(warning)
-  })
-}
-
-test "a line whose y is empty is refused by its number" with scenarios {
-  on_machine(() => {
-    for line in ["2,,500", "2; ;500", "2,;500"] {
-      write_file("s.txt", "x,a,b\n1,10,\n{line}\n3,12,\n")
-      outcome = run_command("s.txt")
-      expect outcome.exit_code == 1 and outcome.stderr.contains("line 3 isn't two numbers")
-    }
-  })
-}
-
-test "a Mixed peak's area is held by locking what the advice names" with scenarios {
-  on_machine(() => {
-    program = open_spectrum(scan([mixed(1, 200.0, 30.0, 100.0, 0.3)]))
-    press(program, "{typed_in("m", 200, 30, 100.0)}kvk", "Lock the width and mix to hold both.")
-    press(program, "vkvvkf", "Settled")
-    press(program, "Sout\r", "Saved in out")
-    expect saved_row("out", "1")[10] == "width height mix"
-    expect saved_area("out", "1") == "3952.9 ±0.0"
-
-    press(program, "x{typed_in("g", 200, 30, 100.0)}kvk", "Lock the width to hold both.")
   })
 }

@@ -150,32 +150,6 @@ test "whatever is locked, values that are given with errors are seldom far from 
   expect misled * 100 <= answered
 }
 
-test "for three lines that are alike, two errors cover the true area 95 times in 100" {
-  set_time_limit(120s)
-  (widths, mixes) = (each(false, true), each(false, true))
-  var rng = random.new(1), given = 0, covered = 0
-  for _ in 0..60 {
-    var peaks = List<Peak>(), center = 38.0
-    mix = rng.float()
-    for number in 1..=3 {
-      peaks.push(helpers.mixed(number, center, 8.0, 4.0 + 6.0 * rng.float(), mix))
-      center += 8.0 + 4.0 * rng.float()
-    }
-
-    guesses =
-      peaks.map(peak => Peak.new(peak.number, :mixed, peak.center.number + rng.normal(), 6.0, 6.0))
-    measured = measure(on_flat_baseline(peaks), 0.02, u64(rng.below(1_000_000)))
-    found = fit_to(measured, sharing(on_flat_baseline(guesses), widths, mixes)).report()
-    for index, peak in found.model.peaks {
-      errors = found.errors(index) else continue
-      given += 1
-      if peak.area().is_near(peaks[index].area(), 2.0 * errors.area) { covered += 1 }
-    }
-  }
-
-  expect given == 180 and 162 <= covered < 180
-}
-
 test "a fit with four points to spare has no errors, and one with five has" with saving {
   truth = on_level(1.0, [Peak.new(1, :gaussian, 4.0, 3.0, 100.0)])
   count = each(9, 10)

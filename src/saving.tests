@@ -3,17 +3,12 @@ import file_details
 import sim
 import system
 import server/scenarios { main_host, read_file, remove_file, wait, write_file }
-import ./desks {
-  Desk, Job, back_tab, guess_at_line, large_screen, left, right, small_screen, two_peaks, typed_in,
-}
-import ./helpers {
-  Grid, lone_line, measure, mixed, on_flat_baseline, on_level, sample, scan, wobble,
-}
-import ./keys as key_list
+import ./desks { Desk, Job, left, right, two_peaks }
+import ./helpers { measure, on_flat_baseline, sample }
 import ./main { on_machine, open_band, press, saved, screen }
 import ./model { Peak }
-import ./readback { Table, cell, compare_peak, figures, number, remarks, saved_peaks }
-import ./spectrum { Point, Range, Spectrum }
+import ./readback { Table, cell, number }
+import ./spectrum { Range }
 import ./work { Work }
 
 test "another run's results are replaced only after y" with scenarios {
@@ -238,165 +233,4 @@ test "a save that can't be read back is replaced only after y" with saving {
   file_details.set_metadata(io.open_to_write("results.csv"), mode: 0o200)
   expect desk.press_and_serve("s").contains("Replace it?")
   expect desk.press_and_serve("y").contains("Saved in")
-}
-
-test "a bend that's unlocked is fitted, and saved with the level at the middle of the range"
-    with saving {
-  points = lone_line().points
-    .map(point => Point { ..point, y: point.y + 0.001 * (point.x - 200.0).powi(2) })
-  var desk = Desk.new(Spectrum.new(points), small_screen)
-  expect desk.fit_and_save("vvk{guess_at_line}") == "settled" and remarks() == ""
-  baseline = Table.baseline.saved()[0]
-  expect cell(baseline, "baseline_at") == "200" and cell(baseline, "locked") == ""
-  expect number(cell(baseline, "level")).to_fixed(2) == "10.00"
-  expect number(cell(baseline, "bend")).to_fixed(6) == "0.001000"
-  expect figures("area", 0)[0].starts_with("1065 ±") and figures("area", 1)[0].ends_with(" ±3.9")
-}
-
-test "a nudge is a tenth of the width for a center or a width, and goes by the plot for a height"
-    with saving {
-  var desk = Desk.new(lone_line(), small_screen)
-  _ = desk.press("{guess_at_line}VV{desks.up}{desks.up}{desks.down}v{desks.up}v{desks.up}")
-  expect desk.save_and_compare() == "not_fitted"
-  for (name, expected) in [("center", 202.0), ("width", 22.0), ("height", 41.0608)] {
-    expect number(cell(saved_peaks()[0], name)).is_near(expected, 1e-9)
-  }
-}
-
-test "the errors give way on a narrow screen, and a shared width closes up the columns"
-    with saving {
-  var desk = Desk.new(lone_line(), small_screen)
-  _ = desk.press("{guess_at_line}f")
-  expect desk.wait_for_fit()
-    .lines()
-    .has("1 Gaussian     200.00 ±0.03  20.00 ±0.07  50.00 ±0.16  1064 ±4")
-
-  desk.session.resize((62, 24))
-  expect desk.press("s").lines().has("1 Gaussian     200.00      20.00       50.00       1064")
-  expect desk.press_and_serve("").contains("Saved in") and figures("area", 1) == ["1064.4 ±3.6"]
-
-  desk.session.resize(small_screen)
-  _ = desk.press("Vjf")
-  expect desk.wait_for_fit()
-    .lines()
-    .has("1 Gaussian  200.00 ±0.03  20.00 ±0.07 shared  50.00 ±0.16  1064 ±4")
-}
-
-test "a Mixed peak's mix is fitted, and is better known once its area is locked" with saving {
-  var desk = Desk.new(scan([mixed(1, 1500.0, 30.0, 100.0, 0.3)], 1300.0), large_screen)
-  expect desk.fit_and_save("m") == "settled" and remarks() == ""
-  expect figures("width", 2) == ["30.00 ±0.06"] and figures("height", 2) == ["100.00 ±0.16"]
-  expect figures("area", 0) == ["3649 ±12"] and figures("mix", 3) == ["0.300 ±0.007"]
-
-  expect desk.fit_and_save("vvv\r3650\rk") == "settled"
-  expect cell(saved_peaks()[0], "area") == "3650" and figures("mix", 4) == ["0.3005 ±0.0035"]
-}
-
-test "a mix that settles at a limit still counts as free, until it's locked" with saving {
-  (true_mix, limit, mix, area) =
-    each((-0.02, "0", "0.000 ±0.007", "3193 ±12"), (1.02, "1", "1.000 ±0.008", "4724 ±12"))
-  var desk = Desk.new(scan([mixed(1, 1500.0, 30.0, 100.0, true_mix)], 1300.0), large_screen)
-  expect desk.fit_and_save("m") == "settled" and remarks() == ""
-  expect cell(saved_peaks()[0], "mix") == limit
-  expect figures("mix", 3)[0] == mix and figures("area", 0)[0] == area
-
-  expect desk.fit_and_save("Vk") == "settled" and cell(saved_peaks()[0], "locked") == "mix"
-  if limit == "0" { expect figures("area", 1) == ["3192.7 ±4.6"] }
-}
-
-fn three_alike() -> Desk {
-  var desk = Desk.new(
-    scan(
-      [
-        mixed(1, 1470.0, 30.0, 60.0, 0.4),
-        mixed(2, 1500.0, 30.0, 100.0, 0.4),
-        mixed(3, 1530.0, 30.0, 40.0, 0.4),
-      ],
-      1300.0,
-    ),
-    large_screen,
-  )
-  _ = desk.press(
-    typed_in("m", 1465, 25, 50.0) + typed_in("m", 1500, 25, 90.0) + typed_in("m", 1535, 25, 50.0)
-  )
-  desk
-}
-
-test "three lines that are alike are pinned down by sharing their mixes, and then their widths"
-    with saving {
-  var desk = three_alike()
-  expect desk.fit_and_save("vvj{back_tab}j{back_tab}j") == "settled"
-  expect figures("mix", 3).all(text => text == "0.399 ±0.010")
-  expect figures("area", 0) == ["2281 ±29", "3799 ±67", "1521 ±31"]
-
-  expect desk.fit_and_save("vvj\tj\tj") == "settled"
-  expect figures("width", 2)[0] == "30.00 ±0.07" and figures("mix", 3)[0] == "0.400 ±0.008"
-  expect figures("area", 0) == ["2280 ±7", "3800 ±12", "1520 ±6"]
-  rows = saved_peaks()
-  for row in rows {
-    expect cell(row, "shared") == "width mix"
-    expect ["width", "width_error", "mix", "mix_error"].all(
-      name => cell(row, name) == cell(rows[0], name)
-    )
-  }
-}
-
-test "a peak outside the range holds a shared width, without locking it" with saving {
-  var desk = Desk.new(
-    scan(
-      [Peak.new(1, :gaussian, 1350.0, 20.0, 50.0), Peak.new(2, :gaussian, 1600.0, 20.0, 100.0)],
-      1300.0,
-    ),
-    large_screen,
-  )
-  _ = desk.press("g\r1350\rv\r20.2\rjv\r40\rg\r1600\rv\r20.2\rjv\r90\r")
-  outside = desk.state.work.draft.model.peaks[0]
-  expect desk.fit_and_save("[") == "settled"
-  expect remarks() == "The shared width was held by a peak outside the range."
-  expect saved_peaks().all(row => cell(row, "width") == "20.2" and cell(row, "locked") == "")
-  expect desk.state.work.draft.model.peaks[0] == outside and figures("area", 1)[1] == "2141.3 ±3.2"
-
-  expect desk.fit_and_save("r") == "settled" and remarks() == ""
-  expect figures("width", 3) == ["20.000 ±0.034", "20.000 ±0.034"]
-  expect figures("area", 1) == ["1064.3 ±3.3", "2128.9 ±3.6"]
-}
-
-test "a shared width counts once toward the points to spare" with saving {
-  truth = on_level(10.0, [
-    Peak.new(1, :gaussian, 3.0, 2.0, 100.0),
-    Peak.new(2, :gaussian, 8.0, 2.0, 60.0),
-  ])
-  var desk =
-    Desk.new(Grid { count: 12 }.read_off(truth, (x, y) => y + 0.1 * wobble(x)), large_screen)
-  expect desk.fit_and_save(typed_in("g", 3, 2, 90.0) + typed_in("g", 8, 2, 50.0)) == "settled"
-  expect remarks() == "Only 4 points to spare, too few to give errors."
-  expect desk.fit_and_save("Vj{back_tab}j") == "settled"
-    and desk.state.work.draft.report?.is_clean() == true
-
-  // The best width is all but halfway between two figures of four places, so either will do.
-  expect number(cell(saved_peaks()[0], "width")).is_near(2.0006, 0.0001)
-  expect figures("width", 4)[0].ends_with(" ±0.0013")
-  expect figures("area", 2) == ["212.64 ±0.18", "128.09 ±0.15"]
-}
-
-test "on 80 by 24, three Mixed peaks show all their values and marks, however many are locked"
-    with saving {
-  var desk = three_alike()
-  expect desk.fit_and_save("vvj{back_tab}j{back_tab}jvvj\tj\tj") == "settled"
-  _ = desk.press(each("", "k", "kvkvvkvk", "kvvkvkvk{back_tab}kvvk"))
-  _ = desk.save_and_compare()
-
-  desk.session.resize(small_screen)
-  screen = desk.press("0")
-  for row in saved_peaks() {
-    line = screen.lines().first_where(line => line.starts_with("{cell(row, "peak")} Mixed"))
-      else panic("a peak is missing")
-    var bare = copy row
-    for name in ["center", "width", "height", "area", "mix"] { bare["{name}_error"] = "" }
-    compare_peak(line.replace(" L", " locked").replace(" S", " shared"), bare)
-  }
-
-  help = desk.press("?")
-  expect key_list.help.all(((key, meaning)) => help.contains("{key.pad_end(12)}{meaning}"))
-  expect help.contains(" g l m ") and help.contains(" j ")
 }

@@ -1,3 +1,6 @@
+import server/scenarios { run_command, write_file }
+import ./main { on_machine }
+
 const two_points = [Point { x: 1.0, y: -2.5 }, Point { x: 30.0, y: 4.0 }]
 
 test "columns may be separated by spaces, tabs, commas or semicolons" {
@@ -37,6 +40,16 @@ test "a typeset minus sign is a minus, and doesn't make a heading of a measureme
 test "separators at a line's ends, and spaces beside a comma, aren't empty columns" {
   found = parse("1, 5\n2 ,6\n,3,7\n4;8;\n,,\n5,9,,")
   expect found.points.map(point => "{point.x} {point.y}") == ["1 5", "2 6", "3 7", "4 8", "5 9"]
+}
+
+test "a line whose y is empty is refused by its number" with scenarios {
+  on_machine(() => {
+    for line in ["2,,500", "2; ;500", "2,;500"] {
+      write_file("s.txt", "x,a,b\n1,10,\n{line}\n3,12,\n")
+      outcome = run_command("s.txt")
+      expect outcome.exit_code == 1 and outcome.stderr.contains("line 3 isn't two numbers")
+    }
+  })
 }
 
 expect parse("1 2 3\n4 5 6") fails :not_two_numbers(1)

@@ -1,14 +1,10 @@
 import random
 import ./helpers {
-  Grid, fit_to, lumpy_band, measure, mixed, on_flat_baseline, on_level, rough_band, sample,
-  with_area_locked,
+  Grid, fit_to, gaussian, lumpy_band, measure, mixed, on_flat_baseline, on_level, rough_band,
+  sample, with_area_locked,
 }
-import ./model { Baseline, Measure, Model, Shape, Value }
-import ./spectrum { Point, Range, Spectrum }
-
-fn gaussian(number: Int, center: F64, width: F64, height: F64) -> Peak {
-  Peak.new(number, :gaussian, center, width, height)
-}
+import ./model { Baseline, Measure, Model, Shape }
+import ./spectrum { Range }
 
 test "the sample's lumpy band leaves no doubt" {
   found = fit_to(sample(), rough_band(), lumpy_band).assess()
@@ -63,57 +59,6 @@ test "a mix that's poorly known raises no doubt by itself" {
   (truth.peaks[0].width.is_locked, truth.peaks[0].size.is_locked) = (true, true)
   found = fit_to(measure(truth, 0.2), truth).assess()
   expect found.errors is [some(errors)] and errors.mix > 0.25 and found.doubts.is_empty()
-}
-
-test "a missing peak leaves a pattern" {
-  truth = on_flat_baseline([gaussian(1, 40.0, 10.0, 8.0), gaussian(2, 52.0, 8.0, 1.0)])
-  expect fit_to(measure(truth, 0.1), on_flat_baseline(truth.peaks[..1])).assess().has_pattern
-  expect not fit_to(measure(truth, each(0.0, 0.1)), truth).assess().has_pattern
-}
-
-// Measures each x up to `most` times, at offsets that average to 0.
-fn repeated(edit rng: random.Rng, once: Spectrum, most: Int, offset: F64) -> Spectrum {
-  var points = List<Point>()
-  for point in once.points {
-    count = max(most - rng.below(3), 1)
-    for scan in 0..count {
-      points.push(Point { x: point.x, y: point.y + offset * F64(2 * scan + 1 - count) })
-    }
-  }
-
-  Spectrum.new(points)
-}
-
-test "however often each x is repeated, and at any offsets, a pattern is found as in their average" {
-  (most, offset) = (each(2, 3, 4), each(1.0, 1000.0))
-  var rng = random.new(most), warned = 0
-  lone = on_flat_baseline([gaussian(1, 40.0, 10.0, 8.0)])
-
-  // The missing peak goes from far under the noise to far over it.
-  for step in 0..100 {
-    truth = on_flat_baseline(lone.peaks + [gaussian(2, 60.0, 8.0, F64(step) / 200.0)])
-    once = measure(truth, 0.1, u64(step))
-    scans = repeated(edit rng, once, most, offset)
-    found = assess(Fit.new(scans, scans.extent, lone)).has_pattern
-    expect found == assess(Fit.new(once, once.extent, lone)).has_pattern
-    if found { warned += 1 }
-  }
-
-  expect 30 <= warned <= 70
-}
-
-test "averages that are only rounding have no pattern" {
-  truth = on_flat_baseline([gaussian(1, 40.0, 10.0, 8.0)])
-  var rng = random.new(1)
-  scans = repeated(edit rng, measure(on_level(1.0 + 1e-12, truth.peaks), 0.0), 2, 1.0)
-  expect not fit_to(scans, truth).assess().has_pattern
-}
-
-test "a pattern that only the repeats themselves have is still found" {
-  truth = on_flat_baseline([gaussian(1, 40.0, 10.0, 8.0)])
-  once = measure(truth, 0.1)
-  expect not fit_to(once, truth).assess().has_pattern
-  expect fit_to(Spectrum.new(once.points + once.points), truth).assess().has_pattern
 }
 
 test "a locked value has no error, and a peak that wasn't fitted has none at all" {

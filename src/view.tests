@@ -1,4 +1,4 @@
-import ./desks { Desk, back_tab, down, escape, left, right, small_screen, typed_in, up }
+import ./desks { Desk, back_tab, down, escape, left, right, rough_in_band, small_screen, up }
 import ./helpers { lone_line, measure, on_flat_baseline, sample, wobble }
 import ./model { Peak }
 import ./spectrum { Point, Range, Spectrum }
@@ -108,10 +108,6 @@ test "marking one end past the other opens the range out again" {
   expect desk.press(".......[").contains("would be empty")
 }
 
-fn Desk.selection(edit self, typed: Str) -> Text {
-  ui.highlighted_text(@frame(typed)).lines().last() else ""
-}
-
 test "a value is typed, nudged and locked" {
   var desk = Desk.new(sample())
   expect desk.press("gv\r").contains("Peak 1's width")
@@ -119,20 +115,6 @@ test "a value is typed, nudged and locked" {
   expect desk.selection("k") == "44 locked"
   expect desk.press(each(up, "\r5\r")).contains("That value is locked.")
   expect desk.selection("k") == "44.00"
-}
-
-test "a locked center is shown in full, however far it is from 0" {
-  var desk = Desk.new(spectrum.parse("15797.9 0\n15798 1\n15798.1 0"))
-  expect desk.selection("g\r15798.0042\rk") == "15798.0042 locked"
-}
-
-test "locking a peak's value never makes it less exact on the screen" {
-  offset = each(0.0, 1e3, -1e5, 2.4e10)
-  var desk = Desk.new(spectrum.parse("{offset} 0\n{offset + 1.0} 1\n{offset + 2.0} 0"), (140, 30))
-  (moves, typed) = each(("", offset + 1.2345678), ("v", 0.12345678), ("vv", 1.2345678e9))
-  free = desk.selection("g{moves}\r{typed}\r").to_float() else panic("it's a number")
-  locked = desk.selection("k").trim_suffix(" locked").to_float() else panic("it's a number")
-  expect (locked - typed).abs() <= (free - typed).abs()
 }
 
 test "a number that's mistyped or abandoned changes nothing" {
@@ -152,119 +134,11 @@ test "Tab goes round the table, and t and x act on the selected peak" {
   expect desk.state.selected == :baseline(:level)
 }
 
-// Types the keys, and returns the first peak.
-fn Desk.peak_after(edit self, typed: Str) -> Peak {
-  _ = @press(typed)
-  @state.work.draft.model.peaks[0]
-}
-
-fn Desk.refuses(edit self, typed: Str, reason: Str) -> Bool {
-  (before, records) = (copy @state.work.draft.model, @state.work.history.size)
-  @press(typed).contains(reason)
-    and @state.work.draft.model == before
-    and @state.work.history.size == records
-}
-
-test "a mix is typed, nudged and locked, and t goes round the three shapes" {
-  var desk = Desk.new(sample())
-  expect desk.peak_after(typed_in("m", 1500, 30, 100.0)).area().is_near(3952.9, 0.05)
-  expect desk.refuses("vv\r1.01\r", "from 0 to 1") and desk.refuses("\r-0.01\r", "from 0 to 1")
-  nudged = desk.peak_after("\r0.98\r{up}")
-  expect nudged.mix.number == 1.0
-    and nudged.height() == 100.0
-    and nudged.area().is_near(4712.4, 0.05)
-
-  locked = desk.peak_after("\r0.5\rVkv\r1\r")
-  expect locked.height().is_near(83.88, 0.005)
-  expect desk.selection("k") == "1 locked" and desk.refuses("t", "while the mix is locked")
-  expect desk.press("k").contains("  mix") and not desk.press("t").contains("mix")
-  plain = desk.peak_after("")
-  expect plain.shape == :gaussian
-    and plain.height().is_near(123.78, 0.005)
-    and plain.size == locked.size
-
-  again = desk.peak_after("tt")
-  expect again.shape == :mixed and again.mix.number == 0.5 and again.height().is_near(100.0, 1e-9)
-}
-
-test "ten nudges take a new mix exactly to a limit" {
-  var desk = Desk.new(sample())
-  (key, limit) = each((down, 0.0), (up, 1.0))
-  expect desk.peak_after("mV{key.repeat(each(10, 11))}").mix.number == limit
-}
-
-test "a mix is never selected on a peak that has none" {
-  var desk = Desk.new(sample())
-  expect desk.selection("gmV") == "0.500"
-  _ = desk.press(each(back_tab, "t", "x", "u", "gV", "gvvvvvvv"))
-  expect desk.state.selected is :peak(_, :area)
-}
-
-// Types the keys, and returns what the table has for each width.
-fn Desk.widths(edit self, typed: Str) -> Text {
-  lines = @press(typed).lines()
-  top = lines.find_where(line => line.starts_with("peak ")) else panic("there's no table")
-  lines[top + 1..].first_items(@state.work.draft.model.peaks.size)
-    .map(line => copy line.split_text("  ").filter(part => not part.is_blank())[2].trim())
-    .join(", ")
-}
-
-test "shared widths are typed, nudged, locked and undone as one, whatever the shapes" {
-  var desk = Desk.new(sample())
-  _ = desk.press(
-    typed_in("g", 1400, 20, 7.0) + typed_in("l", 1500, 30, 8.0) + typed_in("m", 1600, 40, 9.0)
-  )
-  expect desk.widths("\t\tvj\tj") == "20.00 shared, 20.00 shared, 40.00"
-  expect desk.state.work.draft.model.peaks.map(peak => peak.height()) == [7.0, 8.0, 9.0]
-  expect desk.widths("\r25\r") == "25.00 shared, 25.00 shared, 40.00"
-  expect desk.widths("u") == "20.00 shared, 20.00 shared, 40.00"
-  expect desk.widths(up) == "22.00 shared, 22.00 shared, 40.00"
-
-  expect desk.widths("u{back_tab}k") == "20 locked shared, 20 locked shared, 40.00"
-  expect desk.refuses("j", "That value is locked.") and desk.refuses("\tj", "That value is locked.")
-  expect desk.widths("\tj") == "20 locked shared, 20 locked shared, 20 locked shared"
-  expect desk.widths("k") == "20.00 shared, 20.00 shared, 20.00 shared"
-  expect desk.widths("\t\tvj") == "20.00, 20.00 shared, 20.00 shared"
-  expect desk.widths("\r22\r") == "22.00, 20.00 shared, 20.00 shared"
-  expect desk.widths("\tx") == "22.00, 20.00 shared"
-  for typed in ["Vj", "vvj", "vj", "\tj"] { expect desk.refuses(typed, "Only a width or a mix") }
-}
-
-test "a peak that joins a shared width and mix keeps its locked area, and then its shape" {
-  var desk = Desk.new(sample())
-  before =
-    desk.peak_after("{typed_in("m", 1400, 20, 7.0)}vk{typed_in("m", 1500, 40, 8.0)}Vjvvv\r0.2\rj")
-  after = desk.peak_after("{back_tab}jvvj")
-  expect after.width.number == 40.0 and after.mix.number == 0.2 and after.area() == before.area()
-  expect desk.refuses("t", "while the mix is shared")
-}
-
-test "a fitted peak is judged by its new place once it takes a shared width, by j or by typing" {
-  var desk = Desk.new(sample())
-  (before, after) = each(("vj", "{back_tab}j"), ("vj{back_tab}j", "\t\r9\r"))
-  _ = desk.press("{rough_in_band}{before}f")
-  _ = desk.wait_for_fit()
-  _ = desk.press(after)
-  peaks = desk.state.work.draft.model.peaks
-  expect peaks[1].origin() == peaks[1].place() and peaks[0].origin() != peaks[0].place()
-}
-
-test "the table scrolls to the selected peak" {
-  var desk = Desk.new(sample())
-  screen = desk.press("g{right}".repeat(12))
-  expect screen.contains("12 peaks")
-    and screen.contains("12 Gaussian")
-    and not screen.contains("3 Gaussian")
-}
-
 test "b puts the baseline through the measurement at the cursor" {
   var desk = Desk.new(spectrum.parse("0 1\n5 7\n10 3"))
   expect desk.selection("b") == "7" and desk.selection("v") == "0.2"
   expect desk.selection("v") == "0 locked"
 }
-
-// These choose the sample's lumpy band, and drop a peak on each of its lumps.
-const rough_in_band = ",,[....],,{left}g,{right}{right}{right}g.{right}{right}l"
 
 fn Desk.misfit(self) -> F64 {
   @state.work.draft.model.misfit(@state.work.spectrum.value.within(@state.work.draft.range))

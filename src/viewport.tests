@@ -1,5 +1,9 @@
 import random
-import ./helpers { sample }
+import server/scenarios
+import ./desks { typed_in }
+import ./helpers { sample, scan }
+import ./main { on_machine, open_spectrum, press, saved_area, saved_row, screen }
+import ./model { Peak }
 import ./spectrum { Point }
 
 test "zooming keeps the cursor where it is on the screen" {
@@ -167,4 +171,15 @@ test "zooming to a range shows exactly its points" {
   var window = Viewport.new(measured)
   window.show(range)
   expect window.view == range
+}
+
+test "panning a full view, and then r, keep a settled fit of every point" with scenarios {
+  on_machine(() => {
+    program = open_spectrum(scan([Peak.new(1, :gaussian, 300.3, 20.0, 50.0)], 100.3))
+    press(program, "{typed_in("g", 300, 20, 40.0)}f", "Settled")
+    press(program, ">rSout\r", "Saved in out")
+    expect screen(program).contains("Settled")
+    expect saved_row("out", "settled")[1..4] == ["100.3", "500.3", "401"]
+    expect saved_area("out", "1") == "1064.4 ±3.6"
+  })
 }
