@@ -15,6 +15,9 @@ const most_damping = 15
 const settled_distance = 0.01
 const rounding = 1e-12
 
+// Residuals under this share of the measurements are rounding, and say nothing of the noise.
+pub const least_noise = 1e-10
+
 // A fit has stalled if this many steps together leave more than this share of the misfit.
 const patience = 50
 const slow_progress = 0.995
@@ -80,6 +83,16 @@ pub fn Fit.equations(self) -> Equations { Equations.new(@model, @points.value, @
 // The variance of one measurement, in units of y, as the residuals suggest it.
 pub fn Fit.noise_variance(self, current: Equations) -> F64 {
   current.squares / F64(@points.size - @free.size)
+}
+
+// Whether the residuals are only rounding.
+pub fn Fit.is_exact(self) -> Bool { @is_rounding(@misfit) }
+
+pub fn Fit.is_rounding(self, misfit: F64) -> Bool { misfit <= least_noise * @units.y }
+
+// Whether any value of the peak at this index is free.
+pub fn Fit.moves_peak(self, index: Size) -> Bool {
+  @free.any(at => equations.moves_peak(at, @model.peaks[index], index))
 }
 
 // Takes one step and returns none, or else changes nothing and says why the fit is over.

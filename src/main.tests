@@ -1,6 +1,5 @@
 // Starting and ending the real main, on a simulated machine. The tests of other subjects run it by
 // the helpers here, and say `with scenarios`.
-import sim
 import extra/tui
 import server/scenarios {
   HostProcess, becomes_true, main_host, read_file, run_command, start_command, write_file,

@@ -1,4 +1,3 @@
-// A fit warns if its residuals have a pattern.
 import random
 import server/scenarios
 import ./desks { typed_in }

@@ -89,14 +89,13 @@ fn is_close_contest(fitted: Fit, misfit: F64) -> Bool {
 }
 
 fn is_far_better(fitted: Fit, misfit: F64) -> Bool {
-  not uncertainty.is_exact(fitted)
-    and variances_behind(fitted, misfit, fitted.misfit) < -close_contest
+  not fitted.is_exact() and variances_behind(fitted, misfit, fitted.misfit) < -close_contest
 }
 
 // Its sum of squares is more than 9 variances lower, and that isn't a matter of rounding.
 pub spec fn beats(other: Model, fitted: Fit) -> Bool {
   variances_behind(fitted, other.misfit(fitted.points.value), fitted.misfit) < -9.0
-    and not uncertainty.is_exact(fitted)
+    and not fitted.is_exact()
 }
 
 // What the gap between two rms residuals comes to in the fit's sum of squares, in units of the

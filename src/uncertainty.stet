@@ -4,8 +4,9 @@ import ./equations { Equations, Slot }
 import ./fit { Fit }
 import ./matrix { Factored, Symmetric }
 import ./model { Peak, Place }
+import ./pattern
 import ./rivals { Rival }
-import ./spectrum { Point }
+import ./widening { Widening }
 
 // A peak is loose if any of its standard errors is more than this share of its own size. A
 // third would be too lax, since a free peak seeks out the largest ripple in the noise.
@@ -19,12 +20,6 @@ const confused_share = 0.1
 // rounding. Even measurements with no noise can't settle that value.
 const singular_inflation = 1e9
 
-// Residuals under this share of the measurements are rounding, and say nothing of the noise.
-const least_noise = 1e-10
-
-// A peak's errors are widened if the rms residual under it is over this many times the range's.
-const uneven_ratio = 2.0
-
 // Standard errors, which assume that the noise is independent, and the same everywhere unless
 // they've been widened. They're 0 for a value that's locked, and infinite for one that the
 // measurements say nothing about.
@@ -37,31 +32,6 @@ pub fn Errors.of(self, quantity: Quantity) -> F64 {
     :height => @height
     :area => @area
     :mix => @mix
-  }
-}
-
-// What to multiply a peak's errors by. Those of its width and mix may not be its own.
-type Widening { own: F64 = 1.0, width: F64 = 1.0, mix: F64 = 1.0 }
-
-// `ratios` has each peak's own. A shared value takes the largest of its peaks'.
-fn Widening.of(peaks: [Peak], ratios: [F64], index: Size) -> Widening {
-  (peak, own) = (peaks[index], ratios[index])
-  var width = own, mix = own
-  for at, other in peaks {
-    if peak.width.is_shared and other.width.is_shared { width = max(width, ratios[at]) }
-    if peak.mix.is_shared and other.mix.is_shared { mix = max(mix, ratios[at]) }
-  }
-
-  Widening { own, width, mix }
-}
-
-fn Errors.times(self, factors: Widening) -> Errors {
-  Errors {
-    center: factors.own * @center,
-    width: factors.width * @width,
-    height: factors.own * @height,
-    area: factors.own * @area,
-    mix: factors.mix * @mix,
   }
 }
 
@@ -104,13 +74,13 @@ pub fn assess(fitted: Fit) -> Assessment {
   current = fitted.equations()
   together = Spread.new(fitted, current, _ => true)
   peaks = fitted.model.peaks
-  ratios = List.filled_by(peaks.size, index => noise_ratio(fitted, index))
+  widenings = widening.of_each_peak(fitted)
   var errors: List<Errors?> = List.filled(peaks.size, none), widened = List<Size>()
   var doubts = List<Doubt>(), plain_doubts = List<Doubt>()
   for index in 0..peaks.size {
-    if not is_fitted(fitted, index) { continue }
-    (plain, factors) = (together.errors(fitted, index), Widening.of(peaks, ratios, index))
-    errors[index] = plain.times(factors)
+    if not fitted.moves_peak(index) { continue }
+    (plain, factors) = (together.errors(fitted, index), widenings[index])
+    errors[index] = factors.widen(plain)
     if factors.own > 1.0 { widened.push(index) }
     if doubt_about(fitted, current, index, plain, factors) is some(doubt) {
       doubts.push_unique(doubt)
@@ -126,7 +96,7 @@ pub fn assess(fitted: Fit) -> Assessment {
   pairs = if fitted.has_settled(current) { pairs_to_try(fitted, plain_doubts) } else { [] }
   others = rivals.find(fitted, errors, pairs)
   if others.far_better.min_by(rival => rival.misfit) is some(better) {
-    return Assessment { errors, doubts: [], has_pattern: has_pattern(fitted), better }
+    return Assessment { errors, doubts: [], has_pattern: pattern.is_left_by(fitted), better }
   }
 
   for rival in others.close {
@@ -146,40 +116,18 @@ pub fn assess(fitted: Fit) -> Assessment {
     errors,
     widened,
     doubts,
-    has_pattern: has_pattern(fitted),
+    has_pattern: pattern.is_left_by(fitted),
     rival: others.close.first(),
   }
 }
-
-// What to multiply a peak's errors by, for the noise within half a width of its center.
-fn noise_ratio(fitted: Fit, index: Size) -> F64 {
-  if is_exact(fitted) or not is_fitted(fitted, index) { return 1.0 }
-  peak = fitted.model.peaks[index]
-  var squares = 0.0, count = 0.0
-  for point in fitted.points.value {
-    if (point.x - peak.center.number).abs() <= peak.width.number / 2.0 {
-      squares += (fitted.model.residual(point) / fitted.misfit).powi(2)
-      count += 1.0
-    }
-  }
-
-  if count == 0.0 { return 1.0 }
-  ratio = (squares / count).sqrt()
-  if ratio > uneven_ratio { ratio } else { 1.0 }
-}
-
-// Whether the residuals are only rounding.
-pub fn is_exact(fitted: Fit) -> Bool { is_rounding(fitted, fitted.misfit) }
-
-fn is_rounding(fitted: Fit, misfit: F64) -> Bool { misfit <= least_noise * fitted.units.y }
 
 // The fitted peaks that overlap, unless both are in doubt already.
 fn pairs_to_try(fitted: Fit, doubts: [Doubt]) -> List<(Size, Size)> {
   var pairs = List<(Size, Size)>()
   for later, second in fitted.model.peaks {
     for earlier, first in fitted.model.peaks[..later] {
-      if is_fitted(fitted, earlier)
-          and is_fitted(fitted, later)
+      if fitted.moves_peak(earlier)
+          and fitted.moves_peak(later)
           and first.overlaps(second)
           and not [first, second].all(peak => doubts.any(doubt => doubt.is_about(peak))) {
         pairs.push((earlier, later))
@@ -188,10 +136,6 @@ fn pairs_to_try(fitted: Fit, doubts: [Doubt]) -> List<(Size, Size)> {
   }
 
   pairs
-}
-
-fn is_fitted(fitted: Fit, index: Size) -> Bool {
-  fitted.free.any(at => equations.moves_peak(at, fitted.model.peaks[index], index))
 }
 
 // The largest of a peak's errors, as a share of its own size. A mix counts only by what it does to
@@ -220,7 +164,7 @@ fn doubt_about(
   factors: Widening,
 ) -> Doubt? {
   peak = fitted.model.peaks[index]
-  together = looseness(peak, plain.times(factors))
+  together = looseness(peak, factors.widen(plain))
   if together <= confused_share { return none }
 
   // Other peaks are to blame if knowing them would halve the error.
@@ -229,7 +173,7 @@ fn doubt_about(
     current,
     at => equations.moves_baseline(at) or equations.moves_peak(at, peak, index),
   )
-  if together > 2.0 * looseness(peak, alone.errors(fitted, index).times(factors)) {
+  if together > 2.0 * looseness(peak, factors.widen(alone.errors(fitted, index))) {
     if most_alike(fitted, index, peak.place(), at => at.place()) is some(other) {
       return inseparable(peak, other)
     }
@@ -259,7 +203,7 @@ fn host(fitted: Fit, index: Size, own: Place, place_of: fn(Peak) -> Place) -> Pe
 fn most_alike(fitted: Fit, index: Size, own: Place, place_of: fn(Peak) -> Place) -> Peak? {
   var others = List<Peak>()
   for other_index, other in fitted.model.peaks {
-    if other_index != index and is_fitted(fitted, other_index) { others.push(other) }
+    if other_index != index and fitted.moves_peak(other_index) { others.push(other) }
   }
 
   others.min_by(other => unlikeness(own, place_of(other)))
@@ -270,44 +214,6 @@ fn unlikeness(first: Place, second: Place) -> F64 {
   (a, b) = (first.width, second.width)
   distance = (first.center - second.center) / a.hypot(b)
   distance * distance + ((a / b + b / a) / 2.0).ln() / 5.0
-}
-
-// The points of scans at different offsets alternate, which hides a pattern that their average has.
-fn has_pattern(fitted: Fit) -> Bool {
-  points = fitted.points.value
-  if residuals_agree(fitted, points, fitted.misfit) { return true }
-  if not has_repeats(points) { return false }
-  averages = points.chunks_by(point => point.x).map(repeats => average(repeats))
-  residuals_agree(fitted, averages, fitted.model.misfit(averages))
-}
-
-fn has_repeats(points: [Point]) -> Bool {
-  for index in 1..points.size {
-    if points[index - 1].x == points[index].x { return true }
-  }
-
-  false
-}
-
-// It counts as one point, however many went into it.
-fn average(repeats: [Point]) -> Point {
-  var total = 0.0
-  for point in repeats { total += point.y }
-  Point { x: repeats[0].x, y: total / F64(repeats.size) }
-}
-
-// Whether neighboring residuals agree more than noise would, by three standard deviations. `misfit`
-// is their rms.
-fn residuals_agree(fitted: Fit, points: [Point], misfit: F64) -> Bool {
-  if is_rounding(fitted, misfit) { return false }
-  var agreement = 0.0, previous = 0.0
-  for point in points {
-    residual = fitted.model.residual(point) / misfit
-    agreement += residual * previous
-    previous = residual
-  }
-
-  agreement > 3.0 * F64(points.size).sqrt()
 }
 
 // How far some of the free values could move together without spoiling the fit, while the rest are
@@ -325,7 +231,7 @@ fn Spread.new(fitted: Fit, current: Equations, may_move: fn(Size) -> Bool) -> Sp
     positions: rows.map(row => fitted.free[row]),
     factored: matrix.factor(equations.steadied),
     matrix,
-    noise: max(fitted.noise_variance(current).sqrt(), least_noise),
+    noise: max(fitted.noise_variance(current).sqrt(), fit.least_noise),
   }
 }
 

@@ -1,4 +1,3 @@
-// Errors are widened where the residuals under a peak are large.
 import random
 import ./desks { Desk, large_screen, typed_in }
 import ./helpers { Grid, fit_to, is_near_truth, on_level, sharing, wobble }
