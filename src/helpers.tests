@@ -1,10 +1,11 @@
 // Spectra whose true peaks are known, for the tests of several modules.
 import random
+import ./assessment { Assessment }
 import ./fit { Ending, Fit }
 import ./model { Baseline, Model, Peak, Value }
 import ./report { Report }
 import ./spectrum { Point, Range, Spectrum }
-import ./uncertainty { Assessment, Errors }
+import ./uncertainty { Errors }
 
 const sample_bytes: [u8] = embed "../sample/spectrum.txt"
 
@@ -113,7 +114,7 @@ pub fn fit_to(measured: Spectrum, start: Model, within: Range? = none) -> Outcom
   Outcome { fitted, range, ending }
 }
 
-pub fn Outcome.assess(self) -> Assessment { uncertainty.assess(@fitted) }
+pub fn Outcome.assess(self) -> Assessment { assessment.assess(@fitted) }
 pub fn Outcome.report(self) -> Report { Report.new(@fitted, @range, @ending) }
 
 // Also expects that the fit reached the best values nearby, whatever its verdict.

@@ -1,12 +1,12 @@
 import random
 import server/scenarios
+import ./assessment { assess }
 import ./desks { typed_in }
-import ./fit { Fit }
+import ./fit
 import ./helpers { fit_to, gaussian, measure, on_flat_baseline, on_level, scan }
 import ./main { on_machine, open_spectrum, press, saved, saved_area, saved_row, screen }
 import ./model { Peak }
-import ./spectrum { Point, Spectrum }
-import ./uncertainty { assess }
+import ./spectrum { Spectrum }
 
 test "a missing peak leaves a pattern" {
   truth = on_flat_baseline([gaussian(1, 40.0, 10.0, 8.0), gaussian(2, 52.0, 8.0, 1.0)])

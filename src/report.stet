@@ -1,11 +1,13 @@
 // What the user is told when a fit is over.
+import ./assessment { Assessment }
+import ./doubts { Doubt }
 import ./equations
 import ./fit { Ending, Fit }
 import ./model { Model, Peak }
 import ./numbers
 import ./rivals { Rival }
 import ./spectrum { Range }
-import ./uncertainty { Assessment, Doubt, Errors }
+import ./uncertainty { Errors }
 
 // What's said of values that have no report.
 pub const not_fitted = "Not fitted."
@@ -49,10 +51,11 @@ pub fn Report.new(fitted: Fit, range: Range, ending: Ending?) -> Report {
   claim (result.verdict() is :settled)
     == (ending == :settled
       and not result.is_beaten()
-      and uncertainty.assess(fitted).doubts.is_empty())
+      and assessment.assess(fitted).doubts.is_empty())
   claim (result.verdict() is :stalled)
     == (ending == :stuck or ending == :creeping or result.is_beaten())
-  claim result.is_beaten() == (ending is not none and uncertainty.assess(fitted).better is not none)
+  claim result.is_beaten()
+    == (ending is not none and assessment.assess(fitted).contest is :beaten_by(_))
   claim if fitted.points.size < fitted.free.size + 5 {
     every index in 0..fitted.model.peaks.size { result.errors(index) is none }
   }
@@ -61,7 +64,7 @@ pub fn Report.new(fitted: Fit, range: Range, ending: Ending?) -> Report {
   found = if ending is none {
     Assessment { errors: [], doubts: [], has_pattern: false }
   } else {
-    uncertainty.assess(fitted)
+    assessment.assess(fitted)
   }
 
   neighbors =
@@ -85,7 +88,7 @@ fn is_neighbor(peak: Peak, fitted: Fit, range: Range) -> Bool {
 pub fn Report.verdict(self) -> Verdict { verdict(@ending, @found.doubts, @is_beaten()) }
 
 // Whether a far better fit was found.
-pub fn Report.is_beaten(self) -> Bool { @found.better is not none }
+pub fn Report.is_beaten(self) -> Bool { @found.contest is :beaten_by(_) }
 
 // Whether the fit is at the best values that are known, even if some are in doubt.
 fn Report.has_settled(self) -> Bool { @verdict() is not :stalled | :stopped }
@@ -119,7 +122,7 @@ pub fn Report.message(self) -> Text {
   var sentences: List<Text> = match @verdict() {
     :settled => ["Settled after {steps}."]
     :stopped => ["Stopped after {steps}, so these may not be the best values."]
-    :stalled if @found.better is some(other) => [
+    :stalled if @found.contest is :beaten_by(other) => [
       "Stalled after {steps}: a better fit has {places(other)}. Move them there and fit again.",
     ]
     :stalled if @ending == :stuck => [
@@ -141,7 +144,7 @@ pub fn Report.message(self) -> Text {
     sentences.push("The data don't pin down peak {loose.join(" or ")}.")
   }
 
-  if @found.rival is some(other) {
+  if @found.contest is :tied_with(other) {
     sentences.push("Another fit, with {places(other)}, is about as good or better.")
   }
 

@@ -134,8 +134,10 @@ test "whatever is locked, values that are given with errors are seldom far from 
         if found.errors(index) is some(errors) { are_near.push(is_near_truth(truth, peak, errors)) }
       }
 
-      for index in found.found.rival?.moved else [] {
-        expect found.found.doubts.any(doubt => doubt.is_about(found.model.peaks[index]))
+      if found.found.contest is :tied_with(rival) {
+        for index in rival.moved {
+          expect found.found.doubts.any(doubt => doubt.is_about(found.model.peaks[index]))
+        }
       }
 
       if found.verdict() is :settled { settled += 1 }

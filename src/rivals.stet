@@ -38,6 +38,15 @@ pub data Rival { model: Model, misfit: F64, pair: (Size, Size), moved: List<Size
 // `close` has at most one for each pair.
 pub data Rivals { close: List<Rival> = [], far_better: List<Rival> = [] }
 
+// How a fit fares against its rivals, with the one to tell the user of.
+pub type Contest = unrivaled | tied_with(Rival) | beaten_by(Rival)
+
+// The best of those that are far better, or else the first that's about as good.
+pub fn Rivals.contest(self) -> Contest {
+  if @far_better.min_by(rival => rival.misfit) is some(best) { return :beaten_by(best) }
+  if @close.first() is some(first) { :tied_with(first) } else { :unrivaled }
+}
+
 // `errors` is none for a peak that the fit couldn't change.
 pub fn find(fitted: Fit, errors: [Errors?], pairs: [(Size, Size)]) -> Rivals {
   // Whatever the search does, a rival is one that the user's locks and measurements allow.

@@ -233,7 +233,8 @@ test "a rival keeps the sharing, the mix's limits, and a width that's held from 
   range = Range { low: 300.0, high: each(700.0, 999.0) }
   outcome = fit_to(measured, start, range)
   expect outcome.ending == :settled
-  peaks = (outcome.assess().better else panic("none was found")).model.peaks
+  :beaten_by(better) = outcome.assess().contest else panic("none was found")
+  peaks = better.model.peaks
   expect peaks.map(peak => peak.width.is_shared) == sharers and peaks[1].mix.number == 0.0
   widths = peaks.map(peak => peak.width).filter(width => width.is_shared)
   expect widths.all(width => width == widths[0])
