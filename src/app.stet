@@ -1,8 +1,8 @@
 // The state of the interface, and what the user can do to it. There are no ports here.
-import ./edits { Quantity, Target, Term }
+import ./edits { Target, Term }
 import ./guess
 import ./locks
-import ./model { Peak, Shape }
+import ./model { Peak, Quantity, Shape }
 import ./plot
 import ./saves { Clash, Destination, Request, Save }
 import ./spectrum { Range }

@@ -1,11 +1,11 @@
 // Changes that the user makes to a model by hand.
 import ./locks
-import ./model { Baseline, Model, Peak, Value }
+import ./model { Baseline, Model, Peak, Quantity, Value }
+import ./sharing { Sharable }
 import ./soundness
 import ./spectrum { largest_number }
 
 pub type Term = level | slope | bend
-pub type Quantity = center | width | height | area | mix
 
 pub const common_quantities: List<Quantity> = [:center, :width, :height, :area]
 
@@ -100,19 +100,22 @@ pub fn with_sharing_toggled(current: Model, target: Target) -> Model {
 
   claim succeeds == (target is :peak(_, :width | :mix) and not value_of(current, target).is_locked)
 
-  :peak(_, quantity) = target else fail Refusal.not_sharable
-  if quantity is not :width | :mix { fail Refusal.not_sharable }
+  (index, sharable) = match target {
+    :peak(at, :width) => (at, Sharable.width)
+    :peak(at, :mix) => (at, Sharable.mix)
+    else => fail Refusal.not_sharable
+  }
+
   value = value_of(current, target)
   if value.is_locked { fail Refusal.locked }
 
-  next = if not value.is_shared
-      and current.peaks.first_where(peak => quantity_of(peak, quantity).is_shared) is some(sharer) {
-    quantity_of(sharer, quantity)
+  next = if not value.is_shared and sharable.sharers(current.peaks).first() is some(first) {
+    sharable.value_in(current.peaks[first])
   } else {
     Value { ..value, is_shared: not value.is_shared }
   }
 
-  with_value(current, target, next, :not_sharable)
+  sharing.with_value(current, index, sharable, next)
 }
 
 // Fails with `conflict` if the target is a height whose area is locked, or the other way round.
@@ -123,8 +126,8 @@ fn with_value(current: Model, target: Target, value: Value, conflict: Refusal) -
     :baseline(:slope) => next.baseline.slope = value
     :baseline(:bend) => next.baseline.bend = value
     :peak(index, :center) => next.peaks[index].center = value
-    :peak(index, :width) => next = current.with_width(index, value)
-    :peak(index, :mix) => next = current.with_mix(index, value)
+    :peak(index, :width) => next = sharing.with_value(current, index, :width, value)
+    :peak(index, :mix) => next = sharing.with_value(current, index, :mix, value)
     :peak(index, quantity) => {
       peak = current.peaks[index]
       if peak.size.is_locked and not quantity_of(peak, quantity).is_locked { fail conflict }

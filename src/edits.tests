@@ -2,7 +2,7 @@ import server/scenarios
 import ./desks { Desk, down, guess_at_line, small_screen, typed_in, up }
 import ./helpers { lone_line, mixed, on_flat_baseline, scan }
 import ./main { on_machine, open_spectrum, press, saved_area, saved_row }
-import ./model { Shape }
+import ./model { Quantity, Shape }
 import ./readback { cell, number, saved_peaks }
 import ./saving
 

@@ -8,6 +8,7 @@ import ./bounded
 import ./locks
 import ./matrix { Symmetric }
 import ./model { Baseline, Model, Peak, Value }
+import ./sharing { Sharable }
 import ./soundness
 import ./spectrum { Point, Range }
 
@@ -47,14 +48,19 @@ pub fn takes_part(peak: Peak, range: Range) -> Bool { peak.origin().reaches(rang
 
 // The shared values that a fit has to hold, though they aren't locked, since changing them would
 // move a peak outside the range.
-pub fn held(start: Model, range: Range) -> List<Slot> {
-  Slot.all.filter(slot => {
-    sharers = start.peaks.filter(
-      peak => value_in(peak, slot).is_shared and not value_in(peak, slot).is_locked
-    )
-    sharers.any(peak => takes_part(peak, range))
+pub fn held(start: Model, range: Range) -> List<Sharable> {
+  Sharable.all.filter(sharable => {
+    sharers = sharable.sharers(start.peaks).map(index => start.peaks[index])
+    sharers.any(peak => takes_part(peak, range) and not sharable.value_in(peak).is_locked)
       and not sharers.all(peak => takes_part(peak, range))
   })
+}
+
+fn shared_position(sharable: Sharable) -> Size {
+  match sharable {
+    :width => shared_width
+    :mix => shared_mix
+  }
 }
 
 // The positions of the values that a fit over this range may change.
@@ -64,13 +70,13 @@ pub fn free_positions(start: Model, range: Range) -> List<Size> {
     if not value.is_locked { free.push(index) }
   }
 
-  held_slots = held(start, range)
+  held_positions = held(start, range).map(sharable => shared_position(sharable))
   for index, peak in start.peaks {
     if not takes_part(peak, range) { continue }
     for slot in Slot.all {
-      value = value_in(peak, slot)
-      if value.is_locked or (value.is_shared and held_slots.has(slot)) { continue }
-      if slot is not :mix or peak.shape is :mixed { free.push_unique(position(peak, index, slot)) }
+      at = position(peak, index, slot)
+      if value_in(peak, slot).is_locked or held_positions.has(at) { continue }
+      if slot is not :mix or peak.shape is :mixed { free.push_unique(at) }
     }
   }
 

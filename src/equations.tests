@@ -1,4 +1,4 @@
-import ./helpers { sharing }
+import ./helpers { with_shared }
 import ./model { Measure, Shape, Value }
 
 const units = Units { x: 20.0, y: 7.0 }
@@ -17,7 +17,7 @@ test "each slope is what a small change does to the curve" {
   var start = two_peaks(each(Shape.all), each(Measure.all))
   shares_mixes = start.peaks[0].shape is :mixed and each(false, true)
   if shares_mixes { start.peaks[1].shape = :mixed }
-  start = sharing(start, each(false, true), shares_mixes)
+  start = with_shared(start, each(false, true), shares_mixes)
   x = each(-30.0, 2.2, 3.0, 8.0)
   var slopes = no_change(start)
   curve = find_slopes(start, x, units, edit slopes)
@@ -42,7 +42,7 @@ test "locked values, and peaks outside the range, aren't free" {
 test "a shared value is free once, unless a peak outside the range holds it" {
   var start = two_peaks(:mixed, :height)
   start.peaks[1].shape = :mixed
-  start = sharing(start, true, true)
+  start = with_shared(start, true, true)
   (neither, first, both) =
     (Range { low: 0.0, high: 1.0 }, Range { low: 0.0, high: 5.0 }, Range { low: 0.0, high: 9.0 })
   expect free_positions(start, both).size == 3 + 2 + 2 * 2 and held(start, both).is_empty()

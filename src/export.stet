@@ -1,9 +1,9 @@
 // The saved results, which are four CSV tables with a blank line between them: a summary, the
 // peaks, the baseline and the curve. Every number has all of its digits.
 import csv
-import ./edits { Quantity, Target, Term }
+import ./edits { Target, Term }
 import ./equations
-import ./model { Model, Value }
+import ./model { Model, Quantity, Value }
 import ./report
 import ./spectrum { Point, Spectrum }
 import ./work { Draft }

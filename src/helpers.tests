@@ -81,7 +81,7 @@ pub fn mixed(number: Int, center: F64, width: F64, height: F64, mix: F64) -> Pea
 }
 
 // Shares every peak's width, or mix, or both. They all take the first peak's.
-pub fn sharing(start: Model, widths: Bool, mixes: Bool = false) -> Model {
+pub fn with_shared(start: Model, widths: Bool, mixes: Bool = false) -> Model {
   var next = start
   for edit peak in next.peaks {
     if widths {

@@ -1,7 +1,7 @@
 // Rules that have to hold whatever keys are pressed.
 import ./desks { Desk, any_keys, awkward_spectra, escape }
-import ./edits { Quantity, Target }
-import ./model { Model, Peak }
+import ./edits { Target }
+import ./model { Model, Peak, Quantity }
 import ./spectrum
 
 // A locked value as the user knows it. The baseline counts as peak 0.

@@ -2,9 +2,9 @@
 import printf
 import extra/term_ui as ui
 import extra/tui { Run, Style }
-import ./edits { Quantity, Target, Term }
+import ./edits { Target, Term }
 import ./equations
-import ./model { Peak }
+import ./model { Peak, Quantity }
 import ./numbers
 import ./palette { muted }
 import ./work { Draft }

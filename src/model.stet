@@ -61,6 +61,9 @@ pub fn Place.reaches(self, range: Range) -> Bool {
   @center + half >= range.low and @center - half <= range.high
 }
 
+// The values of a peak that the user sees.
+pub type Quantity = center | width | height | area | mix
+
 pub data Peak {
   // What the user knows it by. It stays the same when other peaks are deleted.
   number: Int,
@@ -195,30 +198,6 @@ pub fn Baseline.at(self, x: F64) -> F64 {
 }
 
 pub data Model { baseline: Baseline, peaks: List<Peak> = [] }
-
-// Gives one peak this width, and if it's a shared one, every peak that shares it.
-pub fn Model.with_width(self, index: Size, width: Value) -> Model {
-  peaks = List.filled_by(@peaks.size, at => {
-    peak = @peaks[at]
-    if at == index or (width.is_shared and peak.width.is_shared) {
-      Peak { ..peak, width }
-    } else {
-      peak
-    }
-  })
-
-  Model { baseline: @baseline, peaks }
-}
-
-// The same for a mix.
-pub fn Model.with_mix(self, index: Size, mix: Value) -> Model {
-  peaks = List.filled_by(@peaks.size, at => {
-    peak = @peaks[at]
-    if at == index or (mix.is_shared and peak.mix.is_shared) { Peak { ..peak, mix } } else { peak }
-  })
-
-  Model { baseline: @baseline, peaks }
-}
 
 pub fn Model.at(self, x: F64) -> F64 {
   var total = @baseline.at(x)

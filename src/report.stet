@@ -6,6 +6,7 @@ import ./fit { Ending, Fit }
 import ./model { Model, Peak }
 import ./numbers
 import ./rivals { Rival }
+import ./sharing { Sharable }
 import ./spectrum { Range }
 import ./uncertainty { Errors }
 
@@ -179,8 +180,8 @@ fn Report.remarks(self) -> List<Text> {
     )
   }
 
-  for slot in equations.held(@model, @range) {
-    sentences.push("The shared {slot.name} was held by a peak outside the range.")
+  for sharable in equations.held(@model, @range) {
+    sentences.push("The shared {sharable.name} was held by a peak outside the range.")
   }
 
   if @found.has_pattern {
@@ -192,16 +193,11 @@ fn Report.remarks(self) -> List<Text> {
 
 // A peak in doubt has no errors of its own, but another may give that of a value that they share.
 fn Report.gives_any_error(self, index: Size) -> Bool {
-  peak = @model.peaks[index]
-  for at, other in @model.peaks {
-    shares_width = peak.width.is_shared and other.width.is_shared
-    shares_mix = peak.mix.is_shared and other.mix.is_shared
-    if (shares_width or shares_mix) and @errors(at) is some(errors) {
-      if (shares_width and errors.width > 0.0) or (shares_mix and errors.mix > 0.0) { return true }
-    }
-  }
-
-  @errors(index) is not none
+  if @errors(index) is not none { return true }
+  Sharable.all.any(sharable => {
+    group = sharable.group(@model.peaks, index)
+    group.any(at => @errors(at) is some(errors) and errors.of(sharable.quantity) > 0.0)
+  })
 }
 
 // As in "1, 2 and 4".

@@ -1,7 +1,7 @@
 import random
 import ./desks { Desk, large_screen }
 import ./helpers {
-  Grid, fit_to, is_near_truth, measure, on_flat_baseline, on_level, rough_band, sharing,
+  Grid, fit_to, is_near_truth, measure, on_flat_baseline, on_level, rough_band, with_shared,
   with_area_locked, wobble,
 }
 import ./model { Shape, Value }
@@ -56,7 +56,7 @@ test "however a fit ends, it says which shared values were held" {
   var found = report_of(each(none, Ending.settled, Ending.stuck, Ending.creeping), [])
   for edit peak in found.model.peaks { peak.shape = :mixed }
   (found.model, found.range) =
-    (sharing(found.model, true, true), Range { low: 1400.0, high: 1450.0 })
+    (with_shared(found.model, true, true), Range { low: 1400.0, high: 1450.0 })
   expect found.message().ends_with(
     " The shared width was held by a peak outside the range. The shared mix was held by a peak outside the range."
   )

@@ -6,6 +6,7 @@ import ./edits
 import ./fit { Fit }
 import ./locks
 import ./model { Model, Peak }
+import ./sharing { Sharable }
 import ./soundness
 import ./spectrum { Point }
 import ./uncertainty { Errors }
@@ -176,17 +177,9 @@ fn made_like(current: Model, index: Size, other: Peak) -> Model {
   peak.center = peak.center.unless_locked(other.center.number)
   peak.size =
     peak.size.unless_locked(if peak.measure is :area { other.area() } else { other.height() })
-  if has_own_width(current, index) { peak.width = peak.width.unless_locked(other.width.number) }
+  has_own_width = Sharable.width.group(current.peaks, index).size == 1
+  if has_own_width { peak.width = peak.width.unless_locked(other.width.number) }
   next
-}
-
-fn has_own_width(current: Model, index: Size) -> Bool {
-  if not current.peaks[index].width.is_shared { return true }
-  for at, peak in current.peaks {
-    if at != index and peak.width.is_shared { return false }
-  }
-
-  true
 }
 
 // The fit's peaks that have no match in `other`. Any of them may have just traded numbers.

@@ -1,9 +1,9 @@
-// Widths and mixes that several peaks share.
 import random
 import ./desks { Desk, back_tab, large_screen, rough_in_band, three_alike, typed_in, up }
 import ./fit { Fit }
 import ./helpers {
-  Grid, finish, fit_to, measure, mixed, on_flat_baseline, on_level, sample, scan, sharing, wobble,
+  Grid, finish, fit_to, measure, mixed, on_flat_baseline, on_level, sample, scan, with_shared,
+  wobble,
 }
 import ./model { Peak }
 import ./readback { cell, figures, number, remarks, saved_peaks }
@@ -63,7 +63,7 @@ test "a fit finds the shared width and mix, and they're equal after every step" 
   truth = on_flat_baseline([mixed(1, 40.0, 10.0, 8.0, 0.3), mixed(2, 52.0, 10.0, 5.0, 0.3)])
   start = on_flat_baseline([mixed(1, 38.0, 7.0, 5.0, 0.5), mixed(2, 55.0, 7.0, 5.0, 0.5)])
   measured = measure(truth, 0.0)
-  var running = Fit.new(measured, measured.extent, sharing(start, true, true))
+  var running = Fit.new(measured, measured.extent, with_shared(start, true, true))
   while running.step() is none {
     (first, second) = (running.model.peaks[0], running.model.peaks[1])
     expect first.width == second.width and first.mix == second.mix
@@ -76,7 +76,7 @@ test "a fit finds the shared width and mix, and they're equal after every step" 
 
 test "a peak outside the range is left as it is, whatever it shares" {
   peaks = [mixed(1, 44.0, 6.0, 5.0, 1e-13), mixed(2, 90.0, 6.0, 3.0, 1e-13)]
-  start = sharing(on_flat_baseline(peaks), each(false, true), each(false, true))
+  start = with_shared(on_flat_baseline(peaks), each(false, true), each(false, true))
   measured = measure(on_flat_baseline([Peak.new(1, :gaussian, 40.0, 10.0, 8.0)]), 0.1)
   var running = Fit.new(measured, Range { low: 0.0, high: 70.0 }, start)
   expect finish(edit running) == :settled and running.model.peaks[1] == start.peaks[1]
@@ -154,7 +154,7 @@ test "for three lines that are alike, two errors cover the true area 95 times in
     guesses =
       peaks.map(peak => Peak.new(peak.number, :mixed, peak.center.number + rng.normal(), 6.0, 6.0))
     measured = measure(on_flat_baseline(peaks), 0.02, u64(rng.below(1_000_000)))
-    found = fit_to(measured, sharing(on_flat_baseline(guesses), widths, mixes)).report()
+    found = fit_to(measured, with_shared(on_flat_baseline(guesses), widths, mixes)).report()
     for index, peak in found.model.peaks {
       errors = found.errors(index) else continue
       given += 1

@@ -1,9 +1,8 @@
 // The standard errors of a fit's peaks.
-import ./edits { Quantity }
 import ./equations { Equations, Slot }
 import ./fit { Fit }
 import ./matrix { Factored, Symmetric }
-import ./model { Peak }
+import ./model { Peak, Quantity }
 
 // If the other values make a variance this many times larger, the matrix is singular but for
 // rounding. Even measurements with no noise can't settle that value.

@@ -2,7 +2,7 @@
 //
 // Every point counts the same in a fit, though the noise of counts grows with the signal.
 import ./fit { Fit }
-import ./model { Peak }
+import ./sharing { Sharable }
 import ./uncertainty { Errors }
 
 // A peak's errors are widened if the rms residual under it is over this many times the range's.
@@ -14,19 +14,16 @@ pub data Widening { own: F64 = 1.0, width: F64 = 1.0, mix: F64 = 1.0 }
 pub fn of_each_peak(fitted: Fit) -> List<Widening> {
   peaks = fitted.model.peaks
   ratios = List.filled_by(peaks.size, index => noise_ratio(fitted, index))
-  List.filled_by(peaks.size, index => Widening.of(peaks, ratios, index))
+  List.filled_by(peaks.size, index => Widening {
+    own: ratios[index],
+    width: largest_ratio(Sharable.width.group(peaks, index), ratios),
+    mix: largest_ratio(Sharable.mix.group(peaks, index), ratios),
+  })
 }
 
 // `ratios` has each peak's own. A shared value takes the largest of its peaks'.
-fn Widening.of(peaks: [Peak], ratios: [F64], index: Size) -> Widening {
-  (peak, own) = (peaks[index], ratios[index])
-  var width = own, mix = own
-  for at, other in peaks {
-    if peak.width.is_shared and other.width.is_shared { width = max(width, ratios[at]) }
-    if peak.mix.is_shared and other.mix.is_shared { mix = max(mix, ratios[at]) }
-  }
-
-  Widening { own, width, mix }
+fn largest_ratio(group: [Size], ratios: [F64]) -> F64 {
+  group.map(index => ratios[index]).max() else panic("a peak is in its own group")
 }
 
 // What to multiply a peak's errors by, for the noise within half a width of its center.

@@ -1,6 +1,6 @@
 import random
 import ./desks { Desk, large_screen, typed_in }
-import ./helpers { Grid, fit_to, is_near_truth, on_level, sharing, wobble }
+import ./helpers { Grid, fit_to, is_near_truth, on_level, with_shared, wobble }
 import ./model { Peak, Shape }
 import ./readback { figures, remarks }
 import ./report { Report }
@@ -86,7 +86,7 @@ fn fit_with_noisy_peak(noise: F64, height: F64, are_alike: Bool = false) -> Repo
     truth,
     (x, y) => y + wobble(x) * if 590 < x <= 610 { noise } else { 1.0 },
   )
-  fit_to(measured, sharing(truth, are_alike, are_alike)).report()
+  fit_to(measured, with_shared(truth, are_alike, are_alike)).report()
 }
 
 test "errors are widened from a ratio of 2, and only for the peak that has it" {
