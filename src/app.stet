@@ -1,5 +1,5 @@
 // The state of the interface, and what the user can do to it. There are no ports here.
-import ./edits { Target, Term }
+import ./edits { Change, Target, Term }
 import ./guess
 import ./locks
 import ./model { Peak, Quantity, Shape }
@@ -35,7 +35,7 @@ pub type App {
   pub notice: Text = "",
 }
   // The exceptions each have a claim of their own.
-  claim every method except [add_peak, delete_peak, toggle_lock, undo] {
+  claim every method except [add_peak, apply, delete_peak, toggle_lock, undo] {
     locks.all_kept(old @work.draft.model, @work.draft.model)
   }
 
@@ -83,14 +83,21 @@ pub fn App.delete_peak(edit self) {
   @keep_selection_in_table()
 }
 
-pub fn App.switch_shape(edit self) {
-  index = @selected_peak() else return
-  next = edits.with_other_shape(@work.draft.model, index) catch refusal {
+// A refusal says why, and changes nothing else.
+fn App.apply(edit self, change: Change) {
+  claim locks.kept_by(change, old @work.draft.model, @work.draft.model)
+
+  next = edits.changed(@work.draft.model, change, @work.draft.range) catch refusal {
     @notice = refusal.message
     return
   }
 
   @work.set_model(next)
+}
+
+pub fn App.switch_shape(edit self) {
+  index = @selected_peak() else return
+  @apply(:switch_shape(index))
   @keep_selection_in_table()
 }
 
@@ -135,24 +142,7 @@ fn App.keep_selection_in_table(edit self) {
   }
 }
 
-fn App.set_selected(edit self, number: F64) {
-  var next = edits.with_number(@work.draft.model, @selected, number) catch refusal {
-    @notice = refusal.message
-    return
-  }
-
-  if @selected is :peak(index, :center | :width) {
-    next.peaks[index].start_afresh(@work.draft.range)
-  }
-
-  if @selected is :peak(index, :width) and next.peaks[index].width.is_shared {
-    for edit peak in next.peaks {
-      if peak.width.is_shared { peak.start_afresh(@work.draft.range) }
-    }
-  }
-
-  @work.set_model(next)
-}
+fn App.set_selected(edit self, number: F64) { @apply(:set(@selected, number)) }
 
 pub fn App.nudge(edit self, steps: F64) {
   height = plot.visible_heights(@work.spectrum.value, @window.view).length()
@@ -171,34 +161,10 @@ pub fn App.enter_typed(edit self) {
 pub fn App.toggle_lock(edit self) {
   claim locks.all_kept(locks.released(old @work.draft.model, old @selected), @work.draft.model)
 
-  var next = edits.with_lock_toggled(@work.draft.model, @selected) catch refusal {
-    @notice = refusal.message
-    return
-  }
-
-  // The lock may have held the pivot far from the range, where a fit of the baseline would crawl.
-  if @selected is :baseline(:level | :slope) {
-    next.baseline = edits.repivoted(next.baseline, @work.draft.range.middle())
-  }
-
-  @work.set_model(next)
+  @apply(:toggle_lock(@selected))
 }
 
-pub fn App.toggle_sharing(edit self) {
-  var next = edits.with_sharing_toggled(@work.draft.model, @selected) catch refusal {
-    @notice = refusal.message
-    return
-  }
-
-  // A width that joins others is as good as typed.
-  if @selected is :peak(index, :width)
-      and next.peaks[index].width.is_shared
-      and @work.draft.model.peaks.any(peak => peak.width.is_shared) {
-    next.peaks[index].start_afresh(@work.draft.range)
-  }
-
-  @work.set_model(next)
-}
+pub fn App.toggle_sharing(edit self) { @apply(:toggle_sharing(@selected)) }
 
 // Raises or lowers the baseline to pass through the measurement at the cursor.
 pub fn App.baseline_to_cursor(edit self) {

@@ -3,7 +3,7 @@ import ./locks
 import ./model { Baseline, Model, Peak, Quantity, Value }
 import ./sharing { Sharable }
 import ./soundness
-import ./spectrum { largest_number }
+import ./spectrum { Range, largest_number }
 
 pub type Term = level | slope | bend
 
@@ -16,6 +16,13 @@ pub fn quantities(peak: Peak) -> List<Quantity> {
 
 // One value of a model. A peak is given by its index.
 pub type Target = baseline(Term) | peak(Size, Quantity)
+
+// What a key asks for. A peak is given by its index.
+pub type Change =
+  | set(Target, F64)
+  | toggle_lock(Target)
+  | toggle_sharing(Target)
+  | switch_shape(Size)
 
 pub table Refusal   | message: Str {
   locked            | "That value is locked."
@@ -49,6 +56,44 @@ fn quantity_of(peak: Peak, quantity: Quantity) -> Value {
     }
     :area => Value { number: peak.area(), is_locked: peak.size.is_locked and peak.measure is :area }
     :mix => peak.mix
+  }
+}
+
+// The model once the user has made this change, in a fit's range.
+pub fn changed(current: Model, change: Change, range: Range) -> Model {
+  proved require soundness.is_sound(current)
+  claim if succeeds { soundness.is_sound(result) }
+  claim if succeeds { locks.kept_by(change, current, result) }
+
+  var next = match change {
+    :set(target, number) => with_number(current, target, number)
+    :toggle_lock(target) => with_lock_toggled(current, target)
+    :toggle_sharing(target) => with_sharing_toggled(current, target)
+    :switch_shape(index) => with_other_shape(current, index)
+  }
+
+  for index in placed_by(change, current.peaks) { next.peaks[index].start_afresh(range) }
+
+  // The lock may have held the pivot far from the range, where a fit of the baseline would crawl.
+  if change is :toggle_lock(:baseline(:level | :slope)) {
+    next.baseline = repivoted(next.baseline, range.middle())
+  }
+
+  next
+}
+
+// The indexes of the peaks that the change gives a center or a width. The user has then put them
+// where they are, so it no longer matters where a fit moved them from.
+fn placed_by(change: Change, peaks: [Peak]) -> List<Size> {
+  match change {
+    :set(:peak(index, :center), _) => [index]
+    :set(:peak(index, :width), _) => Sharable.width.group(peaks, index)
+    // A width that joins others takes their number, which is as good as typing it.
+    :toggle_sharing(:peak(index, :width)) => {
+      sharers = Sharable.width.sharers(peaks)
+      if sharers.is_empty() or sharers.has(index) { [] } else { [index] }
+    }
+    else => []
   }
 }
 

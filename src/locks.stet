@@ -1,5 +1,5 @@
 // What it means to leave locked values alone. Only claims use these.
-import ./edits { Target }
+import ./edits { Change, Target }
 import ./model { Baseline, Model, Peak, Value }
 
 // A locked value stays the same to the last bit, and stays locked.
@@ -31,6 +31,11 @@ pub spec fn all_kept(before: Model, after: Model) -> Bool {
   baseline_kept(before.baseline, after.baseline)
     and after.peaks.size == before.peaks.size
     and every index in 0..before.peaks.size { peak_kept(before.peaks[index], after.peaks[index]) }
+}
+
+// A change keeps every lock, but for the one that it toggles.
+pub spec fn kept_by(change: Change, before: Model, after: Model) -> Bool {
+  all_kept(if change is :toggle_lock(target) { released(before, target) } else { before }, after)
 }
 
 // The model with just this value's lock taken off, if it has one, for every peak that shares it.
