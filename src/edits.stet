@@ -106,7 +106,8 @@ pub fn with_number(current: Model, target: Target, number: F64) -> Model {
   if target is :peak(_, :mix) and not (0.0 <= number <= 1.0) { fail Refusal.not_a_mix }
   if not (number.abs() <= largest_number) { fail Refusal.too_large }
   if target is :peak(_, :width) and number <= 0.0 { fail Refusal.not_positive }
-  with_value(current, target, Value { ..value_of(current, target), number }, :other_locked)
+  if is_other_size_locked(current, target) { fail Refusal.other_locked }
+  with_value(current, target, Value { ..value_of(current, target), number })
 }
 
 pub fn with_lock_toggled(current: Model, target: Target) -> Model {
@@ -128,10 +129,20 @@ pub fn with_lock_toggled(current: Model, target: Target) -> Model {
       and not value_of(current, target).is_locked
   }
 
+  if is_other_size_locked(current, target) {
+    is_mixed = target is :peak(index, _) and current.peaks[index].shape is :mixed
+    fail if is_mixed { Refusal.both_locked_mixed } else { Refusal.both_locked }
+  }
+
   value = value_of(current, target)
-  is_mixed = target is :peak(index, _) and current.peaks[index].shape is :mixed
-  conflict = if is_mixed { Refusal.both_locked_mixed } else { Refusal.both_locked }
-  with_value(current, target, Value { ..value, is_locked: not value.is_locked }, conflict)
+  with_value(current, target, Value { ..value, is_locked: not value.is_locked })
+}
+
+// Whether the target is a height whose area is locked, or the other way round.
+fn is_other_size_locked(current: Model, target: Target) -> Bool {
+  target is :peak(index, :height | :area)
+    and current.peaks[index].size.is_locked
+    and not value_of(current, target).is_locked
 }
 
 // A value that joins others takes their number, and any lock.
@@ -163,8 +174,7 @@ pub fn with_sharing_toggled(current: Model, target: Target) -> Model {
   sharing.with_value(current, index, sharable, next)
 }
 
-// Fails with `conflict` if the target is a height whose area is locked, or the other way round.
-fn with_value(current: Model, target: Target, value: Value, conflict: Refusal) -> Model {
+fn with_value(current: Model, target: Target, value: Value) -> Model {
   var next = current
   match target {
     :baseline(:level) => next.baseline.level = value
@@ -173,32 +183,10 @@ fn with_value(current: Model, target: Target, value: Value, conflict: Refusal) -
     :peak(index, :center) => next.peaks[index].center = value
     :peak(index, :width) => next = sharing.with_value(current, index, :width, value)
     :peak(index, :mix) => next = sharing.with_value(current, index, :mix, value)
-    :peak(index, quantity) => {
-      peak = current.peaks[index]
-      if peak.size.is_locked and not quantity_of(peak, quantity).is_locked { fail conflict }
-      next.peaks[index] = resized(Peak {
-        ..peak,
-        size: value,
-        measure: if quantity is :area { :area } else { :height },
-      })
-    }
+    :peak(index, :height) => next.peaks[index] = current.peaks[index].with_size(:height, value)
+    :peak(index, :area) => next.peaks[index] = current.peaks[index].with_size(:area, value)
   }
 
-  next
-}
-
-// An area is stored only while it's locked. Otherwise, widening a peak should keep its height.
-fn resized(peak: Peak) -> Peak {
-  if peak.size.is_locked { return peak }
-  var next = Peak {
-    ..peak,
-    size: Value { number: peak.height() },
-    measure: :height,
-    given_area: none,
-  }
-
-  // Other shapes keep the rounding, so that their fits give the same digits as they always have.
-  if peak.shape is :mixed and next.area() != peak.area() { next.given_area = peak.area() }
   next
 }
 

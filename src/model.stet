@@ -74,6 +74,7 @@ pub data Peak {
   size: Value,
   measure: Measure = :height,
   // The area that its height was worked out from, if rounding keeps the height from giving it back.
+  // Only `with_size` sets it, and `area` ignores it once it no longer leads to the height.
   given_area: F64? = none,
   // How much of a Mixed peak's height is Lorentzian. Other shapes ignore it.
   mix: Value = even_mix,
@@ -126,6 +127,27 @@ pub fn Peak.area(self) -> F64 {
     :height => @size.number * @width.number * @unit_area()
     :area => @size.number
   }
+}
+
+// Gives it a height or an area. An area is stored only while it's locked, since otherwise widening
+// a peak should keep its height.
+pub fn Peak.with_size(self, measure: Measure, size: Value) -> Peak {
+  asked = Peak { ..self, size, measure }
+  if size.is_locked { return asked }
+  var next = Peak {
+    ..asked,
+    size: Value { number: asked.height() },
+    measure: :height,
+    given_area: none,
+  }
+
+  // Turning an area into a height and back can change its last bit, so a typed 3650 that's then
+  // locked could be saved as 3649.9999999999995. NOTES.md rules that out for a Mixed peak, and
+  // allows it for the others. The formulas would let them keep the area too, but that would change
+  // the last digits in the saved file, of the area and of every value that's fitted while it's
+  // locked.
+  if @shape is :mixed and next.area() != asked.area() { next.given_area = asked.area() }
+  next
 }
 
 fn Peak.blend(self, of_gaussian: F64, of_lorentzian: F64) -> F64 {
