@@ -18,6 +18,14 @@ const rounding = 1e-12
 // Residuals under this share of the measurements are rounding, and say nothing of the noise.
 pub const least_noise = 1e-10
 
+// A mix that's at most this far from the limit that it's best at is taken on to it.
+const near_limit = 0.01
+
+// The equations take the curve to be linear in its values, which fails once a peak moves or
+// stretches by much. So a step moves a center by at most this many widths, and changes a width's
+// logarithm by at most this much.
+const longest_stride = 0.5
+
 // A fit has stalled if this many steps together leave more than this share of the misfit.
 const patience = 50
 const slow_progress = 0.995
@@ -155,7 +163,7 @@ fn Fit.is_short_of_limit(self, current: Equations, best: Solution) -> Bool {
   if best.gain <= rounding * current.squares { return false }
   for index, peak in equations.changed(@model, @change(best), @units).peaks {
     gap = (peak.mix.number - @model.peaks[index].mix.number).abs()
-    if [0.0, 1.0].has(peak.mix.number) and 0.0 < gap <= settled_distance { return true }
+    if [0.0, 1.0].has(peak.mix.number) and 0.0 < gap <= near_limit { return true }
   }
 
   false
@@ -177,8 +185,8 @@ fn Fit.propose(self, current: Equations, damping: Int) -> List<F64>? {
   weight = F64(4.0).powi(damping)
   change = @change(try @solve(current, cell => cell + weight * max(cell, current.squares)))
   for index, peak in @model.peaks {
-    if change[equations.position(peak, index, :center)].abs() > 0.5 { return none }
-    if change[equations.position(peak, index, :width)].abs() > 0.5 { return none }
+    if change[equations.position(peak, index, :center)].abs() > longest_stride { return none }
+    if change[equations.position(peak, index, :width)].abs() > longest_stride { return none }
   }
 
   change

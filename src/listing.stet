@@ -9,11 +9,17 @@ import ./numbers
 import ./palette { muted }
 import ./work { Draft }
 
+// These are wide enough for most names and values, so the columns seldom shift as a fit runs.
 const name_columns = 13
+const cell_columns = 10
+
 const gap = 2
 
 // How much a cell has besides its value: its error and its marks, its marks, or their initials.
 type Detail = errors | marks | initials
+
+// `details` are those to try, from the fullest to the barest.
+type Layout { name_width: Int, least_cell_width: Int, details: List<Detail> }
 
 // Shows at most `room` peaks, including the selected one.
 pub fn show(draft: Draft, selected: Target, columns: Size, room: Size) {
@@ -22,38 +28,57 @@ pub fn show(draft: Draft, selected: Target, columns: Size, room: Size) {
   if count == 0 { return }
 
   title: Text = if count > room { "{count} peaks" } else { "peak" }
-  name_width = if is_crowded(draft) {
-    max(
-      title.size,
-      draft.model.peaks.map(peak => name(peak).size).max() else panic("there are peaks"),
-    )
-  } else {
-    name_columns
-  }
-
-  // On a narrow screen, the errors give way to the values, and then so do the marks.
-  detail = if name_width + column_widths(draft, :errors).sum() <= columns {
-    Detail.errors
-  } else if name_width + column_widths(draft, :marks).sum() <= columns or not is_crowded(draft) {
-    Detail.marks
-  } else {
-    Detail.initials
-  }
-
-  widths = column_widths(draft, detail)
-  var header = title.pad_end(name_width)
+  layout = Layout.new(draft.model.peaks, title)
+  detail = layout.detail(draft, columns)
+  widths = layout.column_widths(draft, detail)
+  var header = title.pad_end(layout.name_width)
   for at, quantity in quantities(draft) { header.add("  {quantity.name}".pad_end(widths[at])) }
   ui.label(header.trim_end(), style: muted)
 
   first = if selected is :peak(index, _) { max(index + 1 - room, 0) } else { 0 }
   for index in first..min(first + room, count) {
-    ui.styled_text(peak_row(draft, index, selected, name_width, widths, detail), wraps: false)
+    ui.styled_text(
+      peak_row(draft, index, selected, layout.name_width, widths, detail),
+      wraps: false,
+    )
   }
 }
 
-// A mix or a shared value takes more room, so the columns are then no wider than they have to be.
-fn is_crowded(draft: Draft) -> Bool {
-  draft.model.peaks.any(peak => peak.shape is :mixed or peak.width.is_shared)
+// A mix or a shared value takes more room, so the columns are then no wider than they have to be,
+// and the marks may be cut to their initials.
+fn Layout.new(peaks: [Peak], title: Str) -> Layout {
+  if peaks.any(peak => peak.shape is :mixed or peak.width.is_shared) {
+    longest_name = peaks.map(peak => name(peak).size).max() else panic("there are peaks")
+    Layout {
+      name_width: max(title.size, longest_name),
+      least_cell_width: 0,
+      details: [:errors, :marks, :initials],
+    }
+  } else {
+    Layout { name_width: name_columns, least_cell_width: cell_columns, details: [:errors, :marks] }
+  }
+}
+
+// The fullest that fits in this many columns, or else the barest.
+fn Layout.detail(self, draft: Draft, columns: Size) -> Detail {
+  barest = @details.size - 1
+  for detail in @details[..barest] {
+    if @name_width + @column_widths(draft, detail).sum() <= columns { return detail }
+  }
+
+  @details[barest]
+}
+
+// Each includes the gap before its column.
+fn Layout.column_widths(self, draft: Draft, detail: Detail) -> List<Int> {
+  quantities(draft).map(quantity => {
+    var widest = max(@least_cell_width, quantity.name.size)
+    for index in 0..draft.model.peaks.size {
+      widest = max(widest, cell(draft, index, quantity, detail).char_count())
+    }
+
+    gap + widest
+  })
 }
 
 fn name(peak: Peak) -> Text { "{peak.number} {peak.shape.title}" }
@@ -100,18 +125,6 @@ fn peak_row(
   }
 
   runs
-}
-
-// Each includes the gap before its column.
-fn column_widths(draft: Draft, detail: Detail) -> List<Int> {
-  quantities(draft).map(quantity => {
-    var widest = if is_crowded(draft) { quantity.name.size } else { 10 }
-    for index in 0..draft.model.peaks.size {
-      widest = max(widest, cell(draft, index, quantity, detail).char_count())
-    }
-
-    gap + widest
-  })
 }
 
 fn cell(draft: Draft, index: Size, quantity: Quantity, detail: Detail) -> Text {

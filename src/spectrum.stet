@@ -11,7 +11,8 @@ const byte_order_mark = "\u{feff}"
 const minus_sign = "\u{2212}"
 const en_dash = "\u{2013}"
 
-// A point that's the average of several measurements has their number as its weight.
+// A point counts `weight` times in a sum of squares. That's 1 except in the sketch that's searched
+// for rivals, where a point stands in for a run of measurements.
 pub data Point { x: F64, y: F64, weight: F64 = 1.0 }
 
 pub fn Point.is_within_limits(self) -> Bool {
