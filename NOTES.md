@@ -55,14 +55,14 @@
   refusal, which says why and changes nothing.
 
 ### Fitting
-- A peak is fitted if its upper half reaches into the range. Others are dimmed in the table, and saved
-  with in_range false. Once a fit has moved a peak, it counts as in the range even if it leaves, for as
-  long as the range has the place that it came from.
-- A shared value that's held by a peak outside the range has an error of 0, but isn't shown or saved as
-  locked. The fit says that it was held however it ends, even if it's stopped.
+- A peak is fitted if its upper half reaches into the range. Others count toward the curve, but aren't
+  moved. They're dimmed in the table, and saved with in_range false. Once a fit has moved a peak, it counts
+  as in the range even if it leaves, for as long as the range has the place that it came from.
+- An unlocked value that's shared by a peak in the range and one outside it is held, so its error is 0, but
+  it isn't shown or saved as locked. The fit says so however it ends, even if it's stopped.
 - A fit needs more points than free values. With too few to spare for errors it says so, however it ends,
   and its status and doubts are judged as usual.
-- A fit whose best mix is at a limit settles exactly there.
+- A fit whose best mix is at a limit settles exactly there. That mix still counts against the points to spare.
 - A fit has settled when the best values are within 0.01 standard errors. It has stalled if no step
   helps, or if 50 steps together lower the rms residual by less than 0.5%.
 
@@ -84,15 +84,16 @@
 - A shared value's error is widened by the largest ratio among its peaks, even one that's in doubt. A
   peak's other errors go by its own ratio. A peak is named as widened only if its own errors are given,
   or that of a value that it shares.
-- A peak or a dip outside the range is named as taken as exact even if it's locked or was fitted earlier,
-  and whether or not the fit has doubts. That changes no status or error.
+- Only a fit that has settled, with doubts or without, names a peak or a dip as taken as exact. It does so
+  even if that's locked or was fitted earlier. That changes no status or error.
 - One sentence names all the widened peaks, and one all those taken as exact, in order of number.
 - There's a pattern if neighboring residuals agree by over three standard deviations, unless they're only
-  rounding. The averages of repeats get the same test, with each x counted once, and either is enough.
-  The warning changes no value, error or status.
+  rounding. Where x values repeat, the average residual at each x gets the same test, with each x counted
+  once, and either is enough. The warning changes no value, error or status.
 
 ### Saving and quitting
-- Values can be saved without a fit, and the file then says so.
+- Values can be saved without a fit, and the file then says so. Its peaks table ends with mix, mix_error
+  and shared.
 - A file is unchanged if it has the same bytes. If there's no file, nothing is asked.
 - The question about a save's errors names each peak that's now outside the range. It may be outside
   where the file has it, even if it has since been deleted or moved, or where the screen has it. If the
@@ -101,7 +102,7 @@
   that can't be read, since it may be the spectrum.
 - Answering no leaves the file as it is, and the work unsaved. The screen says so if the name is one that
   was typed. A typed name that's a folder's is refused.
-- A file under another name is asked about even if it has the last save's bytes.
+- A file under another name is asked about even if it's an earlier save, or has the last save's bytes.
 - A fit runs on while S's box is open, and Enter stops it. Esc or an empty name just closes the box.
 - q asks if there are peaks and the values, the sharing, the range or the verdict aren't as last saved,
   under any name, or if s or S found that save changed or gone. Ctrl-C doesn't.

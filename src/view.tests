@@ -165,6 +165,20 @@ test "a fit runs a step at a time, and settles on the sample's true peaks" {
     and desk.press("").contains("Not fitted.")
 }
 
+test "the README's first example gives the table that it shows" {
+  var desk = Desk.new(sample(), small_screen)
+  _ = desk.press(",[...],,g{left.repeat(4)}g.lzf")
+  expect desk.wait_for_fit().lines()[16..23] == [
+    "baseline at 1554.8  level 12.5949  slope 0.007679  bend 0 locked",
+    "peak           center         width        height       area",
+    "1 Gaussian     1492.02 ±0.05  40.15 ±0.14  99.83 ±0.16  4266 ±15",
+    "2 Gaussian     1439.98 ±0.09  45.87 ±0.28  61.95 ±0.21  3025 ±25",
+    "3 Lorentzian   1541.16 ±0.07  29.58 ±0.24  48.06 ±0.20  2234 ±19",
+    "range 1390.4 to 1719.2, 658 points, rms residual 0.80714",
+    "Settled after 7 steps.",
+  ]
+}
+
 test "the residual strip holds its scale during a fit, and then magnifies what's left" {
   var desk = Desk.new(sample())
   scale = strip_scale(desk.press("{rough_in_band}f"))

@@ -37,7 +37,7 @@ for row in curve:
         y += float(peak["height"]) * shape
     assert math.isclose(y, float(row["fit"]), rel_tol=1e-12), row
 
-# The example of Mixed peaks, in which the first two share their mix.
+# The same band as Mixed peaks, of which the first two share their mix.
 program = Program(str(sample), "--out", "mixed.csv")
 program.press(f",[...],,mVj{LEFT * 4}mVj.mzf", "Settled")
 program.press("s", "Saved")
@@ -49,7 +49,7 @@ for peak, (_, _, area), mix in zip(peaks, truth, [0, 0, 1]):
     assert abs(float(peak["mix"]) - mix) < 3 * float(peak["mix_error"]), peak
     assert abs(float(peak["area"]) - area) < 3 * float(peak["area_error"]), peak
 
-# The example of two bands in two files. The later names lead out of the working folder.
+# Two bands in two files. The later names lead out of the working folder.
 outside = pathlib.Path.cwd()
 os.mkdir("work")
 os.chdir("work")
